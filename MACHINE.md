@@ -30,3 +30,9 @@ N or an A. So it takes 1, 2, 5 or 6 bytes, and the bytes of an operand can look 
 
 So a frame takes N + 2 words, or more if it grows. The machine starts by calling the first function,
 with every register but `sp` at 0, and a return address of 0. That word is the *base* of the stack.
+
+## Program images
+An image has the bytes `SSR1`, the number of functions, and then for each function the size of its
+name, its name, the size of its code, and its code. Those numbers take 8 bytes each. A name has ASCII
+letters, digits and underscores, and doesn't start with a digit. The functions are loaded one after
+another.
