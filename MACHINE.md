@@ -36,3 +36,8 @@ An image has the bytes `SSR1`, the number of functions, and then for each functi
 name, its name, the size of its code, and its code. Those numbers take 8 bytes each. A name has ASCII
 letters, digits and underscores, and doesn't start with a digit. The functions are loaded one after
 another.
+
+## Assembly
+A line has `fn NAME` to start a function, `NAME:` for a label, or an instruction as it's written above.
+An N or an A is a decimal number, a hexadecimal one after `0x`, or the name of a function or a label.
+Each name is defined once in a file. A comment starts with `;`.
