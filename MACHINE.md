@@ -22,6 +22,9 @@ N or an A. So it takes 1, 2, 5 or 6 bytes, and the bytes of an operand can look 
 | 0b | `store R N` | Writes that word, even if it's outside the frame |
 | 0c | `fill R N` | Writes R to N words from `sp` up, even if they're outside the frame |
 
+A function starts with its only `enter`, and ends with `ret`, `jump` or `trap`. A jump goes to an
+instruction in its own function, after the `enter`. A program that breaks these rules is refused.
+
 ## Frames
     higher addresses   return address    pushed by the caller's `call`
                        frame link        the caller's fp. This frame's fp points here

@@ -6,7 +6,6 @@ pub const code_start = 0x0001_0000
 pub const stack_top = 0x8000_0000
 pub const stack_words = 1 << 22
 pub const stack_bottom = stack_top - stack_words * word_size
-pub const max_code_size = stack_bottom - code_start
 
 // Every frame has a return address and a frame link, as well as the words that it reserves.
 pub const frame_overhead = 2
