@@ -34,6 +34,13 @@ instruction in its own function, after the `enter`. A program that breaks these 
 So a frame takes N + 2 words, or more if it grows. The machine starts by calling the first function,
 with every register but `sp` at 0, and a return address of 0. That word is the *base* of the stack.
 
+A program crashes at a `trap`, if it goes outside the stack, if `callr` isn't given a function's
+address, or if `ret` finds that `fp` is outside the stack or that no instruction starts at the return
+address. The instruction that crashes changes nothing.
+
+## Stack dumps
+A dump is the raw bytes of memory from `sp` up, with no header.
+
 ## Program images
 An image has the bytes `SSR1`, the number of functions, and then for each function the size of its
 name, its name, the size of its code, and its code. Those numbers take 8 bytes each. A name has ASCII

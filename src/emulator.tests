@@ -1,0 +1,41 @@
+import ./assembler { assemble }
+
+// A comma stands for a line break.
+fn run_source(source: Str) -> Outcome {
+  run(program.load(assemble(source.replace(",", "\n"))), 100)
+}
+
+fn words_of(dump: Stack) -> List<u32> { List.filled_by(dump.word_count(), slot => dump.word(slot)) }
+
+test "a frame is laid out as MACHINE.md says, over what an earlier call left" {
+  source = "fn main, enter 1, set r1 7, store r1 0, call early, set r2 late, callr r2, ret,"
+    + "fn early, enter 1, load r3 3, add r3 0xffffffff, fill r3 1, ret,"
+    + "fn late, enter 1, set r1 1, grow r1, trap"
+  :crashed(:trap, dump) = run_source(source) else panic("it traps")
+  expect words_of(dump) == [0, 6, 0x7fff_fff8, 0x1001e, 7, 0, 0]
+  expect dump.pc == 0x10044 and dump.fp == 0x7fff_ffec
+}
+
+fn ending(body: Str) -> Text {
+  match run_source("fn main, enter 0, {body}") {
+    :crashed(fault, dump) => "{fault.name} with {dump.word_count()} words"
+    :finished => "finished"
+    :still_running => "running"
+  }
+}
+
+test ending {
+  "ret"                                         => "finished"
+  "x:, jump x"                                  => "running"
+  "jz r0 x, trap, x:, ret"                      => "finished"
+  "set r0 1, jz r0 x, trap, x:, ret"            => "trap with 2 words"
+  "call f, ret, fn f, enter 0xffffffff, ret"    => "overflow with 3 words"
+  "set r0 0x3fffff, grow r0, ret"               => "overflow with 2 words"
+  "load r0 2, ret"                              => "bad_access with 2 words"
+  "fill r0 3, ret"                              => "bad_access with 2 words"
+  "callr r0, ret"                               => "bad_pointer with 2 words"
+  "x:, set r0 x, callr r0, ret"                 => "bad_pointer with 2 words"
+  "set r0 main, fill r0 2, ret"                 => "bad_return with 2 words"
+  "call f, ret, fn f, enter 0, store r0 1, ret" => "bad_return with 4 words"
+  "call f, ret, fn f, enter 0, store r0 0, ret" => "bad_frame_link with 2 words"
+}
