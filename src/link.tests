@@ -1,0 +1,63 @@
+import ./assembler { assemble }
+
+// These are functions 0 to 3, and their frames take 3, 4, 5 and at least 2 words.
+const source = """
+  fn main
+    enter 1
+    call middle
+    ret
+  fn middle
+    enter 2
+    set r0 leaf
+    callr r0
+    call growing
+    ret
+  fn leaf
+    enter 3
+    ret
+  fn growing
+    enter 0
+    grow r0
+    call leaf
+    ret
+  """
+
+// Judges a frame whose return address should be in slot 10, and whose frame link says 12.
+fn judged(function: u32, slot: Size, callee: Callee) -> Link {
+  inner = Inner { function, return_slot: 10, can_grow: function == 3, linked_slot: 12 }
+  judge(program.load(assemble(source)), inner, Outer { slot, callee })
+}
+
+fn supported(is_named: Bool, grown_words: Size?, has_frame_link: Bool) -> Link {
+  :supported(Evidence { is_named, grown_words, has_frame_link })
+}
+
+test judged {
+  1, 10, :named(1) => supported(true, none, false)
+  2, 10, :pointer  => supported(false, none, false)
+  3, 10, :named(3) => supported(true, 0, false)
+  3, 12, :named(3) => supported(true, 2, true)
+  1, 13, :named(0) => :bridged(0)
+  2, 14, :named(1) => :bridged(1)
+  1, 10, :named(2) => :gap  // The callee is wrong.
+  1, 10, :pointer  => :gap  // Its address isn't taken.
+  1, 12, :named(1) => :gap  // A frame link can't overrule the frame's size.
+  3, 9, :named(3)  => :gap
+  2, 13, :named(0) => :gap  // main would fit, but doesn't call leaf.
+  1, 14, :named(0) => :gap
+  2, 12, :named(3) => :gap
+  3, 14, :named(1) => :gap
+}
+
+fn return_slot_at(pc: u32?) -> Size? {
+  var dump = Stack(List.filled(40, u8(0)))
+  dump.pc = pc
+  Inner.of_crash(program.load(assemble(source)), dump)?.return_slot
+}
+
+test return_slot_at {
+  0x10000 => 0
+  0x10005 => 2
+  0x10006 => none
+  none    => none
+}
