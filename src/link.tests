@@ -1,4 +1,6 @@
+import random
 import ./assembler { assemble }
+import ./crashes
 
 // These are functions 0 to 3, and their frames take 3, 4, 5 and at least 2 words.
 const source = """
@@ -60,4 +62,17 @@ test return_slot_at {
   0x10005 => 2
   0x10006 => none
   none    => none
+}
+
+test "each link of a real, undamaged stack forces the next frame" (seed: u32) {
+  var rng = random.new(seed)
+  crash = crashes.generate(edit rng, crashes.large)
+  var inner = Inner.of_crash(crash.program, crash.stack) else panic("pc is known")
+  for candidate in screen.screen(crash.program, crash.stack) {
+    if not crash.live_slots.has(candidate.slot) { continue }
+    expect judge(crash.program, inner, Outer.of_candidate(crash.program, candidate)).forces_outer()
+    inner = Inner.of_candidate(crash.program, crash.stack, candidate)
+  }
+
+  expect judge(crash.program, inner, Outer.of_base(crash.stack)).forces_outer()
 }

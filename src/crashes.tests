@@ -1,0 +1,85 @@
+// Makes crashes whose true chains are known, by running random programs.
+import random { Rng }
+import ./assembler
+import ./emulator
+import ./program { Program }
+import ./stack { Stack }
+
+pub data Crash { program: Program, stack: Stack, live_slots: List<Size> }
+pub data Shape { functions: Size, max_locals: Size, max_calls: Size }
+
+pub const small = Shape { functions: 4, max_locals: 5, max_calls: 9 }
+pub const large = Shape { functions: 12, max_locals: 30, max_calls: 80 }
+
+pub fn generate(edit rng: Rng, shape: Shape) -> Crash {
+  loaded = program.load(assembler.assemble(random_source(edit rng, shape)))
+  :crashed(:trap, dump) = emulator.run(loaded, 100_000) else panic("the program ends with a trap")
+  Crash { live_slots: follow_frame_links(dump), program: loaded, stack: dump }
+}
+
+// r1 counts down to the crash, and r2 limits the calls that can recurse.
+fn random_source(edit rng: Rng, shape: Shape) -> Text {
+  var source = ""
+  for function in 0..shape.functions {
+    locals = rng.below(if rng.chance(0.3) { shape.max_locals + 1 } else { 3 })
+    source.add("fn f{function}\nenter {locals}\n")
+    if function == 0 {
+      source.add("set r1 {2 + rng.below(shape.max_calls)}\nset r2 5\n")
+    }
+
+    for step in 0..2 + rng.below(3) {
+      source.add("add r1 0xffffffff\njz r1 crash{function}\n")
+      if rng.chance(0.1) {
+        source.add("set r0 {rng.below(shape.max_locals)}\ngrow r0\n")
+      }
+
+      callee = 1 + rng.below(shape.functions - 1)
+      call = if rng.chance(0.2) { "set r0 f{callee}\ncallr r0\n" } else { "call f{callee}\n" }
+      skip = "skip{function}_{step}"
+      source.add(
+        if callee > function { call } else { "jz r2 {skip}\nadd r2 0xffffffff\n{call}{skip}:\n" }
+      )
+    }
+
+    if function > 0 { source.add("ret\n") }
+    source.add("crash{function}:\ntrap\n")
+  }
+
+  source
+}
+
+// An ordinary backtrace, which returns the slot of each return address.
+fn follow_frame_links(dump: Stack) -> List<Size> {
+  var slots = List<Size>(), frame = dump.fp else panic("the emulator knows fp")
+  loop {
+    slot = (frame - dump.sp) / 4
+    frame = dump.word(slot)
+    if frame == 0 { return slots }
+    slots.push(slot + 1)
+  }
+}
+
+pub type Filler = junk | forged_addresses
+
+// Overwrites a few runs of words, and may lose each register.
+pub fn Crash.damaged(self, edit rng: Rng, filler: Filler) -> Stack {
+  var bytes = copy @stack.bytes
+  for _ in 0..=rng.below(3) {
+    first = rng.below(@stack.word_count())
+    for slot in first..min(first + 1 + rng.below(8), @stack.word_count()) {
+      word = match filler {
+        :junk => 0x4141_4141
+        :forged_addresses if rng.chance(0.4) =>
+          @program.calls[rng.below(@program.calls.size)].return_address
+        :forged_addresses => u32(@stack.address_of(rng.below(@stack.word_count())))
+      }
+
+      bytes.store_le32(slot * 4, word)
+    }
+  }
+
+  var dump = Stack(bytes)
+  if rng.chance(0.7) { dump.pc = @stack.pc }
+  if rng.chance(0.5) { dump.fp = @stack.fp }
+  dump
+}
