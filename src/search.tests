@@ -1,0 +1,74 @@
+import random
+import ./crashes { Filler }
+
+// A slow model, which judges every pair of nodes, and then scores every subset of the candidates.
+// steps[i][j] is the score for going straight from node i to node j, or none if the rules forbid
+// it.
+fn model_steps(program: Program, stack: Stack, candidates: [Candidate]) -> List<List<Int?>> {
+  var inners: List<Inner?> = [Inner.of_crash(program, stack)]
+  for candidate in candidates { inners.push(Inner.of_candidate(program, stack, candidate)) }
+  outers =
+    candidates.map(candidate => Outer.of_candidate(program, candidate)) + [Outer.of_base(stack)]
+  links = inners.map(inner => outers.map(outer => {
+    if inner is some(known) { link.judge(program, known, outer) } else { Link.gap }
+  }))
+
+  var steps = List.filled(inners.size, List<Int?>.filled(inners.size + 1, none))
+  for i, inner in inners {
+    for j in i..outers.size {
+      found = links[i][j]
+      if links[i].any(other => other.forces_outer()) and not found.forces_outer() { continue }
+      if links.any(row => row[j].forces_inner()) and not found.forces_inner() { continue }
+      overlaps = inner is some(known) and known.return_slot > outers[j].slot_below_callee(program)
+      if found is :gap and overlaps { continue }
+      steps[i][j + 1] = found.score()
+    }
+  }
+
+  steps
+}
+
+fn model_score(steps: [List<Int?>], subset: Int) -> Int? {
+  var score = 0, last = 0
+  for node in 1..steps.size {
+    if (subset >> (node - 1)) & 1 == 0 { continue }
+    score += try steps[last][node]
+    last = node
+  }
+
+  score + (try steps[last][steps.size])
+}
+
+fn check_against_model(program: Program, stack: Stack, count: Size) {
+  candidates = screen.screen(program, stack)
+  if candidates.size > 11 { return }  // The model takes exponential time.
+
+  steps = model_steps(program, stack, candidates)
+  scores = List.filled_by(1 << candidates.size, subset => model_score(steps, subset))
+  ranked = scores.filter_map(score => score).sorted().reversed()
+  expected = ranked.filter(score => score >= ranked[0] - link.close_margin)
+
+  chains = best_chains(program, stack, candidates, count)
+  subsets =
+    chains.map(chain => chain.sum(each => 1 << (candidates.find(each) else panic("invented"))))
+  expect subsets.map(subset => scores[subset] else panic("forbidden"))
+    == expected.first_items(count)
+  expect Set.of(subsets).size == subsets.size
+  if stack.pc is none { expect not chains.is_empty() }
+}
+
+test "the search finds what trying every chain finds" (seed: u32, filler: Filler) {
+  var rng = random.new(seed)
+  crash = crashes.generate(edit rng, crashes.small)
+  for _ in 0..20 {
+    dump = crash.damaged(edit rng, filler)
+    check_against_model(crash.program, dump, 1 + rng.below(5))
+  }
+}
+
+test "an undamaged stack gives the true chain, and no other" (seed: u32) {
+  var rng = random.new(seed)
+  crash = crashes.generate(edit rng, crashes.large)
+  chains = best_chains(crash.program, crash.stack, screen.screen(crash.program, crash.stack), 5)
+  expect chains.map(chain => chain.map(each => Size(each.slot))) == [crash.live_slots]
+}
