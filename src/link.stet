@@ -114,9 +114,9 @@ const exact_size_score = 4
 const frame_link_score = 2
 const bridge_score = 2
 
-// Leftovers agree with each other as well as live frames do. So a gap costs more than two perfect
-// links earn, and a short run that connects to nothing isn't worth opening a second gap for.
-const gap_score = -24
+// Leftovers agree with each other as well as live frames do. So a gap costs more than a perfect
+// link earns, and a pair of frames that connects to nothing isn't worth opening a second gap for.
+const gap_score = -12
 
 // An alternative is close if it scores within this much of the best chain. That's less than a link
 // of exact size earns, so leaving such a frame out doesn't count as an alternative.

@@ -1,0 +1,63 @@
+import random
+import ./crashes { Filler }
+
+fn slots_of(found: Chain, keep: fn(Size) -> Bool) -> List<Size> {
+  var slots = List<Size>()
+  for index, frame in found.frames {
+    if frame.source is :word(candidate) and keep(index) { slots.push(candidate.slot) }
+  }
+
+  slots
+}
+
+test "an undamaged stack gives the true chain, with no guess" (seed: u32) {
+  var rng = random.new(seed)
+  crash = crashes.generate(edit rng, crashes.large)
+  best = recover(crash.program, crash.stack, 3).best
+  expect slots_of(best, index => not best.is_guessed(index)) == crash.live_slots
+  expect best.frames.size == crash.live_slots.size + 1
+  expect best.frames.all(frame => frame.link is :supported(evidence) and evidence.has_frame_link)
+}
+
+test "a frame with no mark was really live, whatever junk is written" (seed: u32) {
+  var rng = random.new(seed)
+  crash = crashes.generate(edit rng, crashes.large)
+  for _ in 0..10 {
+    found = recover(crash.program, crash.damaged(edit rng, :junk), 3)
+    for shown in [found.best] + found.alternatives {
+      unmarked = slots_of(shown, index => not shown.is_guessed(index))
+      expect unmarked.all(slot => crash.live_slots.has(slot))
+    }
+  }
+}
+
+test "there's always a chain, and the alternatives follow in order" (seed: u32, filler: Filler) {
+  var rng = random.new(seed)
+  crash = crashes.generate(edit rng, crashes.large)
+  var dump = crash.damaged(edit rng, filler)
+  if rng.chance(0.5) { dump.pc = rng.choice(crash.program.calls)?.return_address }
+  found = recover(crash.program, dump, 3)
+  scores = [found.best.score()] + found.alternatives.map(other => other.score())
+  expect scores.reversed().is_sorted() and scores.size <= 4
+}
+
+// The other tests hold for any scores. This one fails if the scores stop picking the truth.
+test "nearly all surviving frames are found, and few leftovers are" {
+  var surviving = 0, proposed = 0, right = 0, candidates = 0
+  for seed in 0..300 {
+    var rng = random.new(seed)
+    crash = crashes.generate(edit rng, crashes.large)
+    dump = crash.damaged(edit rng, :junk)
+    found = recover(crash.program, dump, 0)
+    slots = slots_of(found.best, _ => true)
+    surviving += crash.live_slots.count(slot => dump.word(slot) == crash.stack.word(slot))
+    proposed += slots.size
+    right += slots.count(slot => crash.live_slots.has(slot))
+    candidates += found.candidate_count
+  }
+
+  leftovers = candidates - surviving
+  expect leftovers > 300
+  expect 100 * right >= 97 * surviving
+  expect 100 * (proposed - right) <= 17 * leftovers
+}
