@@ -7,21 +7,62 @@ import ./emulator
 import ./image
 import ./machine { address_text }
 import ./program { Program }
+import ./recovery
+import ./report { Report }
+import ./stack { Stack }
 
 // Recovers a plausible call chain from a damaged stack.
 type Command =
-  | assemble(source: cli.File)              // write the program image for an assembly file
+  | trace(program: cli.File, stack: cli.File, TraceOptions)  // print the call chain for a raw stack
+  | assemble(source: cli.File)  // write the program image for an assembly file
   | crash(program: cli.File, CrashOptions)  // run a program until it crashes, and write its stack
+
+data TraceOptions {
+  pc: Address?,  // where the program crashed
+  fp: Address?,  // the frame pointer at the crash
+  sp: Address?,  // where the dump starts, if it stops short of the top of the stack
+}
 
 data CrashOptions {
   max_steps: Size = 100_000_000,  // give up after this many instructions
 }
 
 Command is cli.Cli
+
+TraceOptions is cli.Cli {
+  pc as "--pc ADDRESS", fp as "--fp ADDRESS", sp as "--sp ADDRESS"
+}
+
 CrashOptions is cli.Cli
+
+data Address { value: u32 }
+
+Address is Shown {
+  fn text(self) -> Text { address_text(@value) }
+}
+
+Address is FromText {
+  misfit = "must be a 32-bit address, such as 0x10005"
+  fn read(text: Str) -> Address? { Address { value: try machine.parse_word(text) } }
+}
 
 // The command could read its input, but can't do what was asked with it.
 data Refusal { message: Text }
+
+fn print_trace(program_file: Path, stack_file: Path, options: TraceOptions) {
+  loaded = load(io.read(program_file))
+  var dump = Stack(io.read(stack_file), options.sp?.value) catch stack.Misfit(misfit) {
+    fail Refusal { message: misfit.message }
+  }
+
+  dump.pc = options.pc?.value
+  dump.fp = options.fp?.value
+  found = recovery.recover(loaded, dump, 0)
+  io.with_stdout(add => Report { program: loaded, stack: dump }.write(found, line => {
+    add(line)
+    add("\n")
+  }))
+}
 
 fn assemble(source_file: Path) {
   routines = assembler.assemble(io.read_text(source_file)) catch assembler.Mistake(e) {
@@ -68,6 +109,8 @@ fn write_binary(bytes: [u8]) {
 
 fn run(command: Command) {
   match command {
+    :trace(program_file, stack_file, options) =>
+      print_trace(program_file.path(), stack_file.path(), options)
     :assemble(source) => assemble(source.path())
     :crash(program_file, options) => crash(program_file.path(), options)
   }

@@ -49,3 +49,117 @@ test "a file that's missing or isn't an image is reported" with scenarios {
     expect run_command("crash text") == refused("this isn't a program image")
   })
 }
+
+// Writes the files "image" and "stack", and returns the stack's bytes.
+fn write_crash(source: Str) -> ignorable List<u8> {
+  write_image("image", source)
+  :crashed(_, dump) =
+    emulator.run(program.load(assembler.assemble(source)), 1000) else panic("no crash")
+  write_file("stack", dump.bytes)
+  dump.bytes
+}
+
+fn printed(lines: Str) -> CommandResult { CommandResult { stdout: "{lines}\n" } }
+
+test "the demo's lost frame is guessed, and its leftovers are passed over" with scenarios {
+  expected = """
+    Screened 43 words, and found 6 addresses after a call.
+
+    Best chain, innermost first (score 27, passing over 3 leftovers):
+    #0 copy_name+0x11  crashed at 0x0001007c
+        ? parse_header can call copy_name; its 6-word frame fits exactly
+    #1 parse_header  return address lost at 0x7fffff68  [guessed]
+        ? the call names parse_header; its 6-word frame fits exactly
+    #2 handle_request+0xa  return address 0x0001004f at 0x7fffff80  [guessed]
+        | a call through a pointer can reach handle_request; its 22-word frame fits exactly; no frame link confirms it
+    #3 serve+0xd  return address 0x00010044 at 0x7fffffd8
+        | the call names serve; its 5-word frame fits exactly; the frame link agrees
+    #4 main+0xf  return address 0x0001000f at 0x7fffffec
+        | the machine starts in main; its 4-word frame fits exactly; the frame link agrees
+    base of the stack
+    """
+  with_tool(() => {
+    write_crash(server_source)
+    expect run_command("trace image stack --pc 0x1007c") == printed(expected)
+  })
+}
+
+test "two lost return addresses in a row leave a gap" with scenarios {
+  expected = """
+    Screened 43 words, and found 5 addresses after a call.
+
+    Best chain, innermost first (score 8, passing over 3 leftovers):
+    #0 copy_name+0x11  crashed at 0x0001007c
+        : GAP: the code supports no link here; the next call is through a pointer
+    #1 serve+0xd  return address 0x00010044 at 0x7fffffd8
+        | the call names serve; its 5-word frame fits exactly; the frame link agrees
+    #2 main+0xf  return address 0x0001000f at 0x7fffffec
+        | the machine starts in main; its 4-word frame fits exactly; the frame link agrees
+    base of the stack
+    """
+  with_tool(() => {
+    write_crash(server_source.replace("fill r2 11", "fill r2 12"))
+    expect run_command("trace image stack --pc 0x1007c") == printed(expected)
+  })
+}
+
+test "a pc that can't be right is ignored, with the reason" with scenarios {
+  (pc, reason) = each(
+    ("0x00010001", "no instruction starts there"),
+    ("0x0001001b", "its frame doesn't fit this stack"),
+  )
+  expected = """
+    Screened 4 words, and found 1 address after a call.
+    Ignored pc {pc}, since {reason}.
+
+    Best chain, innermost first (score 10, passing over 0 leftovers):
+        : GAP: the place of the crash is unknown; the next call names f
+    #0 main+0xa  return address 0x0001000a at 0x7ffffff4
+        | the machine starts in main; its 2-word frame fits exactly; the frame link agrees
+    base of the stack
+    """
+  with_tool(() => {
+    write_crash(
+      "fn main\nenter 0\ncall f\ncall big\nret\nfn f\nenter 0\ntrap\nfn big\nenter 50\nret"
+    )
+    expect run_command("trace image stack --pc {pc}") == printed(expected)
+  })
+}
+
+test "a dump that stops short of the top is placed by sp" with scenarios {
+  expected = """
+    Screened 5 words, and found 1 address after a call.
+
+    Best chain, innermost first (score 16, passing over 0 leftovers):
+    #0 f+0xd  crashed at 0x00010018
+        | the call names f; its 2-word frame fits if it grew by 3 words; the frame link agrees
+    #1 main+0xa  return address 0x0001000a at 0x7ffffff4
+        | the machine starts in main; its 2-word frame fits exactly; the frame link agrees
+    base of the stack
+    """
+  with_tool(() => {
+    bytes = write_crash("fn main\nenter 0\ncall f\nret\nfn f\nenter 0\nset r0 3\ngrow r0\ntrap")
+    write_file("stack", bytes[..20])
+    expect run_command("trace image stack --pc 0x10018 --fp 0x7ffffff0 --sp 0x7fffffe4")
+      == printed(expected)
+    expect run_command("trace image stack --sp 0x7ffffff0")
+      == refused("the stack has to lie between 0x7f000000 and 0x80000000")
+    expect run_command("trace image stack --sp 0x100000000").exit_code == 2
+  })
+}
+
+// Changes one byte of a file, or cuts the file short there.
+test "a damaged file gives a chain or a refusal" (in_image: Bool, position: u16, new_byte: u8?)
+    with scenarios {
+  with_tool(() => {
+    dump = write_crash(server_source)
+    var bytes = if in_image { image.encode(assembler.assemble(server_source)) } else { dump }
+    index = Int(position) % bytes.size
+    if new_byte is some(byte) { bytes[index] = byte } else { bytes.truncate(index) }
+    write_file(if in_image { "image" } else { "stack" }, bytes)
+
+    outcome = run_command("trace image stack --pc 0x1007c")
+    expect outcome.exit_code == if outcome.stdout.contains("base of the stack") { 0 } else { 1 }
+    if not in_image and new_byte is not none { expect outcome.exit_code == 0 }
+  })
+}

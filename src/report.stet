@@ -1,0 +1,152 @@
+// Words a recovery for a person to read, a line at a time.
+import ./chain { Chain, Frame, starts_at_crash }
+import ./link { Evidence, Outer }
+import ./machine { address_text }
+import ./program { Program }
+import ./recovery { Recovery }
+import ./stack { Stack }
+
+const guess_mark = "  [guessed]"
+
+pub data Report { program: read Program, stack: read Stack }
+
+pub fn Report.write<E>(self, found: Recovery, print: fn(Str) fails E) {
+  print(
+    "Screened {words(@stack.word_count())}, and found {found.candidate_count.with_noun("address", "addresses")} after a call."
+  )
+  if @stack.pc is some(pc) and not starts_at_crash(found.best.frames) {
+    reason = if @program.function_at(pc) is none {
+      "no instruction starts there"
+    } else {
+      "its frame doesn't fit this stack"
+    }
+
+    print("Ignored pc {address_text(pc)}, since {reason}.")
+  }
+
+  passed_over = found.candidate_count - found.best.frames.count(frame => frame.source is :word(_))
+  print("")
+  print(
+    "Best chain, innermost first (score {found.best.score()}, passing over {passed_over.with_noun("leftover", "leftovers")}):"
+  )
+  @write_frames(found.best, 0, found.best.frames.size, print)
+}
+
+// Writes frames first..end with their links, and whichever ends of the chain they reach.
+fn Report.write_frames<E>(self, shown: Chain, first: Size, end: Size, print: fn(Str) fails E) {
+  if first == 0 and not starts_at_crash(shown.frames) {
+    print("    : GAP: the place of the crash is unknown{@callee_hint(@outer(shown, 0))}")
+  }
+
+  var number = number_of(shown, first)
+  for index in first..end {
+    @write_frame(shown, index, number, print)
+    number += rows(shown.frames[index])
+  }
+
+  if end == shown.frames.size { print("base of the stack") }
+}
+
+fn Report.write_frame<E>(self, shown: Chain, index: Size, number: Int, print: fn(Str) fails E) {
+  frame = shown.frames[index]
+  outer = @outer(shown, index + 1)
+  is_last = index + 1 == shown.frames.size
+  print(frame_line(number, @describe(frame), shown.is_guessed(index)))
+  match frame.link {
+    :supported(evidence) => print("    | {@evidence_text(frame.function, evidence, is_last)}")
+    :gap => print("    : GAP: the code supports no link here{@callee_hint(outer)}")
+    :bridged(middle) => {
+      lost_at = @stack.address_of(outer.slot_below_callee(@program))
+      print(
+        "    ? {@name(middle)} can call {@name(frame.function)}; {@size_text(frame.function, none)}"
+      )
+      print(
+        frame_line(
+          number + 1,
+          "{@name(middle)}  return address lost at {address_text(lost_at)}",
+          true,
+        )
+      )
+      print("    ? {@call_text(middle, is_last)}; {@size_text(middle, none)}")
+    }
+  }
+}
+
+fn frame_line(number: Int, description: Str, is_guessed: Bool) -> Text {
+  "#{number} {description}{if is_guessed { guess_mark } else { "" }}"
+}
+
+fn Report.describe(self, frame: Frame) -> Text {
+  start = @program.functions[frame.function].start
+  (address, origin) = match frame.source {
+    :crash(pc) => (pc, "crashed at {address_text(pc)}")
+    :word(candidate) => {
+      word = @stack.word(candidate.slot)
+      (
+        word,
+        "return address {address_text(word)} at {address_text(@stack.address_of(candidate.slot))}",
+      )
+    }
+  }
+
+  "{@name(frame.function)}+0x{(address - start).hex(1)}  {origin}"
+}
+
+fn Report.evidence_text(self, function: u32, evidence: Evidence, is_last: Bool) -> Text {
+  call = if evidence.is_named {
+    @call_text(function, is_last)
+  } else {
+    "a call through a pointer can reach {@name(function)}"
+  }
+
+  frame_link = if evidence.has_frame_link {
+    "the frame link agrees"
+  } else {
+    "no frame link confirms it"
+  }
+
+  "{call}; {@size_text(function, evidence.grown_words)}; {frame_link}"
+}
+
+fn Report.call_text(self, function: u32, is_last: Bool) -> Text {
+  if is_last {
+    "the machine starts in {@name(function)}"
+  } else {
+    "the call names {@name(function)}"
+  }
+}
+
+fn Report.size_text(self, function: u32, grown_words: Size?) -> Text {
+  frame = "its {@program.functions[function].frame_words}-word frame"
+  if grown_words is some(grown) {
+    "{frame} fits if it grew by {words(grown)}"
+  } else {
+    "{frame} fits exactly"
+  }
+}
+
+// The call above a gap still says which function the missing frames begin with.
+fn Report.callee_hint(self, outer: Outer) -> Text {
+  match outer.callee {
+    :named(function) => "; the next call names {@name(function)}"
+    :pointer => "; the next call is through a pointer"
+  }
+}
+
+// The frame at this index, or else the base, as the outer end of a link.
+fn Report.outer(self, shown: Chain, index: Size) -> Outer {
+  frame = shown.frames.get(index) else return Outer.of_base(@stack)
+  :word(candidate) = frame.source else panic("no link leads to the crash")
+  Outer.of_candidate(@program, candidate)
+}
+
+fn Report.name(self, function: u32) -> Str { @program.functions[function].name }
+
+// A bridge's guessed frame takes a number too.
+fn rows(frame: Frame) -> Int {
+  if frame.link is :bridged(_) { 2 } else { 1 }
+}
+
+fn number_of(shown: Chain, index: Size) -> Int { shown.frames[..index].sum(frame => rows(frame)) }
+
+fn words(count: Int) -> Text { count.with_noun("word", "words") }
