@@ -18,9 +18,10 @@ type Command =
   | crash(program: cli.File, CrashOptions)  // run a program until it crashes, and write its stack
 
 data TraceOptions {
-  pc: Address?,  // where the program crashed
-  fp: Address?,  // the frame pointer at the crash
-  sp: Address?,  // where the dump starts, if it stops short of the top of the stack
+  pc: Address?,          // where the program crashed
+  fp: Address?,          // the frame pointer at the crash
+  sp: Address?,          // where the dump starts, if it stops short of the top of the stack
+  alternatives: u8 = 3,  // show at most this many close alternatives
 }
 
 data CrashOptions {
@@ -57,7 +58,7 @@ fn print_trace(program_file: Path, stack_file: Path, options: TraceOptions) {
 
   dump.pc = options.pc?.value
   dump.fp = options.fp?.value
-  found = recovery.recover(loaded, dump, 0)
+  found = recovery.recover(loaded, dump, options.alternatives)
   io.with_stdout(add => Report { program: loaded, stack: dump }.write(found, line => {
     add(line)
     add("\n")

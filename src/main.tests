@@ -77,6 +77,8 @@ test "the demo's lost frame is guessed, and its leftovers are passed over" with 
     #4 main+0xf  return address 0x0001000f at 0x7fffffec
         | the machine starts in main; its 4-word frame fits exactly; the frame link agrees
     base of the stack
+
+    There are no close alternatives.
     """
   with_tool(() => {
     write_crash(server_source)
@@ -96,6 +98,8 @@ test "two lost return addresses in a row leave a gap" with scenarios {
     #2 main+0xf  return address 0x0001000f at 0x7fffffec
         | the machine starts in main; its 4-word frame fits exactly; the frame link agrees
     base of the stack
+
+    There are no close alternatives.
     """
   with_tool(() => {
     write_crash(server_source.replace("fill r2 11", "fill r2 12"))
@@ -117,6 +121,8 @@ test "a pc that can't be right is ignored, with the reason" with scenarios {
     #0 main+0xa  return address 0x0001000a at 0x7ffffff4
         | the machine starts in main; its 2-word frame fits exactly; the frame link agrees
     base of the stack
+
+    There are no close alternatives.
     """
   with_tool(() => {
     write_crash(
@@ -136,6 +142,8 @@ test "a dump that stops short of the top is placed by sp" with scenarios {
     #1 main+0xa  return address 0x0001000a at 0x7ffffff4
         | the machine starts in main; its 2-word frame fits exactly; the frame link agrees
     base of the stack
+
+    There are no close alternatives.
     """
   with_tool(() => {
     bytes = write_crash("fn main\nenter 0\ncall f\nret\nfn f\nenter 0\nset r0 3\ngrow r0\ntrap")
@@ -161,5 +169,37 @@ test "a damaged file gives a chain or a refusal" (in_image: Bool, position: u16,
     outcome = run_command("trace image stack --pc 0x1007c")
     expect outcome.exit_code == if outcome.stdout.contains("base of the stack") { 0 } else { 1 }
     if not in_image and new_byte is not none { expect outcome.exit_code == 0 }
+  })
+}
+
+const ambiguous_source: Str = embed "../demo/ambiguous.asm"
+
+test "a close alternative is shown where it differs" with scenarios {
+  expected = """
+    Screened 15 words, and found 3 addresses after a call.
+
+    Best chain, innermost first (score 12, passing over 0 leftovers):
+    #0 abort+0x5  crashed at 0x00010045
+        | the call names abort; its 2-word frame fits exactly; the frame link agrees
+    #1 draw+0x16  return address 0x0001003f at 0x7fffffc8
+        : GAP: the code supports no link here; the next call names measure
+    #2 render+0xa  return address 0x00010015 at 0x7fffffec  [guessed]
+        | the call names render; its 2-word frame fits if it grew by 0 words; no frame link confirms it
+    #3 main+0xa  return address 0x0001000a at 0x7ffffff4
+        | the machine starts in main; its 2-word frame fits exactly; the frame link agrees
+    base of the stack
+
+    Alternative 1 (score 8):
+    (as in the best chain, up to #0)
+    #1 draw+0x16  return address 0x0001003f at 0x7fffffc8
+        : GAP: the code supports no link here; the next call names render
+    (as in the best chain, from its #3)
+    """
+  with_tool(() => {
+    write_crash(ambiguous_source)
+    expect run_command("trace image stack --pc 0x10045 --fp 0x7fffffc4") == printed(expected)
+    expect run_command("trace image stack --pc 0x10045 --alternatives 0").stdout.ends_with(
+      "base of the stack\n\nThere are more close alternatives than --alternatives allows.\n"
+    )
   })
 }

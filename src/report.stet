@@ -11,10 +11,10 @@ const guess_mark = "  [guessed]"
 pub data Report { program: read Program, stack: read Stack }
 
 pub fn Report.write<E>(self, found: Recovery, print: fn(Str) fails E) {
-  print(
-    "Screened {words(@stack.word_count())}, and found {found.candidate_count.with_noun("address", "addresses")} after a call."
-  )
-  if @stack.pc is some(pc) and not starts_at_crash(found.best.frames) {
+  best = found.best
+  addresses = found.candidate_count.with_noun("address", "addresses")
+  print("Screened {words(@stack.word_count())}, and found {addresses} after a call.")
+  if @stack.pc is some(pc) and not starts_at_crash(best.frames) {
     reason = if @program.function_at(pc) is none {
       "no instruction starts there"
     } else {
@@ -24,12 +24,44 @@ pub fn Report.write<E>(self, found: Recovery, print: fn(Str) fails E) {
     print("Ignored pc {address_text(pc)}, since {reason}.")
   }
 
-  passed_over = found.candidate_count - found.best.frames.count(frame => frame.source is :word(_))
-  print("")
-  print(
-    "Best chain, innermost first (score {found.best.score()}, passing over {passed_over.with_noun("leftover", "leftovers")}):"
-  )
-  @write_frames(found.best, 0, found.best.frames.size, print)
+  used = best.frames.count(frame => frame.source is :word(_))
+  leftovers = (found.candidate_count - used).with_noun("leftover", "leftovers")
+  print("\nBest chain, innermost first (score {best.score()}, passing over {leftovers}):")
+  @write_frames(best, 0, best.frames.size, print)
+
+  for index, other in found.alternatives {
+    print("\nAlternative {index + 1} (score {other.score()}):")
+    @write_difference(other, best, print)
+  }
+
+  if found.has_more_alternatives {
+    print("\nThere are more close alternatives than --alternatives allows.")
+  } else if found.alternatives.is_empty() {
+    print("\nThere are no close alternatives.")
+  }
+}
+
+// Writes an alternative from the frame where it leaves the best chain, until it joins it again.
+fn Report.write_difference<E>(self, other: Chain, best: Chain, print: fn(Str) fails E) {
+  var shared = 0, end = other.frames.size, best_end = best.frames.size
+  while shared < min(end, best_end) and other.frames[shared].source == best.frames[shared].source {
+    shared += 1
+  }
+
+  while shared < min(end, best_end) and other.frames[end - 1] == best.frames[best_end - 1] {
+    end -= 1
+    best_end -= 1
+  }
+
+  first = max(shared - 1, 0)
+  if first > 0 {
+    print("(as in the best chain, up to #{number_of(best, first) - 1})")
+  }
+
+  @write_frames(other, first, end, print)
+  if end < other.frames.size {
+    print("(as in the best chain, from its #{number_of(best, best_end)})")
+  }
 }
 
 // Writes frames first..end with their links, and whichever ends of the chain they reach.

@@ -1,0 +1,63 @@
+import random
+import ./crashes { Filler }
+
+fn report_text(program: Program, stack: Stack, found: Recovery) -> Text {
+  var text = ""
+  Report { program, stack }.write(found, line => text.add("{line}\n"))
+  text
+}
+
+// Reads a printed frame's return address, and the address of the word that's said to hold it.
+fn addresses_in(line: Str) -> (u32, u32)? {
+  [_, _, "return", "address", value, "at", place, ..] = line.words().list() else return none
+  (try machine.parse_word(value), try machine.parse_word(place))
+}
+
+// Walks the code by the sizes in MACHINE.md, without the decoder or the loader's list of calls.
+fn follows_call(program: Program, address: u32) -> Bool {
+  sizes = [1, 5, 2, 1, 5, 2, 5, 6, 6, 6, 6, 6, 6]
+  code = program.functions.flat_map(function => function.code)
+  var offset = 0
+  while offset < code.size {
+    opcode = code[offset]
+    offset += sizes[opcode]
+    if 0x10000 + offset == address { return opcode is 4 | 5 }
+  }
+
+  false
+}
+
+test "what's printed keeps the rules" (seed: u32, filler: Filler) {
+  var rng = random.new(seed)
+  crash = crashes.generate(edit rng, crashes.large)
+  dump = crash.damaged(edit rng, filler)
+  var last_slot = -1
+  for line in report_text(crash.program, dump, recovery.recover(crash.program, dump, 3)).lines() {
+    if line.is_empty() { last_slot = -1 }
+    if line.contains("lost") { expect line.ends_with("[guessed]") }
+
+    (address, place) = addresses_in(line) else continue
+    slot = (place - dump.sp) / 4
+    expect slot > last_slot and dump.word(slot) == address and follows_call(crash.program, address)
+    if filler is :junk {
+      expect crash.live_slots.has(slot) or line.ends_with("[guessed]")
+    }
+
+    last_slot = slot
+  }
+}
+
+test "an alternative shows each frame that the best chain lacks" (seed: u32) {
+  var rng = random.new(seed)
+  crash = crashes.generate(edit rng, crashes.large)
+  dump = crash.damaged(edit rng, :forged_addresses)
+  found = recovery.recover(crash.program, dump, 3)
+  report = Report { program: crash.program, stack: dump }
+  for other in found.alternatives {
+    var text = ""
+    report.write_difference(other, found.best, line => text.add(line))
+    for frame in other.frames {
+      expect found.best.frames.has(frame) or text.contains(report.describe(frame))
+    }
+  }
+}
