@@ -203,3 +203,31 @@ test "a close alternative is shown where it differs" with scenarios {
     )
   })
 }
+
+test "a recursion is folded, and keeps its mark" with scenarios {
+  source = "fn main,enter 0,set r0 11,set r1 f,callr r1,ret,fn f,enter 0,jz r0 x,add r0 0xffffffff,call f,x:,trap"
+  expected = """
+    Screened 26 words, and found 12 addresses after a call.
+
+    Best chain, innermost first (score 115, passing over 0 leftovers):
+        : GAP: the place of the crash is unknown; the next call names f
+    #0 f+0x16  return address 0x0001002a at 0x7fffff9c  [guessed]
+        | the call names f; its 2-word frame fits exactly; the frame link agrees
+    #1 to #8 repeat #0, with the same evidence  [guessed]
+    #9 f+0x16  return address 0x0001002a at 0x7fffffe4  [guessed]
+        | the call names f; its 2-word frame fits exactly; the frame link agrees
+    #10 f+0x16  return address 0x0001002a at 0x7fffffec  [guessed]
+        | a call through a pointer can reach f; its 2-word frame fits exactly; the frame link agrees
+    #11 main+0x13  return address 0x00010013 at 0x7ffffff4
+        | the machine starts in main; its 2-word frame fits exactly; no frame link confirms it
+    base of the stack
+
+    There are no close alternatives.
+    """
+  with_tool(() => {
+    var bytes = write_crash(source.replace(",", "\n"))
+    bytes.store_le32(bytes.size - 16, 0)  // This is the link to main's frame.
+    write_file("stack", bytes)
+    expect run_command("trace image stack") == printed(expected)
+  })
+}

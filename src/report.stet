@@ -7,6 +7,7 @@ import ./recovery { Recovery }
 import ./stack { Stack }
 
 const guess_mark = "  [guessed]"
+const min_folded_frames = 8
 
 pub data Report { program: read Program, stack: read Stack }
 
@@ -70,13 +71,41 @@ fn Report.write_frames<E>(self, shown: Chain, first: Size, end: Size, print: fn(
     print("    : GAP: the place of the crash is unknown{@callee_hint(@outer(shown, 0))}")
   }
 
-  var number = number_of(shown, first)
-  for index in first..end {
+  var index = first, number = number_of(shown, first)
+  while index < end {
     @write_frame(shown, index, number, print)
     number += rows(shown.frames[index])
+
+    // A deep recursion is shown by its first and last frames.
+    repeats = count_repeats(shown, index, end)
+    if repeats > min_folded_frames {
+      folded = repeats - 1
+      summary = "to #{number + folded - 1} repeat #{number - 1}, with the same evidence"
+      print(frame_line(number, summary, shown.is_guessed(index)))
+      index += folded
+      number += folded
+    }
+
+    index += 1
   }
 
   if end == shown.frames.size { print("base of the stack") }
+}
+
+// Counts the frames just after this one that differ from it only in their slots.
+fn count_repeats(shown: Chain, index: Size, end: Size) -> Size {
+  frame = shown.frames[index]
+  (:word(candidate), :supported(_)) = (frame.source, frame.link) else return 0
+  for next in index + 1..end {
+    other = shown.frames[next]
+    is_repeat = other.source is :word(word)
+      and word.call == candidate.call
+      and other.link == frame.link
+      and shown.is_guessed(next) == shown.is_guessed(index)
+    if not is_repeat { return next - index - 1 }
+  }
+
+  end - index - 1
 }
 
 fn Report.write_frame<E>(self, shown: Chain, index: Size, number: Int, print: fn(Str) fails E) {

@@ -17,3 +17,9 @@ END
 "$PROGRAM" crash small.img > small.stack 2> message
 echo 'crashed on a return to a bad address: --pc 0x0001001c --fp 0x7ffffff0' | diff - message
 printf 'AAAAAAAAAAAA\0\0\0\0\0\0\0\0' | cmp - small.stack
+
+"$PROGRAM" trace small.img small.stack --pc 0x0001001c | grep '^#' > frames
+diff - frames <<END
+#0 copy+0x11  crashed at 0x0001001c
+#1 main  return address lost at 0x7ffffff4  [guessed]
+END
