@@ -42,6 +42,9 @@ pub data Invalid { address: Int, problem: Problem }
 
 pub fn load(take routines: List<Routine>) -> Program {
   functions = lay_out(routines)
+  var by_start = Map<Int, u32>()
+  for index, function in functions { by_start[function.start] = u32(index) }
+
   var calls = List<Call>(), instruction_starts = BitSet(), taken_functions = BitSet()
   for index, function in functions {
     listing = disassemble(function.code, function.start)
@@ -49,9 +52,8 @@ pub fn load(take routines: List<Routine>) -> Program {
     check_flow(function, listing, instruction_starts)
 
     for line in listing {
-      if call_at(functions, u32(index), line) is some(call) { calls.push(call) }
-      if line.instruction.op is :set
-          and starting_at(functions, line.instruction.operand) is some(taken) {
+      if call_at(functions, by_start, u32(index), line) is some(call) { calls.push(call) }
+      if line.instruction.op is :set and by_start.get(line.instruction.operand) is some(taken) {
         taken_functions.add(taken)
       }
     }
@@ -137,20 +139,14 @@ fn check_flow(function: Function, listing: [Line], instruction_starts: BitSet) {
   }
 }
 
-fn call_at(functions: [Function], caller: u32, line: Line) -> Call? {
+fn call_at(functions: [Function], by_start: Map<Int, u32>, caller: u32, line: Line) -> Call? {
   Instruction { op, operand, .. } = line.instruction
   address = functions[caller].start + line.offset
   callee: Callee = match op {
-    :call =>
-      :named(starting_at(functions, operand) else fail Invalid { address, problem: :bad_call })
+    :call => :named(by_start.get(operand) else fail Invalid { address, problem: :bad_call })
     :callr => :pointer
     else => return none
   }
 
   Call { caller, offset: u32(line.offset), return_address: u32(address + op.size()), callee }
-}
-
-fn starting_at(functions: [Function], address: u32) -> u32? {
-  index = functions.partition_point(function => function.start < address)
-  if index < functions.size and functions[index].start == address { u32(index) } else { none }
 }
