@@ -42,6 +42,10 @@ pub fn decode(code: [u8], offset: Size) -> Instruction? {
     offset + found.op.size() <= code.size and Int(found.op) == code[offset]
   }
 
+  claim if result is some(found) and found.op is :call {
+    found.operand == code.load_le32(offset + 1)
+  }
+
   op = try Op.all.get(try code.get(offset))
   end = offset + op.size()
   if end > code.size { return none }

@@ -27,6 +27,42 @@ pub type Program {
   taken_functions: BitSet,
   call_graph: Set<(u32, Callee)>,
 }
+  claim every call in @calls { is_real_call(@functions, call) }
+
+// Whether the code has this call, and it ends at its return address. The opcodes and sizes here are
+// from MACHINE.md.
+pub spec fn is_real_call(functions: [Function], call: Call) -> Bool {
+  if call.caller >= functions.size { return false }
+  code = functions[call.caller].code
+  offset = Int(call.offset)
+  end = call.return_address - functions[call.caller].start
+  end <= code.size and starts_instruction(code, offset) and match call.callee {
+    :named(target) => end == offset + 5
+      and code[offset] == 0x04
+      and target < functions.size
+      and code.load_le32(offset + 1) == functions[target].start
+    :pointer => end == offset + 2 and code[offset] == 0x05
+  }
+}
+
+// Whether decoding a function from its start, one instruction after another, comes to this offset.
+pub spec fn starts_instruction(code: [u8], offset: Int) -> Bool {
+  decreases max(offset, 0)
+
+  offset == 0 or any previous in 0..offset {
+    starts_instruction(code, previous) and previous + size_at(code, previous) == offset
+  }
+}
+
+spec fn size_at(code: [u8], offset: Int) -> Int {
+  match code.get(offset) {
+    some(0x00 | 0x03) => 1
+    some(0x02 | 0x05) => 2
+    some(0x01 | 0x04 | 0x06) => 5
+    some(0x07..=0x0c) => 6
+    else => 0
+  }
+}
 
 pub table Problem | message: Str {
   no_functions    | "the program has no functions"
@@ -42,16 +78,18 @@ pub data Invalid { address: Int, problem: Problem }
 
 pub fn load(take routines: List<Routine>) -> Program {
   functions = lay_out(routines)
-  var by_start = Map<Int, u32>()
-  for index, function in functions { by_start[function.start] = u32(index) }
-
+  by_start = index_by_start(functions)
   var calls = List<Call>(), instruction_starts = BitSet(), taken_functions = BitSet()
   for index, function in functions {
+    invariant every call in calls { is_real_call(functions, call) }
+
     listing = disassemble(function.code, function.start)
     for line in listing { instruction_starts.add(function.start + line.offset) }
     check_flow(function, listing, instruction_starts)
 
     for line in listing {
+      invariant every call in calls { is_real_call(functions, call) }
+
       if call_at(functions, by_start, u32(index), line) is some(call) { calls.push(call) }
       if line.instruction.op is :set and by_start.get(line.instruction.operand) is some(taken) {
         taken_functions.add(taken)
@@ -105,13 +143,45 @@ fn lay_out(take routines: List<Routine>) -> List<Function> {
   functions
 }
 
+fn index_by_start(functions: [Function]) -> Map<Int, u32> {
+  claim is_index_of(functions, result)
+
+  var by_start = Map<Int, u32>()
+  for index, function in functions {
+    invariant is_index_of(functions, by_start)
+
+    by_start[function.start] = u32(index)
+  }
+
+  by_start
+}
+
+spec fn is_index_of(functions: [Function], by_start: Map<Int, u32>) -> Bool {
+  every start, index in by_start { index < functions.size and functions[index].start == start }
+}
+
 data Line { offset: Size, instruction: Instruction }
+
+spec fn is_real_line(code: [u8], line: Line) -> Bool {
+  op = line.instruction.op
+  starts_instruction(code, line.offset)
+    and line.offset + op.size() <= code.size
+    and Int(op) == code[line.offset]
+    and (op is not :call or line.instruction.operand == code.load_le32(line.offset + 1))
+}
 
 // Decoding from the start of a function is what tells a real call from an operand that looks like
 // one. The start address is only used to report a failure.
 fn disassemble(code: [u8], start: Size) -> List<Line> {
+  claim if succeeds {
+    every line in result { is_real_line(code, line) }
+  }
+
   var listing = List<Line>(), offset: Size = 0
   while offset < code.size {
+    invariant starts_instruction(code, offset)
+    invariant every line in listing { is_real_line(code, line) }
+
     instruction = machine.decode(code, offset)
       else fail Invalid { address: start + offset, problem: :bad_instruction }
     listing.push(Line { offset, instruction })
@@ -140,6 +210,10 @@ fn check_flow(function: Function, listing: [Line], instruction_starts: BitSet) {
 }
 
 fn call_at(functions: [Function], by_start: Map<Int, u32>, caller: u32, line: Line) -> Call? {
+  proved require caller < functions.size and is_real_line(functions[caller].code, line)
+  proved require is_index_of(functions, by_start)
+  claim if succeeds and result is some(call) { is_real_call(functions, call) }
+
   Instruction { op, operand, .. } = line.instruction
   address = functions[caller].start + line.offset
   callee: Callee = match op {
