@@ -78,6 +78,23 @@ pub fn Outer.slot_below_callee(self, program: Program) -> Int {
 }
 
 pub fn judge(program: Program, inner: Inner, outer: Outer) -> Link {
+  // A link is supported exactly when the call can reach the function, and its frame fits.
+  claim (result is :supported(_))
+    == (program.can_reach(outer.callee, inner.function)
+      and if inner.can_grow {
+        outer.slot >= inner.return_slot
+      } else {
+        outer.slot == inner.return_slot
+      })
+
+  // A frame is only guessed if the call names it, it can make the next call, and it fills the
+  // space.
+  claim if result is :bridged(guess) {
+    outer.callee == :named(guess)
+      and program.can_call(guess, inner.function)
+      and outer.slot == inner.return_slot + program.functions[guess].frame_words
+  }
+
   extra_words = outer.slot - inner.return_slot
   fits = extra_words == 0 or (inner.can_grow and extra_words > 0)
   if fits and program.can_reach(outer.callee, inner.function) {
@@ -123,6 +140,9 @@ const gap_score = -12
 pub const close_margin = 4
 
 pub fn Link.score(self) -> Int {
+  // The search relies on this, so as not to list a chain again with a gap in place of a link.
+  claim self is :gap or result > gap_score + close_margin
+
   match self {
     :supported(evidence) => {
       callee_score = if evidence.is_named { named_callee_score } else { pointer_callee_score }

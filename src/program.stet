@@ -28,6 +28,9 @@ pub type Program {
   call_graph: Set<(u32, Callee)>,
 }
   claim every call in @calls { is_real_call(@functions, call) }
+  claim every edge in @call_graph {
+    any call in @calls { edge == (call.caller, call.callee) }
+  }
 
 // Whether the code has this call, and it ends at its return address. The opcodes and sizes here are
 // from MACHINE.md.
@@ -116,6 +119,10 @@ pub fn Program.can_reach(self, callee: Callee, function: u32) -> Bool {
 }
 
 pub fn Program.can_call(self, caller: u32, function: u32) -> Bool {
+  claim if result {
+    any call in @calls { call.caller == caller and @can_reach(call.callee, function) }
+  }
+
   @call_graph.has((caller, :named(function)))
     or (@can_reach(:pointer, function) and @call_graph.has((caller, :pointer)))
 }
