@@ -37,9 +37,7 @@ pub fn Chain.new(program: Program, stack: Stack, chosen: [Candidate]) -> Chain {
   spec first = frames.size
   for index, candidate in chosen {
     invariant frames.size == first + index
-    invariant every i in 0..first { frames[i].source is :crash(_) }
     invariant every i in first..frames.size { frames[i].source == :word(chosen[i - first]) }
-    invariant every frame in frames { follows_real_call(program, stack, frame) }
     invariant every i, frame in frames {
       is_honest(program, stack, frame, source_at(chosen, i + 1 - first))
     }

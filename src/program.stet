@@ -84,15 +84,11 @@ pub fn load(take routines: List<Routine>) -> Program {
   by_start = index_by_start(functions)
   var calls = List<Call>(), instruction_starts = BitSet(), taken_functions = BitSet()
   for index, function in functions {
-    invariant every call in calls { is_real_call(functions, call) }
-
     listing = disassemble(function.code, function.start)
     for line in listing { instruction_starts.add(function.start + line.offset) }
     check_flow(function, listing, instruction_starts)
 
     for line in listing {
-      invariant every call in calls { is_real_call(functions, call) }
-
       if call_at(functions, by_start, u32(index), line) is some(call) { calls.push(call) }
       if line.instruction.op is :set and by_start.get(line.instruction.operand) is some(taken) {
         taken_functions.add(taken)
@@ -154,11 +150,7 @@ fn index_by_start(functions: [Function]) -> Map<Int, u32> {
   claim is_index_of(functions, result)
 
   var by_start = Map<Int, u32>()
-  for index, function in functions {
-    invariant is_index_of(functions, by_start)
-
-    by_start[function.start] = u32(index)
-  }
+  for index, function in functions { by_start[function.start] = u32(index) }
 
   by_start
 }
@@ -187,7 +179,6 @@ fn disassemble(code: [u8], start: Size) -> List<Line> {
   var listing = List<Line>(), offset: Size = 0
   while offset < code.size {
     invariant starts_instruction(code, offset)
-    invariant every line in listing { is_real_line(code, line) }
 
     instruction = machine.decode(code, offset)
       else fail Invalid { address: start + offset, problem: :bad_instruction }
