@@ -52,7 +52,7 @@ data Refusal { message: Text }
 
 fn print_trace(program_file: Path, stack_file: Path, options: TraceOptions) {
   loaded = load(io.read(program_file))
-  var dump = Stack(io.read(stack_file), options.sp?.value) catch stack.Misfit(misfit) {
+  var dump = read_stack(stack_file, options.sp?.value) catch stack.Misfit(misfit) {
     fail Refusal { message: misfit.message }
   }
 
@@ -63,6 +63,15 @@ fn print_trace(program_file: Path, stack_file: Path, options: TraceOptions) {
     add(line)
     add("\n")
   }))
+}
+
+fn read_stack(file: Path, sp: u32?) -> Stack {
+  max_bytes = machine.stack_words * machine.word_size
+  bytes = io.read(file, max_bytes: max_bytes) catch io.Error { reason: :too_large, .. } {
+    fail stack.Misfit.out_of_range
+  }
+
+  Stack(bytes, sp)
 }
 
 fn assemble(source_file: Path) {
