@@ -1,5 +1,7 @@
 import random
+import ./assembler
 import ./crashes { Filler }
+import ./emulator
 
 fn slots_of(found: Chain, keep: fn(Size) -> Bool) -> List<Size> {
   var slots = List<Size>()
@@ -60,4 +62,13 @@ test "nearly all surviving frames are found, and few leftovers are" {
   expect leftovers > 300
   expect 100 * right >= 97 * surviving
   expect 100 * (proposed - right) <= 17 * leftovers
+}
+
+test "a crash in `enter` has no frame of its own yet" {
+  source = "fn main\nenter 3\ncall huge\nret\nfn huge\nenter 0xffffffff\nret"
+  loaded = program.load(assembler.assemble(source))
+  :crashed(:overflow, dump) = emulator.run(loaded, 9) else panic("it overflows")
+  best = recover(loaded, dump, 3).best
+  expect best.frames.map(frame => frame.function) == [1, 0]
+  expect best.frames.all(frame => frame.link is :supported(_))
 }
