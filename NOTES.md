@@ -11,6 +11,20 @@
    Bytes inside another instruction that only look like a call don't count.
 2. Frames appear in strict stack order, innermost first.
 3. A link that the code can't support is shown as a gap.
-4. A guessed frame is always marked, so I can rely on a frame that has no mark.
-5. An undamaged stack, with its registers, gives the true chain, whatever earlier calls left in it.
+4. A guessed frame is always marked, so I can rely on a frame that has no mark, unless the damage
+   forged an address that fits.
+5. An undamaged stack, with its registers, gives the true chain, whatever earlier calls left in it,
+   as long as the code supports each of its links.
 6. No damage to either file makes the command crash or hang.
+
+## Other rules
+- A call through a pointer only supports a function whose address appears in a `set`. If the program
+  computes an address some other way, that link is a gap.
+- One lost frame is guessed between frames of fixed size. Two in a row, or one that can grow or is
+  just above one that can, leave a gap.
+- A `--pc` that isn't at an instruction, or whose frame contradicts those that the base forces, is
+  ignored, and the report says so.
+- An alternative is printed only where it differs from the best chain.
+- Ten or more identical frames in a row are folded to the first, a count and the last.
+- `assemble` and `crash` don't write their binary output to a terminal. `crash` exits with 1 if the
+  program finishes, or outlasts `--max-steps`, which is 100 million by default.
