@@ -108,6 +108,8 @@ pub fn Program.function_at(self, address: u32) -> u32? {
 
 // A call through a pointer is taken to reach any function whose address the code takes.
 pub fn Program.can_reach(self, callee: Callee, function: u32) -> Bool {
+  claim if callee is :named(target) { result == (target == function) }
+
   match callee {
     :named(target) => target == function
     :pointer => @taken_functions.has(function)
