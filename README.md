@@ -51,7 +51,7 @@ option or a file that can't be read.
 4. src/search.stet finds the best chains by dynamic programming, in one sweep up the stack.
 5. src/chain.stet attaches the evidence and marks the guesses, and src/report.stet prints them.
 
-A full 16 MiB stack takes about 0.01 s if it's noise, and 0.2 s if it's two million recursive frames.
+A full 16 MiB stack takes under 0.1 s if it's noise, and 0.3 s if it's two million recursive frames.
 If every word is a random return address into 11 MB of code, it takes about 8 s and 450 MB.
 
 ## How far to trust it
