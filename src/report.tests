@@ -1,5 +1,7 @@
 import random
+import /bench/workload { Shape, Workload }
 import ./crashes { Filler }
+import ./plain/trace as plain
 
 fn report_text(program: Program, stack: Stack, found: Recovery) -> Text {
   var text = ""
@@ -60,4 +62,28 @@ test "an alternative shows each frame that the best chain lacks" (seed: u32) {
       expect found.best.frames.has(frame) or text.contains(report.describe(frame))
     }
   }
+}
+
+fn check_against_plain(loaded: Program, dump: Stack, max_alternatives: u8) {
+  expect report_text(loaded, dump, recovery.recover(loaded, dump, max_alternatives))
+    == plain.report_text(loaded, dump, max_alternatives)
+}
+
+test "a damaged crash gives the plain version's report" (seed: u32, filler: Filler) {
+  var rng = random.new(seed)
+  crash = crashes.generate(edit rng, crashes.large)
+  for _ in 0..10 {
+    var dump = crash.damaged(edit rng, filler)
+    if rng.chance(0.2) { dump.pc = rng.choice(crash.program.calls)?.return_address }
+    check_against_plain(crash.program, dump, u8(rng.below(6)))
+  }
+}
+
+test "a small copy of the timed load gives the plain version's report" (seed: u32, shape: Shape) {
+  var rng = random.new(seed)
+  made = Workload(edit rng, rng.between(4, if rng.chance(0.8) { 30 } else { 600 }))
+  written = made.dump(edit rng, shape, 3000, junk_spacing: 500)
+  var dump = Stack(written.bytes)
+  (dump.pc, dump.fp) = (written.pc, written.fp)
+  check_against_plain(program.load(made.routines), dump, u8(rng.below(6)))
 }

@@ -1,0 +1,213 @@
+// Words a recovery for a person to read, a line at a time.
+import ./chain { Chain, Frame, starts_at_crash }
+import ./link { Evidence, Outer }
+import ../machine { address_text }
+import ../program { Program }
+import ./recovery { Recovery }
+import ../stack { Stack }
+
+const guess_mark = "  [guessed]"
+const min_folded_frames = 8
+
+pub data Report { program: read Program, stack: read Stack }
+
+pub fn Report.write<E>(self, found: Recovery, print: fn(Str) fails E) {
+  best = found.best
+  addresses = found.candidate_count.with_noun("address", "addresses")
+  print("Screened {words(@stack.word_count())}, and found {addresses} after a call.")
+  if @stack.pc is some(pc) and not starts_at_crash(best.frames) {
+    reason = if @program.function_at(pc) is none {
+      "no instruction starts there"
+    } else {
+      "its frame doesn't fit this stack"
+    }
+
+    print("Ignored pc {address_text(pc)}, since {reason}.")
+  }
+
+  used = best.frames.count(frame => frame.source is :word(_))
+  leftovers = (found.candidate_count - used).with_noun("leftover", "leftovers")
+  print("\nBest chain, innermost first (score {best.score()}, passing over {leftovers}):")
+  @write_frames(best, 0, best.frames.size, print)
+
+  for index, other in found.alternatives {
+    print("\nAlternative {index + 1} (score {other.score()}):")
+    @write_difference(other, best, print)
+  }
+
+  if found.has_more_alternatives {
+    print("\nThere are more close alternatives than --alternatives allows.")
+  } else if found.alternatives.is_empty() {
+    print("\nThere are no close alternatives.")
+  }
+}
+
+// Writes an alternative from the frame where it leaves the best chain, until it joins it again.
+fn Report.write_difference<E>(self, other: Chain, best: Chain, print: fn(Str) fails E) {
+  var shared = 0, end = other.frames.size, best_end = best.frames.size
+  while shared < min(end, best_end) and other.frames[shared].source == best.frames[shared].source {
+    shared += 1
+  }
+
+  while shared < min(end, best_end) and other.frames[end - 1] == best.frames[best_end - 1] {
+    end -= 1
+    best_end -= 1
+  }
+
+  first = max(shared - 1, 0)
+  if first > 0 {
+    print("(as in the best chain, up to #{number_of(best, first) - 1})")
+  }
+
+  @write_frames(other, first, end, print)
+  if end < other.frames.size {
+    print("(as in the best chain, from its #{number_of(best, best_end)})")
+  }
+}
+
+// Writes frames first..end with their links, and whichever ends of the chain they reach.
+fn Report.write_frames<E>(self, shown: Chain, first: Size, end: Size, print: fn(Str) fails E) {
+  if first == 0 and not starts_at_crash(shown.frames) {
+    print("    : GAP: the place of the crash is unknown{@callee_hint(@outer(shown, 0))}")
+  }
+
+  var index = first, number = number_of(shown, first)
+  while index < end {
+    @write_frame(shown, index, number, print)
+    number += rows(shown.frames[index])
+
+    // A deep recursion is shown by its first and last frames.
+    repeats = count_repeats(shown, index, end)
+    if repeats > min_folded_frames {
+      folded = repeats - 1
+      summary = "to #{number + folded - 1} repeat #{number - 1}, with the same evidence"
+      print(frame_line(number, summary, shown.is_guessed(index)))
+      index += folded
+      number += folded
+    }
+
+    index += 1
+  }
+
+  if end == shown.frames.size { print("base of the stack") }
+}
+
+// Counts the frames just after this one that differ from it only in their slots.
+fn count_repeats(shown: Chain, index: Size, end: Size) -> Size {
+  frame = shown.frames[index]
+  (:word(candidate), :supported(_)) = (frame.source, frame.link) else return 0
+  for next in index + 1..end {
+    other = shown.frames[next]
+    is_repeat = other.source is :word(word)
+      and word.call == candidate.call
+      and other.link == frame.link
+      and shown.is_guessed(next) == shown.is_guessed(index)
+    if not is_repeat { return next - index - 1 }
+  }
+
+  end - index - 1
+}
+
+fn Report.write_frame<E>(self, shown: Chain, index: Size, number: Int, print: fn(Str) fails E) {
+  frame = shown.frames[index]
+  outer = @outer(shown, index + 1)
+  is_last = index + 1 == shown.frames.size
+  print(frame_line(number, @describe(frame), shown.is_guessed(index)))
+  match frame.link {
+    :supported(evidence) => print("    | {@evidence_text(frame.function, evidence, is_last)}")
+    :gap => print("    : GAP: the code supports no link here{@callee_hint(outer)}")
+    :bridged(middle) => {
+      lost_at = @stack.address_of(outer.slot_below_callee(@program))
+      print(
+        "    ? {@name(middle)} can call {@name(frame.function)}; {@size_text(frame.function, none)}"
+      )
+      print(
+        frame_line(
+          number + 1,
+          "{@name(middle)}  return address lost at {address_text(lost_at)}",
+          true,
+        )
+      )
+      print("    ? {@call_text(middle, is_last)}; {@size_text(middle, none)}")
+    }
+  }
+}
+
+fn frame_line(number: Int, description: Str, is_guessed: Bool) -> Text {
+  "#{number} {description}{if is_guessed { guess_mark } else { "" }}"
+}
+
+fn Report.describe(self, frame: Frame) -> Text {
+  start = @program.functions[frame.function].start
+  (address, origin) = match frame.source {
+    :crash(pc) => (pc, "crashed at {address_text(pc)}")
+    :word(candidate) => {
+      word = @stack.word(candidate.slot)
+      (
+        word,
+        "return address {address_text(word)} at {address_text(@stack.address_of(candidate.slot))}",
+      )
+    }
+  }
+
+  "{@name(frame.function)}+0x{(address - start).hex(1)}  {origin}"
+}
+
+fn Report.evidence_text(self, function: u32, evidence: Evidence, is_last: Bool) -> Text {
+  call = if evidence.is_named {
+    @call_text(function, is_last)
+  } else {
+    "a call through a pointer can reach {@name(function)}"
+  }
+
+  frame_link = if evidence.has_frame_link {
+    "the frame link agrees"
+  } else {
+    "no frame link confirms it"
+  }
+
+  "{call}; {@size_text(function, evidence.grown_words)}; {frame_link}"
+}
+
+fn Report.call_text(self, function: u32, is_last: Bool) -> Text {
+  if is_last {
+    "the machine starts in {@name(function)}"
+  } else {
+    "the call names {@name(function)}"
+  }
+}
+
+fn Report.size_text(self, function: u32, grown_words: Size?) -> Text {
+  frame = "its {@program.functions[function].frame_words}-word frame"
+  if grown_words is some(grown) {
+    "{frame} fits if it grew by {words(grown)}"
+  } else {
+    "{frame} fits exactly"
+  }
+}
+
+// The call above a gap still says which function the missing frames begin with.
+fn Report.callee_hint(self, outer: Outer) -> Text {
+  match outer.callee {
+    :named(function) => "; the next call names {@name(function)}"
+    :pointer => "; the next call is through a pointer"
+  }
+}
+
+// The frame at this index, or else the base, as the outer end of a link.
+fn Report.outer(self, shown: Chain, index: Size) -> Outer {
+  frame = shown.frames.get(index) else return Outer.of_base(@stack)
+  :word(candidate) = frame.source else panic("no link leads to the crash")
+  Outer.of_candidate(@program, candidate)
+}
+
+fn Report.name(self, function: u32) -> Str { @program.functions[function].name }
+
+// A bridge's guessed frame takes a number too.
+fn rows(frame: Frame) -> Int {
+  if frame.link is :bridged(_) { 2 } else { 1 }
+}
+
+fn number_of(shown: Chain, index: Size) -> Int { shown.frames[..index].sum(frame => rows(frame)) }
+
+fn words(count: Int) -> Text { count.with_noun("word", "words") }
