@@ -3,7 +3,7 @@ must not panic
 
 import cursor
 
-const magic = "SSR1"
+pub const magic = "SSR1"
 
 // Names are printed in reports, so they can't hold anything that a terminal would act on.
 pub type Name = Text where is_name(it)

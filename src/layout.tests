@@ -1,0 +1,46 @@
+import random { Rng }
+import ./image { Routine }
+
+// Names are short and long, and the code is any bytes, which may look like a header.
+fn any_routines(edit rng: Rng, count: Size) -> List<Routine> {
+  lookalike = image.encode([Routine { name: "f", code: [1, 2] }])[first_header..].list()
+  List.filled_by(count, _ => Routine {
+    name: "f".repeat(1 + rng.below(if rng.chance(0.1) { 300 } else { 9 })),
+    code: match rng.below(8) {
+      0 => lookalike
+      1 => rng.bytes(rng.below(3 * page_bytes))
+      else => rng.bytes(rng.below(12))
+    },
+  })
+}
+
+test "the layout is the same however the image is divided" (seed: u32, part_bytes: u8) {
+  var rng = random.new(seed)
+  routines = any_routines(edit rng, 1 + rng.below(if rng.chance(0.2) { 600 } else { 30 }))
+  bytes = image.encode(routines)
+  layout = Layout.read(:memory(bytes), 20 + 4 * Int(part_bytes))
+
+  var address: u32 = code_start
+  for function, routine in routines {
+    expect layout.start(function) == address
+    for offset in 0..routine.code.size {
+      expect layout.function_at(address) == u32(function)
+      expect (layout.function_starting_at(address) is not none) == (offset == 0)
+      address += 1
+    }
+  }
+
+  expect layout.function_at(code_start - 1) is none and layout.function_at(address) is none
+  expect layout.piece_offsets == List.filled_by(routines.size.ceil_div(piece_functions) + 1, k => {
+    Size(image.encode(routines.first_items(k * piece_functions)).size)
+  })
+}
+
+test "an image that's cut short, has extra bytes or miscounts is refused" (seed: u32) {
+  var rng = random.new(seed)
+  var bytes = image.encode(any_routines(edit rng, 3))
+  expect Layout.read(:memory(bytes[..rng.below(bytes.size)]), 40) fails Malformed {}
+  expect Layout.read(:memory(bytes + rng.bytes(1 + rng.below(20))), 40) fails Malformed {}
+  bytes[rng.below(first_header)] ^= 1
+  expect Layout.read(:memory(bytes), 40) fails Malformed {}
+}
