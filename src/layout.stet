@@ -2,7 +2,7 @@
 //
 // A header can only be found from the one before it. So that all cores can help, each one guesses
 // where the first header is in its part of the file, and a guess is used if the part before agrees.
-import masks
+import hint
 import ./image { magic }
 import ./machine { code_start, stack_bottom }
 import ./source { Source, map_jobs }
@@ -16,16 +16,20 @@ const first_header = 12
 // Functions are decoded in pieces of this many.
 pub const piece_functions = 256
 
-const page_bytes = 512
-const search_width = 16
+// A function takes at least an `enter` and a `ret`.
+pub const min_code_bytes = 6
+
+const block_bytes = 64
+const page_bytes = 2048
 
 pub type Layout {
   pub readonly function_count: Size,
 
-  // The address of each function, and then the end of the code, as often as a search may read it.
+  // The address of each function, and then the end of the code.
   starts: List<u32>,
 
-  // The function that has the first byte of each page of the code.
+  // These say which function has the last byte of each block, and the first byte of each page.
+  blocks: List<Block>,
   pages: List<u32>,
 
   // Where each piece starts in the image, and then where the image ends.
@@ -45,7 +49,7 @@ pub fn Layout.read(file: Source, part_bytes: Size = 1 << 16) -> Layout {
 
   var starts = List<u32>(), piece_offsets = List<Size>()
   var offset: Size = first_header, address: Size = code_start
-  starts.reserve_exact(guesses.sum(guess => guess?.headers.size else 0) + search_width)
+  starts.reserve_exact(guesses.sum(guess => guess?.headers.size else 0) + 1)
   for job, guess in take guesses {
     part_start = job * part_bytes
     if offset >= part_start + part_bytes { continue }
@@ -58,7 +62,7 @@ pub fn Layout.read(file: Source, part_bytes: Size = 1 << 16) -> Layout {
       if starts.size % piece_functions == 0 { piece_offsets.push(part_start + header.offset) }
       starts.push(u32(address))
       address += header.code_size
-      if address > stack_bottom { fail Malformed {} }
+      if address > stack_bottom or header.code_size < min_code_bytes { fail Malformed {} }
     }
 
     offset = part.end
@@ -67,12 +71,21 @@ pub fn Layout.read(file: Source, part_bytes: Size = 1 << 16) -> Layout {
   function_count = starts.size
   if top.load_le64(magic.size) != function_count { fail Malformed {} }
   piece_offsets.push(offset)
-  starts.grow_by(search_width, u32(address))
-  Layout { function_count, pages: index_pages(starts[..=function_count]), starts, piece_offsets }
+  starts.push(u32(address))
+  Layout {
+    function_count,
+    blocks: index_blocks(starts),
+    pages: index_pages(starts),
+    starts,
+    piece_offsets,
+  }
 }
 
 // One more than the last function gives the end of the code.
 pub inline fn Layout.start(self, function: Size) -> u32 { @starts[function] }
+
+// The start of each of these functions, and the end of the last.
+pub inline fn Layout.starts_of(self, first: Size, end: Size) -> [u32] { @starts[first..=end] }
 
 pub inline fn Layout.code_end(self) -> u32 { @start(@function_count) }
 
@@ -80,21 +93,62 @@ pub inline fn Layout.code_end(self) -> u32 { @start(@function_count) }
 pub inline fn Layout.function_at(self, address: u32) -> u32? {
   if not code_start <= address < @code_end() { return none }
 
-  var function = Size(@pages[(address - code_start) / page_bytes])
-  loop {
-    next = @starts[function + 1..][..search_width]
-    passed = masks.bitmask_x16(k => next[k] <= address).count_ones()
-    function += passed
-    if passed < search_width { return u32(function) }
-  }
+  offset = address - code_start
+  block = @blocks[offset / block_bytes]
+  var function = block.function(@pages[offset / page_bytes]) - u32(block.starts_after(offset))
+  while @starts[function] > address { function -= 1 }
+  function
 }
 
 pub inline fn Layout.function_starting_at(self, address: u32) -> u32? {
+  offset = address -% code_start
+  block = try @blocks.get(offset / block_bytes)
+  if block.starts_at(offset) { return block.function(@pages[offset / page_bytes]) }
+
+  // Only a very short function shares its first block with the start of another.
+  hint.cold_path()
   function = try @function_at(address)
   if @start(function) == address { function } else { none }
 }
 
-// Counts the functions that begin by the start of each page, which takes no unpredictable branch.
+// The high 9 bits are the low bits of a function's number, which are enough within a page. The low
+// 7 are 0 unless the function starts in the block, and then they're 64 more than its place there.
+data Block { bits: u16 }
+
+inline fn Block.inside(function: Size) -> Block { Block { bits: u16(function % 512 * 128) } }
+
+inline fn Block.at_start(function: Size, offset: u32) -> Block {
+  Block { bits: Block.inside(function).bits | start_bits(offset) }
+}
+
+inline fn start_bits(offset: u32) -> u16 { u16(block_bytes + offset % block_bytes) }
+inline fn Block.starts_at(self, offset: u32) -> Bool { @bits % 128 == start_bits(offset) }
+inline fn Block.starts_after(self, offset: u32) -> Bool { @bits % 128 > start_bits(offset) }
+
+inline fn Block.function(self, first_in_page: u32) -> u32 {
+  first_in_page + (u32(@bits / 128) -% first_in_page) % 512
+}
+
+// Each function writes more blocks than it has, and the next one writes over those.
+simd fn index_blocks(starts: [u32]) -> List<Block> {
+  stride = 16
+  block_count = Int(starts[starts.size - 1] - code_start).ceil_div(block_bytes)
+  var blocks = List.filled(block_count + stride, Block { bits: 0 })
+  for function in 0..starts.size - 1 {
+    offset = starts[function] - code_start
+    for first in offset / block_bytes
+        ..=(starts[function + 1] - 1 - code_start) / block_bytes by stride {
+      edit row = blocks[first..first + stride]
+      for k in 0..stride { row[k] = Block.inside(function) }
+    }
+
+    blocks[offset / block_bytes] = Block.at_start(function, offset)
+  }
+
+  blocks.truncate(block_count)
+  blocks
+}
+
 fn index_pages(starts: [u32]) -> List<u32> {
   page_count = Int(starts[starts.size - 1] - code_start).ceil_div(page_bytes)
   var pages = List.filled(page_count + 1, u32(0)), latest: u32 = 0

@@ -3,13 +3,13 @@ import ./image { Routine }
 
 // Names are short and long, and the code is any bytes, which may look like a header.
 fn any_routines(edit rng: Rng, count: Size) -> List<Routine> {
-  lookalike = image.encode([Routine { name: "f", code: [1, 2] }])[first_header..].list()
+  lookalike = image.encode([Routine { name: "f", code: [1; 6] }])[first_header..].list()
   List.filled_by(count, _ => Routine {
     name: "f".repeat(1 + rng.below(if rng.chance(0.1) { 300 } else { 9 })),
     code: match rng.below(8) {
       0 => lookalike
-      1 => rng.bytes(rng.below(3 * page_bytes))
-      else => rng.bytes(rng.below(12))
+      1 => rng.bytes(min_code_bytes + rng.below(1200))
+      else => rng.bytes(min_code_bytes + rng.below(12))
     },
   })
 }
@@ -43,4 +43,12 @@ test "an image that's cut short, has extra bytes or miscounts is refused" (seed:
   expect Layout.read(:memory(bytes + rng.bytes(1 + rng.below(20))), 40) fails Malformed {}
   bytes[rng.below(first_header)] ^= 1
   expect Layout.read(:memory(bytes), 40) fails Malformed {}
+}
+
+test "a page can be full of the shortest functions" {
+  routines = List.filled(1500, Routine { name: "f", code: [0; min_code_bytes] })
+  layout = Layout.read(:memory(image.encode(routines)))
+  for offset in 0..routines.size * min_code_bytes {
+    expect layout.function_at(u32(code_start + offset)) == u32(offset / min_code_bytes)
+  }
 }
