@@ -1,5 +1,6 @@
 // Makes a large random program, and damaged stacks for it, without running anything.
 import random { Rng }
+import /src/emulator { Dump }
 import /src/image { Routine }
 import /src/machine { Instruction, code_start, stack_top, word_size }
 
@@ -14,8 +15,6 @@ pub type Workload {
   sites: List<List<Site>>,
   taken: List<Size>,
 }
-
-pub data Dump { bytes: List<u8>, pc: u32, fp: u32 }
 
 // A runaway recursion goes through functions 1, 2 and 3.
 pub type Shape = varied | runaway

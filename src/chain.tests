@@ -1,15 +1,22 @@
 import sim
 import tasks
 import ./assembler { assemble }
+import ./code_map { Call }
+import ./inputs
 
 // The stack has main's one return address in slots 0 and 2.
 fn accepts(slots: List<u32>) -> Bool {
   tasks.isolated(() => {
     var bytes = List<u8>()
     for word in [0x1000a, 0, 0x1000a, 0, 0] { bytes.put_le32(u32(word)) }
-    loaded = program.load(assemble("fn main\nenter 0\ncall main\nret"))
-    chosen = slots.map(slot => Candidate { slot, call: 0 })
-    Chain(loaded, Stack(bytes), chosen).frames.size == slots.size
+    map = inputs.map_of(program.load(assemble("fn main\nenter 0\ncall main\nret")))
+    chosen = slots.map(slot => Candidate {
+      slot,
+      address: 0x1000a,
+      call: Call { caller: 0, callee: :named(0) },
+    })
+
+    Chain(map, Stack(bytes), chosen).frames.size == slots.size
   }) catch tasks.StopReport(_) {
     false
   }

@@ -54,7 +54,7 @@ pub inline fn CodeMap.call_before(self, address: u32) -> Call? {
 
 // A call through a pointer is taken to reach any function whose address the code takes.
 pub inline fn CodeMap.can_reach(self, callee: Callee, function: u32) -> Bool {
-  claim if callee is :named(target) { result == (target == function) }
+  tested claim if callee is :named(target) { result == (target == function) }
 
   match callee {
     :named(target) => target == function
@@ -67,9 +67,15 @@ pub simd fn CodeMap.can_call(self, caller: u32, function: u32) -> Bool {
   @piece_of(caller).has_call(@start(caller), @start(caller + 1), function, other_callee)
 }
 
-// Returns the function that has an instruction which starts at this address. That takes its code,
-// so it needs the image again.
-pub fn CodeMap.instruction_at(self, file: Source, address: u32) -> u32? {
+// The function is none if no instruction starts at the address.
+pub data Pc { address: u32, function: u32? }
+
+// This takes the function's code, so it needs the image again.
+pub fn CodeMap.locate(self, file: Source, address: u32) -> Pc {
+  Pc { address, function: @instruction_at(file, address) }
+}
+
+fn CodeMap.instruction_at(self, file: Source, address: u32) -> u32? {
   function = try @layout.function_at(address)
   (number, index) = (function / piece_functions, function % piece_functions)
   start = @start(function)

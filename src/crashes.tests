@@ -2,8 +2,9 @@
 import random { Rng }
 import ./assembler
 import ./emulator
+import ./inputs
 import ./program { Program }
-import ./stack { Stack }
+import ./plain/stack { Stack }
 
 pub data Crash { program: Program, stack: Stack, live_slots: List<Size> }
 pub data Shape { functions: Size, max_locals: Size, max_calls: Size }
@@ -13,7 +14,9 @@ pub const large = Shape { functions: 12, max_locals: 30, max_calls: 80 }
 
 pub fn generate(edit rng: Rng, shape: Shape) -> Crash {
   loaded = program.load(assembler.assemble(random_source(edit rng, shape)))
-  :crashed(:trap, dump) = emulator.run(loaded, 100_000) else panic("the program ends with a trap")
+  :crashed(:trap, written) =
+    emulator.run(loaded, 100_000) else panic("the program ends with a trap")
+  dump = inputs.stack_of(written)
   Crash { live_slots: follow_frame_links(dump), program: loaded, stack: dump }
 }
 

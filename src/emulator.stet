@@ -1,7 +1,6 @@
 // Runs a program until it crashes, so that there's a real stack to reconstruct.
 import ./machine { Instruction, code_start, stack_bottom, stack_top, word_size }
 import ./program { Program }
-import ./stack { Stack }
 
 pub table Fault  | message: Str {
   trap           | "a trap"
@@ -12,7 +11,10 @@ pub table Fault  | message: Str {
   bad_return     | "a return to a bad address"
 }
 
-pub type Outcome = crashed(Fault, Stack) | finished | still_running
+// The bytes are the memory from sp up.
+pub data Dump { bytes: List<u8>, pc: u32, fp: u32 }
+
+pub type Outcome = crashed(Fault, Dump) | finished | still_running
 
 // An instruction that faults changes nothing, so pc, sp and fp describe the moment before it.
 type Cpu {
@@ -110,11 +112,8 @@ fn Cpu.leave(edit self, program: Program) -> u32 {
   address
 }
 
-fn Cpu.dump(self) -> Stack {
+fn Cpu.dump(self) -> Dump {
   var bytes = List<u8>()
   for word in reverse @memory[..=index_of(@sp)] { bytes.put_le32(word) }
-  var dump = Stack(bytes) catch _ { panic("sp stays inside the stack") }
-  dump.pc = @pc
-  dump.fp = @fp
-  dump
+  Dump { bytes, pc: @pc, fp: @fp }
 }

@@ -5,7 +5,7 @@ fn run_source(source: Str) -> Outcome {
   run(program.load(assemble(source.replace(",", "\n"))), 100)
 }
 
-fn words_of(dump: Stack) -> List<u32> { List.filled_by(dump.word_count(), slot => dump.word(slot)) }
+fn words_of(dump: Dump) -> List<u32> { dump.bytes.load_le32s(word => word) }
 
 test "a frame is laid out as MACHINE.md says, over what an earlier call left" {
   source = "fn main, enter 1, set r1 7, store r1 0, call early, set r2 late, callr r2, ret,"
@@ -18,7 +18,7 @@ test "a frame is laid out as MACHINE.md says, over what an earlier call left" {
 
 fn ending(body: Str) -> Text {
   match run_source("fn main, enter 0, {body}") {
-    :crashed(fault, dump) => "{fault.name} with {dump.word_count()} words"
+    :crashed(fault, dump) => "{fault.name} with {words_of(dump).size} words"
     :finished => "finished"
     :still_running => "running"
   }

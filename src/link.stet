@@ -1,6 +1,7 @@
 // Judges whether a return address can belong to a frame below it, and scores the evidence.
 import ./machine
-import ./program { Callee, Program }
+import ./code_map { CodeMap }
+import ./program { Callee }
 import ./screen { Candidate }
 import ./stack { Stack }
 
@@ -27,27 +28,27 @@ pub type Link =
   | gap
 
 // Returns none if pc is unknown, or isn't at an instruction.
-pub fn Inner.of_crash(program: Program, stack: Stack) -> Inner? {
+pub fn Inner.of_crash(map: CodeMap, stack: Stack) -> Inner? {
   pc = try stack.pc
-  function = try program.function_at(pc)
+  function = try pc.function
 
   // Until its `enter` has run, a function has only its return address, and fp is its caller's.
-  if pc == program.functions[function].start {
+  if pc.address == map.start(function) {
     return Inner { function, return_slot: 0, can_grow: false, linked_slot: none }
   }
 
-  Inner.of_frame(program, stack, function, first_slot: 0, frame_link: stack.fp)
+  Inner.of_frame(map, stack, function, first_slot: 0, frame_link: stack.fp)
 }
 
 // The frame that a candidate returns to starts just above it, and the link to it is just below.
-pub fn Inner.of_candidate(program: Program, stack: Stack, candidate: Candidate) -> Inner {
+pub fn Inner.of_candidate(map: CodeMap, stack: Stack, candidate: Candidate) -> Inner {
   frame_link = if candidate.slot == 0 { stack.fp } else { stack.word(candidate.slot - 1) }
-  function = program.calls[candidate.call].caller
-  Inner.of_frame(program, stack, function, first_slot: candidate.slot + 1, frame_link: frame_link)
+  function = candidate.call.caller
+  Inner.of_frame(map, stack, function, first_slot: candidate.slot + 1, frame_link: frame_link)
 }
 
 fn Inner.of_frame(
-  program: Program,
+  map: CodeMap,
   stack: Stack,
   function: u32,
   first_slot: Size,
@@ -55,14 +56,14 @@ fn Inner.of_frame(
 ) -> Inner {
   Inner {
     function,
-    return_slot: first_slot + program.functions[function].frame_words - 1,
-    can_grow: program.functions[function].can_grow,
+    return_slot: first_slot + map.frame_words(function) - 1,
+    can_grow: map.can_grow(function),
     linked_slot: if frame_link is some(address) { stack.slot_after_link(address) } else { none },
   }
 }
 
-pub fn Outer.of_candidate(program: Program, candidate: Candidate) -> Outer {
-  Outer { slot: candidate.slot, callee: program.calls[candidate.call].callee }
+pub fn Outer.of_candidate(candidate: Candidate) -> Outer {
+  Outer { slot: candidate.slot, callee: candidate.call.callee }
 }
 
 pub fn Outer.of_base(stack: Stack) -> Outer {
@@ -70,17 +71,17 @@ pub fn Outer.of_base(stack: Stack) -> Outer {
 }
 
 // The highest slot that's below the callee's frame. It's negative if that frame reaches sp.
-pub fn Outer.slot_below_callee(self, program: Program) -> Int {
+pub fn Outer.slot_below_callee(self, map: CodeMap) -> Int {
   @slot - match @callee {
-    :named(function) => program.functions[function].frame_words
+    :named(function) => map.frame_words(function)
     :pointer => machine.frame_overhead
   }
 }
 
-pub fn judge(program: Program, inner: Inner, outer: Outer) -> Link {
+pub fn judge(map: CodeMap, inner: Inner, outer: Outer) -> Link {
   // A link is supported exactly when the call can reach the function, and its frame fits.
-  claim (result is :supported(_))
-    == (program.can_reach(outer.callee, inner.function)
+  tested claim (result is :supported(_))
+    == (map.can_reach(outer.callee, inner.function)
       and if inner.can_grow {
         outer.slot >= inner.return_slot
       } else {
@@ -89,15 +90,15 @@ pub fn judge(program: Program, inner: Inner, outer: Outer) -> Link {
 
   // A frame is only guessed if the call names it, it can make the next call, and it fills the
   // space.
-  claim if result is :bridged(guess) {
+  tested claim if result is :bridged(guess) {
     outer.callee == :named(guess)
-      and program.can_call(guess, inner.function)
-      and outer.slot == inner.return_slot + program.functions[guess].frame_words
+      and map.can_call(guess, inner.function)
+      and outer.slot == inner.return_slot + map.frame_words(guess)
   }
 
   extra_words = outer.slot - inner.return_slot
   fits = extra_words == 0 or (inner.can_grow and extra_words > 0)
-  if fits and program.can_reach(outer.callee, inner.function) {
+  if fits and map.can_reach(outer.callee, inner.function) {
     return :supported(Evidence {
       is_named: outer.callee is :named(_),
       grown_words: if inner.can_grow { extra_words } else { none },
@@ -107,9 +108,9 @@ pub fn judge(program: Program, inner: Inner, outer: Outer) -> Link {
 
   // A frame that can grow would fit almost any distance, so it's no ground for a guess.
   :named(middle) = outer.callee else return :gap
-  if inner.can_grow or program.functions[middle].can_grow { return :gap }
-  if extra_words != program.functions[middle].frame_words { return :gap }
-  if program.can_call(middle, inner.function) { :bridged(middle) } else { :gap }
+  if inner.can_grow or map.can_grow(middle) { return :gap }
+  if extra_words != map.frame_words(middle) { return :gap }
+  if map.can_call(middle, inner.function) { :bridged(middle) } else { :gap }
 }
 
 // Whether the outer frame has to be live if the inner one is: its return address is in the one slot
@@ -141,7 +142,7 @@ pub const close_margin = 4
 
 pub fn Link.score(self) -> Int {
   // The search relies on this, so as not to list a chain again with a gap in place of a link.
-  claim self is :gap or result > gap_score + close_margin
+  tested claim self is :gap or result > gap_score + close_margin
 
   match self {
     :supported(evidence) => {

@@ -1,6 +1,8 @@
 import random
 import ./assembler { assemble }
 import ./crashes
+import ./inputs { Inputs }
+import ./plain/stack as plain
 
 // These are functions 0 to 3, and their frames take 3, 4, 5 and at least 2 words.
 const source = """
@@ -27,7 +29,7 @@ const source = """
 // Judges a frame whose return address should be in slot 10, and whose frame link says 12.
 fn judged(function: u32, slot: Size, callee: Callee) -> Link {
   inner = Inner { function, return_slot: 10, can_grow: function == 3, linked_slot: 12 }
-  judge(program.load(assemble(source)), inner, Outer { slot, callee })
+  judge(inputs.map_of(program.load(assemble(source))), inner, Outer { slot, callee })
 }
 
 fn supported(is_named: Bool, grown_words: Size?, has_frame_link: Bool) -> Link {
@@ -52,9 +54,10 @@ test judged {
 }
 
 fn return_slot_at(pc: u32?) -> Size? {
-  var dump = Stack(List.filled(40, u8(0)))
+  var dump = plain.Stack(List.filled(40, u8(0)))
   dump.pc = pc
-  Inner.of_crash(program.load(assemble(source)), dump)?.return_slot
+  Inputs { map, stack } = Inputs(program.load(assemble(source)), dump)
+  Inner.of_crash(map, stack)?.return_slot
 }
 
 test return_slot_at {
@@ -67,12 +70,13 @@ test return_slot_at {
 test "each link of a real, undamaged stack forces the next frame" (seed: u32) {
   var rng = random.new(seed)
   crash = crashes.generate(edit rng, crashes.large)
-  var inner = Inner.of_crash(crash.program, crash.stack) else panic("pc is known")
-  for candidate in screen.screen(crash.program, crash.stack) {
+  Inputs { map, stack } = Inputs(crash.program, crash.stack)
+  var inner = Inner.of_crash(map, stack) else panic("pc is known")
+  for candidate in screen.screen(map, stack) {
     if not crash.live_slots.has(candidate.slot) { continue }
-    expect judge(crash.program, inner, Outer.of_candidate(crash.program, candidate)).forces_outer()
-    inner = Inner.of_candidate(crash.program, crash.stack, candidate)
+    expect judge(map, inner, Outer.of_candidate(candidate)).forces_outer()
+    inner = Inner.of_candidate(map, stack, candidate)
   }
 
-  expect judge(crash.program, inner, Outer.of_base(crash.stack)).forces_outer()
+  expect judge(map, inner, Outer.of_base(stack)).forces_outer()
 }

@@ -3,12 +3,15 @@ import cli
 import io
 import system
 import ./assembler
+import ./code_map { CodeMap, Pc }
 import ./emulator
 import ./image
+import ./layout { Malformed }
 import ./machine { address_text }
 import ./program { Program }
 import ./recovery
 import ./report { Report }
+import ./source { Source }
 import ./stack { Stack }
 
 // Recovers a plausible call chain from a damaged stack.
@@ -51,18 +54,47 @@ Address is FromText {
 data Refusal { message: Text }
 
 fn print_trace(program_file: Path, stack_file: Path, options: TraceOptions) {
-  loaded = load(io.read(program_file))
+  (map, pc) = read_map(program_file, options.pc?.value)
   var dump = read_stack(stack_file, options.sp?.value) catch stack.Misfit(misfit) {
     fail Refusal { message: misfit.message }
   }
 
-  dump.pc = options.pc?.value
+  dump.pc = pc
   dump.fp = options.fp?.value
-  found = recovery.recover(loaded, dump, options.alternatives)
-  io.with_stdout(add => Report { program: loaded, stack: dump }.write(found, line => {
+  found = recovery.recover(map, dump, options.alternatives)
+  io.with_stdout(add => Report { map, stack: dump }.write(found, line => {
     add(line)
     add("\n")
   }))
+}
+
+fn read_map(file: Path, pc: u32?) -> (CodeMap, Pc?) {
+  read_in_place(file, bytes => map_of(bytes, pc)) else {
+    bytes = Source.memory(io.read(file))
+    return map_of(bytes, pc) catch Malformed(_) {
+      _ = load(bytes.read(0, bytes.size()))
+      panic("the plain loader refuses whatever the map does")
+    }
+  }
+}
+
+fn map_of(bytes: Source, pc: u32?) -> (CodeMap, Pc?) {
+  map = CodeMap.read(bytes)
+  located: Pc? = if pc is some(address) { map.locate(bytes, address) } else { none }
+  (map, located)
+}
+
+// Returns none if this isn't an ordinary file, if it changes meanwhile or if anything else fails.
+// The caller then reads it whole, which copes with the first two and reports the rest.
+fn read_in_place<T: Owned, E>(path: Path, work: fn(Source) -> T fails E) -> T? {
+  {
+    before = try io.stat(path)
+    if before.kind is not :file { return none }
+    result = work(:file(io.open(path), try Size.of(before.size)))
+    if io.stat(path) == before { result } else { none }
+  } catch _ {
+    none
+  }
 }
 
 fn read_stack(file: Path, sp: u32?) -> Stack {
@@ -90,9 +122,8 @@ fn crash(program_file: Path, options: CrashOptions) {
     :still_running => fail Refusal {
       message: "the program didn't crash in {options.max_steps} steps",
     }
-    :crashed(fault, dump) => {
-      (some(pc), some(fp)) = (dump.pc, dump.fp) else panic("the emulator knows its registers")
-      write_binary(dump.bytes)
+    :crashed(fault, emulator.Dump { bytes, pc, fp }) => {
+      write_binary(bytes)
       io.print_error("crashed on {fault.message}: --pc {address_text(pc)} --fp {address_text(fp)}")
     }
   }

@@ -2,6 +2,14 @@ import random
 import ./assembler
 import ./crashes { Filler }
 import ./emulator
+import ./inputs { Inputs }
+import ./plain/stack as plain
+import ./program { Program }
+
+fn recovered(loaded: Program, dump: plain.Stack, max_alternatives: u8) -> Recovery {
+  Inputs { map, stack } = Inputs(loaded, dump)
+  recover(map, stack, max_alternatives)
+}
 
 fn slots_of(found: Chain, keep: fn(Size) -> Bool) -> List<Size> {
   var slots = List<Size>()
@@ -15,7 +23,7 @@ fn slots_of(found: Chain, keep: fn(Size) -> Bool) -> List<Size> {
 test "an undamaged stack gives the true chain, with no guess" (seed: u32) {
   var rng = random.new(seed)
   crash = crashes.generate(edit rng, crashes.large)
-  best = recover(crash.program, crash.stack, 3).best
+  best = recovered(crash.program, crash.stack, 3).best
   expect slots_of(best, index => not best.is_guessed(index)) == crash.live_slots
   expect best.frames.size == crash.live_slots.size + 1
   expect best.frames.all(frame => frame.link is :supported(evidence) and evidence.has_frame_link)
@@ -25,7 +33,7 @@ test "a frame with no mark was really live, whatever junk is written" (seed: u32
   var rng = random.new(seed)
   crash = crashes.generate(edit rng, crashes.large)
   for _ in 0..10 {
-    found = recover(crash.program, crash.damaged(edit rng, :junk), 3)
+    found = recovered(crash.program, crash.damaged(edit rng, :junk), 3)
     for shown in [found.best] + found.alternatives {
       unmarked = slots_of(shown, index => not shown.is_guessed(index))
       expect unmarked.all(slot => crash.live_slots.has(slot))
@@ -38,7 +46,7 @@ test "there's always a chain, and the alternatives follow in order" (seed: u32, 
   crash = crashes.generate(edit rng, crashes.large)
   var dump = crash.damaged(edit rng, filler)
   if rng.chance(0.5) { dump.pc = rng.choice(crash.program.calls)?.return_address }
-  found = recover(crash.program, dump, 3)
+  found = recovered(crash.program, dump, 3)
   scores = [found.best.score()] + found.alternatives.map(other => other.score())
   expect scores.reversed().is_sorted() and scores.size <= 4
 }
@@ -50,7 +58,7 @@ test "nearly all surviving frames are found, and few leftovers are" {
     var rng = random.new(seed)
     crash = crashes.generate(edit rng, crashes.large)
     dump = crash.damaged(edit rng, :junk)
-    found = recover(crash.program, dump, 0)
+    found = recovered(crash.program, dump, 0)
     slots = slots_of(found.best, _ => true)
     surviving += crash.live_slots.count(slot => dump.word(slot) == crash.stack.word(slot))
     proposed += slots.size
@@ -68,7 +76,7 @@ test "a crash in `enter` has no frame of its own yet" {
   source = "fn main\nenter 3\ncall huge\nret\nfn huge\nenter 0xffffffff\nret"
   loaded = program.load(assembler.assemble(source))
   :crashed(:overflow, dump) = emulator.run(loaded, 9) else panic("it overflows")
-  best = recover(loaded, dump, 3).best
+  best = recovered(loaded, inputs.stack_of(dump), 3).best
   expect best.frames.map(frame => frame.function) == [1, 0]
   expect best.frames.all(frame => frame.link is :supported(_))
 }

@@ -2,27 +2,27 @@
 import ./chain { Chain, Frame, starts_at_crash }
 import ./link { Evidence, Outer }
 import ./machine { address_text }
-import ./program { Program }
+import ./code_map { CodeMap }
 import ./recovery { Recovery }
 import ./stack { Stack }
 
 const guess_mark = "  [guessed]"
 const min_folded_frames = 8
 
-pub data Report { program: read Program, stack: read Stack }
+pub data Report { map: read CodeMap, stack: read Stack }
 
 pub fn Report.write<E>(self, found: Recovery, print: fn(Str) fails E) {
   best = found.best
   addresses = found.candidate_count.with_noun("address", "addresses")
   print("Screened {words(@stack.word_count())}, and found {addresses} after a call.")
   if @stack.pc is some(pc) and not starts_at_crash(best.frames) {
-    reason = if @program.function_at(pc) is none {
+    reason = if pc.function is none {
       "no instruction starts there"
     } else {
       "its frame doesn't fit this stack"
     }
 
-    print("Ignored pc {address_text(pc)}, since {reason}.")
+    print("Ignored pc {address_text(pc.address)}, since {reason}.")
   }
 
   used = best.frames.count(frame => frame.source is :word(_))
@@ -99,7 +99,7 @@ fn count_repeats(shown: Chain, index: Size, end: Size) -> Size {
   for next in index + 1..end {
     other = shown.frames[next]
     is_repeat = other.source is :word(word)
-      and word.call == candidate.call
+      and word.address == candidate.address
       and other.link == frame.link
       and shown.is_guessed(next) == shown.is_guessed(index)
     if not is_repeat { return next - index - 1 }
@@ -117,7 +117,7 @@ fn Report.write_frame<E>(self, shown: Chain, index: Size, number: Int, print: fn
     :supported(evidence) => print("    | {@evidence_text(frame.function, evidence, is_last)}")
     :gap => print("    : GAP: the code supports no link here{@callee_hint(outer)}")
     :bridged(middle) => {
-      lost_at = @stack.address_of(outer.slot_below_callee(@program))
+      lost_at = @stack.address_of(outer.slot_below_callee(@map))
       print(
         "    ? {@name(middle)} can call {@name(frame.function)}; {@size_text(frame.function, none)}"
       )
@@ -138,7 +138,7 @@ fn frame_line(number: Int, description: Str, is_guessed: Bool) -> Text {
 }
 
 fn Report.describe(self, frame: Frame) -> Text {
-  start = @program.functions[frame.function].start
+  start = @map.start(frame.function)
   (address, origin) = match frame.source {
     :crash(pc) => (pc, "crashed at {address_text(pc)}")
     :word(candidate) => {
@@ -178,7 +178,7 @@ fn Report.call_text(self, function: u32, is_last: Bool) -> Text {
 }
 
 fn Report.size_text(self, function: u32, grown_words: Size?) -> Text {
-  frame = "its {@program.functions[function].frame_words}-word frame"
+  frame = "its {@map.frame_words(function)}-word frame"
   if grown_words is some(grown) {
     "{frame} fits if it grew by {words(grown)}"
   } else {
@@ -198,10 +198,10 @@ fn Report.callee_hint(self, outer: Outer) -> Text {
 fn Report.outer(self, shown: Chain, index: Size) -> Outer {
   frame = shown.frames.get(index) else return Outer.of_base(@stack)
   :word(candidate) = frame.source else panic("no link leads to the crash")
-  Outer.of_candidate(@program, candidate)
+  Outer.of_candidate(candidate)
 }
 
-fn Report.name(self, function: u32) -> Str { @program.functions[function].name }
+fn Report.name(self, function: u32) -> Text { @map.name(function).utf8_lossy() }
 
 // A bridge's guessed frame takes a number too.
 fn rows(frame: Frame) -> Int {

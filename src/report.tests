@@ -1,11 +1,16 @@
 import random
 import /bench/workload { Shape, Workload }
 import ./crashes { Filler }
+import ./inputs { Inputs }
+import ./plain/stack as plain_stack
 import ./plain/trace as plain
+import ./program { Program }
 
-fn report_text(program: Program, stack: Stack, found: Recovery) -> Text {
+fn report_text(loaded: Program, dump: plain_stack.Stack, max_alternatives: u8) -> Text {
+  Inputs { map, stack } = Inputs(loaded, dump)
   var text = ""
-  Report { program, stack }.write(found, line => text.add("{line}\n"))
+  found = recovery.recover(map, stack, max_alternatives)
+  Report { map, stack }.write(found, line => text.add("{line}\n"))
   text
 }
 
@@ -16,9 +21,9 @@ fn addresses_in(line: Str) -> (u32, u32)? {
 }
 
 // Walks the code by the sizes in MACHINE.md, without the decoder or the loader's list of calls.
-fn follows_call(program: Program, address: u32) -> Bool {
+fn follows_call(loaded: Program, address: u32) -> Bool {
   sizes = [1, 5, 2, 1, 5, 2, 5, 6, 6, 6, 6, 6, 6]
-  code = program.functions.flat_map(function => function.code)
+  code = loaded.functions.flat_map(function => function.code)
   var offset = 0
   while offset < code.size {
     opcode = code[offset]
@@ -34,7 +39,7 @@ test "what's printed keeps the rules" (seed: u32, filler: Filler) {
   crash = crashes.generate(edit rng, crashes.large)
   dump = crash.damaged(edit rng, filler)
   var last_slot = -1
-  for line in report_text(crash.program, dump, recovery.recover(crash.program, dump, 3)).lines() {
+  for line in report_text(crash.program, dump, 3).lines() {
     if line.is_empty() { last_slot = -1 }
     if line.contains("lost") { expect line.ends_with("[guessed]") }
 
@@ -53,8 +58,9 @@ test "an alternative shows each frame that the best chain lacks" (seed: u32) {
   var rng = random.new(seed)
   crash = crashes.generate(edit rng, crashes.large)
   dump = crash.damaged(edit rng, :forged_addresses)
-  found = recovery.recover(crash.program, dump, 3)
-  report = Report { program: crash.program, stack: dump }
+  Inputs { map, stack } = Inputs(crash.program, dump)
+  found = recovery.recover(map, stack, 3)
+  report = Report { map, stack }
   for other in found.alternatives {
     var text = ""
     report.write_difference(other, found.best, line => text.add(line))
@@ -64,8 +70,8 @@ test "an alternative shows each frame that the best chain lacks" (seed: u32) {
   }
 }
 
-fn check_against_plain(loaded: Program, dump: Stack, max_alternatives: u8) {
-  expect report_text(loaded, dump, recovery.recover(loaded, dump, max_alternatives))
+fn check_against_plain(loaded: Program, dump: plain_stack.Stack, max_alternatives: u8) {
+  expect report_text(loaded, dump, max_alternatives)
     == plain.report_text(loaded, dump, max_alternatives)
 }
 
@@ -82,8 +88,6 @@ test "a damaged crash gives the plain version's report" (seed: u32, filler: Fill
 test "a small copy of the timed load gives the plain version's report" (seed: u32, shape: Shape) {
   var rng = random.new(seed)
   made = Workload(edit rng, rng.between(4, if rng.chance(0.8) { 30 } else { 600 }))
-  written = made.dump(edit rng, shape, 3000, junk_spacing: 500)
-  var dump = Stack(written.bytes)
-  (dump.pc, dump.fp) = (written.pc, written.fp)
+  dump = inputs.stack_of(made.dump(edit rng, shape, 3000, junk_spacing: 500))
   check_against_plain(program.load(made.routines), dump, u8(rng.below(6)))
 }

@@ -1,12 +1,15 @@
 import random
 import ./assembler { assemble }
+import ./inputs
+import ./program { Program }
 
-fn plain_screen(program: Program, words: [u32]) -> List<Candidate> {
+fn plain_screen(loaded: Program, words: [u32]) -> List<Candidate> {
   var candidates = List<Candidate>()
   for slot, word in words {
-    for position, call in program.calls {
+    for call in loaded.calls {
       if call.return_address == word {
-        candidates.push(Candidate { slot: u32(slot), call: u32(position) })
+        found = Call { caller: call.caller, callee: call.callee }
+        candidates.push(Candidate { slot: u32(slot), address: word, call: found })
       }
     }
   }
@@ -30,6 +33,6 @@ test "screening matches testing every word against every call" (seed: u32, size:
   }
 
   for word in words { bytes.put_le32(word) }
-  expect screen(loaded, Stack(bytes)) == plain_screen(loaded, words[..size])
-  expect screen(loaded, Stack(bytes, sp: 0x7f00_0000)) == plain_screen(loaded, words)
+  expect screen(inputs.map_of(loaded), Stack(bytes)) == plain_screen(loaded, words[..size])
+  expect screen(inputs.map_of(loaded), Stack(bytes, sp: 0x7f00_0000)) == plain_screen(loaded, words)
 }

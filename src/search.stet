@@ -8,21 +8,22 @@
 // Each node keeps its few best paths. It doesn't try every node below it, since a frame of fixed
 // size can only link to one slot, and the rest are summed up in running rankings.
 import ./link { Inner, Link, Outer }
-import ./program { Callee, Program }
+import ./code_map { CodeMap }
+import ./program { Callee }
 import ./screen { Candidate }
 import ./stack { Stack }
 
 // Returns the best chain and those that are close to it, best first, up to `count` of them.
 // It returns none at all if the crash's frame contradicts the frames that the base forces.
 pub fn best_chains(
-  program: Program,
+  map: CodeMap,
   stack: Stack,
   candidates: [Candidate],
   count: Size,
 ) -> List<List<Candidate>> {
   require count > 0
 
-  nodes = Nodes { program, stack, candidates }
+  nodes = Nodes { map, stack, candidates }
   var sweep = Sweep { count, frame_ends: nodes.frame_ends() }
 
   // If the crash's frame is unknown, any node can follow it, after a gap.
@@ -35,21 +36,17 @@ pub fn best_chains(
 type Node = u32
 const crash_node: Node = 0
 
-type Nodes { program: read Program, stack: read Stack, candidates: [Candidate] }
+type Nodes { map: read CodeMap, stack: read Stack, candidates: [Candidate] }
 
 fn Nodes.base(self) -> Node { u32(@candidates.size + 1) }
 
 fn Nodes.inner(self, node: Node) -> Inner? {
-  if node == crash_node { return Inner.of_crash(@program, @stack) }
-  Inner.of_candidate(@program, @stack, @candidates[node - 1])
+  if node == crash_node { return Inner.of_crash(@map, @stack) }
+  Inner.of_candidate(@map, @stack, @candidates[node - 1])
 }
 
 fn Nodes.outer(self, node: Node) -> Outer {
-  if node == @base() {
-    Outer.of_base(@stack)
-  } else {
-    Outer.of_candidate(@program, @candidates[node - 1])
-  }
+  if node == @base() { Outer.of_base(@stack) } else { Outer.of_candidate(@candidates[node - 1]) }
 }
 
 fn Nodes.known_inner(self, node: Node) -> Inner {
@@ -57,7 +54,7 @@ fn Nodes.known_inner(self, node: Node) -> Inner {
 }
 
 fn Nodes.link(self, node: Node, outer: Outer) -> Link {
-  link.judge(@program, @known_inner(node), outer)
+  link.judge(@map, @known_inner(node), outer)
 }
 
 // The lowest slot that a node can link to.
@@ -82,7 +79,7 @@ fn Nodes.frame_ends(self) -> List<FrameEnd> {
 fn Nodes.forced_slot(self, node: Node, inner: Inner) -> Size? {
   slot = if inner.can_grow { try inner.linked_slot } else { inner.return_slot }
   outer = try @outer_at(slot, above: node)
-  if link.judge(@program, inner, outer).forces_outer() { slot } else { none }
+  if link.judge(@map, inner, outer).forces_outer() { slot } else { none }
 }
 
 fn Nodes.outer_at(self, slot: Size, above: Node) -> Outer? {
@@ -92,7 +89,7 @@ fn Nodes.outer_at(self, slot: Size, above: Node) -> Outer? {
   rest = @candidates[above..]
   distance = try Size.of(slot - (try rest.first()).slot)
   found = try rest.get(rest.first_items(distance).partition_point(each => each.slot < slot))
-  if found.slot == slot { Outer.of_candidate(@program, found) } else { none }
+  if found.slot == slot { Outer.of_candidate(found) } else { none }
 }
 
 // `previous` is the position in Sweep.paths of this path without its last node.
@@ -161,7 +158,7 @@ fn Sweep.visit(edit self, nodes: Nodes, node: Node) {
   if not @try_forced_links(nodes, outer, first_here) {
     @try_grown_frames(nodes, outer)
     @try_bridges(nodes, outer)
-    @try_gaps(outer.slot_below_callee(nodes.program))
+    @try_gaps(outer.slot_below_callee(nodes.map))
   }
 
   for entry in @arriving.entries {
@@ -178,7 +175,7 @@ fn Sweep.open(edit self, nodes: Nodes, end: FrameEnd) {
   inner = nodes.known_inner(end.node)
   if not inner.can_grow { return }
   for callee in [Callee.named(inner.function), :pointer] {
-    if not nodes.program.can_reach(callee, inner.function) { continue }
+    if not nodes.map.can_reach(callee, inner.function) { continue }
     edit ranking = @growing.get_or_insert(callee, Ranking {})
     for path in @first_path[end.node]..@first_path[end.node + 1] {
       ranking.offer(Entry { score: @paths[path].score, path }, @count)
@@ -221,7 +218,7 @@ fn Sweep.try_grown_frames(edit self, nodes: Nodes, outer: Outer) {
 }
 
 fn Sweep.try_bridges(edit self, nodes: Nodes, outer: Outer) {
-  lost_slot = outer.slot_below_callee(nodes.program)
+  lost_slot = outer.slot_below_callee(nodes.map)
   var index = @frame_ends.partition_point(end => end.slot < lost_slot)
   while @frame_ends.get(index) is some(end) and end.slot == lost_slot {
     index += 1

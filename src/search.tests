@@ -1,16 +1,35 @@
 import random
 import ./crashes { Filler }
+import ./inputs { Inputs }
+import ./plain/link as plain
+import ./plain/screen as plain_screen
+import ./plain/stack as plain_stack
+import ./program { Program }
+
+// The slots of each chain's return addresses.
+fn chosen_slots(loaded: Program, dump: plain_stack.Stack, count: Size) -> List<List<Size>> {
+  Inputs { map, stack } = Inputs(loaded, dump)
+  chains = best_chains(map, stack, screen.screen(map, stack), count)
+  chains.map(chain => chain.map(each => Size(each.slot)))
+}
 
 // A slow model, which judges every pair of nodes, and then scores every subset of the candidates.
 // steps[i][j] is the score for going straight from node i to node j, or none if the rules forbid
 // it.
-fn model_steps(program: Program, stack: Stack, candidates: [Candidate]) -> List<List<Int?>> {
-  var inners: List<Inner?> = [Inner.of_crash(program, stack)]
-  for candidate in candidates { inners.push(Inner.of_candidate(program, stack, candidate)) }
-  outers =
-    candidates.map(candidate => Outer.of_candidate(program, candidate)) + [Outer.of_base(stack)]
+fn model_steps(
+  loaded: Program,
+  stack: plain_stack.Stack,
+  candidates: [plain_screen.Candidate],
+) -> List<List<Int?>> {
+  var inners: List<plain.Inner?> = [plain.Inner.of_crash(loaded, stack)]
+  for candidate in candidates {
+    inners.push(plain.Inner.of_candidate(loaded, stack, candidate))
+  }
+
+  outers = candidates.map(candidate => plain.Outer.of_candidate(loaded, candidate))
+    + [plain.Outer.of_base(stack)]
   links = inners.map(inner => outers.map(outer => {
-    if inner is some(known) { link.judge(program, known, outer) } else { Link.gap }
+    if inner is some(known) { plain.judge(loaded, known, outer) } else { plain.Link.gap }
   }))
 
   var steps = List.filled(inners.size, List<Int?>.filled(inners.size + 1, none))
@@ -19,7 +38,7 @@ fn model_steps(program: Program, stack: Stack, candidates: [Candidate]) -> List<
       found = links[i][j]
       if links[i].any(other => other.forces_outer()) and not found.forces_outer() { continue }
       if links.any(row => row[j].forces_inner()) and not found.forces_inner() { continue }
-      overlaps = inner is some(known) and known.return_slot > outers[j].slot_below_callee(program)
+      overlaps = inner is some(known) and known.return_slot > outers[j].slot_below_callee(loaded)
       if found is :gap and overlaps { continue }
       steps[i][j + 1] = found.score()
     }
@@ -39,18 +58,21 @@ fn model_score(steps: [List<Int?>], subset: Int) -> Int? {
   score + (try steps[last][steps.size])
 }
 
-fn check_against_model(program: Program, stack: Stack, count: Size) {
-  candidates = screen.screen(program, stack)
+fn check_against_model(loaded: Program, stack: plain_stack.Stack, count: Size) {
+  candidates = plain_screen.screen(loaded, stack)
   if candidates.size > 11 { return }  // The model takes exponential time.
 
-  steps = model_steps(program, stack, candidates)
+  steps = model_steps(loaded, stack, candidates)
   scores = List.filled_by(1 << candidates.size, subset => model_score(steps, subset))
   ranked = scores.filter_map(score => score).sorted().reversed()
   expected = ranked.filter(score => score >= ranked[0] - link.close_margin)
 
-  chains = best_chains(program, stack, candidates, count)
-  subsets =
-    chains.map(chain => chain.sum(each => 1 << (candidates.find(each) else panic("invented"))))
+  chains = chosen_slots(loaded, stack, count)
+  subsets = chains.map(
+    chain => chain.sum(
+      slot => 1 << (candidates.find_where(each => each.slot == slot) else panic("invented"))
+    )
+  )
   expect subsets.map(subset => scores[subset] else panic("forbidden"))
     == expected.first_items(count)
   expect Set.of(subsets).size == subsets.size
@@ -69,6 +91,5 @@ test "the search finds what trying every chain finds" (seed: u32, filler: Filler
 test "an undamaged stack gives the true chain, and no other" (seed: u32) {
   var rng = random.new(seed)
   crash = crashes.generate(edit rng, crashes.large)
-  chains = best_chains(crash.program, crash.stack, screen.screen(crash.program, crash.stack), 5)
-  expect chains.map(chain => chain.map(each => Size(each.slot))) == [crash.live_slots]
+  expect chosen_slots(crash.program, crash.stack, 5) == [crash.live_slots]
 }

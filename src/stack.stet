@@ -1,11 +1,12 @@
 // What's left of a crashed program: its raw stack, and whichever registers are known.
+import ./code_map { Pc }
 import ./machine { stack_bottom, stack_top, word_size }
 
 // A slot is a word's position in the stack. Slot 0 is at sp, so callers have higher slots.
 pub type Stack {
   pub readonly bytes: List<u8>,
   pub readonly sp: Int,
-  pub pc: u32? = none,
+  pub pc: Pc? = none,
   pub fp: u32? = none,
 } where stack_bottom <= sp < stack_top, sp % word_size == 0, bytes.size <= stack_top - sp
 

@@ -3,7 +3,7 @@
 import ./link { Inner, Link, Outer }
 import ../program { Callee, Program, entry_function }
 import ./screen { Candidate }
-import ../stack { Stack }
+import ./stack { Stack }
 
 pub type Source = crash(pc: u32) | word(Candidate)
 

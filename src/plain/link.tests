@@ -2,7 +2,7 @@
 import ../machine
 import ../program { Callee, Program }
 import ./screen { Candidate }
-import ../stack { Stack }
+import ./stack { Stack }
 
 // The inner end of a link: a frame, and where its own return address should be.
 pub data Inner {

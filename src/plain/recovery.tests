@@ -3,7 +3,7 @@ import ./chain { Chain }
 import ../program { Program }
 import ./screen
 import ./search
-import ../stack { Stack }
+import ./stack { Stack }
 
 pub data Recovery {
   candidate_count: Size,

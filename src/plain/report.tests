@@ -4,7 +4,7 @@ import ./link { Evidence, Outer }
 import ../machine { address_text }
 import ../program { Program }
 import ./recovery { Recovery }
-import ../stack { Stack }
+import ./stack { Stack }
 
 const guess_mark = "  [guessed]"
 const min_folded_frames = 8

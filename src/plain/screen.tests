@@ -1,6 +1,6 @@
 // Finds the words of a stack that directly follow a call instruction.
 import ../program { Program }
-import ../stack { Stack }
+import ./stack { Stack }
 
 // A word that may be a return address. Its call is a position in Program.calls.
 pub data Candidate { slot: u32, call: u32 }

@@ -10,7 +10,7 @@
 import ./link { Inner, Link, Outer }
 import ../program { Callee, Program }
 import ./screen { Candidate }
-import ../stack { Stack }
+import ./stack { Stack }
 
 // Returns the best chain and those that are close to it, best first, up to `count` of them.
 // It returns none at all if the crash's frame contradicts the frames that the base forces.

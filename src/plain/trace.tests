@@ -1,7 +1,7 @@
 // The modules in this folder are the plain version of `trace`, which keeps everything in memory and
 // does one thing at a time. The tests compare the command's reports with this one's.
 import ../program { Program }
-import ../stack { Stack }
+import ./stack { Stack }
 import ./recovery
 import ./report { Report }
 
