@@ -16,7 +16,7 @@ fn accepts(slots: List<u32>) -> Bool {
       call: Call { caller: 0, callee: :named(0) },
     })
 
-    Chain(map, Stack(bytes), chosen).frames.size == slots.size
+    Chain(map, Stack(bytes), chosen).frame_count() == slots.size
   }) catch tasks.StopReport(_) {
     false
   }

@@ -126,6 +126,11 @@ pub fn Link.forces_inner(self) -> Bool {
   self is :supported(evidence) and evidence.is_named and evidence.grown_words is none
 }
 
+// A bridge's guessed frame takes a number in the report too.
+pub fn Link.rows(self) -> Size {
+  if self is :bridged(_) { 2 } else { 1 }
+}
+
 const named_callee_score = 4
 const pointer_callee_score = 1
 const exact_size_score = 4

@@ -1,5 +1,6 @@
 // The command line. Only this module reads files or prints.
 import cli
+import cores
 import io
 import system
 import ./assembler
@@ -62,10 +63,24 @@ fn print_trace(program_file: Path, stack_file: Path, options: TraceOptions) {
   dump.pc = pc
   dump.fp = options.fp?.value
   found = recovery.recover(map, dump, options.alternatives)
-  io.with_stdout(add => Report { map, stack: dump }.write(found, line => {
-    add(line)
-    add("\n")
-  }))
+  print_report(Report(map, dump, found))
+}
+
+// Each core words a page at a time, and whichever has the next one writes it.
+fn print_report(report: Report) {
+  io.with_stdout(add => {
+    if report.is_long() {
+      cores.fold(
+        report.pages,
+        :in_order,
+        (),
+        page => report.text_of(page),
+        (edit _, take text) => { io.with_stdout(add_page => add_page(text)) },
+      )
+    } else {
+      for page in report.pages { add(report.text_of(page)) }
+    }
+  })
 }
 
 fn read_map(file: Path, pc: u32?) -> (CodeMap, Pc?) {

@@ -7,8 +7,7 @@ import ./stack { Stack }
 
 pub data Recovery {
   candidate_count: Size,
-  best: Chain,
-  alternatives: List<Chain>,
+  chains: List<Chain>,  // The best is first, and the alternatives follow.
   has_more_alternatives: Bool,
 }
 
@@ -27,8 +26,7 @@ pub fn recover(map: CodeMap, stack: Stack, max_alternatives: u8) -> Recovery {
 
   Recovery {
     candidate_count: candidates.size,
-    best: Chain(map, stack, choices[0]),
-    alternatives: choices.first_items(shown)[1..].map(chosen => Chain(map, stack, chosen)),
+    chains: choices.first_items(shown).map(chosen => Chain(map, stack, chosen)),
     has_more_alternatives: choices.size > shown,
   }
 }

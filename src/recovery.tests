@@ -1,5 +1,6 @@
 import random
 import ./assembler
+import ./chain { Frame }
 import ./crashes { Filler }
 import ./emulator
 import ./inputs { Inputs }
@@ -11,10 +12,12 @@ fn recovered(loaded: Program, dump: plain.Stack, max_alternatives: u8) -> Recove
   recover(map, stack, max_alternatives)
 }
 
-fn slots_of(found: Chain, keep: fn(Size) -> Bool) -> List<Size> {
+fn frames_of(found: Chain) -> List<Frame> { found.frames(0, found.frame_count()) }
+
+fn slots_of(found: Chain, keep: fn(Frame) -> Bool) -> List<Size> {
   var slots = List<Size>()
-  for index, frame in found.frames {
-    if frame.source is :word(candidate) and keep(index) { slots.push(candidate.slot) }
+  for frame in frames_of(found) {
+    if frame.source is :word(slot, _) and keep(frame) { slots.push(slot) }
   }
 
   slots
@@ -23,10 +26,11 @@ fn slots_of(found: Chain, keep: fn(Size) -> Bool) -> List<Size> {
 test "an undamaged stack gives the true chain, with no guess" (seed: u32) {
   var rng = random.new(seed)
   crash = crashes.generate(edit rng, crashes.large)
-  best = recovered(crash.program, crash.stack, 3).best
-  expect slots_of(best, index => not best.is_guessed(index)) == crash.live_slots
-  expect best.frames.size == crash.live_slots.size + 1
-  expect best.frames.all(frame => frame.link is :supported(evidence) and evidence.has_frame_link)
+  best = recovered(crash.program, crash.stack, 3).chains[0]
+  expect slots_of(best, frame => not frame.is_guessed) == crash.live_slots
+  expect frames_of(best).size == crash.live_slots.size + 1
+  expect frames_of(best)
+    .all(frame => frame.link is :supported(evidence) and evidence.has_frame_link)
 }
 
 test "a frame with no mark was really live, whatever junk is written" (seed: u32) {
@@ -34,8 +38,8 @@ test "a frame with no mark was really live, whatever junk is written" (seed: u32
   crash = crashes.generate(edit rng, crashes.large)
   for _ in 0..10 {
     found = recovered(crash.program, crash.damaged(edit rng, :junk), 3)
-    for shown in [found.best] + found.alternatives {
-      unmarked = slots_of(shown, index => not shown.is_guessed(index))
+    for shown in found.chains {
+      unmarked = slots_of(shown, frame => not frame.is_guessed)
       expect unmarked.all(slot => crash.live_slots.has(slot))
     }
   }
@@ -47,7 +51,7 @@ test "there's always a chain, and the alternatives follow in order" (seed: u32, 
   var dump = crash.damaged(edit rng, filler)
   if rng.chance(0.5) { dump.pc = rng.choice(crash.program.calls)?.return_address }
   found = recovered(crash.program, dump, 3)
-  scores = [found.best.score()] + found.alternatives.map(other => other.score())
+  scores = found.chains.map(each => each.score())
   expect scores.reversed().is_sorted() and scores.size <= 4
 }
 
@@ -59,7 +63,7 @@ test "nearly all surviving frames are found, and few leftovers are" {
     crash = crashes.generate(edit rng, crashes.large)
     dump = crash.damaged(edit rng, :junk)
     found = recovered(crash.program, dump, 0)
-    slots = slots_of(found.best, _ => true)
+    slots = slots_of(found.chains[0], _ => true)
     surviving += crash.live_slots.count(slot => dump.word(slot) == crash.stack.word(slot))
     proposed += slots.size
     right += slots.count(slot => crash.live_slots.has(slot))
@@ -76,7 +80,7 @@ test "a crash in `enter` has no frame of its own yet" {
   source = "fn main\nenter 3\ncall huge\nret\nfn huge\nenter 0xffffffff\nret"
   loaded = program.load(assembler.assemble(source))
   :crashed(:overflow, dump) = emulator.run(loaded, 9) else panic("it overflows")
-  best = recovered(loaded, inputs.stack_of(dump), 3).best
-  expect best.frames.map(frame => frame.function) == [1, 0]
-  expect best.frames.all(frame => frame.link is :supported(_))
+  best = recovered(loaded, inputs.stack_of(dump), 3).chains[0]
+  expect frames_of(best).map(frame => frame.function) == [1, 0]
+  expect frames_of(best).all(frame => frame.link is :supported(_))
 }

@@ -1,213 +1,143 @@
-// Words a recovery for a person to read, a line at a time.
-import ./chain { Chain, Frame, starts_at_crash }
-import ./link { Evidence, Outer }
-import ./machine { address_text }
+// Words a recovery for a person to read. It's cut into pages, which any core can write.
+import ./chain { Chain, Fold }
 import ./code_map { CodeMap }
+import ./frame_text { Lines }
+import ./machine { address_text }
 import ./recovery { Recovery }
 import ./stack { Stack }
 
-const guess_mark = "  [guessed]"
-const min_folded_frames = 8
+pub type Report {
+  map: read CodeMap,
+  stack: read Stack,
+  found: read Recovery,
+  page_frames: Size,
+  pub readonly pages: List<Page> = [],
+}
 
-pub data Report { map: read CodeMap, stack: read Stack }
+// `chain` is a position in Recovery.chains, and the folds are those that start in first..end.
+pub type Page = text(List<u8>) | frames(chain: Size, first: Size, end: Size, folds: List<Fold>)
 
-pub fn Report.write<E>(self, found: Recovery, print: fn(Str) fails E) {
-  best = found.best
+pub fn Report.new(map: CodeMap, stack: Stack, found: Recovery, page_frames: Size = 1536) -> Report {
+  require page_frames > 0
+
+  var report = Report { map, stack, found, page_frames }
+  report.plan()
+  report
+}
+
+// Whether there's enough to write that other cores would help.
+pub fn Report.is_long(self) -> Bool {
+  @pages.sum(page => if page is :frames(_, first, end, _) { end - first } else { 0 }) > @page_frames
+}
+
+pub simd fn Report.text_of(self, page: Page) -> List<u8> {
+  :frames(chain, first, end, folds) = page else {
+    :text(bytes) = page else panic("there are two kinds of page")
+    return bytes
+  }
+
+  shown = @found.chains[chain]
+  var lines = Lines(@map, @stack, end - first), number = shown.number_of(first), fold: Size = 0
+  for offset, frame in shown.frames(first, end) {
+    index = first + offset
+    if folds.get(fold) is some(hidden) and hidden.first <= index {
+      if index == hidden.first {
+        lines.add_fold(number, hidden.end - hidden.first, frame.is_guessed)
+      }
+
+      if index + 1 == hidden.end { fold += 1 }
+    } else {
+      lines.add_frame(frame, number)
+    }
+
+    number += frame.link.rows()
+  }
+
+  lines.finish()
+}
+
+fn Report.plan(edit self) {
+  found = @found
+  best = found.chains[0]
+  words = @stack.word_count().with_noun("word", "words")
   addresses = found.candidate_count.with_noun("address", "addresses")
-  print("Screened {words(@stack.word_count())}, and found {addresses} after a call.")
-  if @stack.pc is some(pc) and not starts_at_crash(best.frames) {
+  @add_line("Screened {words}, and found {addresses} after a call.")
+  if @stack.pc is some(pc) and not best.starts_at_crash() {
     reason = if pc.function is none {
       "no instruction starts there"
     } else {
       "its frame doesn't fit this stack"
     }
 
-    print("Ignored pc {address_text(pc.address)}, since {reason}.")
+    @add_line("Ignored pc {address_text(pc.address)}, since {reason}.")
   }
 
-  used = best.frames.count(frame => frame.source is :word(_))
+  used = best.frame_count() - Int(best.starts_at_crash())
   leftovers = (found.candidate_count - used).with_noun("leftover", "leftovers")
-  print("\nBest chain, innermost first (score {best.score()}, passing over {leftovers}):")
-  @write_frames(best, 0, best.frames.size, print)
+  @add_line("\nBest chain, innermost first (score {best.score()}, passing over {leftovers}):")
+  @add_frames(0, 0, best.frame_count())
 
-  for index, other in found.alternatives {
-    print("\nAlternative {index + 1} (score {other.score()}):")
-    @write_difference(other, best, print)
+  for chain in 1..found.chains.size {
+    @add_line("\nAlternative {chain} (score {found.chains[chain].score()}):")
+    @add_difference(chain)
   }
 
   if found.has_more_alternatives {
-    print("\nThere are more close alternatives than --alternatives allows.")
-  } else if found.alternatives.is_empty() {
-    print("\nThere are no close alternatives.")
+    @add_line("\nThere are more close alternatives than --alternatives allows.")
+  } else if found.chains.size == 1 {
+    @add_line("\nThere are no close alternatives.")
   }
 }
 
-// Writes an alternative from the frame where it leaves the best chain, until it joins it again.
-fn Report.write_difference<E>(self, other: Chain, best: Chain, print: fn(Str) fails E) {
-  var shared = 0, end = other.frames.size, best_end = best.frames.size
-  while shared < min(end, best_end) and other.frames[shared].source == best.frames[shared].source {
-    shared += 1
-  }
-
-  while shared < min(end, best_end) and other.frames[end - 1] == best.frames[best_end - 1] {
-    end -= 1
-    best_end -= 1
-  }
-
-  first = max(shared - 1, 0)
+// Adds an alternative from the frame where it leaves the best chain, until it joins it again.
+fn Report.add_difference(edit self, chain: Size) {
+  found = @found
+  best = found.chains[0]
+  other = found.chains[chain]
+  (same_inner, same_outer) = other.shared_with(best)
+  first = max(same_inner - 1, 0)
   if first > 0 {
-    print("(as in the best chain, up to #{number_of(best, first) - 1})")
+    @add_line("(as in the best chain, up to #{best.number_of(first) - 1})")
   }
 
-  @write_frames(other, first, end, print)
-  if end < other.frames.size {
-    print("(as in the best chain, from its #{number_of(best, best_end)})")
+  @add_frames(chain, first, other.frame_count() - same_outer)
+  if same_outer > 0 {
+    @add_line("(as in the best chain, from its #{best.number_of(best.frame_count() - same_outer)})")
   }
 }
 
-// Writes frames first..end with their links, and whichever ends of the chain they reach.
-fn Report.write_frames<E>(self, shown: Chain, first: Size, end: Size, print: fn(Str) fails E) {
-  if first == 0 and not starts_at_crash(shown.frames) {
-    print("    : GAP: the place of the crash is unknown{@callee_hint(@outer(shown, 0))}")
+// Adds frames first..end with their links, and whichever ends of the chain they reach.
+fn Report.add_frames(edit self, chain: Size, first: Size, end: Size) {
+  found = @found
+  shown = found.chains[chain]
+  if first == 0 and not shown.starts_at_crash() {
+    var lines = Lines(@map, @stack, 1)
+    lines.add_gap("the place of the crash is unknown", shown.first_outer)
+    @add_text(lines.finish())
   }
 
-  var index = first, number = number_of(shown, first)
-  while index < end {
-    @write_frame(shown, index, number, print)
-    number += rows(shown.frames[index])
-
-    // A deep recursion is shown by its first and last frames.
-    repeats = count_repeats(shown, index, end)
-    if repeats > min_folded_frames {
-      folded = repeats - 1
-      summary = "to #{number + folded - 1} repeat #{number - 1}, with the same evidence"
-      print(frame_line(number, summary, shown.is_guessed(index)))
-      index += folded
-      number += folded
-    }
-
-    index += 1
-  }
-
-  if end == shown.frames.size { print("base of the stack") }
-}
-
-// Counts the frames just after this one that differ from it only in their slots.
-fn count_repeats(shown: Chain, index: Size, end: Size) -> Size {
-  frame = shown.frames[index]
-  (:word(candidate), :supported(_)) = (frame.source, frame.link) else return 0
-  for next in index + 1..end {
-    other = shown.frames[next]
-    is_repeat = other.source is :word(word)
-      and word.address == candidate.address
-      and other.link == frame.link
-      and shown.is_guessed(next) == shown.is_guessed(index)
-    if not is_repeat { return next - index - 1 }
-  }
-
-  end - index - 1
-}
-
-fn Report.write_frame<E>(self, shown: Chain, index: Size, number: Int, print: fn(Str) fails E) {
-  frame = shown.frames[index]
-  outer = @outer(shown, index + 1)
-  is_last = index + 1 == shown.frames.size
-  print(frame_line(number, @describe(frame), shown.is_guessed(index)))
-  match frame.link {
-    :supported(evidence) => print("    | {@evidence_text(frame.function, evidence, is_last)}")
-    :gap => print("    : GAP: the code supports no link here{@callee_hint(outer)}")
-    :bridged(middle) => {
-      lost_at = @stack.address_of(outer.slot_below_callee(@map))
-      print(
-        "    ? {@name(middle)} can call {@name(frame.function)}; {@size_text(frame.function, none)}"
+  folds = shown.folds(first, end)
+  var start = first
+  while start < end {
+    stop = min(start + @page_frames, end)
+    reached = folds[
+      folds.partition_point(fold => fold.end <= start)..folds.partition_point(
+        fold => fold.first < stop
       )
-      print(
-        frame_line(
-          number + 1,
-          "{@name(middle)}  return address lost at {address_text(lost_at)}",
-          true,
-        )
-      )
-      print("    ? {@call_text(middle, is_last)}; {@size_text(middle, none)}")
-    }
-  }
-}
-
-fn frame_line(number: Int, description: Str, is_guessed: Bool) -> Text {
-  "#{number} {description}{if is_guessed { guess_mark } else { "" }}"
-}
-
-fn Report.describe(self, frame: Frame) -> Text {
-  start = @map.start(frame.function)
-  (address, origin) = match frame.source {
-    :crash(pc) => (pc, "crashed at {address_text(pc)}")
-    :word(candidate) => {
-      word = @stack.word(candidate.slot)
-      (
-        word,
-        "return address {address_text(word)} at {address_text(@stack.address_of(candidate.slot))}",
-      )
-    }
+    ]
+    @pages.push(:frames(chain, start, stop, reached.list()))
+    start = max(stop, reached.last()?.end else stop)
   }
 
-  "{@name(frame.function)}+0x{(address - start).hex(1)}  {origin}"
+  if end == shown.frame_count() { @add_line("base of the stack") }
 }
 
-fn Report.evidence_text(self, function: u32, evidence: Evidence, is_last: Bool) -> Text {
-  call = if evidence.is_named {
-    @call_text(function, is_last)
+fn Report.add_line(edit self, line: Str) { @add_text("{line}\n") }
+
+fn Report.add_text(edit self, text: [u8]) {
+  if edit @pages.last() is some(:text(bytes)) {
+    bytes.extend(text)
   } else {
-    "a call through a pointer can reach {@name(function)}"
-  }
-
-  frame_link = if evidence.has_frame_link {
-    "the frame link agrees"
-  } else {
-    "no frame link confirms it"
-  }
-
-  "{call}; {@size_text(function, evidence.grown_words)}; {frame_link}"
-}
-
-fn Report.call_text(self, function: u32, is_last: Bool) -> Text {
-  if is_last {
-    "the machine starts in {@name(function)}"
-  } else {
-    "the call names {@name(function)}"
+    @pages.push(:text(text.list()))
   }
 }
-
-fn Report.size_text(self, function: u32, grown_words: Size?) -> Text {
-  frame = "its {@map.frame_words(function)}-word frame"
-  if grown_words is some(grown) {
-    "{frame} fits if it grew by {words(grown)}"
-  } else {
-    "{frame} fits exactly"
-  }
-}
-
-// The call above a gap still says which function the missing frames begin with.
-fn Report.callee_hint(self, outer: Outer) -> Text {
-  match outer.callee {
-    :named(function) => "; the next call names {@name(function)}"
-    :pointer => "; the next call is through a pointer"
-  }
-}
-
-// The frame at this index, or else the base, as the outer end of a link.
-fn Report.outer(self, shown: Chain, index: Size) -> Outer {
-  frame = shown.frames.get(index) else return Outer.of_base(@stack)
-  :word(candidate) = frame.source else panic("no link leads to the crash")
-  Outer.of_candidate(candidate)
-}
-
-fn Report.name(self, function: u32) -> Text { @map.name(function).utf8_lossy() }
-
-// A bridge's guessed frame takes a number too.
-fn rows(frame: Frame) -> Int {
-  if frame.link is :bridged(_) { 2 } else { 1 }
-}
-
-fn number_of(shown: Chain, index: Size) -> Int { shown.frames[..index].sum(frame => rows(frame)) }
-
-fn words(count: Int) -> Text { count.with_noun("word", "words") }

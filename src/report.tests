@@ -6,12 +6,16 @@ import ./plain/stack as plain_stack
 import ./plain/trace as plain
 import ./program { Program }
 
-fn report_text(loaded: Program, dump: plain_stack.Stack, max_alternatives: u8) -> Text {
+fn report_text(
+  loaded: Program,
+  dump: plain_stack.Stack,
+  max_alternatives: u8,
+  page_frames: Size = 7,
+) -> Text {
   Inputs { map, stack } = Inputs(loaded, dump)
-  var text = ""
   found = recovery.recover(map, stack, max_alternatives)
-  Report { map, stack }.write(found, line => text.add("{line}\n"))
-  text
+  report = Report(map, stack, found, page_frames)
+  report.pages.flat_map(page => report.text_of(page)).into_text() else panic("reports are ASCII")
 }
 
 // Reads a printed frame's return address, and the address of the word that's said to hold it.
@@ -60,12 +64,17 @@ test "an alternative shows each frame that the best chain lacks" (seed: u32) {
   dump = crash.damaged(edit rng, :forged_addresses)
   Inputs { map, stack } = Inputs(crash.program, dump)
   found = recovery.recover(map, stack, 3)
-  report = Report { map, stack }
-  for other in found.alternatives {
-    var text = ""
-    report.write_difference(other, found.best, line => text.add(line))
-    for frame in other.frames {
-      expect found.best.frames.has(frame) or text.contains(report.describe(frame))
+  sections = report_text(crash.program, dump, 3).split_text("\nAlternative ")
+  best = found.chains[0].frames(0, found.chains[0].frame_count())
+  for number in 1..found.chains.size {
+    shown = sections[number].lines().filter_map(line => addresses_in(line))
+    other = found.chains[number]
+    for frame in other.frames(0, other.frame_count()) {
+      if best.any(each => each.source == frame.source and each.link == frame.link) { continue }
+      expect match frame.source {
+        :crash(pc) => sections[number].contains("crashed at {address_text(pc)}")
+        :word(slot, address) => shown.has((address, u32(stack.address_of(slot))))
+      }
     }
   }
 }
