@@ -126,6 +126,22 @@ pub fn Link.forces_inner(self) -> Bool {
   self is :supported(evidence) and evidence.is_named and evidence.grown_words is none
 }
 
+// As much of a link as the search keeps. A supported one forces neither frame, only the outer one,
+// or each from the other.
+pub type Bond = gap | bridged | loose | outward | mutual
+
+pub inline fn Link.bond(self) -> Bond {
+  tested claim (result is :outward | :mutual) == @forces_outer()
+  tested claim (result is :mutual) == @forces_inner()
+
+  match self {
+    :gap => :gap
+    :bridged(_) => :bridged
+    :supported(_) if @forces_inner() => :mutual
+    :supported(_) => if @forces_outer() { :outward } else { :loose }
+  }
+}
+
 // A bridge's guessed frame takes a number in the report too.
 pub fn Link.rows(self) -> Size {
   if self is :bridged(_) { 2 } else { 1 }

@@ -1,0 +1,94 @@
+// The few best paths to some point of the search, best first.
+//
+// Most points have just the paths of one earlier point, with one more link. So a ranking is a small
+// value that refers to entries which never change, and new ones are only made when two are merged.
+import ./link { Bond, close_margin }
+
+// A path that ends at a node is named by its rank among that node's paths. The bond leads on from
+// there.
+pub data Path { node: u32, rank: u16, bond: Bond }
+
+data Entry { node: u32, rank: u16, bond: Bond, behind: u8 }
+
+const no_node: u32 = 0xffff_ffff
+
+// If `node` or `bond` is given, it takes the place of what the entries say.
+pub type Ranking {
+  pub readonly best: i32 = 0,
+  pub readonly size: u16 = 0,
+  first: u32 = 0,
+  node: u32 = no_node,
+  bond: Bond? = none,
+}
+
+pub fn Ranking.empty() -> Ranking { Ranking {} }
+
+// The one path that has no links yet.
+pub fn Ranking.start() -> Ranking { Ranking { size: 1 } }
+
+// Takes the paths that arrive at a node on through it, which earns `score`.
+pub inline fn Ranking.through(self, node: u32, score: i32) -> Ranking {
+  Ranking { ..self, best: @best + score, node }
+}
+
+pub inline fn Ranking.with_link(self, bond: Bond, score: i32) -> Ranking {
+  Ranking { ..self, best: @best + score, bond }
+}
+
+// Whether paths with this score would all be dropped in a merge with these.
+pub inline fn Ranking.outclasses(self, score: Int) -> Bool {
+  @size > 0 and score < @best - close_margin
+}
+
+// Holds the entries of all rankings. None of those has more than `limit` paths.
+pub type Rankings { limit: u16, entries: List<Entry> }
+
+pub fn Rankings.new(limit: u16) -> Rankings {
+  require limit > 0
+
+  Rankings { limit, entries: [Entry { node: no_node, rank: 0, bond: :gap, behind: 0 }] }
+}
+
+pub inline fn Rankings.score(self, ranking: Ranking, rank: u16) -> i32 {
+  ranking.best - @entries[ranking.first + rank].behind
+}
+
+pub inline fn Rankings.path(self, ranking: Ranking, rank: u16) -> Path {
+  if ranking.node != no_node and ranking.bond is some(bond) {
+    return Path { node: ranking.node, rank, bond }
+  }
+
+  entry = @entries[ranking.first + rank]
+  bond = ranking.bond else entry.bond
+  if ranking.node == no_node {
+    Path { node: entry.node, rank: entry.rank, bond }
+  } else {
+    Path { node: ranking.node, rank, bond }
+  }
+}
+
+// Keeps the best paths of both, and favors the earlier ranking in a tie. A path that isn't close to
+// the best never will be, since the same links will be added to both.
+pub inline fn Rankings.merge(edit self, earlier: Ranking, later: Ranking) -> Ranking {
+  if later.size == 0 or earlier.outclasses(later.best) { return earlier }
+  if earlier.size == 0 or later.outclasses(earlier.best) { return later }
+  if earlier.size == @limit and later.best <= @score(earlier, @limit - 1) { return earlier }
+  @interleave(earlier, later)
+}
+
+fn Rankings.interleave(edit self, earlier: Ranking, later: Ranking) -> Ranking {
+  (first, best) = (u32(@entries.size), max(earlier.best, later.best))
+  var i: u16 = 0, j: u16 = 0
+  while i + j < min(@limit, earlier.size + later.size) {
+    is_earlier = j == later.size or (i < earlier.size and @score(earlier, i) >= @score(later, j))
+    (ranking, rank) = if is_earlier { (earlier, i) } else { (later, j) }
+    behind = best - @score(ranking, rank)
+    if behind > close_margin { break }
+
+    path = @path(ranking, rank)
+    @entries.push(Entry { node: path.node, rank: path.rank, bond: path.bond, behind: u8(behind) })
+    if is_earlier { i += 1 } else { j += 1 }
+  }
+
+  Ranking { best, size: i + j, first }
+}

@@ -1,0 +1,39 @@
+// Each step makes a ranking from earlier ones, which it names by their positions.
+type Step = through(u8, score: u8) | link(u8, Bond, score: u8) | merge(u8, u8)
+
+fn listed(rankings: Rankings, ranking: Ranking) -> List<(Int, Path)> {
+  List.filled_by(ranking.size, rank => {
+    (Int(rankings.score(ranking, u16(rank))), rankings.path(ranking, u16(rank)))
+  })
+}
+
+test "rankings hold what sorted lists of paths would" (steps: List<Step>, limit: u8) {
+  count = 1 + limit % 6
+  var rankings = Rankings(count), made: List<Ranking> = [Ranking.empty(), Ranking.start()]
+  var models = made.map(ranking => listed(rankings, ranking))
+  for node, step in steps {
+    match step {
+      :through(from, score) => {
+        (index, gain) = (from % made.size, Int(score % 7))
+        made.push(made[index].through(u32(node), i32(gain)))
+        models.push(List.filled_by(models[index].size, rank => {
+          (total, path) = models[index][rank]
+          (total + gain, Path { node: u32(node), rank: u16(rank), bond: path.bond })
+        }))
+      }
+      :link(from, bond, score) => {
+        (index, gain) = (from % made.size, Int(score % 7) - 3)
+        made.push(made[index].with_link(bond, i32(gain)))
+        models.push(models[index].map(((total, path)) => (total + gain, Path { ..path, bond })))
+      }
+      :merge(earlier, later) => {
+        (a, b) = (earlier % made.size, later % made.size)
+        made.push(rankings.merge(made[a], made[b]))
+        all = (models[a] + models[b]).sorted_by(each => -each.0)
+        models.push(all.filter(each => each.0 >= all[0].0 - close_margin).first_items(count).list())
+      }
+    }
+  }
+
+  expect made.map(ranking => listed(rankings, ranking)) == models
+}
