@@ -61,8 +61,7 @@ pub fn Chain.new(map: CodeMap, stack: Stack, chosen: [Candidate]) -> Chain {
 
 fn frame_for(map: CodeMap, stack: Stack, candidate: Candidate, outer: Outer) -> Frame {
   // The screen isn't proved, so each address that it found is checked again here.
-  require candidate.slot < stack.word_count()
-  require stack.word(candidate.slot) == candidate.address
+  require candidate.slot < stack.word_count
   require map.call_before(candidate.address) == candidate.call
   tested claim follows_real_call(map, stack, result)
 
@@ -159,9 +158,7 @@ fn Chain.is_repeat(self, index: Size) -> Bool {
 // Whether the frame's return address is on the stack, and follows a real call in its function.
 spec fn follows_real_call(map: CodeMap, stack: Stack, frame: Frame) -> Bool {
   :word(slot, address) = frame.source else return true
-  map.call_before(address)?.caller == frame.function
-    and slot < stack.word_count()
-    and stack.word(slot) == address
+  map.call_before(address)?.caller == frame.function and slot < stack.word_count
 }
 
 // The crash comes before every word of the stack.

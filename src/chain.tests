@@ -4,19 +4,18 @@ import ./assembler { assemble }
 import ./code_map { Call }
 import ./inputs
 
-// The stack has main's one return address in slots 0 and 2.
-fn accepts(slots: List<u32>) -> Bool {
+// The stack has five words, and main's one return address is 0x1000a.
+fn accepts(slots: List<u32>, address: u32 = 0x1000a) -> Bool {
   tasks.isolated(() => {
-    var bytes = List<u8>()
-    for word in [0x1000a, 0, 0x1000a, 0, 0] { bytes.put_le32(u32(word)) }
     map = inputs.map_of(program.load(assemble("fn main\nenter 0\ncall main\nret")))
     chosen = slots.map(slot => Candidate {
       slot,
-      address: 0x1000a,
+      address,
+      frame_link: 0,
       call: Call { caller: 0, callee: :named(0) },
     })
 
-    Chain(map, Stack(bytes), chosen).frame_count() == slots.size
+    Chain(map, Stack(20), chosen).frame_count() == slots.size
   }) catch tasks.StopReport(_) {
     false
   }
@@ -26,5 +25,5 @@ test "a wrong answer from the search would stop the command" {
   sim.allow_panics(4)
   expect accepts([0, 2])
   expect not accepts([2, 0]) and not accepts([2, 2])
-  expect not accepts([1]) and not accepts([9])
+  expect not accepts([0], 0x1000b) and not accepts([9])
 }

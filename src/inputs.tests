@@ -4,18 +4,23 @@ import ./emulator { Dump }
 import ./image { Routine }
 import ./plain/stack as plain
 import ./program { Program }
+import ./screen { Candidate }
 import ./source { Source }
 import ./stack { Stack }
 
-pub data Inputs { map: CodeMap, stack: Stack }
+pub data Inputs { map: CodeMap, stack: Stack, dump: Source }
 
-pub fn Inputs.new(program: Program, dump: plain.Stack) -> Inputs {
+pub fn Inputs.new(program: Program, whole: plain.Stack) -> Inputs {
   file = image_of(program)
   map = CodeMap.read(file)
-  var stack = Stack(dump.bytes, u32(dump.sp))
-  if dump.pc is some(pc) { stack.pc = map.locate(file, pc) }
-  stack.fp = dump.fp
-  Inputs { map, stack }
+  var stack = Stack(whole.bytes.size, u32(whole.sp))
+  if whole.pc is some(pc) { stack.pc = map.locate(file, pc) }
+  stack.fp = whole.fp
+  Inputs { map, stack, dump: :memory(whole.bytes) }
+}
+
+pub fn Inputs.candidates(self) -> List<Candidate> {
+  screen.screen(@map, @stack, @dump, 0, @stack.screened_words())
 }
 
 pub fn map_of(program: Program) -> CodeMap { CodeMap.read(image_of(program)) }

@@ -40,11 +40,16 @@ pub fn Inner.of_crash(map: CodeMap, stack: Stack) -> Inner? {
   Inner.of_frame(map, stack, function, first_slot: 0, frame_link: stack.fp)
 }
 
-// The frame that a candidate returns to starts just above it, and the link to it is just below.
+// The frame that a candidate returns to starts just above it.
 pub fn Inner.of_candidate(map: CodeMap, stack: Stack, candidate: Candidate) -> Inner {
-  frame_link = if candidate.slot == 0 { stack.fp } else { stack.word(candidate.slot - 1) }
   function = candidate.call.caller
-  Inner.of_frame(map, stack, function, first_slot: candidate.slot + 1, frame_link: frame_link)
+  Inner.of_frame(
+    map,
+    stack,
+    function,
+    first_slot: candidate.slot + 1,
+    frame_link: candidate.frame_link,
+  )
 }
 
 fn Inner.of_frame(

@@ -56,7 +56,7 @@ test judged {
 fn return_slot_at(pc: u32?) -> Size? {
   var dump = plain.Stack(List.filled(40, u8(0)))
   dump.pc = pc
-  Inputs { map, stack } = Inputs(program.load(assemble(source)), dump)
+  Inputs { map, stack, .. } = Inputs(program.load(assemble(source)), dump)
   Inner.of_crash(map, stack)?.return_slot
 }
 
@@ -70,9 +70,10 @@ test return_slot_at {
 test "each link of a real, undamaged stack forces the next frame" (seed: u32) {
   var rng = random.new(seed)
   crash = crashes.generate(edit rng, crashes.large)
-  Inputs { map, stack } = Inputs(crash.program, crash.stack)
+  given = Inputs(crash.program, crash.stack)
+  Inputs { map, stack, .. } = given
   var inner = Inner.of_crash(map, stack) else panic("pc is known")
-  for candidate in screen.screen(map, stack) {
+  for candidate in given.candidates() {
     if not crash.live_slots.has(candidate.slot) { continue }
     expect judge(map, inner, Outer.of_candidate(candidate)).forces_outer()
     inner = Inner.of_candidate(map, stack, candidate)

@@ -10,7 +10,7 @@ import ./image
 import ./layout { Malformed }
 import ./machine { address_text }
 import ./program { Program }
-import ./recovery
+import ./recovery { Recovery }
 import ./report { Report }
 import ./source { Source }
 import ./stack { Stack }
@@ -56,14 +56,11 @@ data Refusal { message: Text }
 
 fn print_trace(program_file: Path, stack_file: Path, options: TraceOptions) {
   (map, pc) = read_map(program_file, options.pc?.value)
-  var dump = read_stack(stack_file, options.sp?.value) catch stack.Misfit(misfit) {
+  (crashed, found) = read_stack(stack_file, map, pc, options) catch stack.Misfit(misfit) {
     fail Refusal { message: misfit.message }
   }
 
-  dump.pc = pc
-  dump.fp = options.fp?.value
-  found = recovery.recover(map, dump, options.alternatives)
-  print_report(Report(map, dump, found))
+  print_report(Report(map, crashed, found))
 }
 
 // Each core words a page at a time, and whichever has the next one writes it.
@@ -112,13 +109,21 @@ fn read_in_place<T: Owned, E>(path: Path, work: fn(Source) -> T fails E) -> T? {
   }
 }
 
-fn read_stack(file: Path, sp: u32?) -> Stack {
+fn read_stack(file: Path, map: CodeMap, pc: Pc?, options: TraceOptions) -> (Stack, Recovery) {
+  if read_in_place(file, dump => recover(dump, map, pc, options)) is some(result) { return result }
+
   max_bytes = machine.stack_words * machine.word_size
   bytes = io.read(file, max_bytes: max_bytes) catch io.Error { reason: :too_large, .. } {
     fail stack.Misfit.out_of_range
   }
 
-  Stack(bytes, sp)
+  recover(:memory(bytes), map, pc, options)
+}
+
+fn recover(dump: Source, map: CodeMap, pc: Pc?, options: TraceOptions) -> (Stack, Recovery) {
+  var crashed = Stack(dump.size(), options.sp?.value)
+  (crashed.pc, crashed.fp) = (pc, options.fp?.value)
+  (crashed, recovery.recover(map, crashed, dump, options.alternatives))
 }
 
 fn assemble(source_file: Path) {

@@ -3,7 +3,10 @@ import ./chain { Chain }
 import ./code_map { CodeMap }
 import ./screen
 import ./search
+import ./source { Source, map_jobs }
 import ./stack { Stack }
+
+const block_words = 1 << 15
 
 pub data Recovery {
   candidate_count: Size,
@@ -11,8 +14,11 @@ pub data Recovery {
   has_more_alternatives: Bool,
 }
 
-pub fn recover(map: CodeMap, stack: Stack, max_alternatives: u8) -> Recovery {
-  candidates = screen.screen(map, stack)
+pub fn recover(map: CodeMap, stack: Stack, dump: Source, max_alternatives: u8) -> Recovery {
+  candidates = map_jobs(stack.screened_words().ceil_div(block_words), block => {
+    first = block * block_words
+    screen.screen(map, stack, dump, first, min(first + block_words, stack.screened_words()))
+  }).flatten()
 
   // One more than will be shown says whether any are left out.
   shown = 1 + Int(max_alternatives)
@@ -21,7 +27,7 @@ pub fn recover(map: CodeMap, stack: Stack, max_alternatives: u8) -> Recovery {
     if stack.pc is none { panic("without pc, a gap can reach any node") }
     var without_pc = copy stack
     without_pc.pc = none
-    return recover(map, without_pc, max_alternatives)
+    return recover(map, without_pc, dump, max_alternatives)
   }
 
   Recovery {

@@ -7,9 +7,9 @@ import ./inputs { Inputs }
 import ./plain/stack as plain
 import ./program { Program }
 
-fn recovered(loaded: Program, dump: plain.Stack, max_alternatives: u8) -> Recovery {
-  Inputs { map, stack } = Inputs(loaded, dump)
-  recover(map, stack, max_alternatives)
+fn recovered(loaded: Program, whole: plain.Stack, max_alternatives: u8) -> Recovery {
+  Inputs { map, stack, dump } = Inputs(loaded, whole)
+  recover(map, stack, dump, max_alternatives)
 }
 
 fn frames_of(found: Chain) -> List<Frame> { found.frames(0, found.frame_count()) }

@@ -59,7 +59,7 @@ pub simd fn Report.text_of(self, page: Page) -> List<u8> {
 fn Report.plan(edit self) {
   found = @found
   best = found.chains[0]
-  words = @stack.word_count().with_noun("word", "words")
+  words = @stack.word_count.with_noun("word", "words")
   addresses = found.candidate_count.with_noun("address", "addresses")
   @add_line("Screened {words}, and found {addresses} after a call.")
   if @stack.pc is some(pc) and not best.starts_at_crash() {

@@ -12,8 +12,8 @@ fn report_text(
   max_alternatives: u8,
   page_frames: Size = 7,
 ) -> Text {
-  Inputs { map, stack } = Inputs(loaded, dump)
-  found = recovery.recover(map, stack, max_alternatives)
+  Inputs { map, stack, dump: words } = Inputs(loaded, dump)
+  found = recovery.recover(map, stack, words, max_alternatives)
   report = Report(map, stack, found, page_frames)
   report.pages.flat_map(page => report.text_of(page)).into_text() else panic("reports are ASCII")
 }
@@ -62,8 +62,8 @@ test "an alternative shows each frame that the best chain lacks" (seed: u32) {
   var rng = random.new(seed)
   crash = crashes.generate(edit rng, crashes.large)
   dump = crash.damaged(edit rng, :forged_addresses)
-  Inputs { map, stack } = Inputs(crash.program, dump)
-  found = recovery.recover(map, stack, 3)
+  Inputs { map, stack, dump: words } = Inputs(crash.program, dump)
+  found = recovery.recover(map, stack, words, 3)
   sections = report_text(crash.program, dump, 3).split_text("\nAlternative ")
   best = found.chains[0].frames(0, found.chains[0].frame_count())
   for number in 1..found.chains.size {

@@ -1,6 +1,7 @@
 import random
 import ./assembler { assemble }
-import ./inputs
+import ./inputs { Inputs }
+import ./plain/stack as plain
 import ./program { Program }
 
 fn plain_screen(loaded: Program, words: [u32]) -> List<Candidate> {
@@ -9,7 +10,12 @@ fn plain_screen(loaded: Program, words: [u32]) -> List<Candidate> {
     for call in loaded.calls {
       if call.return_address == word {
         found = Call { caller: call.caller, callee: call.callee }
-        candidates.push(Candidate { slot: u32(slot), address: word, call: found })
+        candidates.push(Candidate {
+          slot: u32(slot),
+          address: word,
+          frame_link: words.get(slot - 1) else 0,
+          call: found,
+        })
       }
     }
   }
@@ -33,6 +39,10 @@ test "screening matches testing every word against every call" (seed: u32, size:
   }
 
   for word in words { bytes.put_le32(word) }
-  expect screen(inputs.map_of(loaded), Stack(bytes)) == plain_screen(loaded, words[..size])
-  expect screen(inputs.map_of(loaded), Stack(bytes, sp: 0x7f00_0000)) == plain_screen(loaded, words)
+  expect Inputs(loaded, plain.Stack(bytes)).candidates() == plain_screen(loaded, words[..size])
+
+  Inputs { map, stack, dump } = Inputs(loaded, plain.Stack(bytes, sp: 0x7f00_0000))
+  cut = rng.below(words.size + 1)
+  expect screen(map, stack, dump, 0, cut) + screen(map, stack, dump, cut, words.size)
+    == plain_screen(loaded, words)
 }

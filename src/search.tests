@@ -8,8 +8,8 @@ import ./program { Program }
 
 // The slots of each chain's return addresses.
 fn chosen_slots(loaded: Program, dump: plain_stack.Stack, count: Size) -> List<List<Size>> {
-  Inputs { map, stack } = Inputs(loaded, dump)
-  chains = best_chains(map, stack, screen.screen(map, stack), count)
+  given = Inputs(loaded, dump)
+  chains = best_chains(given.map, given.stack, given.candidates(), count)
   chains.map(chain => chain.map(each => Size(each.slot)))
 }
 

@@ -1,14 +1,18 @@
-// What's left of a crashed program: its raw stack, and whichever registers are known.
+// Where a crashed program's stack was, and whichever registers are known. Its words stay in the
+// dump.
 import ./code_map { Pc }
 import ./machine { stack_bottom, stack_top, word_size }
 
 // A slot is a word's position in the stack. Slot 0 is at sp, so callers have higher slots.
 pub type Stack {
-  pub readonly bytes: List<u8>,
+  pub readonly word_count: Size,
   pub readonly sp: Int,
   pub pc: Pc? = none,
   pub fp: u32? = none,
-} where stack_bottom <= sp < stack_top, sp % word_size == 0, bytes.size <= stack_top - sp
+}
+  where stack_bottom <= sp < stack_top,
+    sp % word_size == 0,
+    word_count <= (stack_top - sp) / word_size
 
 pub table Misfit | message: Str {
   empty          | "the stack is empty"
@@ -16,22 +20,23 @@ pub table Misfit | message: Str {
   out_of_range   | "the stack has to lie between 0x7f000000 and 0x80000000"
 }
 
-// Without sp, the bytes are taken to end at the top of the machine's stack.
-pub fn Stack.new(take bytes: List<u8>, sp: u32? = none) -> Stack {
-  address = if sp is some(given) { Int(given) } else { stack_top - bytes.size }
-  if bytes.is_empty() { fail Misfit.empty }
-  if address < stack_bottom or address + bytes.size > stack_top { fail Misfit.out_of_range }
-  if bytes.size % word_size != 0 or address % word_size != 0 { fail Misfit.unaligned }
-  Stack { bytes, sp: address }
+// Without sp, the dump is taken to end at the top of the machine's stack.
+pub fn Stack.new(dump_size: Size, sp: u32? = none) -> Stack {
+  address = if sp is some(given) { Int(given) } else { stack_top - dump_size }
+  if dump_size == 0 { fail Misfit.empty }
+  if address < stack_bottom or address + dump_size > stack_top { fail Misfit.out_of_range }
+  if dump_size % word_size != 0 or address % word_size != 0 { fail Misfit.unaligned }
+  Stack { word_count: dump_size / word_size, sp: address }
 }
 
-pub fn Stack.word_count(self) -> Size { @bytes.size / word_size }
-pub fn Stack.word(self, slot: Size) -> u32 { @bytes.load_le32(slot * word_size) }
 pub fn Stack.address_of(self, slot: Size) -> Int { @sp + slot * word_size }
 
 // The slot of the entry function's return address. It's past the last word if the dump is cut
 // short.
 pub fn Stack.base_slot(self) -> Size { (stack_top - @sp) / word_size - 1 }
+
+// The base can't follow a call, since no call pushed it.
+pub fn Stack.screened_words(self) -> Size { min(@word_count, @base_slot()) }
 
 // Returns the slot of the return address of the frame that a frame link points to, if it's
 // possible.
