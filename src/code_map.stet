@@ -6,7 +6,12 @@ import ./piece { Function, Piece, through_pointer }
 import ./program { Callee }
 import ./source { Source, map_jobs }
 
-pub type CodeMap { pub readonly layout: Layout, pieces: List<Piece>, is_taken: List<Bool> }
+pub type CodeMap {
+  pub readonly layout: Layout,
+  pub readonly max_frame_words: Size,
+  pieces: List<Piece>,
+  is_taken: List<Bool>,
+}
 
 // A real call instruction, in the function `caller`.
 pub data Call { caller: u32, callee: Callee }
@@ -20,7 +25,13 @@ pub fn CodeMap.read(file: Source) -> CodeMap {
     for function in decoded.taken { is_taken[function] = true }
   }
 
-  CodeMap { layout: found, pieces, is_taken }
+  max_locals = pieces.map(decoded => decoded.max_locals).max() else panic("there's a function")
+  CodeMap {
+    layout: found,
+    max_frame_words: Int(max_locals) + machine.frame_overhead,
+    pieces,
+    is_taken,
+  }
 }
 
 inline fn CodeMap.piece_of(self, function: u32) -> read Piece {

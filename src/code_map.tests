@@ -16,6 +16,7 @@ fn check_against_plain(bytes: [u8]) {
 
   map = CodeMap.read(file)
   expect map.layout.function_count == plain.functions.size
+  expect map.max_frame_words == plain.functions.map(each => each.frame_words).max()
   for index, expected in plain.functions {
     function = u32(index)
     expect map.name(function) == expected.name.bytes and map.start(function) == expected.start

@@ -41,7 +41,7 @@ pub fn Inner.of_crash(map: CodeMap, stack: Stack) -> Inner? {
 }
 
 // The frame that a candidate returns to starts just above it.
-pub fn Inner.of_candidate(map: CodeMap, stack: Stack, candidate: Candidate) -> Inner {
+pub inline fn Inner.of_candidate(map: CodeMap, stack: Stack, candidate: Candidate) -> Inner {
   function = candidate.call.caller
   Inner.of_frame(
     map,
@@ -52,7 +52,7 @@ pub fn Inner.of_candidate(map: CodeMap, stack: Stack, candidate: Candidate) -> I
   )
 }
 
-fn Inner.of_frame(
+inline fn Inner.of_frame(
   map: CodeMap,
   stack: Stack,
   function: u32,
@@ -83,7 +83,7 @@ pub fn Outer.slot_below_callee(self, map: CodeMap) -> Int {
   }
 }
 
-pub fn judge(map: CodeMap, inner: Inner, outer: Outer) -> Link {
+pub inline fn judge(map: CodeMap, inner: Inner, outer: Outer) -> Link {
   // A link is supported exactly when the call can reach the function, and its frame fits.
   tested claim (result is :supported(_))
     == (map.can_reach(outer.callee, inner.function)
@@ -101,21 +101,30 @@ pub fn judge(map: CodeMap, inner: Inner, outer: Outer) -> Link {
       and outer.slot == inner.return_slot + map.frame_words(guess)
   }
 
-  extra_words = outer.slot - inner.return_slot
-  fits = extra_words == 0 or (inner.can_grow and extra_words > 0)
-  if fits and map.can_reach(outer.callee, inner.function) {
-    return :supported(Evidence {
-      is_named: outer.callee is :named(_),
-      grown_words: if inner.can_grow { extra_words } else { none },
-      has_frame_link: inner.linked_slot == outer.slot,
-    })
-  }
+  if support(map, inner, outer) is some(evidence) { return :supported(evidence) }
 
   // A frame that can grow would fit almost any distance, so it's no ground for a guess.
   :named(middle) = outer.callee else return :gap
   if inner.can_grow or map.can_grow(middle) { return :gap }
-  if extra_words != map.frame_words(middle) { return :gap }
+  if outer.slot - inner.return_slot != map.frame_words(middle) { return :gap }
   if map.can_call(middle, inner.function) { :bridged(middle) } else { :gap }
+}
+
+pub inline fn support(map: CodeMap, inner: Inner, outer: Outer) -> Evidence? {
+  extra_words = outer.slot - inner.return_slot
+  fits = extra_words == 0 or (inner.can_grow and extra_words > 0)
+  if not fits or not map.can_reach(outer.callee, inner.function) { return none }
+
+  Evidence {
+    is_named: outer.callee is :named(_),
+    grown_words: if inner.can_grow { extra_words } else { none },
+    has_frame_link: inner.linked_slot == outer.slot,
+  }
+}
+
+// The link between two frames that force each other.
+pub inline fn Link.mutual(has_frame_link: Bool) -> Link {
+  :supported(Evidence { is_named: true, grown_words: none, has_frame_link })
 }
 
 // Whether the outer frame has to be live if the inner one is: its return address is in the one slot
@@ -166,7 +175,7 @@ const gap_score = -12
 // of exact size earns, so leaving such a frame out doesn't count as an alternative.
 pub const close_margin = 4
 
-pub fn Link.score(self) -> Int {
+pub inline fn Link.score(self) -> Int {
   // The search relies on this, so as not to list a chain again with a gap in place of a link.
   tested claim self is :gap or result > gap_score + close_margin
 

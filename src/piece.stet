@@ -22,6 +22,7 @@ const max_scanned_calls = 256
 pub type Piece {
   start: u32,
   pub readonly functions: List<Function>,
+  pub readonly max_locals: u32,
   names: List<u8>,
 
   // The calls are in order of address. Each has its callee, and the place in its page where it
@@ -125,7 +126,9 @@ inline fn Piece.unpack(edit bytes: [u8], record_bytes: Size, starts: [u32]) -> P
   }
 
   if names.count(c => not (c.is_letter() | c.is_digit() | (c == '_'))) > 0 { fail Malformed {} }
-  Piece { start: starts[0], functions, names }
+  var max_locals: u32 = 0
+  for function in functions { max_locals = max(max_locals, function.locals) }
+  Piece { start: starts[0], functions, max_locals, names }
 }
 
 inline fn opcode(op: Op) -> u8 { u8(Int(op)) }

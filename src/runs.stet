@@ -1,0 +1,218 @@
+// Turns a block of the stack into the nodes that the search has to visit, which are far fewer than
+// its candidates.
+//
+// - Frames that force each other are used together or not at all, so they make one run.
+// - Most leftovers have no link on either side. A path through one takes two gaps where one would
+//   do, so it's never close to the best, and they're left out.
+import ./code_map { CodeMap }
+import ./link { Bond, Inner, Outer }
+import ./machine { word_size }
+import ./screen { Candidate }
+import ./source { Source }
+import ./stack { Stack }
+
+pub const max_block_words = 1 << 15
+
+// How a path can come to a run. A flag may be set needlessly, at the edges of a block.
+pub data Entrance { outer: Outer, slot_below_callee: Int, may_grow: Bool, may_bridge: Bool }
+
+// How a path can leave a run, from this slot on.
+pub data Exit { slot: u32, function: u32, way: Way }
+pub type Way = forced(Bond, score: i8) | fixed(may_bridge: Bool) | growing
+
+// Where a run's frames are in its block's Words, and where the last one's frame link leads.
+pub data Span { block: u32, first: u16, size: u16, linked_slot: u32? }
+
+// The score is that of the links inside the run.
+pub data Run { entrance: Entrance, exit: Exit, span: Span, last_slot: u32, score: i32 }
+
+pub data Block { candidate_count: Size, runs: List<Run>, words: Words }
+
+// The return addresses of a block's runs. A place is twice the distance from the first slot, plus 1
+// if the frame link points to where the frame ends.
+pub type Words { first_slot: Size, pub readonly addresses: List<u32> = [], places: List<u16> = [] }
+
+pub inline fn Words.slot(self, index: Size) -> Size { @first_slot + @places[index] / 2 }
+pub inline fn Words.has_frame_link(self, index: Size) -> Bool { @places[index] % 2 == 1 }
+
+// Returns none if the frame would reach past the base.
+pub inline fn Exit.of<E>(
+  map: CodeMap,
+  stack: Stack,
+  inner: Inner,
+  may_bridge: Bool,
+  outer_at: fn(Size) -> Outer? fails E,
+) -> Exit? {
+  if inner.return_slot > stack.base_slot() { return none }
+
+  target = if inner.can_grow { inner.linked_slot } else { inner.return_slot }
+  if target is some(slot)
+      and outer_at(slot) is some(outer)
+      and link.support(map, inner, outer) is some(evidence) {
+    found = link.Link.supported(evidence)
+    if found.forces_outer() {
+      return Exit {
+        slot: u32(slot),
+        function: inner.function,
+        way: :forced(found.bond(), i8(found.score())),
+      }
+    }
+  }
+
+  way: Way = if inner.can_grow { :growing } else { :fixed(may_bridge) }
+  Exit { slot: u32(inner.return_slot), function: inner.function, way }
+}
+
+// Reads one slot, for a frame that reaches beyond the block.
+pub fn read_outer(map: CodeMap, stack: Stack, dump: Source, slot: Size) -> Outer? {
+  if slot == stack.base_slot() { return Outer.of_base(stack) }
+  if slot >= stack.word_count { return none }
+  call = try map.call_before(dump.read(slot * word_size, word_size).load_le32(0))
+  Outer { slot, callee: call.callee }
+}
+
+pub simd fn Block.read(
+  map: CodeMap,
+  stack: Stack,
+  dump: Source,
+  number: Size,
+  block_words: Size,
+) -> Block {
+  require block_words <= max_block_words
+
+  first = number * block_words
+  size = min(block_words, stack.screened_words() - first)
+  candidates = screen.screen(map, stack, dump, first, first + size)
+  var at_slot = List.filled(size + 1, nobody)
+  for index, candidate in candidates { at_slot[candidate.slot - first] = u16(index) }
+  ties = find_ties(map, candidates, at_slot, first)
+
+  var runs = List<Run>(), words = Words { first_slot: first }
+  kept = ties.count(tie => tie.is_kept | tie.follows)
+  words.addresses.reserve_exact(kept)
+  words.places.reserve_exact(kept)
+  runs.reserve_exact(ties.count(tie => tie.is_kept & (not tie.follows)))
+  for head, tie in ties {
+    if tie.follows | (not tie.is_kept) { continue }
+
+    first_word = words.addresses.size
+    var last = head, score = 0
+    while ties[last].next != nobody {
+      (candidate, next) = (candidates[last], ties[last].next)
+      has_frame_link =
+        Int(candidate.frame_link) + word_size == stack.address_of(candidates[next].slot)
+      words.add(candidate, has_frame_link)
+      score += link.Link.mutual(has_frame_link).score()
+      last = next
+    }
+
+    words.add(candidates[last], false)
+    inner = Inner.of_candidate(map, stack, candidates[last])
+    exit = Exit.of(map, stack, inner, ties[last].may_bridge_out, slot => {
+      if slot < first { return none }
+      if slot >= first + size { return read_outer(map, stack, dump, slot) }
+      Outer.of_candidate(try candidates.get(at_slot[slot - first]))
+    }) else continue
+
+    outer = Outer.of_candidate(candidates[head])
+    runs.push(Run {
+      entrance: Entrance {
+        outer,
+        slot_below_callee: outer.slot_below_callee(map),
+        may_grow: tie.callee_may_grow,
+        may_bridge: tie.may_bridge_in,
+      },
+      exit,
+      span: Span {
+        block: u32(number),
+        first: u16(first_word),
+        size: u16(words.addresses.size - first_word),
+        linked_slot: inner.linked_slot.map(slot => u32(slot)),
+      },
+      last_slot: candidates[last].slot,
+      score: i32(score),
+    })
+  }
+
+  Block { candidate_count: candidates.size, runs, words }
+}
+
+inline fn Words.add(edit self, candidate: Candidate, has_frame_link: Bool) {
+  @addresses.push(candidate.address)
+  @places.push(u16(2 * (candidate.slot - @first_slot) + Int(has_frame_link)))
+}
+
+// Candidates are referred to by their positions in the block.
+const nobody: u16 = 0xffff
+
+// What a candidate has to do with the others. Slots count from the start of the block, and its size
+// stands for any slot outside it.
+data Tie {
+  end: u16,   // This is where its frame ends, unless that can grow.
+  lost: u16,  // This is where a bridge to it would start, unless its callee may grow.
+  callee_may_grow: Bool,
+  may_bridge_in: Bool,
+  may_bridge_out: Bool,
+  is_kept: Bool,
+  follows: Bool = false,   // It's the next of an earlier one.
+  next: u16 = nobody,      // This one and the next force each other.
+  same_end: u16 = nobody,  // This is an earlier one whose frame ends at the same slot.
+}
+
+inline fn find_ties(
+  map: CodeMap,
+  candidates: [Candidate],
+  at_slot: [u16],
+  first: Size,
+) -> List<Tie> {
+  size = at_slot.size - 1
+  var ties = candidates.map(candidate => Tie.alone(map, candidate, first, size))
+
+  // For each slot, the last frame that ends there and forces nothing.
+  var ending_at = List.filled(size + 1, nobody)
+  for index, candidate in candidates {
+    tie = ties[index]
+    var below = if tie.follows { nobody } else { ending_at[tie.lost] }
+    while below != nobody and candidate.call.callee is :named(middle) {
+      if map.can_call(middle, candidates[below].call.caller) {
+        (ties[below].may_bridge_out, ties[below].is_kept) = (true, true)
+        (ties[index].may_bridge_in, ties[index].is_kept) = (true, true)
+      }
+
+      below = ties[below].same_end
+    }
+
+    above = at_slot[tie.end]
+    if above != nobody and map.can_reach(candidates[above].call.callee, candidate.call.caller) {
+      ties[index].is_kept = true
+      if not ties[above].callee_may_grow { (ties[index].next, ties[above].follows) = (above, true) }
+    } else {
+      ties[index].same_end = replace(edit ending_at[tie.end], u16(index))
+      ending_at[size] = nobody
+    }
+  }
+
+  ties
+}
+
+// Near the edges of the block, a candidate may be tied to one that's outside it.
+inline fn Tie.alone(map: CodeMap, candidate: Candidate, first: Size, size: Size) -> Tie {
+  caller = candidate.call.caller
+  end = candidate.slot - first + map.frame_words(caller)
+  can_grow = map.can_grow(caller)
+  (lost, callee_may_grow) = match candidate.call.callee {
+    :named(callee) => (candidate.slot - first - map.frame_words(callee), map.can_grow(callee))
+    :pointer => (0, true)
+  }
+
+  may_bridge_in = (lost < map.max_frame_words) & (not callee_may_grow)
+  may_bridge_out = end + map.max_frame_words >= size
+  Tie {
+    end: u16(if can_grow { size } else { min(end, size) }),
+    lost: u16(if callee_may_grow | (lost < 0) { size } else { lost }),
+    callee_may_grow,
+    may_bridge_in,
+    may_bridge_out,
+    is_kept: can_grow | callee_may_grow | may_bridge_in | may_bridge_out,
+  }
+}
