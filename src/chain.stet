@@ -1,128 +1,226 @@
-// A call chain with its evidence. The search only chooses return addresses, and this module decides
-// what's said about them, so the rules for a chain don't depend on the search being right.
-import ./link { Inner, Link, Outer }
-import ./code_map { CodeMap }
-import ./program { Callee, entry_function }
-import ./screen { Candidate }
+// A call chain, which is kept as the runs that the search chose. Its frames are only made a page at
+// a time, and each link is then judged afresh, so what's said of it doesn't depend on the search.
+import ./code_map { Call, CodeMap }
+import ./link { Bond, Inner, Link, Outer }
+import ./program { Callee }
+import ./runs { Span, Words }
+import ./search { Route, Trail, crash_node }
 import ./stack { Stack }
 
 pub type Source = crash(pc: u32) | word(slot: u32, address: u32)
 
-pub fn Source.address(self) -> u32 {
+pub inline fn Source.address(self) -> u32 {
   match self {
     :crash(address) | :word(_, address) => address
   }
 }
 
 // The link goes to the next frame, or from the last one to the base of the stack.
-pub data Frame { function: u32, source: Source, link: Link, next: Outer, is_guessed: Bool = true }
+pub data Frame { function: u32, source: Source, link: Link, next: Outer, is_guessed: Bool }
 
-// The frames are innermost first. If the first isn't the crash's, there's a gap before it.
+// A run in a chain, with the bond that leaves it, and its first frame's index and printed number.
+data Leg { node: u32, bond: Bond, first_index: u32, first_number: u32 }
+
+// The legs are innermost first. If the first isn't the crash's, there's a gap before it.
 pub type Chain {
-  all: List<Frame>,
-  pub readonly first_outer: Outer,
+  trail: Frozen<Trail>,
+  legs: List<Leg>,
   first_guessed: Size,
   end_of_guessed: Size,
+  pub readonly frame_count: Size,
+  pub readonly score: Int,
 }
-  tested claim @first_guessed <= @all.size and (@first_guessed == 0 or starts_at_crash(@all))
-  tested claim every i in 0..@first_guessed - 1 { @all[i].link.forces_outer() }
-  tested claim every i in @end_of_guessed..@all.size { @all[i].link.forces_inner() }
+  tested claim @first_guessed <= @legs.size and (@first_guessed == 0 or starts_at_crash(@legs))
+  tested claim every i in 0..@first_guessed - 1 { @legs[i].bond is :outward | :mutual }
+  tested claim every i in @end_of_guessed..@legs.size { @legs[i].bond is :mutual }
 
-pub fn Chain.new(map: CodeMap, stack: Stack, chosen: [Candidate]) -> Chain {
-  require every i in 1..chosen.size { chosen[i - 1].slot < chosen[i].slot }
-
-  tested claim every frame in result.all { follows_real_call(map, stack, frame) }
-  tested claim every i in 1..result.all.size { slot_of(result.all[i - 1]) < slot_of(result.all[i]) }
-
-  tested claim every i, frame in result.all {
-    is_honest(map, stack, frame, result.all.get(i + 1)?.source)
+pub fn Chain.new(take trail: Frozen<Trail>, route: Route, knows_crash: Bool) -> Chain {
+  var legs = List<Leg>(), index: u32 = 0, number: u32 = 0
+  legs.reserve_exact(route.steps.size)
+  for step in route.steps[Int(not knows_crash)..] {
+    legs.push(Leg { node: step.node, bond: step.bond, first_index: index, first_number: number })
+    size = trail.spans[step.node].size
+    index += size
+    number += size + u32(step.bond is :bridged)
   }
 
-  var frames = List<Frame>()
-  if stack.pc is some(pc) and Inner.of_crash(map, stack) is some(inner) {
-    next = outer_at(stack, chosen, 0)
-    found = link.judge(map, inner, next)
-    frames.push(Frame { function: inner.function, source: :crash(pc.address), link: found, next })
-  }
-
-  spec first = frames.size
-  for index, candidate in chosen {
-    invariant frames.size == first + index
-    invariant every i in first..frames.size { frames[i].source == source_at(chosen, i - first) }
-    invariant every i, frame in frames {
-      is_honest(map, stack, frame, source_at(chosen, i + 1 - first))
-    }
-
-    frames.push(frame_for(map, stack, candidate, outer_at(stack, chosen, index + 1)))
-  }
-
-  Chain.of_frames(frames, outer_at(stack, chosen, 0))
-}
-
-fn frame_for(map: CodeMap, stack: Stack, candidate: Candidate, outer: Outer) -> Frame {
-  // The screen isn't proved, so each address that it found is checked again here.
-  require candidate.slot < stack.word_count
-  require map.call_before(candidate.address) == candidate.call
-  tested claim follows_real_call(map, stack, result)
-
-  inner = Inner.of_candidate(map, stack, candidate)
-  Frame {
-    function: inner.function,
-    source: :word(candidate.slot, candidate.address),
-    next: outer,
-    link: link.judge(map, inner, outer),
-  }
-}
-
-fn outer_at(stack: Stack, chosen: [Candidate], index: Size) -> Outer {
-  if index < chosen.size { Outer.of_candidate(chosen[index]) } else { Outer.of_base(stack) }
-}
-
-fn Chain.of_frames(take frames: List<Frame>, first_outer: Outer) -> Chain {
-  var first_guessed: Size = 0, end_of_guessed: Size = frames.size
-  if starts_at_crash(frames) {
+  var first_guessed: Size = 0, end_of_guessed: Size = legs.size
+  if starts_at_crash(legs) {
     first_guessed = 1
-    while first_guessed < frames.size and frames[first_guessed - 1].link.forces_outer() {
+    while first_guessed < legs.size and legs[first_guessed - 1].bond is :outward | :mutual {
       first_guessed += 1
     }
   }
 
-  while end_of_guessed > 0 and frames[end_of_guessed - 1].link.forces_inner() {
-    end_of_guessed -= 1
+  while end_of_guessed > 0 and legs[end_of_guessed - 1].bond is :mutual { end_of_guessed -= 1 }
+
+  // Every chain has the gap after an unknown crash, so it doesn't count.
+  score = route.score - if knows_crash { 0 } else { Link.gap.score() }
+  Chain { trail, legs, first_guessed, end_of_guessed, frame_count: index, score }
+}
+
+fn starts_at_crash(legs: [Leg]) -> Bool { legs.size > 0 and legs[0].node == crash_node }
+
+pub fn Chain.starts_at_crash(self) -> Bool { starts_at_crash(@legs) }
+
+// A leg is a guess unless an unbroken run of links forces it, from the crash or from the base.
+inline fn Chain.is_guessed(self, leg: Size) -> Bool {
+  tested claim result
+    or (starts_at_crash(@legs)
+      and leg < @legs.size
+      and every i in 0..leg { @legs[i].bond is :outward | :mutual })
+    or every i in leg..@legs.size { @legs[i].bond is :mutual }
+
+  @first_guessed <= leg < @end_of_guessed
+}
+
+fn Chain.leg_with(self, index: Size) -> Size {
+  @legs.partition_point(leg => leg.first_index <= index) - 1
+}
+
+inline fn Chain.span(self, leg: Size) -> Span { @trail.spans[@legs[leg].node] }
+
+pub fn Chain.number_of(self, index: Size) -> Size {
+  leg = @legs[@leg_with(index)]
+  leg.first_number + (index - leg.first_index)
+}
+
+// The first frame of a leg, or else the base, as the outer end of a link.
+pub inline fn Chain.outer_at(self, map: CodeMap, stack: Stack, leg: Size) -> Outer {
+  if leg == @legs.size { return Outer.of_base(stack) }
+  span = @span(leg)
+  words = @trail.blocks[span.block]
+  Outer {
+    slot: words.slot(span.first),
+    callee: call_before(map, words.addresses[span.first]).callee,
+  }
+}
+
+// A chosen word, with the link that the search took it to have.
+data Place { slot: u32, address: u32, linked_slot: u32?, bond: Bond, is_guessed: Bool }
+
+inline fn Chain.place(self, leg: Size, span: Span, words: Words, index: Size) -> Place {
+  is_last = index + 1 == span.first + span.size
+  linked_slot: u32? = if is_last {
+    span.linked_slot
+  } else if words.has_frame_link(index) {
+    u32(words.slot(index + 1))
+  } else {
+    none
   }
 
-  Chain { all: frames, first_outer, first_guessed, end_of_guessed }
+  Place {
+    slot: u32(words.slot(index)),
+    address: words.addresses[index],
+    linked_slot,
+    bond: if is_last { @legs[leg].bond } else { :mutual },
+    is_guessed: @is_guessed(leg),
+  }
 }
 
-fn starts_at_crash(frames: [Frame]) -> Bool { frames.size > 0 and frames[0].source is :crash(_) }
+// Calls `visit` with the leg, span, words and position of each frame in first..end but the crash's.
+inline fn Chain.each_word(self, first: Size, end: Size, visit: fn(Size, Span, Words, Size)) {
+  var index = max(first, Int(@starts_at_crash()))
+  if index >= end { return }
 
-// A frame is a guess unless an unbroken run of links forces it, from the crash or from the base.
-pub fn Chain.is_guessed(self, index: Size) -> Bool {
-  tested claim result
-    or (starts_at_crash(@all)
-      and index < @all.size
-      and every i in 0..index { @all[i].link.forces_outer() })
-    or every i in index..@all.size { @all[i].link.forces_inner() }
-
-  @first_guessed <= index < @end_of_guessed
+  var leg = @leg_with(index)
+  while index < end {
+    span = @span(leg)
+    words = @trail.blocks[span.block]
+    skipped = index - @legs[leg].first_index
+    count = min(span.size - skipped, end - index)
+    for k in skipped..skipped + count { visit(leg, span, words, span.first + k) }
+    index += count
+    leg += 1
+  }
 }
 
-pub fn Chain.score(self) -> Int { @all.sum(frame => frame.link.score()) }
+pub simd fn Chain.frames(self, map: CodeMap, stack: Stack, first: Size, end: Size) -> List<Frame> {
+  require first <= end <= @frame_count
 
-pub fn Chain.starts_at_crash(self) -> Bool { starts_at_crash(@all) }
-pub fn Chain.frame_count(self) -> Size { @all.size }
-pub fn Chain.number_of(self, index: Size) -> Size { @all[..index].sum(frame => frame.link.rows()) }
+  tested claim every frame in result {
+    follows_real_call(map, stack, frame) and is_honest(map, frame)
+  }
 
-pub fn Chain.frames(self, first: Size, end: Size) -> List<Frame> {
-  List.filled_by(end - first, k => Frame { ..@all[first + k], is_guessed: @is_guessed(first + k) })
+  tested claim every i in 1..result.size { leads_to(map, result[i - 1], result[i].source) }
+
+  var frames = List<Frame>(), places = List<Place>()
+  frames.reserve_exact(end - first)
+  places.reserve_exact(end - first + 1)
+  if first == 0 < end and @starts_at_crash() { frames.push(@crash_frame(map, stack)) }
+
+  // The lookups miss the cache, and in a loop of their own they wait together.
+  @each_word(first, min(end + 1, @frame_count), (leg, span, words, index) => {
+    places.push(@place(leg, span, words, index))
+  })
+
+  calls = places.map(place => call_before(map, place.address))
+  for k in 0..end - first - frames.size {
+    next = if k + 1 < places.size {
+      Outer { slot: places[k + 1].slot, callee: calls[k + 1].callee }
+    } else {
+      Outer.of_base(stack)
+    }
+
+    frames.push(frame_for(map, stack, places[k], calls[k].caller, next))
+  }
+
+  frames
+}
+
+// The screen and the search aren't proved, so each word that they chose is checked again here.
+inline fn call_before(map: CodeMap, address: u32) -> Call {
+  map.call_before(address) else panic("a return address has to follow a call")
+}
+
+inline fn frame_for(map: CodeMap, stack: Stack, place: Place, function: u32, next: Outer) -> Frame {
+  require place.slot < stack.word_count, place.slot < next.slot
+
+  inner = Inner.of_frame(map, function, place.slot + 1, place.linked_slot.map(slot => Size(slot)))
+  found = checked_link(map, inner, next, place.bond)
+  Frame {
+    function,
+    source: :word(place.slot, place.address),
+    link: found,
+    next,
+    is_guessed: place.is_guessed,
+  }
+}
+
+fn Chain.crash_frame(self, map: CodeMap, stack: Stack) -> Frame {
+  (some(pc), some(inner)) = (stack.pc, Inner.of_crash(map, stack)) else panic("the crash is known")
+  next = @outer_at(map, stack, 1)
+  found = checked_link(map, inner, next, @legs[0].bond)
+  Frame {
+    function: inner.function,
+    source: :crash(pc.address),
+    link: found,
+    next,
+    is_guessed: @is_guessed(0),
+  }
+}
+
+// The marks and the numbers rest on the search's bonds.
+inline fn checked_link(map: CodeMap, inner: Inner, next: Outer, bond: Bond) -> Link {
+  found = link.judge(map, inner, next)
+  if found.bond() != bond { panic("the search has to agree with the judge") }
+  found
 }
 
 // How many frames two chains have in common at their inner ends, and how many more at their outer.
 pub fn Chain.shared_with(self, other: Chain) -> (Size, Size) {
-  most = min(@all.size, other.all.size)
-  var inner: Size = 0
-  while inner < most and @all[inner].source == other.all[inner].source { inner += 1 }
-  (inner, min(@all.common_suffix(other.all).size, most - inner))
+  var first: Size = 0, end = @legs.size, other_end = other.legs.size
+  while first < min(end, other_end) and @legs[first].node == other.legs[first].node { first += 1 }
+  while first < min(end, other_end) and @legs[end - 1].node == other.legs[other_end - 1].node {
+    end -= 1
+    other_end -= 1
+  }
+
+  (@frames_below(first), @frame_count - @frames_below(end))
+}
+
+fn Chain.frames_below(self, leg: Size) -> Size {
+  if leg < @legs.size { @legs[leg].first_index } else { @frame_count }
 }
 
 // Frames first..end repeat the one before them, and so does the one after.
@@ -130,35 +228,63 @@ pub data Fold { first: Size, end: Size }
 
 const min_folded_frames = 8
 
-// A deep recursion is shown by its first and last frames.
-pub fn Chain.folds(self, first: Size, end: Size) -> List<Fold> {
-  var folds = List<Fold>(), start = first
-  for index in first + 1..=end {
-    if index < end and @is_repeat(index) { continue }
-    if index - start >= min_folded_frames + 2 {
-      folds.push(Fold { first: start + 1, end: index - 1 })
+// A deep recursion is shown by its first and last frames. Those between differ only in their slots.
+pub simd fn Chain.folds(self, map: CodeMap, stack: Stack, first: Size, end: Size) -> List<Fold> {
+  var folds = List<Fold>(), start = max(first, Int(@starts_at_crash()))
+  var index = start, address: u32 = 0, previous_leg: Size = 0, previous: Size = 0
+  @each_word(first, end, (leg, _, words, word) => {
+    is_repeat = words.addresses[word] == address
+      and @is_guessed(leg) == @is_guessed(previous_leg)
+      and @evidence(map, stack, leg, word) is some(evidence)
+      and @evidence(map, stack, previous_leg, previous) == evidence
+    if not is_repeat {
+      add_fold(edit folds, start, index)
+      start = index
     }
 
-    start = index
-  }
+    (index, address, previous_leg, previous) = (index + 1, words.addresses[word], leg, word)
+  })
 
+  add_fold(edit folds, start, index)
   folds
 }
 
-// Whether this frame differs from the one before it only in its slot.
-fn Chain.is_repeat(self, index: Size) -> Bool {
-  (before, frame) = (@all[index - 1], @all[index])
-  before.source is :word(_, address)
-    and address == frame.source.address()
-    and frame.link is :supported(_)
-    and frame.link == before.link
-    and @is_guessed(index) == @is_guessed(index - 1)
+inline fn add_fold(edit folds: List<Fold>, first: Size, end: Size) {
+  if end - first >= min_folded_frames + 2 { folds.push(Fold { first: first + 1, end: end - 1 }) }
 }
 
-// Whether the frame's return address is on the stack, and follows a real call in its function.
+inline fn Chain.evidence(
+  self,
+  map: CodeMap,
+  stack: Stack,
+  leg: Size,
+  word: Size,
+) -> link.Evidence? {
+  span = @span(leg)
+  words = @trail.blocks[span.block]
+  found = if word + 1 < span.first + span.size {
+    Link.mutual(words.has_frame_link(word))
+  } else {
+    place = @place(leg, span, words, word)
+    function = call_before(map, place.address).caller
+    frame_for(map, stack, place, function, @outer_at(map, stack, leg + 1)).link
+  }
+
+  if found is :supported(evidence) { evidence } else { none }
+}
+
+// Whether the frame's slot is on the stack, and its address follows a call in its function.
 spec fn follows_real_call(map: CodeMap, stack: Stack, frame: Frame) -> Bool {
   :word(slot, address) = frame.source else return true
-  map.call_before(address)?.caller == frame.function and slot < stack.word_count
+  slot < stack.word_count and map.call_before(address)?.caller == frame.function
+}
+
+// Whether the frame's link goes to this word, which is further up the stack.
+spec fn leads_to(map: CodeMap, frame: Frame, next: Source) -> Bool {
+  :word(slot, address) = next else return false
+  slot_of(frame) < slot
+    and frame.next.slot == slot
+    and map.call_before(address)?.callee == frame.next.callee
 }
 
 // The crash comes before every word of the stack.
@@ -167,14 +293,8 @@ spec fn slot_of(frame: Frame) -> Int {
 }
 
 // Whether the link from this frame is a gap, or else agrees with the code and the next frame.
-spec fn is_honest(map: CodeMap, stack: Stack, frame: Frame, next: Source?) -> Bool {
-  source = next else return agrees(map, frame, stack.base_slot(), :named(entry_function))
-  :word(slot, address) = source else return false
-  call = map.call_before(address) else return false
-  agrees(map, frame, slot, call.callee)
-}
-
-spec fn agrees(map: CodeMap, frame: Frame, slot: Int, callee: Callee) -> Bool {
+spec fn is_honest(map: CodeMap, frame: Frame) -> Bool {
+  Outer { slot, callee } = frame.next
   match frame.link {
     :gap => true
     :supported(_) =>
@@ -190,9 +310,4 @@ spec fn can_span(map: CodeMap, frame: Frame, words: Int) -> Bool {
   if frame.source is :crash(pc) and pc == map.start(function) { return words == 1 }
   words == map.frame_words(function)
     or (map.can_grow(function) and words > map.frame_words(function))
-}
-
-spec fn source_at(chosen: [Candidate], index: Int) -> Source? {
-  candidate = try chosen.get(index)
-  :word(candidate.slot, candidate.address)
 }

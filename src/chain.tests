@@ -1,29 +1,46 @@
 import sim
 import tasks
 import ./assembler { assemble }
-import ./code_map { Call }
-import ./inputs
+import ./inputs { Inputs }
+import ./plain/stack as plain
+import ./runs { Block }
+import ./search { Step }
 
-// The stack has five words, and main's one return address is 0x1000a.
-fn accepts(slots: List<u32>, address: u32 = 0x1000a) -> Bool {
+// The stack has main's one return address in slots 0 and 2, and each is a node. A route through
+// them is then shown with a map of `shown_source`.
+fn accepts(
+  steps: List<(u32, Bond)>,
+  shown_source: Str = "fn main\nenter 0\ncall main\nret",
+  shown_words: Size = 5,
+) -> Bool {
+  var bytes = List<u8>()
+  for word in [0x1000a, 0, 0x1000a, 0, 0] { bytes.put_le32(u32(word)) }
+  Inputs { map, stack, dump } =
+    Inputs(program.load(assemble("fn main\nenter 0\ncall main\nret")), plain.Stack(bytes))
+  blocks = [0, 1].map(number => Block.read(map, stack, dump, number, 2))
+  spans = [0, 0, 1].map(number => blocks[number].runs[0].span)
+  trail = Frozen.of(Trail { spans, blocks: blocks.map(block => block.words) })
+  route = Route {
+    score: 0,
+    steps: [Step { node: 0, bond: :gap }] + steps.map(((node, bond)) => Step { node, bond }),
+  }
+
+  shown_map = inputs.map_of(program.load(assemble(shown_source)))
+  shown_stack = Stack(4 * shown_words, u32(stack.sp))
+
   tasks.isolated(() => {
-    map = inputs.map_of(program.load(assemble("fn main\nenter 0\ncall main\nret")))
-    chosen = slots.map(slot => Candidate {
-      slot,
-      address,
-      frame_link: 0,
-      call: Call { caller: 0, callee: :named(0) },
-    })
-
-    Chain(map, Stack(20), chosen).frame_count() == slots.size
+    Chain(trail, route, false).frames(shown_map, shown_stack, 0, steps.size).size == steps.size
   }) catch tasks.StopReport(_) {
     false
   }
 }
 
 test "a wrong answer from the search would stop the command" {
-  sim.allow_panics(4)
-  expect accepts([0, 2])
-  expect not accepts([2, 0]) and not accepts([2, 2])
-  expect not accepts([0], 0x1000b) and not accepts([9])
+  sim.allow_panics(5)
+  right: List<(u32, Bond)> = [(1, :mutual), (2, :mutual)]
+  expect accepts(right)
+  expect not accepts([(2, :gap), (1, :gap)]) and not accepts([(2, :gap), (2, :mutual)])
+  expect not accepts([(1, :mutual)])
+  expect not accepts(right, "fn main\nenter 0\ntrap\ncall main\nret")
+  expect not accepts(right, shown_words: 2)
 }

@@ -37,34 +37,24 @@ pub fn Inner.of_crash(map: CodeMap, stack: Stack) -> Inner? {
     return Inner { function, return_slot: 0, can_grow: false, linked_slot: none }
   }
 
-  Inner.of_frame(map, stack, function, first_slot: 0, frame_link: stack.fp)
+  linked_slot = if stack.fp is some(fp) { stack.slot_after_link(fp) } else { none }
+  Inner.of_frame(map, function, 0, linked_slot)
 }
 
 // The frame that a candidate returns to starts just above it.
 pub inline fn Inner.of_candidate(map: CodeMap, stack: Stack, candidate: Candidate) -> Inner {
-  function = candidate.call.caller
-  Inner.of_frame(
-    map,
-    stack,
-    function,
-    first_slot: candidate.slot + 1,
-    frame_link: candidate.frame_link,
-  )
+  linked_slot = stack.slot_after_link(candidate.frame_link)
+  Inner.of_frame(map, candidate.call.caller, candidate.slot + 1, linked_slot)
 }
 
-inline fn Inner.of_frame(
+pub inline fn Inner.of_frame(
   map: CodeMap,
-  stack: Stack,
   function: u32,
   first_slot: Size,
-  frame_link: u32?,
+  linked_slot: Size?,
 ) -> Inner {
-  Inner {
-    function,
-    return_slot: first_slot + map.frame_words(function) - 1,
-    can_grow: map.can_grow(function),
-    linked_slot: if frame_link is some(address) { stack.slot_after_link(address) } else { none },
-  }
+  return_slot = first_slot + map.frame_words(function) - 1
+  Inner { function, return_slot, can_grow: map.can_grow(function), linked_slot }
 }
 
 pub fn Outer.of_candidate(candidate: Candidate) -> Outer {

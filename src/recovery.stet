@@ -1,12 +1,11 @@
 // The whole reconstruction, from a program and a stack to the best chain and its alternatives.
 import ./chain { Chain }
 import ./code_map { CodeMap }
-import ./screen
-import ./search
-import ./source { Source, map_jobs }
+import ./link { Inner }
+import ./runs { max_block_words }
+import ./search { Findings }
+import ./source { Source }
 import ./stack { Stack }
-
-const block_words = 1 << 15
 
 pub data Recovery {
   candidate_count: Size,
@@ -14,25 +13,24 @@ pub data Recovery {
   has_more_alternatives: Bool,
 }
 
-pub fn recover(map: CodeMap, stack: Stack, dump: Source, max_alternatives: u8) -> Recovery {
-  candidates = map_jobs(stack.screened_words().ceil_div(block_words), block => {
-    first = block * block_words
-    screen.screen(map, stack, dump, first, min(first + block_words, stack.screened_words()))
-  }).flatten()
-
-  // One more than will be shown says whether any are left out.
-  shown = 1 + Int(max_alternatives)
-  choices = search.best_chains(map, stack, candidates, shown + 1)
-  if choices.is_empty() {
+pub fn recover(
+  map: CodeMap,
+  stack: Stack,
+  dump: Source,
+  max_alternatives: u8,
+  block_words: Size = max_block_words,
+) -> Recovery {
+  Findings { candidate_count, trail, routes, has_more } =
+    search.best_routes(map, stack, dump, 1 + u16(max_alternatives), block_words)
+  if routes.is_empty() {
     if stack.pc is none { panic("without pc, a gap can reach any node") }
-    var without_pc = copy stack
+    var without_pc = stack
     without_pc.pc = none
-    return recover(map, without_pc, dump, max_alternatives)
+    return recover(map, without_pc, dump, max_alternatives, block_words)
   }
 
-  Recovery {
-    candidate_count: candidates.size,
-    chains: choices.first_items(shown).map(chosen => Chain(map, stack, chosen)),
-    has_more_alternatives: choices.size > shown,
-  }
+  shared_trail = Frozen.of(trail)
+  knows_crash = Inner.of_crash(map, stack) is not none
+  chains = routes.map(route => Chain(shared_trail, route, knows_crash))
+  Recovery { candidate_count, chains, has_more_alternatives: has_more }
 }

@@ -7,16 +7,22 @@ import ./inputs { Inputs }
 import ./plain/stack as plain
 import ./program { Program }
 
-fn recovered(loaded: Program, whole: plain.Stack, max_alternatives: u8) -> Recovery {
+data Listed { frames: List<Frame>, score: Int }
+data Recovered { candidate_count: Size, chains: List<Listed> }
+
+fn recovered(loaded: Program, whole: plain.Stack, max_alternatives: u8) -> Recovered {
   Inputs { map, stack, dump } = Inputs(loaded, whole)
-  recover(map, stack, dump, max_alternatives)
+  found = recover(map, stack, dump, max_alternatives)
+  chains = found.chains.map(each => {
+    Listed { frames: each.frames(map, stack, 0, each.frame_count), score: each.score }
+  })
+
+  Recovered { candidate_count: found.candidate_count, chains }
 }
 
-fn frames_of(found: Chain) -> List<Frame> { found.frames(0, found.frame_count()) }
-
-fn slots_of(found: Chain, keep: fn(Frame) -> Bool) -> List<Size> {
+fn slots_of(found: Listed, keep: fn(Frame) -> Bool) -> List<Size> {
   var slots = List<Size>()
-  for frame in frames_of(found) {
+  for frame in found.frames {
     if frame.source is :word(slot, _) and keep(frame) { slots.push(slot) }
   }
 
@@ -28,9 +34,8 @@ test "an undamaged stack gives the true chain, with no guess" (seed: u32) {
   crash = crashes.generate(edit rng, crashes.large)
   best = recovered(crash.program, crash.stack, 3).chains[0]
   expect slots_of(best, frame => not frame.is_guessed) == crash.live_slots
-  expect frames_of(best).size == crash.live_slots.size + 1
-  expect frames_of(best)
-    .all(frame => frame.link is :supported(evidence) and evidence.has_frame_link)
+  expect best.frames.size == crash.live_slots.size + 1
+  expect best.frames.all(frame => frame.link is :supported(evidence) and evidence.has_frame_link)
 }
 
 test "a frame with no mark was really live, whatever junk is written" (seed: u32) {
@@ -51,7 +56,8 @@ test "there's always a chain, and the alternatives follow in order" (seed: u32, 
   var dump = crash.damaged(edit rng, filler)
   if rng.chance(0.5) { dump.pc = rng.choice(crash.program.calls)?.return_address }
   found = recovered(crash.program, dump, 3)
-  scores = found.chains.map(each => each.score())
+  scores = found.chains.map(each => each.score)
+  expect scores == found.chains.map(each => each.frames.sum(frame => frame.link.score()))
   expect scores.reversed().is_sorted() and scores.size <= 4
 }
 
@@ -81,6 +87,6 @@ test "a crash in `enter` has no frame of its own yet" {
   loaded = program.load(assembler.assemble(source))
   :crashed(:overflow, dump) = emulator.run(loaded, 9) else panic("it overflows")
   best = recovered(loaded, inputs.stack_of(dump), 3).chains[0]
-  expect frames_of(best).map(frame => frame.function) == [1, 0]
-  expect frames_of(best).all(frame => frame.link is :supported(_))
+  expect best.frames.map(frame => frame.function) == [1, 0]
+  expect best.frames.all(frame => frame.link is :supported(_))
 }

@@ -38,7 +38,7 @@ pub simd fn Report.text_of(self, page: Page) -> List<u8> {
 
   shown = @found.chains[chain]
   var lines = Lines(@map, @stack, end - first), number = shown.number_of(first), fold: Size = 0
-  for offset, frame in shown.frames(first, end) {
+  for offset, frame in shown.frames(@map, @stack, first, end) {
     index = first + offset
     if folds.get(fold) is some(hidden) and hidden.first <= index {
       if index == hidden.first {
@@ -72,13 +72,13 @@ fn Report.plan(edit self) {
     @add_line("Ignored pc {address_text(pc.address)}, since {reason}.")
   }
 
-  used = best.frame_count() - Int(best.starts_at_crash())
+  used = best.frame_count - Int(best.starts_at_crash())
   leftovers = (found.candidate_count - used).with_noun("leftover", "leftovers")
-  @add_line("\nBest chain, innermost first (score {best.score()}, passing over {leftovers}):")
-  @add_frames(0, 0, best.frame_count())
+  @add_line("\nBest chain, innermost first (score {best.score}, passing over {leftovers}):")
+  @add_frames(0, 0, best.frame_count)
 
   for chain in 1..found.chains.size {
-    @add_line("\nAlternative {chain} (score {found.chains[chain].score()}):")
+    @add_line("\nAlternative {chain} (score {found.chains[chain].score}):")
     @add_difference(chain)
   }
 
@@ -100,9 +100,9 @@ fn Report.add_difference(edit self, chain: Size) {
     @add_line("(as in the best chain, up to #{best.number_of(first) - 1})")
   }
 
-  @add_frames(chain, first, other.frame_count() - same_outer)
+  @add_frames(chain, first, other.frame_count - same_outer)
   if same_outer > 0 {
-    @add_line("(as in the best chain, from its #{best.number_of(best.frame_count() - same_outer)})")
+    @add_line("(as in the best chain, from its #{best.number_of(best.frame_count - same_outer)})")
   }
 }
 
@@ -112,11 +112,11 @@ fn Report.add_frames(edit self, chain: Size, first: Size, end: Size) {
   shown = found.chains[chain]
   if first == 0 and not shown.starts_at_crash() {
     var lines = Lines(@map, @stack, 1)
-    lines.add_gap("the place of the crash is unknown", shown.first_outer)
+    lines.add_gap("the place of the crash is unknown", shown.outer_at(@map, @stack, 0))
     @add_text(lines.finish())
   }
 
-  folds = shown.folds(first, end)
+  folds = shown.folds(@map, @stack, first, end)
   var start = first
   while start < end {
     stop = min(start + @page_frames, end)
@@ -129,7 +129,7 @@ fn Report.add_frames(edit self, chain: Size, first: Size, end: Size) {
     start = max(stop, reached.last()?.end else stop)
   }
 
-  if end == shown.frame_count() { @add_line("base of the stack") }
+  if end == shown.frame_count { @add_line("base of the stack") }
 }
 
 fn Report.add_line(edit self, line: Str) { @add_text("{line}\n") }

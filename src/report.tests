@@ -1,4 +1,4 @@
-import random
+import random { Rng }
 import /bench/workload { Shape, Workload }
 import ./crashes { Filler }
 import ./inputs { Inputs }
@@ -10,10 +10,11 @@ fn report_text(
   loaded: Program,
   dump: plain_stack.Stack,
   max_alternatives: u8,
+  block_words: Size = 40,
   page_frames: Size = 7,
 ) -> Text {
   Inputs { map, stack, dump: words } = Inputs(loaded, dump)
-  found = recovery.recover(map, stack, words, max_alternatives)
+  found = recovery.recover(map, stack, words, max_alternatives, block_words)
   report = Report(map, stack, found, page_frames)
   report.pages.flat_map(page => report.text_of(page)).into_text() else panic("reports are ASCII")
 }
@@ -65,11 +66,11 @@ test "an alternative shows each frame that the best chain lacks" (seed: u32) {
   Inputs { map, stack, dump: words } = Inputs(crash.program, dump)
   found = recovery.recover(map, stack, words, 3)
   sections = report_text(crash.program, dump, 3).split_text("\nAlternative ")
-  best = found.chains[0].frames(0, found.chains[0].frame_count())
+  best = found.chains[0].frames(map, stack, 0, found.chains[0].frame_count)
   for number in 1..found.chains.size {
     shown = sections[number].lines().filter_map(line => addresses_in(line))
     other = found.chains[number]
-    for frame in other.frames(0, other.frame_count()) {
+    for frame in other.frames(map, stack, 0, other.frame_count) {
       if best.any(each => each.source == frame.source and each.link == frame.link) { continue }
       expect match frame.source {
         :crash(pc) => sections[number].contains("crashed at {address_text(pc)}")
@@ -79,8 +80,10 @@ test "an alternative shows each frame that the best chain lacks" (seed: u32) {
   }
 }
 
-fn check_against_plain(loaded: Program, dump: plain_stack.Stack, max_alternatives: u8) {
-  expect report_text(loaded, dump, max_alternatives)
+fn check_against_plain(loaded: Program, dump: plain_stack.Stack, edit rng: Rng) {
+  max_alternatives = u8(rng.below(6))
+  block_words = 1 + rng.below(2 * dump.word_count())
+  expect report_text(loaded, dump, max_alternatives, block_words, 1 + rng.below(30))
     == plain.report_text(loaded, dump, max_alternatives)
 }
 
@@ -90,7 +93,7 @@ test "a damaged crash gives the plain version's report" (seed: u32, filler: Fill
   for _ in 0..10 {
     var dump = crash.damaged(edit rng, filler)
     if rng.chance(0.2) { dump.pc = rng.choice(crash.program.calls)?.return_address }
-    check_against_plain(crash.program, dump, u8(rng.below(6)))
+    check_against_plain(crash.program, dump, edit rng)
   }
 }
 
@@ -98,5 +101,5 @@ test "a small copy of the timed load gives the plain version's report" (seed: u3
   var rng = random.new(seed)
   made = Workload(edit rng, rng.between(4, if rng.chance(0.8) { 30 } else { 600 }))
   dump = inputs.stack_of(made.dump(edit rng, shape, 3000, junk_spacing: 500))
-  check_against_plain(program.load(made.routines), dump, u8(rng.below(6)))
+  check_against_plain(program.load(made.routines), dump, edit rng)
 }

@@ -1,260 +1,299 @@
 // Picks the best chains of candidates, by dynamic programming in one sweep up the stack.
 //
-// The nodes are the crash, then each candidate, and then the base. A path goes from the crash to a
-// node, and scores the sum of its links. Two rules keep leftovers out, however well they'd score:
+// The nodes are the crash, then each run of frames, and then the base. A path goes from the crash
+// to a node, and scores the sum of its links. Two rules keep leftovers out, however well they'd
+// score:
 // - A path can't use a node without the link that the node forces, on either side.
 // - Frames can't overlap, so a gap needs room for the frames at both of its ends.
 //
 // Each node keeps its few best paths. It doesn't try every node below it, since a frame of fixed
 // size can only link to one slot, and the rest are summed up in running rankings.
-import ./link { Inner, Link, Outer }
+import cores
 import ./code_map { CodeMap }
+import ./link { Bond, Evidence, Inner, Link, Outer }
 import ./program { Callee }
-import ./screen { Candidate }
+import ./ranking { Ranking, Rankings }
+import ./runs { Block, Entrance, Exit, Run, Span, Words }
+import ./source { Source }
 import ./stack { Stack }
 
-// Returns the best chain and those that are close to it, best first, up to `count` of them.
-// It returns none at all if the crash's frame contradicts the frames that the base forces.
-pub fn best_chains(
+pub const crash_node: u32 = 0
+
+// The frames of each node. The crash's aren't on the stack.
+pub data Trail { spans: List<Span>, blocks: List<Words> }
+
+// The bond leads to the next step, or from the last one to the base.
+pub data Step { node: u32, bond: Bond }
+
+// The first step is the crash, even if its frame is unknown.
+pub data Route { score: Int, steps: List<Step> }
+
+pub data Findings { candidate_count: Size, trail: Trail, routes: List<Route>, has_more: Bool }
+
+// Finds the best route and those that are close to it, best first, up to `count` of them. It finds
+// none at all if the crash's frame contradicts the frames that the base forces.
+pub fn best_routes(
   map: CodeMap,
   stack: Stack,
-  candidates: [Candidate],
-  count: Size,
-) -> List<List<Candidate>> {
-  require count > 0
+  dump: Source,
+  count: u16,
+  block_words: Size = runs.max_block_words,
+) -> Findings {
+  require count > 0, block_words > 0
 
-  nodes = Nodes { map, stack, candidates }
-  var sweep = Sweep { count, frame_ends: nodes.frame_ends() }
+  // One more than is asked for says whether any are left out.
+  var sweep = Sweep { rankings: Rankings(count + 1) }
+  sweep.start(map, stack, dump)
 
-  // If the crash's frame is unknown, any node can follow it, after a gap.
-  if nodes.inner(crash_node) is none { sweep.allow_gap(crash_node, Int.min_value()) }
-
-  for node in 1..=nodes.base() { sweep.visit(nodes, node) }
-  sweep.paths_to(nodes.base()).map(path => sweep.candidates_on(path, candidates))
-}
-
-type Node = u32
-const crash_node: Node = 0
-
-type Nodes { map: read CodeMap, stack: read Stack, candidates: [Candidate] }
-
-fn Nodes.base(self) -> Node { u32(@candidates.size + 1) }
-
-fn Nodes.inner(self, node: Node) -> Inner? {
-  if node == crash_node { return Inner.of_crash(@map, @stack) }
-  Inner.of_candidate(@map, @stack, @candidates[node - 1])
-}
-
-fn Nodes.outer(self, node: Node) -> Outer {
-  if node == @base() { Outer.of_base(@stack) } else { Outer.of_candidate(@candidates[node - 1]) }
-}
-
-fn Nodes.known_inner(self, node: Node) -> Inner {
-  @inner(node) else panic("only a gap can follow an unknown frame")
-}
-
-fn Nodes.link(self, node: Node, outer: Outer) -> Link {
-  link.judge(@map, @known_inner(node), outer)
-}
-
-// The lowest slot that a node can link to.
-data FrameEnd { slot: u32, node: Node, is_forced: Bool }
-
-// These are in order of slot. A frame that would reach past the base is left out.
-fn Nodes.frame_ends(self) -> List<FrameEnd> {
-  var ends = List<FrameEnd>()
-  for node in crash_node..@base() {
-    inner = @inner(node) else continue
-    forced = @forced_slot(node, inner)
-    slot = forced else inner.return_slot
-    if slot <= @stack.base_slot() {
-      ends.push(FrameEnd { slot: u32(slot), node, is_forced: forced is not none })
+  // The cores prepare the blocks, and take turns at the sweep.
+  numbers = List<Size>.filled_by(stack.screened_words().ceil_div(block_words), number => number)
+  if numbers.size > 1 {
+    sweep = cores.fold(
+      numbers,
+      :in_order,
+      sweep,
+      number => Block.read(map, stack, dump, number, block_words),
+      (edit so_far, take block) => so_far.add(map, block),
+    )
+  } else {
+    for number in numbers {
+      sweep.add(map, Block.read(map, stack, dump, number, block_words))
     }
   }
 
-  ends.sort_by_int(end => end.slot)
-  ends
+  sweep.finish(map, stack, count)
 }
 
-fn Nodes.forced_slot(self, node: Node, inner: Inner) -> Size? {
-  slot = if inner.can_grow { try inner.linked_slot } else { inner.return_slot }
-  outer = try @outer_at(slot, above: node)
-  if link.judge(@map, inner, outer).forces_outer() { slot } else { none }
-}
+// The paths that end in a node, which wait for the sweep to reach its exit. Those at one slot are
+// taken in the order of their last frames, which decides ties.
+data Waiting { order: u64, exit: Exit, paths: Ranking }
 
-fn Nodes.outer_at(self, slot: Size, above: Node) -> Outer? {
-  if slot == @stack.base_slot() { return Outer.of_base(@stack) }
-
-  // A slot has at most one candidate, which limits how far away this slot's can be.
-  rest = @candidates[above..]
-  distance = try Size.of(slot - (try rest.first()).slot)
-  found = try rest.get(rest.first_items(distance).partition_point(each => each.slot < slot))
-  if found.slot == slot { Outer.of_candidate(found) } else { none }
-}
-
-// `previous` is the position in Sweep.paths of this path without its last node.
-data ScoredPath { score: i32, node: Node, previous: u32 }
-
-// A position in Sweep.paths, and a score for it.
-data Entry { score: i32, path: u32 }
-
-// The best entries so far, best first.
-type Ranking { entries: List<Entry> = [] }
-
-// Returns whether the entry was kept. One that isn't close to the best never will be, since the
-// same links will be added to both.
-fn Ranking.offer(edit self, entry: Entry, count: Size) -> ignorable Bool {
-  rank = @entries.find_where(each => each.score < entry.score) else @entries.size
-  if rank == count or (rank > 0 and not entry.is_close_to(@entries[0])) { return false }
-
-  @entries.insert(rank, entry)
-  @entries.truncate(count)
-  if rank == 0 { @entries.retain(each => each.is_close_to(entry)) }
-  true
-}
-
-fn Entry.is_close_to(self, best: Entry) -> Bool { best.score - @score <= link.close_margin }
-
-fn Entry.with_link(self, next: Link) -> Entry {
-  Entry { ..self, score: @score + i32(next.score()) }
-}
-
-// The best paths whose last frames end at or below the slot are at first..end in Sweep.gap_entries.
-data GapSnapshot { slot: Int, first: u32, end: u32 }
+// The best paths whose last frames end at or below the slot.
+data GapSnapshot { slot: Int, paths: Ranking }
 
 type Sweep {
-  count: Size,
-  frame_ends: List<FrameEnd>,
-  passed_ends: Size = 0,
+  rankings: Rankings,
+  candidate_count: Size = 0,
+  trail: Trail = Trail {
+    spans: [Span { block: 0, first: 0, size: 1, linked_slot: none }],
+    blocks: [],
+  },
 
-  // Node n's paths are at first_path[n]..first_path[n + 1].
-  paths: List<ScoredPath> = [ScoredPath { score: 0, node: crash_node, previous: 0 }],
-  first_path: List<u32> = [0, 1],
+  // The paths to each node.
+  arrivals: List<Ranking> = [Ranking.start()],
+  waiting: Heap<Waiting> = Heap.of([], is_sooner),
 
-  // The paths to the node that's being visited.
-  arriving: Ranking = Ranking {},
+  // The exits that were passed lately, and that a bridge may start from, in order of slot.
+  bridgeheads: List<Waiting> = [],
 
   // For each kind of call, the paths that end in a frame which it could have made, and which can
   // grow.
-  growing: Map<Callee, Ranking> = Map(),
+  growing_by_name: Map<u32, Ranking> = Map(),
+  growing_by_pointer: Ranking = Ranking.empty(),
 
   // The paths that a gap can follow. A gap has to leave room for its callee, so it needs this
   // ranking as it was at a lower slot.
-  before_gap: Ranking = Ranking {},
+  before_gap: Ranking = Ranking.empty(),
   gap_snapshots: List<GapSnapshot> = [],
-  gap_entries: List<Entry> = [],
 }
 
-fn Sweep.visit(edit self, nodes: Nodes, node: Node) {
-  outer = nodes.outer(node)
-  var first_here = @passed_ends
-  while @frame_ends.get(@passed_ends) is some(end) and end.slot <= outer.slot {
-    if not end.is_forced { @open(nodes, end) }
-    @passed_ends += 1
-    if end.slot < outer.slot { first_here = @passed_ends }
-  }
+inline fn is_sooner(a: Waiting, b: Waiting) -> Bool { a.order < b.order }
 
-  @arriving.entries.clear()
-  if not @try_forced_links(nodes, outer, first_here) {
-    @try_grown_frames(nodes, outer)
-    @try_bridges(nodes, outer)
-    @try_gaps(outer.slot_below_callee(nodes.map))
-  }
+fn Sweep.start(edit self, map: CodeMap, stack: Stack, dump: Source) {
+  paths = Ranking.start().through(crash_node, 0)
 
-  for entry in @arriving.entries {
-    @paths.push(ScoredPath { score: entry.score, node, previous: entry.path })
-  }
-
-  @first_path.push(u32(@paths.size))
+  // If the crash's frame is unknown, any node can follow it, after a gap.
+  inner = Inner.of_crash(map, stack) else return @allow_gap(paths, Int.min_value())
+  exit =
+    Exit.of(map, stack, inner, true, slot => runs.read_outer(map, stack, dump, slot)) else return
+  @wait(exit, 0, paths)
 }
 
-// Makes a node's paths available to every node from here up.
-fn Sweep.open(edit self, nodes: Nodes, end: FrameEnd) {
-  @allow_gap(end.node, end.slot)
+simd fn Sweep.add(edit self, map: CodeMap, take block: Block) {
+  if block.runs.first() is some(run) {
+    lowest = run.entrance.outer.slot - map.max_frame_words
+    @bridgeheads.remove_range(0, @bridgeheads.partition_point(each => each.exit.slot < lowest))
+  }
 
-  inner = nodes.known_inner(end.node)
-  if not inner.can_grow { return }
-  for callee in [Callee.named(inner.function), :pointer] {
-    if not nodes.map.can_reach(callee, inner.function) { continue }
-    edit ranking = @growing.get_or_insert(callee, Ranking {})
-    for path in @first_path[end.node]..@first_path[end.node + 1] {
-      ranking.offer(Entry { score: @paths[path].score, path }, @count)
+  for run in block.runs { @visit(map, run) }
+  @candidate_count += block.candidate_count
+  @trail.blocks.push(take block.words)
+}
+
+inline fn Sweep.visit(edit self, map: CodeMap, run: Run) {
+  forced = @pass_exits(map, run.entrance.outer.slot)
+
+  // If only a gap can follow, a path has to be close to those that one can follow already.
+  needed = if run.exit.way is :fixed(false) and @before_gap.size > 0 {
+    Int(@before_gap.best) - link.close_margin - run.score
+  } else {
+    Int.min_value()
+  }
+
+  paths = @arrive(map, run.entrance, forced, needed)
+
+  // Even with no paths, a node that forces the next keeps the others from it.
+  if paths.size == 0 and run.exit.way is not :forced(_, _) { return }
+  @wait(run.exit, run.last_slot + 1, paths.through(u32(@arrivals.size), run.score))
+  @arrivals.push(paths)
+  @trail.spans.push(run.span)
+}
+
+inline fn Sweep.wait(edit self, exit: Exit, first_slot: u32, paths: Ranking) {
+  order = (u64(exit.slot) << 32) | u64(first_slot)
+  @waiting.push(Waiting { order, exit, paths }, (a, b) => is_sooner(a, b))
+}
+
+// The paths that force the node at a slot. It may force one of them too, and then it has no others.
+data Forced { paths: Ranking = Ranking.empty(), is_mutual: Bool = false }
+
+// Opens the exits up to this slot to every node from here up, except those that force one node.
+inline fn Sweep.pass_exits(edit self, map: CodeMap, slot: Size) -> Forced {
+  var forced = Forced {}
+  while @waiting.peek() is some(first) and first.exit.slot <= slot {
+    next = @waiting.pop((a, b) => is_sooner(a, b)) else panic("it was just seen")
+    match next.exit.way {
+      :forced(bond, score) => if next.exit.slot == slot {
+        forced.paths = @rankings.merge(forced.paths, next.paths.with_link(bond, score))
+        forced.is_mutual = bond is :mutual
+      }
+      :fixed(may_bridge) => {
+        @allow_gap(next.paths, next.exit.slot)
+        if may_bridge { @bridgeheads.push(next) }
+      }
+      :growing => {
+        @allow_gap(next.paths, next.exit.slot)
+        @allow_growth(map, next.paths, next.exit.function)
+      }
     }
   }
+
+  forced
 }
 
-fn Sweep.allow_gap(edit self, node: Node, slot: Int) {
-  var has_changed = false
-  for path in @first_path[node]..@first_path[node + 1] {
-    if @before_gap.offer(Entry { score: @paths[path].score, path }, @count) { has_changed = true }
-  }
-
-  if not has_changed { return }
-  first = u32(@gap_entries.size)
-  @gap_entries.extend(@before_gap.entries)
-  @gap_snapshots.push(GapSnapshot { slot, first, end: u32(@gap_entries.size) })
+inline fn Sweep.allow_gap(edit self, paths: Ranking, slot: Int) {
+  if @before_gap.outclasses(paths.best) { return }
+  merged = @rankings.merge(@before_gap, paths)
+  if merged == @before_gap { return }
+  @before_gap = merged
+  @gap_snapshots.push(GapSnapshot { slot, paths: merged })
 }
 
-// Tries the frames that force this node. Returns true if the node forces one of them.
-fn Sweep.try_forced_links(edit self, nodes: Nodes, outer: Outer, first_here: Size) -> Bool {
-  for index in first_here..@passed_ends {
-    end = @frame_ends[index]
-    if not end.is_forced { continue }
-
-    found = nodes.link(end.node, outer)
-    if found.forces_inner() { @arriving.entries.clear() }
-    @arrive_from(end.node, found)
-    if found.forces_inner() { return true }
-  }
-
-  false
-}
-
-fn Sweep.try_grown_frames(edit self, nodes: Nodes, outer: Outer) {
-  ranking = @growing.get(outer.callee) else return
-  for entry in ranking.entries {
-    @arriving.offer(entry.with_link(nodes.link(@paths[entry.path].node, outer)), @count)
+inline fn Sweep.allow_growth(edit self, map: CodeMap, paths: Ranking, function: u32) {
+  edit by_name = @growing_by_name.get_or_insert(function, Ranking.empty())
+  by_name = @rankings.merge(by_name, paths)
+  if map.can_reach(:pointer, function) {
+    @growing_by_pointer = @rankings.merge(@growing_by_pointer, paths)
   }
 }
 
-fn Sweep.try_bridges(edit self, nodes: Nodes, outer: Outer) {
-  lost_slot = outer.slot_below_callee(nodes.map)
-  var index = @frame_ends.partition_point(end => end.slot < lost_slot)
-  while @frame_ends.get(index) is some(end) and end.slot == lost_slot {
+// Returns the best paths to a node. It may leave out those that score less than is needed.
+inline fn Sweep.arrive(
+  edit self,
+  map: CodeMap,
+  entrance: Entrance,
+  forced: Forced,
+  needed: Int,
+) -> Ranking {
+  var paths = forced.paths
+  if forced.is_mutual { return paths }
+
+  if entrance.may_grow {
+    grown = @grown_paths(entrance.outer.callee)
+    if grown.best >= needed { paths = @rankings.merge(paths, grown) }
+  }
+
+  if entrance.may_bridge { paths = @add_bridges(map, entrance, paths, needed) }
+
+  // This may offer a path that has a better link to this node. But a gap costs more than the
+  // margin, so that one isn't kept.
+  best_by_gap = Int(@before_gap.best) + Link.gap.score()
+  if best_by_gap < needed or paths.outclasses(best_by_gap) { return paths }
+  @rankings.merge(paths, follow(@paths_before_gap(entrance.slot_below_callee), :gap))
+}
+
+// No frame link confirms these, or it would have forced them.
+inline fn Sweep.grown_paths(self, callee: Callee) -> Ranking {
+  paths = match callee {
+    :named(function) => @growing_by_name.get(function) else Ranking.empty()
+    :pointer => @growing_by_pointer
+  }
+
+  follow(paths, :supported(Evidence {
+    is_named: callee is :named(_),
+    grown_words: 0,
+    has_frame_link: false,
+  }))
+}
+
+inline fn Sweep.add_bridges(
+  edit self,
+  map: CodeMap,
+  entrance: Entrance,
+  take paths: Ranking,
+  needed: Int,
+) -> Ranking {
+  :named(middle) = entrance.outer.callee else return paths
+  lost_slot = entrance.slot_below_callee
+  var merged = paths, index = @bridgeheads.partition_point(each => each.exit.slot < lost_slot)
+  while @bridgeheads.get(index) is some(below) and below.exit.slot == lost_slot {
     index += 1
-    if end.is_forced { continue }
-    found = nodes.link(end.node, outer)
-    if found is :bridged(_) { @arrive_from(end.node, found) }
+    bridged = follow(below.paths, :bridged(middle))
+    if bridged.best < needed { continue }
+    inner = Inner {
+      function: below.exit.function,
+      return_slot: below.exit.slot,
+      can_grow: false,
+      linked_slot: none,
+    }
+
+    if link.judge(map, inner, entrance.outer) is :bridged(_) {
+      merged = @rankings.merge(merged, bridged)
+    }
   }
+
+  merged
 }
 
-// This may offer a path that has a better link to this node. But a gap costs more than the margin,
-// so that entry isn't kept.
-fn Sweep.try_gaps(edit self, highest_slot: Int) {
+inline fn Sweep.paths_before_gap(self, highest_slot: Int) -> Ranking {
+  if @gap_snapshots.last() is some(latest) and latest.slot <= highest_slot { return latest.paths }
   known = @gap_snapshots.partition_point(snapshot => snapshot.slot <= highest_slot)
-  latest = @gap_snapshots[..known].last() else return
-  for entry in @gap_entries[latest.first..latest.end] {
-    @arriving.offer(entry.with_link(:gap), @count)
+  @gap_snapshots[..known].last()?.paths else Ranking.empty()
+}
+
+inline fn follow(paths: Ranking, next: Link) -> Ranking {
+  paths.with_link(next.bond(), i32(next.score()))
+}
+
+fn Sweep.finish(take self, map: CodeMap, stack: Stack, count: u16) -> Findings {
+  var sweep = self
+  outer = Outer.of_base(stack)
+  entrance = Entrance {
+    outer,
+    slot_below_callee: outer.slot_below_callee(map),
+    may_grow: true,
+    may_bridge: true,
+  }
+
+  forced = sweep.pass_exits(map, outer.slot)
+  to_base = sweep.arrive(map, entrance, forced, Int.min_value())
+  routes = List.filled_by(min(to_base.size, count), rank => sweep.route(to_base, u16(rank)))
+  Findings {
+    candidate_count: sweep.candidate_count,
+    trail: take sweep.trail,
+    routes,
+    has_more: to_base.size > count,
   }
 }
 
-fn Sweep.arrive_from(edit self, node: Node, next: Link) {
-  for path in @first_path[node]..@first_path[node + 1] {
-    @arriving.offer(Entry { score: @paths[path].score, path }.with_link(next), @count)
-  }
-}
-
-fn Sweep.paths_to(self, node: Node) -> [ScoredPath] {
-  @paths[@first_path[node]..@first_path[node + 1]]
-}
-
-fn Sweep.candidates_on(self, to_base: ScoredPath, candidates: [Candidate]) -> List<Candidate> {
-  var chain = List<Candidate>(), path = @paths[to_base.previous]
-  while path.node != crash_node {
-    chain.push(candidates[path.node - 1])
-    path = @paths[path.previous]
+fn Sweep.route(self, to_base: Ranking, rank: u16) -> Route {
+  var steps = List<Step>(), path = @rankings.path(to_base, rank)
+  loop {
+    steps.push(Step { node: path.node, bond: path.bond })
+    if path.node == crash_node { break }
+    path = @rankings.path(@arrivals[path.node], path.rank)
   }
 
-  chain.reverse()
-  chain
+  steps.reverse()
+  Route { score: @rankings.score(to_base, rank), steps }
 }

@@ -7,10 +7,18 @@ import ./plain/stack as plain_stack
 import ./program { Program }
 
 // The slots of each chain's return addresses.
-fn chosen_slots(loaded: Program, dump: plain_stack.Stack, count: Size) -> List<List<Size>> {
-  given = Inputs(loaded, dump)
-  chains = best_chains(given.map, given.stack, given.candidates(), count)
-  chains.map(chain => chain.map(each => Size(each.slot)))
+fn chosen_slots(
+  loaded: Program,
+  dump: plain_stack.Stack,
+  count: Size,
+  block_words: Size,
+) -> List<List<Size>> {
+  Inputs { map, stack, dump: words } = Inputs(loaded, dump)
+  Findings { trail, routes, .. } = best_routes(map, stack, words, u16(count), block_words)
+  routes.map(route => route.steps[1..].flat_map(step => {
+    span = trail.spans[step.node]
+    List.filled_by(span.size, k => trail.blocks[span.block].slot(span.first + k))
+  }))
 }
 
 // A slow model, which judges every pair of nodes, and then scores every subset of the candidates.
@@ -58,7 +66,7 @@ fn model_score(steps: [List<Int?>], subset: Int) -> Int? {
   score + (try steps[last][steps.size])
 }
 
-fn check_against_model(loaded: Program, stack: plain_stack.Stack, count: Size) {
+fn check_against_model(loaded: Program, stack: plain_stack.Stack, count: Size, block_words: Size) {
   candidates = plain_screen.screen(loaded, stack)
   if candidates.size > 11 { return }  // The model takes exponential time.
 
@@ -67,7 +75,7 @@ fn check_against_model(loaded: Program, stack: plain_stack.Stack, count: Size) {
   ranked = scores.filter_map(score => score).sorted().reversed()
   expected = ranked.filter(score => score >= ranked[0] - link.close_margin)
 
-  chains = chosen_slots(loaded, stack, count)
+  chains = chosen_slots(loaded, stack, count, block_words)
   subsets = chains.map(
     chain => chain.sum(
       slot => 1 << (candidates.find_where(each => each.slot == slot) else panic("invented"))
@@ -84,12 +92,12 @@ test "the search finds what trying every chain finds" (seed: u32, filler: Filler
   crash = crashes.generate(edit rng, crashes.small)
   for _ in 0..20 {
     dump = crash.damaged(edit rng, filler)
-    check_against_model(crash.program, dump, 1 + rng.below(5))
+    check_against_model(crash.program, dump, 1 + rng.below(5), 1 + rng.below(60))
   }
 }
 
 test "an undamaged stack gives the true chain, and no other" (seed: u32) {
   var rng = random.new(seed)
   crash = crashes.generate(edit rng, crashes.large)
-  expect chosen_slots(crash.program, crash.stack, 5) == [crash.live_slots]
+  expect chosen_slots(crash.program, crash.stack, 5, 100) == [crash.live_slots]
 }
