@@ -7,7 +7,7 @@ import masks
 pub inline fn append(
   edit positions: [u32],
   count: Size,
-  base: u32,
+  base: Size,
   mask: u64,
   group: Size,
 ) -> Size {
@@ -15,7 +15,7 @@ pub inline fn append(
   loop {
     edit out = positions[next..next + group]
     for k in 0..group {
-      out[k] = base + u32(rest.trailing_zeros())
+      out[k] = u32(base + rest.trailing_zeros())
       rest = masks.clear_first_set_bit(rest)
     }
 

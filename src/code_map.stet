@@ -1,8 +1,9 @@
 // What a program's code says about any stack that it can make: where its calls are, what they call,
 // and how large each function's frame is. It doesn't keep the code.
+import ./decoder { Decoder }
 import ./layout { Layout, piece_functions }
 import ./machine
-import ./piece { Function, Piece, through_pointer }
+import ./piece { Piece, through_pointer }
 import ./program { Callee }
 import ./source { Source, map_jobs }
 
@@ -16,16 +17,29 @@ pub type CodeMap {
 // A real call instruction, in the function `caller`.
 pub data Call { caller: u32, callee: Callee }
 
+// A core decodes this many pieces at a time.
+const job_pieces = 4
+
+data Decoded { pieces: List<Piece>, taken: List<u32>, max_locals: u32 }
+
 // Fails with layout.Malformed if the plain loader would refuse the image.
 pub fn CodeMap.read(file: Source) -> CodeMap {
   found = Layout.read(file)
-  pieces = map_jobs(found.piece_offsets.size - 1, number => Piece.decode(file, found, number))
+  piece_count = found.piece_offsets.size - 1
+  jobs = map_jobs(piece_count.ceil_div(job_pieces), job => {
+    decode_pieces(file, found, job * job_pieces, min((job + 1) * job_pieces, piece_count))
+  })
+
+  var pieces = List<Piece>()
   var is_taken = List.filled(found.function_count, false)
-  for decoded in pieces {
-    for function in decoded.taken { is_taken[function] = true }
+  var max_locals: u32 = 0
+  pieces.reserve_exact(piece_count)
+  for job in take jobs {
+    for function in job.taken { is_taken[function] = true }
+    max_locals = max(max_locals, job.max_locals)
+    pieces.append(take job.pieces)
   }
 
-  max_locals = pieces.map(decoded => decoded.max_locals).max() else panic("there's a function")
   CodeMap {
     layout: found,
     max_frame_words: Int(max_locals) + machine.frame_overhead,
@@ -34,27 +48,38 @@ pub fn CodeMap.read(file: Source) -> CodeMap {
   }
 }
 
+simd fn decode_pieces(file: Source, found: Layout, first: Size, end: Size) -> Decoded {
+  var reader = Decoder(), pieces = List<Piece>(), max_locals: u32 = 0
+  for number in first..end {
+    decoded = reader.decode(file, found, number)
+    for locals in decoded.locals { max_locals = max(max_locals, locals) }
+    pieces.push(decoded)
+  }
+
+  Decoded { pieces, taken: reader.taken(found), max_locals }
+}
+
 inline fn CodeMap.piece_of(self, function: u32) -> read Piece {
   @pieces[function / piece_functions]
 }
 
-inline fn CodeMap.function(self, function: u32) -> Function {
-  @piece_of(function).functions[function % piece_functions]
-}
+inline fn in_piece(function: u32) -> u8 { u8(function % piece_functions) }
 
 pub inline fn CodeMap.name(self, function: u32) -> [u8] {
-  @piece_of(function).name(function % piece_functions)
+  @piece_of(function).name(in_piece(function))
 }
 
 pub inline fn CodeMap.start(self, function: u32) -> u32 { @layout.start(function) }
 
 // This includes the return address and the frame link.
 pub inline fn CodeMap.frame_words(self, function: u32) -> Size {
-  Int(@function(function).locals) + machine.frame_overhead
+  Int(@piece_of(function).locals[in_piece(function)]) + machine.frame_overhead
 }
 
 // If so, frame_words is only the least that the frame takes.
-pub inline fn CodeMap.can_grow(self, function: u32) -> Bool { @function(function).can_grow }
+pub inline fn CodeMap.can_grow(self, function: u32) -> Bool {
+  @piece_of(function).can_grow(in_piece(function))
+}
 
 // Returns the call that ends at this address.
 pub inline fn CodeMap.call_before(self, address: u32) -> Call? {
@@ -92,7 +117,7 @@ fn CodeMap.instruction_at(self, file: Source, address: u32) -> u32? {
   start = @start(function)
   code_offset = @layout.piece_offsets[number]
     + 2 * layout.size_bytes * (index + 1)
-    + @function(function).name_end
+    + @piece_of(function).name_ends[index]
     + (start - @start(function - index))
   code = file.read(code_offset, @start(function + 1) - start)
 

@@ -106,6 +106,11 @@ test "a function whose code is too short to be one is refused" (code: [u8; 7], s
   check_against_plain(image.encode(routines))
 }
 
+test "a call to an address outside the code is refused" {
+  target = each(0, 0xffff, 0x1000a, 0x1000b, 0xffff_fffe, 0xffff_ffff)
+  check_against_plain(image.encode(assemble("fn f\nenter 0\ncall {target}\nret")))
+}
+
 test "a small copy of the timed program" {
   var rng = random.new(1)
   check_against_plain(image.encode(Workload(edit rng, 700).routines))

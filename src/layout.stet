@@ -3,6 +3,9 @@
 // A header can only be found from the one before it. So that all cores can help, each one guesses
 // where the first header is in its part of the file, and a guess is used if the part before agrees.
 import hint
+import masks
+import cpu/simd
+import cpu/simd512
 import ./image { magic }
 import ./machine { code_start, stack_bottom }
 import ./source { Source, map_jobs }
@@ -19,8 +22,11 @@ pub const piece_functions = 256
 // A function takes at least an `enter` and a `ret`.
 pub const min_code_bytes = 6
 
-const block_bytes = 64
-const page_bytes = 2048
+// Room is made for functions of this size, and more if they're smaller.
+const usual_record_bytes = 128
+
+const block_bytes = 128
+const page_bytes = 1024
 
 pub type Layout {
   pub readonly function_count: Size,
@@ -29,7 +35,7 @@ pub type Layout {
   starts: List<u32>,
 
   // These say which function has the last byte of each block, and the first byte of each page.
-  blocks: List<Block>,
+  blocks: List<u32>,
   pages: List<u32>,
 
   // Where each piece starts in the image, and then where the image ends.
@@ -91,58 +97,106 @@ pub inline fn Layout.code_end(self) -> u32 { @start(@function_count) }
 
 // Returns the function that has the byte at this address.
 pub inline fn Layout.function_at(self, address: u32) -> u32? {
-  if not code_start <= address < @code_end() { return none }
+  if code_start <= address < @code_end() { @function_with(address) } else { none }
+}
 
+// The same, for an address that's known to be in the code.
+pub inline fn Layout.function_with(self, address: u32) -> u32 {
   offset = address - code_start
   block = @blocks[offset / block_bytes]
-  var function = block.function(@pages[offset / page_bytes]) - u32(block.starts_after(offset))
-  while @starts[function] > address { function -= 1 }
+  var function = function_in(block, offset, @pages[offset / page_bytes])
+  if is_crowded(block) {
+    hint.cold_path()
+    while @starts[function] > address { function -= 1 }
+  }
+
   function
 }
 
-pub inline fn Layout.function_starting_at(self, address: u32) -> u32? {
-  offset = address -% code_start
-  block = try @blocks.get(offset / block_bytes)
-  if block.starts_at(offset) { return block.function(@pages[offset / page_bytes]) }
+pub const no_function: u32 = 0xffff_ffff
+const lanes = 16
 
-  // Only a very short function shares its first block with the start of another.
-  hint.cold_path()
-  function = try @function_at(address)
-  if @start(function) == address { function } else { none }
+// Replaces each address with the function that starts there, or else with `no_function`. Returns
+// how many had none, apart from those that were `no_function` already.
+pub simd fn Layout.find_starts(self, edit addresses: [u32]) -> Size {
+  simd.enable_gathers()
+  simd512.enable()
+
+  (blocks, pages) = (@blocks[..], @pages[..])
+  last_offset = @code_end() - 1 - code_start
+  whole = addresses.size / lanes * lanes
+  var missing: Size = 0
+  for first in 0..whole by lanes {
+    edit row = addresses[first..first + lanes]
+    var offsets = [u32(0); lanes], bits = [u32(0); lanes], found = [u32(0); lanes]
+
+    // No function starts at the last byte, so that stands for any address outside the code.
+    for k in 0..lanes { offsets[k] = min(row[k] -% code_start, last_offset) }
+    for k in 0..lanes { bits[k] = blocks[offsets[k] / block_bytes] }
+    for k in 0..lanes { found[k] = pages[offsets[k] / page_bytes] }
+    var hard =
+      u64(masks.bitmask_x16(k => (row[k] != no_function) & (not starts_in(bits[k], offsets[k]))))
+    for k in 0..lanes {
+      function = function_in(bits[k], offsets[k], found[k])
+      row[k] = if starts_in(bits[k], offsets[k]) { function } else { row[k] }
+    }
+
+    // These are in crowded blocks, or aren't functions.
+    while hard != 0 {
+      missing += @find_start(edit row[masks.first_set_bit(hard)])
+      hard = masks.clear_first_set_bit(hard)
+    }
+  }
+
+  for edit address in addresses[whole..] { missing += @find_start(edit address) }
+  missing
 }
 
-// The high 9 bits are the low bits of a function's number, which are enough within a page. The low
-// 7 are 0 unless the function starts in the block, and then they're 64 more than its place there.
-data Block { bits: u16 }
-
-inline fn Block.inside(function: Size) -> Block { Block { bits: u16(function % 512 * 128) } }
-
-inline fn Block.at_start(function: Size, offset: u32) -> Block {
-  Block { bits: Block.inside(function).bits | start_bits(offset) }
+inline fn Layout.find_start(self, edit address: u32) -> Size {
+  if address == no_function { return 0 }
+  function = @function_at(address) else no_function
+  is_start = function != no_function and @starts[function] == address
+  address = if is_start { function } else { no_function }
+  Int(not is_start)
 }
 
-inline fn start_bits(offset: u32) -> u16 { u16(block_bytes + offset % block_bytes) }
-inline fn Block.starts_at(self, offset: u32) -> Bool { @bits % 128 == start_bits(offset) }
-inline fn Block.starts_after(self, offset: u32) -> Bool { @bits % 128 > start_bits(offset) }
+// A block's word has the low byte of the number of its last function, which is enough to find that
+// within a page. The next bytes are the marks of the last three functions to start in the block,
+// latest first, or else 0.
+inline fn mark(offset: u32) -> u32 { block_bytes | (offset % block_bytes) }
+inline fn latest(block: u32) -> u32 { (block >> 8) & 0xff }
+inline fn second_latest(block: u32) -> u32 { (block >> 16) & 0xff }
+inline fn is_crowded(block: u32) -> Bool { block >> 24 != 0 }
 
-inline fn Block.function(self, first_in_page: u32) -> u32 {
-  first_in_page + (u32(@bits / 128) -% first_in_page) % 512
+inline fn starts_in(block: u32, offset: u32) -> Bool {
+  (latest(block) == mark(offset)) | (second_latest(block) == mark(offset))
+}
+
+// In a crowded block, this may be too high.
+inline fn function_in(block: u32, offset: u32, first_in_page: u32) -> u32 {
+  last = first_in_page +% ((block -% first_in_page) & 0xff)
+  last -% u32(latest(block) > mark(offset)) -% u32(second_latest(block) > mark(offset))
 }
 
 // Each function writes more blocks than it has, and the next one writes over those.
-simd fn index_blocks(starts: [u32]) -> List<Block> {
-  stride = 16
+simd fn index_blocks(starts: [u32]) -> List<u32> {
+  stride = 8
   block_count = Int(starts[starts.size - 1] - code_start).ceil_div(block_bytes)
-  var blocks = List.filled(block_count + stride, Block { bits: 0 })
+  var blocks = List.filled(block_count + stride, u32(0)), previous = -1, marks: u32 = 0
   for function in 0..starts.size - 1 {
-    offset = starts[function] - code_start
-    for first in offset / block_bytes
-        ..=(starts[function + 1] - 1 - code_start) / block_bytes by stride {
-      edit row = blocks[first..first + stride]
-      for k in 0..stride { row[k] = Block.inside(function) }
+    (offset, end) = (starts[function] - code_start, Int(starts[function + 1] - code_start))
+    (first, low_byte) = (Int(offset / block_bytes), u32(function % 256))
+    var next = first
+    loop {
+      edit row = blocks[next..next + stride]
+      for k in 0..stride { row[k] = low_byte }
+      next += stride
+      if next * block_bytes >= end { break }
     }
 
-    blocks[offset / block_bytes] = Block.at_start(function, offset)
+    marks = ((marks * u32(first == previous)) | mark(offset)) <<% 8
+    blocks[first] = marks | low_byte
+    previous = first
   }
 
   blocks.truncate(block_count)
@@ -151,14 +205,14 @@ simd fn index_blocks(starts: [u32]) -> List<Block> {
 
 fn index_pages(starts: [u32]) -> List<u32> {
   page_count = Int(starts[starts.size - 1] - code_start).ceil_div(page_bytes)
-  var pages = List.filled(page_count + 1, u32(0)), latest: u32 = 0
+  var pages = List.filled(page_count + 1, u32(0)), highest: u32 = 0
   for function, start in starts[..starts.size - 1] {
     pages[(start - code_start + page_bytes - 1) / page_bytes] = u32(function)
   }
 
   for edit function in pages {
-    latest = max(latest, function)
-    function = latest
+    highest = max(highest, function)
+    function = highest
   }
 
   pages
@@ -192,6 +246,7 @@ fn Window.guess_part(self) -> Part? {
 
 fn Window.part_from(self, first: Size) -> Part {
   var headers = List<Header>(), offset = first
+  headers.reserve_exact(@bytes.size / usual_record_bytes)
   while offset < @start + @bytes.size {
     name_end = @field_end(offset)
     end = @field_end(name_end)
@@ -200,7 +255,7 @@ fn Window.part_from(self, first: Size) -> Part {
     offset = end
   }
 
-  Part { first, end: offset, headers }
+  Part { first, end: offset, headers: headers[..].list() }
 }
 
 // A field is a size, and then that many bytes.

@@ -20,15 +20,20 @@ test "the layout is the same however the image is divided" (seed: u32, part_byte
   bytes = image.encode(routines)
   layout = Layout.read(:memory(bytes), 20 + 4 * Int(part_bytes))
 
-  var address: u32 = code_start
+  var address: u32 = code_start, expected: List<u32> = [no_function]
   for function, routine in routines {
     expect layout.start(function) == address
     for offset in 0..routine.code.size {
       expect layout.function_at(address) == u32(function)
-      expect (layout.function_starting_at(address) is not none) == (offset == 0)
+      expected.push(if offset == 0 { u32(function) } else { no_function })
       address += 1
     }
   }
+
+  expected.push(no_function)
+  var found = List.filled_by(expected.size, k => u32(code_start - 1 + k)) + [no_function]
+  expect layout.find_starts(edit found) == expected.size - routines.size
+  expect found == expected + [no_function]
 
   expect layout.function_at(code_start - 1) is none and layout.function_at(address) is none
   expect layout.piece_offsets == List.filled_by(routines.size.ceil_div(piece_functions) + 1, k => {

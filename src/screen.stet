@@ -57,7 +57,7 @@ inline fn words_in_code(bytes: [u8], code_size: u32) -> List<u32> {
     if found.size < count + 2 * row_words { found.grow_by(1024, 0) }
     row = bytes[first * word_size..][..row_words * word_size]
     in_code = masks.bitmask_x64(k => row.load_le32(k * word_size) -% code_start < code_size)
-    count = bit_positions.append(edit found, count, u32(first), in_code, 12)
+    count = bit_positions.append(edit found, count, first, in_code, 12)
   }
 
   found.truncate(count)

@@ -1,0 +1,290 @@
+// Decodes and checks a piece of an image. It accepts exactly what the plain loader does, but
+// doesn't say what's wrong with the rest.
+import arrays
+import hint
+import masks
+import cpu/simd512
+import ./bit_positions
+import ./layout { Layout, Malformed, no_function, piece_functions, size_bytes }
+import ./machine { Op }
+import ./piece { Piece, max_scanned_calls, page_bytes, search_width, through_pointer }
+import ./source { Source }
+
+const block_bytes = 64
+
+// Calls, jumps and the like are found for this much code, and then handled while it's in the cache.
+const batch_bytes = 4096
+const batch_room = batch_bytes + block_bytes
+
+// Decoding reads whole blocks, and a little past them.
+const padding = 2 * page_bytes
+
+// Once an instruction is known to start at a byte, its size is replaced with this.
+const is_start: u8 = 0
+
+// Its buffers serve for one piece after another.
+pub type Decoder {
+  code: List<u8> = [],
+  marks: List<u8> = [],
+  callees: List<u32> = [],
+  call_ends: List<u8> = [],
+  found: Found = Found {},
+
+  // The operands of `set` that may be the addresses of functions.
+  operands: List<u32> = [],
+}
+
+// Sizes are rounded up to this, so that each decoder can reuse the memory of the last.
+const usual_piece_bytes = 1 << 16
+
+pub fn Decoder.new() -> Decoder {
+  var fresh = Decoder {}
+  fresh.callees.reserve_exact(usual_piece_bytes / 16)
+  fresh.call_ends.reserve_exact(usual_piece_bytes / 16)
+  fresh.operands.reserve_exact(usual_piece_bytes / 16)
+  fresh
+}
+
+// The functions whose addresses the decoded pieces take, anywhere in the program.
+pub fn Decoder.taken(take self, layout: Layout) -> List<u32> {
+  var functions = take @operands
+  _ = layout.find_starts(edit functions)
+  functions.retain(function => function != no_function)
+  functions[..].list()
+}
+
+pub simd fn Decoder.decode(edit self, file: Source, layout: Layout, number: Size) -> Piece {
+  first = number * piece_functions
+  starts = layout.starts_of(first, min(first + piece_functions, layout.function_count))
+  code_size = Size(starts[starts.size - 1] - starts[0])
+  record_bytes = layout.piece_offsets[number + 1] - layout.piece_offsets[number]
+  room = (record_bytes + padding).round_up(usual_piece_bytes)
+  @code.grow_to(room, 0)
+  @marks.grow_to(room, 0)
+  file.read_at(layout.piece_offsets[number], edit @code[..record_bytes])
+
+  var decoded = unpack(edit @code[..record_bytes], starts)
+  edit marks = @marks[..code_size + padding]
+  find_sizes(@code[..code_size], edit marks)
+  mark_instructions(edit marks[..code_size], starts)
+  check_ends(edit @code[..code_size], marks[..code_size], starts)
+  @scan(layout, first, code_size, edit decoded)
+  index_many_callees(edit decoded, starts)
+  decoded
+}
+
+// Takes the names out of the functions' records, and moves their code together at the front.
+simd fn unpack(edit bytes: [u8], starts: [u32]) -> Piece {
+  count = starts.size - 1
+  var names = List<u8>(), offset: Size = 0, code_end: Size = 0
+  var name_ends = List<Size>.filled(count, 0), locals = List.filled(count, u32(0))
+  names.reserve_exact(bytes.size - (starts[count] - starts[0]) - 2 * size_bytes * count)
+  for index in 0..count {
+    // The sizes are checked again, since the file may have changed since it was laid out.
+    code_size = Size(starts[index + 1] - starts[index])
+    record = bytes[offset..]
+    name_size = record.le64(0) else fail Malformed {}
+    if not 0 < name_size <= record.size - 2 * size_bytes - code_size { fail Malformed {} }
+    name = record[size_bytes..size_bytes + Int(name_size)]
+    names.extend(name)
+    name_ends[index] = names.size
+
+    rest = record[size_bytes + name.size..]
+    if name[0].is_digit() or rest.load_le64(0) != code_size { fail Malformed {} }
+    if rest[size_bytes] != opcode(:enter) { fail Malformed {} }
+    locals[index] = rest.load_le32(size_bytes + 1)
+    offset += 2 * size_bytes + name.size
+    bytes.copy_items(offset, code_end, code_size)
+    offset += code_size
+    code_end += code_size
+  }
+
+  if names.count(c => not (c.is_letter() | c.is_digit() | (c == '_'))) > 0 { fail Malformed {} }
+  Piece { start: starts[0], locals, names, name_ends }
+}
+
+inline fn opcode(op: Op) -> u8 { u8(Int(op)) }
+
+// An unknown opcode gets a size too, and is refused later.
+const sizes_by_opcode: [u8; 16] = arrays.filled_by(i => u8(Op.all.get(i)?.size() else 1))
+
+// For each byte, the size of the instruction that would start there. None starts past the end.
+simd fn find_sizes(code: [u8], edit sizes: [u8]) {
+  require sizes.size >= code.size
+
+  for offset, byte in code { sizes[offset] = sizes_by_opcode[byte & 15] }
+  sizes[code.size..].fill(1)
+}
+
+// Each step has to wait for the one before it, so four stretches of functions go side by side.
+fn mark_instructions(edit marks: [u8], starts: [u32]) {
+  hint.no_inline()
+  (a_end, b_end, c_end) = (quarter_end(starts, 1), quarter_end(starts, 2), quarter_end(starts, 3))
+  if not a_end <= b_end <= c_end <= marks.size { panic("functions are in order") }
+
+  var a: Size = 0, b = a_end, c = b_end, d = c_end
+  while a < a_end and b < b_end and c < c_end and d < marks.size {
+    a += replace(edit marks[a], is_start)
+    b += replace(edit marks[b], is_start)
+    c += replace(edit marks[c], is_start)
+    d += replace(edit marks[d], is_start)
+  }
+
+  while a < a_end { a += replace(edit marks[a], is_start) }
+  while b < b_end { b += replace(edit marks[b], is_start) }
+  while c < c_end { c += replace(edit marks[c], is_start) }
+  while d < marks.size { d += replace(edit marks[d], is_start) }
+}
+
+inline fn quarter_end(starts: [u32], quarters: Size) -> Size {
+  starts[quarters * (starts.size - 1) / 4] - starts[0]
+}
+
+// If each function ends with a whole `ret`, `trap` or `jump`, then the next was decoded from its
+// start. Its `enter` is then disguised, so that any `enter` that's left is a misplaced one.
+fn check_ends(edit code: [u8], marks: [u8], starts: [u32]) {
+  require marks.size == code.size
+
+  for index in 0..starts.size - 1 {
+    end = Size(starts[index + 1] - starts[0])
+    (last, jump) = (end - 1, end - Op.jump.size())
+    stops =
+      (marks[last] == is_start) & ((code[last] == opcode(:ret)) | (code[last] == opcode(:trap)))
+    jumps = (marks[jump] == is_start) & (code[jump] == opcode(:jump))
+    if not (stops | jumps) { fail Malformed {} }
+    code[starts[index] - starts[0]] = opcode(:add)
+  }
+}
+
+// The instructions that matter in a batch, as offsets in the piece. Calls are listed by their ends.
+data Found {
+  call_ends: Offsets = Offsets {},
+  jumps: Offsets = Offsets {},
+  others: Offsets = Offsets {},  // These take an address, grow the frame or aren't allowed.
+
+  // A bit for each call that ends in the block after the batch.
+  carried_ends: u64 = 0,
+}
+
+data Offsets { room: List<u32> = List.filled(batch_room, 0), count: Size = 0 }
+
+inline fn Offsets.all(self) -> [u32] { @room[..@count] }
+
+simd fn Decoder.scan(edit self, layout: Layout, first: Size, code_size: Size, edit decoded: Piece) {
+  page_count = code_size / page_bytes + 1
+  decoded.calls_before_page = List.filled(page_count + 1, u32(0))
+  (code, marks) = (@code[..code_size + padding], @marks[..code_size + padding])
+  var calls: Size = 0
+  for batch in 0..page_count * page_bytes by batch_bytes {
+    end = min(batch + batch_bytes, page_count * page_bytes)
+    edit counts = decoded.calls_before_page[batch / page_bytes + 1..=end / page_bytes]
+    @found.find(code, marks, batch, u8(layout.code_end() >> 24), u32(calls), edit counts)
+
+    ends = @found.call_ends.all()
+    @callees.grow_to(calls + ends.size, 0)
+    @call_ends.grow_to(calls + ends.size + search_width, 0)
+    find_targets(code, marks, ends, edit @callees[calls..calls + ends.size])
+    edit places = @call_ends[calls..calls + ends.size]
+    for index, offset in ends { places[index] = u8(offset % page_bytes) }
+    calls += ends.size
+
+    check_jumps(layout, decoded.start, code, marks, @found.jumps.all())
+    for offset in @found.others.all() {
+      if code[offset] == opcode(:set) {
+        @operands.push(code.load_le32(offset + 2))
+      } else if code[offset] == opcode(:grow) {
+        index = layout.function_with(decoded.start + offset) - first
+        decoded.growing[index / 64] |= u64(1) << (index % 64)
+      } else {
+        fail Malformed {}
+      }
+    }
+  }
+
+  if layout.find_starts(edit @callees[..calls]) > 0 { fail Malformed {} }
+  decoded.callees = @callees[..calls].list()
+  decoded.call_ends = @call_ends[..calls + search_width].list()
+}
+
+// Goes through a page for each of `counts`, and stores there how many calls have ended by then.
+simd fn Found.find(
+  edit self,
+  code: [u8],
+  marks: [u8],
+  from: Size,
+  top_byte: u8,
+  calls_before: u32,
+  edit counts: [u32],
+) {
+  require code.size == marks.size, code.size <= machine.stack_bottom
+
+  simd512.enable()
+
+  edit call_ends = @call_ends.room[..batch_room]
+  edit jumps = @jumps.room[..batch_room]
+  edit others = @others.room[..batch_room]
+  var call_count: Size = 0, jump_count: Size = 0, other_count: Size = 0, carried = @carried_ends
+  for block in 0..counts.size * (page_bytes / block_bytes) {
+    at = from + block * block_bytes
+    ops = code[at..at + 2 * block_bytes]
+    sizes = marks[at..at + block_bytes]
+    starts = masks.bitmask_x64(k => sizes[k] == is_start)
+
+    named = starts & masks.bitmask_x64(k => ops[k] == opcode(:call))
+    pointers = starts & masks.bitmask_x64(k => ops[k] == opcode(:callr))
+    ends = carried | (named <<% 5) | (pointers <<% 2)
+    carried = (named >> 59) | (pointers >> 62)
+    call_count = bit_positions.append(edit call_ends, call_count, at, ends, 5)
+    counts[block / (page_bytes / block_bytes)] = calls_before +% u32.wrap(call_count)
+
+    is_jump = masks.bitmask_x64(k => ops[k] | 1 == opcode(:jz))
+    jump_count = bit_positions.append(edit jumps, jump_count, at, starts & is_jump, 3)
+
+    // The high half of a `set`'s operand rules out most numbers that aren't in the code.
+    may_take = masks.bitmask_x64(k => {
+      (ops[k] == opcode(:set)) & (ops[k + 5] <= top_byte) & (ops[k + 4] | ops[k + 5] != 0)
+    })
+
+    is_rare = masks.bitmask_x64(k => (ops[k] -% 1 < opcode(:grow)) | (ops[k] >= u8(Op.all.size)))
+    other_count =
+      bit_positions.append(edit others, other_count, at, starts & (may_take | is_rare), 2)
+  }
+
+  (@call_ends.count, @jumps.count, @others.count) = (call_count, jump_count, other_count)
+  @carried_ends = carried
+}
+
+// Both kinds of call take the same steps, since a branch between them would be mispredicted.
+simd fn find_targets(code: [u8], marks: [u8], ends: [u32], edit targets: [u32]) {
+  require code.size == marks.size, targets.size == ends.size
+
+  hint.no_inline()
+
+  for index, end in ends {
+    // An operand mustn't pass for a pointer, and the address below it isn't a function either.
+    operand = min(code[Int(end) - 4..end].load_le32(0), through_pointer - 1)
+    targets[index] = operand | (through_pointer * u32(marks[Int(end) - 2] == is_start))
+  }
+}
+
+simd fn check_jumps(layout: Layout, start: u32, code: [u8], marks: [u8], offsets: [u32]) {
+  hint.no_inline()
+  for offset in offsets {
+    function = layout.function_with(start + offset)
+    instruction = code[offset..Int(offset) + 6]
+    target = instruction.load_le32(1 + Int(instruction[0] & 1))
+    is_inside = layout.start(Int(function) + 1) > target > layout.start(function)
+    if not is_inside or marks[target - start] != is_start { fail Malformed {} }
+  }
+}
+
+inline fn index_many_callees(edit decoded: Piece, starts: [u32]) {
+  for index in 0..starts.size - 1 {
+    (start, end) = (starts[index], starts[index + 1])
+    if end - start <= max_scanned_calls * Op.callr.size() { continue }
+    callees = decoded.callees_in(start, end)
+    if callees.size > max_scanned_calls {
+      decoded.many_callees.extend(callees.map(callee => (start, callee)))
+    }
+  }
+}
