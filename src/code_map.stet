@@ -1,6 +1,6 @@
 // What a program's code says about any stack that it can make: where its calls are, what they call,
 // and how large each function's frame is. It doesn't keep the code.
-import ./decoder { Decoder }
+import ./decoder { Decoder, Facts }
 import ./layout { Layout, piece_functions }
 import ./machine
 import ./piece { Piece, through_pointer }
@@ -11,6 +11,10 @@ pub type CodeMap {
   pub readonly layout: Layout,
   pub readonly max_frame_words: Size,
   pieces: List<Piece>,
+
+  // These have an item for each function.
+  locals: List<u32>,
+  grows: List<Bool>,
   is_taken: List<Bool>,
 }
 
@@ -20,43 +24,34 @@ pub data Call { caller: u32, callee: Callee }
 // A core decodes this many pieces at a time.
 const job_pieces = 4
 
-data Decoded { pieces: List<Piece>, taken: List<u32>, max_locals: u32 }
-
 // Fails with layout.Malformed if the plain loader would refuse the image.
-pub fn CodeMap.read(file: Source) -> CodeMap {
+pub simd fn CodeMap.read(file: Source) -> CodeMap {
   found = Layout.read(file)
   piece_count = found.piece_offsets.size - 1
   jobs = map_jobs(piece_count.ceil_div(job_pieces), job => {
     decode_pieces(file, found, job * job_pieces, min((job + 1) * job_pieces, piece_count))
   })
 
-  var pieces = List<Piece>()
-  var is_taken = List.filled(found.function_count, false)
-  var max_locals: u32 = 0
+  var pieces = List<Piece>(), locals = List<u32>(), max_locals: u32 = 0
+  var grows = List.filled(found.function_count, false), is_taken = copy grows
   pieces.reserve_exact(piece_count)
-  for job in take jobs {
-    for function in job.taken { is_taken[function] = true }
-    max_locals = max(max_locals, job.max_locals)
-    pieces.append(take job.pieces)
+  locals.reserve_exact(found.function_count)
+  for (decoded, facts) in take jobs {
+    pieces.append(decoded)
+    locals.extend(facts.locals)
+    for function in facts.growing { grows[function] = true }
+    for function in facts.taken { is_taken[function] = true }
   }
 
-  CodeMap {
-    layout: found,
-    max_frame_words: Int(max_locals) + machine.frame_overhead,
-    pieces,
-    is_taken,
-  }
+  for count in locals { max_locals = max(max_locals, count) }
+  max_frame_words = Int(max_locals) + machine.frame_overhead
+  CodeMap { layout: found, max_frame_words, pieces, locals, grows, is_taken }
 }
 
-simd fn decode_pieces(file: Source, found: Layout, first: Size, end: Size) -> Decoded {
-  var reader = Decoder(), pieces = List<Piece>(), max_locals: u32 = 0
-  for number in first..end {
-    decoded = reader.decode(file, found, number)
-    for locals in decoded.locals { max_locals = max(max_locals, locals) }
-    pieces.push(decoded)
-  }
-
-  Decoded { pieces, taken: reader.taken(found), max_locals }
+fn decode_pieces(file: Source, found: Layout, first: Size, end: Size) -> (List<Piece>, Facts) {
+  var reader = Decoder()
+  pieces = List.filled_by(end - first, k => reader.decode(file, found, first + k))
+  (pieces, reader.finish(found))
 }
 
 inline fn CodeMap.piece_of(self, function: u32) -> read Piece {
@@ -73,19 +68,46 @@ pub inline fn CodeMap.start(self, function: u32) -> u32 { @layout.start(function
 
 // This includes the return address and the frame link.
 pub inline fn CodeMap.frame_words(self, function: u32) -> Size {
-  Int(@piece_of(function).locals[in_piece(function)]) + machine.frame_overhead
+  Int(@locals[function]) + machine.frame_overhead
 }
 
 // If so, frame_words is only the least that the frame takes.
-pub inline fn CodeMap.can_grow(self, function: u32) -> Bool {
-  @piece_of(function).can_grow(in_piece(function))
-}
+pub inline fn CodeMap.can_grow(self, function: u32) -> Bool { @grows[function] }
 
 // Returns the call that ends at this address.
 pub inline fn CodeMap.call_before(self, address: u32) -> Call? {
   caller = try @layout.function_at(address)
-  callee = try @piece_of(caller).callee_before(address)
+  Call.of(caller, @piece_of(caller).callees[try @piece_of(caller).call_before(address)])
+}
+
+inline fn Call.of(caller: u32, callee: u32) -> Call {
   Call { caller, callee: if callee == through_pointer { :pointer } else { :named(callee) } }
+}
+
+const lookup_batch = 128
+const no_call: u32 = 0xffff_ffff
+
+// Calls `visit` with the position of each address that ends a call, and that call. The addresses
+// have to be in the code. Each lookup would miss the cache several times, so they're done in
+// stages.
+pub inline fn CodeMap.each_call(self, addresses: [u32], visit: fn(Size, Call)) {
+  callers = @layout.functions_with(addresses)
+  var found = [no_call; lookup_batch]
+  for first in 0..addresses.size by lookup_batch {
+    size = min(lookup_batch, addresses.size - first)
+    (functions, batch) = (callers[first..first + size], addresses[first..first + size])
+    for k in 0..size { @piece_of(functions[k]).prefetch_call(batch[k]) }
+    for k in 0..size {
+      decoded = @piece_of(functions[k])
+      found[k] = decoded.call_before(batch[k]) else no_call
+      decoded.callees.prefetch(found[k])
+    }
+
+    for k in 0..size {
+      if found[k] == no_call { continue }
+      visit(first + k, Call.of(functions[k], @piece_of(functions[k]).callees[found[k]]))
+    }
+  }
 }
 
 // A call through a pointer is taken to reach any function whose address the code takes.

@@ -22,6 +22,10 @@ const padding = 2 * page_bytes
 // Once an instruction is known to start at a byte, its size is replaced with this.
 const is_start: u8 = 0
 
+// What the decoded pieces say of whole functions: how many locals each of theirs has, which of them
+// can grow, and whose addresses they take, anywhere in the program.
+pub data Facts { locals: List<u32> = [], growing: List<u32> = [], taken: List<u32> = [] }
+
 // Its buffers serve for one piece after another.
 pub type Decoder {
   code: List<u8> = [],
@@ -29,6 +33,8 @@ pub type Decoder {
   callees: List<u32> = [],
   call_ends: List<u8> = [],
   found: Found = Found {},
+
+  facts: Facts = Facts {},
 
   // The operands of `set` that may be the addresses of functions.
   operands: List<u32> = [],
@@ -42,15 +48,15 @@ pub fn Decoder.new() -> Decoder {
   fresh.callees.reserve_exact(usual_piece_bytes / 16)
   fresh.call_ends.reserve_exact(usual_piece_bytes / 16)
   fresh.operands.reserve_exact(usual_piece_bytes / 16)
+  fresh.facts.locals.reserve_exact(4 * piece_functions)
   fresh
 }
 
-// The functions whose addresses the decoded pieces take, anywhere in the program.
-pub fn Decoder.taken(take self, layout: Layout) -> List<u32> {
+pub fn Decoder.finish(take self, layout: Layout) -> Facts {
   var functions = take @operands
   _ = layout.find_starts(edit functions)
   functions.retain(function => function != no_function)
-  functions[..].list()
+  Facts { ..take @facts, taken: functions[..].list() }
 }
 
 pub simd fn Decoder.decode(edit self, file: Source, layout: Layout, number: Size) -> Piece {
@@ -63,21 +69,21 @@ pub simd fn Decoder.decode(edit self, file: Source, layout: Layout, number: Size
   @marks.grow_to(room, 0)
   file.read_at(layout.piece_offsets[number], edit @code[..record_bytes])
 
-  var decoded = unpack(edit @code[..record_bytes], starts)
+  var decoded = unpack(edit @code[..record_bytes], starts, edit @facts.locals)
   edit marks = @marks[..code_size + padding]
   find_sizes(@code[..code_size], edit marks)
   mark_instructions(edit marks[..code_size], starts)
   check_ends(edit @code[..code_size], marks[..code_size], starts)
-  @scan(layout, first, code_size, edit decoded)
+  @scan(layout, code_size, edit decoded)
   index_many_callees(edit decoded, starts)
   decoded
 }
 
 // Takes the names out of the functions' records, and moves their code together at the front.
-simd fn unpack(edit bytes: [u8], starts: [u32]) -> Piece {
+simd fn unpack(edit bytes: [u8], starts: [u32], edit locals: List<u32>) -> Piece {
   count = starts.size - 1
   var names = List<u8>(), offset: Size = 0, code_end: Size = 0
-  var name_ends = List<Size>.filled(count, 0), locals = List.filled(count, u32(0))
+  var name_ends = List<Size>.filled(count, 0)
   names.reserve_exact(bytes.size - (starts[count] - starts[0]) - 2 * size_bytes * count)
   for index in 0..count {
     // The sizes are checked again, since the file may have changed since it was laid out.
@@ -92,7 +98,7 @@ simd fn unpack(edit bytes: [u8], starts: [u32]) -> Piece {
     rest = record[size_bytes + name.size..]
     if name[0].is_digit() or rest.load_le64(0) != code_size { fail Malformed {} }
     if rest[size_bytes] != opcode(:enter) { fail Malformed {} }
-    locals[index] = rest.load_le32(size_bytes + 1)
+    locals.push(rest.load_le32(size_bytes + 1))
     offset += 2 * size_bytes + name.size
     bytes.copy_items(offset, code_end, code_size)
     offset += code_size
@@ -100,7 +106,7 @@ simd fn unpack(edit bytes: [u8], starts: [u32]) -> Piece {
   }
 
   if names.count(c => not (c.is_letter() | c.is_digit() | (c == '_'))) > 0 { fail Malformed {} }
-  Piece { start: starts[0], locals, names, name_ends }
+  Piece { start: starts[0], names, name_ends }
 }
 
 inline fn opcode(op: Op) -> u8 { u8(Int(op)) }
@@ -170,7 +176,7 @@ data Offsets { room: List<u32> = List.filled(batch_room, 0), count: Size = 0 }
 
 inline fn Offsets.all(self) -> [u32] { @room[..@count] }
 
-simd fn Decoder.scan(edit self, layout: Layout, first: Size, code_size: Size, edit decoded: Piece) {
+simd fn Decoder.scan(edit self, layout: Layout, code_size: Size, edit decoded: Piece) {
   page_count = code_size / page_bytes + 1
   decoded.calls_before_page = List.filled(page_count + 1, u32(0))
   (code, marks) = (@code[..code_size + padding], @marks[..code_size + padding])
@@ -193,8 +199,7 @@ simd fn Decoder.scan(edit self, layout: Layout, first: Size, code_size: Size, ed
       if code[offset] == opcode(:set) {
         @operands.push(code.load_le32(offset + 2))
       } else if code[offset] == opcode(:grow) {
-        index = layout.function_with(decoded.start + offset) - first
-        decoded.growing[index / 64] |= u64(1) << (index % 64)
+        @facts.growing.push(layout.function_with(decoded.start + offset))
       } else {
         fail Malformed {}
       }

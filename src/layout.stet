@@ -113,8 +113,38 @@ pub inline fn Layout.function_with(self, address: u32) -> u32 {
   function
 }
 
-pub const no_function: u32 = 0xffff_ffff
 const lanes = 16
+
+// The same, for many addresses at once.
+pub simd fn Layout.functions_with(self, addresses: [u32]) -> List<u32> {
+  simd.enable_gathers()
+  simd512.enable()
+
+  (blocks, pages) = (@blocks[..], @pages[..])
+  whole = addresses.size / lanes * lanes
+  var functions = List.filled(addresses.size, u32(0))
+  for first in 0..whole by lanes {
+    given = addresses[first..first + lanes]
+    edit row = functions[first..first + lanes]
+    var offsets = [u32(0); lanes], bits = [u32(0); lanes], found = [u32(0); lanes]
+    for k in 0..lanes { offsets[k] = given[k] -% code_start }
+    for k in 0..lanes { bits[k] = blocks[offsets[k] / block_bytes] }
+    for k in 0..lanes { found[k] = pages[offsets[k] / page_bytes] }
+    for k in 0..lanes { row[k] = function_in(bits[k], offsets[k], found[k]) }
+
+    var hard = u64(masks.bitmask_x16(k => is_crowded(bits[k])))
+    while hard != 0 {
+      k = masks.first_set_bit(hard)
+      row[k] = @function_with(given[k])
+      hard = masks.clear_first_set_bit(hard)
+    }
+  }
+
+  for k in whole..addresses.size { functions[k] = @function_with(addresses[k]) }
+  functions
+}
+
+pub const no_function: u32 = 0xffff_ffff
 
 // Replaces each address with the function that starts there, or else with `no_function`. Returns
 // how many had none, apart from those that were `no_function` already.

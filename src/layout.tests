@@ -35,6 +35,8 @@ test "the layout is the same however the image is divided" (seed: u32, part_byte
   expect layout.find_starts(edit found) == expected.size - routines.size
   expect found == expected + [no_function]
 
+  addresses = List.filled_by(address - code_start, k => u32(code_start + k))
+  expect layout.functions_with(addresses) == addresses.map(each => layout.function_with(each))
   expect layout.function_at(code_start - 1) is none and layout.function_at(address) is none
   expect layout.piece_offsets == List.filled_by(routines.size.ceil_div(piece_functions) + 1, k => {
     Size(image.encode(routines.first_items(k * piece_functions)).size)

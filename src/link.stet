@@ -165,6 +165,9 @@ const gap_score = -12
 // of exact size earns, so leaving such a frame out doesn't count as an alternative.
 pub const close_margin = 4
 
+// A path with this many bridges between two gaps can be close to one with a single gap instead.
+pub const bridges_for_gap: u8 = u8((-gap_score - close_margin).ceil_div(bridge_score))
+
 pub inline fn Link.score(self) -> Int {
   // The search relies on this, so as not to list a chain again with a gap in place of a link.
   tested claim self is :gap or result > gap_score + close_margin

@@ -1,7 +1,7 @@
 // What a trace needs to know of a few hundred neighboring functions. They're numbered from 0 here,
 // except as callees.
 import masks
-import ./layout { no_function, piece_functions }
+import ./layout { no_function }
 
 // This stands for a call through a pointer, where a function's number would be.
 pub const through_pointer: u32 = no_function
@@ -14,8 +14,6 @@ pub const max_scanned_calls = 256
 
 pub data Piece {
   start: u32,
-  locals: List<u32> = [],
-  growing: [u64; piece_functions / 64] = [0; piece_functions / 64],
 
   // A function's name starts where the one before it ends.
   names: List<u8> = [],
@@ -29,26 +27,21 @@ pub data Piece {
   many_callees: Set<(u32, u32)> = Set(),
 }
 
-pub inline fn Piece.can_grow(self, index: u8) -> Bool {
-  (@growing[index / 64] >> (index % 64)) & 1 == 1
-}
-
 pub inline fn Piece.name(self, index: u8) -> [u8] {
   @names[(if index == 0 { 0 } else { @name_ends[index - 1] })..@name_ends[index]]
 }
 
-// Returns what the call that ends at this address goes to. The address has to be in this piece.
-pub inline fn Piece.callee_before(self, address: u32) -> u32? {
+// Returns the position of the call that ends at this address, which has to be in this piece.
+pub inline fn Piece.call_before(self, address: u32) -> u32? {
   offset = address - @start
   (call, page_end) = @search(offset)
-  if call < page_end and @call_ends[call] == offset % page_bytes { @callees[call] } else { none }
+  if call < page_end and @call_ends[call] == offset % page_bytes { u32(call) } else { none }
 }
 
 pub inline fn Piece.prefetch_call(self, address: u32) {
   first = Int(@calls_before_page[(address - @start) / page_bytes])
   @call_ends.prefetch(first)
   @call_ends.prefetch(first + search_width - 1)
-  @callees.prefetch(first + address % page_bytes / 24)
 }
 
 // Whether the function at start..end has a call to `callee`, or else to `other_callee`.

@@ -4,7 +4,7 @@
 // - Frames that force each other are used together or not at all, so they make one run.
 // - Most leftovers have no link on either side. A path through one takes two gaps where one would
 //   do, so it's never close to the best, and they're left out.
-import ./code_map { CodeMap }
+import ./code_map { Call, CodeMap }
 import ./link { Bond, Inner, Outer }
 import ./machine { word_size }
 import ./screen { Candidate }
@@ -88,13 +88,13 @@ pub simd fn Block.read(
   ties = find_ties(map, candidates, at_slot, first)
 
   var runs = List<Run>(), words = Words { first_slot: first }
-  kept = ties.count(tie => tie.is_kept | tie.follows)
-  words.addresses.reserve_exact(kept)
-  words.places.reserve_exact(kept)
-  runs.reserve_exact(ties.count(tie => tie.is_kept & (not tie.follows)))
-  for head, tie in ties {
-    if tie.follows | (not tie.is_kept) { continue }
-
+  heads = indexes_where(ties, tie => tie.is_kept & (not tie.follows))
+  word_count = heads.size + ties.count(tie => tie.follows)
+  words.addresses.reserve_exact(word_count)
+  words.places.reserve_exact(word_count)
+  runs.reserve_exact(heads.size)
+  for head in heads {
+    tie = ties[head]
     first_word = words.addresses.size
     var last = head, score = 0
     while ties[last].next != nobody {
@@ -154,62 +154,91 @@ data Tie {
   may_bridge_in: Bool,
   may_bridge_out: Bool,
   is_kept: Bool,
-  follows: Bool = false,   // It's the next of an earlier one.
-  next: u16 = nobody,      // This one and the next force each other.
+  follows: Bool = false,  // It's the next of an earlier one.
+  bridges: u8 = 0,  // A path may come here by this many bridges after a gap, or as good as that.
+  next: u16 = nobody,  // This one and the next force each other.
   same_end: u16 = nobody,  // This is an earlier one whose frame ends at the same slot.
 }
 
-inline fn find_ties(
-  map: CodeMap,
-  candidates: [Candidate],
-  at_slot: [u16],
-  first: Size,
-) -> List<Tie> {
-  size = at_slot.size - 1
-  var ties = candidates.map(candidate => Tie.alone(map, candidate, first, size))
+simd fn find_ties(map: CodeMap, candidates: [Candidate], at_slot: [u16], first: Size) -> List<Tie> {
+  outside = u16(at_slot.size - 1)
+  var ties = candidates.map(candidate => Tie.alone(map, candidate, first, outside))
+  for index in indexes_where(ties, tie => at_slot[tie.end] != nobody) {
+    above = at_slot[ties[index].end]
+    if not map.can_reach(candidates[above].call.callee, candidates[index].call.caller) { continue }
 
-  // For each slot, the last frame that ends there and forces nothing.
-  var ending_at = List.filled(size + 1, nobody)
-  for index, candidate in candidates {
-    tie = ties[index]
-    var below = if tie.follows { nobody } else { ending_at[tie.lost] }
-    while below != nobody and candidate.call.callee is :named(middle) {
+    // A frame that forces another can't start a bridge, and none can lead to one that follows.
+    (ties[index].is_kept, ties[index].end) = (true, outside)
+    if not ties[above].callee_may_grow {
+      (ties[index].next, ties[above].follows, ties[above].lost) = (above, true, outside)
+    }
+  }
+
+  find_bridges(map, candidates, outside, edit ties)
+  ties
+}
+
+// Bridges between two gaps only matter if they earn back nearly all that a gap costs. Most pairs of
+// leftovers are passed over for that, without reading what the lost function calls.
+inline fn find_bridges(map: CodeMap, candidates: [Candidate], outside: u16, edit ties: [Tie]) {
+  // For each slot, the last frame that ends there.
+  var ending_at = List.filled(Int(outside) + 1, nobody)
+  for index, edit tie in ties { tie.same_end = replace(edit ending_at[tie.end], u16(index)) }
+  ending_at[outside] = nobody
+
+  fitting = indexes_where(ties, tie => ending_at[tie.lost] != nobody)
+  for above in fitting {
+    var below = ending_at[ties[above].lost]
+    while below != nobody {
+      start = ties[below]
+      bridges = if start.is_kept | start.follows { link.bridges_for_gap } else { start.bridges + 1 }
+      ties[above].bridges = max(ties[above].bridges, min(bridges, link.bridges_for_gap))
+      below = start.same_end
+    }
+  }
+
+  for above in reverse fitting {
+    if not (ties[above].is_kept | (ties[above].bridges == link.bridges_for_gap)) { continue }
+    var below = ending_at[ties[above].lost]
+    while below != nobody and candidates[above].call.callee is :named(middle) {
       if map.can_call(middle, candidates[below].call.caller) {
         (ties[below].may_bridge_out, ties[below].is_kept) = (true, true)
-        (ties[index].may_bridge_in, ties[index].is_kept) = (true, true)
+        (ties[above].may_bridge_in, ties[above].is_kept) = (true, true)
       }
 
       below = ties[below].same_end
     }
+  }
+}
 
-    above = at_slot[tie.end]
-    if above != nobody and map.can_reach(candidates[above].call.callee, candidate.call.caller) {
-      ties[index].is_kept = true
-      if not ties[above].callee_may_grow { (ties[index].next, ties[above].follows) = (above, true) }
-    } else {
-      ties[index].same_end = replace(edit ending_at[tie.end], u16(index))
-      ending_at[size] = nobody
-    }
+// This takes no branch on the test, which would often be mispredicted.
+inline fn indexes_where(ties: [Tie], test: fn(Tie) -> Bool) -> List<u16> {
+  var indexes = List.filled(ties.size, nobody), count: Size = 0
+  for index, tie in ties {
+    indexes[count] = u16(index)
+    count += Int(test(tie))
   }
 
-  ties
+  indexes.truncate(count)
+  indexes
 }
 
 // Near the edges of the block, a candidate may be tied to one that's outside it.
 inline fn Tie.alone(map: CodeMap, candidate: Candidate, first: Size, size: Size) -> Tie {
-  caller = candidate.call.caller
-  end = candidate.slot - first + map.frame_words(caller)
-  can_grow = map.can_grow(caller)
-  (lost, callee_may_grow) = match candidate.call.callee {
-    :named(callee) => (candidate.slot - first - map.frame_words(callee), map.can_grow(callee))
-    :pointer => (0, true)
-  }
+  Call { caller, callee } = candidate.call
+  slot = Int(candidate.slot) - first
+  (end, can_grow) = (slot + map.frame_words(caller), map.can_grow(caller))
+
+  // For a pointer, any function will do. A branch around these lookups would be mispredicted.
+  named = if callee is :named(function) { function } else { caller }
+  lost = slot - map.frame_words(named)
+  callee_may_grow = map.can_grow(named) | (callee is :pointer)
 
   may_bridge_in = (lost < map.max_frame_words) & (not callee_may_grow)
   may_bridge_out = end + map.max_frame_words >= size
   Tie {
-    end: u16(if can_grow { size } else { min(end, size) }),
-    lost: u16(if callee_may_grow | (lost < 0) { size } else { lost }),
+    end: u16(min(max(end, size * Int(can_grow)), size)),
+    lost: u16(max(lost, size * Int(callee_may_grow | (lost < 0)))),
     callee_may_grow,
     may_bridge_in,
     may_bridge_out,

@@ -51,9 +51,21 @@ test "frames that force each other make one run, unless a block ends between the
   expect runs_of(words, 23) == [[20, 22], [24]]
 }
 
+test "bridges between leftovers are only kept if there are enough to pay for a gap" {
+  words: List<(Size, u32)> = [
+    (20, in_leaf),
+    (24, in_main),
+    (28, in_middle),
+    (32, in_leaf),
+    (36, in_main),
+  ]
+  expect runs_of(words[..4], 60) == []
+  expect runs_of(words, 60) == [[20], [24], [28], [32], [36]]
+}
+
 test "a leftover is only kept if it may have a link" {
   expect runs_of([(20, in_leaf), (22, in_leaf), (31, in_main)], 60) == []
-  expect runs_of([(20, in_leaf), (24, in_main)], 60) == [[20], [24]]
+  expect runs_of([(20, in_leaf), (24, in_main), (26, in_leaf)], 60) == [[20], [24, 26]]
   expect runs_of([(20, in_leaf), (24, in_main)], 23) == [[20], [24]]
   expect runs_of([(20, in_indirect)], 60) == [[20]]
   expect runs_of([(3, in_main), (55, in_leaf)], 60) == [[3], [55]]

@@ -1,5 +1,6 @@
 // Finds the words of a stack that directly follow a call instruction.
 import masks
+import cpu/simd512
 import ./bit_positions
 import ./code_map { Call, CodeMap }
 import ./machine { code_start, word_size }
@@ -32,27 +33,29 @@ pub simd fn screen(
   }
 
   suspects = words_in_code(bytes[word_size..], map.layout.code_end() - code_start)
+  addresses = suspects.map(index => bytes.load_le32((Int(index) + 1) * word_size))
   var candidates = List<Candidate>()
   candidates.reserve_exact(suspects.size)
-  for index in suspects {
-    pair = bytes[index * word_size..][..2 * word_size]
-    address = pair.load_le32(word_size)
-    call = map.call_before(address) else continue
+  map.each_call(addresses, (k, call) => {
+    frame_link = bytes.load_le32(Int(suspects[k]) * word_size)
     candidates.push(Candidate {
-      slot: u32(first + index),
-      address,
-      frame_link: pair.load_le32(0),
+      slot: u32(first + suspects[k]),
+      address: addresses[k],
+      frame_link,
       call,
     })
-  }
+  })
 
   candidates
 }
 
 // Most words don't point into the code at all, so a vector test rules them out a row at a time. An
 // address below the code wraps to a large offset.
-inline fn words_in_code(bytes: [u8], code_size: u32) -> List<u32> {
+simd fn words_in_code(bytes: [u8], code_size: u32) -> List<u32> {
+  simd512.enable()
+
   var found = List<u32>(), count: Size = 0
+  found.reserve_exact(bytes.size / word_size + 1024 + 2 * row_words)
   for first in 0..bytes.size / word_size by row_words {
     if found.size < count + 2 * row_words { found.grow_by(1024, 0) }
     row = bytes[first * word_size..][..row_words * word_size]
