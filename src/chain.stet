@@ -149,12 +149,11 @@ pub simd fn Chain.frames(self, map: CodeMap, stack: Stack, first: Size, end: Siz
   places.reserve_exact(end - first + 1)
   if first == 0 < end and @starts_at_crash() { frames.push(@crash_frame(map, stack)) }
 
-  // The lookups miss the cache, and in a loop of their own they wait together.
   @each_word(first, min(end + 1, @frame_count), (leg, span, words, index) => {
     places.push(@place(leg, span, words, index))
   })
 
-  calls = places.map(place => call_before(map, place.address))
+  calls = calls_before(map, places.map(place => place.address))
   for k in 0..end - first - frames.size {
     next = if k + 1 < places.size {
       Outer { slot: places[k + 1].slot, callee: calls[k + 1].callee }
@@ -171,6 +170,14 @@ pub simd fn Chain.frames(self, map: CodeMap, stack: Stack, first: Size, end: Siz
 // The screen and the search aren't proved, so each word that they chose is checked again here.
 inline fn call_before(map: CodeMap, address: u32) -> Call {
   map.call_before(address) else panic("a return address has to follow a call")
+}
+
+inline fn calls_before(map: CodeMap, addresses: [u32]) -> List<Call> {
+  var calls = List<Call>()
+  calls.reserve_exact(addresses.size)
+  map.each_call(addresses, (_, call) => calls.push(call))
+  if calls.size != addresses.size { panic("a return address has to follow a call") }
+  calls
 }
 
 inline fn frame_for(map: CodeMap, stack: Stack, place: Place, function: u32, next: Outer) -> Frame {

@@ -3,6 +3,7 @@
 import ./decoder { Decoder, Facts }
 import ./layout { Layout, piece_functions }
 import ./machine
+import ./pen
 import ./piece { Piece, through_pointer }
 import ./program { Callee }
 import ./source { Source, map_jobs }
@@ -61,7 +62,20 @@ inline fn CodeMap.piece_of(self, function: u32) -> read Piece {
 inline fn in_piece(function: u32) -> u8 { u8(function % piece_functions) }
 
 pub inline fn CodeMap.name(self, function: u32) -> [u8] {
-  @piece_of(function).name(in_piece(function))
+  (padded, size) = @padded_name(function)
+  padded[..size]
+}
+
+// Returns the name with some more bytes after it, and its size.
+pub inline fn CodeMap.padded_name(self, function: u32) -> ([u8], Size) {
+  @piece_of(function).padded_name(in_piece(function))
+}
+
+pub inline fn CodeMap.prefetch_name(self, function: u32) {
+  (padded, _) = @padded_name(function)
+  padded.prefetch(0)
+  padded.prefetch(pen.overrun - 1)
+  @layout.starts_of(function, function).prefetch(0)
 }
 
 pub inline fn CodeMap.start(self, function: u32) -> u32 { @layout.start(function) }
@@ -139,7 +153,7 @@ fn CodeMap.instruction_at(self, file: Source, address: u32) -> u32? {
   start = @start(function)
   code_offset = @layout.piece_offsets[number]
     + 2 * layout.size_bytes * (index + 1)
-    + @piece_of(function).name_ends[index]
+    + @piece_of(function).name_bounds[index + 1]
     + (start - @start(function - index))
   code = file.read(code_offset, @start(function + 1) - start)
 

@@ -7,6 +7,7 @@ import cpu/simd512
 import ./bit_positions
 import ./layout { Layout, Malformed, no_function, piece_functions, size_bytes }
 import ./machine { Op }
+import ./pen
 import ./piece { Piece, max_scanned_calls, page_bytes, search_width, through_pointer }
 import ./source { Source }
 
@@ -83,8 +84,10 @@ pub simd fn Decoder.decode(edit self, file: Source, layout: Layout, number: Size
 simd fn unpack(edit bytes: [u8], starts: [u32], edit locals: List<u32>) -> Piece {
   count = starts.size - 1
   var names = List<u8>(), offset: Size = 0, code_end: Size = 0
-  var name_ends = List<Size>.filled(count, 0)
-  names.reserve_exact(bytes.size - (starts[count] - starts[0]) - 2 * size_bytes * count)
+  var name_bounds = List<Size>.filled(count + 1, 0)
+  names.reserve_exact(
+    bytes.size - (starts[count] - starts[0]) - 2 * size_bytes * count + pen.overrun
+  )
   for index in 0..count {
     // The sizes are checked again, since the file may have changed since it was laid out.
     code_size = Size(starts[index + 1] - starts[index])
@@ -93,7 +96,7 @@ simd fn unpack(edit bytes: [u8], starts: [u32], edit locals: List<u32>) -> Piece
     if not 0 < name_size <= record.size - 2 * size_bytes - code_size { fail Malformed {} }
     name = record[size_bytes..size_bytes + Int(name_size)]
     names.extend(name)
-    name_ends[index] = names.size
+    name_bounds[index + 1] = names.size
 
     rest = record[size_bytes + name.size..]
     if name[0].is_digit() or rest.load_le64(0) != code_size { fail Malformed {} }
@@ -106,7 +109,8 @@ simd fn unpack(edit bytes: [u8], starts: [u32], edit locals: List<u32>) -> Piece
   }
 
   if names.count(c => not (c.is_letter() | c.is_digit() | (c == '_'))) > 0 { fail Malformed {} }
-  Piece { start: starts[0], names, name_ends }
+  names.grow_by(pen.overrun, 0)
+  Piece { start: starts[0], names, name_bounds }
 }
 
 inline fn opcode(op: Op) -> u8 { u8(Int(op)) }

@@ -2,151 +2,134 @@
 import ./chain { Frame }
 import ./code_map { CodeMap }
 import ./link { Evidence, Outer }
+import ./machine { address_text }
+import ./pen { put, put_decimal, put_hex, put_prefix, put_short_hex }
 import ./stack { Stack }
+
+const guess_mark = "  [guessed]"
 
 // A little more than most frames take.
 pub const usual_bytes = 192
 
-pub type Lines { map: read CodeMap, stack: read Stack, bytes: List<u8> = [] }
+// More than the text of any frame or fold takes apart from its names, with the pen's overrun.
+const max_fixed_bytes = 512
 
-pub fn Lines.new(map: CodeMap, stack: Stack, frame_count: Size) -> Lines {
-  var bytes = List<u8>()
-  bytes.reserve_exact(frame_count * usual_bytes)
-  Lines { map, stack, bytes }
+pub inline fn max_bytes(map: CodeMap, frame: Frame) -> Size {
+  room = max_fixed_bytes + 2 * map.name(frame.function).size
+  if frame.link is not :supported(_) and frame.next.callee is :named(callee) {
+    return room + 3 * map.name(callee).size
+  }
+
+  room
 }
 
-pub fn Lines.finish(take self) -> List<u8> { take @bytes }
-
-pub inline fn Lines.add_frame(edit self, frame: Frame, number: Size) {
+pub inline fn put_frame(
+  edit out: [u8],
+  edit at: Size,
+  map: CodeMap,
+  stack: Stack,
+  frame: Frame,
+  number: Size,
+) {
   function = frame.function
-  @add_number(number)
-  @add_name(function)
-  @add("+0x")
-  @add_short_hex(frame.source.address() - @map.start(function))
+  put_number(edit out, edit at, number)
+  put_name(edit out, edit at, map, function)
+  put(edit out, edit at, "+0x")
+  put_short_hex(edit out, edit at, frame.source.address() - map.start(function))
   match frame.source {
     :crash(pc) => {
-      @add("  crashed at 0x")
-      @add_hex(pc)
+      put(edit out, edit at, "  crashed at 0x")
+      put_hex(edit out, edit at, pc)
     }
     :word(slot, address) => {
-      @add("  return address 0x")
-      @add_hex(address)
-      @add(" at 0x")
-      @add_hex(u32(@stack.address_of(slot)))
+      put(edit out, edit at, "  return address 0x")
+      put_hex(edit out, edit at, address)
+      put(edit out, edit at, " at 0x")
+      put_hex(edit out, edit at, u32(stack.address_of(slot)))
     }
   }
 
-  @end_frame(frame.is_guessed)
+  if frame.is_guessed { put(edit out, edit at, guess_mark) }
   match frame.link {
-    :supported(evidence) => @add_evidence(function, evidence, frame.next)
-    :bridged(middle) => @add_bridge(function, middle, frame.next, number + 1)
-    :gap => @add_gap("the code supports no link here", frame.next)
+    :supported(evidence) => put_evidence(edit out, edit at, map, stack, frame, evidence)
+    :bridged(middle) => put(edit out, edit at, bridge_text(map, stack, frame, middle, number + 1))
+    :gap =>
+      put(edit out, edit at, "\n{gap_line(map, "the code supports no link here", frame.next)}\n")
+  }
+}
+
+inline fn put_evidence(
+  edit out: [u8],
+  edit at: Size,
+  map: CodeMap,
+  stack: Stack,
+  frame: Frame,
+  evidence: Evidence,
+) {
+  if not evidence.is_named {
+    put(edit out, edit at, "\n    | a call through a pointer can reach ")
+  } else if frame.next.slot == stack.base_slot() {
+    put(edit out, edit at, "\n    | the machine starts in ")
+  } else {
+    put(edit out, edit at, "\n    | the call names ")
+  }
+
+  put_name(edit out, edit at, map, frame.function)
+  put(edit out, edit at, "; its ")
+  put_decimal(edit out, edit at, map.frame_words(frame.function))
+  if evidence.grown_words is some(grown) {
+    put(edit out, edit at, "-word frame fits if it grew by {grown.with_noun("word", "words")}")
+  } else {
+    put(edit out, edit at, "-word frame fits exactly")
+  }
+
+  if evidence.has_frame_link {
+    put(edit out, edit at, "; the frame link agrees\n")
+  } else {
+    put(edit out, edit at, "; no frame link confirms it\n")
+  }
+}
+
+inline fn put_number(edit out: [u8], edit at: Size, number: Size) {
+  put(edit out, edit at, "#")
+  put_decimal(edit out, edit at, number)
+  put(edit out, edit at, " ")
+}
+
+inline fn put_name(edit out: [u8], edit at: Size, map: CodeMap, function: u32) {
+  (padded, size) = map.padded_name(function)
+  put_prefix(edit out, edit at, padded, size)
+}
+
+// The rest are rare enough to be built as texts.
+fn bridge_text(map: CodeMap, stack: Stack, frame: Frame, middle: u32, number: Size) -> Text {
+  (inner, lost) = (name(map, frame.function), name(map, middle))
+  lost_at = address_text(stack.address_of(frame.next.slot_below_callee(map)))
+  call = if frame.next.slot == stack.base_slot() {
+    "the machine starts in"
+  } else {
+    "the call names"
+  }
+
+  "\n    ? {lost} can call {inner}; its {map.frame_words(frame.function)}-word frame fits exactly"
+    + "\n#{number} {lost}  return address lost at {lost_at}{guess_mark}"
+    + "\n    ? {call} {lost}; its {map.frame_words(middle)}-word frame fits exactly\n"
+}
+
+// The call above a gap still says which function the missing frames begin with.
+pub fn gap_line(map: CodeMap, reason: Str, next: Outer) -> Text {
+  match next.callee {
+    :named(function) => "    : GAP: {reason}; the next call names {name(map, function)}"
+    :pointer => "    : GAP: {reason}; the next call is through a pointer"
   }
 }
 
 // Stands for `count` frames from this number on, which repeat the one before them.
-pub fn Lines.add_fold(edit self, number: Size, count: Size, is_guessed: Bool) {
-  @add_number(number)
-  @add("to #{number + count - 1} repeat #{number - 1}, with the same evidence")
-  @end_frame(is_guessed)
+pub fn fold_text(number: Size, count: Size, is_guessed: Bool) -> Text {
+  mark = if is_guessed { guess_mark } else { "" }
+  "#{number} to #{number + count - 1} repeat #{number - 1}, with the same evidence{mark}\n"
 }
 
-// The call above a gap still says which function the missing frames begin with.
-pub fn Lines.add_gap(edit self, reason: Str, next: Outer) {
-  @add("    : GAP: {reason}; the next call ")
-  match next.callee {
-    :named(function) => {
-      @add("names ")
-      @add_name(function)
-    }
-    :pointer => @add("is through a pointer")
-  }
-
-  @add("\n")
-}
-
-inline fn Lines.add_evidence(edit self, function: u32, evidence: Evidence, next: Outer) {
-  @add("    | ")
-  if evidence.is_named {
-    @add_call(function, next)
-  } else {
-    @add("a call through a pointer can reach ")
-    @add_name(function)
-  }
-
-  @add_size(function, evidence.grown_words)
-  if evidence.has_frame_link {
-    @add("; the frame link agrees\n")
-  } else {
-    @add("; no frame link confirms it\n")
-  }
-}
-
-fn Lines.add_bridge(edit self, function: u32, middle: u32, next: Outer, number: Size) {
-  @add("    ? ")
-  @add_name(middle)
-  @add(" can call ")
-  @add_name(function)
-  @add_size(function, none)
-  @add("\n")
-
-  @add_number(number)
-  @add_name(middle)
-  @add("  return address lost at 0x")
-  @add_hex(u32(@stack.address_of(next.slot_below_callee(@map))))
-  @end_frame(true)
-
-  @add("    ? ")
-  @add_call(middle, next)
-  @add_size(middle, none)
-  @add("\n")
-}
-
-inline fn Lines.add_call(edit self, function: u32, next: Outer) {
-  if next.slot == @stack.base_slot() {
-    @add("the machine starts in ")
-  } else {
-    @add("the call names ")
-  }
-
-  @add_name(function)
-}
-
-inline fn Lines.add_size(edit self, function: u32, grown_words: Size?) {
-  @add("; its ")
-  @bytes.extend_number(@map.frame_words(function), 10)
-  if grown_words is some(grown) {
-    @add("-word frame fits if it grew by {grown.with_noun("word", "words")}")
-  } else {
-    @add("-word frame fits exactly")
-  }
-}
-
-inline fn Lines.add_number(edit self, number: Size) {
-  @add("#")
-  @bytes.extend_number(number, 10)
-  @add(" ")
-}
-
-inline fn Lines.end_frame(edit self, is_guessed: Bool) {
-  if is_guessed { @add("  [guessed]\n") } else { @add("\n") }
-}
-
-inline fn Lines.add_name(edit self, function: u32) { @add(@map.name(function)) }
-inline fn Lines.add(edit self, text: [u8]) { @bytes.extend(text) }
-inline fn Lines.add_hex(edit self, number: u32) { @bytes.put_be64(hex_digits(number)) }
-
-inline fn Lines.add_short_hex(edit self, number: u32) {
-  zeros = (number | 1).leading_zeros() / 4
-  @bytes.put_be64(hex_digits(number) <<% (8 * zeros))
-  @bytes.truncate(@bytes.size - zeros)
-}
-
-// The eight digits, with the first in the highest byte.
-inline fn hex_digits(number: u32) -> u64 {
-  halves = (u64(number) | (u64(number) << 16)) & 0x0000_ffff_0000_ffff
-  bytes = (halves | (halves << 8)) & 0x00ff_00ff_00ff_00ff
-  nibbles = (bytes | (bytes << 4)) & 0x0f0f_0f0f_0f0f_0f0f
-  letters = ((nibbles + 0x0606_0606_0606_0606) >> 4) & 0x0101_0101_0101_0101
-  nibbles + 0x3030_3030_3030_3030 + letters * ('a' - '9' - 1)
+fn name(map: CodeMap, function: u32) -> Str {
+  map.name(function).utf8() else panic("names are ASCII")
 }

@@ -15,9 +15,9 @@ pub const max_scanned_calls = 256
 pub data Piece {
   start: u32,
 
-  // A function's name starts where the one before it ends.
+  // Each name lies between two bounds, and `pen.overrun` more bytes follow the last.
   names: List<u8> = [],
-  name_ends: List<Size> = [],
+  name_bounds: List<Size> = [],
 
   // The calls are in order of address. Each has its callee, and the place in its page where it
   // ends. Those are followed by `search_width` more bytes.
@@ -27,8 +27,10 @@ pub data Piece {
   many_callees: Set<(u32, u32)> = Set(),
 }
 
-pub inline fn Piece.name(self, index: u8) -> [u8] {
-  @names[(if index == 0 { 0 } else { @name_ends[index - 1] })..@name_ends[index]]
+// Returns all the names from this one on, and its size.
+pub inline fn Piece.padded_name(self, index: u8) -> ([u8], Size) {
+  bounds = @name_bounds[index..Int(index) + 2]
+  (@names[bounds[0]..], bounds[1] - bounds[0])
 }
 
 // Returns the position of the call that ends at this address, which has to be in this piece.

@@ -1,8 +1,9 @@
 // Words a recovery for a person to read. It's cut into pages, which any core can write.
 import ./chain { Chain, Fold }
 import ./code_map { CodeMap }
-import ./frame_text { Lines }
+import ./frame_text
 import ./machine { address_text }
+import ./pen
 import ./recovery { Recovery }
 import ./stack { Stack }
 
@@ -37,23 +38,34 @@ pub simd fn Report.text_of(self, page: Page) -> List<u8> {
   }
 
   shown = @found.chains[chain]
-  var lines = Lines(@map, @stack, end - first), number = shown.number_of(first), fold: Size = 0
-  for offset, frame in shown.frames(@map, @stack, first, end) {
+  frames = shown.frames(@map, @stack, first, end)
+  for frame in frames { @map.prefetch_name(frame.function) }
+
+  var text = List.filled(frames.size * frame_text.usual_bytes, u8(0)), size: Size = 0
+  var number = shown.number_of(first), fold: Size = 0
+  for offset, frame in frames {
+    text.grow_to(size + frame_text.max_bytes(@map, frame), 0)
+    edit out = text[..]
     index = first + offset
     if folds.get(fold) is some(hidden) and hidden.first <= index {
       if index == hidden.first {
-        lines.add_fold(number, hidden.end - hidden.first, frame.is_guessed)
+        pen.put(
+          edit out,
+          edit size,
+          frame_text.fold_text(number, hidden.end - index, frame.is_guessed),
+        )
       }
 
       if index + 1 == hidden.end { fold += 1 }
     } else {
-      lines.add_frame(frame, number)
+      frame_text.put_frame(edit out, edit size, @map, @stack, frame, number)
     }
 
     number += frame.link.rows()
   }
 
-  lines.finish()
+  text.truncate(size)
+  text
 }
 
 fn Report.plan(edit self) {
@@ -111,9 +123,8 @@ fn Report.add_frames(edit self, chain: Size, first: Size, end: Size) {
   found = @found
   shown = found.chains[chain]
   if first == 0 and not shown.starts_at_crash() {
-    var lines = Lines(@map, @stack, 1)
-    lines.add_gap("the place of the crash is unknown", shown.outer_at(@map, @stack, 0))
-    @add_text(lines.finish())
+    next = shown.outer_at(@map, @stack, 0)
+    @add_line(frame_text.gap_line(@map, "the place of the crash is unknown", next))
   }
 
   folds = shown.folds(@map, @stack, first, end)
@@ -132,12 +143,10 @@ fn Report.add_frames(edit self, chain: Size, first: Size, end: Size) {
   if end == shown.frame_count { @add_line("base of the stack") }
 }
 
-fn Report.add_line(edit self, line: Str) { @add_text("{line}\n") }
-
-fn Report.add_text(edit self, text: [u8]) {
+fn Report.add_line(edit self, line: Str) {
   if edit @pages.last() is some(:text(bytes)) {
-    bytes.extend(text)
+    bytes.extend("{line}\n")
   } else {
-    @pages.push(:text(text.list()))
+    @pages.push(:text(concat([line, "\n"])))
   }
 }
