@@ -99,7 +99,13 @@ pub inline fn Chain.outer_at(self, map: CodeMap, stack: Stack, leg: Size) -> Out
 // A chosen word, with the link that the search took it to have.
 data Place { slot: u32, address: u32, linked_slot: u32?, bond: Bond, is_guessed: Bool }
 
-inline fn Chain.place(self, leg: Size, span: Span, words: Words, index: Size) -> Place {
+inline fn place_of(
+  span: Span,
+  words: Words,
+  index: Size,
+  last_bond: Bond,
+  is_guessed: Bool,
+) -> Place {
   is_last = index + 1 == span.first + span.size
   linked_slot: u32? = if is_last {
     span.linked_slot
@@ -113,23 +119,23 @@ inline fn Chain.place(self, leg: Size, span: Span, words: Words, index: Size) ->
     slot: u32(words.slot(index)),
     address: words.addresses[index],
     linked_slot,
-    bond: if is_last { @legs[leg].bond } else { :mutual },
-    is_guessed: @is_guessed(leg),
+    bond: if is_last { last_bond } else { :mutual },
+    is_guessed,
   }
 }
 
-// Calls `visit` with the leg, span, words and position of each frame in first..end but the crash's.
-inline fn Chain.each_word(self, first: Size, end: Size, visit: fn(Size, Span, Words, Size)) {
+// Calls `visit` with each leg that has frames in first..end, apart from the crash's, and with the
+// range of its block's words that those are.
+inline fn Chain.each_leg(self, first: Size, end: Size, visit: fn(Size, Words, Size, Size)) {
   var index = max(first, Int(@starts_at_crash()))
   if index >= end { return }
 
   var leg = @leg_with(index)
   while index < end {
     span = @span(leg)
-    words = @trail.blocks[span.block]
     skipped = index - @legs[leg].first_index
     count = min(span.size - skipped, end - index)
-    for k in skipped..skipped + count { visit(leg, span, words, span.first + k) }
+    visit(leg, @trail.blocks[span.block], span.first + skipped, span.first + skipped + count)
     index += count
     leg += 1
   }
@@ -149,8 +155,11 @@ pub simd fn Chain.frames(self, map: CodeMap, stack: Stack, first: Size, end: Siz
   places.reserve_exact(end - first + 1)
   if first == 0 < end and @starts_at_crash() { frames.push(@crash_frame(map, stack)) }
 
-  @each_word(first, min(end + 1, @frame_count), (leg, span, words, index) => {
-    places.push(@place(leg, span, words, index))
+  @each_leg(first, min(end + 1, @frame_count), (leg, words, from, to) => {
+    (span, is_guessed) = (@span(leg), @is_guessed(leg))
+    for word in from..to {
+      places.push(place_of(span, words, word, @legs[leg].bond, is_guessed))
+    }
   })
 
   calls = calls_before(map, places.map(place => place.address))
@@ -239,21 +248,38 @@ const min_folded_frames = 8
 pub simd fn Chain.folds(self, map: CodeMap, stack: Stack, first: Size, end: Size) -> List<Fold> {
   var folds = List<Fold>(), start = max(first, Int(@starts_at_crash()))
   var index = start, address: u32 = 0, previous_leg: Size = 0, previous: Size = 0
-  @each_word(first, end, (leg, _, words, word) => {
-    is_repeat = words.addresses[word] == address
-      and @is_guessed(leg) == @is_guessed(previous_leg)
-      and @evidence(map, stack, leg, word) is some(evidence)
-      and @evidence(map, stack, previous_leg, previous) == evidence
-    if not is_repeat {
+  @each_leg(first, end, (leg, words, from, to) => {
+    // If no address is the same as the one before it, only the last can start a repetition.
+    addresses = words.addresses[from..to]
+    var skipped: Size = 0
+    if addresses[0] != address and not has_equal_neighbors(addresses) {
       add_fold(edit folds, start, index)
-      start = index
+      skipped = addresses.size - 1
+      (index, start, address) = (index + skipped, index + skipped, 0)
     }
 
-    (index, address, previous_leg, previous) = (index + 1, words.addresses[word], leg, word)
+    for word in from + skipped..to {
+      is_repeat = words.addresses[word] == address
+        and @is_guessed(leg) == @is_guessed(previous_leg)
+        and @evidence(map, stack, leg, word) is some(evidence)
+        and @evidence(map, stack, previous_leg, previous) == evidence
+      if not is_repeat {
+        add_fold(edit folds, start, index)
+        start = index
+      }
+
+      (index, address, previous_leg, previous) = (index + 1, words.addresses[word], leg, word)
+    }
   })
 
   add_fold(edit folds, start, index)
   folds
+}
+
+inline fn has_equal_neighbors(addresses: [u32]) -> Bool {
+  var found: u32 = 0
+  for k in 1..addresses.size { found |= u32(addresses[k - 1] == addresses[k]) }
+  found != 0
 }
 
 inline fn add_fold(edit folds: List<Fold>, first: Size, end: Size) {
@@ -272,7 +298,7 @@ inline fn Chain.evidence(
   found = if word + 1 < span.first + span.size {
     Link.mutual(words.has_frame_link(word))
   } else {
-    place = @place(leg, span, words, word)
+    place = place_of(span, words, word, @legs[leg].bond, @is_guessed(leg))
     function = call_before(map, place.address).caller
     frame_for(map, stack, place, function, @outer_at(map, stack, leg + 1)).link
   }

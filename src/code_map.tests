@@ -106,6 +106,24 @@ test "a function whose code is too short to be one is refused" (code: [u8; 7], s
   check_against_plain(image.encode(routines))
 }
 
+test "each rule about a function's flow is enforced" {
+  body = each(
+    "ret",
+    "enter 0,enter 0,ret",
+    "enter 0,call f",
+    "enter 0,jump f",
+    "enter 0,jump g",
+    "enter 0,jz r0 g,ret",
+    "enter 0,jump y",
+    "enter 0,jump 0x10006",
+    "enter 0,jump 0",
+    "enter 0,jump 0x10011",
+    "enter 0,x:,jz r0 x,jump x",
+  )
+  source = "fn f,{body},fn g,enter 0,y:,ret".replace(",", "\n")
+  check_against_plain(image.encode(assemble(source)))
+}
+
 test "a call to an address outside the code is refused" {
   target = each(0, 0xffff, 0x1000a, 0x1000b, 0xffff_fffe, 0xffff_ffff)
   check_against_plain(image.encode(assemble("fn f\nenter 0\ncall {target}\nret")))

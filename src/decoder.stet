@@ -22,6 +22,7 @@ const padding = 2 * page_bytes
 
 // Once an instruction is known to start at a byte, its size is replaced with this.
 const is_start: u8 = 0
+const not_start: u8 = 1
 
 // What the decoded pieces say of whole functions: how many locals each of theirs has, which of them
 // can grow, and whose addresses they take, anywhere in the program.
@@ -33,6 +34,7 @@ pub type Decoder {
   marks: List<u8> = [],
   callees: List<u32> = [],
   call_ends: List<u8> = [],
+  jumps: List<u32> = [],
   found: Found = Found {},
 
   facts: Facts = Facts {},
@@ -48,6 +50,7 @@ pub fn Decoder.new() -> Decoder {
   var fresh = Decoder {}
   fresh.callees.reserve_exact(usual_piece_bytes / 16)
   fresh.call_ends.reserve_exact(usual_piece_bytes / 16)
+  fresh.jumps.reserve_exact(usual_piece_bytes / 16)
   fresh.operands.reserve_exact(usual_piece_bytes / 16)
   fresh.facts.locals.reserve_exact(4 * piece_functions)
   fresh
@@ -74,7 +77,7 @@ pub simd fn Decoder.decode(edit self, file: Source, layout: Layout, number: Size
   edit marks = @marks[..code_size + padding]
   find_sizes(@code[..code_size], edit marks)
   mark_instructions(edit marks[..code_size], starts)
-  check_ends(edit @code[..code_size], marks[..code_size], starts)
+  check_ends(@code[..code_size], edit marks[..code_size], starts)
   @scan(layout, code_size, edit decoded)
   index_many_callees(edit decoded, starts)
   decoded
@@ -122,8 +125,10 @@ const sizes_by_opcode: [u8; 16] = arrays.filled_by(i => u8(Op.all.get(i)?.size()
 simd fn find_sizes(code: [u8], edit sizes: [u8]) {
   require sizes.size >= code.size
 
+  simd512.enable()
+
   for offset, byte in code { sizes[offset] = sizes_by_opcode[byte & 15] }
-  sizes[code.size..].fill(1)
+  sizes[code.size..].fill(not_start)
 }
 
 // Each step has to wait for the one before it, so four stretches of functions go side by side.
@@ -151,8 +156,8 @@ inline fn quarter_end(starts: [u32], quarters: Size) -> Size {
 }
 
 // If each function ends with a whole `ret`, `trap` or `jump`, then the next was decoded from its
-// start. Its `enter` is then disguised, so that any `enter` that's left is a misplaced one.
-fn check_ends(edit code: [u8], marks: [u8], starts: [u32]) {
+// start. Its `enter` then loses its mark, since nothing may jump there, and any other is misplaced.
+fn check_ends(code: [u8], edit marks: [u8], starts: [u32]) {
   require marks.size == code.size
 
   for index in 0..starts.size - 1 {
@@ -162,7 +167,7 @@ fn check_ends(edit code: [u8], marks: [u8], starts: [u32]) {
       (marks[last] == is_start) & ((code[last] == opcode(:ret)) | (code[last] == opcode(:trap)))
     jumps = (marks[jump] == is_start) & (code[jump] == opcode(:jump))
     if not (stops | jumps) { fail Malformed {} }
-    code[starts[index] - starts[0]] = opcode(:add)
+    marks[starts[index] - starts[0]] = not_start
   }
 }
 
@@ -185,6 +190,7 @@ simd fn Decoder.scan(edit self, layout: Layout, code_size: Size, edit decoded: P
   decoded.calls_before_page = List.filled(page_count + 1, u32(0))
   (code, marks) = (@code[..code_size + padding], @marks[..code_size + padding])
   var calls: Size = 0
+  @jumps.clear()
   for batch in 0..page_count * page_bytes by batch_bytes {
     end = min(batch + batch_bytes, page_count * page_bytes)
     edit counts = decoded.calls_before_page[batch / page_bytes + 1..=end / page_bytes]
@@ -198,7 +204,9 @@ simd fn Decoder.scan(edit self, layout: Layout, code_size: Size, edit decoded: P
     for index, offset in ends { places[index] = u8(offset % page_bytes) }
     calls += ends.size
 
-    check_jumps(layout, decoded.start, code, marks, @found.jumps.all())
+    offsets = @found.jumps.all()
+    @jumps.grow_by(2 * offsets.size, 0)
+    list_jumps(decoded.start, code, marks, offsets, edit @jumps.last_items(2 * offsets.size))
     for offset in @found.others.all() {
       if code[offset] == opcode(:set) {
         @operands.push(code.load_le32(offset + 2))
@@ -210,7 +218,10 @@ simd fn Decoder.scan(edit self, layout: Layout, code_size: Size, edit decoded: P
     }
   }
 
-  if layout.find_starts(edit @callees[..calls]) > 0 { fail Malformed {} }
+  owners = layout.functions_with(@jumps)
+  var strays: u32 = 0
+  for jump in 0..owners.size / 2 { strays |= owners[2 * jump] ^ owners[2 * jump + 1] }
+  if strays != 0 or layout.find_starts(edit @callees[..calls]) > 0 { fail Malformed {} }
   decoded.callees = @callees[..calls].list()
   decoded.call_ends = @call_ends[..calls + search_width].list()
 }
@@ -276,14 +287,17 @@ simd fn find_targets(code: [u8], marks: [u8], ends: [u32], edit targets: [u32]) 
   }
 }
 
-simd fn check_jumps(layout: Layout, start: u32, code: [u8], marks: [u8], offsets: [u32]) {
+// Checks that each jump goes to an instruction of this piece, and lists where it is and goes.
+simd fn list_jumps(start: u32, code: [u8], marks: [u8], offsets: [u32], edit pairs: [u32]) {
+  require code.size == marks.size, pairs.size == 2 * offsets.size
+
   hint.no_inline()
-  for offset in offsets {
-    function = layout.function_with(start + offset)
+
+  for index, offset in offsets {
     instruction = code[offset..Int(offset) + 6]
     target = instruction.load_le32(1 + Int(instruction[0] & 1))
-    is_inside = layout.start(Int(function) + 1) > target > layout.start(function)
-    if not is_inside or marks[target - start] != is_start { fail Malformed {} }
+    if marks.get(target -% start) != is_start { fail Malformed {} }
+    (pairs[2 * index], pairs[2 * index + 1]) = (start +% offset, target)
   }
 }
 

@@ -63,21 +63,34 @@ fn print_trace(program_file: Path, stack_file: Path, options: TraceOptions) {
   print_report(Report(map, crashed, found))
 }
 
+// A file takes less work from the system if it's written in whole multiples of this.
+const write_bytes = 1 << 16
+
 // Each core words a page at a time, and whichever has the next one writes it.
 fn print_report(report: Report) {
   io.with_stdout(add => {
     if report.is_long() {
-      cores.fold(
-        report.pages,
-        :in_order,
-        (),
-        page => report.text_of(page),
-        (edit _, take text) => { io.with_stdout(add_page => add_page(text)) },
-      )
+      add(cores.fold(report.pages, :in_order, List<u8>(), page => report.text_of(page), write_page))
     } else {
       for page in report.pages { add(report.text_of(page)) }
     }
   })
+}
+
+fn write_page(edit unwritten: List<u8>, take text: List<u8>) {
+  head = text.first_items(write_bytes - unwritten.size)
+  unwritten.extend(head)
+  if unwritten.size < write_bytes { return }
+
+  rest = text[head.size..]
+  whole = rest.size / write_bytes * write_bytes
+  io.with_stdout(add => {
+    add(unwritten)
+    add(rest[..whole])
+  })
+
+  unwritten.clear()
+  unwritten.extend(rest[whole..])
 }
 
 fn read_map(file: Path, pc: u32?) -> (CodeMap, Pc?) {

@@ -1,5 +1,9 @@
 // These tests run the real main on a simulated machine.
+import random
 import server/scenarios { CommandResult, run_command, write_file }
+import /bench/workload { Workload }
+import ./inputs
+import ./plain/trace as plain
 
 const server_source: Str = embed "../demo/server.asm"
 
@@ -229,5 +233,21 @@ test "a recursion is folded, and keeps its mark" with scenarios {
     bytes.store_le32(bytes.size - 16, 0)  // This is the link to main's frame.
     write_file("stack", bytes)
     expect run_command("trace image stack") == printed(expected)
+  })
+}
+
+// This has several jobs for the cores in each stage, from the image's headers to the report's
+// pages.
+test "a large crash gives the plain version's report" with scenarios {
+  set_time_limit(120s)
+  var rng = random.new(1)
+  made = Workload(edit rng, 1100)
+  dump = made.dump(edit rng, :varied, 100_000, junk_spacing: 20_000)
+  expected = plain.report_text(program.load(made.routines), inputs.stack_of(dump), 3)
+  with_tool(() => {
+    write_file("image", image.encode(made.routines))
+    write_file("stack", dump.bytes)
+    expect run_command("trace image stack --pc {dump.pc} --fp {dump.fp}")
+      == CommandResult { stdout: expected }
   })
 }

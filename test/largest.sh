@@ -21,6 +21,21 @@ for name in fixed growing; do
   grep '^#' out | diff expected -
 done
 
+# A recursion through two functions isn't folded, so its report is written in many pieces.
+printf 'fn f\nenter 62\ncall g\nret\nfn g\nenter 62\ncall f\nret\n' > pair.asm
+"$PROGRAM" assemble pair.asm > pair.img
+"$PROGRAM" crash pair.img > pair.stack
+"$PROGRAM" trace pair.img pair.stack > out
+awk 'BEGIN {
+  for (n = 0; n < 65535; n++) printf "#%d %s\n", n, n % 2 ? "g+0xa" : "f+0xa"
+}' > expected
+grep '^#' out | cut -d ' ' -f 1,2 | diff expected -
+
+# Pipes can't be read in place.
+mkfifo pipe
+cat pair.img > pipe &
+cat pair.stack | "$PROGRAM" trace pipe /dev/stdin | cmp out -
+
 printf 'more' >> stack
 code=0
 "$PROGRAM" trace image stack 2> message || code=$?
