@@ -30,9 +30,9 @@ pub type Chain {
   pub readonly frame_count: Size,
   pub readonly score: Int,
 }
-  tested claim @first_guessed <= @legs.size and (@first_guessed == 0 or starts_at_crash(@legs))
-  tested claim every i in 0..@first_guessed - 1 { @legs[i].bond is :outward | :mutual }
-  tested claim every i in @end_of_guessed..@legs.size { @legs[i].bond is :mutual }
+  claim @first_guessed <= @legs.size and (@first_guessed == 0 or starts_at_crash(@legs))
+  claim every i in 0..@first_guessed - 1 { @legs[i].bond is :outward | :mutual }
+  claim every i in @end_of_guessed..@legs.size { @legs[i].bond is :mutual }
 
 pub fn Chain.new(take trail: Frozen<Trail>, route: Route, knows_crash: Bool) -> Chain {
   var legs = List<Leg>(), index: u32 = 0, number: u32 = 0
@@ -65,7 +65,7 @@ pub fn Chain.starts_at_crash(self) -> Bool { starts_at_crash(@legs) }
 
 // A leg is a guess unless an unbroken run of links forces it, from the crash or from the base.
 inline fn Chain.is_guessed(self, leg: Size) -> Bool {
-  tested claim result
+  claim result
     or (starts_at_crash(@legs)
       and leg < @legs.size
       and every i in 0..leg { @legs[i].bond is :outward | :mutual })

@@ -55,6 +55,8 @@ fn decode_pieces(file: Source, found: Layout, first: Size, end: Size) -> (List<P
   (pieces, reader.finish(found))
 }
 
+pub inline fn CodeMap.function_count(self) -> Size { @is_taken.size }
+
 inline fn CodeMap.piece_of(self, function: u32) -> read Piece {
   @pieces[function / piece_functions]
 }
@@ -126,7 +128,9 @@ pub inline fn CodeMap.each_call(self, addresses: [u32], visit: fn(Size, Call)) {
 
 // A call through a pointer is taken to reach any function whose address the code takes.
 pub inline fn CodeMap.can_reach(self, callee: Callee, function: u32) -> Bool {
-  tested claim if callee is :named(target) { result == (target == function) }
+  require function < @function_count()
+
+  claim if callee is :named(target) { result == (target == function) }
 
   match callee {
     :named(target) => target == function

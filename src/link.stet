@@ -74,8 +74,10 @@ pub fn Outer.slot_below_callee(self, map: CodeMap) -> Int {
 }
 
 pub inline fn judge(map: CodeMap, inner: Inner, outer: Outer) -> Link {
+  require inner.function < map.function_count()
+
   // A link is supported exactly when the call can reach the function, and its frame fits.
-  tested claim (result is :supported(_))
+  claim (result is :supported(_))
     == (map.can_reach(outer.callee, inner.function)
       and if inner.can_grow {
         outer.slot >= inner.return_slot
@@ -85,7 +87,7 @@ pub inline fn judge(map: CodeMap, inner: Inner, outer: Outer) -> Link {
 
   // A frame is only guessed if the call names it, it can make the next call, and it fills the
   // space.
-  tested claim if result is :bridged(guess) {
+  claim if result is :bridged(guess) {
     outer.callee == :named(guess)
       and map.can_call(guess, inner.function)
       and outer.slot == inner.return_slot + map.frame_words(guess)
@@ -135,8 +137,8 @@ pub fn Link.forces_inner(self) -> Bool {
 pub type Bond = gap | bridged | loose | outward | mutual
 
 pub inline fn Link.bond(self) -> Bond {
-  tested claim (result is :outward | :mutual) == @forces_outer()
-  tested claim (result is :mutual) == @forces_inner()
+  claim (result is :outward | :mutual) == @forces_outer()
+  claim (result is :mutual) == @forces_inner()
 
   match self {
     :gap => :gap
@@ -170,7 +172,7 @@ pub const bridges_for_gap: u8 = u8((-gap_score - close_margin).ceil_div(bridge_s
 
 pub inline fn Link.score(self) -> Int {
   // The search relies on this, so as not to list a chain again with a gap in place of a link.
-  tested claim self is :gap or result > gap_score + close_margin
+  claim self is :gap or result > gap_score + close_margin
 
   match self {
     :supported(evidence) => {
