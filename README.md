@@ -43,31 +43,60 @@ The exit code is 0 for any chain, even one with gaps, 1 for input that's refused
 option or a file that can't be read.
 
 ## How it works
-1. src/program.stet decodes each function from its start, to find its calls and its frame's size.
-2. src/screen.stet rules out words 32 at a time, and looks up the rest in a bitmap of the calls' ends.
+`trace` reads both files a stretch at a time, on all cores, and keeps neither in memory.
+
+1. src/layout.stet finds the functions from the image's headers. src/decoder.stet checks all their
+   code, and src/code_map.stet keeps just the calls, the names and the frames' sizes.
+2. src/screen.stet rules out words 64 at a time, and looks up the rest in that map.
 3. src/link.stet scores a link: 4 if the call names the function or 1 if it's through a pointer, 4 for
    an exact frame size, and 2 for a frame link that agrees. A guess at one lost frame scores 2, and a
    gap costs 12. An alternative is close if it's within 4 of the best chain.
-4. src/search.stet finds the best chains by dynamic programming, in one sweep up the stack.
-5. src/chain.stet attaches the evidence and marks the guesses, and src/report.stet prints them.
+4. src/runs.stet joins frames that force each other into runs, and drops leftovers that have no link.
+5. src/search.stet finds the best chains of runs by dynamic programming, in one sweep up the stack.
+6. src/chain.stet attaches the evidence and marks the guesses, and src/report.stet prints them a page
+   at a time.
 
-A full 16 MiB stack takes under 0.1 s if it's noise, and 0.3 s if it's two million recursive frames.
-If every word is a random return address into 11 MB of code, it takes about 8 s and 450 MB.
+src/image.stet and src/program.stet are the plain loader. It serves `assemble` and `crash`, and says
+what's wrong with an image that `trace` refuses. With src/plain/, it makes the plain version of
+`trace` that the tests compare the command with.
+
+## Speed
+These were measured on four cores, with a 10 MB image of 50,000 functions and the report in a file.
+
+| Stack | Time | Memory |
+|-|-|-|
+| 64 KiB | 11 ms | 9 MB |
+| 16 MiB of varied frames | 36 ms | 18 MB |
+| 16 MiB of a recursion through three functions, whose report takes 112 MB | 81 ms | 25 MB |
+| 16 MiB of random return addresses | 0.4 s | 78 MB |
+| The same, if the program has a frame so large that no leftover can be dropped | 4.2 s | 364 MB |
+
+The first three rows are from a batch of 25 crashes, which takes 0.45 s in all:
+
+    stet build bench/main.stet -o tmp/bench && tmp/bench tmp/load
+    time PROGRAM=tmp/unsmash bench/batch.sh tmp/load
 
 ## How far to trust it
-**Proved,** of the chains before they're put into words:
-- Each call that the loader lists is a real call instruction, and not part of another instruction.
-- Each link that isn't a gap agrees with what the next call goes to, and with the frame's size. A lost
-  frame is only guessed if the next call names it, it has a call that can reach the frame below, and
-  it fills the space. Reading frame sizes and taken addresses from the code is only tested.
-- A frame has no mark only if an unbroken run of forcing links joins it to the crash or the base.
-  That such a frame was really live is only tested.
-- No bytes can make the decoders of images and instructions panic.
+**Proved:**
+- Given a frame and the return address above it, the link is judged to be supported just when the call
+  can reach the frame's function, and the frame's size fits. A lost frame is only guessed if the next
+  call names it, it has a call that can reach the frame below, and it fills the space. Those are the
+  calls and sizes that the code map gives. That it's right, and that each link of a chain is judged
+  between the right two ends, are only tested.
+- A run of frames has no mark only if the links that the search reported for it force it, without a
+  break, from the crash or the base. That such a frame was really live is only tested.
+- Each call that the plain loader lists is a real call instruction, and not part of another
+  instruction, and no bytes can make its decoders of images and instructions panic. For the faster
+  loader that `trace` uses, both are only tested.
 
-**Checked on every run:** each return address is on the stack and ends one of the loader's calls, and
-the frames are in strict stack order. The command would stop before it printed a chain that wasn't.
+**Checked on every run:** each printed return address ends one of the code map's calls, its place is
+within the stack, and it's below the next frame's. Each printed link is judged again, and has to be of
+the kind that the search reported. The command would stop before it printed a page that broke those.
 
 **Only tested,** mostly on the crashes of random programs:
+- The code map has the plain loader's calls, sizes and taken addresses, and refuses the same images.
+- The report is the same, byte for byte, as the plain version's.
+- Each printed return address is the word at its place on the stack, and follows a real call.
 - The screen and the search agree with slow versions that try everything.
 - An undamaged stack, with its registers, gives the true chain.
 - After junk is written over a stack, each unmarked frame was live. In 300 such crashes the best chain

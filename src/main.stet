@@ -1,4 +1,4 @@
-// The command line. Only this module reads files or prints.
+// The command line. Only this module opens files or prints.
 import cli
 import cores
 import io

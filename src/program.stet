@@ -1,5 +1,5 @@
-// Loads a program, and works out what its code says about any stack that it can make: where its
-// calls are, what they call, and how large each function's frame is.
+// The plain loader, which keeps the code for the emulator and says what's wrong with a program. It
+// also works out the calls and the frames' sizes, and the tests hold the code map to those.
 import bitset { BitSet }
 import ./image { Name, Routine }
 import ./machine { Instruction, code_start }
