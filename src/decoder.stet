@@ -1,7 +1,5 @@
 // Decodes and checks a piece of an image. It accepts exactly what the plain loader does, but
 // doesn't say what's wrong with the rest.
-import arrays
-import hint
 import masks
 import cpu/simd512
 import ./bit_positions
@@ -119,7 +117,11 @@ simd fn unpack(edit bytes: [u8], starts: [u32], edit locals: List<u32>) -> Piece
 inline fn opcode(op: Op) -> u8 { u8(Int(op)) }
 
 // An unknown opcode gets a size too, and is refused later.
-const sizes_by_opcode: [u8; 16] = arrays.filled_by(i => u8(Op.all.get(i)?.size() else 1))
+const sizes_by_opcode: [u8; 16] = {
+  var sizes = [u8(1); 16]
+  for op in Op.all { sizes[Int(op)] = u8(op.size()) }
+  sizes
+}
 
 // For each byte, the size of the instruction that would start there. None starts past the end.
 simd fn find_sizes(code: [u8], edit sizes: [u8]) {
@@ -133,7 +135,6 @@ simd fn find_sizes(code: [u8], edit sizes: [u8]) {
 
 // Each step has to wait for the one before it, so four stretches of functions go side by side.
 fn mark_instructions(edit marks: [u8], starts: [u32]) {
-  hint.no_inline()
   (a_end, b_end, c_end) = (quarter_end(starts, 1), quarter_end(starts, 2), quarter_end(starts, 3))
   if not a_end <= b_end <= c_end <= marks.size { panic("functions are in order") }
 
@@ -278,8 +279,6 @@ simd fn Found.find(
 simd fn find_targets(code: [u8], marks: [u8], ends: [u32], edit targets: [u32]) {
   require code.size == marks.size, targets.size == ends.size
 
-  hint.no_inline()
-
   for index, end in ends {
     // An operand mustn't pass for a pointer, and the address below it isn't a function either.
     operand = min(code[Int(end) - 4..end].load_le32(0), through_pointer - 1)
@@ -290,8 +289,6 @@ simd fn find_targets(code: [u8], marks: [u8], ends: [u32], edit targets: [u32]) 
 // Checks that each jump goes to an instruction of this piece, and lists where it is and goes.
 simd fn list_jumps(start: u32, code: [u8], marks: [u8], offsets: [u32], edit pairs: [u32]) {
   require code.size == marks.size, pairs.size == 2 * offsets.size
-
-  hint.no_inline()
 
   for index, offset in offsets {
     instruction = code[offset..Int(offset) + 6]

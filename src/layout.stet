@@ -2,7 +2,6 @@
 //
 // A header can only be found from the one before it. So that all cores can help, each one guesses
 // where the first header is in its part of the file, and a guess is used if the part before agrees.
-import hint
 import masks
 import cpu/simd
 import cpu/simd512
@@ -106,7 +105,6 @@ pub inline fn Layout.function_with(self, address: u32) -> u32 {
   block = @blocks[offset / block_bytes]
   var function = function_in(block, offset, @pages[offset / page_bytes])
   if is_crowded(block) {
-    hint.cold_path()
     while @starts[function] > address { function -= 1 }
   }
 

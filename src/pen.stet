@@ -1,6 +1,5 @@
 // Writes text into bytes that are there already, which is several times as fast as growing a list.
 // Each function writes at `at` and moves it on, and may overwrite up to `overrun` bytes after that.
-import arrays
 
 pub const overrun = 32
 
@@ -17,8 +16,8 @@ pub inline fn put_prefix(edit out: [u8], edit at: Size, text: [u8], size: Size) 
 }
 
 // Each item has the four digits of its index, with the first in the lowest byte.
-const decimal_digits: [u32; 10_000] =
-  arrays.filled_by(number => number.zero_pad(4).bytes.load_le32(0))
+const decimal_digits: List<u32> =
+  List.filled_by(10_000, number => number.zero_pad(4).bytes.load_le32(0))
 
 pub inline fn put_decimal(edit out: [u8], edit at: Size, number: Size) {
   if number >= 100_000_000 { return put(edit out, edit at, "{number}") }
@@ -43,7 +42,7 @@ inline fn put_trimmed(edit out: [u8], edit at: Size, digits: u64) {
   at += 8 - zeros
 }
 
-const hex_pairs: [u16; 256] = arrays.filled_by(byte => byte.hex(2).bytes.load_le16(0))
+const hex_pairs: List<u16> = List.filled_by(256, byte => byte.hex(2).bytes.load_le16(0))
 
 inline fn hex_digits(number: u32) -> u64 {
   var digits: u64 = 0
