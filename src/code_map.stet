@@ -143,6 +143,11 @@ pub simd fn CodeMap.can_call(self, caller: u32, function: u32) -> Bool {
   @piece_of(caller).has_call(@start(caller), @start(caller + 1), function, other_callee)
 }
 
+// What each of the function's calls goes to: a function's number, or `through_pointer`.
+pub fn CodeMap.callees(self, caller: u32) -> [u32] {
+  @piece_of(caller).callees_in(@start(caller), @start(caller + 1))
+}
+
 // The function is none if no instruction starts at the address.
 pub data Pc { address: u32, function: u32? }
 

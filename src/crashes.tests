@@ -3,6 +3,7 @@ import random { Rng }
 import ./assembler
 import ./emulator
 import ./inputs
+import ./machine
 import ./program { Program }
 import ./plain/stack { Stack }
 
@@ -85,4 +86,33 @@ pub fn Crash.damaged(self, edit rng: Rng, filler: Filler) -> Stack {
   if rng.chance(0.7) { dump.pc = @stack.pc }
   if rng.chance(0.5) { dump.fp = @stack.fp }
   dump
+}
+
+// A stack on which many frames end at the same few slots, and many lost frames would start there.
+// No run left it, so none of its frames is live.
+pub fn crowded(edit rng: Rng) -> Crash {
+  (count, max_calls) = (rng.between(10, 20), rng.choice([2, 5, 30]) else panic("there are three"))
+  var source = ""
+  for function in 0..count {
+    source.add("fn f{function}\nenter {function}\ncall f{function}\n")
+    for _ in 0..rng.below(max_calls) { source.add("call f{rng.below(count)}\n") }
+    if rng.chance(0.6) { source.add("set r0 f{function}\n") }
+    source.add(if rng.chance(0.5) { "callr r0\nret\n" } else { "ret\n" })
+  }
+
+  loaded = program.load(assembler.assemble(source))
+  spacing = rng.between(count + 4, 2 * count + 4)
+  var bytes = List.filled((3 * spacing + 3) * machine.word_size, u8(0))
+  for lost_slot in [spacing, 2 * spacing, 3 * spacing] {
+    for _ in 0..2 * count {
+      call = loaded.calls[rng.below(loaded.calls.size)]
+      below = lost_slot - loaded.functions[call.caller].frame_words
+      bytes.store_le32(below * machine.word_size, call.return_address)
+      :named(callee) = call.callee else continue
+      above = (lost_slot + loaded.functions[callee].frame_words) * machine.word_size
+      if above < bytes.size { bytes.store_le32(above, call.return_address) }
+    }
+  }
+
+  Crash { program: loaded, stack: Stack(bytes), live_slots: [] }
 }

@@ -41,7 +41,7 @@ pub inline fn Ranking.outclasses(self, score: Int) -> Bool {
 }
 
 // Holds the entries of all rankings. None of those has more than `limit` paths.
-pub type Rankings { limit: u16, entries: List<Entry> }
+pub type Rankings { pub readonly limit: u16, entries: List<Entry> }
 
 pub fn Rankings.new(limit: u16) -> Rankings {
   require limit > 0
@@ -76,6 +76,33 @@ pub inline fn Rankings.merge(edit self, earlier: Ranking, later: Ranking) -> Ran
   @interleave(earlier, later)
 }
 
+// Gives what merging them in turn would, without making entries for the rankings in between.
+pub fn Rankings.merge_all(edit self, all: [Ranking]) -> Ranking {
+  require all.all(ranking => ranking.size > 0)
+
+  if all.size <= 1 { return all.first() else Ranking.empty() }
+
+  first = u32(@entries.size)
+  var best = all[0].best, size: u16 = 0, ranks = List.filled(all.size, u16(0))
+  for ranking in all { best = max(best, ranking.best) }
+  for behind in 0..=close_margin {
+    for index, ranking in all {
+      edit rank = ranks[index]
+      while size < @limit and rank < ranking.size and best - @score(ranking, rank) == behind {
+        @add_entry(@path(ranking, rank), u8(behind))
+        rank += 1
+        size += 1
+      }
+    }
+  }
+
+  Ranking { best, size, first }
+}
+
+inline fn Rankings.add_entry(edit self, path: Path, behind: u8) {
+  @entries.push(Entry { node: path.node, rank: path.rank, bond: path.bond, behind })
+}
+
 fn Rankings.interleave(edit self, earlier: Ranking, later: Ranking) -> Ranking {
   (first, best) = (u32(@entries.size), max(earlier.best, later.best))
   var i: u16 = 0, j: u16 = 0
@@ -85,8 +112,7 @@ fn Rankings.interleave(edit self, earlier: Ranking, later: Ranking) -> Ranking {
     behind = best - @score(ranking, rank)
     if behind > close_margin { break }
 
-    path = @path(ranking, rank)
-    @entries.push(Entry { node: path.node, rank: path.rank, bond: path.bond, behind: u8(behind) })
+    @add_entry(@path(ranking, rank), u8(behind))
     if is_earlier { i += 1 } else { j += 1 }
   }
 

@@ -103,3 +103,9 @@ test "a small copy of the timed load gives the plain version's report" (seed: u3
   dump = inputs.stack_of(made.dump(edit rng, shape, 3000, junk_spacing: 500))
   check_against_plain(program.load(made.routines), dump, edit rng)
 }
+
+test "a crowd of frames at one slot gives the plain version's report" (seed: u32) {
+  var rng = random.new(seed)
+  crash = crashes.crowded(edit rng)
+  check_against_plain(crash.program, crash.stack, edit rng)
+}

@@ -4,6 +4,7 @@
 // - Frames that force each other are used together or not at all, so they make one run.
 // - Most leftovers have no link on either side. A path through one takes two gaps where one would
 //   do, so it's never close to the best, and they're left out.
+import ./bridgeheads { max_uncrowded }
 import ./code_map { Call, CodeMap }
 import ./link { Bond, Inner, Outer }
 import ./machine { word_size }
@@ -13,7 +14,7 @@ import ./stack { Stack }
 
 pub const max_block_words = 1 << 15
 
-// How a path can come to a run. A flag may be set needlessly, at the edges of a block.
+// How a path can come to a run. A flag may be set needlessly, in a crowd or at a block's edge.
 pub data Entrance { outer: Outer, slot_below_callee: Int, may_grow: Bool, may_bridge: Bool }
 
 // How a path can leave a run, from this slot on.
@@ -158,6 +159,7 @@ data Tie {
   bridges: u8 = 0,  // A path may come here by this many bridges after a gap, or as good as that.
   next: u16 = nobody,  // This one and the next force each other.
   same_end: u16 = nobody,  // This is an earlier one whose frame ends at the same slot.
+  is_crowded: Bool = false,  // Many frames end at that slot.
 }
 
 simd fn find_ties(map: CodeMap, candidates: [Candidate], at_slot: [u16], first: Size) -> List<Tie> {
@@ -188,18 +190,25 @@ inline fn find_bridges(map: CodeMap, candidates: [Candidate], outside: u16, edit
 
   fitting = indexes_where(ties, tie => ending_at[tie.lost] != nobody)
   for above in fitting {
-    var below = ending_at[ties[above].lost]
-    while below != nobody {
+    var below = ending_at[ties[above].lost], tried = 0
+    while below != nobody and not ties[below].is_crowded {
       start = ties[below]
       bridges = if start.is_kept | start.follows { link.bridges_for_gap } else { start.bridges + 1 }
       ties[above].bridges = max(ties[above].bridges, min(bridges, link.bridges_for_gap))
       below = start.same_end
+      tried += 1
+      if tried > max_uncrowded { keep_crowd(edit ties, ending_at[ties[above].lost]) }
+    }
+
+    if ties[ending_at[ties[above].lost]].is_crowded {
+      (ties[above].may_bridge_in, ties[above].is_kept) = (true, true)
     }
   }
 
   for above in reverse fitting {
     if not (ties[above].is_kept | (ties[above].bridges == link.bridges_for_gap)) { continue }
     var below = ending_at[ties[above].lost]
+    if ties[below].is_crowded { continue }
     while below != nobody and candidates[above].call.callee is :named(middle) {
       if map.can_call(middle, candidates[below].call.caller) {
         (ties[below].may_bridge_out, ties[below].is_kept) = (true, true)
@@ -208,6 +217,16 @@ inline fn find_bridges(map: CodeMap, candidates: [Candidate], outside: u16, edit
 
       below = ties[below].same_end
     }
+  }
+}
+
+// Where many frames end at one slot, there are too many pairs to try, so the search gets them all.
+fn keep_crowd(edit ties: [Tie], last: u16) {
+  var index = last
+  while index != nobody {
+    edit tie = ties[index]
+    (tie.is_crowded, tie.may_bridge_out, tie.is_kept) = (true, true, true)
+    index = tie.same_end
   }
 }
 

@@ -9,6 +9,7 @@
 // Each node keeps its few best paths. It doesn't try every node below it, since a frame of fixed
 // size can only link to one slot, and the rest are summed up in running rankings.
 import cores
+import ./bridgeheads { Bridgeheads, Head }
 import ./code_map { CodeMap }
 import ./link { Bond, Evidence, Inner, Link, Outer }
 import ./program { Callee }
@@ -18,6 +19,9 @@ import ./source { Source }
 import ./stack { Stack }
 
 pub const crash_node: u32 = 0
+
+// No path scores less than this.
+const any_score = Int(i32.min_value())
 
 // The frames of each node. The crash's aren't on the stack.
 pub data Trail { spans: List<Span>, blocks: List<Words> }
@@ -83,8 +87,8 @@ type Sweep {
   arrivals: List<Ranking> = [Ranking.start()],
   waiting: Heap<Waiting> = Heap.of([], is_sooner),
 
-  // The exits that were passed lately, and that a bridge may start from, in order of slot.
-  bridgeheads: List<Waiting> = [],
+  // The exits that were passed lately, and that a bridge may start from.
+  bridgeheads: Bridgeheads = Bridgeheads(),
 
   // For each kind of call, the paths that end in a frame which it could have made, and which can
   // grow.
@@ -111,8 +115,7 @@ fn Sweep.start(edit self, map: CodeMap, stack: Stack, dump: Source) {
 
 simd fn Sweep.add(edit self, map: CodeMap, take block: Block) {
   if block.runs.first() is some(run) {
-    lowest = run.entrance.outer.slot - map.max_frame_words
-    @bridgeheads.remove_range(0, @bridgeheads.partition_point(each => each.exit.slot < lowest))
+    @bridgeheads.forget_below(run.entrance.outer.slot - map.max_frame_words)
   }
 
   for run in block.runs { @visit(map, run) }
@@ -127,7 +130,7 @@ inline fn Sweep.visit(edit self, map: CodeMap, run: Run) {
   needed = if run.exit.way is :fixed(false) and @before_gap.size > 0 {
     Int(@before_gap.best) - link.close_margin - run.score
   } else {
-    Int.min_value()
+    any_score
   }
 
   paths = @arrive(map, run.entrance, forced, needed)
@@ -159,7 +162,10 @@ inline fn Sweep.pass_exits(edit self, map: CodeMap, slot: Size) -> Forced {
       }
       :fixed(may_bridge) => {
         @allow_gap(next.paths, next.exit.slot)
-        if may_bridge { @bridgeheads.push(next) }
+        if may_bridge {
+          Waiting { exit, paths, .. } = next
+          @bridgeheads.add(Head { slot: exit.slot, function: exit.function, paths })
+        }
       }
       :growing => {
         @allow_gap(next.paths, next.exit.slot)
@@ -234,25 +240,13 @@ inline fn Sweep.add_bridges(
   needed: Int,
 ) -> Ranking {
   :named(middle) = entrance.outer.callee else return paths
-  lost_slot = entrance.slot_below_callee
-  var merged = paths, index = @bridgeheads.partition_point(each => each.exit.slot < lost_slot)
-  while @bridgeheads.get(index) is some(below) and below.exit.slot == lost_slot {
-    index += 1
-    bridged = follow(below.paths, :bridged(middle))
-    if bridged.best < needed { continue }
-    inner = Inner {
-      function: below.exit.function,
-      return_slot: below.exit.slot,
-      can_grow: false,
-      linked_slot: none,
-    }
+  if map.can_grow(middle) { return paths }
 
-    if link.judge(map, inner, entrance.outer) is :bridged(_) {
-      merged = @rankings.merge(merged, bridged)
-    }
-  }
-
-  merged
+  bridge = Link.bridged(middle)
+  (lost_slot, least) = (entrance.slot_below_callee, needed - bridge.score())
+  called = @bridgeheads.called_by(map, middle, lost_slot, least, @rankings.limit)
+  bridged = follow(@rankings.merge_all(called), bridge)
+  @rankings.merge(paths, bridged)
 }
 
 inline fn Sweep.paths_before_gap(self, highest_slot: Int) -> Ranking {
@@ -276,7 +270,7 @@ fn Sweep.finish(take self, map: CodeMap, stack: Stack, count: u16) -> Findings {
   }
 
   forced = sweep.pass_exits(map, outer.slot)
-  to_base = sweep.arrive(map, entrance, forced, Int.min_value())
+  to_base = sweep.arrive(map, entrance, forced, any_score)
   routes = List.filled_by(min(to_base.size, count), rank => sweep.route(to_base, u16(rank)))
   Findings {
     candidate_count: sweep.candidate_count,
