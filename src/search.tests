@@ -21,9 +21,8 @@ fn chosen_slots(
   }))
 }
 
-// A slow model, which judges every pair of nodes, and then scores every subset of the candidates.
-// steps[i][j] is the score for going straight from node i to node j, or none if the rules forbid
-// it.
+// A slow model, which judges every pair of nodes. steps[i][j] is the score for going straight from
+// node i to node j, or none if the rules forbid it.
 fn model_steps(
   loaded: Program,
   stack: plain_stack.Stack,
@@ -55,10 +54,10 @@ fn model_steps(
   steps
 }
 
-fn model_score(steps: [List<Int?>], subset: Int) -> Int? {
+// The score of the chain from the crash, through these nodes, to the base.
+fn model_score(steps: [List<Int?>], nodes: [Int]) -> Int? {
   var score = 0, last = 0
-  for node in 1..steps.size {
-    if (subset >> (node - 1)) & 1 == 0 { continue }
+  for node in nodes {
     score += try steps[last][node]
     last = node
   }
@@ -66,24 +65,46 @@ fn model_score(steps: [List<Int?>], subset: Int) -> Int? {
   score + (try steps[last][steps.size])
 }
 
+// The best `count` scores of any chains, from those of the best paths to each node in turn.
+fn best_scores(steps: [List<Int?>], count: Size) -> List<Int> {
+  var best: List<List<Int>> = [[0]]
+  for node in 1..=steps.size {
+    var scores = List<Int>()
+    for below in 0..node {
+      if steps[below][node] is some(step) { scores.append(best[below].map(score => score + step)) }
+    }
+
+    best.push(scores.sorted().reversed().first_items(count))
+  }
+
+  best[steps.size]
+}
+
+// The same for all chains, by scoring every subset of the candidates.
+fn every_score(steps: [List<Int?>]) -> List<Int> {
+  nodes = List.filled_by(steps.size - 1, k => k + 1)
+  scores = List.filled_by(1 << nodes.size, subset => {
+    model_score(steps, nodes.filter(node => (subset >> (node - 1)) & 1 == 1))
+  })
+
+  scores.filter_map(score => score).sorted().reversed()
+}
+
 fn check_against_model(loaded: Program, stack: plain_stack.Stack, count: Size, block_words: Size) {
   candidates = plain_screen.screen(loaded, stack)
-  if candidates.size > 11 { return }  // The model takes exponential time.
-
   steps = model_steps(loaded, stack, candidates)
-  scores = List.filled_by(1 << candidates.size, subset => model_score(steps, subset))
-  ranked = scores.filter_map(score => score).sorted().reversed()
-  expected = ranked.filter(score => score >= ranked[0] - link.close_margin)
+  ranked = best_scores(steps, count)
 
-  chains = chosen_slots(loaded, stack, count, block_words)
-  subsets = chains.map(
-    chain => chain.sum(
-      slot => 1 << (candidates.find_where(each => each.slot == slot) else panic("invented"))
-    )
-  )
-  expect subsets.map(subset => scores[subset] else panic("forbidden"))
-    == expected.first_items(count)
-  expect Set.of(subsets).size == subsets.size
+  // Trying every chain takes exponential time, so it only checks the model on the smaller crashes.
+  if candidates.size <= 11 { expect ranked == every_score(steps).first_items(count) }
+
+  chains = chosen_slots(loaded, stack, count, block_words).map(chain => chain.map(slot => {
+    1 + (candidates.find_where(each => each.slot == slot) else panic("invented"))
+  }))
+
+  expect chains.map(nodes => model_score(steps, nodes) else panic("forbidden"))
+    == ranked.filter(score => score >= ranked[0] - link.close_margin)
+  expect Set.of(chains).size == chains.size
   if stack.pc is none { expect not chains.is_empty() }
 }
 
@@ -94,6 +115,31 @@ test "the search finds what trying every chain finds" (seed: u32, filler: Filler
     dump = crash.damaged(edit rng, filler)
     check_against_model(crash.program, dump, 1 + rng.below(5), 1 + rng.below(60))
   }
+}
+
+test "the search finds the best chains of a large crash" (seed: u32, filler: Filler) {
+  var rng = random.new(seed)
+  crash = crashes.generate(edit rng, crashes.large)
+  for _ in 0..5 {
+    dump = crash.damaged(edit rng, filler)
+    check_against_model(crash.program, dump, 1 + rng.below(8), 1 + rng.below(400))
+  }
+}
+
+test "the search finds the best chains through a crowd" (seed: u32) {
+  var rng = random.new(seed)
+  crash = crashes.crowded(edit rng)
+  check_against_model(crash.program, crash.stack, 1 + rng.below(20), 1 + rng.below(200))
+}
+
+test "the search finds the best chains among a hundred random return addresses" (seed: u32) {
+  var rng = random.new(seed), bytes = List<u8>()
+  loaded = crashes.generate(edit rng, crashes.small).program
+  for _ in 0..100 {
+    bytes.put_le32(loaded.calls[rng.below(loaded.calls.size)].return_address)
+  }
+
+  check_against_model(loaded, plain_stack.Stack(bytes), 1 + rng.below(8), 1 + rng.below(200))
 }
 
 test "an undamaged stack gives the true chain, and no other" (seed: u32) {
