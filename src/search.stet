@@ -50,7 +50,7 @@ pub fn best_routes(
   sweep.start(map, stack, dump)
 
   // The cores prepare the blocks, and take turns at the sweep.
-  numbers = List<Size>.filled_by(stack.screened_words().ceil_div(block_words), number => number)
+  numbers = source.numbers_below(stack.screened_words().ceil_div(block_words))
   if numbers.size > 1 {
     sweep = cores.fold(
       numbers,

@@ -12,8 +12,30 @@ pub fn Source.size(self) -> Size {
   }
 }
 
+// Whether these are its bytes. For a file, that's whether each `read_at` so far has agreed with
+// them.
+pub spec fn Source.holds(self, contents: [u8]) -> Bool {
+  match self {
+    :file(file, size) => size == contents.size and reads_agree(file.name, contents)
+    :memory(bytes) => bytes == contents
+  }
+}
+
+spec fn reads_agree(name: Str, contents: [u8]) -> Bool {
+  every io.File.read_at(file, at, into) returned count {
+    file.name != name
+      or count < into.size
+      or (0 <= at <= contents.size - into.size and into == contents[at..at + into.size])
+  }
+}
+
 pub fn Source.read_at(self, at: Size, edit into: [u8]) {
   require at + into.size <= @size()
+  claim never panics
+  claim never uses files except [files.read]
+  claim every contents: List<u8> {
+    if succeeds and @holds(contents) { into == contents[at..at + into.size] }
+  }
 
   match self {
     :file(file, _) => if file.read_at(at, edit into) < into.size { fail file.error(:changed) }
@@ -21,10 +43,16 @@ pub fn Source.read_at(self, at: Size, edit into: [u8]) {
   }
 }
 
+// This is for hints and guesses, since a proof learns nothing of what it reads.
 pub fn Source.read(self, at: Size, size: Size) -> List<u8> {
-  var bytes = List.filled(size, u8(0))
-  @read_at(at, edit bytes)
-  bytes
+  require at + size <= @size()
+  claim never panics
+  claim if succeeds { result.size == size }
+
+  match self {
+    :file(file, _) => file.read_exact(at, size) else fail file.error(:changed)
+    :memory(bytes) => bytes[at..at + size].list()
+  }
 }
 
 // Returns f(0) to f(count - 1), on all cores. Starting them takes longer than a lone job would.
@@ -33,5 +61,11 @@ pub inline fn map_jobs<R: Copy + Owned, E: Copy>(
   f: concurrent fn(Size) -> R fails E,
 ) -> List<R> {
   if count == 1 { return [f(0)] }
-  cores.map(List<Size>.filled_by(count, job => job), f)
+  cores.map(numbers_below(count), f)
+}
+
+pub fn numbers_below(count: Size) -> List<Size> {
+  claim result.size == count and every i in 0..count { result[i] == i }
+
+  List<Size>.filled_by(count, number => number)
 }
