@@ -304,7 +304,7 @@ inline fn index_many_callees(edit decoded: Piece, starts: [u32]) {
     if end - start <= max_scanned_calls * Op.callr.size() { continue }
     callees = decoded.callees_in(start, end)
     if callees.size > max_scanned_calls {
-      decoded.many_callees.extend(callees.map(callee => (start, callee)))
+      decoded.many_callees.extend(callees.map(callee => (start, end, callee)))
     }
   }
 }

@@ -14,6 +14,7 @@ pub const max_scanned_calls = 256
 
 pub data Piece {
   start: u32,
+  code: ProofOnly<List<u8>> = proof_only([]),
 
   // Each name lies between two bounds, and `pen.overrun` more bytes follow the last.
   names: List<u8> = [],
@@ -24,7 +25,50 @@ pub data Piece {
   callees: List<u32> = [],
   call_ends: List<u8> = [],
   calls_before_page: List<u32> = [],
-  many_callees: Set<(u32, u32)> = Set(),
+  ends: ProofOnly<List<u32>> = proof_only([]),
+
+  // The start and end of a function, and one of its callees.
+  many_callees: Set<(u32, u32, u32)> = Set(),
+}
+
+// Whether its tables find the calls that `ends` lists, in this much code.
+pub spec fn Piece.is_indexed(self, code_size: Int) -> Bool {
+  @callees.size == @ends.size
+    and @call_ends.size == @ends.size + search_width
+    and @calls_before_page.size == code_size / page_bytes + 2
+    and rise(@ends)
+    and (every i in 0..@ends.size { @call_ends[i] == @ends[i] % page_bytes })
+    and every p in 0..@calls_before_page.size {
+      is_rank(@ends, p * page_bytes, @calls_before_page[p])
+    }
+}
+
+pub spec fn rise(offsets: [u32]) -> Bool {
+  every j in 0..offsets.size {
+    every i in 0..j { offsets[i] < offsets[j] }
+  }
+}
+
+// Whether just the first `count` offsets are below the limit.
+pub spec fn is_rank(offsets: [u32], limit: Int, count: Int) -> Bool {
+  0 <= count <= offsets.size and every i in 0..offsets.size { (i < count) == (offsets[i] < limit) }
+}
+
+// Whether its tables reach this address.
+pub spec fn Piece.covers(self, address: Int) -> Bool {
+  last_offset = (@calls_before_page.size - 1) * page_bytes - 1
+  @start <= address <= @start + last_offset and @is_indexed(last_offset)
+}
+
+// Whether it lists a call to `callee` that ends in start..end.
+pub spec fn Piece.lists_call(self, start: Int, end: Int, callee: u32) -> Bool {
+  any i in 0..min(@ends.size, @callees.size) {
+    start <= @start + @ends[i] < end and @callees[i] == callee
+  }
+}
+
+pub spec fn Piece.has_true_set(self) -> Bool {
+  every entry in @many_callees { @lists_call(entry.0, entry.1, entry.2) }
 }
 
 // Returns all the names from this one on, and its size.
@@ -35,12 +79,23 @@ pub inline fn Piece.padded_name(self, index: u8) -> ([u8], Size) {
 
 // Returns the position of the call that ends at this address, which has to be in this piece.
 pub inline fn Piece.call_before(self, address: u32) -> u32? {
+  proved require @covers(address)
+  claim never panics
+  claim if result is some(call) {
+    call < @ends.size and @start + @ends[call] == address
+  } else {
+    every i in 0..@ends.size { @start + @ends[i] != address }
+  }
+
   offset = address - @start
   (call, page_end) = @search(offset)
   if call < page_end and @call_ends[call] == offset % page_bytes { u32(call) } else { none }
 }
 
 pub inline fn Piece.prefetch_call(self, address: u32) {
+  proved require @covers(address)
+  claim never panics
+
   first = Int(@calls_before_page[(address - @start) / page_bytes])
   @call_ends.prefetch(first)
   @call_ends.prefetch(first + search_width - 1)
@@ -48,20 +103,35 @@ pub inline fn Piece.prefetch_call(self, address: u32) {
 
 // Whether the function at start..end has a call to `callee`, or else to `other_callee`.
 pub inline fn Piece.has_call(self, start: u32, end: u32, callee: u32, other_callee: u32) -> Bool {
+  proved require @start <= start <= end and @covers(end) and @has_true_set()
+  claim never panics
+  claim if result {
+    @lists_call(start, end, callee) or @lists_call(start, end, other_callee)
+  }
+
   callees = @callees_in(start, end)
   if callees.size > max_scanned_calls {
-    return @many_callees.has((start, callee)) or @many_callees.has((start, other_callee))
+    return @many_callees.has((start, end, callee)) or @many_callees.has((start, end, other_callee))
   }
 
   callees.count(each => (each == callee) | (each == other_callee)) > 0
 }
 
 pub inline fn Piece.callees_in(self, start: u32, end: u32) -> [u32] {
+  proved require @start <= start <= end and @covers(end)
+  claim never panics
+  claim every callee in result { @lists_call(start, end, callee) }
+
   @callees[@search(start - @start).0..@search(end - @start).0]
 }
 
 // Counts the calls that end below an offset, and those that end below the next page.
 inline fn Piece.search(self, offset: u32) -> (Size, Size) {
+  proved require @covers(@start + offset)
+  claim never panics
+  claim is_rank(@ends, offset, result.0)
+  claim is_rank(@ends, (offset / page_bytes + 1) * page_bytes, result.1)
+
   (page, place) = (offset / page_bytes, u8(offset % page_bytes))
   (end, first) = (Size(@calls_before_page[page + 1]), Size(@calls_before_page[page]))
   if end - first > search_width {

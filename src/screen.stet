@@ -52,11 +52,17 @@ pub simd fn screen(
 // Most words don't point into the code at all, so a vector test rules them out a row at a time. An
 // address below the code wraps to a large offset.
 simd fn words_in_code(bytes: [u8], code_size: u32) -> List<u32> {
+  proved require bytes.size % (row_words * word_size) == 0 and bytes.size < 1 << 32
+  proved require code_size < 1 << 31
+  claim every index in result { is_in_code(bytes, index, code_size) }
+
   simd512.enable()
 
   var found = List<u32>(), count: Size = 0
   found.reserve_exact(bytes.size / word_size + 1024 + 2 * row_words)
   for first in 0..bytes.size / word_size by row_words {
+    invariant count <= found.size and every i in 0..count { is_in_code(bytes, found[i], code_size) }
+
     if found.size < count + 2 * row_words { found.grow_by(1024, 0) }
     row = bytes[first * word_size..][..row_words * word_size]
     in_code = masks.bitmask_x64(k => row.load_le32(k * word_size) -% code_start < code_size)
@@ -65,4 +71,9 @@ simd fn words_in_code(bytes: [u8], code_size: u32) -> List<u32> {
 
   found.truncate(count)
   found
+}
+
+spec fn is_in_code(bytes: [u8], index: Int, code_size: Int) -> Bool {
+  0 <= index < bytes.size / word_size
+    and code_start <= bytes.load_le32(index * word_size) < code_start + code_size
 }
