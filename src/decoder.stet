@@ -1,13 +1,17 @@
 // Decodes and checks a piece of an image. It accepts exactly what the plain loader does, but
 // doesn't say what's wrong with the rest.
+part proofs/marks
+
 import masks
 import cpu/simd512
 import ./bit_positions
-import ./layout { Layout, Malformed, no_function, piece_functions, size_bytes }
+import ./layout { Layout, Malformed, are_starts, no_function, piece_functions, size_bytes }
 import ./machine { Op }
+import ./meaning { is_record }
 import ./pen
 import ./piece { Piece, max_scanned_calls, page_bytes, search_width, through_pointer }
 import ./source { Source }
+import ./walk { ends_call, is_reached, step_at }
 
 const block_bytes = 64
 
@@ -71,61 +75,139 @@ pub simd fn Decoder.decode(edit self, file: Source, layout: Layout, number: Size
   @marks.grow_to(room, 0)
   file.read_at(layout.piece_offsets[number], edit @code[..record_bytes])
 
-  var decoded = unpack(edit @code[..record_bytes], starts, edit @facts.locals)
-  edit marks = @marks[..code_size + padding]
-  find_sizes(@code[..code_size], edit marks)
-  mark_instructions(edit marks[..code_size], starts)
-  check_ends(@code[..code_size], edit marks[..code_size], starts)
+  var decoded = unpack(edit @code[..record_bytes], starts)
+  @facts.locals.extend(decoded.locals)
+  mark(@code[..code_size + padding], edit @marks[..code_size + padding], starts)
   @scan(layout, code_size, edit decoded)
   index_many_callees(edit decoded, starts)
   decoded
 }
 
 // Takes the names out of the functions' records, and moves their code together at the front.
-simd fn unpack(edit bytes: [u8], starts: [u32], edit locals: List<u32>) -> Piece {
-  count = starts.size - 1
-  var names = List<u8>(), offset: Size = 0, code_end: Size = 0
-  var name_bounds = List<Size>.filled(count + 1, 0)
-  names.reserve_exact(
-    bytes.size - (starts[count] - starts[0]) - 2 * size_bytes * count + pen.overrun
-  )
-  for index in 0..count {
-    // The sizes are checked again, since the file may have changed since it was laid out.
-    code_size = Size(starts[index + 1] - starts[index])
-    record = bytes[offset..]
-    name_size = record.le64(0) else fail Malformed {}
-    if not 0 < name_size <= record.size - 2 * size_bytes - code_size { fail Malformed {} }
-    name = record[size_bytes..size_bytes + Int(name_size)]
-    names.extend(name)
-    name_bounds[index + 1] = names.size
-
-    rest = record[size_bytes + name.size..]
-    if name[0].is_digit() or rest.load_le64(0) != code_size { fail Malformed {} }
-    if rest[size_bytes] != opcode(:enter) { fail Malformed {} }
-    locals.push(rest.load_le32(size_bytes + 1))
-    offset += 2 * size_bytes + name.size
-    bytes.copy_items(offset, code_end, code_size)
-    offset += code_size
-    code_end += code_size
+simd fn unpack(edit bytes: [u8], starts: [u32]) -> Piece {
+  proved require are_starts(starts) and bytes.size <= layout.max_image_bytes
+  claim never panics
+  claim if succeeds {
+    result.start == starts[0] and result.has_names(starts.size - 1)
   }
 
+  claim if succeeds {
+    are_records(old bytes, result.records, bytes, starts, starts.size - 1)
+  }
+
+  claim if succeeds {
+    result.records[0] == 0 and result.records[starts.size - 1] == bytes.size
+  }
+
+  claim if succeeds { are_locals(result.locals, bytes, starts, starts.size - 1) }
+
+  // The sizes are checked again, since the file may have changed since it was laid out.
+  count = starts.size - 1
+  name_bytes = bytes.size - (starts[count] - starts[0]) - 2 * size_bytes * count
+  if name_bytes < 0 { fail Malformed {} }
+
+  var names = List<u8>(), locals = List<u32>(), offset: Size = 0
+  var name_bounds: List<Size> = [0]
+  names.reserve_exact(name_bytes + pen.overrun)
+  name_bounds.reserve_exact(count)
+  locals.reserve_exact(count)
+  spec var records: List<Size> = [0]
+  for index in 0..count {
+    invariant are_records(old bytes, records, bytes, starts, index)
+    invariant records[0] == 0 and records[index] == offset
+    invariant starts[index] - starts[0] <= offset <= bytes.size and names.size <= offset
+    invariant every k in offset..bytes.size { bytes[k] == (old bytes)[k] }
+    invariant piece.are_bounds(name_bounds, index, names.size)
+
+    spec before = bytes
+    (code_start, code_end) = (starts[index] - starts[0], starts[index + 1] - starts[0])
+    end = unpack_function(edit bytes, offset, code_start, code_end, edit names)
+    proof one_more_record(old bytes, records, before, bytes, starts, index, end)
+    name_bounds.push(names.size)
+    offset = end
+    spec records = records + [end]
+  }
+
+  for index in 0..count {
+    invariant are_locals(locals, bytes, starts, index)
+
+    entry = Size(starts[index] - starts[0])
+    if bytes[entry] != opcode(:enter) { fail Malformed {} }
+    locals.push(bytes.load_le32(entry + 1))
+  }
+
+  if offset != bytes.size { fail Malformed {} }
   if names.count(c => not (c.is_letter() | c.is_digit() | (c == '_'))) > 0 { fail Malformed {} }
   names.grow_by(pen.overrun, 0)
-  Piece { start: starts[0], names, name_bounds }
+  Piece { start: starts[0], records: proof_only(records), names, name_bounds, locals }
+}
+
+// Moves the code of the record at `at` down to code_start..code_end, and returns the record's end.
+inline fn unpack_function(
+  edit bytes: [u8],
+  at: Size,
+  code_start: Size,
+  code_end: Size,
+  edit names: List<u8>,
+) -> Size {
+  proved require code_start <= code_end and code_start <= at <= bytes.size <= layout.max_image_bytes
+  proved require names.size <= at
+  claim never panics
+  claim if succeeds {
+    code_end <= result <= bytes.size and old names.size <= names.size <= result
+  }
+
+  claim if succeeds {
+    is_record(old bytes, at, result, bytes[code_start..code_end])
+  }
+
+  claim if succeeds {
+    every k in 0..bytes.size { code_start <= k < code_end or bytes[k] == (old bytes)[k] }
+  }
+
+  code_size = code_end - code_start
+  room = bytes.size - at - 2 * size_bytes - code_size
+  if room <= 0 or not 0 < bytes.load_le64(at) <= room { fail Malformed {} }
+  name_end = at + size_bytes + Int(bytes.load_le64(at))
+  if bytes[at + size_bytes].is_digit() or bytes.load_le64(name_end) != code_size {
+    fail Malformed {}
+  }
+
+  names.extend(bytes[at + size_bytes..name_end])
+  bytes.copy_items(name_end + size_bytes, code_start, code_size)
+  name_end + size_bytes + code_size
+}
+
+// Marks each instruction, apart from the `enter` that starts each function.
+inline fn mark(code: [u8], edit marks: [u8], starts: [u32]) {
+  proved require is_padded(code, marks, starts) and have_enters(code, starts)
+  claim never panics
+  claim if succeeds { walk.stops_at_each(code, starts) and are_marks(code, marks) }
+
+  find_sizes(code[..code.size - padding], edit marks)
+  mark_instructions(proof_only(code), edit marks, starts)
+  check_ends(code, marks, starts)
+
+  // Nothing may jump to an `enter`, and any that keeps its mark is misplaced.
+  for index in 0..starts.size - 1 {
+    invariant are_marks(code, marks)
+
+    marks[starts[index] - starts[0]] = not_start
+  }
 }
 
 inline fn opcode(op: Op) -> u8 { u8(Int(op)) }
 
 // An unknown opcode gets a size too, and is refused later.
-const sizes_by_opcode: [u8; 16] = {
-  var sizes = [u8(1); 16]
-  for op in Op.all { sizes[Int(op)] = u8(op.size()) }
-  sizes
-}
+const sizes_by_opcode: [u8; 16] = [1, 5, 2, 1, 5, 2, 5, 6, 6, 6, 6, 6, 6, 1, 1, 1]
 
 // For each byte, the size of the instruction that would start there. None starts past the end.
 simd fn find_sizes(code: [u8], edit sizes: [u8]) {
   require sizes.size >= code.size
+  claim never panics
+  claim every o in 0..sizes.size {
+    sizes[o] == if o < code.size { walk.step_for(code[o]) } else { not_start }
+  }
 
   simd512.enable()
 
@@ -134,22 +216,61 @@ simd fn find_sizes(code: [u8], edit sizes: [u8]) {
 }
 
 // Each step has to wait for the one before it, so four stretches of functions go side by side.
-fn mark_instructions(edit marks: [u8], starts: [u32]) {
-  (a_end, b_end, c_end) = (quarter_end(starts, 1), quarter_end(starts, 2), quarter_end(starts, 3))
-  if not a_end <= b_end <= c_end <= marks.size { panic("functions are in order") }
+fn mark_instructions(code: ProofOnly<List<u8>>, edit marks: [u8], starts: [u32]) {
+  proved require is_padded(code, marks, starts)
+  proved require every o in 0..marks.size - padding { marks[o] == step_at(code, o) }
+  claim never panics
+  claim terminates
+  claim are_stretches_marked(code, marks, starts)
+  claim every o in marks.size - padding..marks.size { marks[o] == (old marks)[o] }
+
+  (a_end, b_end) = (quarter_end(starts, 1), quarter_end(starts, 2))
+  (c_end, d_end) = (quarter_end(starts, 3), quarter_end(starts, 4))
+  if not a_end <= b_end <= c_end <= d_end <= marks.size { panic("functions are in order") }
 
   var a: Size = 0, b = a_end, c = b_end, d = c_end
-  while a < a_end and b < b_end and c < c_end and d < marks.size {
+  while a < a_end and b < b_end and c < c_end and d < d_end {
+    invariant is_walked(code, marks, 0, a, a_end) and is_walked(code, marks, a_end, b, b_end)
+    invariant is_walked(code, marks, b_end, c, c_end) and is_walked(code, marks, c_end, d, d_end)
+
+    proof walk.steps_over(code, 0, a)
+    proof walk.steps_over(code, a_end, b)
+    proof walk.steps_over(code, b_end, c)
+    proof walk.steps_over(code, c_end, d)
     a += replace(edit marks[a], is_start)
     b += replace(edit marks[b], is_start)
     c += replace(edit marks[c], is_start)
     d += replace(edit marks[d], is_start)
   }
 
-  while a < a_end { a += replace(edit marks[a], is_start) }
-  while b < b_end { b += replace(edit marks[b], is_start) }
-  while c < c_end { c += replace(edit marks[c], is_start) }
-  while d < marks.size { d += replace(edit marks[d], is_start) }
+  finish_stretch(code, edit marks, 0, a, a_end)
+  finish_stretch(code, edit marks, a_end, b, b_end)
+  finish_stretch(code, edit marks, b_end, c, c_end)
+  finish_stretch(code, edit marks, c_end, d, d_end)
+  proof stretches_join(code, marks, starts)
+}
+
+inline fn finish_stretch(
+  code: ProofOnly<List<u8>>,
+  edit marks: [u8],
+  from: Size,
+  reached: Size,
+  end: Size,
+) {
+  proved require is_walked(code, marks, from, reached, end)
+  claim never panics
+  claim terminates
+  claim is_stretch_marked(code, marks, from, end)
+  claim every o in 0..marks.size { from <= o < end or marks[o] == (old marks)[o] }
+
+  var at = reached
+  while at < end {
+    invariant is_walked(code, marks, from, at, end)
+    invariant every o in 0..marks.size { from <= o < end or marks[o] == (old marks)[o] }
+
+    proof walk.steps_over(code, from, at)
+    at += replace(edit marks[at], is_start)
+  }
 }
 
 inline fn quarter_end(starts: [u32], quarters: Size) -> Size {
@@ -157,18 +278,26 @@ inline fn quarter_end(starts: [u32], quarters: Size) -> Size {
 }
 
 // If each function ends with a whole `ret`, `trap` or `jump`, then the next was decoded from its
-// start. Its `enter` then loses its mark, since nothing may jump there, and any other is misplaced.
-fn check_ends(code: [u8], edit marks: [u8], starts: [u32]) {
+// start.
+fn check_ends(code: [u8], marks: [u8], starts: [u32]) {
   require marks.size == code.size
+  proved require is_padded(code, marks, starts) and are_stretches_marked(code, marks, starts)
+  claim never panics
+  claim if succeeds { walk.stops_at_each(code, starts) }
+  claim if succeeds { is_stretch_marked(code, marks, 0, code.size - padding) }
 
   for index in 0..starts.size - 1 {
+    invariant every j in 0..index + 1 { walk.stops_at(code, starts[j] - starts[0]) }
+    invariant is_stretch_marked(code, marks, 0, starts[index] - starts[0])
+
     end = Size(starts[index + 1] - starts[0])
+    prove is_stretch_marked(code, marks, 0, end)
     (last, jump) = (end - 1, end - Op.jump.size())
     stops =
       (marks[last] == is_start) & ((code[last] == opcode(:ret)) | (code[last] == opcode(:trap)))
     jumps = (marks[jump] == is_start) & (code[jump] == opcode(:jump))
     if not (stops | jumps) { fail Malformed {} }
-    marks[starts[index] - starts[0]] = not_start
+    proof walk.stops_after(code, if stops { last } else { jump })
   }
 }
 

@@ -2,6 +2,7 @@
 // except as callees.
 import masks
 import ./layout { no_function }
+import ./pen
 
 // This stands for a call through a pointer, where a function's number would be.
 pub const through_pointer: u32 = no_function
@@ -14,7 +15,13 @@ pub const max_scanned_calls = 256
 
 pub data Piece {
   start: u32,
+
+  // Only proofs keep the code, and where each function's record is, counting from the first.
   code: ProofOnly<List<u8>> = proof_only([]),
+  records: ProofOnly<List<Size>> = proof_only([]),
+
+  // How many words each function's `enter` reserves.
+  locals: List<u32> = [],
 
   // Each name lies between two bounds, and `pen.overrun` more bytes follow the last.
   names: List<u8> = [],
@@ -29,6 +36,16 @@ pub data Piece {
 
   // The start and end of a function, and one of its callees.
   many_callees: Set<(u32, u32, u32)> = Set(),
+}
+
+pub spec fn Piece.has_names(self, count: Int) -> Bool {
+  are_bounds(@name_bounds, count, @names.size - pen.overrun)
+}
+
+pub spec fn are_bounds(bounds: [Size], count: Int, limit: Int) -> Bool {
+  bounds.size == count + 1
+    and (every i in 0..bounds.size { bounds[i] <= limit })
+    and every i in 0..count { bounds[i] <= bounds[i + 1] }
 }
 
 // Whether its tables find the calls that `ends` lists, in this much code.

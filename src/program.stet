@@ -3,6 +3,7 @@
 import bitset { BitSet }
 import ./image { Name, Routine }
 import ./machine { Instruction, code_start }
+import ./meaning { starts_instruction }
 
 pub data Function {
   name: Name,
@@ -45,25 +46,6 @@ pub spec fn is_real_call(functions: [Function], call: Call) -> Bool {
       and target < functions.size
       and code.load_le32(offset + 1) == functions[target].start
     :pointer => end == offset + 2 and code[offset] == 0x05
-  }
-}
-
-// Whether decoding a function from its start, one instruction after another, comes to this offset.
-pub spec fn starts_instruction(code: [u8], offset: Int) -> Bool {
-  decreases max(offset, 0)
-
-  offset == 0 or any previous in 0..offset {
-    starts_instruction(code, previous) and previous + size_at(code, previous) == offset
-  }
-}
-
-spec fn size_at(code: [u8], offset: Int) -> Int {
-  match code.get(offset) {
-    some(0x00 | 0x03) => 1
-    some(0x02 | 0x05) => 2
-    some(0x01 | 0x04 | 0x06) => 5
-    some(0x07..=0x0c) => 6
-    else => 0
   }
 }
 
