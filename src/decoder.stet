@@ -1,6 +1,6 @@
 // Decodes and checks a piece of an image. It accepts exactly what the plain loader does, but
 // doesn't say what's wrong with the rest.
-part proofs/marks
+part proofs/marks, proofs/scan
 
 import masks
 import cpu/simd512
@@ -367,6 +367,13 @@ simd fn Found.find(
   edit counts: [u32],
 ) {
   require code.size == marks.size, code.size <= machine.stack_bottom
+  proved require @has_room() and are_carried(code, marks, from, @carried_ends)
+  proved require counts.size * page_bytes <= batch_bytes and calls_before <= from
+  proved require from + counts.size * page_bytes + block_bytes <= code.size
+  claim never panics
+  claim @has_room() and are_carried(code, marks, from + counts.size * page_bytes, @carried_ends)
+  claim @lists(code, marks, top_byte, from, from + counts.size * page_bytes)
+  claim are_counts(counts, counts.size, @call_ends.room, @call_ends.count, from, calls_before)
 
   simd512.enable()
 
@@ -375,40 +382,146 @@ simd fn Found.find(
   edit others = @others.room[..batch_room]
   var call_count: Size = 0, jump_count: Size = 0, other_count: Size = 0, carried = @carried_ends
   for block in 0..counts.size * (page_bytes / block_bytes) {
+    spec done = from + block * block_bytes
+
+    invariant are_carried(code, marks, done, carried)
+    invariant lists(:call_end, code, marks, call_ends, call_count, from, done)
+    invariant lists(:jump, code, marks, jumps, jump_count, from, done)
+    invariant lists(:other(top_byte), code, marks, others, other_count, from, done)
+    invariant are_counts(counts, block / 4, call_ends, call_count, from, calls_before)
+
     at = from + block * block_bytes
-    ops = code[at..at + 2 * block_bytes]
-    sizes = marks[at..at + block_bytes]
-    starts = masks.bitmask_x64(k => sizes[k] == is_start)
-
-    named = starts & masks.bitmask_x64(k => ops[k] == opcode(:call))
-    pointers = starts & masks.bitmask_x64(k => ops[k] == opcode(:callr))
-    ends = carried | (named <<% 5) | (pointers <<% 2)
-    carried = (named >> 59) | (pointers >> 62)
-    call_count = bit_positions.append(edit call_ends, call_count, at, ends, 5)
+    (ends, is_jump, is_other) = classify(code, marks, at, top_byte, edit carried)
+    call_count = add_block(
+      proof_only(Listing { kind: :call_end, code, marks, from }),
+      edit call_ends,
+      call_count,
+      at,
+      ends,
+      5,
+    )
     counts[block / (page_bytes / block_bytes)] = calls_before +% u32.wrap(call_count)
-
-    is_jump = masks.bitmask_x64(k => ops[k] | 1 == opcode(:jz))
-    jump_count = bit_positions.append(edit jumps, jump_count, at, starts & is_jump, 3)
-
-    // The high half of a `set`'s operand rules out most numbers that aren't in the code.
-    may_take = masks.bitmask_x64(k => {
-      (ops[k] == opcode(:set)) & (ops[k + 5] <= top_byte) & (ops[k + 4] | ops[k + 5] != 0)
-    })
-
-    is_rare = masks.bitmask_x64(k => (ops[k] -% 1 < opcode(:grow)) | (ops[k] >= u8(Op.all.size)))
-    other_count =
-      bit_positions.append(edit others, other_count, at, starts & (may_take | is_rare), 2)
+    jump_count = add_block(
+      proof_only(Listing { kind: :jump, code, marks, from }),
+      edit jumps,
+      jump_count,
+      at,
+      is_jump,
+      3,
+    )
+    other_count = add_block(
+      proof_only(Listing { kind: :other(top_byte), code, marks, from }),
+      edit others,
+      other_count,
+      at,
+      is_other,
+      2,
+    )
   }
 
   (@call_ends.count, @jumps.count, @others.count) = (call_count, jump_count, other_count)
   @carried_ends = carried
 }
 
+// Returns a mask of the block's offsets for each of a Found's lists.
+inline fn classify(
+  code: [u8],
+  marks: [u8],
+  at: Size,
+  top_byte: u8,
+  edit carried: u64,
+) -> (u64, u64, u64) {
+  proved require at + 2 * block_bytes <= code.size and code.size == marks.size
+  proved require are_carried(code, marks, at, carried)
+  claim never panics
+  claim are_carried(code, marks, at + block_bytes, carried)
+  claim is_mask_of(:call_end, code, marks, at, result.0)
+  claim is_mask_of(:jump, code, marks, at, result.1)
+  claim is_mask_of(:other(top_byte), code, marks, at, result.2)
+
+  ops = code[at..at + 2 * block_bytes]
+  sizes = marks[at..at + block_bytes]
+  starts = masks.bitmask_x64(k => sizes[k] == is_start)
+
+  named = both(starts, masks.bitmask_x64(k => ops[k] == opcode(:call)))
+  pointers = both(starts, masks.bitmask_x64(k => ops[k] == opcode(:callr)))
+  prove every k in 0..64 { has_bit(named, k) == is_marked(code, marks, at + k, 0x04) }
+  prove every k in 0..64 { has_bit(pointers, k) == is_marked(code, marks, at + k, 0x05) }
+  ends = ends_of(named, pointers, edit carried)
+  is_jump = masks.bitmask_x64(k => ops[k] | 1 == opcode(:jz))
+
+  // The high half of a `set`'s operand rules out most numbers that aren't in the code.
+  may_take = masks.bitmask_x64(k => {
+    (ops[k] == opcode(:set)) & (ops[k + 5] <= top_byte) & (ops[k + 4] | ops[k + 5] != 0)
+  })
+
+  is_rare = masks.bitmask_x64(k => (ops[k] -% 1 < opcode(:grow)) | (ops[k] >= u8(Op.all.size)))
+  (ends, both(starts, is_jump), both(starts, either(may_take, is_rare)))
+}
+
+inline fn both(a: u64, b: u64) -> u64 {
+  claim every k in 0..64 { has_bit(result, k) == (has_bit(a, k) and has_bit(b, k)) }
+
+  a & b
+}
+
+inline fn either(a: u64, b: u64) -> u64 {
+  claim every k in 0..64 { has_bit(result, k) == (has_bit(a, k) or has_bit(b, k)) }
+
+  a | b
+}
+
+// Moves each call's bit to its end, which may be in the next block.
+inline fn ends_of(named: u64, pointers: u64, edit carried: u64) -> u64 {
+  claim every k in 0..64 {
+    has_bit(result, k)
+      == (has_bit(old carried, k) or has_bit(named, k - 5) or has_bit(pointers, k - 2))
+  }
+
+  claim every k in 0..64 {
+    has_bit(carried, k) == (has_bit(named, k + 59) or has_bit(pointers, k + 62))
+  }
+
+  ends = carried | (named <<% 5) | (pointers <<% 2)
+  carried = (named >> 59) | (pointers >> 62)
+  ends
+}
+
+// Adds the offsets in a block's mask to a list, and returns its new size.
+inline fn add_block(
+  listing: ProofOnly<Listing>,
+  edit room: [u32],
+  count: Size,
+  at: Size,
+  mask: u64,
+  group: Size,
+) -> Size {
+  proved require room.size == batch_room and 0 < group <= 64 and at < 1 << 31
+  proved require at + block_bytes <= listing.from + batch_bytes
+  proved require listing.is_in(room, count, at)
+    and is_mask_of(listing.kind, listing.code, listing.marks, at, mask)
+  claim never panics
+  claim count <= result <= room.size and listing.is_in(room, result, at + block_bytes)
+  claim every i in 0..result {
+    if i < count { room[i] == (old room)[i] } else { room[i] >= at }
+  }
+
+  bit_positions.append(edit room, count, at, mask, group)
+}
+
 // Both kinds of call take the same steps, since a branch between them would be mispredicted.
 simd fn find_targets(code: [u8], marks: [u8], ends: [u32], edit targets: [u32]) {
   require code.size == marks.size, targets.size == ends.size
+  proved require are_marks(code, marks)
+    and every end in ends { is_wanted(:call_end, code, marks, end) }
+  claim never panics
+  claim every i in 0..ends.size { is_call_to(code, ends[i], targets[i]) }
 
   for index, end in ends {
+    invariant every i in 0..index { is_call_to(code, ends[i], targets[i]) }
+
+    proof call_ends_here(code, marks, end)
+
     // An operand mustn't pass for a pointer, and the address below it isn't a function either.
     operand = min(code[Int(end) - 4..end].load_le32(0), through_pointer - 1)
     targets[index] = operand | (through_pointer * u32(marks[Int(end) - 2] == is_start))
@@ -418,8 +531,16 @@ simd fn find_targets(code: [u8], marks: [u8], ends: [u32], edit targets: [u32]) 
 // Checks that each jump goes to an instruction of this piece, and lists where it is and goes.
 simd fn list_jumps(start: u32, code: [u8], marks: [u8], offsets: [u32], edit pairs: [u32]) {
   require code.size == marks.size, pairs.size == 2 * offsets.size
+  proved require are_marks(code, marks) and start <= machine.stack_bottom
+  proved require every offset in offsets { is_wanted(:jump, code, marks, offset) }
+  claim never panics
+  claim if succeeds {
+    every i in 0..pairs.size { start <= pairs[i] < start + code.size - padding }
+  }
 
   for index, offset in offsets {
+    invariant every i in 0..2 * index { start <= pairs[i] < start + code.size - padding }
+
     instruction = code[offset..Int(offset) + 6]
     target = instruction.load_le32(1 + Int(instruction[0] & 1))
     if marks.get(target -% start) != is_start { fail Malformed {} }
