@@ -85,9 +85,9 @@ The first three rows are from a batch of 25 crashes, which takes 0.45 s in all:
   between the right two ends, are only tested.
 - A run of frames has no mark only if the links that the search reported for it force it, without a
   break, from the crash or the base. That such a frame was really live is only tested.
-- Each call that the plain loader lists is a real call instruction, and not part of another
-  instruction, and no bytes can make its decoders of images and instructions panic. For the faster
-  loader that `trace` uses, both are only tested.
+- Each call that either loader lists is a real call instruction, and not part of another
+  instruction, and no bytes can make the loader that `trace` uses panic. Its frame sizes are those
+  of the code, a frame can grow just when it has a `grow`, and an address is only taken by a `set`.
 
 **Checked on every run:** each printed return address ends one of the code map's calls, its place is
 within the stack, and it's below the next frame's. Each printed link is judged again, and has to be of

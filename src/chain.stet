@@ -2,6 +2,7 @@
 // a time, and each link is then judged afresh, so what's said of it doesn't depend on the search.
 import ./code_map { Call, CodeMap }
 import ./link { Bond, Inner, Link, Outer }
+import ./machine { code_start }
 import ./program { Callee }
 import ./runs { Span, Words }
 import ./search { Route, Trail, crash_node }
@@ -182,6 +183,8 @@ inline fn call_before(map: CodeMap, address: u32) -> Call {
 }
 
 inline fn calls_before(map: CodeMap, addresses: [u32]) -> List<Call> {
+  require addresses.all(address => code_start <= address < map.layout.code_end())
+
   var calls = List<Call>()
   calls.reserve_exact(addresses.size)
   map.each_call(addresses, (_, call) => calls.push(call))

@@ -1,12 +1,16 @@
 // What a program's code says about any stack that it can make: where its calls are, what they call,
 // and how large each function's frame is. It doesn't keep the code.
-import ./decoder { Decoder, Facts }
+part proofs/code_map
+
+import ./decoder { Decoder, is_decoded }
 import ./layout { Layout, piece_functions }
 import ./machine
+import ./meaning
 import ./pen
 import ./piece { Piece, through_pointer }
 import ./program { Callee }
 import ./source { Source, map_jobs }
+import ./walk
 
 pub type CodeMap {
   pub readonly layout: Layout,
@@ -18,6 +22,26 @@ pub type CodeMap {
   grows: List<Bool>,
   is_taken: List<Bool>,
 }
+  claim are_all(@pieces, @layout)
+  claim are_locals(@locals, @pieces, @layout)
+  claim are_growing(@grows, @pieces, @layout)
+  claim are_taken(@is_taken, @pieces, @layout)
+
+// A function's code, which only proofs keep.
+pub spec fn CodeMap.code(self, function: Int) -> [u8] { code_of(@pieces, @layout, function) }
+
+// Whether the caller's code has this call, and it ends at this address.
+pub spec fn CodeMap.is_real_call(self, address: Int, call: Call) -> Bool {
+  opaque
+
+  if not @layout.owns(call.caller, address) { return false }
+  (code, end) = (@code(call.caller), address - @layout.starts[call.caller])
+  match call.callee {
+    :named(target) =>
+      target < @layout.function_count and meaning.ends_call_to(code, end, @layout.starts[target])
+    :pointer => meaning.ends_pointer_call(code, end)
+  }
+}
 
 // A real call instruction, in the function `caller`.
 pub data Call { caller: u32, callee: Callee }
@@ -27,32 +51,144 @@ const job_pieces = 4
 
 // Fails with layout.Malformed if the plain loader would refuse the image.
 pub simd fn CodeMap.read(file: Source) -> CodeMap {
-  found = Layout.read(file)
-  piece_count = found.piece_offsets.size - 1
-  jobs = map_jobs(piece_count.ceil_div(job_pieces), job => {
-    decode_pieces(file, found, job * job_pieces, min((job + 1) * job_pieces, piece_count))
-  })
+  claim never panics
 
-  var pieces = List<Piece>(), locals = List<u32>(), max_locals: u32 = 0
-  var grows = List.filled(found.function_count, false), is_taken = copy grows
-  pieces.reserve_exact(piece_count)
-  locals.reserve_exact(found.function_count)
-  for (decoded, facts) in take jobs {
-    pieces.append(decoded)
-    locals.extend(facts.locals)
-    for function in facts.growing { grows[function] = true }
-    for function in facts.taken { is_taken[function] = true }
+  found = Layout.read(file)
+  CodeMap.of(found, decode_all(file, found))
+}
+
+fn decode_all(file: Source, found: Layout) -> List<Piece> {
+  proved require found.divides(file.size())
+  claim never panics
+  claim if succeeds {
+    result.size == found.piece_offsets.size - 1 and are_decoded(result, found, 0)
   }
 
+  piece_count = found.piece_offsets.size - 1
+  var jobs = decode_jobs(file, found)
+  var pieces = List<Piece>()
+  pieces.reserve_exact(piece_count)
+  for job in 0..jobs.size {
+    invariant pieces.size == min(job * job_pieces, piece_count) and are_decoded(pieces, found, 0)
+    invariant every later in job..jobs.size { is_job(jobs[later], found, later) }
+
+    prove is_job(jobs[job], found, job)
+    pieces.append(replace(edit jobs[job], []))
+  }
+
+  pieces
+}
+
+fn decode_jobs(file: Source, found: Layout) -> List<List<Piece>> {
+  proved require found.divides(file.size())
+  claim never panics
+  claim if succeeds {
+    result.size == (found.piece_offsets.size - 1).ceil_div(job_pieces)
+  }
+
+  claim if succeeds {
+    every job, pieces in result { is_job(pieces, found, job) }
+  }
+
+  map_jobs((found.piece_offsets.size - 1).ceil_div(job_pieces), job => decode_job(file, found, job))
+}
+
+spec fn is_job(pieces: [Piece], found: Layout, job: Int) -> Bool {
+  opaque
+
+  pieces.size == min(job_pieces, found.piece_offsets.size - 1 - job * job_pieces)
+    and are_decoded(pieces, found, job * job_pieces)
+}
+
+fn decode_job(file: Source, found: Layout, job: Size) -> List<Piece> {
+  proved require found.divides(file.size()) and job * job_pieces < found.piece_offsets.size - 1
+  claim never panics
+  claim if succeeds { is_job(result, found, job) }
+
+  first = job * job_pieces
+  var reader = Decoder(), pieces = List<Piece>()
+  for k in 0..min(job_pieces, found.piece_offsets.size - 1 - first) {
+    invariant pieces.size == k and are_decoded(pieces, found, first)
+
+    pieces.push(reader.decode(file, found, first + k))
+  }
+
+  pieces
+}
+
+fn CodeMap.of(take found: Layout, take pieces: List<Piece>) -> CodeMap {
+  proved require are_all(pieces, found)
+  claim never panics
+
+  (locals, grows, is_taken) =
+    (locals_of(found, pieces), grows_of(found, pieces), taken_of(found, pieces))
+  var max_locals: u32 = 0
   for count in locals { max_locals = max(max_locals, count) }
   max_frame_words = Int(max_locals) + machine.frame_overhead
   CodeMap { layout: found, max_frame_words, pieces, locals, grows, is_taken }
 }
 
-fn decode_pieces(file: Source, found: Layout, first: Size, end: Size) -> (List<Piece>, Facts) {
-  var reader = Decoder()
-  pieces = List.filled_by(end - first, k => reader.decode(file, found, first + k))
-  (pieces, reader.finish(found))
+fn locals_of(found: Layout, pieces: [Piece]) -> List<u32> {
+  proved require are_all(pieces, found)
+  claim never panics
+  claim are_locals(result, pieces, found)
+
+  var locals = List.filled(found.function_count, u32(0))
+  for function in 0..found.function_count {
+    invariant every f in 0..function {
+      meaning.enters_frame(code_of(pieces, found, f), locals[f] + 2)
+    }
+
+    proof locals_are_real(pieces, found, function)
+    locals[function] = pieces[function / piece_functions].locals[function % piece_functions]
+  }
+
+  locals
+}
+
+fn grows_of(found: Layout, pieces: [Piece]) -> List<Bool> {
+  proved require are_all(pieces, found)
+  claim never panics
+  claim are_growing(result, pieces, found)
+
+  var grows = List.filled(found.function_count, false)
+  for number, decoded in pieces {
+    invariant are_growing_below(grows, pieces, found, number * piece_functions)
+
+    for k, offset in decoded.grows_at {
+      invariant are_growing_below(grows, pieces, found, number * piece_functions)
+      invariant has_growing(grows, decoded, found, k)
+
+      proof grow_is_real(pieces, found, number, offset)
+      grows[found.function_with(decoded.start + offset)] = true
+    }
+
+    proof no_grow_is_missed(pieces, found, number, grows)
+  }
+
+  grows
+}
+
+fn taken_of(found: Layout, pieces: [Piece]) -> List<Bool> {
+  proved require are_all(pieces, found)
+  claim never panics
+  claim are_taken(result, pieces, found)
+
+  var is_taken = List.filled(found.function_count, false)
+  for number, decoded in pieces {
+    invariant are_taken(is_taken, pieces, found)
+
+    var functions = copy decoded.operands
+    _ = found.find_starts(edit functions)
+    for k in 0..functions.size {
+      invariant are_taken(is_taken, pieces, found)
+
+      proof operand_is_real(pieces, found, number, decoded.operands[k])
+      if functions[k] != layout.no_function { is_taken[functions[k]] = true }
+    }
+  }
+
+  is_taken
 }
 
 pub inline fn CodeMap.function_count(self) -> Size { @is_taken.size }
@@ -84,16 +220,51 @@ pub inline fn CodeMap.start(self, function: u32) -> u32 { @layout.start(function
 
 // This includes the return address and the frame link.
 pub inline fn CodeMap.frame_words(self, function: u32) -> Size {
+  claim meaning.enters_frame(@code(function), result)
+
   Int(@locals[function]) + machine.frame_overhead
 }
 
 // If so, frame_words is only the least that the frame takes.
-pub inline fn CodeMap.can_grow(self, function: u32) -> Bool { @grows[function] }
+pub inline fn CodeMap.can_grow(self, function: u32) -> Bool {
+  claim result == meaning.grows_frame(@code(function))
+
+  @grows[function]
+}
 
 // Returns the call that ends at this address.
 pub inline fn CodeMap.call_before(self, address: u32) -> Call? {
+  claim never panics
+  claim if result is some(call) { @is_real_call(address, call) }
+
   caller = try @layout.function_at(address)
-  Call.of(caller, @piece_of(caller).callees[try @piece_of(caller).call_before(address)])
+  @call_at(caller, address, try @find_call(caller, address))
+}
+
+// Returns the call's position in its piece.
+inline fn CodeMap.find_call(self, caller: u32, address: u32) -> u32? {
+  proved require @layout.owns(caller, address)
+  claim never panics
+  claim if result is some(position) { @lists_call(caller, address, position) }
+
+  proof piece_has(@pieces, @layout, caller)
+  @piece_of(caller).call_before(address)
+}
+
+inline fn CodeMap.call_at(self, caller: u32, address: u32, position: u32) -> Call {
+  proved require @lists_call(caller, address, position)
+  claim never panics
+  claim @is_real_call(address, result)
+
+  proof call_is_real(self, caller, address, position)
+  Call.of(caller, @piece_of(caller).callees[position])
+}
+
+inline fn CodeMap.prefetch_call(self, caller: u32, address: u32) {
+  proved require @layout.owns(caller, address)
+
+  proof piece_has(@pieces, @layout, caller)
+  @piece_of(caller).prefetch_call(address)
 }
 
 inline fn Call.of(caller: u32, callee: u32) -> Call {
@@ -107,22 +278,29 @@ const no_call: u32 = 0xffff_ffff
 // have to be in the code. Each lookup would miss the cache several times, so they're done in
 // stages.
 pub inline fn CodeMap.each_call(self, addresses: [u32], visit: fn(Size, Call)) {
+  proved require every address in addresses { @layout.is_in_code(address) }
+
   callers = @layout.functions_with(addresses)
-  var found = [no_call; lookup_batch]
-  for first in 0..addresses.size by lookup_batch {
-    size = min(lookup_batch, addresses.size - first)
-    (functions, batch) = (callers[first..first + size], addresses[first..first + size])
-    for k in 0..size { @piece_of(functions[k]).prefetch_call(batch[k]) }
-    for k in 0..size {
-      decoded = @piece_of(functions[k])
-      found[k] = decoded.call_before(batch[k]) else no_call
-      decoded.callees.prefetch(found[k])
+  var found = [no_call; lookup_batch], first: Size = 0
+  while first < addresses.size {
+    end = min(first + lookup_batch, addresses.size)
+    for k in first..end { @prefetch_call(callers[k], addresses[k]) }
+    for k in first..end {
+      invariant every i in first..k {
+        found[i - first] == no_call or @lists_call(callers[i], addresses[i], found[i - first])
+      }
+
+      found[k - first] = @find_call(callers[k], addresses[k]) else no_call
+      @piece_of(callers[k]).callees.prefetch(found[k - first])
     }
 
-    for k in 0..size {
-      if found[k] == no_call { continue }
-      visit(first + k, Call.of(functions[k], @piece_of(functions[k]).callees[found[k]]))
+    for k in first..end {
+      if found[k - first] != no_call {
+        visit(k, @call_at(callers[k], addresses[k], found[k - first]))
+      }
     }
+
+    first = end
   }
 }
 
@@ -131,6 +309,7 @@ pub inline fn CodeMap.can_reach(self, callee: Callee, function: u32) -> Bool {
   require function < @function_count()
 
   claim if callee is :named(target) { result == (target == function) }
+  claim if callee is :pointer and result { is_set(@pieces, @layout, @layout.starts[function]) }
 
   match callee {
     :named(target) => target == function
@@ -139,12 +318,18 @@ pub inline fn CodeMap.can_reach(self, callee: Callee, function: u32) -> Bool {
 }
 
 pub simd fn CodeMap.can_call(self, caller: u32, function: u32) -> Bool {
+  require caller < @layout.function_count
+
+  proof piece_has(@pieces, @layout, caller)
   other_callee = if @is_taken[function] { through_pointer } else { function }
   @piece_of(caller).has_call(@start(caller), @start(caller + 1), function, other_callee)
 }
 
 // What each of the function's calls goes to: a function's number, or `through_pointer`.
 pub fn CodeMap.callees(self, caller: u32) -> [u32] {
+  require caller < @layout.function_count
+
+  proof piece_has(@pieces, @layout, caller)
   @piece_of(caller).callees_in(@start(caller), @start(caller + 1))
 }
 

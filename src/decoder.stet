@@ -5,13 +5,15 @@ part proofs/marks, proofs/scan
 import masks
 import cpu/simd512
 import ./bit_positions
-import ./layout { Layout, Malformed, are_starts, no_function, piece_functions, size_bytes }
+import ./layout {
+  Layout, Malformed, are_starts, max_image_bytes, no_function, piece_functions, size_bytes,
+}
 import ./machine { Op }
 import ./meaning { is_record }
 import ./pen
 import ./piece { Piece, max_scanned_calls, page_bytes, search_width, through_pointer }
 import ./source { Source }
-import ./walk { ends_call, is_reached, step_at }
+import ./walk { is_reached, step_at }
 
 const block_bytes = 64
 
@@ -26,66 +28,71 @@ const padding = 2 * page_bytes
 const is_start: u8 = 0
 const not_start: u8 = 1
 
-// What the decoded pieces say of whole functions: how many locals each of theirs has, which of them
-// can grow, and whose addresses they take, anywhere in the program.
-pub data Facts { locals: List<u32> = [], growing: List<u32> = [], taken: List<u32> = [] }
-
 // Its buffers serve for one piece after another.
-pub type Decoder {
-  code: List<u8> = [],
-  marks: List<u8> = [],
-  callees: List<u32> = [],
-  call_ends: List<u8> = [],
-  jumps: List<u32> = [],
-  found: Found = Found {},
-
-  facts: Facts = Facts {},
-
-  // The operands of `set` that may be the addresses of functions.
-  operands: List<u32> = [],
-}
+pub type Decoder { code: List<u8> = [], marks: List<u8> = [], scan: Scan = Scan {} }
 
 // Sizes are rounded up to this, so that each decoder can reuse the memory of the last.
 const usual_piece_bytes = 1 << 16
 
 pub fn Decoder.new() -> Decoder {
   var fresh = Decoder {}
-  fresh.callees.reserve_exact(usual_piece_bytes / 16)
-  fresh.call_ends.reserve_exact(usual_piece_bytes / 16)
-  fresh.jumps.reserve_exact(usual_piece_bytes / 16)
-  fresh.operands.reserve_exact(usual_piece_bytes / 16)
-  fresh.facts.locals.reserve_exact(4 * piece_functions)
+  fresh.scan.calls.targets.reserve_exact(usual_piece_bytes / 16)
+  fresh.scan.calls.places.reserve_exact(usual_piece_bytes / 16)
   fresh
 }
 
-pub fn Decoder.finish(take self, layout: Layout) -> Facts {
-  var functions = take @operands
-  _ = layout.find_starts(edit functions)
-  functions.retain(function => function != no_function)
-  Facts { ..take @facts, taken: functions[..].list() }
-}
-
 pub simd fn Decoder.decode(edit self, file: Source, layout: Layout, number: Size) -> Piece {
-  first = number * piece_functions
-  starts = layout.starts_of(first, min(first + piece_functions, layout.function_count))
-  code_size = Size(starts[starts.size - 1] - starts[0])
+  proved require number < layout.piece_offsets.size - 1 and layout.divides(file.size())
+  claim never panics
+  claim if succeeds { is_decoded(result, layout, number) }
+  claim every contents: List<u8> {
+    if succeeds and file.holds(contents) { is_read_from(result, contents, layout, number) }
+  }
+
   record_bytes = layout.piece_offsets[number + 1] - layout.piece_offsets[number]
   room = (record_bytes + padding).round_up(usual_piece_bytes)
   @code.grow_to(room, 0)
   @marks.grow_to(room, 0)
   file.read_at(layout.piece_offsets[number], edit @code[..record_bytes])
+  @decode_records(record_bytes, layout, number)
+}
 
+inline fn Decoder.decode_records(
+  edit self,
+  record_bytes: Size,
+  layout: Layout,
+  number: Size,
+) -> Piece {
+  proved require number < layout.piece_offsets.size - 1 and record_bytes <= max_image_bytes
+  proved require record_bytes + padding <= min(@code.size, @marks.size)
+  claim never panics
+  claim if succeeds {
+    is_decoded(result, layout, number) and result.image == (old @code)[..record_bytes]
+  }
+
+  first = number * piece_functions
+  starts = layout.starts_of(first, min(first + piece_functions, layout.function_count))
+  end = Size(starts[starts.size - 1] - starts[0]) + padding
+  spec image = @code[..record_bytes]
   var decoded = unpack(edit @code[..record_bytes], starts)
-  @facts.locals.extend(decoded.locals)
-  mark(@code[..code_size + padding], edit @marks[..code_size + padding], starts)
-  @scan(layout, code_size, edit decoded)
-  index_many_callees(edit decoded, starts)
+  (decoded.image, decoded.code) = (proof_only(image), proof_only(@code[..end]))
+  proof padding_changes_nothing(decoded, @code[..record_bytes], starts)
+  mark(@code[..end], edit @marks[..end], starts)
+  @scan.run(@code[..end], @marks[..end], layout, starts[0])
+
+  calls = @scan.calls
+  (decoded.ends, decoded.calls_before_page) = (calls.ends, calls.before_page)
+  decoded.call_ends = calls.places[..calls.count + search_width].list()
+  decoded.callees = calls.callees(proof_only(decoded.code), layout)
+  decoded.grows_at = @scan.rare.grows_at
+  decoded.operands = @scan.rare.operands
+  decoded.many_callees = many_callees(decoded, starts)
   decoded
 }
 
 // Takes the names out of the functions' records, and moves their code together at the front.
 simd fn unpack(edit bytes: [u8], starts: [u32]) -> Piece {
-  proved require are_starts(starts) and bytes.size <= layout.max_image_bytes
+  proved require are_starts(starts) and bytes.size <= max_image_bytes
   claim never panics
   claim if succeeds {
     result.start == starts[0] and result.has_names(starts.size - 1)
@@ -150,7 +157,7 @@ inline fn unpack_function(
   code_end: Size,
   edit names: List<u8>,
 ) -> Size {
-  proved require code_start <= code_end and code_start <= at <= bytes.size <= layout.max_image_bytes
+  proved require code_start <= code_end and code_start <= at <= bytes.size <= max_image_bytes
   proved require names.size <= at
   claim never panics
   claim if succeeds {
@@ -315,45 +322,178 @@ data Offsets { room: List<u32> = List.filled(batch_room, 0), count: Size = 0 }
 
 inline fn Offsets.all(self) -> [u32] { @room[..@count] }
 
-simd fn Decoder.scan(edit self, layout: Layout, code_size: Size, edit decoded: Piece) {
-  page_count = code_size / page_bytes + 1
-  decoded.calls_before_page = List.filled(page_count + 1, u32(0))
-  (code, marks) = (@code[..code_size + padding], @marks[..code_size + padding])
-  var calls: Size = 0
-  @jumps.clear()
-  for batch in 0..page_count * page_bytes by batch_bytes {
-    end = min(batch + batch_bytes, page_count * page_bytes)
-    edit counts = decoded.calls_before_page[batch / page_bytes + 1..=end / page_bytes]
-    @found.find(code, marks, batch, u8(layout.code_end() >> 24), u32(calls), edit counts)
+// What's been found in a piece so far.
+data Scan {
+  found: Found = Found {},
+  calls: Calls = Calls {},
+  rare: Rare = Rare {},
+  jumps: List<u32> = [],
+}
 
-    ends = @found.call_ends.all()
-    @callees.grow_to(calls + ends.size, 0)
-    @call_ends.grow_to(calls + ends.size + search_width, 0)
-    find_targets(code, marks, ends, edit @callees[calls..calls + ends.size])
-    edit places = @call_ends[calls..calls + ends.size]
-    for index, offset in ends { places[index] = u8(offset % page_bytes) }
-    calls += ends.size
+// The first `count` targets and places are in use, and the rest is as in a Piece.
+data Calls {
+  count: Size = 0,
+  targets: List<u32> = [],
+  places: List<u8> = [],
+  before_page: List<u32> = [],
+  ends: ProofOnly<List<u32>> = proof_only([]),
+}
 
-    offsets = @found.jumps.all()
-    @jumps.grow_by(2 * offsets.size, 0)
-    list_jumps(decoded.start, code, marks, offsets, edit @jumps.last_items(2 * offsets.size))
-    for offset in @found.others.all() {
-      if code[offset] == opcode(:set) {
-        @operands.push(code.load_le32(offset + 2))
-      } else if code[offset] == opcode(:grow) {
-        @facts.growing.push(layout.function_with(decoded.start + offset))
-      } else {
-        fail Malformed {}
-      }
-    }
+data Rare { grows_at: List<u32> = [], operands: List<u32> = [] }
+
+simd fn Scan.run(edit self, code: [u8], marks: [u8], layout: Layout, start: u32) {
+  proved require are_marks(code, marks) and is_placed(code, layout, start)
+  claim never panics
+  claim if succeeds {
+    @calls.are_found(code, (code.size - padding) / page_bytes + 1)
   }
 
-  owners = layout.functions_with(@jumps)
+  claim if succeeds {
+    @calls.before_page.size == (code.size - padding) / page_bytes + 2
+  }
+
+  claim if succeeds {
+    are_rare(code, code.size - padding, @rare.grows_at, @rare.operands)
+  }
+
+  page_count = (code.size - padding) / page_bytes + 1
+  top_byte = u8(layout.code_end() >> 24)
+  @found.restart()
+  @calls.restart(page_count)
+  @rare = Rare {}
+  var page: Size = 0
+  while page < page_count {
+    invariant page <= page_count and @calls.before_page.size == page_count + 1
+    invariant @found.has_room() and are_carried(code, marks, page * page_bytes, @found.carried_ends)
+    invariant @calls.are_found(code, page)
+    invariant are_rare(
+      code,
+      min(page * page_bytes, code.size - padding),
+      @rare.grows_at,
+      @rare.operands,
+    )
+
+    var counts = [u32(0); batch_pages]
+    pages = min(batch_pages, page_count - page)
+    (from, end) = (page * page_bytes, (page + pages) * page_bytes)
+    @found.find(code, marks, from, top_byte, u32(@calls.count), edit counts[..pages])
+    @calls.add(code, marks, @found.call_ends, page, counts[..pages])
+    check_jumps(code, marks, layout, start, @found.jumps.all(), edit @jumps)
+    @rare.add(
+      code,
+      proof_only(Listing { kind: :other(top_byte), code, marks, from }),
+      @found.others,
+      end,
+    )
+    page += pages
+  }
+}
+
+const batch_pages = batch_bytes / page_bytes
+
+fn Found.restart(edit self) {
+  claim never panics
+  claim @has_room() and @carried_ends == 0
+
+  has_room = [@call_ends.room.size, @jumps.room.size, @others.room.size] == [batch_room; 3]
+  if not has_room { self = Found {} }
+  @carried_ends = 0
+}
+
+inline fn Calls.restart(edit self, page_count: Size) {
+  (@count, @ends) = (0, proof_only([]))
+  @places.grow_to(search_width, 0)
+  @before_page = List.filled(page_count + 1, u32(0))
+}
+
+// Adds the calls that end in a batch, which starts at this page.
+inline fn Calls.add(edit self, code: [u8], marks: [u8], found: Offsets, page: Size, counts: [u32]) {
+  spec end = (page + counts.size) * page_bytes
+  proved require are_marks(code, marks) and @are_found(code, page) and end <= code.size
+  proved require page + counts.size < @before_page.size
+  proved require lists(:call_end, code, marks, found.room, found.count, page * page_bytes, end)
+  proved require are_counts(counts, counts.size, found.room, found.count, page * page_bytes, @count)
+  claim never panics
+  claim @are_found(code, page + counts.size) and @before_page.size == old @before_page.size
+
+  (ends, first) = (found.all(), @count)
+  @targets.grow_to(first + ends.size, 0)
+  @places.grow_to(first + ends.size + search_width, 0)
+  find_targets(code, marks, ends, edit @targets[first..first + ends.size])
+  find_places(ends, edit @places[first..first + ends.size])
+  @before_page[page + 1..page + 1 + counts.size].copy_from(counts)
+  @count += ends.size
+  @ends = proof_only(@ends + ends)
+}
+
+inline fn find_places(ends: [u32], edit places: [u8]) {
+  require places.size == ends.size
+  claim never panics
+  claim every i in 0..ends.size { places[i] == ends[i] % page_bytes }
+
+  for index, end in ends { places[index] = u8(end % page_bytes) }
+}
+
+inline fn Calls.callees(self, code: ProofOnly<List<u8>>, layout: Layout) -> List<u32> {
+  proved require @have_targets(code)
+  claim never panics
+  claim if succeeds { are_callees(code, @ends, result, layout) }
+
+  var callees = @targets[..@count].list()
+  if layout.find_starts(edit callees) > 0 { fail Malformed {} }
+  callees
+}
+
+// Each jump has to go to an instruction in its own function.
+inline fn check_jumps(
+  code: [u8],
+  marks: [u8],
+  layout: Layout,
+  start: u32,
+  offsets: [u32],
+  edit pairs: List<u32>,
+) {
+  proved require are_marks(code, marks)
+    and is_placed(code, layout, start)
+    and offsets.size <= batch_room
+  proved require every offset in offsets { is_wanted(:jump, code, marks, offset) }
+  claim never panics
+
+  pairs.grow_to(2 * offsets.size, 0)
+  list_jumps(start, code, marks, offsets, edit pairs[..2 * offsets.size])
+  owners = layout.functions_with(pairs[..2 * offsets.size])
   var strays: u32 = 0
   for jump in 0..owners.size / 2 { strays |= owners[2 * jump] ^ owners[2 * jump + 1] }
-  if strays != 0 or layout.find_starts(edit @callees[..calls]) > 0 { fail Malformed {} }
-  decoded.callees = @callees[..calls].list()
-  decoded.call_ends = @call_ends[..calls + search_width].list()
+  if strays != 0 { fail Malformed {} }
+}
+
+inline fn Rare.add(edit self, code: [u8], listing: ProofOnly<Listing>, found: Offsets, end: Size) {
+  spec size = code.size - padding
+  proved require listing.kind is :other(_)
+    and listing.code == code
+    and are_marks(code, listing.marks)
+  proved require listing.is_in(found.room, found.count, end) and 0 <= listing.from
+  proved require are_rare(code, min(listing.from, size), @grows_at, @operands)
+  claim never panics
+  claim if succeeds { are_rare(code, min(end, size), @grows_at, @operands) }
+
+  for index in 0..found.count {
+    spec done = if index == 0 { listing.from } else { found.room[index - 1] + 1 }
+
+    invariant are_rare(code, min(done, size), @grows_at, @operands)
+
+    offset = found.room[index]
+    prove done <= offset < size and is_reached(code, 0, offset)
+    prove are_rare(code, offset, @grows_at, @operands)
+    if code[offset] == opcode(:set) {
+      prove sets(code, offset, code.load_le32(offset + 2))
+      @operands.push(code.load_le32(offset + 2))
+    } else if code[offset] == opcode(:grow) {
+      @grows_at.push(offset)
+    } else {
+      fail Malformed {}
+    }
+  }
 }
 
 // Goes through a page for each of `counts`, and stores there how many calls have ended by then.
@@ -548,13 +688,27 @@ simd fn list_jumps(start: u32, code: [u8], marks: [u8], offsets: [u32], edit pai
   }
 }
 
-inline fn index_many_callees(edit decoded: Piece, starts: [u32]) {
+inline fn many_callees(decoded: Piece, starts: [u32]) -> Set<(u32, u32, u32)> {
+  proved require are_starts(starts)
+    and decoded.start == starts[0]
+    and decoded.covers(starts[starts.size - 1])
+  claim never panics
+  claim every entry in result { decoded.lists_call(entry.0, entry.1, entry.2) }
+
+  var entries = Set<(u32, u32, u32)>()
   for index in 0..starts.size - 1 {
+    invariant entries.size <= starts[index]
+
     (start, end) = (starts[index], starts[index + 1])
     if end - start <= max_scanned_calls * Op.callr.size() { continue }
     callees = decoded.callees_in(start, end)
-    if callees.size > max_scanned_calls {
-      decoded.many_callees.extend(callees.map(callee => (start, end, callee)))
+    if callees.size <= max_scanned_calls { continue }
+    for k, callee in callees {
+      invariant entries.size <= start + k
+
+      entries.add((start, end, callee))
     }
   }
+
+  entries
 }

@@ -16,12 +16,17 @@ pub const max_scanned_calls = 256
 pub data Piece {
   start: u32,
 
-  // Only proofs keep the code, and where each function's record is, counting from the first.
+  // Only proofs keep its stretch of the image, the code in that, and where each record is there.
+  image: ProofOnly<List<u8>> = proof_only([]),
   code: ProofOnly<List<u8>> = proof_only([]),
   records: ProofOnly<List<Size>> = proof_only([]),
 
   // How many words each function's `enter` reserves.
   locals: List<u32> = [],
+
+  // The offset of each `grow`, and the operands of `set` that may be the addresses of functions.
+  grows_at: List<u32> = [],
+  operands: List<u32> = [],
 
   // Each name lies between two bounds, and `pen.overrun` more bytes follow the last.
   names: List<u8> = [],
@@ -137,9 +142,13 @@ pub inline fn Piece.has_call(self, start: u32, end: u32, callee: u32, other_call
 pub inline fn Piece.callees_in(self, start: u32, end: u32) -> [u32] {
   proved require @start <= start <= end and @covers(end)
   claim never panics
+  claim result.size <= end - start
   claim every callee in result { @lists_call(start, end, callee) }
 
-  @callees[@search(start - @start).0..@search(end - @start).0]
+  (first, last) = (@search(start - @start).0, @search(end - @start).0)
+  prove every i in first..last { @start + @ends[i] >= start + (i - first) }
+  prove first == last or @start + @ends[last - 1] < end
+  @callees[first..last]
 }
 
 // Counts the calls that end below an offset, and those that end below the next page.

@@ -186,3 +186,17 @@ spec fn are_marks(code: [u8], marks: [u8]) -> Bool {
       }
     }
 }
+
+proof fn padding_changes_nothing(decoded: Piece, bytes: [u8], starts: [u32]) {
+  spec count = starts.size - 1
+
+  require are_starts(starts), decoded.code.size == starts[count] - starts[0] + padding
+  require are_records(decoded.image, decoded.records, bytes, starts, count)
+  require are_locals(decoded.locals, bytes, starts, count), starts[count] - starts[0] <= bytes.size
+  require every k in 0..starts[count] - starts[0] { decoded.code[k] == bytes[k] }
+
+  claim are_records(decoded.image, decoded.records, decoded.code, starts, count)
+  claim are_locals(decoded.locals, decoded.code, starts, count)
+
+  records_stay(decoded.image, decoded.records, bytes, decoded.code, starts, count)
+}

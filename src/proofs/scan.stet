@@ -134,3 +134,89 @@ proof fn call_ends_here(code: [u8], marks: [u8], end: Int) {
   walk.steps_over(code, 0, 0)
   walk.steps_over(code, 0, if is_marked(code, marks, end - 2, 0x05) { end - 2 } else { end - 5 })
 }
+
+spec fn is_placed(code: [u8], layout: Layout, start: Int) -> Bool {
+  layout.is_in_code(start) and layout.is_in_code(start + code.size - padding - 1)
+}
+
+spec fn Calls.have_targets(self, code: [u8]) -> Bool {
+  @count == @ends.size
+    and @count <= @targets.size
+    and every i in 0..@count { is_call_to(code, @ends[i], @targets[i]) }
+}
+
+// Whether they're real calls that end in the first pages, and the tables for those pages find them.
+spec fn Calls.are_found(self, code: [u8], pages: Int) -> Bool {
+  @have_targets(code)
+    and @count <= pages * page_bytes
+    and @count + search_width <= @places.size
+    and pages < @before_page.size
+    and piece.rise(@ends)
+    and (every i in 0..@count {
+      @ends[i] < pages * page_bytes and @places[i] == @ends[i] % page_bytes
+    })
+    and every p in 0..pages + 1 { piece.is_rank(@ends, p * page_bytes, @before_page[p]) }
+}
+
+pub spec fn are_callees(code: [u8], ends: [u32], callees: [u32], layout: Layout) -> Bool {
+  callees.size == ends.size and every i in 0..ends.size {
+    if callees[i] == through_pointer {
+      walk.has_op(code, ends[i] - 2, 0x05)
+    } else {
+      walk.has_op(code, ends[i] - 5, 0x04)
+        and callees[i] < layout.function_count
+        and meaning.has_word(code, ends[i] - 4, layout.starts[callees[i]])
+    }
+  }
+}
+
+pub spec fn sets(code: [u8], offset: Int, operand: u32) -> Bool {
+  walk.has_op(code, offset, 0x08) and meaning.has_word(code, offset + 2, operand)
+}
+
+// Whether the code below `end` has only known opcodes, just these `grow`s, and a `set` of each
+// operand.
+pub spec fn are_rare(code: [u8], end: Int, grows_at: [u32], operands: [u32]) -> Bool {
+  walk.has_known_opcodes(code, end)
+    and grows_at.size + operands.size <= end
+    and (every offset in grows_at { offset < end and walk.has_op(code, offset, 0x02) })
+    and (every o in 0..end {
+      if walk.has_op(code, o, 0x02) {
+        any offset in grows_at { offset == o }
+      }
+    })
+    and every operand in operands {
+      any o in 0..end { sets(code, o, operand) }
+    }
+}
+
+// Whether all that a piece says is true of its code, and that code is what its records hold.
+pub spec fn is_decoded(decoded: Piece, layout: Layout, number: Int) -> Bool {
+  opaque
+
+  first = number * piece_functions
+  if not 0 <= first < layout.function_count { return false }
+  count = min(piece_functions, layout.function_count - first)
+  starts = layout.starts[first..first + count + 1]
+  (code, size) = (decoded.code, starts[count] - starts[0])
+  decoded.start == starts[0]
+    and decoded.has_names(count)
+    and are_records(decoded.image, decoded.records, code, starts, count)
+    and decoded.records[0] == 0
+    and decoded.records[count] == decoded.image.size
+    and are_locals(decoded.locals, code, starts, count)
+    and walk.stops_at_each(code, starts)
+    and are_rare(code, size, decoded.grows_at, decoded.operands)
+    and decoded.is_indexed(size)
+    and decoded.has_true_set()
+    and are_callees(code, decoded.ends, decoded.callees, layout)
+}
+
+pub spec fn is_read_from(decoded: Piece, contents: [u8], layout: Layout, number: Int) -> Bool {
+  opaque
+
+  offsets = layout.piece_offsets
+  0 <= number < offsets.size - 1
+    and offsets[number] <= offsets[number + 1] <= contents.size
+    and decoded.image == contents[offsets[number]..offsets[number + 1]]
+}

@@ -1,0 +1,245 @@
+// Why what the decoder found in a piece's code is true of each function's own code.
+part of code_map
+
+spec fn are_decoded(pieces: [Piece], layout: Layout, first: Int) -> Bool {
+  every k in 0..pieces.size { is_decoded(pieces[k], layout, first + k) }
+}
+
+spec fn are_all(pieces: [Piece], layout: Layout) -> Bool {
+  pieces.size == layout.piece_offsets.size - 1 and are_decoded(pieces, layout, 0)
+}
+
+spec fn code_of(pieces: [Piece], layout: Layout, function: Int) -> [u8] {
+  opaque
+
+  if not 0 <= function < layout.function_count or function / piece_functions >= pieces.size {
+    return []
+  }
+
+  decoded = pieces[function / piece_functions]
+  (from, end) =
+    (layout.starts[function] - decoded.start, layout.starts[function + 1] - decoded.start)
+  if 0 <= from <= end <= decoded.code.size { decoded.code[from..end] } else { [] }
+}
+
+spec fn are_locals(locals: [u32], pieces: [Piece], layout: Layout) -> Bool {
+  locals.size == layout.function_count and every f in 0..locals.size {
+    meaning.enters_frame(code_of(pieces, layout, f), locals[f] + 2)
+  }
+}
+
+spec fn has_grow(pieces: [Piece], layout: Layout, function: Int) -> Bool {
+  opaque
+
+  meaning.grows_frame(code_of(pieces, layout, function))
+}
+
+// Whether each function that's said to grow does, and none below `end` is missed.
+spec fn are_growing_below(grows: [Bool], pieces: [Piece], layout: Layout, end: Int) -> Bool {
+  grows.size == layout.function_count and every f in 0..grows.size {
+    if grows[f] or f < end { grows[f] == has_grow(pieces, layout, f) }
+  }
+}
+
+spec fn are_growing(grows: [Bool], pieces: [Piece], layout: Layout) -> Bool {
+  are_growing_below(grows, pieces, layout, grows.size)
+}
+
+// Whether the functions with a piece's first `count` grows are said to grow.
+spec fn has_growing(grows: [Bool], decoded: Piece, layout: Layout, count: Int) -> Bool {
+  count <= decoded.grows_at.size and every i in 0..count {
+    every f in 0..grows.size {
+      grows[f] or not layout.owns(f, decoded.start + decoded.grows_at[i])
+    }
+  }
+}
+
+// Whether some function has a `set` of this address.
+spec fn is_set(pieces: [Piece], layout: Layout, address: Int) -> Bool {
+  opaque
+
+  any f in 0..layout.function_count { meaning.takes_address(code_of(pieces, layout, f), address) }
+}
+
+spec fn are_taken(is_taken: [Bool], pieces: [Piece], layout: Layout) -> Bool {
+  is_taken.size == layout.function_count
+    and every f in 0..is_taken.size { not is_taken[f] or is_set(pieces, layout, layout.starts[f]) }
+}
+
+spec fn CodeMap.lists_call(self, caller: Int, address: Int, position: Int) -> Bool {
+  opaque
+
+  if not @layout.owns(caller, address) { return false }
+  decoded = @pieces[caller / piece_functions]
+  0 <= position < decoded.ends.size and decoded.start + decoded.ends[position] == address
+}
+
+proof fn piece_has(pieces: [Piece], layout: Layout, function: Int) {
+  require are_all(pieces, layout), 0 <= function < layout.function_count
+
+  spec decoded = pieces[function / piece_functions]
+  spec from = layout.starts[function] - decoded.start
+  spec end = layout.starts[function + 1] - decoded.start
+  claim 0 <= from and from + 6 <= end and walk.has_known_opcodes(decoded.code, end)
+  claim walk.stops_at(decoded.code, from) and walk.stops_at(decoded.code, end)
+  claim code_of(pieces, layout, function) == decoded.code[from..end]
+  claim decoded.covers(layout.starts[function + 1]) and decoded.has_true_set()
+  claim decoder.are_callees(decoded.code, decoded.ends, decoded.callees, layout)
+  claim decoded.code[from] == 0x01
+    and decoded.locals.get(function % piece_functions) == decoded.code.load_le32(from + 1)
+
+  prove is_decoded(decoded, layout, function / piece_functions)
+  (first, index) = (function / piece_functions * piece_functions, function % piece_functions)
+  count = min(piece_functions, layout.function_count - first)
+  starts = layout.starts[first..first + count + 1]
+  prove decoded.start == starts[0] and walk.stops_at_each(decoded.code, starts)
+  prove starts[index] == layout.starts[function]
+    and starts[index + 1] == layout.starts[function + 1]
+}
+
+// An instruction that starts in a function is a real one there, and has the same operand.
+proof fn instruction_is_real(
+  pieces: [Piece],
+  layout: Layout,
+  function: Int,
+  offset: Int,
+  opcode: u8,
+) {
+  require are_all(pieces, layout), 0 <= function < layout.function_count
+
+  spec decoded = pieces[function / piece_functions]
+
+  require layout.owns(function, decoded.start + offset), walk.has_op(decoded.code, offset, opcode)
+
+  spec own_offset = decoded.start + offset - layout.starts[function]
+  spec size = walk.step_for(opcode)
+  claim meaning.has_instruction(code_of(pieces, layout, function), own_offset, opcode)
+  claim offset + size <= decoded.code.size
+  claim size < 5
+    or meaning.has_word(
+      code_of(pieces, layout, function),
+      own_offset + size - 4,
+      decoded.code.load_le32(offset + size - 4),
+    )
+
+  piece_has(pieces, layout, function)
+  walk.finds_instructions(
+    decoded.code,
+    offset - own_offset,
+    layout.starts[function + 1] - decoded.start,
+    offset,
+    opcode,
+  )
+  walk.steps_over(decoded.code, 0, offset)
+}
+
+proof fn locals_are_real(pieces: [Piece], layout: Layout, function: Int) {
+  require are_all(pieces, layout), 0 <= function < layout.function_count
+
+  spec decoded = pieces[function / piece_functions]
+  claim decoded.locals.get(function % piece_functions) is some(locals)
+    and meaning.enters_frame(code_of(pieces, layout, function), locals + 2)
+
+  piece_has(pieces, layout, function)
+  instruction_is_real(pieces, layout, function, layout.starts[function] - decoded.start, 0x01)
+}
+
+proof fn call_is_real(map: CodeMap, caller: u32, address: Int, position: Int) {
+  require map.lists_call(caller, address, position)
+  claim caller / piece_functions < map.pieces.size
+  claim map.pieces[caller / piece_functions].callees.get(position) is some(callee)
+    and map.is_real_call(address, Call.of(caller, callee))
+
+  prove map.layout.owns(caller, address)
+
+  piece_has(map.pieces, map.layout, caller)
+  decoded = map.pieces[caller / piece_functions]
+  prove 0 <= position < decoded.ends.size and decoded.start + decoded.ends[position] == address
+  opcode: u8 = if decoded.callees[position] == through_pointer { 0x05 } else { 0x04 }
+  offset = decoded.ends[position] - walk.step_for(opcode)
+  walk.steps_over(decoded.code, 0, offset)
+  instruction_is_real(map.pieces, map.layout, caller, offset, opcode)
+}
+
+// The function in first..end that has this address.
+spec fn owner(layout: Layout, first: Int, end: Int, address: Int) -> Int {
+  require 0 <= first < end <= layout.function_count,
+    layout.starts[first] <= address < layout.starts[end]
+  claim first <= result < end and layout.owns(result, address)
+  decreases end
+
+  if layout.starts[end - 1] <= address { end - 1 } else { owner(layout, first, end - 1, address) }
+}
+
+proof fn piece_spans(pieces: [Piece], layout: Layout, number: Int) {
+  require are_all(pieces, layout), 0 <= number < pieces.size
+
+  spec decoded = pieces[number]
+  spec end = min((number + 1) * piece_functions, layout.function_count)
+  claim decoded.start == layout.starts[number * piece_functions]
+  claim decoder.are_rare(
+    decoded.code,
+    layout.starts[end] - decoded.start,
+    decoded.grows_at,
+    decoded.operands,
+  )
+
+  prove is_decoded(decoded, layout, number)
+}
+
+proof fn grow_is_real(pieces: [Piece], layout: Layout, number: Int, offset: u32) {
+  require are_all(pieces, layout), 0 <= number < pieces.size, pieces[number].grows_at.has(offset)
+
+  spec address = pieces[number].start + offset
+  claim layout.is_in_code(address)
+  claim every f in 0..layout.function_count {
+    has_grow(pieces, layout, f) or not layout.owns(f, address)
+  }
+
+  piece_spans(pieces, layout, number)
+  function = owner(
+    layout,
+    number * piece_functions,
+    min((number + 1) * piece_functions, layout.function_count),
+    address,
+  )
+  instruction_is_real(pieces, layout, function, offset, 0x02)
+  prove has_grow(pieces, layout, function)
+}
+
+proof fn no_grow_is_missed(pieces: [Piece], layout: Layout, number: Int, grows: [Bool]) {
+  require are_all(pieces, layout), 0 <= number < pieces.size, grows.size == layout.function_count
+
+  spec decoded = pieces[number]
+
+  require has_growing(grows, decoded, layout, decoded.grows_at.size)
+
+  claim every f in number * piece_functions..min((number + 1) * piece_functions, grows.size) {
+    if not grows[f] { not has_grow(pieces, layout, f) }
+  } by {
+    piece_spans(pieces, layout, number)
+    piece_has(pieces, layout, f)
+    (from, end) = (layout.starts[f] - decoded.start, layout.starts[f + 1] - decoded.start)
+    prove every o in from..end { not walk.has_op(decoded.code, o, 0x02) }
+    prove every o in 0..end - from {
+      not meaning.has_instruction(code_of(pieces, layout, f), o, 0x02)
+    } by {
+      walk.finds_instructions(decoded.code, from, end, from + o, 0x02)
+    }
+  }
+}
+
+proof fn operand_is_real(pieces: [Piece], layout: Layout, number: Int, operand: u32) {
+  require are_all(pieces, layout), 0 <= number < pieces.size, pieces[number].operands.has(operand)
+  claim is_set(pieces, layout, operand)
+
+  piece_spans(pieces, layout, number)
+  (decoded, end) = (pieces[number], min((number + 1) * piece_functions, layout.function_count))
+  prove every o in 0..layout.starts[end] - decoded.start {
+    if decoder.sets(decoded.code, o, operand) { is_set(pieces, layout, operand) }
+  } by {
+    function = owner(layout, number * piece_functions, end, decoded.start + o)
+    instruction_is_real(pieces, layout, function, o, 0x08)
+    prove meaning.takes_address(code_of(pieces, layout, function), operand)
+  }
+}
