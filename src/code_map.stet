@@ -30,6 +30,15 @@ pub type CodeMap {
 // A function's code, which only proofs keep.
 pub spec fn CodeMap.code(self, function: Int) -> [u8] { code_of(@pieces, @layout, function) }
 
+// Whether the function's code makes a frame of this many words, and never grows it.
+pub spec fn CodeMap.has_fixed_frame(self, function: Int, words: Int) -> Bool {
+  opaque
+
+  claim if result { words >= 2 }
+
+  meaning.enters_frame(@code(function), words) and not meaning.grows_frame(@code(function))
+}
+
 // Whether the caller's code has this call, and it ends at this address.
 pub spec fn CodeMap.is_real_call(self, address: Int, call: Call) -> Bool {
   opaque

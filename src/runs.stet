@@ -8,6 +8,7 @@ import ./bridgeheads { max_uncrowded }
 import ./code_map { Call, CodeMap }
 import ./link { Bond, Inner, Outer }
 import ./machine { word_size }
+import ./meaning
 import ./screen { Candidate }
 import ./source { Source }
 import ./stack { Stack }
@@ -31,7 +32,47 @@ pub data Block { candidate_count: Size, runs: List<Run>, words: Words }
 
 // The return addresses of a block's runs. A place is twice the distance from the first slot, plus 1
 // if the frame link points to where the frame ends.
-pub type Words { first_slot: Size, pub readonly addresses: List<u32> = [], places: List<u16> = [] }
+pub type Words {
+  first_slot: Size,
+  pub readonly addresses: List<u32> = [],
+  places: List<u16> = [],
+
+  // Whether each word's frame and the one before it force each other, and the last one's function.
+  pub readonly follows: List<Bool> = [],
+  last_function: u32 = 0,
+  pub readonly calls: ProofOnly<List<Call>> = proof_only([]),
+}
+  claim @places.size == @addresses.size
+    and @follows.size == @addresses.size
+    and @calls.size == @addresses.size
+  claim @calls.size == 0 or @calls[@calls.size - 1].caller == @last_function
+
+pub spec fn Words.slot_at(self, index: Int) -> Int { @first_slot + (@places.get(index) else 0) / 2 }
+
+// Whether each word follows a real call, and `follows` is true of the code.
+pub spec fn Words.are_true(self, map: CodeMap) -> Bool {
+  (every i in 0..@calls.size { map.is_real_call(@addresses[i], @calls[i]) })
+    and every i in 1..@calls.size {
+      function = @calls[i - 1].caller
+      not @follows[i]
+        or (@calls[i].callee == :named(function)
+          and map.has_fixed_frame(function, @slot_at(i) - @slot_at(i - 1)))
+    }
+}
+
+pub spec fn Words.are_in(self, dump: [u8]) -> Bool {
+  every i in 0..@addresses.size {
+    meaning.has_word(dump, @slot_at(i) * word_size, @addresses[i])
+  }
+}
+
+spec fn Words.are_among(self, candidates: [Candidate]) -> Bool {
+  opaque
+
+  every i in 0..@addresses.size {
+    any found in candidates { found.slot == @slot_at(i) and found.address == @addresses[i] }
+  }
+}
 
 pub inline fn Words.slot(self, index: Size) -> Size { @first_slot + @places[index] / 2 }
 pub inline fn Words.has_frame_link(self, index: Size) -> Bool { @places[index] % 2 == 1 }
@@ -80,34 +121,52 @@ pub simd fn Block.read(
   block_words: Size,
 ) -> Block {
   require block_words <= max_block_words
+  claim if succeeds { result.words.are_true(map) }
+  claim every contents: List<u8> {
+    if succeeds and dump.holds(contents) { result.words.are_in(contents) }
+  }
 
   first = number * block_words
   size = min(block_words, stack.screened_words() - first)
   candidates = screen.screen(map, stack, dump, first, first + size)
+  (runs, picks) = find_runs(map, stack, dump, candidates, number, first, size)
+  Block { candidate_count: candidates.size, runs, words: Words.of(map, candidates, first, picks) }
+}
+
+// A candidate in a run.
+data Pick { index: u16, has_frame_link: Bool }
+
+simd fn find_runs(
+  map: CodeMap,
+  stack: Stack,
+  dump: Source,
+  candidates: [Candidate],
+  number: Size,
+  first: Size,
+  size: Size,
+) -> (List<Run>, List<Pick>) {
   var at_slot = List.filled(size + 1, nobody)
   for index, candidate in candidates { at_slot[candidate.slot - first] = u16(index) }
   ties = find_ties(map, candidates, at_slot, first)
 
-  var runs = List<Run>(), words = Words { first_slot: first }
+  var runs = List<Run>(), picks = List<Pick>()
   heads = indexes_where(ties, tie => tie.is_kept & (not tie.follows))
-  word_count = heads.size + ties.count(tie => tie.follows)
-  words.addresses.reserve_exact(word_count)
-  words.places.reserve_exact(word_count)
+  picks.reserve_exact(heads.size + ties.count(tie => tie.follows))
   runs.reserve_exact(heads.size)
   for head in heads {
     tie = ties[head]
-    first_word = words.addresses.size
+    first_word = picks.size
     var last = head, score = 0
     while ties[last].next != nobody {
       (candidate, next) = (candidates[last], ties[last].next)
       has_frame_link =
         Int(candidate.frame_link) + word_size == stack.address_of(candidates[next].slot)
-      words.add(candidate, has_frame_link)
+      picks.push(Pick { index: last, has_frame_link })
       score += link.Link.mutual(has_frame_link).score()
       last = next
     }
 
-    words.add(candidates[last], false)
+    picks.push(Pick { index: last, has_frame_link: false })
     inner = Inner.of_candidate(map, stack, candidates[last])
     exit = Exit.of(map, stack, inner, ties[last].may_bridge_out, slot => {
       if slot < first { return none }
@@ -127,7 +186,7 @@ pub simd fn Block.read(
       span: Span {
         block: u32(number),
         first: u16(first_word),
-        size: u16(words.addresses.size - first_word),
+        size: u16(picks.size - first_word),
         linked_slot: inner.linked_slot.map(slot => u32(slot)),
       },
       last_slot: candidates[last].slot,
@@ -135,12 +194,45 @@ pub simd fn Block.read(
     })
   }
 
-  Block { candidate_count: candidates.size, runs, words }
+  (runs, picks)
 }
 
-inline fn Words.add(edit self, candidate: Candidate, has_frame_link: Bool) {
-  @addresses.push(candidate.address)
-  @places.push(u16(2 * (candidate.slot - @first_slot) + Int(has_frame_link)))
+inline fn Words.of(
+  map: CodeMap,
+  candidates: [Candidate],
+  first_slot: Size,
+  picks: [Pick],
+) -> Words {
+  proved require every found in candidates { map.is_real_call(found.address, found.call) }
+  claim result.are_true(map) and result.are_among(candidates)
+
+  var words = Words { first_slot }
+  words.addresses.reserve_exact(picks.size)
+  words.places.reserve_exact(picks.size)
+  words.follows.reserve_exact(picks.size)
+  for pick in picks {
+    invariant words.are_true(map) and words.are_among(candidates)
+
+    words.add(map, candidates, pick)
+  }
+
+  words
+}
+
+inline fn Words.add(edit self, map: CodeMap, candidates: [Candidate], pick: Pick) {
+  proved require every found in candidates { map.is_real_call(found.address, found.call) }
+  proved require @are_true(map) and @are_among(candidates)
+  claim @are_true(map) and @are_among(candidates)
+
+  Candidate { slot, address, call, .. } = candidates[pick.index]
+  follows = @places.size > 0
+    and call.callee == :named(@last_function)
+    and not map.can_grow(@last_function)
+    and slot == @slot(@places.size - 1) + map.frame_words(@last_function)
+  @follows.push(follows)
+  @addresses.push(address)
+  @places.push(u16(2 * (slot - @first_slot) + Int(pick.has_frame_link)))
+  (@last_function, @calls) = (call.caller, proof_only(@calls + [call]))
 }
 
 // Candidates are referred to by their positions in the block.

@@ -4,6 +4,7 @@ import cpu/simd512
 import ./bit_positions
 import ./code_map { Call, CodeMap }
 import ./machine { code_start, word_size }
+import ./meaning
 import ./source { Source }
 import ./stack { Stack }
 
@@ -21,22 +22,65 @@ pub simd fn screen(
   end: Size,
 ) -> List<Candidate> {
   require first <= end <= stack.screened_words()
+  claim if succeeds {
+    every found in result {
+      found.slot < end and map.is_real_call(found.address, found.call)
+    }
+  }
 
-  // These begin with the word below the first, and end with zeros, which aren't in the code.
+  claim every contents: List<u8> {
+    if succeeds and dump.holds(contents) {
+      every found in result {
+        meaning.has_word(contents, found.slot * word_size, found.address)
+      }
+    }
+  }
+
+  candidates_in(map, read_words(stack, dump, first, end), first, end - first)
+}
+
+// These begin with the word below the first, and end with zeros, which aren't in the code.
+inline fn read_words(stack: Stack, dump: Source, first: Size, end: Size) -> List<u8> {
+  require first <= end <= machine.stack_words
+  claim if succeeds {
+    result.size == (1 + (end - first).round_up(row_words)) * word_size
+  }
+
+  claim every contents: List<u8> {
+    if succeeds and dump.holds(contents) {
+      every slot in first..end {
+        meaning.has_word(
+          contents,
+          slot * word_size,
+          result.load_le32((slot - first + 1) * word_size),
+        )
+      }
+    }
+  }
+
   count = end - first
   var bytes = List.filled((1 + count.round_up(row_words)) * word_size, u8(0))
-  if first == 0 {
-    if stack.fp is some(fp) { bytes.store_le32(0, fp) }
-    dump.read_at(0, edit bytes[word_size..(1 + count) * word_size])
-  } else {
-    dump.read_at((first - 1) * word_size, edit bytes[..(1 + count) * word_size])
-  }
+  if first == 0 and stack.fp is some(fp) { bytes.store_le32(0, fp) }
+  skipped = Int(first == 0)
+  dump.read_at(
+    (first - 1 + skipped) * word_size,
+    edit bytes[skipped * word_size..(1 + count) * word_size],
+  )
+  bytes
+}
+
+inline fn candidates_in(map: CodeMap, bytes: [u8], first: Size, count: Size) -> List<Candidate> {
+  require bytes.size % (row_words * word_size) == word_size, bytes.size < 1 << 32
+  claim every found in result { is_found(map, bytes, first, count, found) }
 
   suspects = words_in_code(bytes[word_size..], map.layout.code_end() - code_start)
   addresses = suspects.map(index => bytes.load_le32((Int(index) + 1) * word_size))
   var candidates = List<Candidate>()
   candidates.reserve_exact(suspects.size)
   map.each_call(addresses, (k, call) => {
+    invariant every found in candidates { is_found(map, bytes, first, count, found) }
+
+    if suspects[k] >= count { panic("the padding isn't in the code") }
     frame_link = bytes.load_le32(Int(suspects[k]) * word_size)
     candidates.push(Candidate {
       slot: u32(first + suspects[k]),
@@ -47,6 +91,12 @@ pub simd fn screen(
   })
 
   candidates
+}
+
+spec fn is_found(map: CodeMap, bytes: [u8], first: Int, count: Int, found: Candidate) -> Bool {
+  first <= found.slot < first + count
+    and meaning.has_word(bytes, (found.slot - first + 1) * word_size, found.address)
+    and map.is_real_call(found.address, found.call)
 }
 
 // Most words don't point into the code at all, so a vector test rules them out a row at a time. An

@@ -44,28 +44,56 @@ pub fn best_routes(
   block_words: Size = runs.max_block_words,
 ) -> Findings {
   require count > 0, block_words > 0
+  claim if succeeds {
+    every words in result.trail.blocks { words.are_true(map) }
+  }
+
+  claim every contents: List<u8> {
+    if succeeds and dump.holds(contents) {
+      every words in result.trail.blocks { words.are_in(contents) }
+    }
+  }
 
   // One more than is asked for says whether any are left out.
   var sweep = Sweep { rankings: Rankings(count + 1) }
   sweep.start(map, stack, dump)
 
-  // The cores prepare the blocks, and take turns at the sweep.
-  numbers = source.numbers_below(stack.screened_words().ceil_div(block_words))
-  if numbers.size > 1 {
-    sweep = cores.fold(
-      numbers,
-      :in_order,
-      sweep,
-      number => Block.read(map, stack, dump, number, block_words),
-      (edit so_far, take block) => so_far.add(map, block),
-    )
-  } else {
-    for number in numbers {
-      sweep.add(map, Block.read(map, stack, dump, number, block_words))
+  sweep.over_stack(map, stack, dump, block_words).finish(map, stack, count)
+}
+
+// The cores prepare the blocks, and take turns at the sweep.
+fn Sweep.over_stack(
+  take self,
+  map: CodeMap,
+  stack: Stack,
+  dump: Source,
+  block_words: Size,
+) -> Sweep {
+  require @trail.blocks.is_empty()
+  claim if succeeds {
+    every words in result.trail.blocks { words.are_true(map) }
+  }
+
+  claim every contents: List<u8> {
+    if succeeds and dump.holds(contents) {
+      every words in result.trail.blocks { words.are_in(contents) }
     }
   }
 
-  sweep.finish(map, stack, count)
+  numbers = source.numbers_below(stack.screened_words().ceil_div(block_words))
+  if numbers.size > 1 {
+    return cores.fold(
+      numbers,
+      :in_order,
+      self,
+      number => Block.read(map, stack, dump, number, block_words),
+      (edit so_far, take block) => so_far.add(map, block),
+    )
+  }
+
+  var sweep = self
+  if numbers.size == 1 { sweep.add(map, Block.read(map, stack, dump, 0, block_words)) }
+  sweep
 }
 
 // The paths that end in a node, which wait for the sweep to reach its exit. Those at one slot are
@@ -114,6 +142,8 @@ fn Sweep.start(edit self, map: CodeMap, stack: Stack, dump: Source) {
 }
 
 simd fn Sweep.add(edit self, map: CodeMap, take block: Block) {
+  claim identical(@trail.blocks, old @trail.blocks + [old block.words])
+
   if block.runs.first() is some(run) {
     @bridgeheads.forget_below(run.entrance.outer.slot - map.max_frame_words)
   }
@@ -260,6 +290,8 @@ inline fn follow(paths: Ranking, next: Link) -> Ranking {
 }
 
 fn Sweep.finish(take self, map: CodeMap, stack: Stack, count: u16) -> Findings {
+  claim identical(result.trail.blocks, old @trail.blocks)
+
   var sweep = self
   outer = Outer.of_base(stack)
   entrance = Entrance {
