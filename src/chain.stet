@@ -1,9 +1,11 @@
 // A call chain, which is kept as the runs that the search chose. Its frames are only made a page at
 // a time, and each link is then judged afresh, so what's said of it doesn't depend on the search.
+part proofs/chain
+
 import ./code_map { Call, CodeMap }
 import ./link { Bond, Inner, Link, Outer }
 import ./machine { code_start }
-import ./program { Callee }
+import ./rules { Stop }
 import ./runs { Span, Words }
 import ./search { Route, Trail, crash_node }
 import ./stack { Stack }
@@ -30,22 +32,33 @@ pub type Chain {
   end_of_guessed: Size,
   pub readonly frame_count: Size,
   pub readonly score: Int,
+
+  // Every frame, which only proofs keep. Each page is proved to show its own stretch of these.
+  pub readonly stops: ProofOnly<List<Stop>>,
 }
+  claim @stops.size == @frame_count and are_laid_out(@trail, @legs, @stops)
   claim @first_guessed <= @legs.size and (@first_guessed == 0 or starts_at_crash(@legs))
   claim every i in 0..@first_guessed - 1 { @legs[i].bond is :outward | :mutual }
   claim every i in @end_of_guessed..@legs.size { @legs[i].bond is :mutual }
 
-pub fn Chain.new(take trail: Frozen<Trail>, route: Route, knows_crash: Bool) -> Chain {
-  var legs = List<Leg>(), index: u32 = 0, number: u32 = 0
-  legs.reserve_exact(route.steps.size)
-  for step in route.steps[Int(not knows_crash)..] {
-    legs.push(Leg { node: step.node, bond: step.bond, first_index: index, first_number: number })
-    size = trail.spans[step.node].size
-    index += size
-    number += size + u32(step.bond is :bridged)
+// The search isn't proved, so this panics if its route would break one of these claims.
+pub fn Chain.new(
+  map: CodeMap,
+  stack: Stack,
+  take trail: Frozen<Trail>,
+  route: Route,
+  knows_crash: Bool,
+) -> Chain {
+  proved require every words in trail.blocks { words.are_true(map) }
+  claim result.keeps_rules(map, stack)
+  claim every dump: List<u8> {
+    if every words in (old trail).blocks { words.are_in(dump) } {
+      rules.are_on_stack(result.stops, dump)
+    }
   }
 
-  var first_guessed: Size = 0, end_of_guessed: Size = legs.size
+  (legs, frame_count, stops) = lay_out(proof_only(map), trail, route.steps[Int(not knows_crash)..])
+  var first_guessed: Size = 0
   if starts_at_crash(legs) {
     first_guessed = 1
     while first_guessed < legs.size and legs[first_guessed - 1].bond is :outward | :mutual {
@@ -53,11 +66,101 @@ pub fn Chain.new(take trail: Frozen<Trail>, route: Route, knows_crash: Bool) -> 
     }
   }
 
-  while end_of_guessed > 0 and legs[end_of_guessed - 1].bond is :mutual { end_of_guessed -= 1 }
+  end_of_guessed = first_forced_by_base(map, stack, trail, legs, stops)
 
   // Every chain has the gap after an unknown crash, so it doesn't count.
   score = route.score - if knows_crash { 0 } else { Link.gap.score() }
-  Chain { trail, legs, first_guessed, end_of_guessed, frame_count: index, score }
+  Chain { trail, legs, first_guessed, end_of_guessed, frame_count, score, stops }
+}
+
+// Rules 1 and 2 of NOTES.md for the whole chain, and rule 4 for the frames that the base forces.
+pub spec fn Chain.keeps_rules(self, map: CodeMap, stack: Stack) -> Bool {
+  rules.follow_real_calls(@stops, map)
+    and rules.are_in_order(@stops)
+    and rules.are_forced_by_base(@stops, map, stack, index_of(@legs, @stops, @end_of_guessed))
+    and are_runs_forced(@trail, @legs, @stops, map)
+}
+
+fn lay_out(
+  map: ProofOnly<CodeMap>,
+  trail: Trail,
+  steps: [search.Step],
+) -> (List<Leg>, Size, ProofOnly<List<Stop>>) {
+  proved require every words in trail.blocks { words.are_true(map) }
+  claim result.1 == result.2.size and are_sound(trail, result.0, result.2, map)
+
+  var legs = List<Leg>(), index: u32 = 0, number: u32 = 0, last_slot = -2
+  legs.reserve_exact(steps.size)
+  spec var stops: List<Stop> = []
+  for step in steps {
+    invariant index == stops.size and are_sound(trail, legs, stops, map)
+    invariant stops.size == 0 or stops[stops.size - 1].slot == last_slot
+
+    (size, first_slot, end_slot) = extent_of(trail, step.node)
+    if first_slot <= last_slot { panic("frames have to be in stack order") }
+    leg = Leg { node: step.node, bond: step.bond, first_index: index, first_number: number }
+    proof one_more_leg(trail, legs, stops, map, leg)
+    spec stops = stops + stops_of(trail, step.node)
+    legs.push(leg)
+    index += size
+    number += size + u32(step.bond is :bridged)
+    last_slot = end_slot
+  }
+
+  (legs, index, proof_only(stops))
+}
+
+// Returns how many frames a node has, and the slots of the first and the last.
+inline fn extent_of(trail: Trail, node: u32) -> (u16, Int, Int) {
+  claim is_run(trail, node) and result.0 == size_of(trail, node)
+  claim result.1 == stop_of(trail, node, 0).slot
+    and result.2 == stop_of(trail, node, result.0 - 1).slot
+
+  if node == crash_node { return (1, -1, -1) }
+  span = trail.spans[node]
+  (words, end) = (trail.blocks[span.block], Int(span.first) + span.size)
+  if words.follows[Int(span.first) + 1..end].has(false) {
+    panic("a run's frames have to force each other")
+  }
+
+  (span.size, words.slot(span.first), words.slot(end - 1))
+}
+
+// The legs from the result on have no marks, so their bonds are checked even if they aren't
+// printed.
+fn first_forced_by_base(
+  map: CodeMap,
+  stack: Stack,
+  trail: Trail,
+  legs: [Leg],
+  stops: ProofOnly<List<Stop>>,
+) -> Size {
+  proved require are_sound(trail, legs, stops, map)
+  claim every i in result..legs.size { legs[i].bond is :mutual }
+  claim rules.are_forced_by_base(stops, map, stack, index_of(legs, stops, result))
+
+  var leg: Size = legs.size, outer = Outer.of_base(stack)
+  while leg > 0 and legs[leg - 1].bond is :mutual and legs[leg - 1].node != crash_node {
+    invariant leg <= legs.size and rules.leads_to(stops, stack, index_of(legs, stops, leg), outer)
+    invariant rules.are_forced_by_base(stops, map, stack, index_of(legs, stops, leg))
+
+    span = trail.spans[legs[leg - 1].node]
+    (words, last) = (trail.blocks[span.block], Int(span.first) + span.size - 1)
+    (first_call, last_call) =
+      (call_before(map, words.addresses[span.first]), call_before(map, words.addresses[last]))
+    function = last_call.caller
+    if outer.callee != :named(function)
+        or map.can_grow(function)
+        or outer.slot != words.slot(last) + map.frame_words(function) {
+      panic("the search has to agree with the code")
+    }
+
+    proof leg_is_forced(trail, legs, stops, map, stack, leg - 1, first_call, last_call, outer)
+    outer = Outer { slot: words.slot(span.first), callee: first_call.callee }
+    leg -= 1
+  }
+
+  leg
 }
 
 fn starts_at_crash(legs: [Leg]) -> Bool { legs.size > 0 and legs[0].node == crash_node }
@@ -145,55 +248,130 @@ inline fn Chain.each_leg(self, first: Size, end: Size, visit: fn(Size, Words, Si
 pub simd fn Chain.frames(self, map: CodeMap, stack: Stack, first: Size, end: Size) -> List<Frame> {
   require first <= end <= @frame_count
 
-  tested claim every frame in result {
-    follows_real_call(map, stack, frame) and is_honest(map, frame)
+  claim result.size == end - first
+  claim every k, frame in result { @shows(first + k, frame.source, frame.is_guessed) }
+  claim if rules.follow_real_calls(@stops, map) {
+    every k, frame in result { rules.has_honest_link(@stops, map, stack, first + k, frame) }
   }
 
-  tested claim every i in 1..result.size { leads_to(map, result[i - 1], result[i].source) }
-
-  var frames = List<Frame>(), places = List<Place>()
+  var frames = List<Frame>()
   frames.reserve_exact(end - first)
-  places.reserve_exact(end - first + 1)
-  if first == 0 < end and @starts_at_crash() { frames.push(@crash_frame(map, stack)) }
+  if first == end { return frames }
 
-  @each_leg(first, min(end + 1, @frame_count), (leg, words, from, to) => {
-    (span, is_guessed) = (@span(leg), @is_guessed(leg))
-    for word in from..to {
-      places.push(place_of(span, words, word, @legs[leg].bond, is_guessed))
+  start = if first == 0 and @starts_at_crash() { 1 } else { first }
+  places = @places(start, min(end + 1, @frame_count))
+  calls = calls_before(map, places)
+  if start > first {
+    frames.push(
+      @crash_frame(map, stack, @outer_of(proof_only(map), stack, start, places, calls, 0))
+    )
+  }
+
+  for k in 0..end - start {
+    invariant frames.size == start - first + k
+    invariant every j, frame in frames { @shows(first + j, frame.source, frame.is_guessed) }
+    invariant if rules.follow_real_calls(@stops, map) {
+      every j, frame in frames { rules.has_honest_link(@stops, map, stack, first + j, frame) }
     }
-  })
 
-  calls = calls_before(map, places.map(place => place.address))
-  for k in 0..end - first - frames.size {
-    next = if k + 1 < places.size {
-      Outer { slot: places[k + 1].slot, callee: calls[k + 1].callee }
-    } else {
-      Outer.of_base(stack)
-    }
-
+    next = @outer_of(proof_only(map), stack, start, places, calls, k + 1)
     frames.push(frame_for(map, stack, places[k], calls[k].caller, next))
   }
 
   frames
 }
 
-// The screen and the search aren't proved, so each word that they chose is checked again here.
+// Whether this is the source of the chain's frame at this index, and the mark of that frame's leg.
+spec fn Chain.shows(self, index: Int, source: Source, is_guessed: Bool) -> Bool {
+  0 <= index < @stops.size
+    and rules.is_source_of(@stops[index], source)
+    and @has_mark(index, is_guessed)
+}
+
+spec fn Chain.has_mark(self, index: Int, is_guessed: Bool) -> Bool {
+  opaque
+
+  any leg in 0..@legs.size {
+    0 <= index - @legs[leg].first_index < size_of(@trail, @legs[leg].node)
+      and is_guessed == (@first_guessed <= leg < @end_of_guessed)
+  }
+}
+
+inline fn Chain.places(self, first: Size, end: Size) -> List<Place> {
+  require first <= end
+  claim result.size == end - first and @are_places(first, result)
+
+  var places = List<Place>(), leg = @leg_with(first)
+  places.reserve_exact(end - first)
+  for index in first..end {
+    invariant places.size == index - first and @are_places(first, places)
+
+    if @legs.get(leg + 1) is some(next) and next.first_index == index { leg += 1 }
+    places.push(@place_at(leg, index))
+  }
+
+  places
+}
+
+inline fn Chain.place_at(self, leg: Size, index: Size) -> Place {
+  require leg < @legs.size and @legs[leg].node != crash_node
+  claim @is_place(index, result)
+
+  (span, skipped) = (@span(leg), index - @legs[leg].first_index)
+  if not 0 <= skipped < span.size { panic("the leg has this frame") }
+  prove has_leg(@trail, @legs[leg], @stops)
+  prove @stops[index] == stop_of(@trail, @legs[leg].node, skipped)
+  place_of(span, @trail.blocks[span.block], span.first + skipped, @legs[leg].bond, @is_guessed(leg))
+}
+
+// One of the places from frame `first` on, or else the base, as the outer end of a link.
+inline fn Chain.outer_of(
+  self,
+  map: ProofOnly<CodeMap>,
+  stack: Stack,
+  first: Size,
+  places: [Place],
+  calls: [Call],
+  k: Size,
+) -> Outer {
+  proved require @are_places(first, places) and are_calls_of(map, places, calls)
+  claim if rules.follow_real_calls(@stops, map) { rules.leads_to(@stops, stack, first + k, result) }
+
+  if first + k == @frame_count { return Outer.of_base(stack) }
+  (place, call) = (places[k], calls[k])
+  prove if rules.follow_real_calls(@stops, map) { call == @stops[first + k].call } by {
+    code_map.call_is_unique(map, place.address, call, @stops[first + k].call)
+  }
+
+  Outer { slot: place.slot, callee: call.callee }
+}
+
 inline fn call_before(map: CodeMap, address: u32) -> Call {
   map.call_before(address) else panic("a return address has to follow a call")
 }
 
-inline fn calls_before(map: CodeMap, addresses: [u32]) -> List<Call> {
-  require addresses.all(address => code_start <= address < map.layout.code_end())
+inline fn calls_before(map: CodeMap, places: [Place]) -> List<Call> {
+  require places.all(place => code_start <= place.address < map.layout.code_end())
+  claim are_calls_of(map, places, result)
 
   var calls = List<Call>()
-  calls.reserve_exact(addresses.size)
-  map.each_call(addresses, (_, call) => calls.push(call))
-  if calls.size != addresses.size { panic("a return address has to follow a call") }
+  calls.reserve_exact(places.size)
+  map.each_call(places.map(place => place.address), (k, call) => {
+    invariant calls.size <= places.size
+    invariant every i in 0..calls.size { map.is_real_call(places[i].address, calls[i]) }
+
+    if k == calls.size { calls.push(call) }
+  })
+
+  if calls.size != places.size { panic("a return address has to follow a call") }
   calls
 }
 
 inline fn frame_for(map: CodeMap, stack: Stack, place: Place, function: u32, next: Outer) -> Frame {
   require place.slot < stack.word_count, place.slot < next.slot
+  claim result.source == :word(place.slot, place.address) and result.is_guessed == place.is_guessed
+  claim result.function == function and result.next == next and result.link.bond() == place.bond
+  claim rules.agrees_with_code(map, result)
 
   inner = Inner.of_frame(map, function, place.slot + 1, place.linked_slot.map(slot => Size(slot)))
   found = checked_link(map, inner, next, place.bond)
@@ -206,9 +384,11 @@ inline fn frame_for(map: CodeMap, stack: Stack, place: Place, function: u32, nex
   }
 }
 
-fn Chain.crash_frame(self, map: CodeMap, stack: Stack) -> Frame {
+fn Chain.crash_frame(self, map: CodeMap, stack: Stack, next: Outer) -> Frame {
+  claim result.source is :crash(_) and result.is_guessed == @is_guessed(0)
+  claim result.next == next and rules.agrees_with_code(map, result)
+
   (some(pc), some(inner)) = (stack.pc, Inner.of_crash(map, stack)) else panic("the crash is known")
-  next = @outer_at(map, stack, 1)
   found = checked_link(map, inner, next, @legs[0].bond)
   Frame {
     function: inner.function,
@@ -307,43 +487,4 @@ inline fn Chain.evidence(
   }
 
   if found is :supported(evidence) { evidence } else { none }
-}
-
-// Whether the frame's slot is on the stack, and its address follows a call in its function.
-spec fn follows_real_call(map: CodeMap, stack: Stack, frame: Frame) -> Bool {
-  :word(slot, address) = frame.source else return true
-  slot < stack.word_count and map.call_before(address)?.caller == frame.function
-}
-
-// Whether the frame's link goes to this word, which is further up the stack.
-spec fn leads_to(map: CodeMap, frame: Frame, next: Source) -> Bool {
-  :word(slot, address) = next else return false
-  slot_of(frame) < slot
-    and frame.next.slot == slot
-    and map.call_before(address)?.callee == frame.next.callee
-}
-
-// The crash comes before every word of the stack.
-spec fn slot_of(frame: Frame) -> Int {
-  if frame.source is :word(slot, _) { slot } else { -1 }
-}
-
-// Whether the link from this frame is a gap, or else agrees with the code and the next frame.
-spec fn is_honest(map: CodeMap, frame: Frame) -> Bool {
-  Outer { slot, callee } = frame.next
-  match frame.link {
-    :gap => true
-    :supported(_) =>
-      map.can_reach(callee, frame.function) and can_span(map, frame, slot - slot_of(frame))
-    :bridged(guess) => callee == :named(guess)
-      and map.can_call(guess, frame.function)
-      and can_span(map, frame, slot - slot_of(frame) - map.frame_words(guess))
-  }
-}
-
-spec fn can_span(map: CodeMap, frame: Frame, words: Int) -> Bool {
-  function = frame.function
-  if frame.source is :crash(pc) and pc == map.start(function) { return words == 1 }
-  words == map.frame_words(function)
-    or (map.can_grow(function) and words > map.frame_words(function))
 }

@@ -5,6 +5,7 @@ import ./inputs { Inputs }
 import ./plain/stack as plain
 import ./runs { Block }
 import ./search { Step }
+import ./program
 
 // The stack has main's one return address in slots 0 and 2, and each is a node. A route through
 // them is then shown with a map of `shown_source`.
@@ -29,7 +30,8 @@ fn accepts(
   shown_stack = Stack(4 * shown_words, u32(stack.sp))
 
   tasks.isolated(() => {
-    Chain(trail, route, false).frames(shown_map, shown_stack, 0, steps.size).size == steps.size
+    Chain(map, stack, trail, route, false).frames(shown_map, shown_stack, 0, steps.size).size
+      == steps.size
   }) catch tasks.StopReport(_) {
     false
   }

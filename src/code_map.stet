@@ -43,6 +43,8 @@ pub spec fn CodeMap.has_fixed_frame(self, function: Int, words: Int) -> Bool {
 pub spec fn CodeMap.is_real_call(self, address: Int, call: Call) -> Bool {
   opaque
 
+  claim if result { @layout.owns(call.caller, address) }
+
   if not @layout.owns(call.caller, address) { return false }
   (code, end) = (@code(call.caller), address - @layout.starts[call.caller])
   match call.callee {
@@ -326,9 +328,24 @@ pub inline fn CodeMap.can_reach(self, callee: Callee, function: u32) -> Bool {
   }
 }
 
+// Whether the caller has a real call that names the function, or one through a pointer that may.
+pub spec fn CodeMap.has_call_to(self, caller: u32, function: u32) -> Bool {
+  opaque
+
+  @has_call(caller, function)
+    or (@is_taken.get(function) == true and @has_call(caller, through_pointer))
+}
+
+spec fn CodeMap.has_call(self, caller: u32, callee: u32) -> Bool {
+  any address in 0..machine.stack_bottom { @is_real_call(address, Call.of(caller, callee)) }
+}
+
 pub simd fn CodeMap.can_call(self, caller: u32, function: u32) -> Bool {
   require caller < @layout.function_count
+  claim if result { @has_call_to(caller, function) }
 
+  proof listed_call_is_real(self, caller, function)
+  proof listed_call_is_real(self, caller, through_pointer)
   proof piece_has(@pieces, @layout, caller)
   other_callee = if @is_taken[function] { through_pointer } else { function }
   @piece_of(caller).has_call(@start(caller), @start(caller + 1), function, other_callee)

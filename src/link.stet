@@ -89,7 +89,8 @@ pub inline fn judge(map: CodeMap, inner: Inner, outer: Outer) -> Link {
   // space.
   claim if result is :bridged(guess) {
     outer.callee == :named(guess)
-      and map.can_call(guess, inner.function)
+      and guess < map.function_count()
+      and map.has_call_to(guess, inner.function)
       and outer.slot == inner.return_slot + map.frame_words(guess)
   }
 

@@ -2,6 +2,7 @@
 import ./chain { Chain }
 import ./code_map { CodeMap }
 import ./link { Inner }
+import ./rules
 import ./runs { max_block_words }
 import ./search { Findings }
 import ./source { Source }
@@ -20,17 +21,40 @@ pub fn recover(
   max_alternatives: u8,
   block_words: Size = max_block_words,
 ) -> Recovery {
-  Findings { candidate_count, trail, routes, has_more } =
-    search.best_routes(map, stack, dump, 1 + u16(max_alternatives), block_words)
-  if routes.is_empty() {
-    if stack.pc is none { panic("without pc, a gap can reach any node") }
-    var without_pc = stack
-    without_pc.pc = none
-    return recover(map, without_pc, dump, max_alternatives, block_words)
+  claim if succeeds {
+    every each in result.chains { each.keeps_rules(map, stack) }
   }
 
+  // Each return address is the word at its slot in the dump.
+  claim every contents: List<u8> {
+    if succeeds and dump.holds(contents) {
+      every each in result.chains { rules.are_on_stack(each.stops, contents) }
+    }
+  }
+
+  count = 1 + u16(max_alternatives)
+  found = search.best_routes(map, stack, dump, count, block_words)
+  if not found.routes.is_empty() {
+    return Recovery.of(map, stack, found, Inner.of_crash(map, stack) is not none)
+  }
+
+  var without_pc = stack
+  without_pc.pc = none
+  Recovery.of(map, stack, search.best_routes(map, without_pc, dump, count, block_words), false)
+}
+
+fn Recovery.of(map: CodeMap, stack: Stack, take found: Findings, knows_crash: Bool) -> Recovery {
+  proved require every words in found.trail.blocks { words.are_true(map) }
+  claim every each in result.chains { each.keeps_rules(map, stack) }
+  claim every dump: List<u8> {
+    if every words in (old found).trail.blocks { words.are_in(dump) } {
+      every each in result.chains { rules.are_on_stack(each.stops, dump) }
+    }
+  }
+
+  Findings { candidate_count, trail, routes, has_more } = take found
+  if routes.is_empty() { panic("without pc, a gap can reach any node") }
   shared_trail = Frozen.of(trail)
-  knows_crash = Inner.of_crash(map, stack) is not none
-  chains = routes.map(route => Chain(shared_trail, route, knows_crash))
+  chains = routes.map(route => Chain(map, stack, shared_trail, route, knows_crash))
   Recovery { candidate_count, chains, has_more_alternatives: has_more }
 }

@@ -243,3 +243,38 @@ proof fn operand_is_real(pieces: [Piece], layout: Layout, number: Int, operand: 
     prove meaning.takes_address(code_of(pieces, layout, function), operand)
   }
 }
+
+// No two calls end at one address.
+pub proof fn call_is_unique(map: CodeMap, address: Int, a: Call, b: Call) {
+  require map.is_real_call(address, a), map.is_real_call(address, b)
+  claim a == b
+
+  prove map.layout.owns(a.caller, address) and map.layout.owns(b.caller, address)
+  prove a.caller == b.caller
+
+  piece_has(map.pieces, map.layout, a.caller)
+  decoded = map.pieces[a.caller / piece_functions]
+  (from, end) =
+    (map.layout.starts[a.caller] - decoded.start, map.layout.starts[a.caller + 1] - decoded.start)
+  offset = address - decoded.start
+  walk.finds_instructions(decoded.code, from, end, offset - 5, 0x04)
+  walk.finds_instructions(decoded.code, from, end, offset - 2, 0x05)
+  if walk.has_op(decoded.code, offset - 5, 0x04) { walk.steps_over(decoded.code, 0, offset - 5) }
+}
+
+proof fn listed_call_is_real(map: CodeMap, caller: u32, callee: u32) {
+  require caller < map.layout.function_count
+
+  spec decoded = map.pieces[caller / piece_functions]
+  claim if decoded.lists_call(map.layout.starts[caller], map.layout.starts[caller + 1], callee) {
+    map.has_call(caller, callee)
+  }
+
+  prove every i in 0..min(decoded.ends.size, decoded.callees.size) {
+    if map.layout.owns(caller, decoded.start + decoded.ends[i]) and decoded.callees[i] == callee {
+      map.has_call(caller, callee)
+    }
+  } by {
+    call_is_real(map, caller, decoded.start + decoded.ends[i], i)
+  }
+}
