@@ -13,8 +13,23 @@ pub data Shape { functions: Size, max_locals: Size, max_calls: Size }
 pub const small = Shape { functions: 4, max_locals: 5, max_calls: 9 }
 pub const large = Shape { functions: 12, max_locals: 30, max_calls: 80 }
 
-pub fn generate(edit rng: Rng, shape: Shape) -> Crash {
-  loaded = program.load(assembler.assemble(random_source(edit rng, shape)))
+pub fn generate(edit rng: Rng, shape: Shape) -> Crash { run(random_source(edit rng, shape)) }
+
+// Three recursions, one inside another, most of which are deep enough to be folded.
+pub fn recursive(edit rng: Rng) -> Crash {
+  var source = ""
+  for function in 0..3 {
+    source.add("fn f{function}\nenter {rng.below(3)}\n")
+    if rng.chance(0.3) { source.add("set r0 {rng.below(3)}\ngrow r0\n") }
+    source.add("jz r1 next{function}\nadd r1 0xffffffff\ncall f{function}\n")
+    source.add("next{function}:\nset r1 {rng.below(40)}\ncall f{function + 1}\nret\n")
+  }
+
+  run("fn main\nenter 0\nset r1 {rng.below(40)}\ncall f0\nret\n{source}fn f3\nenter 0\ntrap")
+}
+
+fn run(source: Str) -> Crash {
+  loaded = program.load(assembler.assemble(source))
   :crashed(:trap, written) =
     emulator.run(loaded, 100_000) else panic("the program ends with a trap")
   dump = inputs.stack_of(written)

@@ -1,5 +1,6 @@
 import random { Rng }
 import /bench/workload { Shape, Workload }
+import ./chain { Frame }
 import ./crashes { Filler }
 import ./inputs { Inputs }
 import ./plain/stack as plain_stack
@@ -108,4 +109,106 @@ test "a crowd of frames at one slot gives the plain version's report" (seed: u32
   var rng = random.new(seed)
   crash = crashes.crowded(edit rng)
   check_against_plain(crash.program, crash.stack, edit rng)
+}
+
+// A frame as a reader sees it. A lost one has no address, and the crash has no place.
+data Row { address: u32?, place: Int?, is_guessed: Bool, link: Text = "" }
+
+// Reads a printed chain, and puts back what's folded or said to be as in the best chain.
+fn read_rows(section: Str, best: [Row]) -> List<Row> {
+  var rows = List<Row>(), folded: Size = 0
+  for line in section.lines() {
+    (words, is_guessed) = (line.words().list(), line.ends_with("[guessed]"))
+    numbers = words.filter_map(
+      word => (try word.strip_prefix("#")).trim_suffix(",").trim_suffix(")").to_int()
+    )
+    addresses =
+      words.filter(word => word.starts_with("0x")).filter_map(word => machine.parse_word(word))
+    if line.contains("best chain, up to") {
+      rows.extend(best[..=numbers[0]])
+    } else if line.contains("best chain, from its") {
+      rows.extend(best[numbers[0]..])
+    } else if line.contains(" repeat #") {
+      expect numbers[0] == rows.size and numbers[2] == rows.size - 1
+      folded = numbers[1] - numbers[2]
+      rows.grow_by(folded, Row { ..rows[numbers[2]], is_guessed })
+    } else if line.starts_with("#") {
+      expect numbers == [rows.size]
+      var row = Row { address: addresses[0], place: Int(addresses[addresses.size - 1]), is_guessed }
+      if line.contains("lost at") { row.address = none }
+      if line.contains("crashed at") { row.place = none }
+      rows.push(row)
+      if folded > 0 { space_evenly(edit rows.last_items(folded + 2)) }
+      folded = 0
+    } else if line.starts_with("    ") and edit rows.last() is some(row) {
+      row.link = words[0]
+    }
+  }
+
+  rows
+}
+
+fn space_evenly(edit rows: [Row]) {
+  steps = rows.size - 1
+  (some(first), some(last)) =
+    (rows[0].place, rows[steps].place) else panic("a fold is between words")
+  for k, edit row in rows { row.place = first + k * (last - first) / steps }
+}
+
+// The marks here come from rule 4 and the links, and not from the frames' own marks.
+fn rows_of(frames: [Frame], map: CodeMap, stack: Stack) -> List<Row> {
+  var rows = List<Row>()
+  for index, frame in frames {
+    is_forced = (frames[0].source is :crash(_)
+        and frames[..index].all(each => each.link.forces_outer()))
+      or frames[index..].all(each => each.link.forces_inner())
+    place: Int? = if frame.source is :word(slot, _) { stack.address_of(slot) } else { none }
+    symbol = match frame.link {
+      :supported(_) => "|"
+      :bridged(_) => "?"
+      :gap => ":"
+    }
+
+    rows.push(Row {
+      address: frame.source.address(),
+      place,
+      is_guessed: not is_forced,
+      link: symbol,
+    })
+
+    if frame.link is :bridged(lost) {
+      lost_at = stack.address_of(frame.next.slot - map.frame_words(lost))
+      rows.push(Row { address: none, place: lost_at, is_guessed: true, link: "?" })
+    }
+  }
+
+  rows
+}
+
+test "the printed text reads back as every whole chain, with the marks that rule 4 gives" {
+  set_time_limit(120s)
+  var seen = ""
+  for seed in 0..300 {
+    var rng = random.new(seed)
+    crash = if seed % 2 == 0 {
+      crashes.generate(edit rng, crashes.large)
+    } else {
+      crashes.recursive(edit rng)
+    }
+
+    damaged = crash.damaged(edit rng, if rng.chance(0.5) { :junk } else { :forged_addresses })
+    text = report_text(crash.program, damaged, 3, 1 + rng.below(200), 1 + rng.below(30))
+    sections = text.split_text("\nAlternative ")
+    best = read_rows(sections[0], [])
+
+    Inputs { map, stack, dump } = Inputs(crash.program, damaged)
+    chains = recovery.recover(map, stack, dump, 3).chains
+    expect sections.map(section => read_rows(section, best))
+      == chains.map(each => rows_of(each.frames(map, stack, 0, each.frame_count), map, stack))
+    seen.add(text)
+  }
+
+  for phrase in ["evidence\n", "evidence  [guessed]", "up to #", "from its #", "lost at", "GAP"] {
+    expect seen.count(phrase) >= 10
+  }
 }
