@@ -70,6 +70,9 @@ These were measured on four cores, with a 10 MB image of 50,000 functions and th
 | 16 MiB of a recursion through three functions, whose report takes 112 MB | 81 ms | 25 MB |
 | 16 MiB of random return addresses | 0.4 s | 78 MB |
 | The same, if the program has a frame so large that no leftover can be dropped | 4.2 s | 364 MB |
+| 16 MiB on which 20,000 frames at a time end at one slot, with the image in test/crowded.sh | 2.8 s | 276 MB |
+
+In such a crowd, each guess at a lost frame can still take a step for each call in the lost function.
 
 The first three rows are from a batch of 25 crashes, which takes 0.45 s in all:
 
@@ -77,30 +80,44 @@ The first three rows are from a batch of 25 crashes, which takes 0.45 s in all:
     time PROGRAM=tmp/unsmash bench/batch.sh tmp/load
 
 ## How far to trust it
-**Proved:**
-- Given a frame and the return address above it, the link is judged to be supported just when the call
-  can reach the frame's function, and the frame's size fits. A lost frame is only guessed if the next
-  call names it, it has a call that can reach the frame below, and it fills the space. Those are the
-  calls and sizes that the code map gives. That it's right, and that each link of a chain is judged
-  between the right two ends, are only tested.
-- A run of frames has no mark only if the links that the search reported for it force it, without a
-  break, from the crash or the base. That such a frame was really live is only tested.
-- Each call that either loader lists is a real call instruction, and not part of another
-  instruction, and no bytes can make the loader that `trace` uses panic. Its frame sizes are those
-  of the code, a frame can grow just when it has a `grow`, and an address is only taken by a `set`.
+src/meaning.stet says what an image's bytes mean, and src/rules.stet states the rules in those terms.
 
-**Checked on every run:** each printed return address ends one of the code map's calls, its place is
-within the stack, and it's below the next frame's. Each printed link is judged again, and has to be of
-the kind that the search reported. The command would stop before it printed a page that broke those.
+**Proved of the loader that `trace` uses:**
+- No bytes can make it panic as it builds the code map, though it can run out of memory.
+- Each call that it finds is a real call instruction, with the callee that it says, and not part of
+  another instruction. That's proved of the plain loader too, as is that its decoders of images and
+  instructions can't panic.
+- A frame's size is what its `enter` says, it can grow just when its function has a `grow`, and an
+  address only counts as taken if a real `set` has it.
+- The code in those claims is what each piece read from the image. That the pieces make up the whole
+  image is only tested.
+
+**Proved of every chain, and of each page's frames,** if the files don't change while they're read:
+- Each return address is the word at its place in the dump, and follows a real call in the frame's
+  function.
+- The frames are in strict stack order from end to end, and each page has just its own stretch of them.
+- Each link leads to the next frame of the whole chain, or from the last one to the base. It's a gap,
+  or else the call can reach the frame's function and the frame's size fits. A lost frame is only
+  guessed if the next call names it, it has a real call that can reach the frame below, and it fills
+  the space.
+- Each link inside a run forces both its frames, and the code forces every frame that's left unmarked
+  on account of the base.
+- A run is only left unmarked on account of the crash if the links that the search reported force it
+  without a break. Those links are judged again as they're printed.
+
+**Checked on every run:** the search isn't proved. So the order of the frames, the links inside a run
+and those from the base hold because the command checks them before it prints anything, and stops if
+one fails. It also stops, perhaps partway, if a printed link isn't of the kind that the search reported.
 
 **Only tested,** mostly on the crashes of random programs:
-- The code map has the plain loader's calls, sizes and taken addresses, and refuses the same images.
-- The report is the same, byte for byte, as the plain version's.
-- Each printed return address is the word at its place on the stack, and follows a real call.
-- The screen and the search agree with slow versions that try everything.
+- The printed text. It's read back, with its folds and differences filled in, and has to give each whole
+  chain with the right marks. It's also the same, byte for byte, as the plain version's.
+- The code map misses no call or taken address, refuses the same images as the plain loader, and finds
+  the function that `--pc` is in. Whether a frame link agrees is only tested too.
+- The screen and the search agree with slow versions that try every word and every pair of frames.
 - An undamaged stack, with its registers, gives the true chain.
 - After junk is written over a stack, each unmarked frame was live. In 300 such crashes the best chain
   has 97% of the surviving frames, and 16% of the leftovers, all of those marked as guesses.
-- The printed text, the assembler, the emulator, and that damaged files don't crash the command.
+- The assembler, the emulator, and that damaged files don't crash or hang the rest of the command.
 
 Damage that forges a real return address in just the right slot can't be told from the truth.
