@@ -89,8 +89,7 @@ src/meaning.stet says what an image's bytes mean, and src/rules.stet states the 
   instructions can't panic.
 - A frame's size is what its `enter` says, it can grow just when its function has a `grow`, and an
   address only counts as taken if a real `set` has it.
-- The code in those claims is what each piece read from the image. That the pieces make up the whole
-  image is only tested.
+- The code in those claims is that of all the image's functions, if the file doesn't change meanwhile.
 
 **Proved of every chain, and of each page's frames,** if the files don't change while they're read:
 - Each return address is the word at its place in the dump, and follows a real call in the frame's

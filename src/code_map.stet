@@ -30,6 +30,18 @@ pub type CodeMap {
 // A function's code, which only proofs keep.
 pub spec fn CodeMap.code(self, function: Int) -> [u8] { code_of(@pieces, @layout, function) }
 
+// Whether the image is just the records of these functions, in order, with this code.
+pub spec fn CodeMap.is_map_of(self, image: [u8]) -> Bool {
+  count = @layout.function_count
+  image.le64(4) is some(declared)
+    and declared == count
+    and @record_at(0) == 12
+    and @record_at(count) == image.size
+    and every f in 0..count {
+      meaning.is_record(image, @record_at(f), @record_at(f + 1), @code(f))
+    }
+}
+
 // Whether the function's code makes a frame of this many words, and never grows it.
 pub spec fn CodeMap.has_fixed_frame(self, function: Int, words: Int) -> Bool {
   opaque
@@ -63,28 +75,35 @@ const job_pieces = 4
 // Fails with layout.Malformed if the plain loader would refuse the image.
 pub simd fn CodeMap.read(file: Source) -> CodeMap {
   claim never panics
+  claim every image: List<u8> {
+    if succeeds and file.holds(image) { result.is_map_of(image) }
+  }
 
   found = Layout.read(file)
-  CodeMap.of(found, decode_all(file, found))
+  CodeMap.of(found, join(decode_jobs(file, found), found))
 }
 
-fn decode_all(file: Source, found: Layout) -> List<Piece> {
-  proved require found.divides(file.size())
+fn join(take jobs: List<List<Piece>>, found: Layout) -> List<Piece> {
+  proved require jobs.size == (found.piece_offsets.size - 1).ceil_div(job_pieces)
+  proved require every job, pieces in jobs { is_job(pieces, found, job) }
   claim never panics
-  claim if succeeds {
-    result.size == found.piece_offsets.size - 1 and are_decoded(result, found, 0)
+  claim are_all(result, found)
+  claim every image: List<u8> {
+    if are_jobs_from(old jobs, image, found) { are_read_from(result, image, found, 0) }
   }
 
   piece_count = found.piece_offsets.size - 1
-  var jobs = decode_jobs(file, found)
-  var pieces = List<Piece>()
+  var pieces = List<Piece>(), left = jobs
   pieces.reserve_exact(piece_count)
-  for job in 0..jobs.size {
+  for job in 0..left.size {
     invariant pieces.size == min(job * job_pieces, piece_count) and are_decoded(pieces, found, 0)
-    invariant every later in job..jobs.size { is_job(jobs[later], found, later) }
+    invariant every later in job..left.size { identical(left[later], (old jobs)[later]) }
+    invariant every image: List<u8> {
+      if are_jobs_from(old jobs, image, found) { are_read_from(pieces, image, found, 0) }
+    }
 
-    prove is_job(jobs[job], found, job)
-    pieces.append(replace(edit jobs[job], []))
+    prove is_job(left[job], found, job)
+    pieces.append(replace(edit left[job], []))
   }
 
   pieces
@@ -101,6 +120,10 @@ fn decode_jobs(file: Source, found: Layout) -> List<List<Piece>> {
     every job, pieces in result { is_job(pieces, found, job) }
   }
 
+  claim every image: List<u8> {
+    if succeeds and file.holds(image) { are_jobs_from(result, image, found) }
+  }
+
   map_jobs((found.piece_offsets.size - 1).ceil_div(job_pieces), job => decode_job(file, found, job))
 }
 
@@ -115,11 +138,17 @@ fn decode_job(file: Source, found: Layout, job: Size) -> List<Piece> {
   proved require found.divides(file.size()) and job * job_pieces < found.piece_offsets.size - 1
   claim never panics
   claim if succeeds { is_job(result, found, job) }
+  claim every image: List<u8> {
+    if succeeds and file.holds(image) { are_read_from(result, image, found, job * job_pieces) }
+  }
 
   first = job * job_pieces
   var reader = Decoder(), pieces = List<Piece>()
   for k in 0..min(job_pieces, found.piece_offsets.size - 1 - first) {
     invariant pieces.size == k and are_decoded(pieces, found, first)
+    invariant every image: List<u8> {
+      if file.holds(image) { are_read_from(pieces, image, found, first) }
+    }
 
     pieces.push(reader.decode(file, found, first + k))
   }
@@ -130,13 +159,23 @@ fn decode_job(file: Source, found: Layout, job: Size) -> List<Piece> {
 fn CodeMap.of(take found: Layout, take pieces: List<Piece>) -> CodeMap {
   proved require are_all(pieces, found)
   claim never panics
+  claim every image: List<u8> {
+    if make_up(old pieces, image, old found) { result.is_map_of(image) }
+  }
 
   (locals, grows, is_taken) =
     (locals_of(found, pieces), grows_of(found, pieces), taken_of(found, pieces))
   var max_locals: u32 = 0
   for count in locals { max_locals = max(max_locals, count) }
   max_frame_words = Int(max_locals) + machine.frame_overhead
-  CodeMap { layout: found, max_frame_words, pieces, locals, grows, is_taken }
+  map = CodeMap { layout: found, max_frame_words, pieces, locals, grows, is_taken }
+  prove every image: List<u8> {
+    if make_up(map.pieces, image, map.layout) { map.is_map_of(image) }
+  } by {
+    pieces_join(map, image)
+  }
+
+  map
 }
 
 fn locals_of(found: Layout, pieces: [Piece]) -> List<u32> {

@@ -278,3 +278,100 @@ proof fn listed_call_is_real(map: CodeMap, caller: u32, callee: u32) {
     call_is_real(map, caller, decoded.start + decoded.ends[i], i)
   }
 }
+
+spec fn are_read_from(pieces: [Piece], image: [u8], layout: Layout, first: Int) -> Bool {
+  every k in 0..pieces.size { decoder.is_read_from(pieces[k], image, layout, first + k) }
+}
+
+spec fn are_jobs_from(jobs: [List<Piece>], image: [u8], layout: Layout) -> Bool {
+  every job, pieces in jobs { are_read_from(pieces, image, layout, job * job_pieces) }
+}
+
+spec fn make_up(pieces: [Piece], image: [u8], layout: Layout) -> Bool {
+  are_read_from(pieces, image, layout, 0)
+    and layout.divides(image.size)
+    and image.le64(4) is some(declared)
+    and declared == layout.function_count
+}
+
+// Where a function's record is in the image. One more than the last gives the image's end.
+spec fn CodeMap.record_at(self, function: Int) -> Int {
+  offsets = @layout.piece_offsets
+  if not 0 <= function < @layout.function_count { return offsets[offsets.size - 1] }
+  number = function / piece_functions
+  offsets[number] + (@pieces[number].records.get(function % piece_functions) else 0)
+}
+
+proof fn record_is_real(map: CodeMap, image: [u8], function: Int) {
+  require make_up(map.pieces, image, map.layout), 0 <= function < map.layout.function_count
+  claim meaning.is_record(
+    image,
+    map.record_at(function),
+    map.record_at(function + 1),
+    map.code(function),
+  )
+
+  (number, index) = (function / piece_functions, function % piece_functions)
+  (decoded, shift) = (map.pieces[number], map.layout.piece_offsets[number])
+  piece_has(map.pieces, map.layout, function)
+  piece_has_record(map.pieces, map.layout, function)
+  if function + 1 < map.layout.function_count {
+    piece_has_record(map.pieces, map.layout, function + 1)
+  }
+
+  prove decoder.is_read_from(decoded, image, map.layout, number)
+  prove decoded.image == image[shift..map.layout.piece_offsets[number + 1]]
+  prove map.record_at(function + 1) == shift + decoded.records[index + 1]
+  decoder.record_moves(
+    decoded.image,
+    image,
+    shift,
+    decoded.records[index],
+    decoded.records[index + 1],
+    map.code(function),
+  )
+}
+
+proof fn piece_has_record(pieces: [Piece], layout: Layout, function: Int) {
+  require are_all(pieces, layout), 0 <= function < layout.function_count
+
+  spec decoded = pieces[function / piece_functions]
+  spec index = function % piece_functions
+  spec count = min(piece_functions, layout.function_count - function + index)
+  claim decoded.records.size == count + 1
+    and decoded.records[0] == 0
+    and decoded.records[count] == decoded.image.size
+  claim meaning.is_record(
+    decoded.image,
+    decoded.records[index],
+    decoded.records[index + 1],
+    code_of(pieces, layout, function),
+  )
+
+  piece_has(pieces, layout, function)
+  prove is_decoded(decoded, layout, function / piece_functions)
+  first = function / piece_functions * piece_functions
+  starts = layout.starts[first..first + count + 1]
+  prove decoded.start == starts[0]
+    and decoder.are_records(decoded.image, decoded.records, decoded.code, starts, count)
+  prove decoder.holds_code(
+    decoded.image,
+    decoded.records[index],
+    decoded.records[index + 1],
+    decoded.code,
+    starts[index] - starts[0],
+    starts[index + 1] - starts[0],
+  )
+}
+
+proof fn pieces_join(map: CodeMap, image: [u8]) {
+  require make_up(map.pieces, image, map.layout)
+  claim map.is_map_of(image)
+
+  piece_has_record(map.pieces, map.layout, 0)
+  prove every f in 0..map.layout.function_count {
+    meaning.is_record(image, map.record_at(f), map.record_at(f + 1), map.code(f))
+  } by {
+    record_is_real(map, image, f)
+  }
+}

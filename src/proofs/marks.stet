@@ -35,7 +35,7 @@ pub spec fn holds_code(
 }
 
 // A record is the same wherever its bytes are, and so is its code.
-proof fn record_moves(image: [u8], other: [u8], shift: Int, at: Int, end: Int, code: [u8]) {
+pub proof fn record_moves(image: [u8], other: [u8], shift: Int, at: Int, end: Int, code: [u8]) {
   require is_record(image, at, end, code), 0 <= shift, end + shift <= other.size
   require every k in at..end { image[k] == other[k + shift] }
   claim is_record(other, at + shift, end + shift, code)
