@@ -46,3 +46,25 @@ test "a wrong answer from the search would stop the command" {
   expect not accepts(right, "fn main\nenter 0\ntrap\ncall main\nret")
   expect not accepts(right, shown_words: 2)
 }
+
+test "a run whose frames don't force each other would stop the command before it prints" {
+  sim.allow_panics(1)
+  gap_words = each(1, 2)
+  var bytes = List.filled((gap_words + 4) * 4, u8(0))
+  for slot in [0, gap_words + 1] { bytes.store_le32(slot * 4, 0x1000a) }
+  Inputs { map, stack, dump } =
+    Inputs(program.load(assemble("fn main\nenter 0\ncall main\nret")), plain.Stack(bytes))
+  both = Span { block: 0, first: 0, size: 2, linked_slot: none }
+  trail =
+    Frozen.of(Trail { spans: [both, both], blocks: [Block.read(map, stack, dump, 0, 9).words] })
+  route = Route { score: 0, steps: [Step { node: 0, bond: :gap }, Step { node: 1, bond: :gap }] }
+
+  expect trail.blocks[0].addresses.size == 2
+  is_accepted = tasks.isolated(
+    () => Chain(map, stack, trail, route, false).frame_count == 2
+  ) catch tasks.StopReport(_) {
+    false
+  }
+
+  expect is_accepted == (gap_words == 1)
+}
