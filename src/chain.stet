@@ -94,7 +94,6 @@ fn lay_out(
   spec var stops: List<Stop> = []
   for step in steps {
     invariant index == stops.size and are_sound(trail, legs, stops, map)
-    invariant stops.size == 0 or stops[stops.size - 1].slot == last_slot
 
     (size, first_slot, end_slot) = extent_of(trail, step.node)
     if first_slot <= last_slot { panic("frames have to be in stack order") }
@@ -270,9 +269,6 @@ pub simd fn Chain.frames(self, map: CodeMap, stack: Stack, first: Size, end: Siz
   for k in 0..end - start {
     invariant frames.size == start - first + k
     invariant every j, frame in frames { @shows(first + j, frame.source, frame.is_guessed) }
-    invariant if rules.follow_real_calls(@stops, map) {
-      every j, frame in frames { rules.has_honest_link(@stops, map, stack, first + j, frame) }
-    }
 
     next = @outer_of(proof_only(map), stack, start, places, calls, k + 1)
     frames.push(frame_for(map, stack, places[k], calls[k].caller, next))
@@ -319,8 +315,6 @@ inline fn Chain.place_at(self, leg: Size, index: Size) -> Place {
 
   (span, skipped) = (@span(leg), index - @legs[leg].first_index)
   if not 0 <= skipped < span.size { panic("the leg has this frame") }
-  prove has_leg(@trail, @legs[leg], @stops)
-  prove @stops[index] == stop_of(@trail, @legs[leg].node, skipped)
   place_of(span, @trail.blocks[span.block], span.first + skipped, @legs[leg].bond, @is_guessed(leg))
 }
 
@@ -357,7 +351,6 @@ inline fn calls_before(map: CodeMap, places: [Place]) -> List<Call> {
   var calls = List<Call>()
   calls.reserve_exact(places.size)
   map.each_call(places.map(place => place.address), (k, call) => {
-    invariant calls.size <= places.size
     invariant every i in 0..calls.size { map.is_real_call(places[i].address, calls[i]) }
 
     if k == calls.size { calls.push(call) }

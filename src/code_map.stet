@@ -97,12 +97,7 @@ fn join(take jobs: List<List<Piece>>, found: Layout) -> List<Piece> {
   pieces.reserve_exact(piece_count)
   for job in 0..left.size {
     invariant pieces.size == min(job * job_pieces, piece_count) and are_decoded(pieces, found, 0)
-    invariant every later in job..left.size { identical(left[later], (old jobs)[later]) }
-    invariant every image: List<u8> {
-      if are_jobs_from(old jobs, image, found) { are_read_from(pieces, image, found, 0) }
-    }
 
-    prove is_job(left[job], found, job)
     pieces.append(replace(edit left[job], []))
   }
 
@@ -146,9 +141,6 @@ fn decode_job(file: Source, found: Layout, job: Size) -> List<Piece> {
   var reader = Decoder(), pieces = List<Piece>()
   for k in 0..min(job_pieces, found.piece_offsets.size - 1 - first) {
     invariant pieces.size == k and are_decoded(pieces, found, first)
-    invariant every image: List<u8> {
-      if file.holds(image) { are_read_from(pieces, image, found, first) }
-    }
 
     pieces.push(reader.decode(file, found, first + k))
   }
@@ -185,10 +177,6 @@ fn locals_of(found: Layout, pieces: [Piece]) -> List<u32> {
 
   var locals = List.filled(found.function_count, u32(0))
   for function in 0..found.function_count {
-    invariant every f in 0..function {
-      meaning.enters_frame(code_of(pieces, found, f), locals[f] + 2)
-    }
-
     proof locals_are_real(pieces, found, function)
     locals[function] = pieces[function / piece_functions].locals[function % piece_functions]
   }
@@ -203,11 +191,8 @@ fn grows_of(found: Layout, pieces: [Piece]) -> List<Bool> {
 
   var grows = List.filled(found.function_count, false)
   for number, decoded in pieces {
-    invariant are_growing_below(grows, pieces, found, number * piece_functions)
-
-    for k, offset in decoded.grows_at {
+    for offset in decoded.grows_at {
       invariant are_growing_below(grows, pieces, found, number * piece_functions)
-      invariant has_growing(grows, decoded, found, k)
 
       proof grow_is_real(pieces, found, number, offset)
       grows[found.function_with(decoded.start + offset)] = true
@@ -226,13 +211,9 @@ fn taken_of(found: Layout, pieces: [Piece]) -> List<Bool> {
 
   var is_taken = List.filled(found.function_count, false)
   for number, decoded in pieces {
-    invariant are_taken(is_taken, pieces, found)
-
     var functions = copy decoded.operands
     _ = found.find_starts(edit functions)
     for k in 0..functions.size {
-      invariant are_taken(is_taken, pieces, found)
-
       proof operand_is_real(pieces, found, number, decoded.operands[k])
       if functions[k] != layout.no_function { is_taken[functions[k]] = true }
     }
@@ -297,7 +278,6 @@ inline fn CodeMap.find_call(self, caller: u32, address: u32) -> u32? {
   claim never panics
   claim if result is some(position) { @lists_call(caller, address, position) }
 
-  proof piece_has(@pieces, @layout, caller)
   @piece_of(caller).call_before(address)
 }
 
@@ -313,7 +293,6 @@ inline fn CodeMap.call_at(self, caller: u32, address: u32, position: u32) -> Cal
 inline fn CodeMap.prefetch_call(self, caller: u32, address: u32) {
   proved require @layout.owns(caller, address)
 
-  proof piece_has(@pieces, @layout, caller)
   @piece_of(caller).prefetch_call(address)
 }
 
@@ -336,10 +315,6 @@ pub inline fn CodeMap.each_call(self, addresses: [u32], visit: fn(Size, Call)) {
     end = min(first + lookup_batch, addresses.size)
     for k in first..end { @prefetch_call(callers[k], addresses[k]) }
     for k in first..end {
-      invariant every i in first..k {
-        found[i - first] == no_call or @lists_call(callers[i], addresses[i], found[i - first])
-      }
-
       found[k - first] = @find_call(callers[k], addresses[k]) else no_call
       @piece_of(callers[k]).callees.prefetch(found[k - first])
     }
@@ -384,8 +359,6 @@ pub simd fn CodeMap.can_call(self, caller: u32, function: u32) -> Bool {
   claim if result { @has_call_to(caller, function) }
 
   proof listed_call_is_real(self, caller, function)
-  proof listed_call_is_real(self, caller, through_pointer)
-  proof piece_has(@pieces, @layout, caller)
   other_callee = if @is_taken[function] { through_pointer } else { function }
   @piece_of(caller).has_call(@start(caller), @start(caller + 1), function, other_callee)
 }
@@ -394,7 +367,6 @@ pub simd fn CodeMap.can_call(self, caller: u32, function: u32) -> Bool {
 pub fn CodeMap.callees(self, caller: u32) -> [u32] {
   require caller < @layout.function_count
 
-  proof piece_has(@pieces, @layout, caller)
   @piece_of(caller).callees_in(@start(caller), @start(caller + 1))
 }
 

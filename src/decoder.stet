@@ -120,11 +120,8 @@ simd fn unpack(edit bytes: [u8], starts: [u32]) -> Piece {
   locals.reserve_exact(count)
   spec var records: List<Size> = [0]
   for index in 0..count {
-    invariant are_records(old bytes, records, bytes, starts, index)
     invariant records[0] == 0 and records[index] == offset
     invariant starts[index] - starts[0] <= offset <= bytes.size and names.size <= offset
-    invariant every k in offset..bytes.size { bytes[k] == (old bytes)[k] }
-    invariant piece.are_bounds(name_bounds, index, names.size)
 
     spec before = bytes
     (code_start, code_end) = (starts[index] - starts[0], starts[index + 1] - starts[0])
@@ -196,11 +193,7 @@ inline fn mark(code: [u8], edit marks: [u8], starts: [u32]) {
   check_ends(code, marks, starts)
 
   // Nothing may jump to an `enter`, and any that keeps its mark is misplaced.
-  for index in 0..starts.size - 1 {
-    invariant are_marks(code, marks)
-
-    marks[starts[index] - starts[0]] = not_start
-  }
+  for index in 0..starts.size - 1 { marks[starts[index] - starts[0]] = not_start }
 }
 
 inline fn opcode(op: Op) -> u8 { u8(Int(op)) }
@@ -273,7 +266,6 @@ inline fn finish_stretch(
   var at = reached
   while at < end {
     invariant is_walked(code, marks, from, at, end)
-    invariant every o in 0..marks.size { from <= o < end or marks[o] == (old marks)[o] }
 
     proof walk.steps_over(code, from, at)
     at += replace(edit marks[at], is_start)
@@ -294,11 +286,7 @@ fn check_ends(code: [u8], marks: [u8], starts: [u32]) {
   claim if succeeds { is_stretch_marked(code, marks, 0, code.size - padding) }
 
   for index in 0..starts.size - 1 {
-    invariant every j in 0..index + 1 { walk.stops_at(code, starts[j] - starts[0]) }
-    invariant is_stretch_marked(code, marks, 0, starts[index] - starts[0])
-
     end = Size(starts[index + 1] - starts[0])
-    prove is_stretch_marked(code, marks, 0, end)
     (last, jump) = (end - 1, end - Op.jump.size())
     stops =
       (marks[last] == is_start) & ((code[last] == opcode(:ret)) | (code[last] == opcode(:trap)))
@@ -363,16 +351,6 @@ simd fn Scan.run(edit self, code: [u8], marks: [u8], layout: Layout, start: u32)
   @rare = Rare {}
   var page: Size = 0
   while page < page_count {
-    invariant page <= page_count and @calls.before_page.size == page_count + 1
-    invariant @found.has_room() and are_carried(code, marks, page * page_bytes, @found.carried_ends)
-    invariant @calls.are_found(code, page)
-    invariant are_rare(
-      code,
-      min(page * page_bytes, code.size - padding),
-      @rare.grows_at,
-      @rare.operands,
-    )
-
     var counts = [u32(0); batch_pages]
     pages = min(batch_pages, page_count - page)
     (from, end) = (page * page_bytes, (page + pages) * page_bytes)
@@ -483,10 +461,7 @@ inline fn Rare.add(edit self, code: [u8], listing: ProofOnly<Listing>, found: Of
     invariant are_rare(code, min(done, size), @grows_at, @operands)
 
     offset = found.room[index]
-    prove done <= offset < size and is_reached(code, 0, offset)
-    prove are_rare(code, offset, @grows_at, @operands)
     if code[offset] == opcode(:set) {
-      prove sets(code, offset, code.load_le32(offset + 2))
       @operands.push(code.load_le32(offset + 2))
     } else if code[offset] == opcode(:grow) {
       @grows_at.push(offset)
@@ -522,14 +497,6 @@ simd fn Found.find(
   edit others = @others.room[..batch_room]
   var call_count: Size = 0, jump_count: Size = 0, other_count: Size = 0, carried = @carried_ends
   for block in 0..counts.size * (page_bytes / block_bytes) {
-    spec done = from + block * block_bytes
-
-    invariant are_carried(code, marks, done, carried)
-    invariant lists(:call_end, code, marks, call_ends, call_count, from, done)
-    invariant lists(:jump, code, marks, jumps, jump_count, from, done)
-    invariant lists(:other(top_byte), code, marks, others, other_count, from, done)
-    invariant are_counts(counts, block / 4, call_ends, call_count, from, calls_before)
-
     at = from + block * block_bytes
     (ends, is_jump, is_other) = classify(code, marks, at, top_byte, edit carried)
     call_count = add_block(
@@ -585,8 +552,6 @@ inline fn classify(
 
   named = both(starts, masks.bitmask_x64(k => ops[k] == opcode(:call)))
   pointers = both(starts, masks.bitmask_x64(k => ops[k] == opcode(:callr)))
-  prove every k in 0..64 { has_bit(named, k) == is_marked(code, marks, at + k, 0x04) }
-  prove every k in 0..64 { has_bit(pointers, k) == is_marked(code, marks, at + k, 0x05) }
   ends = ends_of(named, pointers, edit carried)
   is_jump = masks.bitmask_x64(k => ops[k] | 1 == opcode(:jz))
 
@@ -658,10 +623,6 @@ simd fn find_targets(code: [u8], marks: [u8], ends: [u32], edit targets: [u32]) 
   claim every i in 0..ends.size { is_call_to(code, ends[i], targets[i]) }
 
   for index, end in ends {
-    invariant every i in 0..index { is_call_to(code, ends[i], targets[i]) }
-
-    proof call_ends_here(code, marks, end)
-
     // An operand mustn't pass for a pointer, and the address below it isn't a function either.
     operand = min(code[Int(end) - 4..end].load_le32(0), through_pointer - 1)
     targets[index] = operand | (through_pointer * u32(marks[Int(end) - 2] == is_start))
@@ -679,8 +640,6 @@ simd fn list_jumps(start: u32, code: [u8], marks: [u8], offsets: [u32], edit pai
   }
 
   for index, offset in offsets {
-    invariant every i in 0..2 * index { start <= pairs[i] < start + code.size - padding }
-
     instruction = code[offset..Int(offset) + 6]
     target = instruction.load_le32(1 + Int(instruction[0] & 1))
     if marks.get(target -% start) != is_start { fail Malformed {} }

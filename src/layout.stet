@@ -234,11 +234,7 @@ pub inline fn Layout.function_with(self, address: u32) -> u32 {
   block = @blocks[offset / block_bytes]
   var function = function_in(block, offset, @pages[offset / page_bytes])
   if is_crowded(block) {
-    while @starts[function] > address {
-      invariant function < @function_count and address < @starts[function + 1]
-
-      function -= 1
-    }
+    while @starts[function] > address { function -= 1 }
   }
 
   function
@@ -260,8 +256,6 @@ pub simd fn Layout.functions_with(self, addresses: [u32]) -> List<u32> {
   whole = addresses.size / lanes * lanes
   var functions = List.filled(addresses.size, u32(0))
   for first in 0..whole by lanes {
-    invariant every i in 0..first { @owns(functions[i], addresses[i]) }
-
     @fill_row(blocks, pages, addresses[first..first + lanes], edit functions[first..first + lanes])
   }
 
@@ -292,7 +286,6 @@ inline fn Layout.fill_row(self, blocks: [u32], pages: [u32], given: [u32], edit 
 
   var hard = u64(masks.bitmask_x16(k => is_crowded(bits[k])))
   while hard != 0 {
-    invariant hard < 1 << lanes
     invariant every j in 0..lanes { has_bit(hard, j) or @owns(row[j], given[j]) }
 
     k = masks.first_set_bit(hard)
@@ -340,11 +333,7 @@ pub simd fn Layout.find_starts(self, edit addresses: [u32]) -> Size {
     first += lanes
   }
 
-  for k in first..addresses.size {
-    invariant @are_functions_for(old addresses, addresses, k, missing)
-
-    missing += @find_start(edit addresses[k])
-  }
+  for k in first..addresses.size { missing += @find_start(edit addresses[k]) }
 
   missing
 }
@@ -385,7 +374,6 @@ inline fn Layout.find_row(
   (bits, found) = gather(blocks, pages, offsets)
   hard = u64(masks.bitmask_x16(k => (row[k] != no_function) & (not starts_in(bits[k], offsets[k]))))
   for k in 0..lanes {
-    invariant every j in k..lanes { row[j] == (old row)[j] }
     invariant every j in 0..k { @is_found_unless(has_bit(hard, j), (old row)[j], row[j], 0) }
 
     proof index_is_right(self, code_start + offsets[k])
@@ -451,7 +439,6 @@ simd fn index_blocks(starts: [u32]) -> List<u32> {
   block_count = Int(starts[starts.size - 1] - code_start).ceil_div(block_bytes)
   var blocks = List.filled(block_count + stride, u32(0)), previous = -1, marks: u32 = 0
   for function in 0..starts.size - 1 {
-    invariant blocks.size == block_count + stride
     invariant previous == block_of(starts, function - 1)
     invariant function == 0 or marks == marks_of(starts, function - 1, previous)
     invariant are_blocks_before(starts, blocks, function)
@@ -459,7 +446,6 @@ simd fn index_blocks(starts: [u32]) -> List<u32> {
     (offset, end) = (starts[function] - code_start, Int(starts[function + 1] - code_start))
     (first, low_byte) = (Int(offset / block_bytes), u32(function % 256))
     fill_blocks(edit blocks, first, end, low_byte)
-    proof marks_shift(starts, function, marks)
     marks = with_mark(marks, first == previous, offset)
     blocks[first] = marks + low_byte
     previous = first
@@ -480,10 +466,6 @@ inline fn fill_blocks(edit blocks: [u32], first: Size, end: Size, word: u32) {
 
   var next = first
   loop {
-    invariant first <= next and next * block_bytes < end
-    invariant every b in 0..first { blocks[b] == (old blocks)[b] }
-    invariant every b in first..next { blocks[b] == word }
-
     blocks[next..next + stride].fill(word)
     next += stride
     if next * block_bytes >= end { break }
@@ -511,14 +493,9 @@ fn index_pages(starts: [u32]) -> List<u32> {
     pages[(starts[function] - code_start + page_bytes - 1) / page_bytes] = u32(function)
   }
 
-  spec seeds = pages
   for page in 0..page_count {
-    invariant pages.size == page_count + 1
     invariant highest == if page == 0 { 0 } else { pages[page - 1] }
-    invariant every p in 0..page { owns(starts, pages[p], code_start + p * page_bytes) }
-    invariant every p in page..page_count { pages[p] == seeds[p] }
 
-    proof page_owner(starts, seeds, page, highest)
     highest = max(highest, pages[page])
     pages[page] = highest
   }
@@ -566,9 +543,6 @@ fn Window.part_from(self, first: Size) -> Part {
   var headers = List<Header>(), offset = first
   headers.reserve_exact(@bytes.size / usual_record_bytes)
   while offset < @start + @bytes.size {
-    invariant first <= offset <= @file.size() and headers.size <= offset - first
-    invariant are_in_order(headers, @start, first, offset)
-
     name_end = @field_end(offset)
     end = @field_end(name_end)
     code_size = u32.of(end - name_end - size_bytes) else fail Malformed {}

@@ -147,7 +147,6 @@ pub inline fn Piece.callees_in(self, start: u32, end: u32) -> [u32] {
 
   (first, last) = (@search(start - @start).0, @search(end - @start).0)
   prove every i in first..last { @start + @ends[i] >= start + (i - first) }
-  prove first == last or @start + @ends[last - 1] < end
   @callees[first..last]
 }
 

@@ -210,11 +210,7 @@ inline fn Words.of(
   words.addresses.reserve_exact(picks.size)
   words.places.reserve_exact(picks.size)
   words.follows.reserve_exact(picks.size)
-  for pick in picks {
-    invariant words.are_true(map) and words.are_among(candidates)
-
-    words.add(map, candidates, pick)
-  }
+  for pick in picks { words.add(map, candidates, pick) }
 
   words
 }

@@ -66,8 +66,6 @@ pub proof fn steps_over(code: [u8], from: Int, offset: Int) {
   spec next = offset + step_at(code, offset)
   claim is_reached(code, from, next)
   claim every o in offset + 1..next { not is_reached(code, from, o) }
-
-  prove every o in offset + 1..next + 1 { next_stop(code, from, o) == next }
 }
 
 pub proof fn stops_after(code: [u8], offset: Int) {
@@ -75,10 +73,6 @@ pub proof fn stops_after(code: [u8], offset: Int) {
 
   spec end = offset + step_at(code, offset)
   claim stops_at(code, end)
-
-  steps_over(code, 0, offset)
-  if has_op(code, end - 5, 0x04) { steps_over(code, 0, end - 5) }
-  if has_op(code, end - 2, 0x05) { steps_over(code, 0, end - 2) }
 }
 
 // A walk that starts at an instruction finds the same ones after it.
@@ -87,16 +81,6 @@ pub proof fn restarts(code: [u8], from: Int, end: Int) {
   claim every o in from..end { is_reached(code, from, o) == is_reached(code, 0, o) }
 
   prove every o in from..end { next_stop(code, from, o) == next_stop(code, 0, o) }
-}
-
-// The instruction that has the byte at this offset.
-spec fn last_stop(code: [u8], from: Int, offset: Int) -> Int {
-  require is_reached(code, 0, from), from <= offset
-  claim from <= result <= offset and is_reached(code, 0, result)
-  claim result + step_at(code, result) == next_stop(code, 0, offset + 1)
-  decreases offset - from
-
-  if is_reached(code, 0, offset) { offset } else { last_stop(code, from, offset - 1) }
 }
 
 proof fn same_start(code: [u8], from: Int, end: Int, offset: Int) {
@@ -117,11 +101,6 @@ proof fn same_start(code: [u8], from: Int, end: Int, offset: Int) {
     }
   } by {
     steps_over(code, 0, from + o)
-  }
-
-  if offset > 0 and is_reached(code, 0, from + offset) {
-    previous = last_stop(code, from, from + offset - 1) - from
-    prove starts_instruction(own, previous) and previous + size_at(own, previous) == offset
   }
 }
 

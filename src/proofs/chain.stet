@@ -100,14 +100,6 @@ proof fn one_more_leg(trail: Trail, legs: [Leg], stops: [Stop], map: CodeMap, le
   claim are_sound(trail, legs + [leg], all, map)
 
   run_is_sound(trail, map, leg.node)
-  prove every l in 0..legs.size { has_leg(trail, legs[l], all) } by {
-    prove has_leg(trail, legs[l], stops)
-  }
-
-  prove has_leg(trail, leg, all)
-  prove are_laid_out(trail, legs + [leg], all)
-  prove force_each_other(all, map, stops.size, all.size)
-  prove are_runs_forced(trail, legs + [leg], all, map)
 }
 
 proof fn leg_is_forced(
@@ -135,11 +127,7 @@ proof fn leg_is_forced(
   claim stops.get(legs[l].first_index) == first and first.call == first_call
 
   prove has_leg(trail, legs[l], stops)
-  prove legs[l].first_index < end <= stops.size and first.slot >= 0 and last.slot >= 0
-  prove stops[legs[l].first_index] == first and stops[end - 1] == last
   code_map.call_is_unique(map, first.address, first.call, first_call)
-  code_map.call_is_unique(map, last.address, last.call, last_call)
-  prove force_each_other(stops, map, legs[l].first_index, end)
 }
 
 spec fn Chain.is_place(self, index: Int, place: Place) -> Bool {

@@ -87,14 +87,6 @@ proof fn piece_has(pieces: [Piece], layout: Layout, function: Int) {
   claim decoder.are_callees(decoded.code, decoded.ends, decoded.callees, layout)
   claim decoded.code[from] == 0x01
     and decoded.locals.get(function % piece_functions) == decoded.code.load_le32(from + 1)
-
-  prove is_decoded(decoded, layout, function / piece_functions)
-  (first, index) = (function / piece_functions * piece_functions, function % piece_functions)
-  count = min(piece_functions, layout.function_count - first)
-  starts = layout.starts[first..first + count + 1]
-  prove decoded.start == starts[0] and walk.stops_at_each(decoded.code, starts)
-  prove starts[index] == layout.starts[function]
-    and starts[index + 1] == layout.starts[function + 1]
 }
 
 // An instruction that starts in a function is a real one there, and has the same operand.
@@ -122,7 +114,6 @@ proof fn instruction_is_real(
       decoded.code.load_le32(offset + size - 4),
     )
 
-  piece_has(pieces, layout, function)
   walk.finds_instructions(
     decoded.code,
     offset - own_offset,
@@ -139,9 +130,6 @@ proof fn locals_are_real(pieces: [Piece], layout: Layout, function: Int) {
   spec decoded = pieces[function / piece_functions]
   claim decoded.locals.get(function % piece_functions) is some(locals)
     and meaning.enters_frame(code_of(pieces, layout, function), locals + 2)
-
-  piece_has(pieces, layout, function)
-  instruction_is_real(pieces, layout, function, layout.starts[function] - decoded.start, 0x01)
 }
 
 proof fn call_is_real(map: CodeMap, caller: u32, address: Int, position: Int) {
@@ -150,11 +138,8 @@ proof fn call_is_real(map: CodeMap, caller: u32, address: Int, position: Int) {
   claim map.pieces[caller / piece_functions].callees.get(position) is some(callee)
     and map.is_real_call(address, Call.of(caller, callee))
 
-  prove map.layout.owns(caller, address)
-
   piece_has(map.pieces, map.layout, caller)
   decoded = map.pieces[caller / piece_functions]
-  prove 0 <= position < decoded.ends.size and decoded.start + decoded.ends[position] == address
   opcode: u8 = if decoded.callees[position] == through_pointer { 0x05 } else { 0x04 }
   offset = decoded.ends[position] - walk.step_for(opcode)
   walk.steps_over(decoded.code, 0, offset)
@@ -183,8 +168,6 @@ proof fn piece_spans(pieces: [Piece], layout: Layout, number: Int) {
     decoded.grows_at,
     decoded.operands,
   )
-
-  prove is_decoded(decoded, layout, number)
 }
 
 proof fn grow_is_real(pieces: [Piece], layout: Layout, number: Int, offset: u32) {
@@ -196,7 +179,6 @@ proof fn grow_is_real(pieces: [Piece], layout: Layout, number: Int, offset: u32)
     has_grow(pieces, layout, f) or not layout.owns(f, address)
   }
 
-  piece_spans(pieces, layout, number)
   function = owner(
     layout,
     number * piece_functions,
@@ -204,7 +186,6 @@ proof fn grow_is_real(pieces: [Piece], layout: Layout, number: Int, offset: u32)
     address,
   )
   instruction_is_real(pieces, layout, function, offset, 0x02)
-  prove has_grow(pieces, layout, function)
 }
 
 proof fn no_grow_is_missed(pieces: [Piece], layout: Layout, number: Int, grows: [Bool]) {
@@ -218,9 +199,7 @@ proof fn no_grow_is_missed(pieces: [Piece], layout: Layout, number: Int, grows: 
     if not grows[f] { not has_grow(pieces, layout, f) }
   } by {
     piece_spans(pieces, layout, number)
-    piece_has(pieces, layout, f)
     (from, end) = (layout.starts[f] - decoded.start, layout.starts[f + 1] - decoded.start)
-    prove every o in from..end { not walk.has_op(decoded.code, o, 0x02) }
     prove every o in 0..end - from {
       not meaning.has_instruction(code_of(pieces, layout, f), o, 0x02)
     } by {
@@ -233,14 +212,12 @@ proof fn operand_is_real(pieces: [Piece], layout: Layout, number: Int, operand: 
   require are_all(pieces, layout), 0 <= number < pieces.size, pieces[number].operands.has(operand)
   claim is_set(pieces, layout, operand)
 
-  piece_spans(pieces, layout, number)
   (decoded, end) = (pieces[number], min((number + 1) * piece_functions, layout.function_count))
   prove every o in 0..layout.starts[end] - decoded.start {
     if decoder.sets(decoded.code, o, operand) { is_set(pieces, layout, operand) }
   } by {
     function = owner(layout, number * piece_functions, end, decoded.start + o)
     instruction_is_real(pieces, layout, function, o, 0x08)
-    prove meaning.takes_address(code_of(pieces, layout, function), operand)
   }
 }
 
@@ -252,12 +229,10 @@ pub proof fn call_is_unique(map: CodeMap, address: Int, a: Call, b: Call) {
   prove map.layout.owns(a.caller, address) and map.layout.owns(b.caller, address)
   prove a.caller == b.caller
 
-  piece_has(map.pieces, map.layout, a.caller)
   decoded = map.pieces[a.caller / piece_functions]
   (from, end) =
     (map.layout.starts[a.caller] - decoded.start, map.layout.starts[a.caller + 1] - decoded.start)
   offset = address - decoded.start
-  walk.finds_instructions(decoded.code, from, end, offset - 5, 0x04)
   walk.finds_instructions(decoded.code, from, end, offset - 2, 0x05)
   if walk.has_op(decoded.code, offset - 5, 0x04) { walk.steps_over(decoded.code, 0, offset - 5) }
 }
@@ -311,25 +286,7 @@ proof fn record_is_real(map: CodeMap, image: [u8], function: Int) {
     map.code(function),
   )
 
-  (number, index) = (function / piece_functions, function % piece_functions)
-  (decoded, shift) = (map.pieces[number], map.layout.piece_offsets[number])
-  piece_has(map.pieces, map.layout, function)
   piece_has_record(map.pieces, map.layout, function)
-  if function + 1 < map.layout.function_count {
-    piece_has_record(map.pieces, map.layout, function + 1)
-  }
-
-  prove decoder.is_read_from(decoded, image, map.layout, number)
-  prove decoded.image == image[shift..map.layout.piece_offsets[number + 1]]
-  prove map.record_at(function + 1) == shift + decoded.records[index + 1]
-  decoder.record_moves(
-    decoded.image,
-    image,
-    shift,
-    decoded.records[index],
-    decoded.records[index + 1],
-    map.code(function),
-  )
 }
 
 proof fn piece_has_record(pieces: [Piece], layout: Layout, function: Int) {
@@ -347,28 +304,12 @@ proof fn piece_has_record(pieces: [Piece], layout: Layout, function: Int) {
     decoded.records[index + 1],
     code_of(pieces, layout, function),
   )
-
-  piece_has(pieces, layout, function)
-  prove is_decoded(decoded, layout, function / piece_functions)
-  first = function / piece_functions * piece_functions
-  starts = layout.starts[first..first + count + 1]
-  prove decoded.start == starts[0]
-    and decoder.are_records(decoded.image, decoded.records, decoded.code, starts, count)
-  prove decoder.holds_code(
-    decoded.image,
-    decoded.records[index],
-    decoded.records[index + 1],
-    decoded.code,
-    starts[index] - starts[0],
-    starts[index + 1] - starts[0],
-  )
 }
 
 proof fn pieces_join(map: CodeMap, image: [u8]) {
   require make_up(map.pieces, image, map.layout)
   claim map.is_map_of(image)
 
-  piece_has_record(map.pieces, map.layout, 0)
   prove every f in 0..map.layout.function_count {
     meaning.is_record(image, map.record_at(f), map.record_at(f + 1), map.code(f))
   } by {

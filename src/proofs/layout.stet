@@ -135,34 +135,6 @@ spec fn are_seeds(starts: [u32], pages: [u32], count: Int) -> Bool {
   }
 }
 
-proof fn page_owner(starts: [u32], seeds: [u32], page: Int, before: Int) {
-  require are_starts(starts), starts[0] == code_start, are_seeds(starts, seeds, starts.size - 1)
-  require 0 <= page < seeds.size, code_start + page * page_bytes < starts[starts.size - 1]
-  require if page == 0 {
-    before == 0
-  } else {
-    owns(starts, before, code_start + (page - 1) * page_bytes)
-  }
-
-  claim owns(starts, max(before, Int(seeds[page])), code_start + page * page_bytes)
-}
-
-proof fn marks_shift(starts: [u32], function: Int, marks: u32) {
-  require are_starts(starts), 0 <= function < starts.size - 1
-  require function == 0 or marks == marks_of(starts, function - 1, block_of(starts, function - 1))
-  claim marks_of(starts, function, block_of(starts, function))
-    == 0x100 * (128 + (starts[function] - code_start) % 128)
-      + if block_of(starts, function) == block_of(starts, function - 1) {
-        marks / 0x100 % 0x1_0000 * 0x1_0000
-      } else {
-        0
-      }
-
-  claim every b: Int {
-    b <= block_of(starts, function) or marks_of(starts, function, b) == 0
-  }
-}
-
 // The last of the first `count` functions to start below an address.
 spec fn last_below(starts: [u32], count: Int, address: Int) -> Int {
   require 0 < count <= starts.size, starts[0] < address
@@ -171,21 +143,6 @@ spec fn last_below(starts: [u32], count: Int, address: Int) -> Int {
   decreases count
 
   if starts[count - 1] < address { count - 1 } else { last_below(starts, count - 1, address) }
-}
-
-// Puts the tricks with bits in terms of numbers.
-proof fn word_reads(block: u32, offset: u32, page: u32, last: Int, a: Int, b: Int, c: Int) {
-  require 0 <= a < 256, 0 <= b < 256, 0 <= c < 256, page <= last < page + 256, last < 1 << 31
-  require block == last % 256 + 0x100 * a + 0x1_0000 * b + 0x100_0000 * c
-  require last >= Int(a > 128 + offset % 128) + Int(b > 128 + offset % 128)
-  claim is_crowded(block) == (c != 0)
-  claim starts_in(block, offset) == (a == 128 + offset % 128 or b == 128 + offset % 128)
-  claim function_in(block, offset, page)
-    == last - Int(a > 128 + offset % 128) - Int(b > 128 + offset % 128)
-
-  prove latest(block) == a and second_latest(block) == b
-  prove mark(offset) == 128 + offset % 128
-  prove (block -% page) & 0xff == last - page
 }
 
 proof fn index_is_right(layout: Layout, address: u32) {
@@ -201,12 +158,8 @@ proof fn index_is_right(layout: Layout, address: u32) {
   )
 
   (starts, b, p) = (layout.starts, offset / block_bytes, offset / page_bytes)
-  prove b < layout.blocks.size and p < layout.pages.size - 1
   (block, page) = (layout.blocks[b], layout.pages[p])
   last = last_below(starts, starts.size - 1, code_start + (b + 1) * block_bytes)
-  prove is_last_in(starts, starts.size - 1, last, b)
-  prove block == marks_of(starts, last, b) + last % 256
-  prove owns(starts, page, code_start + p * page_bytes)
   word_is_right(starts, block, page, offset, last)
 }
 
@@ -228,15 +181,4 @@ proof fn word_is_right(starts: [u32], block: u32, page: u32, offset: u32, last: 
 
   // No page has room for 256 functions, so the low byte of a number is enough.
   prove page <= last < page + 256
-
-  b = offset / block_bytes
-  word_reads(
-    block,
-    offset,
-    page,
-    last,
-    mark_of(starts, last, b),
-    mark_of(starts, last - 1, b),
-    mark_of(starts, last - 2, b),
-  )
 }

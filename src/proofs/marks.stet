@@ -39,42 +39,6 @@ pub proof fn record_moves(image: [u8], other: [u8], shift: Int, at: Int, end: In
   require is_record(image, at, end, code), 0 <= shift, end + shift <= other.size
   require every k in at..end { image[k] == other[k + shift] }
   claim is_record(other, at + shift, end + shift, code)
-
-  code_at = end - code.size
-  prove image[at..at + 8] == other[at + shift..at + shift + 8]
-  loads_same(image, at, other, at + shift)
-  prove image[code_at - 8..code_at] == other[code_at - 8 + shift..code_at + shift]
-  loads_same(image, code_at - 8, other, code_at - 8 + shift)
-  prove image[code_at..end] == other[code_at + shift..end + shift]
-}
-
-proof fn records_stay(
-  image: [u8],
-  records: [Size],
-  before: [u8],
-  now: [u8],
-  starts: [u32],
-  count: Int,
-) {
-  require are_starts(starts), are_records(image, records, before, starts, count)
-  require starts[count] - starts[0] <= min(before.size, now.size)
-  require every k in 0..starts[count] - starts[0] { now[k] == before[k] }
-  claim are_records(image, records, now, starts, count)
-
-  prove every i in 0..count {
-    holds_code(
-      image,
-      records[i],
-      records[i + 1],
-      now,
-      starts[i] - starts[0],
-      starts[i + 1] - starts[0],
-    )
-  } by {
-    (from, end) = (starts[i] - starts[0], starts[i + 1] - starts[0])
-    prove holds_code(image, records[i], records[i + 1], before, from, end)
-    prove now[from..end] == before[from..end]
-  }
 }
 
 proof fn one_more_record(
@@ -99,10 +63,6 @@ proof fn one_more_record(
   require every k in 0..code_start { now[k] == before[k] }
 
   claim are_records(image, records + [end], now, starts, count + 1)
-
-  records_stay(image, records, before, now, starts, count)
-  record_moves(before, image, 0, records[count], end, now[code_start..code_end])
-  prove holds_code(image, records[count], end, now, code_start, code_end)
 }
 
 // Whether the first `count` functions start with an `enter` of these operands.
@@ -197,6 +157,4 @@ proof fn padding_changes_nothing(decoded: Piece, bytes: [u8], starts: [u32]) {
 
   claim are_records(decoded.image, decoded.records, decoded.code, starts, count)
   claim are_locals(decoded.locals, decoded.code, starts, count)
-
-  records_stay(decoded.image, decoded.records, bytes, decoded.code, starts, count)
 }

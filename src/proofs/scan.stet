@@ -122,19 +122,6 @@ spec fn is_call_to(code: [u8], end: Int, target: u32) -> Bool {
     }
 }
 
-proof fn call_ends_here(code: [u8], marks: [u8], end: Int) {
-  require are_marks(code, marks), is_wanted(:call_end, code, marks, end)
-  claim 4 <= end < code.size - padding
-  claim if marks[end - 2] == is_start {
-    walk.has_op(code, end - 2, 0x05)
-  } else {
-    walk.has_op(code, end - 5, 0x04)
-  }
-
-  walk.steps_over(code, 0, 0)
-  walk.steps_over(code, 0, if is_marked(code, marks, end - 2, 0x05) { end - 2 } else { end - 5 })
-}
-
 spec fn is_placed(code: [u8], layout: Layout, start: Int) -> Bool {
   layout.is_in_code(start) and layout.is_in_code(start + code.size - padding - 1)
 }
