@@ -136,6 +136,30 @@ test "a pc that can't be right is ignored, with the reason" with scenarios {
   })
 }
 
+test "a call to an address that the program computed is a gap, with the frames below it"
+    with scenarios {
+  source = "fn main,enter 0,set r0 0x10013,add r0 1,callr r0,ret,"
+    + "fn f,enter 1,call g,ret,fn g,enter 0,trap"
+  expected = """
+    Screened 7 words, and found 2 addresses after a call.
+
+    Best chain, innermost first (score 8, passing over 0 leftovers):
+    #0 g+0x5  crashed at 0x00010024
+        | the call names g; its 2-word frame fits exactly; the frame link agrees
+    #1 f+0xa  return address 0x0001001e at 0x7fffffe8
+        : GAP: the code supports no link here; the next call is through a pointer
+    #2 main+0x13  return address 0x00010013 at 0x7ffffff4
+        | the machine starts in main; its 2-word frame fits exactly; the frame link agrees
+    base of the stack
+
+    There are no close alternatives.
+    """
+  with_tool(() => {
+    write_crash(source.replace(",", "\n"))
+    expect run_command("trace image stack --pc 0x10024 --fp 0x7fffffe4") == printed(expected)
+  })
+}
+
 test "a dump that stops short of the top is placed by sp" with scenarios {
   expected = """
     Screened 5 words, and found 1 address after a call.
