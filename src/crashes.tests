@@ -8,10 +8,17 @@ import ./program { Program }
 import ./plain/stack { Stack }
 
 pub data Crash { program: Program, stack: Stack, live_slots: List<Size> }
-pub data Shape { functions: Size, max_locals: Size, max_calls: Size }
+
+pub data Shape {
+  functions: Size,
+  max_locals: Size,
+  max_calls: Size,
+  computes_addresses: Bool = false,  // If so, the code can't support some of the true links.
+}
 
 pub const small = Shape { functions: 4, max_locals: 5, max_calls: 9 }
 pub const large = Shape { functions: 12, max_locals: 30, max_calls: 80 }
+pub const computing = Shape { ..large, computes_addresses: true }
 
 pub fn generate(edit rng: Rng, shape: Shape) -> Crash { run(random_source(edit rng, shape)) }
 
@@ -41,7 +48,7 @@ fn random_source(edit rng: Rng, shape: Shape) -> Text {
   var source = ""
   for function in 0..shape.functions {
     locals = rng.below(if rng.chance(0.3) { shape.max_locals + 1 } else { 3 })
-    source.add("fn f{function}\nenter {locals}\n")
+    source.add("fn f{function}\nenter {locals}\nentered{function}:\n")
     if function == 0 {
       source.add("set r1 {2 + rng.below(shape.max_calls)}\nset r2 5\n")
     }
@@ -53,7 +60,7 @@ fn random_source(edit rng: Rng, shape: Shape) -> Text {
       }
 
       callee = 1 + rng.below(shape.functions - 1)
-      call = if rng.chance(0.2) { "set r0 f{callee}\ncallr r0\n" } else { "call f{callee}\n" }
+      call = random_call(edit rng, shape, callee)
       skip = "skip{function}_{step}"
       source.add(
         if callee > function { call } else { "jz r2 {skip}\nadd r2 0xffffffff\n{call}{skip}:\n" }
@@ -65,6 +72,14 @@ fn random_source(edit rng: Rng, shape: Shape) -> Text {
   }
 
   source
+}
+
+fn random_call(edit rng: Rng, shape: Shape, callee: Size) -> Text {
+  if shape.computes_addresses and rng.chance(0.3) {
+    return "set r0 entered{callee}\nadd r0 0xfffffffb\ncallr r0\n"
+  }
+
+  if rng.chance(0.2) { "set r0 f{callee}\ncallr r0\n" } else { "call f{callee}\n" }
 }
 
 // An ordinary backtrace, which returns the slot of each return address.
@@ -101,6 +116,18 @@ pub fn Crash.damaged(self, edit rng: Rng, filler: Filler) -> Stack {
   if rng.chance(0.7) { dump.pc = @stack.pc }
   if rng.chance(0.5) { dump.fp = @stack.fp }
   dump
+}
+
+// Loses the top of a dump.
+pub fn cut_short(dump: Stack, edit rng: Rng) -> Stack {
+  var rest = Stack(dump.bytes[..4 * (1 + rng.below(dump.word_count()))], u32(dump.sp))
+  (rest.pc, rest.fp) = (dump.pc, dump.fp)
+  rest
+}
+
+// The slots of the live return addresses that a damaged dump still has.
+pub fn Crash.surviving_slots(self, dump: Stack) -> List<Size> {
+  @live_slots.filter(slot => slot < dump.word_count() and dump.word(slot) == @stack.word(slot))
 }
 
 // A stack on which many frames end at the same few slots, and many lost frames would start there.

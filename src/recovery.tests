@@ -50,6 +50,18 @@ test "a frame with no mark was really live, whatever junk is written" (seed: u32
   }
 }
 
+test "the true pc is never ignored, however the program makes its calls" (seed: u32) {
+  var rng = random.new(seed)
+  crash = crashes.generate(edit rng, crashes.computing)
+  damaged = crash.damaged(edit rng, :junk)
+  for dump in [crash.stack, damaged, crashes.cut_short(damaged, edit rng)] {
+    for shown in recovered(crash.program, dump, 3).chains {
+      if dump.pc is some(pc) { expect shown.frames.first()?.source == :crash(pc) }
+      expect slots_of(shown, frame => not frame.is_guessed).all(slot => crash.live_slots.has(slot))
+    }
+  }
+}
+
 test "there's always a chain, and the alternatives follow in order" (seed: u32, filler: Filler) {
   var rng = random.new(seed)
   crash = crashes.generate(edit rng, crashes.large)
@@ -70,7 +82,7 @@ test "nearly all surviving frames are found, and few leftovers are" {
     dump = crash.damaged(edit rng, :junk)
     found = recovered(crash.program, dump, 0)
     slots = slots_of(found.chains[0], _ => true)
-    surviving += crash.live_slots.count(slot => dump.word(slot) == crash.stack.word(slot))
+    surviving += crash.surviving_slots(dump).size
     proposed += slots.size
     right += slots.count(slot => crash.live_slots.has(slot))
     candidates += found.candidate_count

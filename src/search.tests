@@ -90,6 +90,10 @@ fn every_score(steps: [List<Int?>]) -> List<Int> {
   scores.filter_map(score => score).sorted().reversed()
 }
 
+fn nodes_at(slots: [Size], candidates: [plain_screen.Candidate]) -> List<Int> {
+  slots.map(slot => 1 + (candidates.find_where(each => each.slot == slot) else panic("invented")))
+}
+
 fn check_against_model(loaded: Program, stack: plain_stack.Stack, count: Size, block_words: Size) {
   candidates = plain_screen.screen(loaded, stack)
   steps = model_steps(loaded, stack, candidates)
@@ -98,10 +102,7 @@ fn check_against_model(loaded: Program, stack: plain_stack.Stack, count: Size, b
   // Trying every chain takes exponential time, so it only checks the model on the smaller crashes.
   if candidates.size <= 11 { expect ranked == every_score(steps).first_items(count) }
 
-  chains = chosen_slots(loaded, stack, count, block_words).map(chain => chain.map(slot => {
-    1 + (candidates.find_where(each => each.slot == slot) else panic("invented"))
-  }))
-
+  chains = chosen_slots(loaded, stack, count, block_words).map(slots => nodes_at(slots, candidates))
   expect chains.map(nodes => model_score(steps, nodes) else panic("forbidden"))
     == ranked.filter(score => score >= ranked[0] - link.close_margin)
   expect Set.of(chains).size == chains.size
@@ -146,4 +147,17 @@ test "an undamaged stack gives the true chain, and no other" (seed: u32) {
   var rng = random.new(seed)
   crash = crashes.generate(edit rng, crashes.large)
   expect chosen_slots(crash.program, crash.stack, 5, 100) == [crash.live_slots]
+}
+
+// The other tests hold the search to the model's rules. This one holds those rules to the machine.
+test "no rule forbids what's left of the true chain" (seed: u32) {
+  var rng = random.new(seed)
+  crash = crashes.generate(edit rng, crashes.computing)
+  damaged = crash.damaged(edit rng, :junk)
+  for dump in [crash.stack, damaged, crashes.cut_short(damaged, edit rng)] {
+    candidates = plain_screen.screen(crash.program, dump)
+    nodes = nodes_at(crash.surviving_slots(dump), candidates)
+    expect model_score(model_steps(crash.program, dump, candidates), nodes) is not none
+    check_against_model(crash.program, dump, 1 + rng.below(8), 1 + rng.below(400))
+  }
 }
