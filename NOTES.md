@@ -19,7 +19,8 @@
 
 ## Other rules
 - A call through a pointer only supports a function whose address appears in a `set`. If the program
-  computes an address some other way, that link is a gap.
+  computes an address some other way, that link is a gap. A few frames between two such gaps may be
+  passed over as leftovers.
 - One lost frame is guessed between frames of fixed size. Two in a row, or one that can grow or is
   just above one that can, leave a gap.
 - A `--pc` that isn't at an instruction, or whose frame contradicts those that the base forces, is

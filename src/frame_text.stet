@@ -104,7 +104,7 @@ inline fn put_name(edit out: [u8], edit at: Size, map: CodeMap, function: u32) {
 // The rest are rare enough to be built as texts.
 fn bridge_text(map: CodeMap, stack: Stack, frame: Frame, middle: u32, number: Size) -> Text {
   (inner, lost) = (name(map, frame.function), name(map, middle))
-  lost_at = address_text(stack.address_of(frame.next.slot_below_callee(map)))
+  lost_at = address_text(stack.address_of(frame.next.highest_unlinked_end(map)))
   call = if frame.next.slot == stack.base_slot() {
     "the machine starts in"
   } else {

@@ -1,5 +1,4 @@
 // Judges whether a return address can belong to a frame below it, and scores the evidence.
-import ./machine
 import ./code_map { CodeMap }
 import ./program { Callee }
 import ./screen { Candidate }
@@ -65,11 +64,13 @@ pub fn Outer.of_base(stack: Stack) -> Outer {
   Outer { slot: stack.base_slot(), callee: :named(program.entry_function) }
 }
 
-// The highest slot that's below the callee's frame. It's negative if that frame reaches sp.
-pub fn Outer.slot_below_callee(self, map: CodeMap) -> Int {
-  @slot - match @callee {
-    :named(function) => map.frame_words(function)
-    :pointer => machine.frame_overhead
+// The highest slot where a frame can end, if it has no supported link to this call. A named callee
+// is then missing, and needs room, which may reach below sp. But a pointer needs none, since the
+// program may have computed the address of that very frame's function.
+pub fn Outer.highest_unlinked_end(self, map: CodeMap) -> Int {
+  match @callee {
+    :named(function) => @slot - map.frame_words(function)
+    :pointer => @slot
   }
 }
 

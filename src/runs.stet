@@ -16,7 +16,7 @@ import ./stack { Stack }
 pub const max_block_words = 1 << 15
 
 // How a path can come to a run. A flag may be set needlessly, in a crowd or at a block's edge.
-pub data Entrance { outer: Outer, slot_below_callee: Int, may_grow: Bool, may_bridge: Bool }
+pub data Entrance { outer: Outer, highest_unlinked_end: Int, may_grow: Bool, may_bridge: Bool }
 
 // How a path can leave a run, from this slot on.
 pub data Exit { slot: u32, function: u32, way: Way }
@@ -178,7 +178,7 @@ simd fn find_runs(
     runs.push(Run {
       entrance: Entrance {
         outer,
-        slot_below_callee: outer.slot_below_callee(map),
+        highest_unlinked_end: outer.highest_unlinked_end(map),
         may_grow: tie.callee_may_grow,
         may_bridge: tie.may_bridge_in,
       },

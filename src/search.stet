@@ -4,7 +4,7 @@
 // to a node, and scores the sum of its links. Two rules keep leftovers out, however well they'd
 // score:
 // - A path can't use a node without the link that the node forces, on either side.
-// - Frames can't overlap, so a gap needs room for the frames at both of its ends.
+// - Frames can't overlap, so a gap needs room for the frame below it, and for a named callee.
 //
 // Each node keeps its few best paths. It doesn't try every node below it, since a frame of fixed
 // size can only link to one slot, and the rest are summed up in running rankings.
@@ -123,7 +123,7 @@ type Sweep {
   growing_by_name: Map<u32, Ranking> = Map(),
   growing_by_pointer: Ranking = Ranking.empty(),
 
-  // The paths that a gap can follow. A gap has to leave room for its callee, so it needs this
+  // The paths that a gap can follow. A gap has to leave room for a named callee, so it needs this
   // ranking as it was at a lower slot.
   before_gap: Ranking = Ranking.empty(),
   gap_snapshots: List<GapSnapshot> = [],
@@ -245,7 +245,7 @@ inline fn Sweep.arrive(
   // margin, so that one isn't kept.
   best_by_gap = Int(@before_gap.best) + Link.gap.score()
   if best_by_gap < needed or paths.outclasses(best_by_gap) { return paths }
-  @rankings.merge(paths, follow(@paths_before_gap(entrance.slot_below_callee), :gap))
+  @rankings.merge(paths, follow(@paths_before_gap(entrance.highest_unlinked_end), :gap))
 }
 
 // No frame link confirms these, or it would have forced them.
@@ -273,7 +273,7 @@ inline fn Sweep.add_bridges(
   if map.can_grow(middle) { return paths }
 
   bridge = Link.bridged(middle)
-  (lost_slot, least) = (entrance.slot_below_callee, needed - bridge.score())
+  (lost_slot, least) = (entrance.highest_unlinked_end, needed - bridge.score())
   called = @bridgeheads.called_by(map, middle, lost_slot, least, @rankings.limit)
   bridged = follow(@rankings.merge_all(called), bridge)
   @rankings.merge(paths, bridged)
@@ -296,7 +296,7 @@ fn Sweep.finish(take self, map: CodeMap, stack: Stack, count: u16) -> Findings {
   outer = Outer.of_base(stack)
   entrance = Entrance {
     outer,
-    slot_below_callee: outer.slot_below_callee(map),
+    highest_unlinked_end: outer.highest_unlinked_end(map),
     may_grow: true,
     may_bridge: true,
   }

@@ -45,7 +45,7 @@ fn model_steps(
       found = links[i][j]
       if links[i].any(other => other.forces_outer()) and not found.forces_outer() { continue }
       if links.any(row => row[j].forces_inner()) and not found.forces_inner() { continue }
-      overlaps = inner is some(known) and known.return_slot > outers[j].slot_below_callee(loaded)
+      overlaps = inner is some(known) and known.return_slot > outers[j].highest_unlinked_end(loaded)
       if found is :gap and overlaps { continue }
       steps[i][j + 1] = found.score()
     }

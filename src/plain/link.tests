@@ -1,5 +1,4 @@
 // Judges whether a return address can belong to a frame below it, and scores the evidence.
-import ../machine
 import ../program { Callee, Program }
 import ./screen { Candidate }
 import ./stack { Stack }
@@ -69,11 +68,11 @@ pub fn Outer.of_base(stack: Stack) -> Outer {
   Outer { slot: stack.base_slot(), callee: :named(program.entry_function) }
 }
 
-// The highest slot that's below the callee's frame. It's negative if that frame reaches sp.
-pub fn Outer.slot_below_callee(self, program: Program) -> Int {
-  @slot - match @callee {
-    :named(function) => program.functions[function].frame_words
-    :pointer => machine.frame_overhead
+// The highest slot where a frame can end, if it has no supported link to this call.
+pub fn Outer.highest_unlinked_end(self, program: Program) -> Int {
+  match @callee {
+    :named(function) => @slot - program.functions[function].frame_words
+    :pointer => @slot
   }
 }
 

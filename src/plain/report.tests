@@ -117,7 +117,7 @@ fn Report.write_frame<E>(self, shown: Chain, index: Size, number: Int, print: fn
     :supported(evidence) => print("    | {@evidence_text(frame.function, evidence, is_last)}")
     :gap => print("    : GAP: the code supports no link here{@callee_hint(outer)}")
     :bridged(middle) => {
-      lost_at = @stack.address_of(outer.slot_below_callee(@program))
+      lost_at = @stack.address_of(outer.highest_unlinked_end(@program))
       print(
         "    ? {@name(middle)} can call {@name(frame.function)}; {@size_text(frame.function, none)}"
       )

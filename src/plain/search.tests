@@ -3,7 +3,7 @@
 // The nodes are the crash, then each candidate, and then the base. A path goes from the crash to a
 // node, and scores the sum of its links. Two rules keep leftovers out, however well they'd score:
 // - A path can't use a node without the link that the node forces, on either side.
-// - Frames can't overlap, so a gap needs room for the frames at both of its ends.
+// - Frames can't overlap, so a gap needs room for the frame below it, and for a named callee.
 //
 // Each node keeps its few best paths. It doesn't try every node below it, since a frame of fixed
 // size can only link to one slot, and the rest are summed up in running rankings.
@@ -161,7 +161,7 @@ fn Sweep.visit(edit self, nodes: Nodes, node: Node) {
   if not @try_forced_links(nodes, outer, first_here) {
     @try_grown_frames(nodes, outer)
     @try_bridges(nodes, outer)
-    @try_gaps(outer.slot_below_callee(nodes.program))
+    @try_gaps(outer.highest_unlinked_end(nodes.program))
   }
 
   for entry in @arriving.entries {
@@ -221,7 +221,7 @@ fn Sweep.try_grown_frames(edit self, nodes: Nodes, outer: Outer) {
 }
 
 fn Sweep.try_bridges(edit self, nodes: Nodes, outer: Outer) {
-  lost_slot = outer.slot_below_callee(nodes.program)
+  lost_slot = outer.highest_unlinked_end(nodes.program)
   var index = @frame_ends.partition_point(end => end.slot < lost_slot)
   while @frame_ends.get(index) is some(end) and end.slot == lost_slot {
     index += 1
