@@ -160,6 +160,25 @@ test "a call to an address that the program computed is a gap, with the frames b
   })
 }
 
+test "a function that overflows in its `enter` isn't said to have a frame" with scenarios {
+  expected = """
+    Screened 6 words, and found 1 address after a call.
+
+    Best chain, innermost first (score 18, passing over 0 leftovers):
+    #0 huge+0x0  crashed at 0x0001000b
+        | the call names huge; it has no frame yet, so its return address belongs at sp
+    #1 main+0xa  return address 0x0001000a at 0x7fffffe8
+        | the machine starts in main; its 5-word frame fits exactly; the frame link agrees
+    base of the stack
+
+    There are no close alternatives.
+    """
+  with_tool(() => {
+    write_crash("fn main\nenter 3\ncall huge\nret\nfn huge\nenter 5000000\nret")
+    expect run_command("trace image stack --pc 0x1000b --fp 0x7ffffff8") == printed(expected)
+  })
+}
+
 test "a dump that stops short of the top is placed by sp" with scenarios {
   expected = """
     Screened 5 words, and found 1 address after a call.
