@@ -93,6 +93,20 @@ fn follow_frame_links(dump: Stack) -> List<Size> {
   }
 }
 
+// The same run, if it had crashed in the innermost function's `enter`.
+pub fn Crash.at_enter(self) -> Crash {
+  (some(pc), some(fp)) = (@stack.pc, @stack.fp) else panic("the emulator knows the registers")
+  function = @program.function_at(pc) else panic("pc is at an instruction")
+  first_slot = (fp - @stack.sp) / 4 + 1
+  var dump = Stack(@stack.bytes[4 * first_slot..])
+  (dump.pc, dump.fp) = (u32(@program.functions[function].start), @stack.word(first_slot - 1))
+  Crash {
+    program: @program,
+    stack: dump,
+    live_slots: @live_slots.map(slot => Size(slot - first_slot)),
+  }
+}
+
 pub type Filler = junk | forged_addresses
 
 // Overwrites a few runs of words, and may lose each register.

@@ -5,7 +5,7 @@ import ./crashes { Filler }
 import ./inputs { Inputs }
 import ./plain/stack as plain_stack
 import ./plain/trace as plain
-import ./program { Program }
+import ./program { Callee, Program }
 
 fn report_text(
   loaded: Program,
@@ -210,5 +210,66 @@ test "the printed text reads back as every whole chain, with the marks that rule
 
   for phrase in ["evidence\n", "evidence  [guessed]", "up to #", "from its #", "lost at", "GAP"] {
     expect seen.count(phrase) >= 10
+  }
+}
+
+// Where a printed frame starts: just above its return address, or at sp for the crash.
+fn first_slot_of(line: Str, dump: plain_stack.Stack) -> Int {
+  if line == "base of the stack" { return (0x8000_0000 - dump.sp) / 4 }
+  if line.contains("crashed at") { return 0 }
+  place = machine.parse_word(line.words().list()[6]) else panic("it says where its word is")
+  (place - dump.sp) / 4 + 1
+}
+
+// What the call that a printed frame returns from goes to.
+fn callee_of(line: Str, loaded: Program) -> Callee? {
+  if line == "base of the stack" { return :named(0) }
+  (address, _) = try addresses_in(line)
+  loaded.calls.first_where(call => call.return_address == address)?.callee
+}
+
+// Holds a printed link to the code, the dump and the frames that are printed on either side of it.
+fn check_evidence(loaded: Program, dump: plain_stack.Stack, below: Str, link: Str, above: Str) {
+  name = below.words().list()[1].cut('+').0
+  number = loaded.functions.find_where(each => each.name == name) else panic("it's a function")
+  function = loaded.functions[number]
+  (first, end) = (first_slot_of(below, dump), first_slot_of(above, dump))
+  clauses = link.split_text("; ")
+
+  expect clauses[0].ends_with(" {name}")
+  if callee_of(above, loaded) is some(callee) {
+    expect loaded.can_reach(callee, u32(number))
+    expect clauses[0].contains("pointer") == (callee is :pointer)
+  }
+
+  sizes = clauses[1].words().filter_map(word => word.trim_suffix("-word").to_int())
+  if clauses[1].contains("no frame yet") {
+    expect dump.pc == u32(function.start) and (first, end) == (0, 1)
+  } else {
+    expect sizes[0] == function.frame_words and sizes.sum() == end - first
+  }
+
+  if clauses.get(2) is some(clause) {
+    frame_link = if first < 2 { dump.fp } else { dump.word(first - 2) }
+    expect (clause == "the frame link agrees") == (frame_link == u32(dump.sp + 4 * (end - 2)))
+  }
+}
+
+test "the evidence that's printed is true of the code and the dump" (seed: u32, filler: Filler) {
+  var rng = random.new(seed)
+  whole = crashes.generate(edit rng, crashes.computing)
+  for crash in [whole, whole.at_enter()] {
+    damaged = crash.damaged(edit rng, filler)
+    for dump in [crash.stack, damaged, crashes.cut_short(damaged, edit rng)] {
+      text = report_text(crash.program, dump, 0)
+      lines = text.lines()
+      for index, line in lines {
+        if line.starts_with("    |") or line.starts_with("    ?") {
+          check_evidence(crash.program, dump, lines[index - 1], line, lines[index + 1])
+        }
+      }
+
+      check_against_plain(crash.program, dump, edit rng)
+    }
   }
 }
