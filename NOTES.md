@@ -25,6 +25,8 @@
   just above one that can, leave a gap.
 - A `--pc` that isn't at an instruction, or whose frame contradicts those that the base forces, is
   ignored, and the report says so.
+- A function that crashes in its `enter` has no frame yet, and the report says so. Its link scores as
+  an exact size if its return address is at `sp`.
 - An alternative is printed only where it differs from the best chain.
 - Ten or more identical frames in a row are folded to the first, a count and the last.
 - `assemble` and `crash` don't write their binary output to a terminal. `crash` exits with 1 if the

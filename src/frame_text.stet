@@ -7,6 +7,7 @@ import ./pen { put, put_decimal, put_hex, put_prefix, put_short_hex }
 import ./stack { Stack }
 
 const guess_mark = "  [guessed]"
+const no_frame_yet = "it has no frame yet, so its return address belongs at sp"
 
 // A little more than most frames take.
 pub const usual_bytes = 192
@@ -75,6 +76,8 @@ inline fn put_evidence(
   }
 
   put_name(edit out, edit at, map, frame.function)
+  if is_before_enter(map, frame) { return put(edit out, edit at, "; {no_frame_yet}\n") }
+
   put(edit out, edit at, "; its ")
   put_decimal(edit out, edit at, map.frame_words(frame.function))
   if evidence.grown_words is some(grown) {
@@ -88,6 +91,10 @@ inline fn put_evidence(
   } else {
     put(edit out, edit at, "; no frame link confirms it\n")
   }
+}
+
+inline fn is_before_enter(map: CodeMap, frame: Frame) -> Bool {
+  frame.source is :crash(pc) and pc == map.start(frame.function)
 }
 
 inline fn put_number(edit out: [u8], edit at: Size, number: Size) {
@@ -111,7 +118,13 @@ fn bridge_text(map: CodeMap, stack: Stack, frame: Frame, middle: u32, number: Si
     "the call names"
   }
 
-  "\n    ? {lost} can call {inner}; its {map.frame_words(frame.function)}-word frame fits exactly"
+  fit: Text = if is_before_enter(map, frame) {
+    no_frame_yet
+  } else {
+    "its {map.frame_words(frame.function)}-word frame fits exactly"
+  }
+
+  "\n    ? {lost} can call {inner}; {fit}"
     + "\n#{number} {lost}  return address lost at {lost_at}{guess_mark}"
     + "\n    ? {call} {lost}; its {map.frame_words(middle)}-word frame fits exactly\n"
 }

@@ -114,12 +114,12 @@ fn Report.write_frame<E>(self, shown: Chain, index: Size, number: Int, print: fn
   is_last = index + 1 == shown.frames.size
   print(frame_line(number, @describe(frame), shown.is_guessed(index)))
   match frame.link {
-    :supported(evidence) => print("    | {@evidence_text(frame.function, evidence, is_last)}")
+    :supported(evidence) => print("    | {@evidence_text(frame, evidence, is_last)}")
     :gap => print("    : GAP: the code supports no link here{@callee_hint(outer)}")
     :bridged(middle) => {
       lost_at = @stack.address_of(outer.highest_unlinked_end(@program))
       print(
-        "    ? {@name(middle)} can call {@name(frame.function)}; {@size_text(frame.function, none)}"
+        "    ? {@name(middle)} can call {@name(frame.function)}; {@unentered_text(frame) else @size_text(frame.function, none)}"
       )
       print(
         frame_line(
@@ -153,12 +153,15 @@ fn Report.describe(self, frame: Frame) -> Text {
   "{@name(frame.function)}+0x{(address - start).hex(1)}  {origin}"
 }
 
-fn Report.evidence_text(self, function: u32, evidence: Evidence, is_last: Bool) -> Text {
+fn Report.evidence_text(self, frame: Frame, evidence: Evidence, is_last: Bool) -> Text {
+  function = frame.function
   call = if evidence.is_named {
     @call_text(function, is_last)
   } else {
     "a call through a pointer can reach {@name(function)}"
   }
+
+  if @unentered_text(frame) is some(text) { return "{call}; {text}" }
 
   frame_link = if evidence.has_frame_link {
     "the frame link agrees"
@@ -175,6 +178,12 @@ fn Report.call_text(self, function: u32, is_last: Bool) -> Text {
   } else {
     "the call names {@name(function)}"
   }
+}
+
+// Returns none if the function's `enter` has run.
+fn Report.unentered_text(self, frame: Frame) -> Text? {
+  if frame.source != :crash(u32(@program.functions[frame.function].start)) { return none }
+  "it has no frame yet, so its return address belongs at sp"
 }
 
 fn Report.size_text(self, function: u32, grown_words: Size?) -> Text {
