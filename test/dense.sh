@@ -43,4 +43,13 @@ base of the stack
 There are no close alternatives.
 END
 
+# No pair is a bridge, with just fewer calls than frames, and then just as many.
 trace_crowds 1000 999 l
+trace_crowds 1000 1000 l
+
+# These have as many calls as a function can have without a set of its callees.
+trace_crowds 400 256 l
+
+# Nearly every pair is a bridge, but not those with the best frames, and the calls go from worst to
+# best.
+trace_crowds 1000 900 h
