@@ -3,6 +3,7 @@
 // Thousands of frames can end at one slot, and thousands of lost frames can start there, so trying
 // every pair would take too long. But only the few with the best paths can be ranked.
 import ./code_map { CodeMap }
+import ./layout { no_function }
 import ./piece { through_pointer }
 import ./ranking { Ranking }
 
@@ -12,13 +13,17 @@ pub data Head { slot: u32, function: u32, paths: Ranking }
 // Up to this many frames at one slot are just tried in turn.
 pub const max_uncrowded = 8
 
-// Positions among the heads at one slot, with the best paths first.
-data Crowd { all: List<u32>, taken: List<u32> }
+// The positions of the heads at one slot, with the best paths first, and the ranks in that list of
+// those that a pointer can reach.
+data Crowd { ranked: List<u32>, taken_ranks: List<u32> }
 
-// The heads are in order of slot, and at each slot the largest frame is first.
-pub type Bridgeheads { heads: List<Head>, crowds: Map<Int, Crowd> }
+// A head in some crowd. Only one frame starts at each slot, so that's where it's looked up.
+data Member { function: u32, rank: u32 }
 
-pub fn Bridgeheads.new() -> Bridgeheads { Bridgeheads { heads: [], crowds: Map() } }
+// The heads are in order of slot.
+pub type Bridgeheads { heads: List<Head>, crowds: Map<Int, Crowd>, members: List<Member> }
+
+pub fn Bridgeheads.new() -> Bridgeheads { Bridgeheads { heads: [], crowds: Map(), members: [] } }
 
 pub inline fn Bridgeheads.add(edit self, head: Head) { @heads.push(head) }
 
@@ -47,36 +52,73 @@ pub inline fn Bridgeheads.called_by(
   }
 
   heads = rest[..rest.partition_point(head => head.slot == slot)]
-  crowd = @crowds.get_or_insert_by(slot, () => Crowd(map, heads))
-  crowd.called_by(map, heads, caller, limit).map(index => heads[index].paths)
+  if not @crowds.has(slot) { @crowds[slot] = Crowd(map, heads, edit @members) }
+  ranks = @crowds[slot].called_by(map, heads, @members[..slot], caller, limit)
+  ranks.map(rank => @crowds[slot].ranked[rank]).sorted().map(index => heads[index].paths)
 }
 
-fn Crowd.new(map: CodeMap, heads: [Head]) -> Crowd {
-  var all = List.filled_by(heads.size, index => u32(index))
-  all.sort_by_int(index => -Int(heads[index].paths.best))
-  Crowd { taken: all.filter(index => map.can_reach(:pointer, heads[index].function)), all }
+fn Crowd.new(map: CodeMap, heads: [Head], edit members: List<Member>) -> Crowd {
+  var ranked = List.filled_by(heads.size, index => u32(index)), taken_ranks = List<u32>()
+  ranked.sort_by_int(index => -Int(heads[index].paths.best))
+  members.grow_to(heads[0].slot, Member { function: no_function, rank: 0 })
+  for rank, index in ranked {
+    Head { slot, function, .. } = heads[index]
+    members[slot + 1 - map.frame_words(function)] = Member { function, rank: u32(rank) }
+    if map.can_reach(:pointer, function) { taken_ranks.push(u32(rank)) }
+  }
+
+  Crowd { ranked, taken_ranks }
 }
 
-// This takes a step for each head or for each of the caller's calls, whichever are fewer.
-fn Crowd.called_by(self, map: CodeMap, heads: [Head], caller: u32, limit: Size) -> List<u32> {
+// Asking whether a function calls a head costs as much as looking up this many of its callees.
+const callees_per_head = 32
+
+// Returns the ranks of the best `limit` heads that the caller can call. It goes through the heads
+// or through the caller's calls, whichever is cheaper. The members are those below the crowd's
+// slot.
+simd fn Crowd.called_by(
+  self,
+  map: CodeMap,
+  heads: [Head],
+  members: [Member],
+  caller: u32,
+  limit: Size,
+) -> List<u32> {
   callees = map.callees(caller)
-  var found = List<u32>()
-  for index in @all.first_items(callees.size) {
-    if map.can_call(caller, heads[index].function) { found.push(index) }
-    if found.size == limit { break }
+  tried = @ranked.first_items(callees.size / callees_per_head)
+  var ranks = List<u32>()
+  for rank, index in tried {
+    if map.can_call(caller, heads[index].function) { ranks.push(u32(rank)) }
+    if ranks.size == limit { return ranks }
   }
 
-  if found.size < limit and callees.size < heads.size {
-    if callees.has(through_pointer) { found.extend(@taken.first_items(limit)) }
-    for callee in callees {
-      if callee == through_pointer { continue }
-      words = map.frame_words(callee)
-      index = heads.partition_point(head => map.frame_words(head.function) > words)
-      if heads.get(index)?.function == callee { found.push(u32(index)) }
+  if tried.size == heads.size { return ranks }
+
+  var called = callees.map(callee => {
+    if callee == through_pointer { return no_rank }
+    member = members.get(members.size + 1 - map.frame_words(callee)) else return no_rank
+    if member.function == callee { member.rank } else { no_rank }
+  })
+
+  if callees.has(through_pointer) { called.extend(@taken_ranks.first_items(limit)) }
+  least_ranks(called, limit)
+}
+
+const no_rank: u32 = 0xffff_ffff
+
+// Each takes a pass over the ranks, but one with no branches, so a few are far quicker than a sort.
+inline fn least_ranks(ranks: [u32], limit: Size) -> List<u32> {
+  var least = List<u32>(), floor: u32 = 0
+  while least.size < limit {
+    var next = no_rank
+    for rank in ranks {
+      next = min(next, if rank < floor { no_rank } else { rank })
     }
+
+    if next == no_rank { break }
+    least.push(next)
+    floor = next + 1
   }
 
-  found.sort()
-  found.dedup()
-  found
+  least
 }

@@ -151,7 +151,8 @@ pub fn crowded(edit rng: Rng) -> Crash {
   var source = ""
   for function in 0..count {
     source.add("fn f{function}\nenter {function}\ncall f{function}\n")
-    for _ in 0..rng.below(max_calls) { source.add("call f{rng.below(count)}\n") }
+    copies = if rng.chance(0.3) { 40 } else { 1 }
+    for _ in 0..rng.below(max_calls) { source.add("call f{rng.below(count)}\n".repeat(copies)) }
     if rng.chance(0.6) { source.add("set r0 f{function}\n") }
     source.add(if rng.chance(0.5) { "callr r0\nret\n" } else { "ret\n" })
   }
