@@ -95,6 +95,15 @@ pub inline fn judge(map: CodeMap, inner: Inner, outer: Outer) -> Link {
       and outer.slot == inner.return_slot + map.frame_words(guess)
   }
 
+  // The marks rest on these. A link only forces a frame that could be in no other slot.
+  claim if result.forces_outer() {
+    if inner.can_grow { inner.linked_slot == outer.slot } else { inner.return_slot == outer.slot }
+  }
+
+  claim if result.forces_inner() {
+    outer.callee == :named(inner.function) and not inner.can_grow
+  }
+
   if support(map, inner, outer) is some(evidence) { return :supported(evidence) }
 
   // A frame that can grow would fit almost any distance, so it's no ground for a guess.
