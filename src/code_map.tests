@@ -27,8 +27,10 @@ fn check_against_plain(bytes: [u8]) {
       expect map.can_call(function, u32(other)) == plain.can_call(function, u32(other))
     }
 
-    for address in expected.start..expected.start + min(expected.code.size, 20) {
-      expect map.instruction_at(file, u32(address)) == plain.function_at(u32(address))
+    for offset in 0..min(expected.code.size, 20) {
+      for address in [expected.start + offset, expected.start + expected.code.size - 1 - offset] {
+        expect map.instruction_at(file, u32(address)) == plain.function_at(u32(address))
+      }
     }
   }
 
