@@ -35,8 +35,9 @@ So a frame takes N + 2 words, or more if it grows. The machine starts by calling
 with every register but `sp` at 0, and a return address of 0. That word is the *base* of the stack.
 
 A program crashes at a `trap`, if it goes outside the stack, if `callr` isn't given a function's
-address, or if `ret` finds that `fp` is outside the stack or that no instruction starts at the return
-address. The instruction that crashes changes nothing.
+address, or if `ret` finds that `fp` isn't at a word from `sp` up to just below the base, or that the
+return address is bad. At the base that has to be 0, which ends the program, and elsewhere an
+instruction has to start there. The instruction that crashes changes nothing.
 
 ## Stack dumps
 A dump is the raw bytes of memory from `sp` up, with no header.

@@ -5,6 +5,17 @@
   programs, since nothing else could make an input.
 - SPEC.md doesn't say what makes a frame "guessed". Here it's any frame that the code doesn't force,
   starting from either the crash or the base of the stack, even if its return address survives.
+- Should a call through a pointer support any function, if the frame's size and link both agree? Today
+  it needs a `set` of the address, so live frames between two calls to computed addresses can be
+  passed over. Allowing it would show them, and let in more leftovers.
+- Should `trace` warn if there's no `--sp` and the dump's last word isn't 0? Today it takes that word
+  for a smashed base. If the file was really cut short, the places that it prints are wrong, and it
+  may ignore the true `--pc`.
+- Should each word of a `fill` count toward `--max-steps`? Today a `fill` is one step, so a loop that
+  fills the whole stack would keep `crash` busy for about a day.
+- Should `trace` have a limit on its work? Today it always finds the exact answer, which can take
+  minutes and over 10 GB with `--alternatives 255` (see Speed in README.md). It could instead refuse,
+  or show fewer alternatives.
 
 ## Rules that must always hold
 1. Every return address that I'm shown is on my stack, and directly follows a real call instruction.

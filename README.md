@@ -40,10 +40,11 @@ starting from the crash or from the base. demo/ambiguous.asm shows a gap and a c
 | `--alternatives N` | How many close alternatives to show, from 0 to 255. The default is 3 |
 
 The exit code is 0 for any chain, even one with gaps, 1 for input that's refused, and 2 for a wrong
-option or a file that can't be read.
+option, a file that can't be read or output that can't be written.
 
 ## How it works
-`trace` reads both files a stretch at a time, on all cores, and keeps neither in memory.
+`trace` reads both files a stretch at a time, on all cores, and keeps neither in memory. But it
+reads a pipe whole, and likewise an image that it refuses, which then takes twice its size or more.
 
 1. src/layout.stet finds the functions from the image's headers. src/decoder.stet checks all their
    code, and src/code_map.stet keeps just the calls, the names and the frames' sizes.
@@ -70,9 +71,13 @@ These were measured on four cores, with a 10 MB image of 50,000 functions and th
 | 16 MiB of a recursion through three functions, whose report takes 112 MB | 81 ms | 25 MB |
 | 16 MiB of random return addresses | 0.4 s | 78 MB |
 | The same, if the program has a frame so large that no leftover can be dropped | 4.2 s | 364 MB |
-| 16 MiB on which 20,000 frames at a time end at one slot, with the image in test/crowded.sh | 2.8 s | 276 MB |
+| 16 MiB on which 20,000 frames at a time end at one slot, with the image in test/crowded.sh | 1.5 s | 293 MB |
+| The same with 1,000 frames at a time, and 900 calls in each lost function, as in test/dense.sh | 11 s | 330 MB |
+| 16 MiB of a recursion whose frames can grow, with no frame links left | 1.1 s | 334 MB |
+| The same, with `--alternatives 255` | 85 s | 11 GB |
 
-In such a crowd, each guess at a lost frame can still take a step for each call in the lost function.
+In a crowd, each guess at a lost frame can take a few nanoseconds for each call in the lost function.
+Where there are many close chains, time and memory grow in proportion to `--alternatives`.
 
 The first three rows are from a batch of 25 crashes, which takes 0.45 s in all:
 
@@ -96,13 +101,14 @@ src/meaning.stet says what an image's bytes mean, and src/rules.stet states the 
   function.
 - The frames are in strict stack order from end to end, and each page has just its own stretch of them.
 - Each link leads to the next frame of the whole chain, or from the last one to the base. It's a gap,
-  or else the call can reach the frame's function and the frame's size fits. A lost frame is only
-  guessed if the next call names it, it has a real call that can reach the frame below, and it fills
-  the space.
+  or else the call can reach the frame's function and the frame's size fits, which for a crash in
+  `enter` is just its return address. A lost frame is only guessed if the next call names it, it has a
+  real call that can reach the frame below, and it fills the space.
 - Each link inside a run forces both its frames, and the code forces every frame that's left unmarked
   on account of the base.
 - A run is only left unmarked on account of the crash if the links that the search reported force it
-  without a break. Those links are judged again as they're printed.
+  without a break. Those links are judged again as they're printed, and one only forces the next frame
+  if a fixed size or a frame link puts it in that very slot.
 
 **Checked on every run:** the search isn't proved. So the order of the frames, the links inside a run
 and those from the base hold because the command checks them before it prints anything, and stops if
@@ -110,11 +116,14 @@ one fails. It also stops, perhaps partway, if a printed link isn't of the kind t
 
 **Only tested,** mostly on the crashes of random programs:
 - The printed text. It's read back, with its folds and differences filled in, and has to give each whole
-  chain with the right marks. It's also the same, byte for byte, as the plain version's.
+  chain with the right marks. The best chain's evidence has to be true of the code and the dump. The
+  text is also the same, byte for byte, as the plain version's.
 - The code map misses no call or taken address, refuses the same images as the plain loader, and finds
   the function that `--pc` is in. Whether a frame link agrees is only tested too.
 - The screen and the search agree with slow versions that try every word and every pair of frames.
-- An undamaged stack, with its registers, gives the true chain.
+- An undamaged stack, with its registers, gives the true chain, if the code supports each of its links.
+- The true `--pc` is never ignored, even if the program computes addresses, junk is written over the
+  stack, or the dump is cut short and placed by `--sp`.
 - After junk is written over a stack, each unmarked frame was live. In 300 such crashes the best chain
   has 97% of the surviving frames, and 16% of the leftovers, all of those marked as guesses.
 - The assembler, the emulator, and that damaged files don't crash or hang the rest of the command.
