@@ -6,7 +6,7 @@ command can also assemble its programs and run them until they crash.
     stet build -o tmp/unsmash
     tmp/unsmash assemble demo/server.asm > tmp/server.img
     tmp/unsmash crash tmp/server.img > tmp/server.stack
-    tmp/unsmash trace tmp/server.img tmp/server.stack --pc 0x0001007c --fp 0x7fffff64
+    tmp/unsmash trace tmp/server.img tmp/server.stack --pc 0x0001007c --fp 0x7fffff64 --sp 0x7fffff54
 
 `crash` prints the registers to pass to `trace`, which then prints:
 

@@ -14,6 +14,8 @@ pub table Fault  | message: Str {
 // The bytes are the memory from sp up.
 pub data Dump { bytes: List<u8>, pc: u32, fp: u32 }
 
+pub fn Dump.sp(self) -> Int { stack_top - @bytes.size }
+
 pub type Outcome = crashed(Fault, Dump) | finished | still_running
 
 // An instruction that faults changes nothing, so pc, sp and fp describe the moment before it.

@@ -155,9 +155,10 @@ fn crash(program_file: Path, options: CrashOptions) {
     :still_running => fail Refusal {
       message: "the program didn't crash in {options.max_steps} steps",
     }
-    :crashed(fault, emulator.Dump { bytes, pc, fp }) => {
-      write_binary(bytes)
-      io.print_error("crashed on {fault.message}: --pc {address_text(pc)} --fp {address_text(fp)}")
+    :crashed(fault, dump) => {
+      write_binary(dump.bytes)
+      (pc, fp, sp) = (address_text(dump.pc), address_text(dump.fp), address_text(dump.sp()))
+      io.print_error("crashed on {fault.message}: --pc {pc} --fp {fp} --sp {sp}")
     }
   }
 }

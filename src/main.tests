@@ -90,6 +90,23 @@ test "the demo's lost frame is guessed, and its leftovers are passed over" with 
   })
 }
 
+test "the registers that crash prints recover every frame of a dump that's cut short"
+    with scenarios {
+  registers = "--pc 0x0001007c --fp 0x7fffff64 --sp 0x7fffff54"
+  with_tool(() => {
+    bytes = write_crash(server_source)
+    expect run_command("crash image").stderr
+      == "crashed on a return to a bad address: {registers}\n"
+
+    whole = run_command("trace image stack {registers}").stdout
+    write_file("stack", bytes[..156])
+    expect run_command("trace image stack {registers}").stdout.lines().filter(is_frame)
+      == whole.lines().filter(is_frame)
+  })
+}
+
+fn is_frame(line: Str) -> Bool { line.starts_with("#") }
+
 test "two lost return addresses in a row leave a gap" with scenarios {
   expected = """
     Screened 43 words, and found 5 addresses after a call.

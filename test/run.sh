@@ -15,7 +15,9 @@ fn copy
 END
 "$PROGRAM" assemble small.asm > small.img
 "$PROGRAM" crash small.img > small.stack 2> message
-echo 'crashed on a return to a bad address: --pc 0x0001001c --fp 0x7ffffff0' | diff - message
+diff - message <<END
+crashed on a return to a bad address: --pc 0x0001001c --fp 0x7ffffff0 --sp 0x7fffffec
+END
 printf 'AAAAAAAAAAAA\0\0\0\0\0\0\0\0' | cmp - small.stack
 
 "$PROGRAM" trace small.img small.stack --pc 0x0001001c | grep '^#' > frames
