@@ -45,6 +45,37 @@ test "crash writes no stack for a program that doesn't crash" with scenarios {
   })
 }
 
+test "crash gives up on a loop of fills" with scenarios {
+  with_tool(() => {
+    write_image("image", "fn main\nenter 4000000\nagain:\nfill r0 4000000\njump again")
+    expect run_command("crash image") == refused("the program didn't crash in 100000000 steps")
+  })
+}
+
+test "a fill takes a step for each word, or one step if it has none" with scenarios {
+  with_tool(() => {
+    write_image("image", "fn main\nenter 4\nset r0 0x41414141\nfill r0 4\nfill r0 0\ntrap")
+    expect run_command("crash image --max-steps 7")
+      == refused("the program didn't crash in 7 steps")
+    expect run_command("crash image --max-steps 8") == CommandResult {
+      stdout: "A".repeat(16) + "\0".repeat(8),
+      stderr: "crashed on a trap: --pc 0x00010017 --fp 0x7ffffff8 --sp 0x7fffffe8\n",
+    }
+  })
+}
+
+test "a fill that crashes takes one step" with scenarios {
+  with_tool(() => {
+    write_image("image", "fn main\nenter 1\nfill r0 0x7f7f7f7f\ntrap")
+    expect run_command("crash image --max-steps 1")
+      == refused("the program didn't crash in 1 steps")
+    expect run_command("crash image --max-steps 2") == CommandResult {
+      stdout: "\0".repeat(12),
+      stderr: "crashed on an access above the stack: --pc 0x00010005 --fp 0x7ffffff8 --sp 0x7ffffff4\n",
+    }
+  })
+}
+
 test "a file that's missing or isn't an image is reported" with scenarios {
   with_tool(() => {
     expect run_command("crash x")
