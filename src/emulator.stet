@@ -1,5 +1,6 @@
 // Runs a program until it crashes, so that there's a real stack to reconstruct.
-import ./machine { Instruction, code_start, stack_bottom, stack_top, word_size }
+import cost
+import ./machine { Instruction, code_start, stack_bottom, stack_top, stack_words, word_size }
 import ./program { Program }
 
 pub table Fault  | message: Str {
@@ -29,7 +30,18 @@ type Cpu {
   memory: List<u32> = [0],
 }
 
+// The most work that it may take to run this many steps, on a stack that reaches this many words.
+// No instruction's operand has a part in it.
+spec fn work_for(steps: Int, words: Int) -> Int { 256 * steps + 4 * words }
+
+// The most work that it may take to join the code, and to set up the machine and dump its stack.
+spec fn fixed_work(program: Program) -> Int {
+  program.functions.sum(function => 100 + function.code.size) + 4 * stack_words
+}
+
 pub fn run(program: Program, max_steps: Size) -> Outcome {
+  claim cost.steps() <= work_for(max_steps, stack_words) + fixed_work(program)
+
   code = program.functions.flat_map(function => function.code)
   var cpu = Cpu {}
   for _ in 0..max_steps {

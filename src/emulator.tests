@@ -1,8 +1,8 @@
 import ./assembler { assemble }
 
 // A comma stands for a line break.
-fn run_source(source: Str) -> Outcome {
-  run(program.load(assemble(source.replace(",", "\n"))), 100)
+fn run_source(source: Str, max_steps: Size = 100) -> Outcome {
+  run(program.load(assemble(source.replace(",", "\n"))), max_steps)
 }
 
 fn words_of(dump: Dump) -> List<u32> { dump.bytes.load_le32s(word => word) }
@@ -38,4 +38,42 @@ test ending {
   "set r0 main, fill r0 2, ret"                 => "bad_return with 2 words"
   "call f, ret, fn f, enter 0, store r0 1, ret" => "bad_return with 4 words"
   "call f, ret, fn f, enter 0, store r0 0, ret" => "bad_frame_link with 2 words"
+}
+
+type Words = u8 where it <= 6
+type Action = fill(Words) | grow(Words) | call
+
+test "a crash takes a step for each word that's filled, and one for anything else" (
+  actions: List<Action>,
+) {
+  // These count main's `enter`, and the instruction that crashes.
+  var body = "", steps: Size = 2, depth = 2, expected = Fault.trap
+  for action in actions {
+    match action {
+      :fill(words) => {
+        body.add("fill r0 {words},")
+        if words > depth {
+          expected = :bad_access
+          break
+        }
+
+        steps += max(words, 1)
+      }
+      :grow(words) => {
+        body.add("set r1 {words}, grow r1,")
+        depth += words
+        steps += 2
+      }
+      :call => {
+        body.add("call f,")
+        steps += 3 + 7  // These are `call`, `enter` and `ret`, and the words that f fills.
+      }
+    }
+  }
+
+  source = "fn main, enter 0, {body} trap, fn f, enter 9, fill r0 7, ret"
+  for too_few in max(steps - 10, 0)..steps { expect run_source(source, too_few) is :still_running }
+  expect run_source(source, steps) is :crashed(fault, dump)
+    and fault == expected
+    and words_of(dump).size == depth
 }
