@@ -11,8 +11,6 @@
 - Should `trace` warn if there's no `--sp` and the dump's last word isn't 0? Today it takes that word
   for a smashed base. If the file was really cut short, the places that it prints are wrong, and it
   may ignore the true `--pc`.
-- Should each word of a `fill` count toward `--max-steps`? Today a `fill` is one step, so a loop that
-  fills the whole stack would keep `crash` busy for about a day.
 - Should `trace` have a limit on its work? Today it always finds the exact answer, which can take
   minutes and over 10 GB with `--alternatives 255` (see Speed in README.md). It could instead refuse,
   or show fewer alternatives.
@@ -27,6 +25,7 @@
 5. An undamaged stack, with its registers, gives the true chain, whatever earlier calls left in it,
    as long as the code supports each of its links.
 6. No damage to either file makes the command crash or hang.
+7. However large its fills are, a program can't keep `crash` working beyond the steps that I allowed.
 
 ## Other rules
 - A call through a pointer only supports a function whose address appears in a `set`. If the program
@@ -42,3 +41,5 @@
 - Ten or more identical frames in a row are folded to the first, a count and the last.
 - `assemble` and `crash` don't write their binary output to a terminal. `crash` exits with 1 if the
   program finishes, or outlasts `--max-steps`, which is 100 million by default.
+- A `fill` of N words is N steps, and `crash` gives up before one that needs more than are left. A
+  `fill` of no words, one that crashes and every other instruction are one step each.

@@ -110,6 +110,10 @@ src/meaning.stet says what an image's bytes mean, and src/rules.stet states the 
   without a break. Those links are judged again as they're printed, and one only forces the next frame
   if a fixed size or a frame link puts it in that very slot.
 
+**Proved of `crash`:** however large a program's fills and frames are, the work of running it is at most
+in proportion to `--max-steps`, plus a share for the size of its code and a fixed one for the stack's
+16 MiB. That's by Stet's count of work, and not in seconds. The exact count of steps is only tested.
+
 **Checked on every run:** the search isn't proved. So the order of the frames, the links inside a run
 and those from the base hold because the command checks them before it prints anything, and stops if
 one fails. It also stops, perhaps partway, if a printed link isn't of the kind that the search reported.

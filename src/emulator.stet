@@ -34,26 +34,44 @@ type Cpu {
 // No instruction's operand has a part in it.
 spec fn work_for(steps: Int, words: Int) -> Int { 256 * steps + 4 * words }
 
-// The most work that it may take to join the code, and to set up the machine and dump its stack.
-spec fn fixed_work(program: Program) -> Int {
-  program.functions.sum(function => 100 + function.code.size) + 4 * stack_words
+spec fn setup_work(program: Program) -> Int {
+  200 + program.functions.sum(function => 100 + function.code.size)
 }
 
+spec fn dump_work(words: Int) -> Int { 100 + 2 * words }
+
 pub fn run(program: Program, max_steps: Size) -> Outcome {
-  claim cost.steps() <= work_for(max_steps, stack_words) + fixed_work(program)
+  claim cost.steps()
+    <= setup_work(program) + work_for(max_steps, stack_words) + dump_work(stack_words)
 
   code = program.functions.flat_map(function => function.code)
-  var cpu = Cpu {}
-  for _ in 0..max_steps {
+  var cpu = Cpu {}, steps_left = max_steps
+  loop {
+    invariant cpu.memory.size <= stack_words and steps_left <= max_steps
+    invariant cost.steps()
+      <= setup_work(program) + work_for(max_steps - steps_left, cpu.memory.size)
+
     instruction = machine.decode(code, cpu.pc - code_start) else panic("pc is at an instruction")
+    steps = cpu.steps_for(instruction)
+    if steps > steps_left { return :still_running }
+    steps_left -= steps
     cpu.step(program, instruction) catch fault { return :crashed(fault, cpu.dump()) }
     if cpu.sp == stack_top { return :finished }
   }
+}
 
-  :still_running
+// A fill that would run off the stack writes nothing, so it's one step like any other instruction.
+fn Cpu.steps_for(self, instruction: Instruction) -> Size {
+  words = Int(instruction.operand)
+  if instruction.op is :fill and 1 <= words <= index_of(@sp) + 1 { words } else { 1 }
 }
 
 fn Cpu.step(edit self, program: Program, instruction: Instruction) {
+  // The extra 1 is for the loop that calls this.
+  claim cost.steps() + 1
+    <= work_for((old self).steps_for(instruction), @memory.size - old @memory.size)
+  claim @memory.size <= max(old @memory.size, stack_words)
+
   Instruction { op, register, operand } = instruction
   value = @registers[register]
   var next = @pc + u32(op.size())
@@ -127,6 +145,8 @@ fn Cpu.leave(edit self, program: Program) -> u32 {
 }
 
 fn Cpu.dump(self) -> Dump {
+  claim cost.steps() <= dump_work(@memory.size)
+
   var bytes = List<u8>()
   for word in reverse @memory[..=index_of(@sp)] { bytes.put_le32(word) }
   Dump { bytes, pc: @pc, fp: @fp }

@@ -29,7 +29,9 @@ data TraceOptions {
 }
 
 data CrashOptions {
-  max_steps: Size = 100_000_000,  // give up after this many instructions
+  // give up after this many steps: a fill takes one for each word, or just one if it's empty or
+  // crashes, and any other instruction takes one
+  max_steps: Size = 100_000_000,
 }
 
 Command is cli.Cli

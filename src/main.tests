@@ -64,6 +64,14 @@ test "a fill takes a step for each word, or one step if it has none" with scenar
   })
 }
 
+test "the help says what --max-steps counts" with scenarios {
+  with_tool(() => {
+    help = run_command("crash --help").stdout.words().list().join(" ")
+    expect help.contains("a fill takes one for each word, or just one if it's empty or crashes")
+    expect help.contains("any other instruction takes one")
+  })
+}
+
 test "a fill that crashes takes one step" with scenarios {
   with_tool(() => {
     write_image("image", "fn main\nenter 1\nfill r0 0x7f7f7f7f\ntrap")
