@@ -13,7 +13,7 @@ pub data Inputs { map: CodeMap, stack: Stack, dump: Source }
 pub fn Inputs.new(program: Program, whole: plain.Stack) -> Inputs {
   file = image_of(program)
   map = CodeMap.read(file)
-  var stack = Stack(whole.bytes.size, u32(whole.sp))
+  var stack = Stack(whole.bytes.size, if whole.is_sp_given { u32(whole.sp) } else { none })
   if whole.pc is some(pc) { stack.pc = map.locate(file, pc) }
   stack.fp = whole.fp
   Inputs { map, stack, dump: :memory(whole.bytes) }

@@ -1,7 +1,7 @@
 import random { Rng }
 import /bench/workload { Shape, Workload }
 import ./chain { Frame }
-import ./crashes { Filler }
+import ./crashes { Crash, Filler }
 import ./inputs { Inputs }
 import ./plain/stack as plain_stack
 import ./plain/trace as plain
@@ -270,6 +270,71 @@ test "the evidence that's printed is true of the code and the dump" (seed: u32, 
       }
 
       check_against_plain(crash.program, dump, edit rng)
+    }
+  }
+}
+
+// The first words of a dump, with the same registers.
+fn first_words(whole: plain_stack.Stack, count: Size, sp: u32? = none) -> plain_stack.Stack {
+  var dump = plain_stack.Stack(whole.bytes[..4 * count], sp)
+  (dump.pc, dump.fp) = (whole.pc, whole.fp)
+  dump
+}
+
+fn has_warning(loaded: Program, dump: plain_stack.Stack) -> Bool {
+  report_text(loaded, dump, 0).contains("Warning")
+}
+
+test "a whole, undamaged stack brings no warning, whichever true registers I give" (seed: u32) {
+  var rng = random.new(seed)
+  whole = crashes.generate(edit rng, crashes.computing)
+  for crash in [whole, whole.at_enter()] {
+    for (has_pc, has_fp) in [(true, true), (true, false), (false, true), (false, false)] {
+      var dump = copy crash.stack
+      if not has_pc { dump.pc = none }
+      if not has_fp { dump.fp = none }
+      expect not has_warning(crash.program, dump)
+    }
+  }
+}
+
+test "every cut brings a warning, if I give pc and fp and the crash's frame can't grow" (
+  seed: u32,
+) {
+  var rng = random.new(seed)
+  Crash { program: loaded, stack: whole, .. } = crashes.generate(edit rng, crashes.small)
+  pc = whole.pc else panic("the emulator knows pc")
+  function = loaded.function_at(pc) else panic("pc is at an instruction")
+  for count in 1..whole.word_count() {
+    if not loaded.functions[function].can_grow or whole.word(count - 1) != 0 {
+      expect has_warning(loaded, first_words(whole, count))
+    }
+  }
+}
+
+// The values of fp are on each side of each limit that it's held to.
+test "the warning is the plain version's, and changes nothing else in the report" (
+  seed: u32,
+  filler: Filler,
+) {
+  var rng = random.new(seed)
+  crash = crashes.generate(edit rng, crashes.large)
+  damaged = crash.damaged(edit rng, filler)
+  for count in [damaged.word_count(), 1 + rng.below(damaged.word_count())] {
+    var dump = first_words(damaged, count)
+    function = rng.choice(crash.program.functions) else panic("there are some")
+    if rng.chance(0.8) { dump.pc = u32(function.start + [0, 1, 5, 5][rng.below(4)]) }
+    for limit in [0x7f00_0000, dump.sp, dump.sp + 4 * (function.frame_words - 2), 0x8000_0000] {
+      for fp in [limit - 1, limit] {
+        dump.fp = u32(fp)
+        text = report_text(crash.program, dump, 3)
+        expect text == plain.report_text(crash.program, dump, 3)
+
+        var lines = text.lines()
+        if lines[1].starts_with("Warning: ") { lines.remove(1) }
+        placed = report_text(crash.program, first_words(dump, count, u32(dump.sp)), 3)
+        expect lines == placed.lines() and not placed.contains("Warning")
+      }
     }
   }
 }

@@ -15,6 +15,10 @@ pub fn Report.write<E>(self, found: Recovery, print: fn(Str) fails E) {
   best = found.best
   addresses = found.candidate_count.with_noun("address", "addresses")
   print("Screened {words(@stack.word_count())}, and found {addresses} after a call.")
+  if @sign_of_cut() is some(sign) {
+    print("Warning: the dump may be cut short, since {sign}. If so, give --sp.")
+  }
+
   if @stack.pc is some(pc) and not starts_at_crash(best.frames) {
     reason = if @program.function_at(pc) is none {
       "no instruction starts there"
@@ -40,6 +44,24 @@ pub fn Report.write<E>(self, found: Recovery, print: fn(Str) fails E) {
   } else if found.alternatives.is_empty() {
     print("\nThere are no close alternatives.")
   }
+}
+
+fn Report.sign_of_cut(self) -> Text? {
+  if @stack.is_sp_given { return none }
+  if @stack.fp is some(fp) and 0x7f00_0000 <= fp <= 0x7fff_ffff {
+    if fp < @stack.sp + 4 * (@enter_operand() else 0) {
+      return "fp {address_text(fp)} is too low for it"
+    }
+  }
+
+  if @stack.bytes.last_items(4).any(byte => byte != 0) { "its last word isn't 0" } else { none }
+}
+
+// Returns none if pc isn't given, isn't at an instruction, or is at the `enter` itself.
+fn Report.enter_operand(self) -> Int? {
+  pc = try @stack.pc
+  function = @program.functions[try @program.function_at(pc)]
+  if pc == function.start { none } else { Int(function.code.load_le32(1)) }
 }
 
 // Writes an alternative from the frame where it leaves the best chain, until it joins it again.

@@ -5,6 +5,7 @@ import ../machine { stack_bottom, stack_top, word_size }
 pub type Stack {
   pub readonly bytes: List<u8>,
   pub readonly sp: Int,
+  pub readonly is_sp_given: Bool,
   pub pc: u32? = none,
   pub fp: u32? = none,
 } where stack_bottom <= sp < stack_top, sp % word_size == 0, bytes.size <= stack_top - sp
@@ -21,7 +22,7 @@ pub fn Stack.new(take bytes: List<u8>, sp: u32? = none) -> Stack {
   if bytes.is_empty() { fail Misfit.empty }
   if address < stack_bottom or address + bytes.size > stack_top { fail Misfit.out_of_range }
   if bytes.size % word_size != 0 or address % word_size != 0 { fail Misfit.unaligned }
-  Stack { bytes, sp: address }
+  Stack { bytes, sp: address, is_sp_given: sp is not none }
 }
 
 pub fn Stack.word_count(self) -> Size { @bytes.size / word_size }
