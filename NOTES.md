@@ -8,9 +8,6 @@
 - Should a call through a pointer support any function, if the frame's size and link both agree? Today
   it needs a `set` of the address, so live frames between two calls to computed addresses can be
   passed over. Allowing it would show them, and let in more leftovers.
-- Should `trace` warn if there's no `--sp` and the dump's last word isn't 0? Today it takes that word
-  for a smashed base. If the file was really cut short, the places that it prints are wrong, and it
-  may ignore the true `--pc`.
 - Should `trace` have a limit on its work? Today it always finds the exact answer, which can take
   minutes and over 10 GB with `--alternatives 255` (see Speed in README.md). It could instead refuse,
   or show fewer alternatives.
@@ -26,6 +23,9 @@
    as long as the code supports each of its links.
 6. No damage to either file makes the command crash or hang.
 7. However large its fills are, a program can't keep `crash` working beyond the steps that I allowed.
+8. A whole, undamaged stack never brings the warning of a cut dump, with its true registers or with
+   none.
+9. That warning changes nothing else in my report.
 
 ## Other rules
 - A call through a pointer only supports a function whose address appears in a `set`. If the program

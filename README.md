@@ -42,6 +42,23 @@ starting from the crash or from the base. demo/ambiguous.asm shows a gap and a c
 The exit code is 0 for any chain, even one with gaps, 1 for input that's refused, and 2 for a wrong
 option, a file that can't be read or output that can't be written.
 
+## A dump that's cut short
+Without `--sp`, `trace` takes the dump to end at the top of the stack. The report's second line is then
+the first of these warnings that applies, if either does. With `--sp` there's never a warning.
+
+    Warning: the dump may be cut short, since fp 0x7fffff64 is too low for it. If so, give --sp.
+    Warning: the dump may be cut short, since its last word isn't 0. If so, give --sp.
+
+`--fp` is too low if it's from 0x7f000000 to 0x7fffffff, and is less than the dump's start plus N words.
+N is the number in the `enter` of the function that `--pc` is in, even if that pc is then ignored. It's 0
+if `--pc` isn't given, is at that `enter`, or isn't at an instruction.
+
+A cut can't always be told from other damage:
+- A cut dump may bring no warning, if it ends with a 0 and the registers don't give it away.
+- A smashed base brings one, though the dump is whole. So can an fp or a pc that a `ret` took from a
+  smashed frame, even if that frame is no longer in the dump.
+- Without `--sp`, the places and marks in a cut dump's report can't be relied on, with or without a warning.
+
 ## How it works
 `trace` reads both files a stretch at a time, on all cores, and keeps neither in memory. But it
 reads a pipe whole, and likewise an image that it refuses, which then takes twice its size or more.
@@ -55,7 +72,7 @@ reads a pipe whole, and likewise an image that it refuses, which then takes twic
 4. src/runs.stet joins frames that force each other into runs, and drops leftovers that have no link.
 5. src/search.stet finds the best chains of runs by dynamic programming, in one sweep up the stack.
 6. src/chain.stet attaches the evidence and marks the guesses, and src/report.stet prints them a page
-   at a time.
+   at a time. src/cut.stet looks for a sign that the dump is cut short.
 
 src/image.stet and src/program.stet are the plain loader. It serves `assemble` and `crash`, and says
 what's wrong with an image that `trace` refuses. With src/plain/, it makes the plain version of
@@ -128,6 +145,9 @@ one fails. It also stops, perhaps partway, if a printed link isn't of the kind t
 - An undamaged stack, with its registers, gives the true chain, if the code supports each of its links.
 - The true `--pc` is never ignored, even if the program computes addresses, junk is written over the
   stack, or the dump is cut short and placed by `--sp`.
+- The warning of a cut dump. A whole, undamaged stack never brings it, and it changes nothing else in
+  the report. With the true `--pc` and `--fp` every cut brings it, if the crash's frame has a fixed size
+  and its `enter` has run.
 - After junk is written over a stack, each unmarked frame was live. In 300 such crashes the best chain
   has 97% of the surviving frames, and 16% of the leftovers, all of those marked as guesses.
 - The assembler, the emulator, and that damaged files don't crash or hang the rest of the command.

@@ -74,6 +74,15 @@ fn Report.plan(edit self) {
   words = @stack.word_count.with_noun("word", "words")
   addresses = found.candidate_count.with_noun("address", "addresses")
   @add_line("Screened {words}, and found {addresses} after a call.")
+  if found.sign_of_cut is some(sign) {
+    reason = match sign {
+      :low_fp(fp) => "fp {address_text(fp)} is too low for it"
+      :nonzero_last_word => "its last word isn't 0"
+    }
+
+    @add_line("Warning: the dump may be cut short, since {reason}. If so, give --sp.")
+  }
+
   if @stack.pc is some(pc) and not best.starts_at_crash() {
     reason = if pc.function is none {
       "no instruction starts there"

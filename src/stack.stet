@@ -7,6 +7,7 @@ import ./machine { stack_bottom, stack_top, word_size }
 pub type Stack {
   pub readonly word_count: Size,
   pub readonly sp: Int,
+  pub readonly is_sp_given: Bool,
   pub pc: Pc? = none,
   pub fp: u32? = none,
 }
@@ -26,7 +27,7 @@ pub fn Stack.new(dump_size: Size, sp: u32? = none) -> Stack {
   if dump_size == 0 { fail Misfit.empty }
   if address < stack_bottom or address + dump_size > stack_top { fail Misfit.out_of_range }
   if dump_size % word_size != 0 or address % word_size != 0 { fail Misfit.unaligned }
-  Stack { word_count: dump_size / word_size, sp: address }
+  Stack { word_count: dump_size / word_size, sp: address, is_sp_given: sp is not none }
 }
 
 pub fn Stack.address_of(self, slot: Size) -> Int { @sp + slot * word_size }
