@@ -19,7 +19,16 @@ for name in fixed growing; do
   test "$(wc -c < stack)" -eq 16777216
   "$PROGRAM" trace image stack --pc 0x10010 --fp 0x7f000000 > out
   grep '^#' out | diff expected -
+  test "$(grep -c Warning out)" -eq 0
 done
+
+# A dump that's cut short brings a warning, whether it's read in place or from a pipe.
+head -c $((16777216 - 8)) stack > short
+"$PROGRAM" trace image short --pc 0x10010 --fp 0x7f000000 > out
+sed -n 2p out | grep -q 'since fp 0x7f000000 is too low'
+"$PROGRAM" trace image short > out
+sed -n 2p out | grep -q "since its last word isn't 0"
+cat short | "$PROGRAM" trace image /dev/stdin | cmp out -
 
 # A recursion through two functions isn't folded, so its report is written in many pieces.
 printf 'fn f\nenter 62\ncall g\nret\nfn g\nenter 62\ncall f\nret\n' > pair.asm
@@ -41,3 +50,12 @@ code=0
 "$PROGRAM" trace image stack 2> message || code=$?
 test $code -eq 1
 grep -q 'has to lie between' message
+
+# A loop that takes the whole stack and fills it is given up on at the default limit.
+printf 'fn main\nenter 4194302\nagain:\nfill r0 4194304\njump again\n' > fills.asm
+"$PROGRAM" assemble fills.asm > fills.img
+code=0
+timeout 60 "$PROGRAM" crash fills.img > out 2> message || code=$?
+test $code -eq 1
+test ! -s out
+grep -q "didn't crash in 100000000 steps" message
