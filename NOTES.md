@@ -1,16 +1,7 @@
 # Notes
 
 ## Open questions
-- SPEC.md doesn't define the machine. MACHINE.md does, and the command can assemble and run its
-  programs, since nothing else could make an input.
-- SPEC.md doesn't say what makes a frame "guessed". Here it's any frame that the code doesn't force,
-  starting from either the crash or the base of the stack, even if its return address survives.
-- Should a call through a pointer support any function, if the frame's size and link both agree? Today
-  it needs a `set` of the address, so live frames between two calls to computed addresses can be
-  passed over. Allowing it would show them, and let in more leftovers.
-- Should `trace` have a limit on its work? Today it always finds the exact answer, which can take
-  minutes and over 10 GB with `--alternatives 255` (see Speed in README.md). It could instead refuse,
-  or show fewer alternatives.
+None.
 
 ## Rules that must always hold
 1. Every return address that I'm shown is on my stack, and directly follows a real call instruction.
@@ -18,7 +9,7 @@
 2. Frames appear in strict stack order, innermost first.
 3. A link that the code can't support is shown as a gap.
 4. A guessed frame is always marked, so I can rely on a frame that has no mark, unless the damage
-   forged an address that fits.
+   forged an address that fits, or the dump is cut short and I didn't give `--sp`.
 5. An undamaged stack, with its registers, gives the true chain, whatever earlier calls left in it,
    as long as the code supports each of its links.
 6. No damage to either file makes the command crash or hang.
@@ -37,6 +28,7 @@
   ignored, and the report says so.
 - A function that crashes in its `enter` has no frame yet, and the report says so. Its link scores as
   an exact size if its return address is at `sp`.
+- `trace` has no limit on its work, and always finds the exact answer.
 - An alternative is printed only where it differs from the best chain.
 - Ten or more identical frames in a row are folded to the first, a count and the last.
 - `assemble` and `crash` don't write their binary output to a terminal. `crash` exits with 1 if the
