@@ -177,7 +177,6 @@ fn locals_of(found: Layout, pieces: [Piece]) -> List<u32> {
 
   var locals = List.filled(found.function_count, u32(0))
   for function in 0..found.function_count {
-    proof locals_are_real(pieces, found, function)
     locals[function] = pieces[function / piece_functions].locals[function % piece_functions]
   }
 

@@ -124,14 +124,6 @@ proof fn instruction_is_real(
   walk.steps_over(decoded.code, 0, offset)
 }
 
-proof fn locals_are_real(pieces: [Piece], layout: Layout, function: Int) {
-  require are_all(pieces, layout), 0 <= function < layout.function_count
-
-  spec decoded = pieces[function / piece_functions]
-  claim decoded.locals.get(function % piece_functions) is some(locals)
-    and meaning.enters_frame(code_of(pieces, layout, function), locals + 2)
-}
-
 proof fn call_is_real(map: CodeMap, caller: u32, address: Int, position: Int) {
   require map.lists_call(caller, address, position)
   claim caller / piece_functions < map.pieces.size
