@@ -127,9 +127,9 @@ src/meaning.stet says what an image's bytes mean, and src/rules.stet states the 
   without a break. Those links are judged again as they're printed, and one only forces the next frame
   if a fixed size or a frame link puts it in that very slot.
 
-**Proved of `crash`:** however large a program's fills and frames are, the work of running it is at most
-in proportion to `--max-steps`, plus a share for the size of its code and a fixed one for the stack's
-16 MiB. That's by Stet's count of work, and not in seconds. The exact count of steps is only tested.
+**Proved of the emulator:** it runs no more instructions than its limit on steps, and none of them changes
+more words of the stack than the steps that it counts as. Adding up those steps is only tested, as is the
+time that a loop of the largest fills or frames takes.
 
 **Checked on every run:** the search isn't proved. So the order of the frames, the links inside a run
 and those from the base hold because the command checks them before it prints anything, and stops if

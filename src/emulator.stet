@@ -1,6 +1,5 @@
 // Runs a program until it crashes, so that there's a real stack to reconstruct.
-import cost
-import ./machine { Instruction, code_start, stack_bottom, stack_top, stack_words, word_size }
+import ./machine { Instruction, code_start, stack_bottom, stack_top, word_size }
 import ./program { Program }
 
 pub table Fault  | message: Str {
@@ -30,26 +29,13 @@ type Cpu {
   memory: List<u32> = [0],
 }
 
-// The most work that it may take to run this many steps, on a stack that reaches this many words.
-// No instruction's operand has a part in it.
-spec fn work_for(steps: Int, words: Int) -> Int { 256 * steps + 4 * words }
-
-spec fn setup_work(program: Program) -> Int {
-  200 + program.functions.sum(function => 100 + function.code.size)
-}
-
-spec fn dump_work(words: Int) -> Int { 100 + 2 * words }
-
 pub fn run(program: Program, max_steps: Size) -> Outcome {
-  claim cost.steps()
-    <= setup_work(program) + work_for(max_steps, stack_words) + dump_work(stack_words)
+  claim Cpu.step.calls.size <= max_steps
 
   code = program.functions.flat_map(function => function.code)
   var cpu = Cpu {}, steps_left = max_steps
   loop {
-    invariant cpu.memory.size <= stack_words and steps_left <= max_steps
-    invariant cost.steps()
-      <= setup_work(program) + work_for(max_steps - steps_left, cpu.memory.size)
+    invariant Cpu.step.calls.size <= max_steps - steps_left
 
     instruction = machine.decode(code, cpu.pc - code_start) else panic("pc is at an instruction")
     steps = cpu.steps_for(instruction)
@@ -67,10 +53,12 @@ fn Cpu.steps_for(self, instruction: Instruction) -> Size {
 }
 
 fn Cpu.step(edit self, program: Program, instruction: Instruction) {
-  // The extra 1 is for the loop that calls this.
-  claim cost.steps() + 1
-    <= work_for((old self).steps_for(instruction), @memory.size - old @memory.size)
-  claim @memory.size <= max(old @memory.size, stack_words)
+  // The words that change lie in one stretch, which has at most a word for each step.
+  claim every first in 0..@memory.size {
+    every last in first + (old self).steps_for(instruction)..@memory.size {
+      @word(first) == (old self).word(first) or @word(last) == (old self).word(last)
+    }
+  }
 
   Instruction { op, register, operand } = instruction
   value = @registers[register]
@@ -106,6 +94,9 @@ fn Cpu.step(edit self, program: Program, instruction: Instruction) {
 
   @pc = next
 }
+
+// A word that sp has never reached is 0.
+spec fn Cpu.word(self, index: Int) -> Int { @memory.get(index) else 0 }
 
 fn index_of(address: Int) -> Size { (stack_top - address) / word_size - 1 }
 
@@ -145,8 +136,6 @@ fn Cpu.leave(edit self, program: Program) -> u32 {
 }
 
 fn Cpu.dump(self) -> Dump {
-  claim cost.steps() <= dump_work(@memory.size)
-
   var bytes = List<u8>()
   for word in reverse @memory[..=index_of(@sp)] { bytes.put_le32(word) }
   Dump { bytes, pc: @pc, fp: @fp }

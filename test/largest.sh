@@ -51,11 +51,17 @@ code=0
 test $code -eq 1
 grep -q 'has to lie between' message
 
-# A loop that takes the whole stack and fills it is given up on at the default limit.
-printf 'fn main\nenter 4194302\nagain:\nfill r0 4194304\njump again\n' > fills.asm
-"$PROGRAM" assemble fills.asm > fills.img
-code=0
-timeout 60 "$PROGRAM" crash fills.img > out 2> message || code=$?
-test $code -eq 1
-test ! -s out
-grep -q "didn't crash in 100000000 steps" message
+# Loops that fill the whole stack, or take all of it again and again, end at the default limit.
+for body in \
+  'enter 4194302,again:,fill r0 4194304,jump again' \
+  'enter 0,again:,call f,jump again,fn f,enter 4194300,ret' \
+  'enter 0,set r0 4194300,again:,call f,jump again,fn f,enter 0,grow r0,ret'
+do
+  echo "fn main,$body" | tr , '\n' > loop.asm
+  "$PROGRAM" assemble loop.asm > loop.img
+  code=0
+  timeout 60 "$PROGRAM" crash loop.img > out 2> message || code=$?
+  test $code -eq 1
+  test ! -s out
+  grep -q "didn't crash in 100000000 steps" message
+done
