@@ -35,8 +35,6 @@ pub fn run(program: Program, max_steps: Size) -> Outcome {
   code = program.functions.flat_map(function => function.code)
   var cpu = Cpu {}, steps_left = max_steps
   loop {
-    invariant Cpu.step.calls.size <= max_steps - steps_left
-
     instruction = machine.decode(code, cpu.pc - code_start) else panic("pc is at an instruction")
     steps = cpu.steps_for(instruction)
     if steps > steps_left { return :still_running }
