@@ -17,6 +17,11 @@ None.
 8. A whole, undamaged stack never brings the warning of a cut dump, with its true registers or with
    none.
 9. That warning changes nothing else in my report.
+10. Every path that I'm shown for a gap is one that the code allows and that fits the missing words, and
+    is marked as a guess.
+11. If the dump is rightly placed, the frames beside a searched gap were live, and the code supports
+    each call between them, the true path is shown or I'm told that there are more.
+12. `--paths` only adds its own lines, and never hangs, however many paths there are.
 
 ## Other rules
 - A call through a pointer only supports a function whose address appears in a `set`. If the program
@@ -28,7 +33,14 @@ None.
   ignored, and the report says so.
 - A function that crashes in its `enter` has no frame yet, and the report says so. Its link scores as
   an exact size if its return address is at `sp`.
-- `trace` has no limit on its work, and always finds the exact answer.
+- `trace` has no limit on its work, and always finds the exact answer, except that `--paths` only
+  searches the first 20 gaps, of up to 1,024 words.
+- Every `GAP` line counts toward those 20, even one that's too large to search, or that an alternative
+  repeats.
+- The call after a gap is the same for all its paths, so it has no part in their order, even if it's
+  through a pointer and its function names the callee elsewhere.
+- A call to a computed address can leave a gap of 0 words, which no path fits.
+- If `--pc` is ignored, the paths are those of a crash whose place is unknown.
 - An alternative is printed only where it differs from the best chain.
 - Ten or more identical frames in a row are folded to the first, a count and the last.
 - `assemble` and `crash` don't write their binary output to a terminal. `crash` exits with 1 if the
