@@ -12,7 +12,8 @@ const no_frame_yet = "it has no frame yet, so its return address belongs at sp"
 // A little more than most frames take.
 pub const usual_bytes = 192
 
-// More than the text of any frame or fold takes apart from its names, with the pen's overrun.
+// More than the text of any frame, with its gap, or any fold takes apart from its names, with the
+// pen's overrun.
 const max_fixed_bytes = 512
 
 pub inline fn max_bytes(map: CodeMap, frame: Frame) -> Size {

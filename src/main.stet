@@ -26,6 +26,7 @@ data TraceOptions {
   fp: Address?,          // the frame pointer at the crash
   sp: Address?,          // where the dump starts, if it stops short of the top of the stack
   alternatives: u8 = 3,  // show at most this many close alternatives
+  paths: u8 = 0,         // show at most this many lists of calls that could fill each gap
 }
 
 data CrashOptions {
@@ -62,7 +63,7 @@ fn print_trace(program_file: Path, stack_file: Path, options: TraceOptions) {
     fail Refusal { message: misfit.message }
   }
 
-  print_report(Report(map, crashed, found))
+  print_report(Report(map, crashed, found, options.paths))
 }
 
 // A file takes less work from the system if it's written in whole multiples of this.

@@ -433,3 +433,18 @@ test "a large crash gives the plain version's report" with scenarios {
       == CommandResult { stdout: expected }
   })
 }
+
+test "--paths is from 0 to 255, and 0 changes nothing" with scenarios {
+  with_tool(() => {
+    write_crash(server_source)
+    expect run_command("trace image stack --paths 0") == run_command("trace image stack")
+    expect run_command("trace image stack --paths 255").stdout.contains(": missing ")
+    (wrong, rule) = each(
+      ("256", "must be from 0 to 255"),
+      ("-1", "must be from 0 to 255"),
+      ("many", "has to be an integer"),
+    )
+    expect run_command("trace image stack --paths {wrong}")
+      == CommandResult { exit_code: 2, stderr: "unsmash: --paths {rule} (see --help)\n" }
+  })
+}

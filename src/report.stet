@@ -2,6 +2,8 @@
 import ./chain { Chain, Fold }
 import ./code_map { CodeMap }
 import ./frame_text
+import ./gap { Gap }
+import ./gap_text
 import ./machine { address_text }
 import ./pen
 import ./recovery { Recovery }
@@ -11,6 +13,7 @@ pub type Report {
   map: read CodeMap,
   stack: read Stack,
   found: read Recovery,
+  max_paths: u8,
   page_frames: Size,
   pub readonly pages: List<Page> = [],
 }
@@ -18,10 +21,16 @@ pub type Report {
 // `chain` is a position in Recovery.chains, and the folds are those that start in first..end.
 pub type Page = text(List<u8>) | frames(chain: Size, first: Size, end: Size, folds: List<Fold>)
 
-pub fn Report.new(map: CodeMap, stack: Stack, found: Recovery, page_frames: Size = 1536) -> Report {
+pub fn Report.new(
+  map: CodeMap,
+  stack: Stack,
+  found: Recovery,
+  max_paths: u8,
+  page_frames: Size = 1536,
+) -> Report {
   require page_frames > 0
 
-  var report = Report { map, stack, found, page_frames }
+  var report = Report { map, stack, found, max_paths, page_frames }
   report.plan()
   report
 }
@@ -59,6 +68,10 @@ pub simd fn Report.text_of(self, page: Page) -> List<u8> {
       if index + 1 == hidden.end { fold += 1 }
     } else {
       frame_text.put_frame(edit out, edit size, @map, @stack, frame, number)
+      if frame.link is :gap and @max_paths > 0 {
+        gap = Gap.after(@map, @stack, frame)
+        pen.put(edit out, edit size, "{gap_text.missing_line(@stack, gap)}\n")
+      }
     }
 
     number += frame.link.rows()
@@ -134,6 +147,9 @@ fn Report.add_frames(edit self, chain: Size, first: Size, end: Size) {
   if first == 0 and not shown.starts_at_crash() {
     next = shown.outer_at(@map, @stack, 0)
     @add_line(frame_text.gap_line(@map, "the place of the crash is unknown", next))
+    if @max_paths > 0 {
+      @add_line(gap_text.missing_line(@stack, Gap { inner: none, outer: next }))
+    }
   }
 
   folds = shown.folds(@map, @stack, first, end)

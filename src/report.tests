@@ -13,10 +13,11 @@ fn report_text(
   max_alternatives: u8,
   block_words: Size = 40,
   page_frames: Size = 7,
+  max_paths: u8 = 0,
 ) -> Text {
   Inputs { map, stack, dump: words } = Inputs(loaded, dump)
   found = recovery.recover(map, stack, words, max_alternatives, block_words)
-  report = Report(map, stack, found, page_frames)
+  report = Report(map, stack, found, max_paths, page_frames)
   report.pages.flat_map(page => report.text_of(page)).into_text() else panic("reports are ASCII")
 }
 
@@ -336,5 +337,23 @@ test "the warning is the plain version's, and changes nothing else in the report
         expect lines == placed.lines() and not placed.contains("Warning")
       }
     }
+  }
+}
+
+fn is_added_by_paths(line: Str) -> Bool { line.starts_with("    :") and not line.contains("GAP") }
+
+test "the lines that --paths adds are the plain version's, and it changes no others" (
+  seed: u32,
+  filler: Filler,
+) {
+  var rng = random.new(seed)
+  whole = crashes.generate(edit rng, crashes.computing)
+  for crash in [whole, whole.at_enter()] {
+    damaged = crash.damaged(edit rng, filler)
+    max_paths = u8(1 + rng.below(4))
+    text = report_text(crash.program, damaged, 3, 40, 1 + rng.below(30), max_paths)
+    expect text == plain.report_text(crash.program, damaged, 3, max_paths)
+    expect text.lines().filter(line => not is_added_by_paths(line))
+      == report_text(crash.program, damaged, 3).lines()
   }
 }

@@ -9,7 +9,7 @@ import ./stack { Stack }
 const guess_mark = "  [guessed]"
 const min_folded_frames = 8
 
-pub data Report { program: read Program, stack: read Stack }
+pub data Report { program: read Program, stack: read Stack, max_paths: u8 }
 
 pub fn Report.write<E>(self, found: Recovery, print: fn(Str) fails E) {
   best = found.best
@@ -91,6 +91,7 @@ fn Report.write_difference<E>(self, other: Chain, best: Chain, print: fn(Str) fa
 fn Report.write_frames<E>(self, shown: Chain, first: Size, end: Size, print: fn(Str) fails E) {
   if first == 0 and not starts_at_crash(shown.frames) {
     print("    : GAP: the place of the crash is unknown{@callee_hint(@outer(shown, 0))}")
+    @write_paths(none, @outer(shown, 0), print)
   }
 
   var index = first, number = number_of(shown, first)
@@ -137,7 +138,10 @@ fn Report.write_frame<E>(self, shown: Chain, index: Size, number: Int, print: fn
   print(frame_line(number, @describe(frame), shown.is_guessed(index)))
   match frame.link {
     :supported(evidence) => print("    | {@evidence_text(frame, evidence, is_last)}")
-    :gap => print("    : GAP: the code supports no link here{@callee_hint(outer)}")
+    :gap => {
+      print("    : GAP: the code supports no link here{@callee_hint(outer)}")
+      @write_paths(frame, outer, print)
+    }
     :bridged(middle) => {
       lost_at = @stack.address_of(outer.highest_unlinked_end(@program))
       print(
@@ -152,6 +156,23 @@ fn Report.write_frame<E>(self, shown: Chain, index: Size, number: Int, print: fn
       )
       print("    ? {@call_text(middle, is_last)}; {@size_text(middle, none)}")
     }
+  }
+}
+
+fn Report.write_paths<E>(self, inner: Frame?, outer: Outer, print: fn(Str) fails E) {
+  if @max_paths == 0 { return }
+
+  first_slot = if inner is some(frame) { @slot_past(frame) } else { 0 }
+  missing = outer.slot - first_slot + 1
+  print("    : missing {words(missing)}, starting at {address_text(@stack.address_of(first_slot))}")
+}
+
+// Where a frame ends, if it hasn't grown.
+fn Report.slot_past(self, frame: Frame) -> Size {
+  size = @program.functions[frame.function].frame_words
+  match frame.source {
+    :crash(_) => if @unentered_text(frame) is none { size } else { 1 }
+    :word(candidate) => candidate.slot + 1 + size
   }
 }
 

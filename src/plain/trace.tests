@@ -5,9 +5,14 @@ import ./stack { Stack }
 import ./recovery
 import ./report { Report }
 
-pub fn report_text(program: Program, stack: Stack, max_alternatives: u8) -> Text {
+pub fn report_text(
+  program: Program,
+  stack: Stack,
+  max_alternatives: u8,
+  max_paths: u8 = 0,
+) -> Text {
   var text = ""
   found = recovery.recover(program, stack, max_alternatives)
-  Report { program, stack }.write(found, line => text.add("{line}\n"))
+  Report { program, stack, max_paths }.write(found, line => text.add("{line}\n"))
   text
 }

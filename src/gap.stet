@@ -1,0 +1,25 @@
+// The words that a chain doesn't account for, where it has a gap.
+import ./chain { Frame }
+import ./code_map { CodeMap }
+import ./link { Inner, Outer }
+import ./stack { Stack }
+
+// There's no inner frame if the place of the crash is unknown.
+pub data Gap { inner: Inner?, outer: Outer }
+
+pub fn Gap.after(map: CodeMap, stack: Stack, frame: Frame) -> Gap {
+  inner = match frame.source {
+    :crash(_) => Inner.of_crash(map, stack) else panic("the crash is known")
+    :word(slot, _) => Inner.of_frame(map, frame.function, slot + 1, none)
+  }
+
+  Gap { inner, outer: frame.next }
+}
+
+// The inner frame is taken not to have grown.
+pub fn Gap.first_slot(self) -> Size {
+  if @inner is some(inner) { inner.return_slot + 1 } else { 0 }
+}
+
+// These include the outer end's return address. The search leaves room for the inner frame.
+pub fn Gap.words(self) -> Size { @outer.slot + 1 - @first_slot() }
