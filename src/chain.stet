@@ -415,6 +415,17 @@ fn Chain.frames_below(self, leg: Size) -> Size {
   if leg < @legs.size { @legs[leg].first_index } else { @frame_count }
 }
 
+// Returns the index of the first of frames first..end that's followed by a gap.
+pub fn Chain.find_gap(self, first: Size, end: Size) -> Size? {
+  for leg in @leg_with(first)..@legs.size {
+    last = @frames_below(leg + 1) - 1
+    if last >= end { break }
+    if @legs[leg].bond is :gap { return last }
+  }
+
+  none
+}
+
 // Frames first..end repeat the one before them, and so does the one after.
 pub data Fold { first: Size, end: Size }
 

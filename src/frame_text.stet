@@ -6,7 +6,7 @@ import ./machine { address_text }
 import ./pen { put, put_decimal, put_hex, put_prefix, put_short_hex }
 import ./stack { Stack }
 
-const guess_mark = "  [guessed]"
+pub const guess_mark = "  [guessed]"
 const no_frame_yet = "it has no frame yet, so its return address belongs at sp"
 
 // A little more than most frames take.
@@ -144,6 +144,6 @@ pub fn fold_text(number: Size, count: Size, is_guessed: Bool) -> Text {
   "#{number} to #{number + count - 1} repeat #{number - 1}, with the same evidence{mark}\n"
 }
 
-fn name(map: CodeMap, function: u32) -> Str {
+pub fn name(map: CodeMap, function: u32) -> Str {
   map.name(function).utf8() else panic("names are ASCII")
 }

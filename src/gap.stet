@@ -4,6 +4,10 @@ import ./code_map { CodeMap }
 import ./link { Inner, Outer }
 import ./stack { Stack }
 
+// --paths searches this many of a report's gaps, from the first, unless they have too many words.
+pub const max_searched_gaps = 20
+pub const max_searched_words = 1024
+
 // There's no inner frame if the place of the crash is unknown.
 pub data Gap { inner: Inner?, outer: Outer }
 

@@ -2,9 +2,10 @@
 import ./chain { Chain, Fold }
 import ./code_map { CodeMap }
 import ./frame_text
-import ./gap { Gap }
+import ./gap { Gap, max_searched_gaps, max_searched_words }
 import ./gap_text
 import ./machine { address_text }
+import ./paths { Path }
 import ./pen
 import ./recovery { Recovery }
 import ./stack { Stack }
@@ -15,11 +16,16 @@ pub type Report {
   found: read Recovery,
   max_paths: u8,
   page_frames: Size,
+  gaps_to_search: Size,
   pub readonly pages: List<Page> = [],
 }
 
 // `chain` is a position in Recovery.chains, and the folds are those that start in first..end.
-pub type Page = text(List<u8>) | frames(chain: Size, first: Size, end: Size, folds: List<Fold>)
+// While there are gaps left to search, a page of frames ends at a gap, and its paths come next.
+pub type Page =
+  | text(List<u8>)
+  | frames(chain: Size, first: Size, end: Size, folds: List<Fold>, searches_gap: Bool)
+  | path(Path)
 
 pub fn Report.new(
   map: CodeMap,
@@ -30,19 +36,22 @@ pub fn Report.new(
 ) -> Report {
   require page_frames > 0
 
-  var report = Report { map, stack, found, max_paths, page_frames }
+  gaps_to_search = if max_paths > 0 { max_searched_gaps } else { 0 }
+  var report = Report { map, stack, found, max_paths, page_frames, gaps_to_search }
   report.plan()
   report
 }
 
 // Whether there's enough to write that other cores would help.
 pub fn Report.is_long(self) -> Bool {
-  @pages.sum(page => if page is :frames(_, first, end, _) { end - first } else { 0 }) > @page_frames
+  @pages.sum(page => if page is :frames(_, first, end, _, _) { end - first } else { 0 })
+    > @page_frames
 }
 
 pub simd fn Report.text_of(self, page: Page) -> List<u8> {
-  :frames(chain, first, end, folds) = page else {
-    :text(bytes) = page else panic("there are two kinds of page")
+  :frames(chain, first, end, folds, searches_gap) = page else {
+    if page is :path(path) { return concat([gap_text.path_line(@map, path), "\n"]) }
+    :text(bytes) = page else panic("there are three kinds of page")
     return bytes
   }
 
@@ -69,8 +78,9 @@ pub simd fn Report.text_of(self, page: Page) -> List<u8> {
     } else {
       frame_text.put_frame(edit out, edit size, @map, @stack, frame, number)
       if frame.link is :gap and @max_paths > 0 {
-        gap = Gap.after(@map, @stack, frame)
-        pen.put(edit out, edit size, "{gap_text.missing_line(@stack, gap)}\n")
+        missing = gap_text.missing_line(@stack, Gap.after(@map, @stack, frame))
+        pen.put(edit out, edit size, "{missing}\n")
+        if not searches_gap { pen.put(edit out, edit size, "{gap_text.unsearched_line}\n") }
       }
     }
 
@@ -148,24 +158,45 @@ fn Report.add_frames(edit self, chain: Size, first: Size, end: Size) {
     next = shown.outer_at(@map, @stack, 0)
     @add_line(frame_text.gap_line(@map, "the place of the crash is unknown", next))
     if @max_paths > 0 {
-      @add_line(gap_text.missing_line(@stack, Gap { inner: none, outer: next }))
+      gap = Gap { inner: none, outer: next }
+      @add_line(gap_text.missing_line(@stack, gap))
+      @add_paths(gap)
     }
   }
 
   folds = shown.folds(@map, @stack, first, end)
   var start = first
   while start < end {
-    stop = min(start + @page_frames, end)
+    var stop = min(start + @page_frames, end)
+    before_gap = if @gaps_to_search > 0 { shown.find_gap(start, stop) } else { none }
+    if before_gap is some(index) { stop = index + 1 }
     reached = folds[
       folds.partition_point(fold => fold.end <= start)..folds.partition_point(
         fold => fold.first < stop
       )
     ]
-    @pages.push(:frames(chain, start, stop, reached.list()))
+    @pages.push(:frames(chain, start, stop, reached.list(), before_gap is not none))
+    if before_gap is some(index) {
+      @add_paths(Gap.after(@map, @stack, shown.frames(@map, @stack, index, stop)[0]))
+    }
+
     start = max(stop, reached.last()?.end else stop)
   }
 
   if end == shown.frame_count { @add_line("base of the stack") }
+}
+
+// Adds what follows a gap's missing words.
+fn Report.add_paths(edit self, gap: Gap) {
+  if @gaps_to_search == 0 { return @add_line(gap_text.unsearched_line) }
+  @gaps_to_search -= 1
+  if gap.words() > max_searched_words { return @add_line(gap_text.unsearched_line) }
+
+  // One more than is asked for says whether any are left out.
+  found = paths.first_paths(@map, @stack, gap, Int(@max_paths) + 1)
+  if found.is_empty() { @add_line(gap_text.no_path_line) }
+  for path in found.first_items(@max_paths) { @pages.push(:path(path)) }
+  if found.size > @max_paths { @add_line(gap_text.more_line) }
 }
 
 fn Report.add_line(edit self, line: Str) {

@@ -3,15 +3,16 @@ import ./chain { Chain, Frame, starts_at_crash }
 import ./link { Evidence, Outer }
 import ../machine { address_text }
 import ../program { Program }
+import ./paths
 import ./recovery { Recovery }
 import ./stack { Stack }
 
 const guess_mark = "  [guessed]"
 const min_folded_frames = 8
 
-pub data Report { program: read Program, stack: read Stack, max_paths: u8 }
+pub data Report { program: read Program, stack: read Stack, max_paths: u8, gap_count: Size = 0 }
 
-pub fn Report.write<E>(self, found: Recovery, print: fn(Str) fails E) {
+pub fn Report.write<E>(edit self, found: Recovery, print: fn(Str) fails E) {
   best = found.best
   addresses = found.candidate_count.with_noun("address", "addresses")
   print("Screened {words(@stack.word_count())}, and found {addresses} after a call.")
@@ -65,7 +66,7 @@ fn Report.enter_operand(self) -> Int? {
 }
 
 // Writes an alternative from the frame where it leaves the best chain, until it joins it again.
-fn Report.write_difference<E>(self, other: Chain, best: Chain, print: fn(Str) fails E) {
+fn Report.write_difference<E>(edit self, other: Chain, best: Chain, print: fn(Str) fails E) {
   var shared = 0, end = other.frames.size, best_end = best.frames.size
   while shared < min(end, best_end) and other.frames[shared].source == best.frames[shared].source {
     shared += 1
@@ -88,7 +89,7 @@ fn Report.write_difference<E>(self, other: Chain, best: Chain, print: fn(Str) fa
 }
 
 // Writes frames first..end with their links, and whichever ends of the chain they reach.
-fn Report.write_frames<E>(self, shown: Chain, first: Size, end: Size, print: fn(Str) fails E) {
+fn Report.write_frames<E>(edit self, shown: Chain, first: Size, end: Size, print: fn(Str) fails E) {
   if first == 0 and not starts_at_crash(shown.frames) {
     print("    : GAP: the place of the crash is unknown{@callee_hint(@outer(shown, 0))}")
     @write_paths(none, @outer(shown, 0), print)
@@ -131,7 +132,13 @@ fn count_repeats(shown: Chain, index: Size, end: Size) -> Size {
   end - index - 1
 }
 
-fn Report.write_frame<E>(self, shown: Chain, index: Size, number: Int, print: fn(Str) fails E) {
+fn Report.write_frame<E>(
+  edit self,
+  shown: Chain,
+  index: Size,
+  number: Int,
+  print: fn(Str) fails E,
+) {
   frame = shown.frames[index]
   outer = @outer(shown, index + 1)
   is_last = index + 1 == shown.frames.size
@@ -159,12 +166,43 @@ fn Report.write_frame<E>(self, shown: Chain, index: Size, number: Int, print: fn
   }
 }
 
-fn Report.write_paths<E>(self, inner: Frame?, outer: Outer, print: fn(Str) fails E) {
+fn Report.write_paths<E>(edit self, inner: Frame?, outer: Outer, print: fn(Str) fails E) {
   if @max_paths == 0 { return }
 
   first_slot = if inner is some(frame) { @slot_past(frame) } else { 0 }
   missing = outer.slot - first_slot + 1
   print("    : missing {words(missing)}, starting at {address_text(@stack.address_of(first_slot))}")
+  @gap_count += 1
+  if @gap_count > 20 or missing > 1024 {
+    return print("    :   not searched: --paths covers the first 20 gaps, of up to 1,024 words")
+  }
+
+  inner_can_grow = inner is some(frame)
+    and @program.functions[frame.function].can_grow
+    and @unentered_text(frame) is none
+  gap = paths.Gap {
+    inner: inner?.function,
+    inner_can_grow,
+    words: missing,
+    callee: outer.callee,
+    sp: @stack.sp,
+  }
+
+  found = paths.first_paths(@program, gap, Int(@max_paths) + 1)
+  if found.is_empty() {
+    print("    :   no path fits, so a frame beside this gap may be a leftover")
+  }
+
+  for index, path in found {
+    names = path.functions.map(function => @name(function)).join(" < ")
+    if index == @max_paths {
+      print("    :   there are more paths than --paths allows")
+    } else if path.is_exact {
+      print("    :   {names}{guess_mark}")
+    } else {
+      print("    :   {names}, if a frame grew{guess_mark}")
+    }
+  }
 }
 
 // Where a frame ends, if it hasn't grown.

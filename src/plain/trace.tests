@@ -13,6 +13,7 @@ pub fn report_text(
 ) -> Text {
   var text = ""
   found = recovery.recover(program, stack, max_alternatives)
-  Report { program, stack, max_paths }.write(found, line => text.add("{line}\n"))
+  var writer = Report { program, stack, max_paths }
+  writer.write(found, line => text.add("{line}\n"))
   text
 }
