@@ -655,3 +655,23 @@ test "the 21st gap isn't searched" with scenarios {
     """)
   expect traced(source, words, "--pc 0x0001001c --alternatives 0 --paths 1") == printed(expected)
 }
+
+test "a call to a computed address leaves a gap of no words" with scenarios {
+  source = "fn main,enter 0,set r0 0x10013,add r0 1,callr r0,ret,fn f,enter 0,trap"
+  expect traced(source, [junk, 0x10013, 0, 0], "--pc 0x10019 --paths 3").stdout.contains("""
+        : GAP: the code supports no link here; the next call is through a pointer
+        : missing 0 words, starting at 0x7ffffff8
+        :   no path fits, so a frame beside this gap may be a leftover
+    #1 main+0x13
+    """)
+}
+
+test "a pc that's ignored leaves the paths of an unknown crash" with scenarios {
+  source = "fn main,enter 0,call f,call big,ret,fn f,enter 0,trap,fn big,enter 50,ret"
+  expect traced(source, [junk, 0x1000a, 0, 0], "--pc 0x1001b --paths 3").stdout.contains("""
+        : GAP: the place of the crash is unknown; the next call names f
+        : missing 2 words, starting at 0x7ffffff0
+        :   f  [guessed]
+    #0 main+0xa
+    """)
+}

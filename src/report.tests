@@ -357,3 +357,75 @@ test "the lines that --paths adds are the plain version's, and it changes no oth
       == report_text(crash.program, damaged, 3).lines()
   }
 }
+
+// The functions whose frames really lay between two printed lines, or none if either is a leftover.
+fn true_path(crash: Crash, below: Str, above: Str) -> List<Str>? {
+  Crash { program: loaded, stack: whole, live_slots } = crash
+  is_crash_known = below.starts_with("#")
+  inner = if is_crash_known { first_slot_of(below, whole) - 1 } else { -2 }
+  outer = first_slot_of(above, whole) - 1
+  if inner >= 0 and not live_slots.has(inner) { return none }
+  if outer != whole.base_slot() and not live_slots.has(outer) { return none }
+
+  var addresses = live_slots.filter(slot => inner < slot < outer).map(slot => whole.word(slot))
+  if not is_crash_known {
+    addresses.insert(0, whole.pc else panic("the emulator knows pc"))
+  }
+
+  addresses.map(address => {
+    function = loaded.function_at(address) else panic("it's at an instruction")
+    loaded.functions[function].name[..]
+  })
+}
+
+test "between live frames, the true path is shown or I'm told that there are more" {
+  set_time_limit(120s)
+  var exact = 0, grown = 0
+  for seed in 0..300 {
+    var rng = random.new(seed)
+    crash = crashes.generate(edit rng, crashes.large)
+    damaged = crash.damaged(edit rng, :junk)
+    dump = if seed % 4 == 0 { crashes.cut_short(damaged, edit rng) } else { damaged }
+    text = report_text(crash.program, dump, 0, max_paths: 255)
+    lines = text.lines()
+    for index, line in lines {
+      if not line.contains("GAP") { continue }
+      rest = lines[index + 1..]
+      added = rest[..rest.find_where(each => not is_added_by_paths(each)) else panic("it goes on")]
+      path = (true_path(crash, lines[index - 1], rest[added.size]) else continue).join(" < ")
+      if added.has("    :   {path}  [guessed]") {
+        exact += 1
+      } else if added.has("    :   {path}, if a frame grew  [guessed]") {
+        grown += 1
+      } else {
+        expect added.size == 257 and added[256].contains("there are more paths")
+      }
+    }
+  }
+
+  expect exact >= 50 and grown >= 20
+}
+
+test "the first 20 gaps are counted through the best chain and its alternatives" {
+  set_time_limit(120s)
+  var past_limit = 0
+  for seed in 0..100 {
+    var rng = random.new(seed)
+    crash = crashes.recursive(edit rng)
+    var bytes = copy crash.stack.bytes
+    for _ in 0..rng.below(40) {
+      bytes[4 * rng.below(bytes.size / 4)..].first_items(24).fill('A')
+    }
+
+    dump = plain_stack.Stack(bytes)
+    text = report_text(crash.program, dump, 20, 40, 1 + rng.below(30), 2)
+    expect text == plain.report_text(crash.program, dump, 20, 2)
+    for number, after_gap in text.split_text("GAP")[1..] {
+      expect after_gap.contains("not searched") == (number >= 20)
+    }
+
+    if text.cut_text("Alternative").0.count("GAP") < 20 < text.count("GAP") { past_limit += 1 }
+  }
+
+  expect past_limit >= 5
+}
