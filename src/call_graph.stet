@@ -1,4 +1,4 @@
-// Who can call each function, which the code map only has the other way around.
+// Who can call each of some functions, which the code map only has the other way around.
 import ./code_map { CodeMap }
 import ./piece { through_pointer }
 import ./program { Callee }
@@ -12,22 +12,40 @@ pub data Node {
   callers: List<u32> = [],
 }
 
-// A node is referred to by its position, even as a Callee. They're in the order of the image.
-pub type CallGraph { pub readonly nodes: List<Node>, pointer_callers: List<u32> }
+// A node is referred to by its position, even as a Callee. Frames of one size are together, so
+// that a pass over the nodes reads each row of the costs in one stretch.
+pub type CallGraph {
+  pub readonly nodes: List<Node>,
+  node_by_function: List<u32?>,
+  pointer_callers: List<u32>,
+}
 
-pub fn CallGraph.new(map: CodeMap) -> CallGraph {
-  var nodes = List.filled_by(map.function_count(), function => Node.of(map, u32(function)))
+pub fn CallGraph.new(map: CodeMap, functions: [u32]) -> CallGraph {
+  var nodes = functions.map(function => Node.of(map, function))
+  nodes.sort_by_int(node => node.frame_words)
+  var node_by_function = List<u32?>.filled(map.function_count(), none)
+  for position, node in nodes { node_by_function[node.function] = u32(position) }
+
   var pointer_callers = List<u32>()
   for position in 0..nodes.size {
     caller = u32(position)
-    for callee in map.callees(caller) {
-      edit callers = if callee == through_pointer { pointer_callers } else { nodes[callee].callers }
-      if callers.last() != caller { callers.push(caller) }
+    for callee in map.callees(nodes[position].function) {
+      if callee == through_pointer {
+        add_caller(edit pointer_callers, caller)
+      } else if node_by_function[callee] is some(node) {
+        add_caller(edit nodes[node].callers, caller)
+      }
     }
   }
 
-  CallGraph { nodes, pointer_callers }
+  CallGraph { nodes, node_by_function, pointer_callers }
 }
+
+fn add_caller(edit callers: List<u32>, caller: u32) {
+  if callers.last() != caller { callers.push(caller) }
+}
+
+pub fn CallGraph.node_of(self, function: u32) -> u32? { @node_by_function[function] }
 
 fn Node.of(map: CodeMap, function: u32) -> Node {
   Node {

@@ -1,5 +1,6 @@
 // The cost of the best way to finish any path through a gap, by dynamic programming from the gap's
 // outer end. It takes a step for each function and call, and each missing word.
+import parallel
 import ./call_graph { CallGraph, Node }
 import ./gap { Gap }
 
@@ -54,9 +55,9 @@ fn Costs.fill(edit self, need: Need, max_words: Size) {
 // Every frame takes some words, so this only needs the rows before it.
 fn Costs.row(self, words: Size, need: Need) -> List<u32> {
   nodes = @graph.nodes
-  through = List.filled_by(nodes.size, node => @through(u32(node), words, need))
+  through = parallel.filled_by(nodes.size, node => @through(u32(node), words, need))
   by_pointer = least(through, @graph.callers(:pointer)) + pointer_cost
-  List.filled_by(nodes.size, node => {
+  parallel.filled_by(nodes.size, node => {
     if @can_end(Point { node: u32(node), words, need }) { return 0 }
     by_name = least(through, nodes[node].callers)
     if nodes[node].is_taken { min(by_name, by_pointer) } else { by_name }

@@ -8,8 +8,9 @@ const source = "fn top,enter 1,call middle,call growing,ret,fn middle,enter 2,se
   + "ret,fn growing,enter 0,grow r0,call leaf,ret,fn leaf,enter 3,trap"
 
 // Counts the pointers and the functions in the best way on to a call of `top`.
-fn best_after(node: u32, words: Size, need: Need) -> (u32, u32)? {
-  graph = CallGraph(inputs.map_of(program.load(assemble(source.replace(",", "\n")))))
+fn best_after(function: u32, words: Size, need: Need) -> (u32, u32)? {
+  graph = CallGraph(inputs.map_of(program.load(assemble(source.replace(",", "\n")))), [0, 1, 2, 3])
+  node = graph.node_of(function) else panic("the graph has all four")
   costs = Costs(graph, Gap { inner: none, outer: Outer { slot: 9, callee: :named(0) } }, need)
   cost = costs.after(Point { node, words, need })
   if cost == no_path { none } else { (cost / pointer_cost, cost % pointer_cost) }

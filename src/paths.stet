@@ -14,14 +14,14 @@ import ./stack { Stack }
 pub data Path { functions: List<u32>, is_exact: Bool }
 
 pub fn first_paths(map: CodeMap, stack: Stack, gap: Gap, count: Size) -> List<Path> {
-  graph = CallGraph(map)
+  graph = CallGraph(map, List.filled_by(map.function_count(), f => u32(f)))
   var found = List<Path>()
   for need in [Need.exact, Need.growth.after(gap.inner?.can_grow == true)] {
     if found.size == count { break }
 
     // A path may fit both with a crash in `enter` and without one, and is only listed once.
     for stem in best_stems(graph, stack, gap, need, count) {
-      functions = stem.nodes.map(node => graph.nodes[node].function)
+      functions = stem.functions
       if found.size < count and found.all(path => path.functions != functions) {
         found.push(Path { functions, is_exact: need is :exact })
       }
@@ -34,13 +34,13 @@ pub fn first_paths(map: CodeMap, stack: Stack, gap: Gap, count: Size) -> List<Pa
 // The inner end of a path. The cost is that of the whole path, if it's finished in the best way.
 data Stem {
   cost: u32,
-  nodes: List<u32>,
+  functions: List<u32>,
   end: Point,
-  next_best: Fork? = none,  // This gives the stem that has the next choice for the last node.
+  next_best: Fork? = none,  // This gives the stem that has the next choice for the last function.
 }
 
 inline fn is_before(a: Stem, b: Stem) -> Bool {
-  a.cost < b.cost or (a.cost == b.cost and a.nodes < b.nodes)
+  a.cost < b.cost or (a.cost == b.cost and a.functions < b.functions)
 }
 
 // The ways to go on from a point by one kind of call, leaving out the first few. `spent` is the
@@ -48,13 +48,14 @@ inline fn is_before(a: Stem, b: Stem) -> Bool {
 data Fork { from: Point, callee: Callee, spent: u32, skipped: Size = 0 }
 
 // The cost is that of the rest of the path, from this node on.
-data Choice { cost: u32, node: u32 }
+data Choice { cost: u32, function: u32, node: u32 }
 
 fn best_stems(graph: CallGraph, stack: Stack, gap: Gap, need: Need, count: Size) -> List<Stem> {
   (costs, words) = (Costs(graph, gap, need), gap.words())
   if gap.inner is some(inner) {
+    node = graph.node_of(inner.function) else panic("the graph has the inner frame")
     var search = Search { graph, costs, count }
-    search.branch([], Point { node: inner.function, words, need }, 0)
+    search.branch([], Point { node, words, need }, 0)
     return search.finish()
   }
 
@@ -88,7 +89,8 @@ type Search {
 fn Search.start(edit self, end: Point) {
   cost = function_cost + @costs.after(end)
   if cost < no_path {
-    keep_best(edit @stems, Stem { cost, nodes: [end.node], end }, @count, is_before)
+    stem = Stem { cost, functions: [@graph.nodes[end.node].function], end }
+    keep_best(edit @stems, stem, @count, is_before)
   }
 }
 
@@ -96,37 +98,37 @@ fn Search.finish(edit self) -> List<Stem> {
   var finished = List<Stem>()
   while finished.size < @count and not @stems.is_empty() {
     stem = @stems.remove(0)
-    if stem.next_best is some(fork) { @offer(stem.nodes[..stem.nodes.size - 1], fork) }
-    @branch(stem.nodes, stem.end, stem.cost - @costs.after(stem.end))
+    if stem.next_best is some(fork) { @offer(stem.functions[..stem.functions.size - 1], fork) }
+    @branch(stem.functions, stem.end, stem.cost - @costs.after(stem.end))
     if @costs.can_end(stem.end) { finished.push(stem) }
   }
 
   finished
 }
 
-fn Search.branch(edit self, nodes: [u32], from: Point, spent: u32) {
-  @offer(nodes, Fork { from, callee: :named(from.node), spent })
+fn Search.branch(edit self, functions: [u32], from: Point, spent: u32) {
+  @offer(functions, Fork { from, callee: :named(from.node), spent })
   if @graph.nodes[from.node].is_taken {
-    @offer(nodes, Fork { from, callee: :pointer, spent: spent + pointer_cost })
+    @offer(functions, Fork { from, callee: :pointer, spent: spent + pointer_cost })
   }
 }
 
 // Adds the stem with the fork's best choice, if it has any left.
-fn Search.offer(edit self, nodes: [u32], fork: Fork) {
+fn Search.offer(edit self, functions: [u32], fork: Fork) {
   Point { words, need, .. } = fork.from
   (graph, costs, count) = (@graph, @costs, @count)
   choices = @choices.get_or_insert_by(
     (fork.callee, words, need),
-    () => best_choices(costs, graph.callers(fork.callee), words, need, count),
+    () => best_choices(graph, costs, fork, count),
   )
   for rank in fork.skipped..choices.size {
     // A caller that also names the function is left to the other fork.
-    Choice { cost, node } = choices[rank]
+    Choice { cost, function, node } = choices[rank]
     if fork.callee is :pointer and graph.names(node, fork.from.node) { continue }
 
     stem = Stem {
       cost: fork.spent + cost,
-      nodes: nodes + [node],
+      functions: functions + [function],
       end: costs.step(node, words, need) else panic("a choice has room for its frame"),
       next_best: Fork { ..fork, skipped: rank + 1 },
     }
@@ -135,19 +137,20 @@ fn Search.offer(edit self, nodes: [u32], fork: Fork) {
   }
 }
 
-fn best_choices(costs: Costs, nodes: [u32], words: Size, need: Need, count: Size) -> List<Choice> {
+fn best_choices(graph: CallGraph, costs: Costs, fork: Fork, count: Size) -> List<Choice> {
   var choices = List<Choice>()
-  for node in nodes {
-    cost = costs.through(node, words, need)
+  for node in graph.callers(fork.callee) {
+    cost = costs.through(node, fork.from.words, fork.from.need)
     if cost < no_path {
-      keep_best(edit choices, Choice { cost, node }, count, (a, b) => a.cost < b.cost)
+      choice = Choice { cost, function: graph.nodes[node].function, node }
+      keep_best(edit choices, choice, count, (a, b) => (a.cost, a.function) < (b.cost, b.function))
     }
   }
 
   choices
 }
 
-// Adds an item to a sorted list of at most `count`. It comes after those that it ties with.
+// Adds an item to a sorted list of at most `count`.
 inline fn keep_best<T>(edit best: List<T>, take item: T, count: Size, before: fn(T, T) -> Bool) {
   if best.size == count and not before(item, best[count - 1]) { return }
   best.insert(best.partition_point(each => not before(item, each)), item)
