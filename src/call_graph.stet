@@ -1,5 +1,6 @@
 // Who can call each of some functions, which the code map only has the other way around.
 import ./code_map { CodeMap }
+import ./gap { Gap }
 import ./piece { through_pointer }
 import ./program { Callee }
 
@@ -67,4 +68,59 @@ pub fn CallGraph.callers(self, callee: Callee) -> [u32] {
 pub fn CallGraph.names(self, caller: u32, callee: u32) -> Bool {
   callers = @nodes[callee].callers
   callers.get(callers.partition_point(each => each < caller)) == caller
+}
+
+// Has every function that's in a path through the gap, and the inner frame's. It leaves out those
+// that are too many words from either end, since each node takes time and memory for each word.
+pub fn CallGraph.around(map: CodeMap, gap: Gap) -> CallGraph {
+  all = List.filled_by(map.function_count(), function => u32(function))
+  outermost = if gap.outer.callee is :named(function) { function } else { through_pointer }
+  above = words_on_way(map, gap, [outermost], caller => {
+    if caller != through_pointer { return map.callees(caller).list() }
+    all.filter(function => map.can_reach(:pointer, function))
+  })
+
+  inner = gap.inner?.function
+  reached = all.filter(function => above[function] < gap.words() or function == inner)
+  graph = CallGraph(map, reached)
+  callee = inner else return graph
+
+  below = words_on_way(map, gap, graph.next_outward(callee), each => graph.next_outward(each))
+  CallGraph(map, reached.filter(function => {
+    above[function] + map.frame_words(function) + below[function] <= gap.words()
+      or function == inner
+  }))
+}
+
+// The functions that can call this one. `through_pointer` stands between a pointer's two ends.
+fn CallGraph.next_outward(self, callee: u32) -> List<u32> {
+  if callee == through_pointer {
+    return @pointer_callers.map(caller => @nodes[caller].function)
+  }
+
+  node = @nodes[@node_of(callee) else panic("it's in the graph")]
+  var callers = node.callers.map(caller => @nodes[caller].function)
+  if node.is_taken { callers.push(through_pointer) }
+  callers
+}
+
+// For each function, the fewest words of frames on a way to it from one of the starts, or else all
+// the gap's words. This is Dijkstra's search, and the last item is for `through_pointer`.
+fn words_on_way(map: CodeMap, gap: Gap, starts: [u32], next: fn(u32) -> List<u32>) -> List<Size> {
+  var least = List<Size>.filled(map.function_count() + 1, gap.words())
+  var waiting = Heap<(Size, u32)>.of([], (a, b) => a < b), words: Size = 0, reached = starts.list()
+  while words < gap.words() {
+    for function in reached {
+      edit known = least[min(Int(function), map.function_count())]
+      if known <= words { continue }
+      known = words
+      size = if function == through_pointer { 0 } else { map.frame_words(function) }
+      waiting.push((words + size, function), (a, b) => a < b)
+    }
+
+    (passed, nearest) = waiting.pop((a, b) => a < b) else break
+    (words, reached) = (passed, next(nearest))
+  }
+
+  least
 }

@@ -14,7 +14,7 @@ import ./stack { Stack }
 pub data Path { functions: List<u32>, is_exact: Bool }
 
 pub fn first_paths(map: CodeMap, stack: Stack, gap: Gap, count: Size) -> List<Path> {
-  graph = CallGraph(map, List.filled_by(map.function_count(), f => u32(f)))
+  graph = CallGraph.around(map, gap)
   var found = List<Path>()
   for need in [Need.exact, Need.growth.after(gap.inner?.can_grow == true)] {
     if found.size == count { break }
