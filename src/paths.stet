@@ -5,15 +5,49 @@
 import ./call_graph { CallGraph }
 import ./code_map { CodeMap }
 import ./gap { Gap }
-import ./machine { stack_bottom, word_size }
 import ./path_costs { Costs, Need, Point, function_cost, no_path, pointer_cost }
 import ./program { Callee }
+import ./rules
 import ./stack { Stack }
 
 // The functions are innermost first. If it isn't exact, it fits if a frame grew.
 pub data Path { functions: List<u32>, is_exact: Bool }
 
+// The search isn't proved, so this panics if one of its paths would break the claim.
 pub fn first_paths(map: CodeMap, stack: Stack, gap: Gap, count: Size) -> List<Path> {
+  claim every path in result { rules.fills_gap(map, stack, gap, path) }
+
+  found = find_paths(map, stack, gap, count)
+  for path in found {
+    if not is_valid(map, stack, gap, path) { panic("a path has to agree with the code") }
+  }
+
+  found
+}
+
+fn is_valid(map: CodeMap, stack: Stack, gap: Gap, path: Path) -> Bool {
+  claim if result { rules.fills_gap(map, stack, gap, path) }
+
+  functions = path.functions
+  if functions.is_empty() or functions.any(each => each >= map.function_count()) { return false }
+  if gap.inner is some(inner) and not map.can_call(functions[0], inner.function) { return false }
+  for i in 1..functions.size {
+    if not map.can_call(functions[i], functions[i - 1]) { return false }
+  }
+
+  if not map.can_reach(gap.outer.callee, functions[functions.size - 1]) { return false }
+
+  (first, rest) = (functions[0], functions[1..])
+  left = gap.words() - rest.sum(function => map.frame_words(function))
+  others_can_grow = gap.inner?.can_grow == true or rest.any(function => map.can_grow(function))
+  size = map.frame_words(first)
+  may_be_entering = gap.inner is none and stack.overflows_in_enter(size)
+  if path.is_exact { return left == size or (may_be_entering and left == 1) }
+  (left > size and (others_can_grow or map.can_grow(first)))
+    or (may_be_entering and left > 1 and others_can_grow)
+}
+
+fn find_paths(map: CodeMap, stack: Stack, gap: Gap, count: Size) -> List<Path> {
   graph = CallGraph.around(map, gap)
   var found = List<Path>()
   for need in [Need.exact, Need.growth.after(gap.inner?.can_grow == true)] {
@@ -63,8 +97,8 @@ fn best_stems(graph: CallGraph, stack: Stack, gap: Gap, need: Need, count: Size)
   for position, node in graph.nodes {
     if costs.step(u32(position), words, need) is some(end) { entered.start(end) }
 
-    // Its return address is all that it has.
-    if words > 0 and stack.sp - (node.frame_words - 1) * word_size < stack_bottom {
+    // A function that crashed in its `enter` has only its return address.
+    if words > 0 and stack.overflows_in_enter(node.frame_words) {
       entering.start(Point { node: u32(position), words: words - 1, need })
     }
   }

@@ -35,14 +35,16 @@ fn any_gap(edit rng: Rng, loaded: Program) -> plain.Gap {
   }
 }
 
-fn paths_through(map: CodeMap, asked: plain.Gap, count: Size) -> List<plain.Path> {
+fn gap_of(asked: plain.Gap) -> Gap {
   inner = asked.inner.map(function => {
     Inner { function, return_slot: 0, can_grow: asked.inner_can_grow, linked_slot: none }
   })
 
-  slot = asked.words - Int(inner is none)
-  gap = Gap { inner, outer: Outer { slot, callee: asked.callee } }
-  first_paths(map, Stack(4, u32(asked.sp)), gap, count)
+  Gap { inner, outer: Outer { slot: asked.words - Int(inner is none), callee: asked.callee } }
+}
+
+fn paths_through(map: CodeMap, asked: plain.Gap, count: Size) -> List<plain.Path> {
+  first_paths(map, Stack(4, u32(asked.sp)), gap_of(asked), count)
     .map(path => plain.Path { functions: path.functions, is_exact: path.is_exact })
 }
 
@@ -73,4 +75,22 @@ test "of 2 to the power of 511 paths, the first count up in binary" {
   expect found.map(path => path.functions.map(function => "{function}").join(""))
     == List.filled_by(256, number => (2 * number).to_radix(2, 512))
   expect paths_through(map, plain.Gap { ..gap, words: 1023 }, 256) == []
+}
+
+test "the check passes just the paths that the plain version has" (seed: u32) {
+  var rng = random.new(seed)
+  loaded = any_program(edit rng)
+  map = inputs.map_of(loaded)
+  asked = plain.Gap { ..any_gap(edit rng, loaded), words: rng.between(1, 9) }
+  all = plain.first_paths(loaded, asked, 100_000)
+  for _ in 0..100 {
+    functions = List.filled_by(rng.below(4), _ => u32(rng.below(loaded.functions.size)))
+    passes = [true, false].filter(
+      is_exact => is_valid(map, Stack(4, u32(asked.sp)), gap_of(asked), Path {
+        functions,
+        is_exact,
+      })
+    )
+    expect passes.first() == all.first_where(path => path.functions == functions)?.is_exact
+  }
 }

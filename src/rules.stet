@@ -1,8 +1,10 @@
 // For proofs only: the rules in NOTES.md, said of a whole chain and the real code.
 import ./chain { Frame, Source }
 import ./code_map { Call, CodeMap }
+import ./gap { Gap }
 import ./link { Outer }
 import ./meaning
+import ./paths { Path }
 import ./program { Callee }
 import ./stack { Stack }
 
@@ -94,4 +96,40 @@ pub spec fn are_forced_by_base(stops: [Stop], map: CodeMap, stack: Stack, first:
   every i in max(first, 0)..stops.size {
     is_forced(stops[i], map, slot_at(stops, stack, i + 1), callee_at(stops, i + 1))
   }
+}
+
+// Rule 10: whether the code allows each of the path's calls, and its frames fit the missing words.
+pub spec fn fills_gap(map: CodeMap, stack: Stack, gap: Gap, path: Path) -> Bool {
+  functions = path.functions
+  functions.size > 0
+    and (every function in functions { function < map.function_count() })
+    and (if gap.inner is some(inner) {
+      map.has_call_to(functions[0], inner.function)
+    } else {
+      true
+    })
+    and (every i in 1..functions.size { map.has_call_to(functions[i], functions[i - 1]) })
+    and map.can_reach(gap.outer.callee, functions[functions.size - 1])
+    and has_size_of_gap(map, stack, gap, path)
+}
+
+spec fn has_size_of_gap(map: CodeMap, stack: Stack, gap: Gap, path: Path) -> Bool {
+  require path.functions.size > 0, every f in path.functions { f < map.function_count() }
+
+  (first, rest) = (path.functions[0], path.functions[1..])
+  (size, rest_size) = (map.frame_words(first), rest.sum(function => map.frame_words(function)))
+  rest_can_grow = any function in rest { map.can_grow(function) }
+  can_grow = rest_can_grow or map.can_grow(first)
+  if gap.inner is some(inner) {
+    missing = gap.outer.slot - inner.return_slot
+    return fits(path, size + rest_size, missing, can_grow or inner.can_grow)
+  }
+
+  overflows = stack.sp - 4 * (size - 1) < 0x7f00_0000
+  fits(path, size + rest_size, gap.outer.slot + 1, can_grow)
+    or (overflows and fits(path, 1 + rest_size, gap.outer.slot + 1, rest_can_grow))
+}
+
+spec fn fits(path: Path, words: Int, missing: Int, can_grow: Bool) -> Bool {
+  if path.is_exact { words == missing } else { words < missing and can_grow }
 }

@@ -36,6 +36,11 @@ pub fn Stack.address_of(self, slot: Size) -> Int { @sp + slot * word_size }
 // short.
 pub fn Stack.base_slot(self) -> Size { (stack_top - @sp) / word_size - 1 }
 
+// Whether there's no room below sp for such a frame, apart from its return address.
+pub fn Stack.overflows_in_enter(self, frame_words: Size) -> Bool {
+  @sp - (frame_words - 1) * word_size < stack_bottom
+}
+
 // The base can't follow a call, since no call pushed it.
 pub fn Stack.screened_words(self) -> Size { min(@word_count, @base_slot()) }
 
