@@ -355,6 +355,7 @@ test "a damaged file gives a chain or a refusal" (in_image: Bool, position: u16,
     outcome = run_command("trace image stack --pc 0x1007c")
     expect outcome.exit_code == if outcome.stdout.contains("base of the stack") { 0 } else { 1 }
     if not in_image and new_byte is not none { expect outcome.exit_code == 0 }
+    expect run_command("trace image stack --pc 0x1007c --paths 3").exit_code == outcome.exit_code
   })
 }
 
