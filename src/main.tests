@@ -540,9 +540,9 @@ test "no path fits beside a leftover, and an alternative has its own paths" with
         :   render, if a frame grew  [guessed]
     (as in the best chain, from its #3)
     """
+  source = ambiguous_source.replace(",", "")  // Its comments have commas.
   words = [junk, 0x1003f] + List.filled(8, junk) + [0x10015, junk, 0x1000a, 0, 0]
-  expect traced(ambiguous_source.replace(",", ""), words, "--pc 0x00010045 --paths 3")
-    == printed(expected)
+  expect traced(source, words, "--pc 0x00010045 --paths 3") == printed(expected)
 }
 
 test "without pc, a path starts with the function that crashed" with scenarios {

@@ -94,3 +94,25 @@ test "the check passes just the paths that the plain version has" (seed: u32) {
     expect passes.first() == all.first_where(path => path.functions == functions)?.is_exact
   }
 }
+
+// With a crash in `enter`, `f < f` takes 3 words. It takes 4 without one.
+test "a path that fits in two ways is listed once, as exact if it can be" {
+  map = inputs.map_of(program.load(assemble("fn f\nenter 0\ngrow r0\ncall f\nret")))
+  gap = plain.Gap {
+    inner: none,
+    inner_can_grow: false,
+    words: 5,
+    callee: :named(0),
+    sp: 0x7f00_0000,
+  }
+
+  expect paths_through(map, gap, 9) == [
+    plain.Path { functions: [0, 0, 0], is_exact: true },
+    plain.Path { functions: [0], is_exact: false },
+    plain.Path { functions: [0, 0], is_exact: false },
+  ]
+  expect paths_through(map, plain.Gap { ..gap, words: 4 }, 9) == [
+    plain.Path { functions: [0, 0], is_exact: true },
+    plain.Path { functions: [0], is_exact: false },
+  ]
+}
