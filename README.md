@@ -38,9 +38,38 @@ starting from the crash or from the base. demo/ambiguous.asm shows a gap and a c
 | `--pc ADDRESS`, `--fp ADDRESS` | The registers at the crash, if they're known |
 | `--sp ADDRESS` | Where the dump starts. It's needed if the dump stops short of the top of the stack |
 | `--alternatives N` | How many close alternatives to show, from 0 to 255. The default is 3 |
+| `--paths N` | How many paths to show for each gap, from 0 to 255. The default is 0, which adds nothing |
 
 The exit code is 0 for any chain, even one with gaps, 1 for input that's refused, and 2 for a wrong
 option, a file that can't be read or output that can't be written.
+
+## The calls that a gap may hide
+With `--paths N`, each `GAP` line is followed by its missing words, and the first N paths that could fill them:
+
+    : GAP: the code supports no link here; the next call names serve
+    : missing 8 words, starting at 0x7fffffd8
+    :   send < serve  [guessed]
+    :   parse < handle < serve  [guessed]
+    :   log < serve, if a frame grew  [guessed]
+    :   there are more paths than --paths allows
+
+- The missing words start just past the frame before the gap, as if it hadn't grown, and end with the next
+  return address or the base. What they hold doesn't matter, nor whether the dump has them.
+- A path is a list of functions, innermost first, that the code allows between those two frames. It fits
+  exactly if its frames add up to the missing words. It fits "if a frame grew" if they add up to less, and
+  one of them or the frame before the gap can grow.
+- If the place of the crash is unknown, the missing words start at sp, and a path starts with the function
+  that crashed. That may take just one word, if its `enter` would overflow the stack.
+- Exact paths come first. Ties go to the fewest steps that need a pointer, then to the fewest functions, and
+  then to the path whose first differing function is earlier in the image.
+
+If there are no paths, one of these lines takes their place:
+
+    :   no path fits, so a frame beside this gap may be a leftover
+    :   not searched: --paths covers the first 20 gaps, of up to 1,024 words
+
+So only the first 20 `GAP` lines of the whole report are searched, and only those with at most 1,024 missing
+words. [Speed](#speed) has the cost at those limits.
 
 ## A dump that's cut short
 Without `--sp`, `trace` takes the dump to end at the top of the stack. The report's second line is then
@@ -73,6 +102,9 @@ reads a pipe whole, and likewise an image that it refuses, which then takes twic
 5. src/search.stet finds the best chains of runs by dynamic programming, in one sweep up the stack.
 6. src/chain.stet attaches the evidence and marks the guesses, and src/report.stet prints them a page
    at a time. src/cut.stet looks for a sign that the dump is cut short.
+7. For `--paths`, src/call_graph.stet finds the functions that are near enough to both ends of a gap.
+   src/path_costs.stet works out the best way to finish a path from each of them, for each number of words
+   left, and src/paths.stet follows that straight to the first paths.
 
 src/image.stet and src/program.stet are the plain loader. It serves `assemble` and `crash`, and says
 what's wrong with an image that `trace` refuses. With src/plain/, it makes the plain version of
@@ -100,6 +132,20 @@ The first three rows are from a batch of 25 crashes, which takes 0.45 s in all:
 
     stet build bench/main.stet -o tmp/bench && tmp/bench tmp/load
     time PROGRAM=tmp/unsmash bench/batch.sh tmp/load
+
+`--paths` searches one gap at a time. A gap's time grows with its missing words times the functions and calls
+that are near enough to it, and not with the number of paths. Each of those functions takes 4 bytes for each
+word, or 8 if the paths that need a grown frame are searched. These are with `--paths 255`, on four cores:
+
+| Image | Gaps | Time | Memory |
+|-|-|-|-|
+| 50,000 functions with 7 calls each, and half of them with a pointer | 20 of 64 words | 1.5 s | 25 MB |
+| The same | 20 of 1,024 words | 25 s | 228 MB |
+| 1,000 functions that all name each other | 20 of 1,024 words | 9 s | 73 MB |
+| 50,000 functions of 2 words that all reach each other by pointers | 20 of 1,024 words | 12 s | 233 MB |
+| The same, if one can grow and no path is exact | 20 of 1,023 words | 21 s | 422 MB |
+| A million functions, half of which could be the unknown crash | 20 of 1,024 words | 6 s | 2.1 GB |
+| 10,000 functions, and the 16 MiB stack in test/paths.sh | 262,144 of 8 words | 0.4 s | 35 MB |
 
 ## How far to trust it
 src/meaning.stet says what an image's bytes mean, and src/rules.stet states the rules in those terms.
@@ -135,6 +181,10 @@ time that a loop of the largest fills or frames takes.
 and those from the base hold because the command checks them before it prints anything, and stops if
 one fails. It also stops, perhaps partway, if a printed link isn't of the kind that the search reported.
 
+Nor is the search for paths proved, so each path is checked before anything is printed. That check is proved
+to pass a path only if a real call can make each of its steps, and its frames fit the missing words in the way
+that it says. Working out where those words start, and printing the path with its mark, are only tested.
+
 **Only tested,** mostly on the crashes of random programs:
 - The printed text. It's read back, with its folds and differences filled in, and has to give each whole
   chain with the right marks. The best chain's evidence has to be true of the code and the dump. The
@@ -150,6 +200,8 @@ one fails. It also stops, perhaps partway, if a printed link isn't of the kind t
   and its `enter` has run.
 - After junk is written over a stack, each unmarked frame was live. In 300 such crashes the best chain
   has 97% of the surviving frames, and 16% of the leftovers, all of those marked as guesses.
+- `--paths` misses no path, lists each once and in order, and changes nothing else in the report. Its lines
+  are the plain version's, and between live frames the true path is shown or there are said to be more.
 - The assembler, the emulator, and that damaged files don't crash or hang the rest of the command.
 
 Damage that forges a real return address in just the right slot can't be told from the truth.
