@@ -1,7 +1,10 @@
 # Notes
 
 ## Open questions
-None.
+The ticket for `--hide` leaves out a hidden frame's link, and gives its line no mark. Where that clashes with
+rule 3 or 4, the rule is kept. Is that what you want?
+- A gap under a hidden frame is still shown, with any lines of `--paths`, and it ends the stretch.
+- A stretch's line ends with `[guessed]` if any of its frames is a guess.
 
 ## Rules that must always hold
 1. Every return address that I'm shown is on my stack, and directly follows a real call instruction.
@@ -22,6 +25,8 @@ None.
 11. If the dump is rightly placed, the frames beside a searched gap were live, and the code supports
     each call between them, the true path is shown or I'm told that there are more.
 12. `--paths` only adds its own lines, and never hangs, however many paths there are.
+13. `--hide` never changes which chains are found, their order, or a frame's number.
+14. A frame of a function that I didn't name is reported just as it is without `--hide`.
 
 ## Other rules
 - A call through a pointer only supports a function whose address appears in a `set`. If the program
@@ -43,6 +48,11 @@ None.
 - If `--pc` is ignored, the paths are those of a crash whose place is unknown.
 - An alternative is printed only where it differs from the best chain.
 - Ten or more identical frames in a row are folded to the first, a count and the last.
+- `--hide` goes by a lost frame's own function, so it can hide that frame and not the one before it, or
+  the other way round. A gap's paths still name hidden functions.
+- An alternative's stretches have only the frames that it prints.
+- The names for `--hide` are checked after the image is read, and before the stack is. An unknown name is
+  reported ahead of an empty one. If `--hide` is given twice the last one counts, as with any option.
 - `assemble` and `crash` don't write their binary output to a terminal. `crash` exits with 1 if the
   program finishes, or outlasts `--max-steps`, which is 100 million by default.
 - A `fill` of N words is N steps, and `crash` gives up before one that needs more than are left. A
