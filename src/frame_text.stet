@@ -25,6 +25,7 @@ pub inline fn max_bytes(map: CodeMap, frame: Frame) -> Size {
   room
 }
 
+// Writes the frame with its link, unless that's a gap.
 pub inline fn put_frame(
   edit out: [u8],
   edit at: Size,
@@ -54,9 +55,8 @@ pub inline fn put_frame(
   if frame.is_guessed { put(edit out, edit at, guess_mark) }
   match frame.link {
     :supported(evidence) => put_evidence(edit out, edit at, map, stack, frame, evidence)
-    :bridged(middle) => put(edit out, edit at, bridge_text(map, stack, frame, middle, number + 1))
-    :gap =>
-      put(edit out, edit at, "\n{gap_line(map, "the code supports no link here", frame.next)}\n")
+    :bridged(middle) => put(edit out, edit at, bridge_text(map, frame, middle))
+    :gap => put(edit out, edit at, "\n")
   }
 }
 
@@ -110,24 +110,23 @@ inline fn put_name(edit out: [u8], edit at: Size, map: CodeMap, function: u32) {
 }
 
 // The rest are rare enough to be built as texts.
-fn bridge_text(map: CodeMap, stack: Stack, frame: Frame, middle: u32, number: Size) -> Text {
-  (inner, lost) = (name(map, frame.function), name(map, middle))
-  lost_at = address_text(stack.address_of(frame.next.highest_unlinked_end(map)))
-  call = if frame.next.slot == stack.base_slot() {
-    "the machine starts in"
-  } else {
-    "the call names"
-  }
-
+fn bridge_text(map: CodeMap, frame: Frame, middle: u32) -> Text {
   fit: Text = if is_before_enter(map, frame) {
     no_frame_yet
   } else {
     "its {map.frame_words(frame.function)}-word frame fits exactly"
   }
 
-  "\n    ? {lost} can call {inner}; {fit}"
-    + "\n#{number} {lost}  return address lost at {lost_at}{guess_mark}"
-    + "\n    ? {call} {lost}; its {map.frame_words(middle)}-word frame fits exactly\n"
+  "\n    ? {name(map, middle)} can call {name(map, frame.function)}; {fit}\n"
+}
+
+// A frame whose return address is lost, with its link to the next one.
+pub fn lost_text(map: CodeMap, stack: Stack, function: u32, next: Outer, number: Size) -> Text {
+  lost = name(map, function)
+  lost_at = address_text(stack.address_of(next.highest_unlinked_end(map)))
+  call = if next.slot == stack.base_slot() { "the machine starts in" } else { "the call names" }
+  "#{number} {lost}  return address lost at {lost_at}{guess_mark}"
+    + "\n    ? {call} {lost}; its {map.frame_words(function)}-word frame fits exactly\n"
 }
 
 // The call above a gap still says which function the missing frames begin with.

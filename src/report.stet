@@ -1,5 +1,5 @@
 // Words a recovery for a person to read. It's cut into pages, which any core can write.
-import ./chain { Chain, Fold }
+import ./chain { Chain, Fold, Frame }
 import ./code_map { CodeMap }
 import ./frame_text
 import ./gap { Gap, max_searched_gaps, max_searched_words }
@@ -77,17 +77,33 @@ pub simd fn Report.text_of(self, page: Page) -> List<u8> {
       if index + 1 == hidden.end { fold += 1 }
     } else {
       frame_text.put_frame(edit out, edit size, @map, @stack, frame, number)
-      if frame.link is :gap and @max_paths > 0 {
-        missing = gap_text.missing_line(@stack, Gap.after(@map, @stack, frame))
-        pen.put(edit out, edit size, "{missing}\n")
-        if not searches_gap { pen.put(edit out, edit size, "{gap_text.unsearched_line}\n") }
-      }
+    }
+
+    match frame.link {
+      :supported(_) => {}
+      :bridged(lost) => pen.put(
+        edit out,
+        edit size,
+        frame_text.lost_text(@map, @stack, lost, frame.next, number + 1),
+      )
+      :gap => pen.put(edit out, edit size, @gap_after(frame, searches_gap))
     }
 
     number += frame.link.rows()
   }
 
   text.truncate(size)
+  text
+}
+
+// If the gap is searched, its paths have their own pages.
+fn Report.gap_after(self, frame: Frame, is_searched: Bool) -> Text {
+  var text = "{frame_text.gap_line(@map, "the code supports no link here", frame.next)}\n"
+  if @max_paths > 0 {
+    text.add("{gap_text.missing_line(@stack, Gap.after(@map, @stack, frame))}\n")
+    if not is_searched { text.add("{gap_text.unsearched_line}\n") }
+  }
+
   text
 }
 
