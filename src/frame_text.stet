@@ -1,6 +1,7 @@
 // Words a frame and its link. A report can have millions, so each part goes straight into bytes.
 import ./chain { Frame }
 import ./code_map { CodeMap }
+import ./hiding { Stretch }
 import ./link { Evidence, Outer }
 import ./machine { address_text }
 import ./pen { put, put_decimal, put_hex, put_prefix, put_short_hex }
@@ -141,6 +142,12 @@ pub fn gap_line(map: CodeMap, reason: Str, next: Outer) -> Text {
 pub fn fold_text(number: Size, count: Size, is_guessed: Bool) -> Text {
   mark = if is_guessed { guess_mark } else { "" }
   "#{number} to #{number + count - 1} repeat #{number - 1}, with the same evidence{mark}\n"
+}
+
+pub fn stretch_text(stretch: Stretch) -> Text {
+  (first, last) = (stretch.first, stretch.end - 1)
+  mark = if stretch.is_guessed { guess_mark } else { "" }
+  if first == last { "#{first} hidden{mark}\n" } else { "#{first} to #{last} hidden{mark}\n" }
 }
 
 pub fn name(map: CodeMap, function: u32) -> Str {

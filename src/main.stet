@@ -63,7 +63,7 @@ fn print_trace(program_file: Path, stack_file: Path, options: TraceOptions) {
     fail Refusal { message: misfit.message }
   }
 
-  print_report(Report(map, crashed, found, options.paths))
+  print_report(Report(map, crashed, found, options.paths, Set()))
 }
 
 // A file takes less work from the system if it's written in whole multiples of this.

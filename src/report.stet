@@ -4,6 +4,7 @@ import ./code_map { CodeMap }
 import ./frame_text
 import ./gap { Gap, max_searched_gaps, max_searched_words }
 import ./gap_text
+import ./hiding { Stretch }
 import ./machine { address_text }
 import ./paths { Path }
 import ./pen
@@ -15,16 +16,25 @@ pub type Report {
   stack: read Stack,
   found: read Recovery,
   max_paths: u8,
+  hidden: read Set<u32>,  // These functions' frames are left out.
   page_frames: Size,
   gaps_to_search: Size,
   pub readonly pages: List<Page> = [],
 }
 
 // `chain` is a position in Recovery.chains, and the folds are those that start in first..end.
+// The stretches are those that have any of the page's frames, and may start or end on other pages.
 // While there are gaps left to search, a page of frames ends at a gap, and its paths come next.
 pub type Page =
   | text(List<u8>)
-  | frames(chain: Size, first: Size, end: Size, folds: List<Fold>, searches_gap: Bool)
+  | frames(
+    chain: Size,
+    first: Size,
+    end: Size,
+    folds: List<Fold>,
+    stretches: List<Stretch>,
+    searches_gap: Bool,
+  )
   | path(Path)
 
 pub fn Report.new(
@@ -32,24 +42,25 @@ pub fn Report.new(
   stack: Stack,
   found: Recovery,
   max_paths: u8,
+  hidden: Set<u32>,
   page_frames: Size = 1536,
 ) -> Report {
   require page_frames > 0
 
   gaps_to_search = if max_paths > 0 { max_searched_gaps } else { 0 }
-  var report = Report { map, stack, found, max_paths, page_frames, gaps_to_search }
+  var report = Report { map, stack, found, max_paths, hidden, page_frames, gaps_to_search }
   report.plan()
   report
 }
 
 // Whether there's enough to write that other cores would help.
 pub fn Report.is_long(self) -> Bool {
-  @pages.sum(page => if page is :frames(_, first, end, _, _) { end - first } else { 0 })
+  @pages.sum(page => if page is :frames(_, first, end, _, _, _) { end - first } else { 0 })
     > @page_frames
 }
 
 pub simd fn Report.text_of(self, page: Page) -> List<u8> {
-  :frames(chain, first, end, folds, searches_gap) = page else {
+  :frames(chain, first, end, folds, stretches, searches_gap) = page else {
     if page is :path(path) { return concat([gap_text.path_line(@map, path), "\n"]) }
     :text(bytes) = page else panic("there are three kinds of page")
     return bytes
@@ -60,32 +71,41 @@ pub simd fn Report.text_of(self, page: Page) -> List<u8> {
   for frame in frames { @map.prefetch_name(frame.function) }
 
   var text = List.filled(frames.size * frame_text.usual_bytes, u8(0)), size: Size = 0
-  var number = shown.number_of(first), fold: Size = 0
+  var number = shown.number_of(first), fold: Size = 0, stretch: Size = 0
   for offset, frame in frames {
     text.grow_to(size + frame_text.max_bytes(@map, frame), 0)
     edit out = text[..]
     index = first + offset
-    if folds.get(fold) is some(hidden) and hidden.first <= index {
-      if index == hidden.first {
+    is_hidden = put_if_hidden(edit out, edit size, stretches, edit stretch, number)
+    if folds.get(fold) is some(folded) and folded.first <= index {
+      if index == folded.first and not is_hidden {
         pen.put(
           edit out,
           edit size,
-          frame_text.fold_text(number, hidden.end - index, frame.is_guessed),
+          frame_text.fold_text(number, folded.end - index, frame.is_guessed),
         )
       }
 
-      if index + 1 == hidden.end { fold += 1 }
-    } else {
+      if index + 1 == folded.end { fold += 1 }
+    } else if not is_hidden {
       frame_text.put_frame(edit out, edit size, @map, @stack, frame, number)
     }
 
     match frame.link {
       :supported(_) => {}
-      :bridged(lost) => pen.put(
+      :bridged(lost) => if not put_if_hidden(
         edit out,
         edit size,
-        frame_text.lost_text(@map, @stack, lost, frame.next, number + 1),
-      )
+        stretches,
+        edit stretch,
+        number + 1,
+      ) {
+        pen.put(
+          edit out,
+          edit size,
+          frame_text.lost_text(@map, @stack, lost, frame.next, number + 1),
+        )
+      }
       :gap => pen.put(edit out, edit size, @gap_after(frame, searches_gap))
     }
 
@@ -94,6 +114,21 @@ pub simd fn Report.text_of(self, page: Page) -> List<u8> {
 
   text.truncate(size)
   text
+}
+
+// Returns whether the frame with this number is in the next stretch. It writes the stretch's line
+// at its first frame, and moves on at its last.
+inline fn put_if_hidden(
+  edit out: [u8],
+  edit at: Size,
+  stretches: [Stretch],
+  edit next: Size,
+  number: Size,
+) -> Bool {
+  stretch = stretches.get(next) else return false
+  if number == stretch.first { pen.put(edit out, edit at, frame_text.stretch_text(stretch)) }
+  if number + 1 == stretch.end { next += 1 }
+  stretch.first <= number
 }
 
 // If the gap is searched, its paths have their own pages.
@@ -181,6 +216,7 @@ fn Report.add_frames(edit self, chain: Size, first: Size, end: Size) {
   }
 
   folds = shown.folds(@map, @stack, first, end)
+  stretches = hiding.find_stretches(@map, @stack, shown, @hidden, first, end, @page_frames)
   var start = first
   while start < end {
     var stop = min(start + @page_frames, end)
@@ -191,7 +227,8 @@ fn Report.add_frames(edit self, chain: Size, first: Size, end: Size) {
         fold => fold.first < stop
       )
     ]
-    @pages.push(:frames(chain, start, stop, reached.list(), before_gap is not none))
+    on_page = stretches_in(stretches, shown, start, stop)
+    @pages.push(:frames(chain, start, stop, reached.list(), on_page, before_gap is not none))
     if before_gap is some(index) {
       @add_paths(Gap.after(@map, @stack, shown.frames(@map, @stack, index, stop)[0]))
     }
@@ -200,6 +237,13 @@ fn Report.add_frames(edit self, chain: Size, first: Size, end: Size) {
   }
 
   if end == shown.frame_count { @add_line("base of the stack") }
+}
+
+// Those that have any of frames first..end, or the next number, which a lost frame may take.
+fn stretches_in(stretches: [Stretch], shown: Chain, first: Size, end: Size) -> List<Stretch> {
+  (low, high) = (shown.number_of(first), shown.number_of(end - 1) + 1)
+  rest = stretches[stretches.partition_point(stretch => stretch.end <= low)..]
+  rest[..rest.partition_point(stretch => stretch.first <= high)].list()
 }
 
 // Adds what follows a gap's missing words.

@@ -3,6 +3,7 @@ import /bench/workload { Shape, Workload }
 import ./chain { Frame }
 import ./crashes { Crash, Filler }
 import ./inputs { Inputs }
+import ./plain/hide as plain_hide
 import ./plain/stack as plain_stack
 import ./plain/trace as plain
 import ./program { Callee, Program }
@@ -14,10 +15,11 @@ fn report_text(
   block_words: Size = 40,
   page_frames: Size = 7,
   max_paths: u8 = 0,
+  hidden: Set<u32> = Set(),
 ) -> Text {
   Inputs { map, stack, dump: words } = Inputs(loaded, dump)
   found = recovery.recover(map, stack, words, max_alternatives, block_words)
-  report = Report(map, stack, found, max_paths, page_frames)
+  report = Report(map, stack, found, max_paths, hidden, page_frames)
   report.pages.flat_map(page => report.text_of(page)).into_text() else panic("reports are ASCII")
 }
 
@@ -428,4 +430,93 @@ test "the first 20 gaps are counted through the best chain and its alternatives"
   }
 
   expect past_limit >= 5
+}
+
+// A report with and without hiding. It may have folds, lost frames, gaps, paths and alternatives.
+data Hiding { names: List<Text>, whole: Text, shortened: Text }
+
+fn random_hiding(seed: Int) -> Hiding {
+  var rng = random.new(seed)
+  crash = if seed % 2 == 0 {
+    crashes.generate(edit rng, crashes.computing)
+  } else {
+    crashes.recursive(edit rng)
+  }
+
+  dump = crash.damaged(edit rng, if rng.chance(0.5) { :junk } else { :forged_addresses })
+  share = rng.float()
+  var hidden = Set<u32>(), names = List<Text>()
+  for number, function in crash.program.functions {
+    if not rng.chance(share) { continue }
+    hidden.add(u32(number))
+    names.push(function.name)
+  }
+
+  (max_paths, page_frames) = (u8(rng.below(3)), 1 + rng.below(30))
+  Hiding {
+    names,
+    whole: report_text(crash.program, dump, 3, max_paths: max_paths),
+    shortened: report_text(crash.program, dump, 3, 40, page_frames, max_paths, hidden),
+  }
+}
+
+test "hiding gives the plain version's report, wherever the pages end" {
+  set_time_limit(120s)
+  var seen = ""
+  for seed in 0..400 {
+    Hiding { names, whole, shortened } = random_hiding(seed)
+    expect shortened == plain_hide.hide(whole, names)
+    seen.add(shortened)
+  }
+
+  for phrase in [
+    "hidden\n    : GAP",
+    "hidden  [guessed]\n    : GAP",
+    "hidden  [guessed]\n(as in",
+    "hidden\nbase",
+    " repeat #",
+    "lost at",
+    ": missing",
+  ] {
+    expect seen.count(phrase) >= 10
+  }
+}
+
+// The numbers of the frames that a line stands for.
+fn numbers_in(line: Str) -> List<Int> {
+  words = line.words().list()
+  ends = if words[1] == "to" { [words[0], words[2]] } else { [words[0], words[0]] }
+  numbers = ends.map(word => word[1..].to_int() else panic("it's a number"))
+  List.filled_by(numbers[1] + 1 - numbers[0], k => numbers[0] + k)
+}
+
+// Each frame's number, with whether the line that stands for it is marked.
+fn marks_in(report: Str) -> List<(Int, Bool)> {
+  report.lines()
+    .filter(line => line.starts_with("#"))
+    .flat_map(line => numbers_in(line).map(number => (number, line.ends_with("[guessed]"))))
+}
+
+// The lines that belong to no frame: the counts, the scores, the gaps and their paths.
+fn frameless_lines(report: Str) -> List<Str> {
+  report.lines().filter(line => not ["#", "    |", "    ?"].any(start => line.starts_with(start)))
+}
+
+test "hiding loses no number, mark or gap, and changes no other frame" (seed: u32) {
+  Hiding { names, whole, shortened } = random_hiding(seed)
+  expect frameless_lines(shortened) == frameless_lines(whole)
+
+  (before, after) = (marks_in(whole), marks_in(shortened))
+  expect after.map(mark => mark.0) == before.map(mark => mark.0)
+  for index, (_, is_guessed) in before { expect after[index].1 or not is_guessed }
+
+  lines = whole.lines()
+  for index, line in lines {
+    if not line.starts_with("#") or line.contains(" repeat #") { continue }
+    if names.any(name => name == line.words().list()[1].cut('+').0) {
+      expect not shortened.contains(line)
+    } else {
+      expect shortened.contains("{line}\n{lines[index + 1]}\n")
+    }
+  }
 }

@@ -1,0 +1,62 @@
+// Works out which of a chain's frames --hide leaves out of the report.
+import ./chain { Chain }
+import ./code_map { CodeMap }
+import ./stack { Stack }
+
+// The frames whose printed numbers are first..end. It's guessed if any of them is.
+pub data Stretch { first: Size, end: Size, is_guessed: Bool }
+
+// A frame that takes a number in the report, as a lost one does too.
+data Row { function: u32, is_guessed: Bool, has_gap: Bool }
+
+// If it's open, the last stretch would take in the next row.
+type Finder {
+  hidden: read Set<u32>,
+  next_number: Size,
+  stretches: List<Stretch> = [],
+  is_open: Bool = false,
+}
+
+// Returns the stretches among frames first..end, in order. Making the frames judges their links,
+// which the marks of the other frames rest on.
+pub fn find_stretches(
+  map: CodeMap,
+  stack: Stack,
+  shown: Chain,
+  hidden: Set<u32>,
+  first: Size,
+  end: Size,
+  page_frames: Size,
+) -> List<Stretch> {
+  if hidden.is_empty() or first == end { return [] }
+
+  var finder = Finder { hidden, next_number: shown.number_of(first) }
+  for start in first..end by page_frames {
+    for frame in shown.frames(map, stack, start, min(start + page_frames, end)) {
+      has_gap = frame.link is :gap
+      finder.add(Row { function: frame.function, is_guessed: frame.is_guessed, has_gap })
+      if frame.link is :bridged(lost) {
+        finder.add(Row { function: lost, is_guessed: true, has_gap: false })
+      }
+    }
+  }
+
+  finder.stretches
+}
+
+// A gap is always shown, so it ends a stretch.
+fn Finder.add(edit self, row: Row) {
+  is_hidden = @hidden.has(row.function)
+  if is_hidden {
+    if not @is_open {
+      @stretches.push(Stretch { first: @next_number, end: @next_number, is_guessed: false })
+    }
+
+    edit last = @stretches[@stretches.size - 1]
+    last.end += 1
+    if row.is_guessed { last.is_guessed = true }
+  }
+
+  @is_open = is_hidden and not row.has_gap
+  @next_number += 1
+}
