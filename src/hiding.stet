@@ -3,6 +3,26 @@ import ./chain { Chain }
 import ./code_map { CodeMap }
 import ./stack { Stack }
 
+pub type WrongName = empty | unknown(Text)
+
+// Returns every function that has one of these names, which have commas between them.
+pub fn functions_named(map: CodeMap, list: Str) -> Set<u32> {
+  names = list.split(',').list()
+  var is_found = Map.of(names, name => (copy name.bytes, false)), functions = Set<u32>()
+  for function in 0..u32(map.function_count()) {
+    edit found = is_found.get(map.name(function)) else continue
+    found = true
+    functions.add(function)
+  }
+
+  for name in names {
+    if not name.is_empty() and is_found.get(name.bytes) == false { fail WrongName.unknown(name) }
+  }
+
+  if names.any(name => name.is_empty()) { fail WrongName.empty }
+  functions
+}
+
 // The frames whose printed numbers are first..end. It's guessed if any of them is.
 pub data Stretch { first: Size, end: Size, is_guessed: Bool }
 

@@ -6,6 +6,7 @@ import system
 import ./assembler
 import ./code_map { CodeMap, Pc }
 import ./emulator
+import ./hiding { WrongName }
 import ./image
 import ./layout { Malformed }
 import ./machine { address_text }
@@ -27,6 +28,7 @@ data TraceOptions {
   sp: Address?,          // where the dump starts, if it stops short of the top of the stack
   alternatives: u8 = 3,  // show at most this many close alternatives
   paths: u8 = 0,         // show at most this many lists of calls that could fill each gap
+  hide: Text?,           // leave out the frames of these functions, with commas between their names
 }
 
 data CrashOptions {
@@ -38,7 +40,7 @@ data CrashOptions {
 Command is cli.Cli
 
 TraceOptions is cli.Cli {
-  pc as "--pc ADDRESS", fp as "--fp ADDRESS", sp as "--sp ADDRESS"
+  pc as "--pc ADDRESS", fp as "--fp ADDRESS", sp as "--sp ADDRESS", hide as "--hide NAMES"
 }
 
 CrashOptions is cli.Cli
@@ -59,11 +61,12 @@ data Refusal { message: Text }
 
 fn print_trace(program_file: Path, stack_file: Path, options: TraceOptions) {
   (map, pc) = read_map(program_file, options.pc?.value)
+  hidden = if options.hide is some(names) { hiding.functions_named(map, names) } else { Set<u32>() }
   (crashed, found) = read_stack(stack_file, map, pc, options) catch stack.Misfit(misfit) {
     fail Refusal { message: misfit.message }
   }
 
-  print_report(Report(map, crashed, found, options.paths, Set()))
+  print_report(Report(map, crashed, found, options.paths, hidden))
 }
 
 // A file takes less work from the system if it's written in whole multiples of this.
@@ -199,6 +202,9 @@ fn main() -> u8 {
   run(command) catch e {
     return match e {
       Refusal(refusal) => io.report(1, "unsmash: {system.unquoted_line(refusal.message)}")
+      WrongName(:empty) => io.report(2, "unsmash: --hide has an empty name")
+      WrongName(:unknown(name)) =>
+        io.report(2, "unsmash: --hide: the image has no function named {name}")
       io.Error(error) => io.report(2, "unsmash: {error}")
     }
   }

@@ -676,3 +676,132 @@ test "a pc that's ignored leaves the paths of an unknown crash" with scenarios {
     #0 main+0xa
     """)
 }
+
+// Runs `trace` on a crash that has two wrappers and two helpers.
+fn traced_wrappers(options: Str) -> CommandResult {
+  source = "fn main,enter 1,call serve,ret,fn serve,enter 2,set r0 handle,call wrap,ret,"
+    + "fn wrap,enter 0,call wrap_lock,ret,fn wrap_lock,enter 1,callr r0,ret,"
+    + "fn handle,enter 3,call check,ret,fn check,enter 0,call abort,ret,"
+    + "fn abort,enter 0,trap,fn idle,enter 0,ret"
+  inner: List<u32> = [junk, 0x10044, junk, 0x10039, 0, 0, 0, junk, 0x1002e, 0, junk, 0x10026]
+  words = inner + [junk, 0x1001b, 0, 0, junk, 0x1000a, 0, 0, 0]
+  traced(source, words, "--pc 0x0001004a {options}")
+}
+
+test "a name hides only the function that has all of it" with scenarios {
+  expected = """
+    Screened 21 words, and found 6 addresses after a call.
+
+    Best chain, innermost first (score 53, passing over 0 leftovers):
+    #0 abort+0x5  crashed at 0x0001004a
+        | the call names abort; its 2-word frame fits exactly; no frame link confirms it
+    #1 check+0xa  return address 0x00010044 at 0x7fffffb0
+        | the call names check; its 2-word frame fits exactly; no frame link confirms it
+    #2 handle+0xa  return address 0x00010039 at 0x7fffffb8
+        | a call through a pointer can reach handle; its 5-word frame fits exactly; no frame link confirms it
+    #3 wrap_lock+0x7  return address 0x0001002e at 0x7fffffcc
+        | the call names wrap_lock; its 3-word frame fits exactly; no frame link confirms it
+    #4 hidden
+    #5 serve+0x10  return address 0x0001001b at 0x7fffffe0
+        | the call names serve; its 4-word frame fits exactly; no frame link confirms it
+    #6 main+0xa  return address 0x0001000a at 0x7ffffff0
+        | the machine starts in main; its 3-word frame fits exactly; no frame link confirms it
+    base of the stack
+
+    There are no close alternatives.
+    """
+  expect traced_wrappers("--hide wrap") == printed(expected)
+}
+
+test "a stretch may have several functions and the crash, and names may repeat" with scenarios {
+  expected = """
+    Screened 21 words, and found 6 addresses after a call.
+
+    Best chain, innermost first (score 53, passing over 0 leftovers):
+    #0 to #1 hidden
+    #2 handle+0xa  return address 0x00010039 at 0x7fffffb8
+        | a call through a pointer can reach handle; its 5-word frame fits exactly; no frame link confirms it
+    #3 to #4 hidden
+    #5 serve+0x10  return address 0x0001001b at 0x7fffffe0
+        | the call names serve; its 4-word frame fits exactly; no frame link confirms it
+    #6 main+0xa  return address 0x0001000a at 0x7ffffff0
+        | the machine starts in main; its 3-word frame fits exactly; no frame link confirms it
+    base of the stack
+
+    There are no close alternatives.
+    """
+  expect traced_wrappers("--hide wrap_lock,abort,wrap,idle,check,wrap") == printed(expected)
+}
+
+test "every frame can be hidden" with scenarios {
+  expected = """
+    Screened 21 words, and found 6 addresses after a call.
+
+    Best chain, innermost first (score 53, passing over 0 leftovers):
+    #0 to #6 hidden
+    base of the stack
+
+    There are no close alternatives.
+    """
+  expect traced_wrappers("--hide main,serve,wrap,wrap_lock,handle,check,abort") == printed(expected)
+}
+
+test "hiding a function that has no frame changes nothing" with scenarios {
+  expected = """
+    Screened 21 words, and found 6 addresses after a call.
+
+    Best chain, innermost first (score 53, passing over 0 leftovers):
+    #0 abort+0x5  crashed at 0x0001004a
+        | the call names abort; its 2-word frame fits exactly; no frame link confirms it
+    #1 check+0xa  return address 0x00010044 at 0x7fffffb0
+        | the call names check; its 2-word frame fits exactly; no frame link confirms it
+    #2 handle+0xa  return address 0x00010039 at 0x7fffffb8
+        | a call through a pointer can reach handle; its 5-word frame fits exactly; no frame link confirms it
+    #3 wrap_lock+0x7  return address 0x0001002e at 0x7fffffcc
+        | the call names wrap_lock; its 3-word frame fits exactly; no frame link confirms it
+    #4 wrap+0xa  return address 0x00010026 at 0x7fffffd8
+        | the call names wrap; its 2-word frame fits exactly; no frame link confirms it
+    #5 serve+0x10  return address 0x0001001b at 0x7fffffe0
+        | the call names serve; its 4-word frame fits exactly; no frame link confirms it
+    #6 main+0xa  return address 0x0001000a at 0x7ffffff0
+        | the machine starts in main; its 3-word frame fits exactly; no frame link confirms it
+    base of the stack
+
+    There are no close alternatives.
+    """
+  expect traced_wrappers(each("", "--hide idle", "--hide wrap --hide idle")) == printed(expected)
+}
+
+test "an empty or unknown name is a wrong option" with scenarios {
+  (names, message) = each(
+    ("wrap,Check", "--hide: the image has no function named Check"),
+    ("wra,wrap,abc", "--hide: the image has no function named wra"),
+    (",wrap_", "--hide: the image has no function named wrap_"),
+    ("wrap,", "--hide has an empty name"),
+    ("wrap,,idle", "--hide has an empty name"),
+    ("", "--hide has an empty name"),
+  )
+  expect traced_wrappers("--hide={names}")
+    == CommandResult { exit_code: 2, stderr: "unsmash: {message}\n" }
+}
+
+test "the help has --hide" with scenarios {
+  with_tool(() => {
+    expect run_command("trace --help").stdout.contains("--hide NAMES")
+  })
+}
+
+test "a name stands for every function that has it" with scenarios {
+  with_tool(() => {
+    write_crash(server_source)
+    expected = run_command("trace image stack --pc 0x1007c --hide copy_name,serve")
+    var routines = assembler.assemble(server_source)
+    for edit routine in routines {
+      if routine.name == "copy_name" { routine.name = "serve" }
+    }
+
+    write_file("image", image.encode(routines))
+    expect expected.stdout.count(" hidden\n") == 2
+    expect run_command("trace image stack --pc 0x1007c --hide serve") == expected
+  })
+}
