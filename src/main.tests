@@ -805,3 +805,107 @@ test "a name stands for every function that has it" with scenarios {
     expect run_command("trace image stack --pc 0x1007c --hide serve") == expected
   })
 }
+
+test "a recursion through three functions is one stretch" with scenarios {
+  source = "fn main,enter 0,call expr,ret,fn expr,enter 1,call term,ret,"
+    + "fn term,enter 0,call factor,ret,fn factor,enter 2,call expr,call fail,ret,"
+    + "fn fail,enter 0,trap"
+  expected = """
+    Screened 94 words, and found 31 addresses after a call.
+
+    Best chain, innermost first (score 256, passing over 0 leftovers):
+    #0 fail+0x5  crashed at 0x00010036
+        | the call names fail; its 2-word frame fits exactly; no frame link confirms it
+    #1 to #30 hidden
+    #31 main+0xa  return address 0x0001000a at 0x7ffffff4
+        | the machine starts in main; its 2-word frame fits exactly; no frame link confirms it
+    base of the stack
+
+    There are no close alternatives.
+    """
+  round: List<u32> = [0, 0, junk, 0x10020, junk, 0x10015, 0, junk]
+  words = [junk, 0x10030] + (round + [0x1002b]).repeat(9) + round + [0x1000a, 0, 0]
+  expect traced(source, words, "--pc 0x00010036 --hide expr,term,factor") == printed(expected)
+}
+
+test "a hidden recursion is part of its stretch, and another is still folded" with scenarios {
+  source = "fn main,enter 0,call walk,ret,fn walk,enter 1,call walk,call visit,ret,"
+    + "fn visit,enter 0,call sort,ret,fn sort,enter 0,call sort,call fail,ret,fn fail,enter 0,trap"
+  expected = """
+    Screened 73 words, and found 29 addresses after a call.
+
+    Best chain, innermost first (score 240, passing over 0 leftovers):
+    #0 fail+0x5  crashed at 0x0001003b
+        | the call names fail; its 2-word frame fits exactly; no frame link confirms it
+    #1 to #15 hidden
+    #16 walk+0xf  return address 0x0001001a at 0x7fffff58
+        | the call names walk; its 3-word frame fits exactly; no frame link confirms it
+    #17 walk+0xa  return address 0x00010015 at 0x7fffff64
+        | the call names walk; its 3-word frame fits exactly; no frame link confirms it
+    #18 to #27 repeat #17, with the same evidence
+    #28 walk+0xa  return address 0x00010015 at 0x7fffffe8
+        | the call names walk; its 3-word frame fits exactly; no frame link confirms it
+    #29 main+0xa  return address 0x0001000a at 0x7ffffff4
+        | the machine starts in main; its 2-word frame fits exactly; no frame link confirms it
+    base of the stack
+
+    There are no close alternatives.
+    """
+  words = [junk, 0x10035]
+    + [junk, 0x10030].repeat(13)
+    + [junk, 0x10025, junk, 0x1001a]
+    + [0, junk, 0x10015].repeat(12)
+    + [0, junk, 0x1000a, 0, 0]
+  expect traced(source, words, "--pc 0x0001003b --hide visit,sort") == printed(expected)
+}
+
+test "a lost frame is hidden by its own name, and a stretch with a guess is marked" with scenarios {
+  with_tool(() => {
+    write_crash(server_source)
+    expect run_command("trace image stack --pc 0x1007c --hide parse_header").stdout.contains("""
+      #0 copy_name+0x11  crashed at 0x0001007c
+          ? parse_header can call copy_name; its 6-word frame fits exactly
+      #1 hidden  [guessed]
+      #2 handle_request+0xa
+      """)
+    expect run_command(
+      "trace image stack --pc 0x1007c --hide copy_name,handle_request,serve"
+    ).stdout
+      .contains("""
+        #0 hidden
+        #1 parse_header  return address lost at 0x7fffff68  [guessed]
+            ? the call names parse_header; its 6-word frame fits exactly
+        #2 to #3 hidden  [guessed]
+        #4 main+0xf
+        """)
+  })
+}
+
+test "a gap under a hidden frame is shown with its paths, in an alternative too" with scenarios {
+  expected = """
+    Screened 15 words, and found 3 addresses after a call.
+
+    Best chain, innermost first (score 12, passing over 0 leftovers):
+    #0 to #1 hidden
+        : GAP: the code supports no link here; the next call names measure
+        : missing 6 words, starting at 0x7fffffd8
+        :   no path fits, so a frame beside this gap may be a leftover
+    #2 hidden  [guessed]
+    #3 main+0xa  return address 0x0001000a at 0x7ffffff4
+        | the machine starts in main; its 2-word frame fits exactly; the frame link agrees
+    base of the stack
+
+    Alternative 1 (score 8):
+    (as in the best chain, up to #0)
+    #1 hidden
+        : GAP: the code supports no link here; the next call names render
+        : missing 8 words, starting at 0x7fffffd8
+        :   render, if a frame grew  [guessed]
+    (as in the best chain, from its #3)
+    """
+  options = "--pc 0x10045 --fp 0x7fffffc4 --paths 3 --hide abort,draw,render"
+  with_tool(() => {
+    write_crash(ambiguous_source)
+    expect run_command("trace image stack {options}") == printed(expected)
+  })
+}
