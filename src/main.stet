@@ -203,8 +203,10 @@ fn main() -> u8 {
     return match e {
       Refusal(refusal) => io.report(1, "unsmash: {system.unquoted_line(refusal.message)}")
       WrongName(:empty) => io.report(2, "unsmash: --hide has an empty name")
-      WrongName(:unknown(name)) =>
-        io.report(2, "unsmash: --hide: the image has no function named {name}")
+      WrongName(:unknown(name)) => io.report(
+        2,
+        "unsmash: --hide: the image has no function named {system.unquoted_line(name)}",
+      )
       io.Error(error) => io.report(2, "unsmash: {error}")
     }
   }

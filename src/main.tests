@@ -785,6 +785,11 @@ test "an empty or unknown name is a wrong option" with scenarios {
     == CommandResult { exit_code: 2, stderr: "unsmash: {message}\n" }
 }
 
+test "an unknown name is given whole, however long it is" with scenarios {
+  name = "x".repeat(3000)
+  expect traced_wrappers("--hide {name}").stderr.ends_with(" named {name}\n")
+}
+
 test "the help has --hide" with scenarios {
   with_tool(() => {
     expect run_command("trace --help").stdout.contains("--hide NAMES")
