@@ -35,7 +35,36 @@ type Finder {
   next_number: Size,
   stretches: List<Stretch> = [],
   is_open: Bool = false,
+
+  // Only proofs keep the rows so far, and the number of the first.
+  rows: ProofOnly<List<Row>> = proof_only([]),
+  first_number: ProofOnly<Size>,
 }
+  claim @next_number == @first_number + @rows.size
+  claim every s in @stretches { @first_number <= s.first < s.end <= @next_number }
+  claim every i in 1..@stretches.size { @stretches[i - 1].end <= @stretches[i].first }
+  claim not @is_open
+    or (@stretches.size > 0 and @stretches[@stretches.size - 1].end == @next_number)
+  claim not @is_open or (@rows.size > 0 and not @rows[@rows.size - 1].has_gap)
+
+  // Rules 14, 4 and 3 of NOTES.md: a stretch takes no other function's frame, loses no mark, and
+  // has no gap inside it.
+  claim every s in @stretches {
+    every k, row in @rows {
+      if s.first <= @first_number + k < s.end {
+        @hidden.has(row.function)
+          and (s.is_guessed or not row.is_guessed)
+          and (not row.has_gap or @first_number + k + 1 == s.end)
+      }
+    }
+  }
+
+  // Every frame of a hidden function is in a stretch.
+  claim every k, row in @rows {
+    if @hidden.has(row.function) {
+      any s in @stretches { s.first <= @first_number + k < s.end }
+    }
+  }
 
 // Returns the stretches among frames first..end, in order. Making the frames judges their links,
 // which the marks of the other frames rest on.
@@ -50,7 +79,8 @@ pub fn find_stretches(
 ) -> List<Stretch> {
   if hidden.is_empty() or first == end { return [] }
 
-  var finder = Finder { hidden, next_number: shown.number_of(first) }
+  number = shown.number_of(first)
+  var finder = Finder { hidden, next_number: number, first_number: proof_only(number) }
   for start in first..end by page_frames {
     for frame in shown.frames(map, stack, start, min(start + page_frames, end)) {
       has_gap = frame.link is :gap
@@ -66,6 +96,8 @@ pub fn find_stretches(
 
 // A gap is always shown, so it ends a stretch.
 fn Finder.add(edit self, row: Row) {
+  claim @rows == old @rows + [row] and @first_number == old @first_number
+
   is_hidden = @hidden.has(row.function)
   if is_hidden {
     if not @is_open {
@@ -79,4 +111,5 @@ fn Finder.add(edit self, row: Row) {
 
   @is_open = is_hidden and not row.has_gap
   @next_number += 1
+  @rows = proof_only(@rows + [row])
 }
