@@ -93,18 +93,11 @@ pub simd fn Report.text_of(self, page: Page) -> List<u8> {
 
     match frame.link {
       :supported(_) => {}
-      :bridged(lost) => if not put_if_hidden(
-        edit out,
-        edit size,
-        stretches,
-        edit stretch,
-        number + 1,
-      ) {
-        pen.put(
-          edit out,
-          edit size,
-          frame_text.lost_text(@map, @stack, lost, frame.next, number + 1),
-        )
+      :bridged(lost) => {
+        if not put_if_hidden(edit out, edit size, stretches, edit stretch, number + 1) {
+          lost_text = frame_text.lost_text(@map, @stack, lost, frame.next, number + 1)
+          pen.put(edit out, edit size, lost_text)
+        }
       }
       :gap => pen.put(edit out, edit size, @gap_after(frame, searches_gap))
     }
