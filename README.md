@@ -39,9 +39,28 @@ starting from the crash or from the base. demo/ambiguous.asm shows a gap and a c
 | `--sp ADDRESS` | Where the dump starts. It's needed if the dump stops short of the top of the stack |
 | `--alternatives N` | How many close alternatives to show, from 0 to 255. The default is 3 |
 | `--paths N` | How many paths to show for each gap, from 0 to 255. The default is 0, which adds nothing |
+| `--hide NAMES` | The functions whose frames to leave out, with commas between their names |
 
 The exit code is 0 for any chain, even one with gaps, 1 for input that's refused, and 2 for a wrong
 option, a file that can't be read or output that can't be written.
+
+## Hiding frames
+`--hide NAMES` leaves out each frame of those functions, with the link under it. One line takes the place of
+each unbroken stretch of them, even a recursion. With `--hide copy_name,handle_request,serve`, the chain above is:
+
+    #0 hidden
+    #1 parse_header  return address lost at 0x7fffff68  [guessed]
+        ? the call names parse_header; its 6-word frame fits exactly
+    #2 to #3 hidden  [guessed]
+    #4 main+0xf  return address 0x0001000f at 0x7fffffec
+        | the machine starts in main; its 4-word frame fits exactly; the frame link agrees
+    base of the stack
+
+- A name matches whole, with its case, and stands for every function that has it. Names may be repeated.
+  One that's empty, or that no function in the image has, is a wrong option.
+- Damage is never hidden. A `GAP` under a hidden frame is still shown, with its paths, and ends the stretch.
+  A stretch is `[guessed]` if any of its frames is.
+- The rest of the report stays as it is, so its lines may still name a hidden function.
 
 ## The calls that a gap may hide
 With `--paths N`, each `GAP` line is followed by its missing words, and the first N paths that could fill them:
@@ -105,6 +124,7 @@ reads a pipe whole, and likewise an image that it refuses, which then takes twic
 7. For `--paths`, src/call_graph.stet finds the functions that are near enough to both ends of a gap.
    src/path_costs.stet works out the best way to finish a path from each of them, for each number of words
    left, and src/paths.stet follows that straight to the first paths.
+8. For `--hide`, src/hiding.stet finds the stretches of hidden frames before any page is printed.
 
 src/image.stet and src/program.stet are the plain loader. It serves `assemble` and `crash`, and says
 what's wrong with an image that `trace` refuses. With src/plain/, it makes the plain version of
@@ -132,6 +152,9 @@ The first three rows are from a batch of 25 crashes, which takes 0.45 s in all:
 
     stet build bench/main.stet -o tmp/bench && tmp/bench tmp/load
     time PROGRAM=tmp/unsmash bench/batch.sh tmp/load
+
+Hiding all three functions of that recursion takes about the same time, and leaves a report of 23 KB, which is
+its gaps and the stretches between them. The 700,000 stretches in test/hide.sh take 0.2 s and 52 MB.
 
 `--paths` searches one gap at a time. A gap's time grows with its missing words times the functions and calls
 that are near enough to it, and not with the number of paths. Each of those functions takes 4 bytes for each
@@ -177,6 +200,10 @@ src/meaning.stet says what an image's bytes mean, and src/rules.stet states the 
 more words of the stack than the steps that it counts as. Adding up those steps is only tested, as is the
 time that a loop of the largest fills or frames takes.
 
+**Proved of the step that groups hidden frames:** of the frames that it's given, just those of the hidden
+functions are in a stretch. A stretch is marked if it has a guessed frame, and has no gap inside it. Looking up
+the names, giving that step the chain's frames, and printing its stretches are only tested.
+
 **Checked on every run:** the search isn't proved. So the order of the frames, the links inside a run
 and those from the base hold because the command checks them before it prints anything, and stops if
 one fails. It also stops, perhaps partway, if a printed link isn't of the kind that the search reported.
@@ -202,6 +229,8 @@ that it says. Working out where those words start, and printing the path with it
   has 97% of the surviving frames, and 16% of the leftovers, all of those marked as guesses.
 - `--paths` misses no path, lists each once and in order, and changes nothing else in the report. Its lines
   are the plain version's, and between live frames the true path is shown or there are said to be more.
+- `--hide` changes no chain, number, gap or other frame, and loses no mark. Its report is what a plain version
+  makes by editing the text of the whole one.
 - The assembler, the emulator, and that damaged files don't crash or hang the rest of the command.
 
 Damage that forges a real return address in just the right slot can't be told from the truth.
