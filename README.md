@@ -58,8 +58,8 @@ each unbroken stretch of them, even a recursion. With `--hide copy_name,handle_r
 
 - A name matches whole, with its case, and stands for every function that has it. Names may be repeated.
   One that's empty, or that no function in the image has, is a wrong option.
-- Damage is never hidden. A `GAP` under a hidden frame is still shown, with its paths, and ends the stretch.
-  A stretch is `[guessed]` if any of its frames is.
+- A `GAP` under a hidden frame is still shown, with its paths, and ends the stretch. A stretch is `[guessed]` if
+  any of its frames is. That mark is all that's left of a hidden frame whose return address is lost.
 - The rest of the report stays as it is, so its lines may still name a hidden function.
 
 ## The calls that a gap may hide
@@ -171,60 +171,60 @@ word, or 8 if the paths that need a grown frame are searched. These are with `--
 | 10,000 functions, and the 16 MiB stack in test/paths.sh | 262,144 of 8 words | 0.4 s | 35 MB |
 
 ## How far to trust it
+The proofs show that a chain agrees with the code and the dump. They don't show that it's the true chain, or that
+no frame is missing. They assume that neither file changes while it's read, and they stop short of the printing.
 src/meaning.stet says what an image's bytes mean, and src/rules.stet states the rules in those terms.
 
-**Proved of the loader that `trace` uses:**
-- No bytes can make it panic as it builds the code map, though it can run out of memory.
-- Each call that it finds is a real call instruction, with the callee that it says, and not part of
-  another instruction. That's proved of the plain loader too, as is that its decoders of images and
+**Proved of reading an image:**
+- No bytes can make `trace` panic as it decodes them, though it can run out of memory. Finding the function that
+  `--pc` is in, and saying why an image is refused, are only tested.
+- The code that `trace` goes by is that of all the image's functions.
+- Each call that it finds is a real call instruction with that callee, and not part of another instruction.
+- A frame's size is what its `enter` says, and it can grow just when its function has a `grow`.
+- A pointer is only taken to reach a function if a real `set` has its address.
+- The plain loader, which `assemble` and `crash` use, finds only real calls too. Its decoders of images and
   instructions can't panic.
-- A frame's size is what its `enter` says, it can grow just when its function has a `grow`, and an
-  address only counts as taken if a real `set` has it.
-- The code in those claims is that of all the image's functions, if the file doesn't change meanwhile.
 
-**Proved of every chain, and of each page's frames,** if the files don't change while they're read:
-- Each return address is the word at its place in the dump, and follows a real call in the frame's
-  function.
-- The frames are in strict stack order from end to end, and each page has just its own stretch of them.
-- Each link leads to the next frame of the whole chain, or from the last one to the base. It's a gap,
-  or else the call can reach the frame's function and the frame's size fits, which for a crash in
-  `enter` is just its return address. A lost frame is only guessed if the next call names it, it has a
-  real call that can reach the frame below, and it fills the space.
-- Each link inside a run forces both its frames, and the code forces every frame that's left unmarked
-  on account of the base.
-- A run is only left unmarked on account of the crash if the links that the search reported force it
-  without a break. Those links are judged again as they're printed, and one only forces the next frame
-  if a fixed size or a frame link puts it in that very slot.
+**Proved of the best chain and of every alternative:**
+- Each return address is the word at its place in the dump, and follows a real call in its frame's function.
+- Each link leads to the next frame, or from the last one to the base. Unless it's a gap or leads to a lost frame,
+  the call can reach the frame's function, and the frame's size fits. A function that crashed in its `enter` takes
+  just its return address.
+- A lost frame is only guessed if the next call names its function, that function has a real call that can reach
+  the frame below, and its frame fills the space.
 
-**Proved of the emulator:** it runs no more instructions than its limit on steps, and none of them changes
-more words of the stack than the steps that it counts as. Adding up those steps is only tested, as is the
-time that a loop of the largest fills or frames takes.
+**Checked on every run:** the searches for chains and for paths aren't proved. So `trace` checks their answers,
+and stops if one breaks a rule below. The checks are proved, except as noted.
+- The frames are in strict stack order.
+- A frame only goes without `[guessed]` if an unbroken series of links forces it, in one of two ways:
+  - From the base, each call names the function below it, whose frame has a fixed size that fits exactly.
+  - From the crash, a fixed size or a frame link puts each return address in that very slot. This is proved of each
+    link on its own, and some are only checked as they're printed, so a report could stop partway. Reading the
+    frame link is only tested.
+- A real call can make each step of a path, and its frames fit the missing words in the way that it says. Working
+  out which words are missing is only tested.
 
-**Proved of the step that groups hidden frames:** of the frames that it's given, just those of the hidden
-functions are in a stretch. A stretch is marked if it has a guessed frame, and has no gap inside it. Looking up
-the names, giving that step the chain's frames, and printing its stretches are only tested.
+**Proved of `--hide`:** a stretch has only frames of the hidden functions, and each such frame is in one. A stretch
+has no gap inside it, and is marked if any of its frames is a guess. That's proved of the step that groups the
+frames. Looking up the names, and giving that step the right frames, are only tested.
 
-**Checked on every run:** the search isn't proved. So the order of the frames, the links inside a run
-and those from the base hold because the command checks them before it prints anything, and stops if
-one fails. It also stops, perhaps partway, if a printed link isn't of the kind that the search reported.
+**Proved of `crash`:** it runs no more instructions than `--max-steps`, and none of them changes more words of the
+stack than the steps that it counts as. Adding up those steps is only tested, as is the time that a loop of the
+largest fills or frames takes.
 
-Nor is the search for paths proved, so each path is checked before anything is printed. That check is proved
-to pass a path only if a real call can make each of its steps, and its frames fit the missing words in the way
-that it says. Working out where those words start, and printing the path with its mark, are only tested.
-
-**Only tested,** mostly on the crashes of random programs:
+**Only tested,** mostly on the crashes of random programs. Junk here is a word that isn't an address in the code or
+the stack.
 - The printed text. It's read back, with its folds and differences filled in, and has to give each whole
   chain with the right marks. The best chain's evidence has to be true of the code and the dump. The
   text is also the same, byte for byte, as the plain version's.
-- The code map misses no call or taken address, refuses the same images as the plain loader, and finds
-  the function that `--pc` is in. Whether a frame link agrees is only tested too.
+- `trace` misses no call or taken address, and refuses the same images as the plain loader.
 - The screen and the search agree with slow versions that try every word and every pair of frames.
 - An undamaged stack, with its registers, gives the true chain, if the code supports each of its links.
 - The true `--pc` is never ignored, even if the program computes addresses, junk is written over the
   stack, or the dump is cut short and placed by `--sp`.
 - The warning of a cut dump. A whole, undamaged stack never brings it, and it changes nothing else in
-  the report. With the true `--pc` and `--fp` every cut brings it, if the crash's frame has a fixed size
-  and its `enter` has run.
+  the report. With the true `--pc` and `--fp` every cut brings it, if the crash's frame has a fixed size,
+  its `enter` has run, and fp wasn't taken from a smashed frame.
 - After junk is written over a stack, each unmarked frame was live. In 300 such crashes the best chain
   has 97% of the surviving frames, and 16% of the leftovers, all of those marked as guesses.
 - `--paths` misses no path, lists each once and in order, and changes nothing else in the report. Its lines
@@ -233,4 +233,6 @@ that it says. Working out where those words start, and printing the path with it
   makes by editing the text of the whole one.
 - The assembler, the emulator, and that damaged files don't crash or hang the rest of the command.
 
-Damage that forges a real return address in just the right slot can't be told from the truth.
+Damage that writes an address in the code can mislead `trace`. A real return address in just the right slot can't
+be told from the truth. And if the program returned to a forged address before it crashed, such as a function's
+start, a leftover may be shown with no mark, or the true `--pc` may be ignored.
