@@ -914,3 +914,78 @@ test "a gap under a hidden frame is shown with its paths, in an alternative too"
     expect run_command("trace image stack {options}") == printed(expected)
   })
 }
+
+// Runs `trace` on `walk < visit < walk < main`, where the inner `walk` has grown by 2 words and
+// overwritten its own return address.
+fn traced_walk(options: Str) -> CommandResult {
+  source = "fn main,enter 0,set r9 1,call walk,ret,"
+    + "fn walk,enter 0,set r2 2,grow r2,jz r9 bad,set r9 0,call visit,ret,bad:,"
+    + "set r2 0x41414141,fill r2 4,ret,fn visit,enter 0,call walk,ret"
+  words = List.filled(5, junk) + [0x1002f, 0, 0, junk, 0x10010, 0, 0]
+  traced(source, words, "--pc 0x0001003c {options}")
+}
+
+test "a growth that fp contradicts is a gap" with scenarios {
+  expected = """
+    Screened 12 words, and found 2 addresses after a call.
+
+    Best chain, innermost first (score 0, passing over 0 leftovers):
+    #0 walk+0x2b  crashed at 0x0001003c
+        : GAP: the code supports no link here; the next call names visit
+    #1 walk+0x1e  return address 0x0001002f at 0x7fffffe4  [guessed]
+        | the call names walk; its 2-word frame fits if it grew by 2 words; no frame link confirms it
+    #2 main+0x10  return address 0x00010010 at 0x7ffffff4
+        | the machine starts in main; its 2-word frame fits exactly; no frame link confirms it
+    base of the stack
+
+    Alternative 1 (score -4):
+    #0 walk+0x2b  crashed at 0x0001003c
+        : GAP: the code supports no link here; the next call names walk
+    (as in the best chain, from its #2)
+    """
+  expect traced_walk("--fp 0x7fffffd8") == printed(expected)
+}
+
+test "an fp that isn't possible contradicts no growth" with scenarios {
+  expected = """
+    Screened 12 words, and found 2 addresses after a call.
+    Warning: the dump may be cut short, since fp 0x7fffffcc is too low for it. If so, give --sp.
+
+    Best chain, innermost first (score 12, passing over 1 leftover):
+    #0 walk+0x2b  crashed at 0x0001003c
+        | the call names walk; its 2-word frame fits if it grew by 8 words; no frame link confirms it
+    #1 main+0x10  return address 0x00010010 at 0x7ffffff4
+        | the machine starts in main; its 2-word frame fits exactly; no frame link confirms it
+    base of the stack
+
+    There are no close alternatives.
+    """
+  expect traced_walk("--fp 0x7fffffcc") == printed(expected)
+}
+
+test "a growth that a frame link in the dump contradicts is a gap" with scenarios {
+  source = "fn main,enter 0x3f7f60,set r1 serve,callr r1,ret,fn serve,enter 0,call auth,ret,"
+    + "fn auth,enter 0,set r1 copy,callr r1,ret,"
+    + "fn copy,enter 0,set r2 2,grow r2,set r2 0x41414141,fill r2 4,call abort,ret,"
+    + "fn abort,enter 0,trap"
+  expected = """
+    Screened 13 words, and found 3 addresses after a call.
+
+    Best chain, innermost first (score 13, passing over 0 leftovers):
+    #0 abort+0x5  crashed at 0x0001004b
+        | the call names abort; its 2-word frame fits exactly; the frame link agrees
+    #1 copy+0x1e  return address 0x00010045 at 0x7f020254
+        : GAP: the code supports no link here; the next call names auth
+    #2 serve+0xa  return address 0x00010018 at 0x7f02026c  [guessed]
+        | a call through a pointer can reach serve; its 2-word frame fits exactly; the frame link agrees
+    #3 main+0xd  return address 0x0001000d at 0x7f020274
+        | the machine starts in main; its 4161378-word frame fits exactly; no frame link confirms it
+    base of the stack
+
+    There are no close alternatives.
+    """
+  inner: List<u32> = [0x7f02_0260, 0x10045, junk, junk, junk, junk]
+  words = inner + [0x7f02_0270, 0x10018, junk, 0x1000d, 0, 0, 0]
+  expect traced(source, words, "--pc 0x0001004b --fp 0x7f020250 --sp 0x7f020250")
+    == printed(expected)
+}
