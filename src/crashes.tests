@@ -107,6 +107,8 @@ pub fn Crash.at_enter(self) -> Crash {
   }
 }
 
+pub const junk: u32 = 0x4141_4141
+
 pub type Filler = junk | forged_addresses
 
 // Overwrites a few runs of words, and may lose each register.
@@ -116,7 +118,7 @@ pub fn Crash.damaged(self, edit rng: Rng, filler: Filler) -> Stack {
     first = rng.below(@stack.word_count())
     for slot in first..min(first + 1 + rng.below(8), @stack.word_count()) {
       word = match filler {
-        :junk => 0x4141_4141
+        :junk => junk
         :forged_addresses if rng.chance(0.4) =>
           @program.calls[rng.below(@program.calls.size)].return_address
         :forged_addresses => u32(@stack.address_of(rng.below(@stack.word_count())))

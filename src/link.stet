@@ -86,6 +86,11 @@ pub inline fn judge(map: CodeMap, inner: Inner, outer: Outer) -> Link {
         outer.slot == inner.return_slot
       })
 
+  // A frame has only grown as far as its frame link says, if that leaves room for the frame.
+  claim if result is :supported(_) and inner.linked_slot is some(linked) {
+    not inner.can_grow or linked < inner.return_slot or linked == outer.slot
+  }
+
   // A frame is only guessed if the call names it, it can make the next call, and it fills the
   // space.
   claim if result is :bridged(guess) {

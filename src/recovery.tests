@@ -1,7 +1,7 @@
 import random
 import ./assembler
 import ./chain { Frame }
-import ./crashes { Filler }
+import ./crashes { Filler, junk }
 import ./emulator
 import ./inputs { Inputs }
 import ./plain/stack as plain
@@ -46,6 +46,28 @@ test "a frame with no mark was really live, whatever junk is written" (seed: u32
     for shown in found.chains {
       unmarked = slots_of(shown, frame => not frame.is_guessed)
       expect unmarked.all(slot => crash.live_slots.has(slot))
+    }
+  }
+}
+
+test "a live frame whose frame link survives has no supported link but the true one" (seed: u32) {
+  var rng = random.new(seed)
+  crash = if rng.chance(0.5) {
+    crashes.generate(edit rng, crashes.computing)
+  } else {
+    crashes.recursive(edit rng)
+  }
+
+  for _ in 0..10 {
+    dump = crash.damaged(edit rng, :junk)
+    for frame in recovered(crash.program, dump, 3).chains.flat_map(shown => shown.frames) {
+      (own, has_link) = match frame.source {
+        :crash(_) => (-1, dump.fp is not none)
+        :word(slot, _) => (Int(slot), crash.live_slots.has(slot) and dump.word(slot - 1) != junk)
+      }
+
+      true_next = crash.live_slots.first_where(slot => slot > own) else dump.base_slot()
+      if has_link and frame.link is :supported(_) { expect frame.next.slot == true_next }
     }
   }
 }

@@ -255,6 +255,10 @@ fn check_evidence(loaded: Program, dump: plain_stack.Stack, below: Str, link: St
   if clauses.get(2) is some(clause) {
     frame_link = if first < 2 { dump.fp } else { dump.word(first - 2) }
     expect (clause == "the frame link agrees") == (frame_link == u32(dump.sp + 4 * (end - 2)))
+
+    lowest = dump.sp + 4 * (first + function.frame_words - 2)
+    is_possible = frame_link is some(to) and to % 4 == 0 and lowest <= to < 0x7fff_fffc
+    if is_possible and clauses[1].contains("grew") { expect clause == "the frame link agrees" }
   }
 }
 

@@ -44,9 +44,12 @@ pub fn Stack.overflows_in_enter(self, frame_words: Size) -> Bool {
 // The base can't follow a call, since no call pushed it.
 pub fn Stack.screened_words(self) -> Size { min(@word_count, @base_slot()) }
 
-// Returns the slot of the return address of the frame that a frame link points to, if it's
-// possible.
+// Returns the slot of the return address of the frame that a frame link points to, if it points to
+// a whole word of the stack, below the base.
 pub fn Stack.slot_after_link(self, frame_link: u32) -> Size? {
+  claim (result is not none) == (frame_link % 4 == 0 and @sp <= frame_link < 0x7fff_fffc)
+  claim if result is some(slot) { @sp + 4 * (slot - 1) == frame_link }
+
   address = Int(frame_link) + word_size
   if address % word_size != 0 or not @sp < address < stack_top { return none }
   (address - @sp) / word_size
