@@ -27,13 +27,14 @@ rule 3 or 4, the rule is kept. Is that what you want?
 12. `--paths` only adds its own lines, and never hangs, however many paths there are.
 13. `--hide` never changes which chains are found, their order, or a frame's number.
 14. A frame of a function that I didn't name is reported just as it is without `--hide`.
+15. No link claims a growth that its possible frame link contradicts.
 
 ## Other rules
 - A call through a pointer only supports a function whose address appears in a `set`. If the program
   computes an address some other way, that link is a gap. A few frames between two such gaps may be
   passed over as leftovers.
 - One lost frame is guessed between frames of fixed size. Two in a row, or one that can grow or is
-  just above one that can, leave a gap.
+  just above one that can, leave a gap, unless they pass for the growth of a frame with no possible frame link.
 - A `--pc` that isn't at an instruction, or whose frame contradicts those that the base forces, is
   ignored, and the report says so.
 - A function that crashes in its `enter` has no frame yet, and the report says so. Its link scores as

@@ -44,6 +44,15 @@ starting from the crash or from the base. demo/ambiguous.asm shows a gap and a c
 The exit code is 0 for any chain, even one with gaps, 1 for input that's refused, and 2 for a wrong
 option, a file that can't be read or output that can't be written.
 
+## Frames that grow
+A frame link, or `--fp` for the crash, is *possible* if it points to a whole word of the stack, below the base, and
+leaves room for its frame's ungrown size. A possible one puts the return address of a frame that can grow in the next
+word up. A link to any other word is then a gap, even if the code allows it, and in that case the gap needs no room
+for a missing callee.
+
+Without a possible frame link, such a frame fits any distance. **So growth that no frame link confirms may hide
+frames,** even live ones, with no gap or mark.
+
 ## Hiding frames
 `--hide NAMES` leaves out each frame of those functions, with the link under it. One line takes the place of
 each unbroken stretch of them, even a recursion. With `--hide copy_name,handle_request,serve`, the chain above is:

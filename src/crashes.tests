@@ -175,3 +175,39 @@ pub fn crowded(edit rng: Rng) -> Crash {
 
   Crash { program: loaded, stack: Stack(bytes), live_slots: [] }
 }
+
+// A stack of return addresses and of frame links that lead a little way up, for a few functions
+// that often grow. It has many ties. No run left it, so none of its frames is live.
+pub fn tangled(edit rng: Rng) -> Crash {
+  count = rng.between(1, 4)
+  var source = ""
+  for function in 0..count {
+    source.add("fn f{function}\nenter {rng.below(5)}\n")
+    for _ in 0..=rng.below(2) { source.add("call f{rng.below(count)}\n") }
+    if rng.chance(0.6) { source.add("grow r0\n") }
+    if rng.chance(0.3) { source.add("set r0 f{function}\n") }
+    source.add(if rng.chance(0.5) { "callr r0\nret\n" } else { "ret\n" })
+  }
+
+  loaded = program.load(assembler.assemble(source))
+  words = rng.between(4, 60)
+  sp = machine.stack_top - words * machine.word_size
+  var bytes = List<u8>()
+  for slot in 0..words {
+    bytes.put_le32(
+      if rng.chance(0.5) {
+        loaded.calls[rng.below(loaded.calls.size)].return_address
+      } else {
+        u32(sp + (slot + rng.below(12)) * machine.word_size)
+      }
+    )
+  }
+
+  var dump = Stack(bytes)
+  if rng.chance(0.7) {
+    dump.pc = u32(loaded.functions[rng.below(count)].start + 5 * rng.below(2))
+  }
+
+  if rng.chance(0.7) { dump.fp = u32(sp + rng.below(12) * machine.word_size) }
+  Crash { program: loaded, stack: dump, live_slots: [] }
+}

@@ -56,6 +56,14 @@ pub inline fn Inner.of_frame(
   Inner { function, return_slot, can_grow: map.can_grow(function), linked_slot }
 }
 
+// The one slot where the frame's return address can be. If the frame can grow, that takes a
+// possible frame link, which is one that leaves room for its ungrown size.
+pub inline fn Inner.known_slot(self) -> Size? {
+  if not @can_grow { return @return_slot }
+  linked = try @linked_slot
+  if linked >= @return_slot { linked } else { none }
+}
+
 pub fn Outer.of_candidate(candidate: Candidate) -> Outer {
   Outer { slot: candidate.slot, callee: candidate.call.callee }
 }
@@ -64,9 +72,9 @@ pub fn Outer.of_base(stack: Stack) -> Outer {
   Outer { slot: stack.base_slot(), callee: :named(program.entry_function) }
 }
 
-// The highest slot where a frame can end, if it has no supported link to this call. A named callee
-// is then missing, and needs room, which may reach below sp. But a pointer needs none, since the
-// program may have computed the address of that very frame's function.
+// The highest slot where a frame can end, if the code allows it no link to this call. A named
+// callee is then missing, and needs room, which may reach below sp. But a pointer needs none, since
+// the program may have computed the address of that very frame's function.
 pub fn Outer.highest_unlinked_end(self, map: CodeMap) -> Int {
   match @callee {
     :named(function) => @slot - map.frame_words(function)
@@ -80,10 +88,12 @@ pub inline fn judge(map: CodeMap, inner: Inner, outer: Outer) -> Link {
   // A link is supported exactly when the call can reach the function, and its frame fits.
   claim (result is :supported(_))
     == (map.can_reach(outer.callee, inner.function)
-      and if inner.can_grow {
-        outer.slot >= inner.return_slot
-      } else {
+      and if not inner.can_grow {
         outer.slot == inner.return_slot
+      } else if inner.linked_slot is some(linked) and linked >= inner.return_slot {
+        outer.slot == linked
+      } else {
+        outer.slot >= inner.return_slot
       })
 
   // A frame has only grown as far as its frame link says, if that leaves room for the frame.
@@ -120,7 +130,7 @@ pub inline fn judge(map: CodeMap, inner: Inner, outer: Outer) -> Link {
 
 pub inline fn support(map: CodeMap, inner: Inner, outer: Outer) -> Evidence? {
   extra_words = outer.slot - inner.return_slot
-  fits = extra_words == 0 or (inner.can_grow and extra_words > 0)
+  fits = if inner.known_slot() is some(slot) { outer.slot == slot } else { extra_words >= 0 }
   if not fits or not map.can_reach(outer.callee, inner.function) { return none }
 
   Evidence {

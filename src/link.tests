@@ -39,7 +39,6 @@ fn supported(is_named: Bool, grown_words: Size?, has_frame_link: Bool) -> Link {
 test judged {
   1, 10, :named(1) => supported(true, none, false)
   2, 10, :pointer  => supported(false, none, false)
-  3, 10, :named(3) => supported(true, 0, false)
   3, 12, :named(3) => supported(true, 2, true)
   1, 13, :named(0) => :bridged(0)
   2, 14, :named(1) => :bridged(1)
@@ -47,10 +46,26 @@ test judged {
   1, 10, :pointer  => :gap  // Its address isn't taken.
   1, 12, :named(1) => :gap  // A frame link can't overrule the frame's size.
   3, 9, :named(3)  => :gap
+  3, 10, :named(3) => :gap  // The frame link says that it grew.
+  3, 13, :named(3) => :gap
   2, 13, :named(0) => :gap  // main would fit, but doesn't call leaf.
   1, 14, :named(0) => :gap
   2, 12, :named(3) => :gap
   3, 14, :named(1) => :gap
+}
+
+// Judges a frame that can grow, and would end in slot 10 if it hadn't.
+fn judged_with_link(linked_slot: Size?, slot: Size) -> Link {
+  inner = Inner { function: 3, return_slot: 10, can_grow: true, linked_slot }
+  judge(inputs.map_of(program.load(assemble(source))), inner, Outer { slot, callee: :named(3) })
+}
+
+test judged_with_link {
+  none, 10 => supported(true, 0, false)
+  9, 13    => supported(true, 3, false)  // This link leaves no room for the frame.
+  9, 9     => :gap
+  10, 10   => supported(true, 0, true)
+  10, 13   => :gap
 }
 
 fn return_slot_at(pc: u32?) -> Size? {

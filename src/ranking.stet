@@ -76,6 +76,41 @@ pub inline fn Rankings.merge(edit self, earlier: Ranking, later: Ranking) -> Ran
   @interleave(earlier, later)
 }
 
+// Like `merge`, but a tie goes by the places of the paths' last nodes, as it has to in each ranking
+// already. A path that's in both is kept once.
+pub fn Rankings.unite(edit self, a: Ranking, b: Ranking, place_of: fn(u32) -> u64) -> Ranking {
+  if b.size == 0 or a.outclasses(b.best) { return a }
+  if a.size == 0 or b.outclasses(a.best) { return b }
+
+  (first, best) = (u32(@entries.size), max(a.best, b.best))
+  var i: u16 = 0, j: u16 = 0, size: u16 = 0
+  while size < @limit {
+    (in_a, in_b) = (@standing(a, i, best, place_of), @standing(b, j, best, place_of))
+    (behind, _, _) = min(in_a, in_b)
+    if behind > close_margin { break }
+
+    @add_entry(if in_a <= in_b { @path(a, i) } else { @path(b, j) }, u8(behind))
+    i += u16(in_a <= in_b)
+    j += u16(in_b <= in_a)
+    size += 1
+  }
+
+  Ranking { best, size, first }
+}
+
+// What `unite` sorts a path by. A rank that's past the end is too far behind to be kept.
+inline fn Rankings.standing(
+  self,
+  ranking: Ranking,
+  rank: u16,
+  best: i32,
+  place_of: fn(u32) -> u64,
+) -> (Int, u64, u16) {
+  if rank == ranking.size { return (close_margin + 1, 0, 0) }
+  path = @path(ranking, rank)
+  (best - @score(ranking, rank), place_of(path.node), path.rank)
+}
+
 // Gives what merging them in turn would, without making entries for the rankings in between.
 pub fn Rankings.merge_all(edit self, all: [Ranking]) -> Ranking {
   require all.all(ranking => ranking.size > 0)

@@ -37,3 +37,23 @@ test "rankings hold what sorted lists of paths would" (steps: List<Step>, limit:
 
   expect made.map(ranking => listed(rankings, ranking)) == models
 }
+
+// Each of these nodes has two paths, and is in the first ranking, the second, or both.
+data Member { score: u8, is_in_a: Bool, is_in_b: Bool }
+
+test "uniting two rankings gives what merging all their nodes in turn would" (
+  members: List<Member>,
+  limit: u8,
+) {
+  var rankings = Rankings(1 + limit % 9), a = Ranking.empty(), b = a, both = a
+  for index, member in members {
+    arrivals = rankings.merge(Ranking.start(), Ranking.start().through(0, -i32(member.score % 3)))
+    paths = arrivals.through(u32(members.size - index), i32(member.score % 7))
+    if member.is_in_a { a = rankings.merge(a, paths) }
+    if member.is_in_b { b = rankings.merge(b, paths) }
+    if member.is_in_a or member.is_in_b { both = rankings.merge(both, paths) }
+  }
+
+  united = rankings.unite(a, b, node => u64(members.size - node))
+  expect listed(rankings, united) == listed(rankings, both)
+}

@@ -114,6 +114,14 @@ test "a crowd of frames at one slot gives the plain version's report" (seed: u32
   check_against_plain(crash.program, crash.stack, edit rng)
 }
 
+test "a tangle of frame links gives the plain version's report" (seed: u32) {
+  var rng = random.new(seed)
+  for _ in 0..20 {
+    crash = crashes.tangled(edit rng)
+    check_against_plain(crash.program, crash.stack, edit rng)
+  }
+}
+
 // A frame as a reader sees it. A lost one has no address, and the crash has no place.
 data Row { address: u32?, place: Int?, is_guessed: Bool, link: Text = "" }
 
@@ -439,9 +447,11 @@ test "the first 20 gaps are counted through the best chain and its alternatives"
 // A report with and without hiding. It may have folds, lost frames, gaps, paths and alternatives.
 data Hiding { names: List<Text>, whole: Text, shortened: Text }
 
-fn random_hiding(seed: Int) -> Hiding {
+fn random_hiding(seed: Int, is_tangled: Bool) -> Hiding {
   var rng = random.new(seed)
-  crash = if seed % 2 == 0 {
+  crash = if is_tangled {
+    crashes.tangled(edit rng)
+  } else if seed % 2 == 0 {
     crashes.generate(edit rng, crashes.computing)
   } else {
     crashes.recursive(edit rng)
@@ -467,8 +477,8 @@ fn random_hiding(seed: Int) -> Hiding {
 test "hiding gives the plain version's report, wherever the pages end" {
   set_time_limit(120s)
   var seen = ""
-  for seed in 0..400 {
-    Hiding { names, whole, shortened } = random_hiding(seed)
+  for seed in 0..600 {
+    Hiding { names, whole, shortened } = random_hiding(seed, seed >= 400)
     expect shortened == plain_hide.hide(whole, names)
     seen.add(shortened)
   }
@@ -507,7 +517,7 @@ fn frameless_lines(report: Str) -> List<Str> {
 }
 
 test "hiding loses no number, mark or gap, and changes no other frame" (seed: u32) {
-  Hiding { names, whole, shortened } = random_hiding(seed)
+  Hiding { names, whole, shortened } = random_hiding(seed, false)
   expect frameless_lines(shortened) == frameless_lines(whole)
 
   (before, after) = (marks_in(whole), marks_in(shortened))

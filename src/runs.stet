@@ -20,7 +20,12 @@ pub data Entrance { outer: Outer, highest_unlinked_end: Int, may_grow: Bool, may
 
 // How a path can leave a run, from this slot on.
 pub data Exit { slot: u32, function: u32, way: Way }
-pub type Way = forced(Bond, score: i8) | fixed(may_bridge: Bool) | growing
+
+pub type Way =
+  | forced(Bond, score: i8)
+  | fixed(may_bridge: Bool)
+  | growing
+  | pinned  // It can grow, but its frame link leads to a word that it has no link to.
 
 // Where a run's frames are in its block's Words, and where the last one's frame link leads.
 pub data Span { block: u32, first: u16, size: u16, linked_slot: u32? }
@@ -87,7 +92,7 @@ pub inline fn Exit.of<E>(
 ) -> Exit? {
   if inner.return_slot > stack.base_slot() { return none }
 
-  target = if inner.can_grow { inner.linked_slot } else { inner.return_slot }
+  target = inner.known_slot()
   if target is some(slot)
       and outer_at(slot) is some(outer)
       and link.support(map, inner, outer) is some(evidence) {
@@ -101,7 +106,14 @@ pub inline fn Exit.of<E>(
     }
   }
 
-  way: Way = if inner.can_grow { :growing } else { :fixed(may_bridge) }
+  way: Way = if not inner.can_grow {
+    :fixed(may_bridge)
+  } else if target is none {
+    :growing
+  } else {
+    :pinned
+  }
+
   Exit { slot: u32(inner.return_slot), function: inner.function, way }
 }
 

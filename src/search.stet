@@ -4,7 +4,8 @@
 // to a node, and scores the sum of its links. Two rules keep leftovers out, however well they'd
 // score:
 // - A path can't use a node without the link that the node forces, on either side.
-// - Frames can't overlap, so a gap needs room for the frame below it, and for a named callee.
+// - Frames can't overlap, so a gap needs room for the frame below it, and for a named callee. But
+//   no callee need be missing where the code allows a link, and only the frame link contradicts it.
 //
 // Each node keeps its few best paths. It doesn't try every node below it, since a frame of fixed
 // size can only link to one slot, and the rest are summed up in running rankings.
@@ -96,9 +97,14 @@ fn Sweep.over_stack(
   sweep
 }
 
-// The paths that end in a node, which wait for the sweep to reach its exit. Those at one slot are
-// taken in the order of their last frames, which decides ties.
+// The paths that end in a node, which wait for the sweep to reach its exit.
 data Waiting { order: u64, exit: Exit, paths: Ranking }
+
+// Frames are taken in the order of where they end, and then of where they start, which decides
+// ties.
+inline fn order_of(end_slot: Size, first_slot: Size) -> u64 {
+  (u64(end_slot) << 32) | u64(first_slot)
+}
 
 // The best paths whose last frames end at or below the slot.
 data GapSnapshot { slot: Int, paths: Ranking }
@@ -127,6 +133,13 @@ type Sweep {
   // ranking as it was at a lower slot.
   before_gap: Ranking = Ranking.empty(),
   gap_snapshots: List<GapSnapshot> = [],
+
+  // For each function, the paths that end in a pinned frame of it. A gap from there to a call that
+  // names it needs no room.
+  pinned_by_name: Map<u32, Ranking> = Map(),
+
+  // Where the crash's frame ends if it hasn't grown, or 0 if that's unknown.
+  crash_end: Size = 0,
 }
 
 inline fn is_sooner(a: Waiting, b: Waiting) -> Bool { a.order < b.order }
@@ -136,6 +149,7 @@ fn Sweep.start(edit self, map: CodeMap, stack: Stack, dump: Source) {
 
   // If the crash's frame is unknown, any node can follow it, after a gap.
   inner = Inner.of_crash(map, stack) else return @allow_gap(paths, Int.min_value())
+  @crash_end = inner.return_slot
   exit =
     Exit.of(map, stack, inner, true, slot => runs.read_outer(map, stack, dump, slot)) else return
   @wait(exit, 0, paths)
@@ -148,9 +162,9 @@ simd fn Sweep.add(edit self, map: CodeMap, take block: Block) {
     @bridgeheads.forget_below(run.entrance.outer.slot - map.max_frame_words)
   }
 
-  for run in block.runs { @visit(map, run) }
   @candidate_count += block.candidate_count
   @trail.blocks.push(take block.words)
+  for run in block.runs { @visit(map, run) }
 }
 
 inline fn Sweep.visit(edit self, map: CodeMap, run: Run) {
@@ -173,7 +187,7 @@ inline fn Sweep.visit(edit self, map: CodeMap, run: Run) {
 }
 
 inline fn Sweep.wait(edit self, exit: Exit, first_slot: u32, paths: Ranking) {
-  order = (u64(exit.slot) << 32) | u64(first_slot)
+  order = order_of(exit.slot, first_slot)
   @waiting.push(Waiting { order, exit, paths }, (a, b) => is_sooner(a, b))
 }
 
@@ -200,6 +214,11 @@ inline fn Sweep.pass_exits(edit self, map: CodeMap, slot: Size) -> Forced {
       :growing => {
         @allow_gap(next.paths, next.exit.slot)
         @allow_growth(map, next.paths, next.exit.function)
+      }
+      :pinned => {
+        @allow_gap(next.paths, next.exit.slot)
+        edit by_name = @pinned_by_name.get_or_insert(next.exit.function, Ranking.empty())
+        by_name = @rankings.merge(by_name, next.paths)
       }
     }
   }
@@ -245,10 +264,30 @@ inline fn Sweep.arrive(
   // margin, so that one isn't kept.
   best_by_gap = Int(@before_gap.best) + Link.gap.score()
   if best_by_gap < needed or paths.outclasses(best_by_gap) { return paths }
-  @rankings.merge(paths, follow(@paths_before_gap(entrance.highest_unlinked_end), :gap))
+
+  var before = @paths_before_gap(entrance.highest_unlinked_end)
+  if entrance.may_grow
+      and entrance.outer.callee is :named(function)
+      and @pinned_by_name.get(function) is some(pinned) {
+    before = @unite_gaps(map, before, pinned)
+  }
+
+  @rankings.merge(paths, follow(before, :gap))
 }
 
-// No frame link confirms these, or it would have forced them.
+// Ties between gaps go by the frames before them, as if those hadn't grown.
+fn Sweep.unite_gaps(edit self, map: CodeMap, a: Ranking, b: Ranking) -> Ranking {
+  (trail, crash_end) = (@trail, @crash_end)
+  @rankings.unite(a, b, node => {
+    if node == crash_node { return order_of(crash_end, 0) }
+    span = trail.spans[node]
+    (words, last) = (trail.blocks[span.block], Int(span.first) + span.size - 1)
+    call = map.call_before(words.addresses[last]) else panic("a return address follows a call")
+    order_of(words.slot(last) + map.frame_words(call.caller), words.slot(last) + 1)
+  })
+}
+
+// These have no possible frame link, or it would have forced or pinned them.
 inline fn Sweep.grown_paths(self, callee: Callee) -> Ranking {
   paths = match callee {
     :named(function) => @growing_by_name.get(function) else Ranking.empty()

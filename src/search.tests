@@ -45,7 +45,9 @@ fn model_steps(
       found = links[i][j]
       if links[i].any(other => other.forces_outer()) and not found.forces_outer() { continue }
       if links.any(row => row[j].forces_inner()) and not found.forces_inner() { continue }
-      overlaps = inner is some(known) and known.return_slot > outers[j].highest_unlinked_end(loaded)
+      overlaps = inner is some(known)
+        and known.return_slot > outers[j].highest_unlinked_end(loaded)
+        and not plain.code_allows(loaded, known, outers[j])
       if found is :gap and overlaps { continue }
       steps[i][j + 1] = found.score()
     }
@@ -141,6 +143,14 @@ test "the search finds the best chains among a hundred random return addresses" 
   }
 
   check_against_model(loaded, plain_stack.Stack(bytes), 1 + rng.below(8), 1 + rng.below(200))
+}
+
+test "the search finds the best chains through a tangle of frame links" (seed: u32) {
+  var rng = random.new(seed)
+  for _ in 0..10 {
+    crash = crashes.tangled(edit rng)
+    check_against_model(crash.program, crash.stack, 1 + rng.below(20), 1 + rng.below(80))
+  }
 }
 
 test "an undamaged stack gives the true chain, and no other" (seed: u32) {

@@ -68,7 +68,7 @@ pub fn Outer.of_base(stack: Stack) -> Outer {
   Outer { slot: stack.base_slot(), callee: :named(program.entry_function) }
 }
 
-// The highest slot where a frame can end, if it has no supported link to this call.
+// The highest slot where a frame can end, if the code allows it no link to this call.
 pub fn Outer.highest_unlinked_end(self, program: Program) -> Int {
   match @callee {
     :named(function) => @slot - program.functions[function].frame_words
@@ -76,10 +76,22 @@ pub fn Outer.highest_unlinked_end(self, program: Program) -> Int {
   }
 }
 
+// Where a possible frame link puts the return address of a frame that can grow.
+pub fn Inner.grown_slot(self) -> Size? {
+  if @can_grow and @linked_slot is some(slot) and slot >= @return_slot { slot } else { none }
+}
+
+// Whether the call can reach the function and its frame fits, whatever the frame link says.
+pub fn code_allows(program: Program, inner: Inner, outer: Outer) -> Bool {
+  fits = outer.slot == inner.return_slot or (inner.can_grow and outer.slot > inner.return_slot)
+  fits and program.can_reach(outer.callee, inner.function)
+}
+
 pub fn judge(program: Program, inner: Inner, outer: Outer) -> Link {
+  if inner.grown_slot() is some(slot) and slot != outer.slot { return :gap }
+
   extra_words = outer.slot - inner.return_slot
-  fits = extra_words == 0 or (inner.can_grow and extra_words > 0)
-  if fits and program.can_reach(outer.callee, inner.function) {
+  if code_allows(program, inner, outer) {
     return :supported(Evidence {
       is_named: outer.callee is :named(_),
       grown_words: if inner.can_grow { extra_words } else { none },

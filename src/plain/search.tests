@@ -3,7 +3,8 @@
 // The nodes are the crash, then each candidate, and then the base. A path goes from the crash to a
 // node, and scores the sum of its links. Two rules keep leftovers out, however well they'd score:
 // - A path can't use a node without the link that the node forces, on either side.
-// - Frames can't overlap, so a gap needs room for the frame below it, and for a named callee.
+// - Frames can't overlap, so a gap needs room for the frame below it, and for a named callee. But
+//   no callee need be missing where the code allows a link, and only the frame link contradicts it.
 //
 // Each node keeps its few best paths. It doesn't try every node below it, since a frame of fixed
 // size can only link to one slot, and the rest are summed up in running rankings.
@@ -162,6 +163,7 @@ fn Sweep.visit(edit self, nodes: Nodes, node: Node) {
     @try_grown_frames(nodes, outer)
     @try_bridges(nodes, outer)
     @try_gaps(outer.highest_unlinked_end(nodes.program))
+    @try_gaps_without_room(nodes, outer)
   }
 
   for entry in @arriving.entries {
@@ -176,7 +178,7 @@ fn Sweep.open(edit self, nodes: Nodes, end: FrameEnd) {
   @allow_gap(end.node, end.slot)
 
   inner = nodes.known_inner(end.node)
-  if not inner.can_grow { return }
+  if not inner.can_grow or inner.grown_slot() is not none { return }
   for callee in [Callee.named(inner.function), :pointer] {
     if not nodes.program.can_reach(callee, inner.function) { continue }
     edit ranking = @growing.get_or_insert(callee, Ranking {})
@@ -238,6 +240,16 @@ fn Sweep.try_gaps(edit self, highest_slot: Int) {
   latest = @gap_snapshots[..known].last() else return
   for entry in @gap_entries[latest.first..latest.end] {
     @arriving.offer(entry.with_link(:gap), @count)
+  }
+}
+
+// Tries the frames that leave no room for the callee, and whose frame links contradict their links.
+fn Sweep.try_gaps_without_room(edit self, nodes: Nodes, outer: Outer) {
+  highest_slot = outer.highest_unlinked_end(nodes.program)
+  for index in @frame_ends.partition_point(end => end.slot <= highest_slot)..@passed_ends {
+    FrameEnd { node, is_forced, .. } = @frame_ends[index]
+    is_allowed = not is_forced and link.code_allows(nodes.program, nodes.known_inner(node), outer)
+    if is_allowed and nodes.link(node, outer) is :gap { @arrive_from(node, :gap) }
   }
 }
 
