@@ -989,3 +989,61 @@ test "a growth that a frame link in the dump contradicts is a gap" with scenario
   expect traced(source, words, "--pc 0x0001004b --fp 0x7f020250 --sp 0x7f020250")
     == printed(expected)
 }
+
+test "a fixed size forces the next frame across a call to a computed address" with scenarios {
+  source = "fn main,enter 0,call eval,ret,fn eval,enter 1,set r1 op_nop,add r1 6,callr r1,ret,"
+    + "fn op_nop,enter 0,ret,"
+    + "fn op_add,enter 2,jz r8 one,jz r9 two,trap,two:,set r9 1,one:,set r8 1,call eval,ret"
+  expected = """
+    Screened 23 words, and found 6 addresses after a call.
+
+    Best chain, innermost first (score -4, passing over 0 leftovers):
+    #0 op_add+0x11  crashed at 0x00010036
+        : GAP: the code supports no link here; the next call is through a pointer
+    #1 eval+0x13  return address 0x0001001e at 0x7fffffb0
+        | the call names eval; its 3-word frame fits exactly; no frame link confirms it
+    #2 op_add+0x23  return address 0x00010048 at 0x7fffffbc
+        : GAP: the code supports no link here; the next call is through a pointer
+    #3 eval+0x13  return address 0x0001001e at 0x7fffffcc
+        | the call names eval; its 3-word frame fits exactly; no frame link confirms it
+    #4 op_add+0x23  return address 0x00010048 at 0x7fffffd8
+        : GAP: the code supports no link here; the next call is through a pointer
+    #5 eval+0x13  return address 0x0001001e at 0x7fffffe8
+        | the call names eval; its 3-word frame fits exactly; no frame link confirms it
+    #6 main+0xa  return address 0x0001000a at 0x7ffffff4
+        | the machine starts in main; its 2-word frame fits exactly; no frame link confirms it
+    base of the stack
+
+    There are no close alternatives.
+    """
+  round: List<u32> = [0, 0, junk, 0x1001e, 0, junk]
+  words = (round + [0x10048]).repeat(2) + round + [0x1000a, 0, 0]
+  expect traced(source, words, "--pc 0x00010036 --fp 0x7fffffac") == printed(expected)
+}
+
+test "a grown frame needs a possible frame link to force one across such a call" with scenarios {
+  source = "fn main,enter 0,call eval,ret,fn eval,enter 1,set r1 op_nop,add r1 6,callr r1,ret,"
+    + "fn op_nop,enter 0,ret,"
+    + "fn op_add,enter 2,set r2 3,grow r2,jz r8 one,trap,one:,set r8 1,call eval,ret"
+  expected = """
+    Screened 22 words, and found 4 addresses after a call.
+
+    Best chain, innermost first (score 0, passing over 0 leftovers):
+    #0 op_add+0x13  crashed at 0x00010038
+        : GAP: the code supports no link here; the next call is through a pointer
+    #1 eval+0x13  return address 0x0001001e at 0x7fffffc0
+        | the call names eval; its 3-word frame fits exactly; no frame link confirms it
+    #2 op_add+0x1f  return address 0x00010044 at 0x7fffffcc
+        : GAP: the code supports no link here; the next call is through a pointer
+    #3 eval+0x13  return address 0x0001001e at 0x7fffffe8
+        | the call names eval; its 3-word frame fits exactly; no frame link confirms it
+    #4 main+0xa  return address 0x0001000a at 0x7ffffff4
+        | the machine starts in main; its 2-word frame fits exactly; no frame link confirms it
+    base of the stack
+
+    There are no close alternatives.
+    """
+  round = List.filled(5, u32(0)) + [junk, 0x1001e, 0, junk]
+  words = round + [0x10044] + round + [0x1000a, 0, 0]
+  expect traced(source, words, "--pc 0x00010038 --fp 0x7fffffbc") == printed(expected)
+}
