@@ -115,6 +115,12 @@ pub inline fn judge(map: CodeMap, inner: Inner, outer: Outer) -> Link {
     if inner.can_grow { inner.linked_slot == outer.slot } else { inner.return_slot == outer.slot }
   }
 
+  // No chain can pass over the word in that slot, if the call before it may have made the frame.
+  claim if inner.return_slot <= outer.slot
+      and outer.slot == if inner.can_grow { inner.linked_slot } else { inner.return_slot } {
+    result.forces_outer() == (outer.callee is :pointer or outer.callee == :named(inner.function))
+  }
+
   claim if result.forces_inner() {
     outer.callee == :named(inner.function) and not inner.can_grow
   }

@@ -38,6 +38,23 @@ test "an undamaged stack gives the true chain, with no guess" (seed: u32) {
   expect best.frames.all(frame => frame.link is :supported(evidence) and evidence.has_frame_link)
 }
 
+test "an undamaged stack with computed calls gives the true chain, and only needed gaps" (
+  seed: u32,
+) {
+  var rng = random.new(seed)
+  whole = crashes.generate(edit rng, crashes.computing)
+  for crash in [whole, whole.at_enter()] {
+    chains = recovered(crash.program, crash.stack, 3).chains
+    expect chains.size == 1 and chains[0].frames.size == crash.live_slots.size + 1
+    expect slots_of(chains[0], _ => true) == crash.live_slots
+    for frame in chains[0].frames {
+      expect not frame.is_guessed and frame.link is not :bridged(_)
+      expect (frame.link is :supported(_))
+        == crash.program.can_reach(frame.next.callee, frame.function)
+    }
+  }
+}
+
 test "a frame with no mark was really live, whatever junk is written" (seed: u32) {
   var rng = random.new(seed)
   crash = crashes.generate(edit rng, crashes.large)
