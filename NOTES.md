@@ -13,8 +13,8 @@ rule 3 or 4, the rule is kept. Is that what you want?
 3. A link that the code can't support is shown as a gap.
 4. A guessed frame is always marked, so I can rely on a frame that has no mark, unless the damage
    forged an address that fits, or the dump is cut short and I didn't give `--sp`.
-5. An undamaged stack, with its registers, gives the true chain, whatever earlier calls left in it,
-   as long as the code supports each of its links.
+5. An undamaged stack, with its registers, gives the true chain, whatever earlier calls left in it.
+   It has no marks, and has gaps only at calls that the code can't support.
 6. No damage to either file makes the command crash or hang.
 7. However large its fills are, a program can't keep `crash` working beyond the steps that I allowed.
 8. A whole, undamaged stack never brings the warning of a cut dump, with its true registers or with
@@ -31,8 +31,7 @@ rule 3 or 4, the rule is kept. Is that what you want?
 
 ## Other rules
 - A call through a pointer only supports a function whose address appears in a `set`. If the program
-  computes an address some other way, that link is a gap. A few frames between two such gaps may be
-  passed over as leftovers.
+  computes an address some other way, that link is a gap.
 - One lost frame is guessed between frames of fixed size. Two in a row, or one that can grow or is
   just above one that can, leave a gap, unless they pass for the growth of a frame with no possible frame link.
 - A `--pc` that isn't at an instruction, or whose frame contradicts those that the base forces, is

@@ -53,6 +53,12 @@ for a missing callee.
 Without a possible frame link, such a frame fits any distance. **So growth that no frame link confirms may hide
 frames,** even live ones, with no gap or mark.
 
+## Calls to computed addresses
+Suppose that a frame's fixed size, or its possible frame link if it can grow, puts its return address at a word that
+follows a call through a pointer. A chain with that frame has to go on to that word. If no `set` has the function's
+address, the link is still shown and scored as a gap. But if the crash forces the frame below that gap, it forces the
+one above too, which then has no mark. The base forces nothing across it. A crash in `enter` counts as a fixed size.
+
 ## Hiding frames
 `--hide NAMES` leaves out each frame of those functions, with the link under it. One line takes the place of
 each unbroken stretch of them, even a recursion. With `--hide copy_name,handle_request,serve`, the chain above is:
@@ -228,7 +234,8 @@ the stack.
   text is also the same, byte for byte, as the plain version's.
 - `trace` misses no call or taken address, and refuses the same images as the plain loader.
 - The screen and the search agree with slow versions that try every word and every pair of frames.
-- An undamaged stack, with its registers, gives the true chain, if the code supports each of its links.
+- An undamaged stack, with its registers, gives the true chain, unmarked, with gaps only at calls that the code
+  can't support.
 - The true `--pc` is never ignored, even if the program computes addresses, junk is written over the
   stack, or the dump is cut short and placed by `--sp`.
 - The warning of a cut dump. A whole, undamaged stack never brings it, and it changes nothing else in

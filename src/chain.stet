@@ -38,7 +38,7 @@ pub type Chain {
 }
   claim @stops.size == @frame_count and are_laid_out(@trail, @legs, @stops)
   claim @first_guessed <= @legs.size and (@first_guessed == 0 or starts_at_crash(@legs))
-  claim every i in 0..@first_guessed - 1 { @legs[i].bond is :outward | :mutual }
+  claim every i in 0..@first_guessed - 1 { @legs[i].bond.forces_outer() }
   claim every i in @end_of_guessed..@legs.size { @legs[i].bond is :mutual }
 
 // The search isn't proved, so this panics if its route would break one of these claims.
@@ -61,7 +61,7 @@ pub fn Chain.new(
   var first_guessed: Size = 0
   if starts_at_crash(legs) {
     first_guessed = 1
-    while first_guessed < legs.size and legs[first_guessed - 1].bond is :outward | :mutual {
+    while first_guessed < legs.size and legs[first_guessed - 1].bond.forces_outer() {
       first_guessed += 1
     }
   }
@@ -69,7 +69,7 @@ pub fn Chain.new(
   end_of_guessed = first_forced_by_base(map, stack, trail, legs, stops)
 
   // Every chain has the gap after an unknown crash, so it doesn't count.
-  score = route.score - if knows_crash { 0 } else { Link.gap.score() }
+  score = route.score - if knows_crash { 0 } else { link.unforced_gap.score() }
   Chain { trail, legs, first_guessed, end_of_guessed, frame_count, score, stops }
 }
 
@@ -171,7 +171,7 @@ inline fn Chain.is_guessed(self, leg: Size) -> Bool {
   claim result
     or (starts_at_crash(@legs)
       and leg < @legs.size
-      and every i in 0..leg { @legs[i].bond is :outward | :mutual })
+      and every i in 0..leg { @legs[i].bond.forces_outer() })
     or every i in leg..@legs.size { @legs[i].bond is :mutual }
 
   @first_guessed <= leg < @end_of_guessed
@@ -420,7 +420,7 @@ pub fn Chain.find_gap(self, first: Size, end: Size) -> Size? {
   for leg in @leg_with(first)..@legs.size {
     last = @frames_below(leg + 1) - 1
     if last >= end { break }
-    if @legs[leg].bond is :gap { return last }
+    if @legs[leg].bond is :gap | :forced_gap { return last }
   }
 
   none

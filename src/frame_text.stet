@@ -57,7 +57,7 @@ pub inline fn put_frame(
   match frame.link {
     :supported(evidence) => put_evidence(edit out, edit at, map, stack, frame, evidence)
     :bridged(middle) => put(edit out, edit at, bridge_text(map, frame, middle))
-    :gap => put(edit out, edit at, "\n")
+    :gap(_) => put(edit out, edit at, "\n")
   }
 }
 

@@ -83,7 +83,7 @@ pub fn find_stretches(
   var finder = Finder { hidden, next_number: number, first_number: proof_only(number) }
   for start in first..end by page_frames {
     for frame in shown.frames(map, stack, start, min(start + page_frames, end)) {
-      has_gap = frame.link is :gap
+      has_gap = frame.link is :gap(_)
       finder.add(Row { function: frame.function, is_guessed: frame.is_guessed, has_gap })
       if frame.link is :bridged(lost) {
         finder.add(Row { function: lost, is_guessed: true, has_gap: false })

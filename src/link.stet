@@ -24,7 +24,9 @@ pub data Evidence {
 pub type Link =
   | supported(Evidence)
   | bridged(guessed_function: u32)  // One frame fits in between, but its return address is lost.
-  | gap
+  | gap(is_forced: Bool)  // If so, the next call may have gone to this frame's computed address.
+
+pub const unforced_gap: Link = :gap(false)
 
 // Returns none if pc is unknown, or isn't at an instruction.
 pub fn Inner.of_crash(map: CodeMap, stack: Stack) -> Inner? {
@@ -127,14 +129,15 @@ pub inline fn judge(map: CodeMap, inner: Inner, outer: Outer) -> Link {
 
   if support(map, inner, outer) is some(evidence) { return :supported(evidence) }
 
+  :named(middle) = outer.callee else return :gap(inner.known_slot() == outer.slot)
+
   // A frame that can grow would fit almost any distance, so it's no ground for a guess.
-  :named(middle) = outer.callee else return :gap
-  if inner.can_grow or map.can_grow(middle) { return :gap }
-  if outer.slot - inner.return_slot != map.frame_words(middle) { return :gap }
-  if map.can_call(middle, inner.function) { :bridged(middle) } else { :gap }
+  if inner.can_grow or map.can_grow(middle) { return unforced_gap }
+  if outer.slot - inner.return_slot != map.frame_words(middle) { return unforced_gap }
+  if map.can_call(middle, inner.function) { :bridged(middle) } else { unforced_gap }
 }
 
-pub inline fn support(map: CodeMap, inner: Inner, outer: Outer) -> Evidence? {
+inline fn support(map: CodeMap, inner: Inner, outer: Outer) -> Evidence? {
   extra_words = outer.slot - inner.return_slot
   fits = if inner.known_slot() is some(slot) { outer.slot == slot } else { extra_words >= 0 }
   if not fits or not map.can_reach(outer.callee, inner.function) { return none }
@@ -154,7 +157,11 @@ pub inline fn Link.mutual(has_frame_link: Bool) -> Link {
 // Whether the outer frame has to be live if the inner one is: its return address is in the one slot
 // where it can be.
 pub fn Link.forces_outer(self) -> Bool {
-  self is :supported(evidence) and (evidence.grown_words is none or evidence.has_frame_link)
+  match self {
+    :supported(evidence) => evidence.grown_words is none or evidence.has_frame_link
+    :bridged(_) => false
+    :gap(is_forced) => is_forced
+  }
 }
 
 // Whether the inner frame has to be live if the outer one is. That takes more, since a pointer
@@ -166,14 +173,16 @@ pub fn Link.forces_inner(self) -> Bool {
 
 // As much of a link as the search keeps. A supported one forces neither frame, only the outer one,
 // or each from the other.
-pub type Bond = gap | bridged | loose | outward | mutual
+pub type Bond = gap | forced_gap | bridged | loose | outward | mutual
+
+pub fn Bond.forces_outer(self) -> Bool { self is :forced_gap | :outward | :mutual }
 
 pub inline fn Link.bond(self) -> Bond {
-  claim (result is :outward | :mutual) == @forces_outer()
+  claim result.forces_outer() == @forces_outer()
   claim (result is :mutual) == @forces_inner()
 
   match self {
-    :gap => :gap
+    :gap(is_forced) => if is_forced { :forced_gap } else { :gap }
     :bridged(_) => :bridged
     :supported(_) if @forces_inner() => :mutual
     :supported(_) => if @forces_outer() { :outward } else { :loose }
@@ -204,7 +213,7 @@ pub const bridges_for_gap: u8 = u8((-gap_score - close_margin).ceil_div(bridge_s
 
 pub inline fn Link.score(self) -> Int {
   // The search relies on this, so as not to list a chain again with a gap in place of a link.
-  claim self is :gap or result > gap_score + close_margin
+  claim self is :gap(_) or result > gap_score + close_margin
 
   match self {
     :supported(evidence) => {
@@ -214,6 +223,6 @@ pub inline fn Link.score(self) -> Int {
         + frame_link_score * Int(evidence.has_frame_link)
     }
     :bridged(_) => bridge_score
-    :gap => gap_score
+    :gap(_) => gap_score
   }
 }

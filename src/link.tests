@@ -42,16 +42,19 @@ test judged {
   3, 12, :named(3) => supported(true, 2, true)
   1, 13, :named(0) => :bridged(0)
   2, 14, :named(1) => :bridged(1)
-  1, 10, :named(2) => :gap  // The callee is wrong.
-  1, 10, :pointer  => :gap  // Its address isn't taken.
-  1, 12, :named(1) => :gap  // A frame link can't overrule the frame's size.
-  3, 9, :named(3)  => :gap
-  3, 10, :named(3) => :gap  // The frame link says that it grew.
-  3, 13, :named(3) => :gap
-  2, 13, :named(0) => :gap  // main would fit, but doesn't call leaf.
-  1, 14, :named(0) => :gap
-  2, 12, :named(3) => :gap
-  3, 14, :named(1) => :gap
+  1, 10, :named(2) => :gap(false)  // The callee is wrong.
+  1, 10, :pointer  => :gap(true)   // Its address isn't taken.
+  3, 12, :pointer  => :gap(true)
+  1, 12, :pointer  => :gap(false)
+  3, 10, :pointer  => :gap(false)
+  1, 12, :named(1) => :gap(false)  // A frame link can't overrule the frame's size.
+  3, 9, :named(3)  => :gap(false)
+  3, 10, :named(3) => :gap(false)  // The frame link says that it grew.
+  3, 13, :named(3) => :gap(false)
+  2, 13, :named(0) => :gap(false)  // main would fit, but doesn't call leaf.
+  1, 14, :named(0) => :gap(false)
+  2, 12, :named(3) => :gap(false)
+  3, 14, :named(1) => :gap(false)
 }
 
 // Judges a frame that can grow, and would end in slot 10 if it hadn't.
@@ -63,9 +66,9 @@ fn judged_with_link(linked_slot: Size?, slot: Size) -> Link {
 test judged_with_link {
   none, 10 => supported(true, 0, false)
   9, 13    => supported(true, 3, false)  // This link leaves no room for the frame.
-  9, 9     => :gap
+  9, 9     => :gap(false)
   10, 10   => supported(true, 0, true)
-  10, 13   => :gap
+  10, 13   => :gap(false)
 }
 
 fn return_slot_at(pc: u32?) -> Size? {

@@ -83,6 +83,11 @@ pub fn Rankings.unite(edit self, a: Ranking, b: Ranking, place_of: fn(u32) -> u6
   if a.size == 0 or b.outclasses(a.best) { return b }
 
   (first, best) = (u32(@entries.size), max(a.best, b.best))
+  if a.size == @limit
+      and @standing(a, @limit - 1, best, place_of) <= @standing(b, 0, best, place_of) {
+    return a
+  }
+
   var i: u16 = 0, j: u16 = 0, size: u16 = 0
   while size < @limit {
     (in_a, in_b) = (@standing(a, i, best, place_of), @standing(b, j, best, place_of))

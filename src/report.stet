@@ -99,7 +99,7 @@ pub simd fn Report.text_of(self, page: Page) -> List<u8> {
           pen.put(edit out, edit size, lost_text)
         }
       }
-      :gap => pen.put(edit out, edit size, @gap_after(frame, searches_gap))
+      :gap(_) => pen.put(edit out, edit size, @gap_after(frame, searches_gap))
     }
 
     number += frame.link.rows()

@@ -177,7 +177,7 @@ fn rows_of(frames: [Frame], map: CodeMap, stack: Stack) -> List<Row> {
     symbol = match frame.link {
       :supported(_) => "|"
       :bridged(_) => "?"
-      :gap => ":"
+      :gap(_) => ":"
     }
 
     rows.push(Row {

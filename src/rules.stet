@@ -70,7 +70,7 @@ pub spec fn agrees_with_code(map: CodeMap, frame: Frame) -> Bool {
   Outer { slot, callee } = frame.next
   words = slot - if frame.source is :word(own, _) { Int(own) } else { -1 }
   frame.function < map.function_count() and match frame.link {
-    :gap => true
+    :gap(_) => true
     :supported(_) => map.can_reach(callee, frame.function) and can_span(map, frame, words)
     :bridged(guess) => callee == :named(guess)
       and guess < map.function_count()

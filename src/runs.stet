@@ -93,10 +93,8 @@ pub inline fn Exit.of<E>(
   if inner.return_slot > stack.base_slot() { return none }
 
   target = inner.known_slot()
-  if target is some(slot)
-      and outer_at(slot) is some(outer)
-      and link.support(map, inner, outer) is some(evidence) {
-    found = link.Link.supported(evidence)
+  if target is some(slot) and outer_at(slot) is some(outer) {
+    found = link.judge(map, inner, outer)
     if found.forces_outer() {
       return Exit {
         slot: u32(slot),

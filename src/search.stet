@@ -12,7 +12,7 @@
 import cores
 import ./bridgeheads { Bridgeheads, Head }
 import ./code_map { CodeMap }
-import ./link { Bond, Evidence, Inner, Link, Outer }
+import ./link { Bond, Evidence, Inner, Link, Outer, unforced_gap }
 import ./program { Callee }
 import ./ranking { Ranking, Rankings }
 import ./runs { Block, Entrance, Exit, Run, Span, Words }
@@ -192,7 +192,12 @@ inline fn Sweep.wait(edit self, exit: Exit, first_slot: u32, paths: Ranking) {
 }
 
 // The paths that force the node at a slot. It may force one of them too, and then it has no others.
-data Forced { paths: Ranking = Ranking.empty(), is_mutual: Bool = false }
+// Those that come by a gap are kept apart, since ties between gaps have their own order.
+data Forced {
+  paths: Ranking = Ranking.empty(),
+  gaps: Ranking = Ranking.empty(),
+  is_mutual: Bool = false,
+}
 
 // Opens the exits up to this slot to every node from here up, except those that force one node.
 inline fn Sweep.pass_exits(edit self, map: CodeMap, slot: Size) -> Forced {
@@ -200,6 +205,9 @@ inline fn Sweep.pass_exits(edit self, map: CodeMap, slot: Size) -> Forced {
   while @waiting.peek() is some(first) and first.exit.slot <= slot {
     next = @waiting.pop((a, b) => is_sooner(a, b)) else panic("it was just seen")
     match next.exit.way {
+      :forced(:forced_gap, score) => if next.exit.slot == slot {
+        forced.gaps = @unite_gaps(map, forced.gaps, next.paths.with_link(:forced_gap, score))
+      }
       :forced(bond, score) => if next.exit.slot == slot {
         forced.paths = @rankings.merge(forced.paths, next.paths.with_link(bond, score))
         forced.is_mutual = bond is :mutual
@@ -262,17 +270,19 @@ inline fn Sweep.arrive(
 
   // This may offer a path that has a better link to this node. But a gap costs more than the
   // margin, so that one isn't kept.
-  best_by_gap = Int(@before_gap.best) + Link.gap.score()
-  if best_by_gap < needed or paths.outclasses(best_by_gap) { return paths }
-
-  var before = @paths_before_gap(entrance.highest_unlinked_end)
-  if entrance.may_grow
-      and entrance.outer.callee is :named(function)
-      and @pinned_by_name.get(function) is some(pinned) {
-    before = @unite_gaps(map, before, pinned)
+  best_by_gap = Int(@before_gap.best) + unforced_gap.score()
+  var gaps = forced.gaps
+  if best_by_gap >= needed and not paths.outclasses(best_by_gap) {
+    with_room = @paths_before_gap(entrance.highest_unlinked_end)
+    gaps = @unite_gaps(map, gaps, follow(with_room, unforced_gap))
+    if entrance.may_grow
+        and entrance.outer.callee is :named(function)
+        and @pinned_by_name.get(function) is some(pinned) {
+      gaps = @unite_gaps(map, gaps, follow(pinned, unforced_gap))
+    }
   }
 
-  @rankings.merge(paths, follow(before, :gap))
+  @rankings.merge(paths, gaps)
 }
 
 // Ties between gaps go by the frames before them, as if those hadn't grown.

@@ -36,7 +36,7 @@ fn model_steps(
   outers = candidates.map(candidate => plain.Outer.of_candidate(loaded, candidate))
     + [plain.Outer.of_base(stack)]
   links = inners.map(inner => outers.map(outer => {
-    if inner is some(known) { plain.judge(loaded, known, outer) } else { plain.Link.gap }
+    if inner is some(known) { plain.judge(loaded, known, outer) } else { plain.Link.gap(false) }
   }))
 
   var steps = List.filled(inners.size, List<Int?>.filled(inners.size + 1, none))
@@ -48,7 +48,7 @@ fn model_steps(
       overlaps = inner is some(known)
         and known.return_slot > outers[j].highest_unlinked_end(loaded)
         and not plain.code_allows(loaded, known, outers[j])
-      if found is :gap and overlaps { continue }
+      if found is :gap(_) and overlaps { continue }
       steps[i][j + 1] = found.score()
     }
   }

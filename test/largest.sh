@@ -65,3 +65,12 @@ do
   test ! -s out
   grep -q "didn't crash in 100000000 steps" message
 done
+
+# A recursion through a computed address fills the stack, and has a gap at every other frame.
+echo 'fn eval,enter 0,set r1 entered,add r1 0xfffffffb,callr r1,ret,fn op,enter 0,entered:,call eval,ret' |
+  tr , '\n' > computed.asm
+"$PROGRAM" assemble computed.asm > computed.img
+"$PROGRAM" crash computed.img > computed.stack 2> message
+timeout 60 "$PROGRAM" trace computed.img computed.stack $(cut -d : -f 2 message) > out
+test "$(grep -c '^#.*[0-9a-f]$' out)" -eq 2097152
+test "$(grep -c GAP out)" -eq 1048576

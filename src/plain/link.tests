@@ -23,7 +23,7 @@ pub data Evidence {
 pub type Link =
   | supported(Evidence)
   | bridged(guessed_function: u32)  // One frame fits in between, but its return address is lost.
-  | gap
+  | gap(is_forced: Bool)
 
 // Returns none if pc is unknown, or isn't at an instruction.
 pub fn Inner.of_crash(program: Program, stack: Stack) -> Inner? {
@@ -88,7 +88,7 @@ pub fn code_allows(program: Program, inner: Inner, outer: Outer) -> Bool {
 }
 
 pub fn judge(program: Program, inner: Inner, outer: Outer) -> Link {
-  if inner.grown_slot() is some(slot) and slot != outer.slot { return :gap }
+  if inner.grown_slot() is some(slot) and slot != outer.slot { return :gap(false) }
 
   extra_words = outer.slot - inner.return_slot
   if code_allows(program, inner, outer) {
@@ -99,16 +99,19 @@ pub fn judge(program: Program, inner: Inner, outer: Outer) -> Link {
     })
   }
 
+  is_in_place = if inner.can_grow { inner.grown_slot() == outer.slot } else { extra_words == 0 }
+  :named(middle) = outer.callee else return :gap(is_in_place)
+
   // A frame that can grow would fit almost any distance, so it's no ground for a guess.
-  :named(middle) = outer.callee else return :gap
-  if inner.can_grow or program.functions[middle].can_grow { return :gap }
-  if extra_words != program.functions[middle].frame_words { return :gap }
-  if program.can_call(middle, inner.function) { :bridged(middle) } else { :gap }
+  if inner.can_grow or program.functions[middle].can_grow { return :gap(false) }
+  if extra_words != program.functions[middle].frame_words { return :gap(false) }
+  if program.can_call(middle, inner.function) { :bridged(middle) } else { :gap(false) }
 }
 
 // Whether the outer frame has to be live if the inner one is: its return address is in the one slot
 // where it can be.
 pub fn Link.forces_outer(self) -> Bool {
+  if self is :gap(is_forced) { return is_forced }
   self is :supported(evidence) and (evidence.grown_words is none or evidence.has_frame_link)
 }
 
@@ -142,6 +145,6 @@ pub fn Link.score(self) -> Int {
         + frame_link_score * Int(evidence.has_frame_link)
     }
     :bridged(_) => bridge_score
-    :gap => gap_score
+    :gap(_) => gap_score
   }
 }

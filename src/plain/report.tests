@@ -145,7 +145,7 @@ fn Report.write_frame<E>(
   print(frame_line(number, @describe(frame), shown.is_guessed(index)))
   match frame.link {
     :supported(evidence) => print("    | {@evidence_text(frame, evidence, is_last)}")
-    :gap => {
+    :gap(_) => {
       print("    : GAP: the code supports no link here{@callee_hint(outer)}")
       @write_paths(frame, outer, print)
     }

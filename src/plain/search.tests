@@ -162,8 +162,7 @@ fn Sweep.visit(edit self, nodes: Nodes, node: Node) {
   if not @try_forced_links(nodes, outer, first_here) {
     @try_grown_frames(nodes, outer)
     @try_bridges(nodes, outer)
-    @try_gaps(outer.highest_unlinked_end(nodes.program))
-    @try_gaps_without_room(nodes, outer)
+    @try_gaps(nodes, outer, first_here)
   }
 
   for entry in @arriving.entries {
@@ -200,13 +199,14 @@ fn Sweep.allow_gap(edit self, node: Node, slot: Int) {
   @gap_snapshots.push(GapSnapshot { slot, first, end: u32(@gap_entries.size) })
 }
 
-// Tries the frames that force this node. Returns true if the node forces one of them.
+// Tries the frames that force this node by a supported link. Returns true if the node forces one.
 fn Sweep.try_forced_links(edit self, nodes: Nodes, outer: Outer, first_here: Size) -> Bool {
   for index in first_here..@passed_ends {
     end = @frame_ends[index]
     if not end.is_forced { continue }
 
     found = nodes.link(end.node, outer)
+    if found is :gap(_) { continue }
     if found.forces_inner() { @arriving.entries.clear() }
     @arrive_from(end.node, found)
     if found.forces_inner() { return true }
@@ -235,22 +235,34 @@ fn Sweep.try_bridges(edit self, nodes: Nodes, outer: Outer) {
 
 // This may offer a path that has a better link to this node. But a gap costs more than the margin,
 // so that entry isn't kept.
-fn Sweep.try_gaps(edit self, highest_slot: Int) {
-  known = @gap_snapshots.partition_point(snapshot => snapshot.slot <= highest_slot)
-  latest = @gap_snapshots[..known].last() else return
-  for entry in @gap_entries[latest.first..latest.end] {
-    @arriving.offer(entry.with_link(:gap), @count)
-  }
-}
-
-// Tries the frames that leave no room for the callee, and whose frame links contradict their links.
-fn Sweep.try_gaps_without_room(edit self, nodes: Nodes, outer: Outer) {
+fn Sweep.try_gaps(edit self, nodes: Nodes, outer: Outer, first_here: Size) {
   highest_slot = outer.highest_unlinked_end(nodes.program)
-  for index in @frame_ends.partition_point(end => end.slot <= highest_slot)..@passed_ends {
-    FrameEnd { node, is_forced, .. } = @frame_ends[index]
-    is_allowed = not is_forced and link.code_allows(nodes.program, nodes.known_inner(node), outer)
-    if is_allowed and nodes.link(node, outer) is :gap { @arrive_from(node, :gap) }
+  known = @gap_snapshots.partition_point(snapshot => snapshot.slot <= highest_slot)
+  var entries = List<Entry>()
+  if @gap_snapshots[..known].last() is some(latest) {
+    entries.extend(@gap_entries[latest.first..latest.end])
   }
+
+  // A gap needs no room if it's forced, or if only the frame link contradicts a link.
+  without_room = @frame_ends.partition_point(end => end.slot <= highest_slot)
+  for end in @frame_ends[min(without_room, first_here)..@passed_ends] {
+    :gap(is_forced) = nodes.link(end.node, outer) else continue
+    is_contradicted = not end.is_forced
+      and end.slot > highest_slot
+      and link.code_allows(nodes.program, nodes.known_inner(end.node), outer)
+    if not is_forced and not is_contradicted { continue }
+    for path in @first_path[end.node]..@first_path[end.node + 1] {
+      entries.push(Entry { score: @paths[path].score, path })
+    }
+  }
+
+  // Ties go by where the frame before the gap would end if it hadn't grown.
+  entries.sort_by(entry => {
+    node = @paths[entry.path].node
+    (nodes.inner(node)?.return_slot else 0, node)
+  })
+
+  for entry in entries { @arriving.offer(entry.with_link(:gap(false)), @count) }
 }
 
 fn Sweep.arrive_from(edit self, node: Node, next: Link) {
