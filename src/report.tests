@@ -138,7 +138,7 @@ fn read_rows(section: Str, best: [Row]) -> List<Row> {
     if line.contains("best chain, up to") {
       rows.extend(best[..=numbers[0]])
     } else if line.contains("best chain, from its") {
-      rows.extend(best[numbers[0]..])
+      rows.extend(best[numbers[0]..=(numbers.get(1) else best.size - 1)])
     } else if line.contains(" repeat #") {
       expect numbers[0] == rows.size and numbers[2] == rows.size - 1
       folded = numbers[1] - numbers[2]
@@ -222,6 +222,41 @@ test "the printed text reads back as every whole chain, with the marks that rule
   for phrase in ["evidence\n", "evidence  [guessed]", "up to #", "from its #", "lost at", "GAP"] {
     expect seen.count(phrase) >= 10
   }
+}
+
+test "an alternative prints just the frames that differ, and the best chain fills in the rest" {
+  set_time_limit(120s)
+  var seen = ""
+  for seed in 0..1000 {
+    var rng = random.new(seed)
+    Crash { program: loaded, stack: whole, .. } = crashes.tangled(edit rng)
+    text = report_text(loaded, whole, 20, 1 + rng.below(80), 1 + rng.below(30))
+    sections = text.split_text("\nAlternative ")
+    best_rows = read_rows(sections[0], [])
+
+    Inputs { map, stack, dump } = Inputs(loaded, whole)
+    chains = recovery.recover(map, stack, dump, 20).chains
+      .map(each => each.frames(map, stack, 0, each.frame_count))
+    for number in 1..chains.size {
+      (section, frames) = (sections[number], chains[number])
+      expect read_rows(section, best_rows) == rows_of(frames, map, stack)
+
+      // A frame has its link, its mark and the slot of the next one.
+      var differing = List<Int>(), row = 0
+      for frame in frames {
+        if not chains[0].has(frame) { differing.extend([row, row + 1][..frame.link.rows()]) }
+        row += frame.link.rows()
+      }
+
+      expect marks_in(section).map(mark => mark.0) == differing
+      expect not section.contains(")\n(as in")
+    }
+
+    seen.add(text)
+  }
+
+  between = seen.lines().filter(line => line.contains("from its") and line.contains(" to #"))
+  expect between.size >= 100
 }
 
 // Where a printed frame starts: just above its return address, or at sp for the crash.
