@@ -28,6 +28,7 @@ rule 3 or 4, the rule is kept. Is that what you want?
 13. `--hide` never changes which chains are found, their order, or a frame's number.
 14. A frame of a function that I didn't name is reported just as it is without `--hide`.
 15. No link claims a growth that its possible frame link contradicts.
+16. Filling in an alternative from the best chain gives exactly that alternative.
 
 ## Other rules
 - A call through a pointer only supports a function whose address appears in a `set`. If the program
@@ -41,12 +42,13 @@ rule 3 or 4, the rule is kept. Is that what you want?
 - `trace` has no limit on its work, and always finds the exact answer, except that `--paths` only
   searches the first 20 gaps, of up to 1,024 words.
 - Every `GAP` line counts toward those 20, even one that's too large to search, or that an alternative
-  repeats.
+  prints again. A gap that an alternative leaves out doesn't.
 - The call after a gap is the same for all its paths, so it has no part in their order, even if it's
   through a pointer and its function names the callee elsewhere.
 - A call to a computed address can leave a gap of 0 words, which no path fits.
 - If `--pc` is ignored, the paths are those of a crash whose place is unknown.
-- An alternative is printed only where it differs from the best chain.
+- If the place of the crash is unknown, the gap before the first frame can be an alternative's first difference.
+  The frames just after it are then left out like any others that it shares.
 - Ten or more identical frames in a row are folded to the first, a count and the last.
 - `--hide` goes by a lost frame's own function, so it can hide that frame and not the one before it, or
   the other way round. A gap's paths still name hidden functions.

@@ -44,6 +44,17 @@ starting from the crash or from the base. demo/ambiguous.asm shows a gap and a c
 The exit code is 0 for any chain, even one with gaps, 1 for input that's refused, and 2 for a wrong
 option, a file that can't be read or output that can't be written.
 
+## Alternatives
+An alternative is printed only where it differs. One line takes the place of each unbroken stretch of frames that the
+best chain also has, each with the same next frame. It's one of these, for the inner end, the middle or the outer end:
+
+    (as in the best chain, up to #1)
+    (as in the best chain, from its #2 to #3)
+    (as in the best chain, from its #6)
+
+Those are the best chain's numbers, and include any lost frame under the last. One frame in the middle is `#2 to #2`.
+The frames that are printed have the alternative's own numbers.
+
 ## Frames that grow
 A frame link, or `--fp` for the crash, is *possible* if it points to a whole word of the stack, below the base, and
 leaves room for its frame's ungrown size. A possible one puts the return address of a frame that can grow in the next

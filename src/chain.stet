@@ -399,16 +399,27 @@ inline fn checked_link(map: CodeMap, inner: Inner, next: Outer, bond: Bond) -> L
   found
 }
 
-// How many frames two chains have in common at their inner ends, and how many more at their outer.
-pub fn Chain.shared_with(self, other: Chain) -> (Size, Size) {
-  var first: Size = 0, end = @legs.size, other_end = other.legs.size
-  while first < min(end, other_end) and @legs[first].node == other.legs[first].node { first += 1 }
-  while first < min(end, other_end) and @legs[end - 1].node == other.legs[other_end - 1].node {
-    end -= 1
-    other_end -= 1
+// Frames first..end of one chain. Another has them from `other_first` on, each with the same next
+// frame, or the base.
+pub data Shared { first: Size, end: Size, other_first: Size }
+
+// Returns the longest such stretches, in order. Nodes are numbered up the stack.
+pub fn Chain.shared_with(self, other: Chain) -> List<Shared> {
+  var shared = List<Shared>(), other_leg: Size = 0
+  for leg, Leg { node, first_index, .. } in @legs {
+    while other.legs.get(other_leg) is some(passed) and passed.node < node { other_leg += 1 }
+    if other.legs.get(other_leg)?.node != node { continue }
+
+    has_same_next = @legs.get(leg + 1)?.node == other.legs.get(other_leg + 1)?.node
+    end = @frames_below(leg + 1) - Int(not has_same_next)
+    if edit shared.last() is some(last) and last.end == first_index {
+      last.end = end
+    } else if first_index < end {
+      shared.push(Shared { first: first_index, end, other_first: other.frames_below(other_leg) })
+    }
   }
 
-  (@frames_below(first), @frame_count - @frames_below(end))
+  shared
 }
 
 fn Chain.frames_below(self, leg: Size) -> Size {

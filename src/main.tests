@@ -1096,3 +1096,24 @@ test "an alternative that differs in two places leaves out the frames between" w
   words = overrun + [0x10062, junk, 0x10054, junk, 0x10049] + overrun + [0x1000d, 0, 0]
   expect traced(source, words, "--pc 0x00010043 --fp 0x7fffff94") == printed(expected)
 }
+
+test "a stretch that's left out takes in the lost frame under its last" with scenarios {
+  source = "fn main,enter 0,set r1 render,callr r1,ret,"
+    + "fn render,enter 0,call measure,set r2 6,grow r2,call draw,ret,fn measure,enter 0,ret,"
+    + "fn draw,enter 1,set r2 0x41414141,fill r2 8,jz r9 on,trap,on:,call a,trap,"
+    + "fn a,enter 0,call b,call a,ret,fn b,enter 0,set r9 1,callr r1,ret"
+  overrun = List.filled(8, junk) + [0x10018, junk]
+  middle = [0x10067, junk, 0x10054, junk, 0x10059, junk, 0x10059, junk, junk, junk, 0x10049]
+  words = overrun + middle + overrun + [0x1000d, 0, 0]
+  report = traced(source, words, "--pc 0x00010043 --alternatives 9").stdout
+  expect report.contains("#6 a  return address lost at 0x7fffffc0  [guessed]\n")
+  expect report.contains("""
+    #0 draw+0x17  crashed at 0x00010043
+        : GAP: the code supports no link here; the next call is through a pointer
+    (as in the best chain, from its #2 to #6)
+    #6 draw+0x1d  return address 0x00010049 at 0x7fffffc8  [guessed]
+        : GAP: the code supports no link here; the next call is through a pointer
+    (as in the best chain, from its #9)
+
+    """)
+}

@@ -1,5 +1,5 @@
 // Words a recovery for a person to read. It's cut into pages, which any core can write.
-import ./chain { Chain, Fold, Frame }
+import ./chain { Chain, Fold, Frame, Shared }
 import ./code_map { CodeMap }
 import ./frame_text
 import ./gap { Gap, max_searched_gaps, max_searched_words }
@@ -177,21 +177,26 @@ fn Report.plan(edit self) {
   }
 }
 
-// Adds an alternative from the frame where it leaves the best chain, until it joins it again.
+// Adds an alternative, with one line in place of each stretch that it shares with the best chain.
 fn Report.add_difference(edit self, chain: Size) {
   found = @found
   best = found.chains[0]
   other = found.chains[chain]
-  (same_inner, same_outer) = other.shared_with(best)
-  first = max(same_inner - 1, 0)
-  if first > 0 {
-    @add_line("(as in the best chain, up to #{best.number_of(first) - 1})")
+  var done: Size = 0
+  for Shared { first, end, other_first } in other.shared_with(best) {
+    is_start = first == 0 and other_first == 0
+    if not is_start { @add_frames(chain, done, first) }
+
+    from = "from its #{best.number_of(other_first)}"
+    if end == other.frame_count { return @add_line("(as in the best chain, {from})") }
+
+    // This takes in any lost frame under the last one.
+    to = "to #{best.number_of(other_first + end - first) - 1}"
+    @add_line("(as in the best chain, {if is_start { "up" } else { from }} {to})")
+    done = end
   }
 
-  @add_frames(chain, first, other.frame_count - same_outer)
-  if same_outer > 0 {
-    @add_line("(as in the best chain, from its #{best.number_of(best.frame_count - same_outer)})")
-  }
+  @add_frames(chain, done, other.frame_count)
 }
 
 // Adds frames first..end with their links, and whichever ends of the chain they reach.

@@ -226,7 +226,7 @@ test "the printed text reads back as every whole chain, with the marks that rule
 
 test "an alternative prints just the frames that differ, and the best chain fills in the rest" {
   set_time_limit(120s)
-  var seen = ""
+  var single = 0, longer = 0
   for seed in 0..1000 {
     var rng = random.new(seed)
     Crash { program: loaded, stack: whole, .. } = crashes.tangled(edit rng)
@@ -252,11 +252,14 @@ test "an alternative prints just the frames that differ, and the best chain fill
       expect not section.contains(")\n(as in")
     }
 
-    seen.add(text)
+    for line in text.lines() {
+      range = line.strip_prefix("(as in the best chain, from its #") else continue
+      [first, last] = range.trim_suffix(")").split_text(" to #") else continue
+      if first == last { single += 1 } else { longer += 1 }
+    }
   }
 
-  between = seen.lines().filter(line => line.contains("from its") and line.contains(" to #"))
-  expect between.size >= 100
+  expect single >= 10 and longer >= 10
 }
 
 // Where a printed frame starts: just above its return address, or at sp for the crash.
@@ -477,6 +480,16 @@ test "the first 20 gaps are counted through the best chain and its alternatives"
   }
 
   expect past_limit >= 5
+}
+
+test "a gap that an alternative leaves out isn't one of the 20" (seed: u32) {
+  var rng = random.new(seed)
+  crash = crashes.tangled(edit rng)
+  text = report_text(crash.program, crash.stack, 20, 40, 1 + rng.below(30), 2)
+  expect text == plain.report_text(crash.program, crash.stack, 20, 2)
+  for number, after_gap in text.split_text("GAP")[1..] {
+    expect after_gap.contains("not searched") == (number >= 20)
+  }
 }
 
 // A report with and without hiding. It may have folds, lost frames, gaps, paths and alternatives.

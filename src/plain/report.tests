@@ -82,10 +82,32 @@ fn Report.write_difference<E>(edit self, other: Chain, best: Chain, print: fn(St
     print("(as in the best chain, up to #{number_of(best, first) - 1})")
   }
 
-  @write_frames(other, first, end, print)
+  // Between those ends, it leaves out each stretch of frames that the best chain also has.
+  var unwritten = first, index = first
+  while index < end {
+    start = index
+    while index < end and position_in(best, other, index) is not none { index += 1 }
+    if position_in(best, other, start) is some(position) {
+      @write_frames(other, unwritten, start, print)
+      last_number = number_of(best, position + index - start) - 1
+      print("(as in the best chain, from its #{number_of(best, position)} to #{last_number})")
+      unwritten = index
+    }
+
+    index += 1
+  }
+
+  @write_frames(other, unwritten, end, print)
   if end < other.frames.size {
     print("(as in the best chain, from its #{number_of(best, best_end)})")
   }
+}
+
+// Where the best chain has this frame of the other, if it has the same next frame there.
+fn position_in(best: Chain, other: Chain, index: Size) -> Size? {
+  position = try best.frames.find_where(frame => frame.source == other.frames[index].source)
+  has_same_next = best.frames.get(position + 1)?.source == other.frames.get(index + 1)?.source
+  if has_same_next { position } else { none }
 }
 
 // Writes frames first..end with their links, and whichever ends of the chain they reach.
