@@ -1117,3 +1117,22 @@ test "a stretch that's left out takes in the lost frame under its last" with sce
 
     """)
 }
+
+test "a pc that's ignored is still named" with scenarios {
+  source = "fn main,enter 0,call a,ret,fn a,enter 3,call b,ret,"
+    + "fn b,enter 2,set r1 handler,fill r1 4,ret,fn handler,enter 1,trap"
+  expected = """
+    Screened 9 words, and found 1 address after a call.
+    Ignored pc 0x0001002d at handler+0x5, since its frame doesn't fit this stack.
+
+    Best chain, innermost first (score 8, passing over 0 leftovers):
+        : GAP: the place of the crash is unknown; the next call names a
+    #0 main+0xa  return address 0x0001000a at 0x7ffffff4
+        | the machine starts in main; its 2-word frame fits exactly; no frame link confirms it
+    base of the stack
+
+    There are no close alternatives.
+    """
+  words: List<u32> = [0x10028, 0x10028, 0, 0, 0, junk, 0x1000a, 0, 0]
+  expect traced(source, words, "--pc 0x0001002d --fp 0x7fffffe0") == printed(expected)
+}
