@@ -327,6 +327,23 @@ test "the evidence that's printed is true of the code and the dump" (seed: u32, 
   }
 }
 
+test "the report names the place of any pc that's at an instruction, fit or not" (seed: u32) {
+  var rng = random.new(seed)
+  crash = crashes.generate(edit rng, crashes.small)
+  var dump = crash.damaged(edit rng, :junk)
+  for function in crash.program.functions {
+    for offset in [0, 1, 5, rng.below(function.code.size)] {
+      pc = u32(function.start + offset)
+      dump.pc = pc
+      text = report_text(crash.program, dump, 0)
+      line = text.lines().first_where(each => each.contains(address_text(pc)))
+      place = " {function.name}+0x{offset.hex(1)}"
+      expect (line else panic("pc is shown")).contains(place)
+        == (crash.program.function_at(pc) is not none)
+    }
+  }
+}
+
 // The first words of a dump, with the same registers.
 fn first_words(whole: plain_stack.Stack, count: Size, sp: u32? = none) -> plain_stack.Stack {
   var dump = plain_stack.Stack(whole.bytes[..4 * count], sp)
