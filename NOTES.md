@@ -36,7 +36,7 @@ rule 3 or 4, the rule is kept. Is that what you want?
 - One lost frame is guessed between frames of fixed size. Two in a row, or one that can grow or is
   just above one that can, leave a gap, unless they pass for the growth of a frame with no possible frame link.
 - A `--pc` that isn't at an instruction, or whose frame contradicts those that the base forces, is
-  ignored, and the report says so.
+  ignored, and the report says so. In the second case it gives the pc's function and offset, even with `--hide`.
 - A function that crashes in its `enter` has no frame yet, and the report says so. Its link scores as
   an exact size if its return address is at `sp`.
 - `trace` has no limit on its work, and always finds the exact answer, except that `--paths` only

@@ -168,13 +168,13 @@ test "two lost return addresses in a row leave a gap" with scenarios {
 }
 
 test "a pc that can't be right is ignored, with the reason" with scenarios {
-  (pc, reason) = each(
-    ("0x00010001", "no instruction starts there"),
-    ("0x0001001b", "its frame doesn't fit this stack"),
+  (pc, place, reason) = each(
+    ("0x00010001", "", "no instruction starts there"),
+    ("0x0001001b", " at big+0x5", "its frame doesn't fit this stack"),
   )
   expected = """
     Screened 4 words, and found 1 address after a call.
-    Ignored pc {pc}, since {reason}.
+    Ignored pc {pc}{place}, since {reason}.
 
     Best chain, innermost first (score 10, passing over 0 leftovers):
         : GAP: the place of the crash is unknown; the next call names f
@@ -297,7 +297,7 @@ fn write_overrun() -> List<u8> {
 
 fn misplaced_report(leftovers: Str) -> Text {
   """
-    Ignored pc 0x0001001b, since its frame doesn't fit this stack.
+    Ignored pc 0x0001001b at parse+0x5, since its frame doesn't fit this stack.
 
     Best chain, innermost first (score 0, passing over {leftovers}):
         : GAP: the place of the crash is unknown; the next call names main

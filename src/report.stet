@@ -151,13 +151,13 @@ fn Report.plan(edit self) {
   }
 
   if @stack.pc is some(pc) and not best.starts_at_crash() {
-    reason = if pc.function is none {
-      "no instruction starts there"
+    ignored = "Ignored pc {address_text(pc.address)}"
+    if pc.function is some(function) {
+      place = "{frame_text.name(@map, function)}+0x{(pc.address - @map.start(function)).hex(1)}"
+      @add_line("{ignored} at {place}, since its frame doesn't fit this stack.")
     } else {
-      "its frame doesn't fit this stack"
+      @add_line("{ignored}, since no instruction starts there.")
     }
-
-    @add_line("Ignored pc {address_text(pc.address)}, since {reason}.")
   }
 
   used = best.frame_count - Int(best.starts_at_crash())

@@ -21,13 +21,12 @@ pub fn Report.write<E>(edit self, found: Recovery, print: fn(Str) fails E) {
   }
 
   if @stack.pc is some(pc) and not starts_at_crash(best.frames) {
-    reason = if @program.function_at(pc) is none {
-      "no instruction starts there"
+    if @program.function_at(pc) is some(function) {
+      place = "{@name(function)}+0x{(pc - @program.functions[function].start).hex(1)}"
+      print("Ignored pc {address_text(pc)} at {place}, since its frame doesn't fit this stack.")
     } else {
-      "its frame doesn't fit this stack"
+      print("Ignored pc {address_text(pc)}, since no instruction starts there.")
     }
-
-    print("Ignored pc {address_text(pc)}, since {reason}.")
   }
 
   used = best.frames.count(frame => frame.source is :word(_))
