@@ -1136,3 +1136,24 @@ test "a pc that's ignored is still named" with scenarios {
   words: List<u32> = [0x10028, 0x10028, 0, 0, 0, junk, 0x1000a, 0, 0]
   expect traced(source, words, "--pc 0x0001002d --fp 0x7fffffe0") == printed(expected)
 }
+
+test "a second --hide adds to the first" with scenarios {
+  source = "fn main,enter 0,call serve,ret,fn serve,enter 1,call wrap,ret,"
+    + "fn wrap,enter 0,call check,ret,fn check,enter 2,call abort,ret,fn abort,enter 0,trap"
+  expected = """
+    Screened 13 words, and found 4 addresses after a call.
+
+    Best chain, innermost first (score 42, passing over 0 leftovers):
+    #0 to #2 hidden
+    #3 serve+0xa  return address 0x00010015 at 0x7fffffe8
+        | the call names serve; its 3-word frame fits exactly; no frame link confirms it
+    #4 main+0xa  return address 0x0001000a at 0x7ffffff4
+        | the machine starts in main; its 2-word frame fits exactly; no frame link confirms it
+    base of the stack
+
+    There are no close alternatives.
+    """
+  words = [junk, 0x1002b, 0, 0, junk, 0x10020, junk, 0x10015, 0, junk, 0x1000a, 0, 0]
+  expect traced(source, words, "--pc 0x00010031 --fp 0x7fffffcc --hide abort,wrap --hide check")
+    == printed(expected)
+}
