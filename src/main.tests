@@ -1157,3 +1157,26 @@ test "a second --hide adds to the first" with scenarios {
   expect traced(source, words, "--pc 0x00010031 --fp 0x7fffffcc --hide abort,wrap --hide check")
     == printed(expected)
 }
+
+test "each --hide means what it would after a comma, errors included" with scenarios {
+  lists = ["wrap", "abort,check", "Check", "nothing", ""]
+  (a, b, c) = (each(lists), each(lists), each("main", "main,"))
+  expect traced_wrappers("--hide={a} --hide={b} --paths 1 --hide={c}")
+    == traced_wrappers("--paths 1 --hide={a},{b},{c}")
+}
+
+test "for any other option, the last one counts" with scenarios {
+  (first, last) = each(
+    ("--pc 0x10001", "--pc 0x10045"),
+    ("--fp 0x7fffffc8", "--fp 0x7fffffc4"),
+    ("--sp 0x7f000000", "--sp 0x7fffffc4"),
+    ("--alternatives 0", "--alternatives 1"),
+    ("--paths 1", "--paths 0"),
+  )
+  with_tool(() => {
+    write_crash(ambiguous_source)
+    expected = run_command("trace image stack --pc 0x10045 {last}")
+    expect run_command("trace image stack --pc 0x10045 {first}") != expected
+    expect run_command("trace image stack --pc 0x10045 {first} {last}") == expected
+  })
+}
