@@ -54,7 +54,7 @@ rule 3 or 4, the rule is kept. Is that what you want?
   the other way round. A gap's paths still name hidden functions.
 - An alternative's stretches have only the frames that it prints.
 - The names for `--hide` are checked after the image is read, and before the stack is. An unknown name is
-  reported ahead of an empty one. If `--hide` is given twice the last one counts, as with any option.
+  reported ahead of an empty one.
 - `assemble` and `crash` don't write their binary output to a terminal. `crash` exits with 1 if the
   program finishes, or outlasts `--max-steps`, which is 100 million by default.
 - A `fill` of N words is N steps, and `crash` gives up before one that needs more than are left. A

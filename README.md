@@ -41,6 +41,8 @@ starting from the crash or from the base. demo/ambiguous.asm shows a gap and a c
 | `--paths N` | How many paths to show for each gap, from 0 to 255. The default is 0, which adds nothing |
 | `--hide NAMES` | The functions whose frames to leave out, with commas between their names |
 
+`--hide a --hide b` means `--hide a,b`, errors included. If any other option is repeated, the last one counts.
+
 The exit code is 0 for any chain, even one with gaps, 1 for input that's refused, and 2 for a wrong
 option, a file that can't be read or output that can't be written.
 

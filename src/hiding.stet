@@ -5,9 +5,12 @@ import ./stack { Stack }
 
 pub type WrongName = empty | unknown(Text)
 
-// Returns every function that has one of these names, which have commas between them.
-pub fn functions_named(map: CodeMap, list: Str) -> Set<u32> {
-  names = list.split(',').list()
+// Returns every function that's named in these lists, which have commas between their names.
+pub fn functions_named(map: CodeMap, lists: [Text]) -> Set<u32> {
+  if lists.is_empty() { return Set() }
+
+  joined = lists.join(",")
+  names = joined.split(',').list()
   var is_found = Map.of(names, name => (copy name.bytes, false)), functions = Set<u32>()
   for function in 0..u32(map.function_count()) {
     edit found = is_found.get(map.name(function)) else continue

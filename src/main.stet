@@ -28,7 +28,7 @@ data TraceOptions {
   sp: Address?,          // where the dump starts, if it stops short of the top of the stack
   alternatives: u8 = 3,  // show at most this many close alternatives
   paths: u8 = 0,         // show at most this many lists of calls that could fill each gap
-  hide: Text?,           // leave out the frames of these functions, with commas between their names
+  hide: List<Text>,      // leave out the frames of these functions, with commas between their names
 }
 
 data CrashOptions {
@@ -61,7 +61,7 @@ data Refusal { message: Text }
 
 fn print_trace(program_file: Path, stack_file: Path, options: TraceOptions) {
   (map, pc) = read_map(program_file, options.pc?.value)
-  hidden = if options.hide is some(names) { hiding.functions_named(map, names) } else { Set<u32>() }
+  hidden = hiding.functions_named(map, options.hide)
   (crashed, found) = read_stack(stack_file, map, pc, options) catch stack.Misfit(misfit) {
     fail Refusal { message: misfit.message }
   }

@@ -769,7 +769,7 @@ test "hiding a function that has no frame changes nothing" with scenarios {
 
     There are no close alternatives.
     """
-  expect traced_wrappers(each("", "--hide idle", "--hide wrap --hide idle")) == printed(expected)
+  expect traced_wrappers(each("", "--hide idle", "--hide idle --hide idle")) == printed(expected)
 }
 
 test "an empty or unknown name is a wrong option" with scenarios {
