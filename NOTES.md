@@ -1,10 +1,9 @@
 # Notes
 
 ## Open questions
-The ticket for `--hide` leaves out a hidden frame's link, and gives its line no mark. Where that clashes with
-rule 3 or 4, the rule is kept. Is that what you want?
-- A gap under a hidden frame is still shown, with any lines of `--paths`, and it ends the stretch.
-- A stretch's line ends with `[guessed]` if any of its frames is a guess.
+Damage can leave a frame link that's possible but wrong, and so put a gap between two live frames that had none
+between them. A path has at least one function, so rule 11 has no true path to show there, and `--paths` may say that
+"a frame beside this gap may be a leftover". Should it also say that no frame need be missing?
 
 ## Rules that must always hold
 1. Every return address that I'm shown is on my stack, and directly follows a real call instruction.
@@ -12,7 +11,8 @@ rule 3 or 4, the rule is kept. Is that what you want?
 2. Frames appear in strict stack order, innermost first.
 3. A link that the code can't support is shown as a gap.
 4. A guessed frame is always marked, so I can rely on a frame that has no mark, unless the damage
-   forged an address that fits, or the dump is cut short and I didn't give `--sp`.
+   forged an address that fits, or the dump is cut short and I didn't give `--sp`. A forged address
+   includes any that a `ret` followed.
 5. An undamaged stack, with its registers, gives the true chain, whatever earlier calls left in it.
    It has no marks, and has gaps only at calls that the code can't support.
 6. No damage to either file makes the command crash or hang.
@@ -31,6 +31,14 @@ rule 3 or 4, the rule is kept. Is that what you want?
 16. Filling in an alternative from the best chain gives exactly that alternative.
 
 ## Other rules
+The owner has settled that these stay:
+- A gap under a hidden frame is shown, and a stretch with a guess is marked. The other choices for `--hide` stand too.
+- A lost frame that was called through a pointer isn't guessed.
+- Any number of live frames between two gaps may be passed over as leftovers, if nothing forces them.
+- Cut dumps, and unlimited work, are as README.md and the rules below describe them.
+- Exit code 2 for output that can't be written means standard output.
+
+The rest:
 - A call through a pointer only supports a function whose address appears in a `set`. If the program
   computes an address some other way, that link is a gap.
 - One lost frame is guessed between frames of fixed size. Two in a row, or one that can grow or is
@@ -47,6 +55,7 @@ rule 3 or 4, the rule is kept. Is that what you want?
   through a pointer and its function names the callee elsewhere.
 - A call to a computed address can leave a gap of 0 words, which no path fits.
 - If `--pc` is ignored, the paths are those of a crash whose place is unknown.
+- A frame link can be possible though a cut dump lacks the word that it points to.
 - If the place of the crash is unknown, the gap before the first frame can be an alternative's first difference.
   The frames just after it are then left out like any others that it shares.
 - Ten or more identical frames in a row are folded to the first, a count and the last.

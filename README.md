@@ -44,7 +44,7 @@ starting from the crash or from the base. demo/ambiguous.asm shows a gap and a c
 `--hide a --hide b` means `--hide a,b`, errors included. If any other option is repeated, the last one counts.
 
 The exit code is 0 for any chain, even one with gaps, 1 for input that's refused, and 2 for a wrong
-option, a file that can't be read or output that can't be written.
+option, a file that can't be read or standard output that can't be written.
 
 ## Alternatives
 An alternative is printed only where it differs. One line takes the place of each unbroken stretch of frames that the
