@@ -166,6 +166,7 @@ These were measured on four cores, with a 10 MB image of 50,000 functions and th
 | 64 KiB | 11 ms | 9 MB |
 | 16 MiB of varied frames | 36 ms | 18 MB |
 | 16 MiB of a recursion through three functions, whose report takes 112 MB | 81 ms | 25 MB |
+| 16 MiB of a recursion through a computed address, whose report takes 287 MB | 0.4 s | 67 MB |
 | 16 MiB of random return addresses | 0.4 s | 78 MB |
 | The same, if the program has a frame so large that no leftover can be dropped | 4.2 s | 364 MB |
 | 16 MiB on which 20,000 frames at a time end at one slot, with the image in test/crowded.sh | 1.5 s | 293 MB |
@@ -221,6 +222,10 @@ src/meaning.stet says what an image's bytes mean, and src/rules.stet states the 
 - A lost frame is only guessed if the next call names its function, that function has a real call that can reach
   the frame below, and its frame fills the space.
 
+**Proved of the step that judges each link:** it supports no growth that a possible frame link contradicts. And a
+link forces the next frame just when a fixed size or a frame link puts that return address in its very slot, and the
+call there names the function or is through a pointer. Giving that step the right frame link is only tested.
+
 **Checked on every run:** the searches for chains and for paths aren't proved. So `trace` checks their answers,
 and stops if one breaks a rule below. The checks are proved, except as noted.
 - The frames are in strict stack order.
@@ -243,7 +248,8 @@ largest fills or frames takes.
 **Only tested,** mostly on the crashes of random programs. Junk here is a word that isn't an address in the code or
 the stack.
 - The printed text. It's read back, with its folds and differences filled in, and has to give each whole
-  chain with the right marks. The best chain's evidence has to be true of the code and the dump. The
+  chain with the right marks. An alternative has to print just the frames that differ. The best chain's
+  evidence has to be true of the code and the dump, and a `--pc` at an instruction has to be named. The
   text is also the same, byte for byte, as the plain version's.
 - `trace` misses no call or taken address, and refuses the same images as the plain loader.
 - The screen and the search agree with slow versions that try every word and every pair of frames.
@@ -256,6 +262,7 @@ the stack.
   its `enter` has run, and fp wasn't taken from a smashed frame.
 - After junk is written over a stack, each unmarked frame was live. In 300 such crashes the best chain
   has 97% of the surviving frames, and 16% of the leftovers, all of those marked as guesses.
+- After such junk, a live frame whose frame link survives has no supported link but the true one.
 - `--paths` misses no path, lists each once and in order, and changes nothing else in the report. Its lines
   are the plain version's, and between live frames the true path is shown or there are said to be more.
 - `--hide` changes no chain, number, gap or other frame, and loses no mark. Its report is what a plain version
@@ -264,4 +271,5 @@ the stack.
 
 Damage that writes an address in the code can mislead `trace`. A real return address in just the right slot can't
 be told from the truth. And if the program returned to a forged address before it crashed, such as a function's
-start, a leftover may be shown with no mark, or the true `--pc` may be ignored.
+start, a leftover may be shown with no mark, or the true `--pc` may be ignored. A forged frame link that's possible
+can turn a true link into a gap, or force a leftover.

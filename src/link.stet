@@ -24,7 +24,7 @@ pub data Evidence {
 pub type Link =
   | supported(Evidence)
   | bridged(guessed_function: u32)  // One frame fits in between, but its return address is lost.
-  | gap(is_forced: Bool)  // If so, the next call may have gone to this frame's computed address.
+  | gap(is_forced: Bool)  // It is if the frame is known to end at a call through a pointer.
 
 pub const unforced_gap: Link = :gap(false)
 
@@ -117,7 +117,7 @@ pub inline fn judge(map: CodeMap, inner: Inner, outer: Outer) -> Link {
     if inner.can_grow { inner.linked_slot == outer.slot } else { inner.return_slot == outer.slot }
   }
 
-  // No chain can pass over the word in that slot, if the call before it may have made the frame.
+  // And it does force that one, if the call there may have made the frame.
   claim if inner.return_slot <= outer.slot
       and outer.slot == if inner.can_grow { inner.linked_slot } else { inner.return_slot } {
     result.forces_outer() == (outer.callee is :pointer or outer.callee == :named(inner.function))
@@ -171,8 +171,8 @@ pub fn Link.forces_inner(self) -> Bool {
   self is :supported(evidence) and evidence.is_named and evidence.grown_words is none
 }
 
-// As much of a link as the search keeps. A supported one forces neither frame, only the outer one,
-// or each from the other.
+// As much of a link as the search keeps. A gap may force the outer frame. A supported link forces
+// neither frame, only the outer one, or each from the other.
 pub type Bond = gap | forced_gap | bridged | loose | outward | mutual
 
 pub fn Bond.forces_outer(self) -> Bool { self is :forced_gap | :outward | :mutual }
