@@ -223,8 +223,9 @@ src/meaning.stet says what an image's bytes mean, and src/rules.stet states the 
   the frame below, and its frame fills the space.
 
 **Proved of the step that judges each link:** it supports no growth that a possible frame link contradicts. And a
-link forces the next frame just when a fixed size or a frame link puts that return address in its very slot, and the
-call there names the function or is through a pointer. Giving that step the right frame link is only tested.
+link forces the next frame just when a fixed size, or else a possible frame link, puts that return address in its very
+slot, and the call there names the function or is through a pointer. Giving that step the right frame link is only
+tested.
 
 **Checked on every run:** the searches for chains and for paths aren't proved. So `trace` checks their answers,
 and stops if one breaks a rule below. The checks are proved, except as noted.

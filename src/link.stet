@@ -112,16 +112,12 @@ pub inline fn judge(map: CodeMap, inner: Inner, outer: Outer) -> Link {
       and outer.slot == inner.return_slot + map.frame_words(guess)
   }
 
-  // The marks rest on these. A link only forces a frame that could be in no other slot.
-  claim if result.forces_outer() {
-    if inner.can_grow { inner.linked_slot == outer.slot } else { inner.return_slot == outer.slot }
-  }
-
-  // And it does force that one, if the call there may have made the frame.
-  claim if inner.return_slot <= outer.slot
-      and outer.slot == if inner.can_grow { inner.linked_slot } else { inner.return_slot } {
-    result.forces_outer() == (outer.callee is :pointer or outer.callee == :named(inner.function))
-  }
+  // The marks rest on these. A link forces the next frame exactly when that could be in no other
+  // slot, and its call may have made this one.
+  claim result.forces_outer()
+    == (inner.return_slot <= outer.slot
+      and (outer.callee is :pointer or outer.callee == :named(inner.function))
+      and outer.slot == if inner.can_grow { inner.linked_slot } else { inner.return_slot })
 
   claim if result.forces_inner() {
     outer.callee == :named(inner.function) and not inner.can_grow
