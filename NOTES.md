@@ -1,15 +1,11 @@
 # Notes
 
-## Open questions
-Damage can leave a frame link that's possible but wrong, and so put a gap between two live frames that had none
-between them. A path has at least one function, so rule 11 has no true path to show there, and `--paths` may say that
-"a frame beside this gap may be a leftover". Should it also say that no frame need be missing?
-
 ## Rules that must always hold
 1. Every return address that I'm shown is on my stack, and directly follows a real call instruction.
    Bytes inside another instruction that only look like a call don't count.
 2. Frames appear in strict stack order, innermost first.
-3. A link that the code can't support is shown as a gap.
+3. A link that the code can't support is shown as a gap, and no link claims a growth that its possible
+   frame link contradicts.
 4. A guessed frame is always marked, so I can rely on a frame that has no mark, unless the damage
    forged an address that fits, or the dump is cut short and I didn't give `--sp`. A forged address
    includes any that a `ret` followed.
@@ -17,54 +13,48 @@ between them. A path has at least one function, so rule 11 has no true path to s
    It has no marks, and has gaps only at calls that the code can't support.
 6. No damage to either file makes the command crash or hang.
 7. However large its fills are, a program can't keep `crash` working beyond the steps that I allowed.
-8. A whole, undamaged stack never brings the warning of a cut dump, with its true registers or with
-   none.
-9. That warning changes nothing else in my report.
-10. Every path that I'm shown for a gap is one that the code allows and that fits the missing words, and
-    is marked as a guess.
-11. If the dump is rightly placed, the frames beside a searched gap were live, and the code supports
-    each call between them, the true path is shown or I'm told that there are more.
-12. `--paths` only adds its own lines, and never hangs, however many paths there are.
-13. `--hide` never changes which chains are found, their order, or a frame's number.
-14. A frame of a function that I didn't name is reported just as it is without `--hide`.
-15. No link claims a growth that its possible frame link contradicts.
-16. Filling in an alternative from the best chain gives exactly that alternative.
+8. The warning of a cut dump changes nothing else in my report. A whole, undamaged stack never brings
+   it, with its true registers or with none.
+9. Every path that I'm shown for a gap is one that the code allows and that fits the missing words, and
+   is marked as a guess. If the dump is rightly placed, the frames beside a searched gap were live, and
+   the code supports each call between them, the true path is shown or I'm told that there are more.
+10. `--paths` only adds its own lines, and never hangs, however many paths there are.
+11. `--hide` never changes which chains are found, their order or a frame's number. A frame of a function
+    that I didn't name is reported just as it is without `--hide`.
+12. Filling in an alternative from the best chain gives exactly that alternative.
 
 ## Other rules
-The owner has settled that these stay:
-- A gap under a hidden frame is shown, and a stretch with a guess is marked. The other choices for `--hide` stand too.
-- A lost frame that was called through a pointer isn't guessed.
+### Chains
+- One lost frame is guessed between frames of fixed size, unless it was called through a pointer. Two in a
+  row, or one that can grow or is just above one that can, leave a gap, unless they pass for the growth of a
+  frame with no possible frame link.
 - Any number of live frames between two gaps may be passed over as leftovers, if nothing forces them.
-- Cut dumps, and unlimited work, are as README.md and the rules below describe them.
-- Exit code 2 for output that can't be written means standard output.
-
-The rest:
-- A call through a pointer only supports a function whose address appears in a `set`. If the program
-  computes an address some other way, that link is a gap.
-- One lost frame is guessed between frames of fixed size. Two in a row, or one that can grow or is
-  just above one that can, leave a gap, unless they pass for the growth of a frame with no possible frame link.
-- A `--pc` that isn't at an instruction, or whose frame contradicts those that the base forces, is
-  ignored, and the report says so. In the second case it gives the pc's function and offset, even with `--hide`.
+- A frame link can be possible though a cut dump lacks the word that it points to.
 - A function that crashes in its `enter` has no frame yet, and the report says so. Its link scores as
   an exact size if its return address is at `sp`.
-- `trace` has no limit on its work, and always finds the exact answer, except that `--paths` only
-  searches the first 20 gaps, of up to 1,024 words.
-- Every `GAP` line counts toward those 20, even one that's too large to search, or that an alternative
-  prints again. A gap that an alternative leaves out doesn't.
-- The call after a gap is the same for all its paths, so it has no part in their order, even if it's
-  through a pointer and its function names the callee elsewhere.
-- A call to a computed address can leave a gap of 0 words, which no path fits.
-- If `--pc` is ignored, the paths are those of a crash whose place is unknown.
-- A frame link can be possible though a cut dump lacks the word that it points to.
+- A `--pc` that isn't at an instruction, or whose frame contradicts those that the base forces, is
+  ignored, and the report says so. In the second case it gives the pc's function and offset, even with `--hide`.
+- Ten or more identical frames in a row are folded to the first, a count and the last.
 - If the place of the crash is unknown, the gap before the first frame can be an alternative's first difference.
   The frames just after it are then left out like any others that it shares.
-- Ten or more identical frames in a row are folded to the first, a count and the last.
-- `--hide` goes by a lost frame's own function, so it can hide that frame and not the one before it, or
-  the other way round. A gap's paths still name hidden functions.
+- `trace` has no limit on its work, and always finds the exact answer, apart from the limits of `--paths`.
+
+### `--paths`
+- Every `GAP` line counts toward the 20 that are searched, even one that's too large to search, or that an
+  alternative prints again. A gap that an alternative leaves out doesn't.
+- The call after a gap is the same for all its paths, so it has no part in their order, even if it's
+  through a pointer and its function names the callee elsewhere.
+- If `--pc` is ignored, the paths are those of a crash whose place is unknown.
+
+### `--hide`
+- It goes by a lost frame's own function, so it can hide that frame and not the one before it, or the other
+  way round.
 - An alternative's stretches have only the frames that it prints.
-- The names for `--hide` are checked after the image is read, and before the stack is. An unknown name is
-  reported ahead of an empty one.
-- `assemble` and `crash` don't write their binary output to a terminal. `crash` exits with 1 if the
-  program finishes, or outlasts `--max-steps`, which is 100 million by default.
+- The names are checked after the image is read, and before the stack is. An unknown name is reported ahead
+  of an empty one.
+
+### `assemble` and `crash`
+- They don't write their binary output to a terminal.
+- `crash` exits with 1 if the program finishes, or outlasts `--max-steps`, which is 100 million by default.
 - A `fill` of N words is N steps, and `crash` gives up before one that needs more than are left. A
   `fill` of no words, one that crashes and every other instruction are one step each.

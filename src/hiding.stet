@@ -50,7 +50,7 @@ type Finder {
     or (@stretches.size > 0 and @stretches[@stretches.size - 1].end == @next_number)
   claim not @is_open or (@rows.size > 0 and not @rows[@rows.size - 1].has_gap)
 
-  // Rules 14, 4 and 3 of NOTES.md: a stretch takes no other function's frame, loses no mark, and
+  // Rules 11, 4 and 3 of NOTES.md: a stretch takes no other function's frame, loses no mark, and
   // has no gap inside it.
   claim every s in @stretches {
     every k, row in @rows {

@@ -98,7 +98,7 @@ pub spec fn are_forced_by_base(stops: [Stop], map: CodeMap, stack: Stack, first:
   }
 }
 
-// Rule 10: whether the code allows each of the path's calls, and its frames fit the missing words.
+// Rule 9: whether the code allows each of the path's calls, and its frames fit the missing words.
 pub spec fn fills_gap(map: CodeMap, stack: Stack, gap: Gap, path: Path) -> Bool {
   functions = path.functions
   functions.size > 0
