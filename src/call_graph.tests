@@ -1,9 +1,9 @@
 import random
-import ./assembler { assemble }
 import ./crashes
 import ./inputs
 import ./link { Inner, Outer }
 import ./program { Program }
+import ./samples
 
 fn has_call(loaded: Program, graph: CallGraph, node: u32, callee: Callee) -> Bool {
   loaded.calls.any(call => call.caller == graph.nodes[node].function and call.callee == callee)
@@ -27,10 +27,10 @@ test "the callers are those that the plain loader finds, in order and each just 
 
 // The gap is below a call of `top`. Each frame takes 2 words, apart from the 10 of `big`.
 fn names_around(inner_function: u32?, words: Size) -> Text {
-  source = "fn leaf,enter 0,trap,fn top,enter 0,call idle,call big,set r0 hook,callr r0,ret,"
+  listing = "fn leaf,enter 0,trap,fn top,enter 0,call idle,call big,set r0 hook,callr r0,ret,"
     + "fn idle,enter 0,ret,fn big,enter 8,call leaf,ret,fn hook,enter 0,call leaf,ret,"
     + "fn unused,enter 0,call leaf,ret"
-  loaded = program.load(assemble(source.replace(",", "\n")))
+  loaded = samples.load(listing)
   inner = inner_function.map(function => Inner {
     function,
     return_slot: 0,

@@ -5,6 +5,7 @@ import ./image { Routine }
 import ./layout { Malformed }
 import ./machine { Instruction, Op, code_start }
 import ./program { Program }
+import ./samples
 
 // The map and the plain loader have to refuse the same images, and agree about the rest.
 fn check_against_plain(bytes: [u8]) {
@@ -122,7 +123,7 @@ test "each rule about a function's flow is enforced" {
     "enter 0,jump 0x10011",
     "enter 0,x:,jz r0 x,jump x",
   )
-  source = "fn f,{body},fn g,enter 0,y:,ret".replace(",", "\n")
+  source = samples.assembly("fn f,{body},fn g,enter 0,y:,ret")
   check_against_plain(image.encode(assemble(source)))
 }
 

@@ -1,13 +1,12 @@
 // The limits that README.md gives for the warning. report.tests tries it on random crashes.
-import ./assembler { assemble }
 import ./emulator
 import ./inputs { Inputs }
 import ./plain/stack as plain
-import ./program
+import ./samples
 
-// Runs the program, and looks at its dump with the true registers. A comma stands for a line break.
-fn sign_after(source: Str, lost_words: Size) -> Sign? {
-  loaded = program.load(assemble(source.replace(",", "\n")))
+// Runs the program, and looks at its dump with the true registers.
+fn sign_after(listing: Str, lost_words: Size) -> Sign? {
+  loaded = samples.load(listing)
   :crashed(_, written) = emulator.run(loaded, 100) else panic("it crashes")
   var kept = plain.Stack(written.bytes[..written.bytes.size - 4 * lost_words])
   (kept.pc, kept.fp) = (written.pc, written.fp)
@@ -16,9 +15,9 @@ fn sign_after(source: Str, lost_words: Size) -> Sign? {
 }
 
 test "a cut is missed if the frame grew by as much, and the last word is 0" {
-  source = "fn main, enter 4, set r0 2, grow r0, trap"
-  expect sign_after(source, 2) is none
-  expect sign_after(source, 3) == :low_fp(0x7fff_fff8)
+  listing = "fn main, enter 4, set r0 2, grow r0, trap"
+  expect sign_after(listing, 2) is none
+  expect sign_after(listing, 3) == :low_fp(0x7fff_fff8)
 }
 
 test "a smashed base is taken for a cut" {
@@ -26,8 +25,8 @@ test "a smashed base is taken for a cut" {
 }
 
 test "an fp that came from a smashed link is taken for a cut" {
-  source = "fn main, enter 0, call f, trap, fn f, enter 0, set r0 0x7f000000, store r0 0, ret"
-  expect sign_after(source, 0) == :low_fp(0x7f00_0000)
+  listing = "fn main, enter 0, call f, trap, fn f, enter 0, set r0 0x7f000000, store r0 0, ret"
+  expect sign_after(listing, 0) == :low_fp(0x7f00_0000)
 }
 
 test "an overflow in the largest `enter` isn't taken for a cut" {

@@ -1,23 +1,22 @@
-import ./assembler { assemble }
+import ./samples
 
-// A comma stands for a line break.
-fn run_source(source: Str, max_steps: Size = 100) -> Outcome {
-  run(program.load(assemble(source.replace(",", "\n"))), max_steps)
+fn run_listing(listing: Str, max_steps: Size = 100) -> Outcome {
+  run(samples.load(listing), max_steps)
 }
 
 fn words_of(dump: Dump) -> List<u32> { dump.bytes.load_le32s(word => word) }
 
 test "a frame is laid out as MACHINE.md says, over what an earlier call left" {
-  source = "fn main, enter 1, set r1 7, store r1 0, call early, set r2 late, callr r2, ret,"
+  listing = "fn main, enter 1, set r1 7, store r1 0, call early, set r2 late, callr r2, ret,"
     + "fn early, enter 1, load r3 3, add r3 0xffffffff, fill r3 1, ret,"
     + "fn late, enter 1, set r1 1, grow r1, trap"
-  :crashed(:trap, dump) = run_source(source) else panic("it traps")
+  :crashed(:trap, dump) = run_listing(listing) else panic("it traps")
   expect words_of(dump) == [0, 6, 0x7fff_fff8, 0x1001e, 7, 0, 0]
   expect dump.pc == 0x10044 and dump.fp == 0x7fff_ffec
 }
 
 fn ending(body: Str) -> Text {
-  match run_source("fn main, enter 0, {body}") {
+  match run_listing("fn main, enter 0, {body}") {
     :crashed(fault, dump) => "{fault.name} with {words_of(dump).size} words"
     :finished => "finished"
     :still_running => "running"
@@ -71,9 +70,12 @@ test "a crash takes a step for each word that's filled, and one for anything els
     }
   }
 
-  source = "fn main, enter 0, {body} trap, fn f, enter 9, fill r0 7, ret"
-  for too_few in max(steps - 10, 0)..steps { expect run_source(source, too_few) is :still_running }
-  expect run_source(source, steps) is :crashed(fault, dump)
+  listing = "fn main, enter 0, {body} trap, fn f, enter 9, fill r0 7, ret"
+  for too_few in max(steps - 10, 0)..steps {
+    expect run_listing(listing, too_few) is :still_running
+  }
+
+  expect run_listing(listing, steps) is :crashed(fault, dump)
     and fault == expected
     and words_of(dump).size == depth
 }

@@ -2,8 +2,10 @@
 import random
 import server/scenarios { CommandResult, run_command, write_file }
 import /bench/workload { Workload }
+import ./crashes { junk }
 import ./inputs
 import ./plain/trace as plain
+import ./samples { assembly }
 
 const server_source: Str = embed "../demo/server.asm"
 
@@ -194,8 +196,10 @@ test "a pc that can't be right is ignored, with the reason" with scenarios {
 
 test "a call to an address that the program computed is a gap, with the frames below it"
     with scenarios {
-  source = "fn main,enter 0,set r0 0x10013,add r0 1,callr r0,ret,"
-    + "fn f,enter 1,call g,ret,fn g,enter 0,trap"
+  source = assembly(
+    "fn main,enter 0,set r0 0x10013,add r0 1,callr r0,ret,"
+      + "fn f,enter 1,call g,ret,fn g,enter 0,trap"
+  )
   expected = """
     Screened 7 words, and found 2 addresses after a call.
 
@@ -211,7 +215,7 @@ test "a call to an address that the program computed is a gap, with the frames b
     There are no close alternatives.
     """
   with_tool(() => {
-    write_crash(source.replace(",", "\n"))
+    write_crash(source)
     expect run_command("trace image stack --pc 0x10024 --fp 0x7fffffe4") == printed(expected)
   })
 }
@@ -288,9 +292,10 @@ test "a dump that's cut short brings a warning, unless sp places it" with scenar
 
 // Like write_crash, for three frames whose links are both overwritten.
 fn write_overrun() -> List<u8> {
-  source = "fn main,enter 3,call serve,ret,fn serve,enter 2,call parse,ret,fn parse,enter 2,trap"
-  var bytes = write_crash(source.replace(",", "\n"))
-  for slot in [2, 6] { bytes.store_le32(4 * slot, 0x4141_4141) }
+  source =
+    assembly("fn main,enter 3,call serve,ret,fn serve,enter 2,call parse,ret,fn parse,enter 2,trap")
+  var bytes = write_crash(source)
+  for slot in [2, 6] { bytes.store_le32(4 * slot, junk) }
   write_file("stack", bytes)
   bytes
 }
@@ -392,7 +397,9 @@ test "a close alternative is shown where it differs" with scenarios {
 }
 
 test "a recursion is folded, and keeps its mark" with scenarios {
-  source = "fn main,enter 0,set r0 11,set r1 f,callr r1,ret,fn f,enter 0,jz r0 x,add r0 0xffffffff,call f,x:,trap"
+  source = assembly(
+    "fn main,enter 0,set r0 11,set r1 f,callr r1,ret,fn f,enter 0,jz r0 x,add r0 0xffffffff,call f,x:,trap"
+  )
   expected = """
     Screened 26 words, and found 12 addresses after a call.
 
@@ -412,7 +419,7 @@ test "a recursion is folded, and keeps its mark" with scenarios {
     There are no close alternatives.
     """
   with_tool(() => {
-    var bytes = write_crash(source.replace(",", "\n"))
+    var bytes = write_crash(source)
     bytes.store_le32(bytes.size - 16, 0)  // This is the link to main's frame.
     write_file("stack", bytes)
     expect run_command("trace image stack") == printed(expected)
@@ -450,13 +457,11 @@ test "--paths is from 0 to 255, and 0 changes nothing" with scenarios {
   })
 }
 
-const junk: u32 = 0x4141_4141
-
-// Runs `trace` on a stack of these words. The source has commas between its lines.
+// Runs `trace` on a stack of these words.
 fn traced(source: Str, words: [u32], options: Str) -> CommandResult {
   var outcome = CommandResult {}
   with_tool(() => {
-    write_image("image", source.replace(",", "\n"))
+    write_image("image", source)
     write_file("stack", words.flat_map(word => word.le_bytes().list()))
     outcome = run_command("trace image stack {options}")
   })
@@ -465,10 +470,12 @@ fn traced(source: Str, words: [u32], options: Str) -> CommandResult {
 }
 
 test "a path has to fit the missing words" with scenarios {
-  source = "fn main,enter 3,call serve,ret,fn serve,enter 2,call log,call handle,ret,"
-    + "fn log,enter 5,call copy,ret,fn handle,enter 4,call parse,ret,"
-    + "fn parse,enter 1,set r1 1,call copy,ret,"
-    + "fn copy,enter 2,jz r1 end,set r2 0x41414141,fill r2 14,end:,ret"
+  source = assembly(
+    "fn main,enter 3,call serve,ret,fn serve,enter 2,call log,call handle,ret,"
+      + "fn log,enter 5,call copy,ret,fn handle,enter 4,call parse,ret,"
+      + "fn parse,enter 1,set r1 1,call copy,ret,"
+      + "fn copy,enter 2,jz r1 end,set r2 0x41414141,fill r2 14,end:,ret"
+  )
   expected = """
     Screened 22 words, and found 1 address after a call.
 
@@ -488,11 +495,13 @@ test "a path has to fit the missing words" with scenarios {
 }
 
 test "paths are in order of fit, pointers, length and place in the image" with scenarios {
-  source = "fn main,enter 0,call top,ret,"
-    + "fn top,enter 0,call wide,call one,call big,call flex,set r1 hook,callr r1,ret,"
-    + "fn hook,enter 4,call leaf,ret,fn flex,enter 0,grow r3,call leaf,ret,"
-    + "fn one,enter 1,call two,ret,fn two,enter 1,call leaf,ret,"
-    + "fn big,enter 4,call leaf,ret,fn wide,enter 4,call leaf,ret,fn leaf,enter 0,trap"
+  source = assembly(
+    "fn main,enter 0,call top,ret,"
+      + "fn top,enter 0,call wide,call one,call big,call flex,set r1 hook,callr r1,ret,"
+      + "fn hook,enter 4,call leaf,ret,fn flex,enter 0,grow r3,call leaf,ret,"
+      + "fn one,enter 1,call two,ret,fn two,enter 1,call leaf,ret,"
+      + "fn big,enter 4,call leaf,ret,fn wide,enter 4,call leaf,ret,fn leaf,enter 0,trap"
+  )
   expected = """
     Screened 12 words, and found 1 address after a call.
 
@@ -540,14 +549,15 @@ test "no path fits beside a leftover, and an alternative has its own paths" with
         :   render, if a frame grew  [guessed]
     (as in the best chain, from its #3)
     """
-  source = ambiguous_source.replace(",", "")  // Its comments have commas.
   words = [junk, 0x1003f] + List.filled(8, junk) + [0x10015, junk, 0x1000a, 0, 0]
-  expect traced(source, words, "--pc 0x00010045 --paths 3") == printed(expected)
+  expect traced(ambiguous_source, words, "--pc 0x00010045 --paths 3") == printed(expected)
 }
 
 test "without pc, a path starts with the function that crashed" with scenarios {
-  source = "fn main,enter 1,set r1 list,set r2 atom,callr r1,ret,fn list,enter 0,call item,ret,"
-    + "fn item,enter 2,jz r3 end,call list,call atom,ret,end:,trap,fn atom,enter 4,trap"
+  source = assembly(
+    "fn main,enter 1,set r1 list,set r2 atom,callr r1,ret,fn list,enter 0,call item,ret,"
+      + "fn item,enter 2,jz r3 end,call list,call atom,ret,end:,trap,fn atom,enter 4,trap"
+  )
   expected = """
     Screened 9 words, and found 1 address after a call.
 
@@ -567,7 +577,7 @@ test "without pc, a path starts with the function that crashed" with scenarios {
 }
 
 test "an overflow in `enter` takes one word, and a huge gap isn't searched" with scenarios {
-  source = "fn main,enter 0,call walk,ret,fn walk,enter 2,call walk,ret"
+  source = assembly("fn main,enter 0,call walk,ret,fn walk,enter 2,call walk,ret")
   expected = """
     Screened 17 words, and found 5 addresses after a call.
 
@@ -596,9 +606,11 @@ test "an overflow in `enter` takes one word, and a huge gap isn't searched" with
 }
 
 test "a gap of 1,024 words is searched, though the dump doesn't have them" with scenarios {
-  source = "fn main,enter 0,call read,ret,fn read,enter 769,call scan,ret,"
-    + "fn scan,enter 32,call next,ret,fn next,enter 110,call last,ret,"
-    + "fn last,enter 103,call stop,ret,fn stop,enter 0,trap"
+  source = assembly(
+    "fn main,enter 0,call read,ret,fn read,enter 769,call scan,ret,"
+      + "fn scan,enter 32,call next,ret,fn next,enter 110,call last,ret,"
+      + "fn last,enter 103,call stop,ret,fn stop,enter 0,trap"
+  )
   expected = """
     Screened 1 word, and found 0 addresses after a call.
 
@@ -620,7 +632,8 @@ test "a gap of 1,024 words is searched, though the dump doesn't have them" with 
 const not_searched = "    :   not searched: --paths covers the first 20 gaps, of up to 1,024 words"
 
 test "the 21st gap isn't searched" with scenarios {
-  source = "fn main,enter 0,call walk,ret,fn walk,enter 0,jz r1 end,call walk,ret,end:,trap"
+  source =
+    assembly("fn main,enter 0,call walk,ret,fn walk,enter 0,jz r1 end,call walk,ret,end:,trap")
   words = ([junk, 0x1001b].repeat(4) + [junk].repeat(4)).repeat(21)
     + [junk, 0x1001b, junk, 0x1001b, junk, 0x1000a, 0, 0]
   link = "    | the call names walk; its 2-word frame fits exactly; no frame link confirms it"
@@ -658,7 +671,7 @@ test "the 21st gap isn't searched" with scenarios {
 }
 
 test "a call to a computed address leaves a gap of no words" with scenarios {
-  source = "fn main,enter 0,set r0 0x10013,add r0 1,callr r0,ret,fn f,enter 0,trap"
+  source = assembly("fn main,enter 0,set r0 0x10013,add r0 1,callr r0,ret,fn f,enter 0,trap")
   expect traced(source, [junk, 0x10013, 0, 0], "--pc 0x10019 --paths 3").stdout.contains("""
         : GAP: the code supports no link here; the next call is through a pointer
         : missing 0 words, starting at 0x7ffffff8
@@ -668,7 +681,7 @@ test "a call to a computed address leaves a gap of no words" with scenarios {
 }
 
 test "a pc that's ignored leaves the paths of an unknown crash" with scenarios {
-  source = "fn main,enter 0,call f,call big,ret,fn f,enter 0,trap,fn big,enter 50,ret"
+  source = assembly("fn main,enter 0,call f,call big,ret,fn f,enter 0,trap,fn big,enter 50,ret")
   expect traced(source, [junk, 0x1000a, 0, 0], "--pc 0x1001b --paths 3").stdout.contains("""
         : GAP: the place of the crash is unknown; the next call names f
         : missing 2 words, starting at 0x7ffffff0
@@ -679,10 +692,12 @@ test "a pc that's ignored leaves the paths of an unknown crash" with scenarios {
 
 // Runs `trace` on a crash that has two wrappers and two helpers.
 fn traced_wrappers(options: Str) -> CommandResult {
-  source = "fn main,enter 1,call serve,ret,fn serve,enter 2,set r0 handle,call wrap,ret,"
-    + "fn wrap,enter 0,call wrap_lock,ret,fn wrap_lock,enter 1,callr r0,ret,"
-    + "fn handle,enter 3,call check,ret,fn check,enter 0,call abort,ret,"
-    + "fn abort,enter 0,trap,fn idle,enter 0,ret"
+  source = assembly(
+    "fn main,enter 1,call serve,ret,fn serve,enter 2,set r0 handle,call wrap,ret,"
+      + "fn wrap,enter 0,call wrap_lock,ret,fn wrap_lock,enter 1,callr r0,ret,"
+      + "fn handle,enter 3,call check,ret,fn check,enter 0,call abort,ret,"
+      + "fn abort,enter 0,trap,fn idle,enter 0,ret"
+  )
   inner: List<u32> = [junk, 0x10044, junk, 0x10039, 0, 0, 0, junk, 0x1002e, 0, junk, 0x10026]
   words = inner + [junk, 0x1001b, 0, 0, junk, 0x1000a, 0, 0, 0]
   traced(source, words, "--pc 0x0001004a {options}")
@@ -812,9 +827,11 @@ test "a name stands for every function that has it" with scenarios {
 }
 
 test "a recursion through three functions is one stretch" with scenarios {
-  source = "fn main,enter 0,call expr,ret,fn expr,enter 1,call term,ret,"
-    + "fn term,enter 0,call factor,ret,fn factor,enter 2,call expr,call fail,ret,"
-    + "fn fail,enter 0,trap"
+  source = assembly(
+    "fn main,enter 0,call expr,ret,fn expr,enter 1,call term,ret,"
+      + "fn term,enter 0,call factor,ret,fn factor,enter 2,call expr,call fail,ret,"
+      + "fn fail,enter 0,trap"
+  )
   expected = """
     Screened 94 words, and found 31 addresses after a call.
 
@@ -834,8 +851,10 @@ test "a recursion through three functions is one stretch" with scenarios {
 }
 
 test "a hidden recursion is part of its stretch, and another is still folded" with scenarios {
-  source = "fn main,enter 0,call walk,ret,fn walk,enter 1,call walk,call visit,ret,"
-    + "fn visit,enter 0,call sort,ret,fn sort,enter 0,call sort,call fail,ret,fn fail,enter 0,trap"
+  source = assembly(
+    "fn main,enter 0,call walk,ret,fn walk,enter 1,call walk,call visit,ret,"
+      + "fn visit,enter 0,call sort,ret,fn sort,enter 0,call sort,call fail,ret,fn fail,enter 0,trap"
+  )
   expected = """
     Screened 73 words, and found 29 addresses after a call.
 
@@ -918,9 +937,11 @@ test "a gap under a hidden frame is shown with its paths, in an alternative too"
 // Runs `trace` on `walk < visit < walk < main`, where the inner `walk` has grown by 2 words and
 // overwritten its own return address.
 fn traced_walk(options: Str) -> CommandResult {
-  source = "fn main,enter 0,set r9 1,call walk,ret,"
-    + "fn walk,enter 0,set r2 2,grow r2,jz r9 bad,set r9 0,call visit,ret,bad:,"
-    + "set r2 0x41414141,fill r2 4,ret,fn visit,enter 0,call walk,ret"
+  source = assembly(
+    "fn main,enter 0,set r9 1,call walk,ret,"
+      + "fn walk,enter 0,set r2 2,grow r2,jz r9 bad,set r9 0,call visit,ret,bad:,"
+      + "set r2 0x41414141,fill r2 4,ret,fn visit,enter 0,call walk,ret"
+  )
   words = List.filled(5, junk) + [0x1002f, 0, 0, junk, 0x10010, 0, 0]
   traced(source, words, "--pc 0x0001003c {options}")
 }
@@ -964,10 +985,12 @@ test "an fp that isn't possible contradicts no growth" with scenarios {
 }
 
 test "a growth that a frame link in the dump contradicts is a gap" with scenarios {
-  source = "fn main,enter 0x3f7f60,set r1 serve,callr r1,ret,fn serve,enter 0,call auth,ret,"
-    + "fn auth,enter 0,set r1 copy,callr r1,ret,"
-    + "fn copy,enter 0,set r2 2,grow r2,set r2 0x41414141,fill r2 4,call abort,ret,"
-    + "fn abort,enter 0,trap"
+  source = assembly(
+    "fn main,enter 0x3f7f60,set r1 serve,callr r1,ret,fn serve,enter 0,call auth,ret,"
+      + "fn auth,enter 0,set r1 copy,callr r1,ret,"
+      + "fn copy,enter 0,set r2 2,grow r2,set r2 0x41414141,fill r2 4,call abort,ret,"
+      + "fn abort,enter 0,trap"
+  )
   expected = """
     Screened 13 words, and found 3 addresses after a call.
 
@@ -991,9 +1014,11 @@ test "a growth that a frame link in the dump contradicts is a gap" with scenario
 }
 
 test "a fixed size forces the next frame across a call to a computed address" with scenarios {
-  source = "fn main,enter 0,call eval,ret,fn eval,enter 1,set r1 op_nop,add r1 6,callr r1,ret,"
-    + "fn op_nop,enter 0,ret,"
-    + "fn op_add,enter 2,jz r8 one,jz r9 two,trap,two:,set r9 1,one:,set r8 1,call eval,ret"
+  source = assembly(
+    "fn main,enter 0,call eval,ret,fn eval,enter 1,set r1 op_nop,add r1 6,callr r1,ret,"
+      + "fn op_nop,enter 0,ret,"
+      + "fn op_add,enter 2,jz r8 one,jz r9 two,trap,two:,set r9 1,one:,set r8 1,call eval,ret"
+  )
   expected = """
     Screened 23 words, and found 6 addresses after a call.
 
@@ -1022,9 +1047,11 @@ test "a fixed size forces the next frame across a call to a computed address" wi
 }
 
 test "a grown frame needs a possible frame link to force one across such a call" with scenarios {
-  source = "fn main,enter 0,call eval,ret,fn eval,enter 1,set r1 op_nop,add r1 6,callr r1,ret,"
-    + "fn op_nop,enter 0,ret,"
-    + "fn op_add,enter 2,set r2 3,grow r2,jz r8 one,trap,one:,set r8 1,call eval,ret"
+  source = assembly(
+    "fn main,enter 0,call eval,ret,fn eval,enter 1,set r1 op_nop,add r1 6,callr r1,ret,"
+      + "fn op_nop,enter 0,ret,"
+      + "fn op_add,enter 2,set r2 3,grow r2,jz r8 one,trap,one:,set r8 1,call eval,ret"
+  )
   expected = """
     Screened 22 words, and found 4 addresses after a call.
 
@@ -1049,10 +1076,12 @@ test "a grown frame needs a possible frame link to force one across such a call"
 }
 
 test "an alternative that differs in two places leaves out the frames between" with scenarios {
-  source = "fn main,enter 0,set r1 render,callr r1,ret,"
-    + "fn render,enter 0,call measure,set r2 6,grow r2,call draw,ret,fn measure,enter 0,ret,"
-    + "fn draw,enter 1,set r2 0x41414141,fill r2 8,jz r9 on,trap,on:,call a,trap,"
-    + "fn a,enter 0,call b,ret,fn b,enter 0,set r9 1,callr r1,ret"
+  source = assembly(
+    "fn main,enter 0,set r1 render,callr r1,ret,"
+      + "fn render,enter 0,call measure,set r2 6,grow r2,call draw,ret,fn measure,enter 0,ret,"
+      + "fn draw,enter 1,set r2 0x41414141,fill r2 8,jz r9 on,trap,on:,call a,trap,"
+      + "fn a,enter 0,call b,ret,fn b,enter 0,set r9 1,callr r1,ret"
+  )
   expected = """
     Screened 28 words, and found 6 addresses after a call.
 
@@ -1098,10 +1127,12 @@ test "an alternative that differs in two places leaves out the frames between" w
 }
 
 test "a stretch that's left out takes in the lost frame under its last" with scenarios {
-  source = "fn main,enter 0,set r1 render,callr r1,ret,"
-    + "fn render,enter 0,call measure,set r2 6,grow r2,call draw,ret,fn measure,enter 0,ret,"
-    + "fn draw,enter 1,set r2 0x41414141,fill r2 8,jz r9 on,trap,on:,call a,trap,"
-    + "fn a,enter 0,call b,call a,ret,fn b,enter 0,set r9 1,callr r1,ret"
+  source = assembly(
+    "fn main,enter 0,set r1 render,callr r1,ret,"
+      + "fn render,enter 0,call measure,set r2 6,grow r2,call draw,ret,fn measure,enter 0,ret,"
+      + "fn draw,enter 1,set r2 0x41414141,fill r2 8,jz r9 on,trap,on:,call a,trap,"
+      + "fn a,enter 0,call b,call a,ret,fn b,enter 0,set r9 1,callr r1,ret"
+  )
   overrun = List.filled(8, junk) + [0x10018, junk]
   middle = [0x10067, junk, 0x10054, junk, 0x10059, junk, 0x10059, junk, junk, junk, 0x10049]
   words = overrun + middle + overrun + [0x1000d, 0, 0]
@@ -1119,8 +1150,10 @@ test "a stretch that's left out takes in the lost frame under its last" with sce
 }
 
 test "a pc that's ignored is still named" with scenarios {
-  source = "fn main,enter 0,call a,ret,fn a,enter 3,call b,ret,"
-    + "fn b,enter 2,set r1 handler,fill r1 4,ret,fn handler,enter 1,trap"
+  source = assembly(
+    "fn main,enter 0,call a,ret,fn a,enter 3,call b,ret,"
+      + "fn b,enter 2,set r1 handler,fill r1 4,ret,fn handler,enter 1,trap"
+  )
   expected = """
     Screened 9 words, and found 1 address after a call.
     Ignored pc 0x0001002d at handler+0x5, since its frame doesn't fit this stack.
@@ -1138,8 +1171,10 @@ test "a pc that's ignored is still named" with scenarios {
 }
 
 test "a second --hide adds to the first" with scenarios {
-  source = "fn main,enter 0,call serve,ret,fn serve,enter 1,call wrap,ret,"
-    + "fn wrap,enter 0,call check,ret,fn check,enter 2,call abort,ret,fn abort,enter 0,trap"
+  source = assembly(
+    "fn main,enter 0,call serve,ret,fn serve,enter 1,call wrap,ret,"
+      + "fn wrap,enter 0,call check,ret,fn check,enter 2,call abort,ret,fn abort,enter 0,trap"
+  )
   expected = """
     Screened 13 words, and found 4 addresses after a call.
 

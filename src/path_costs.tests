@@ -1,15 +1,15 @@
-import ./assembler { assemble }
 import ./inputs
 import ./link { Outer }
-import ./program
+import ./samples
 
 // These are functions 0 to 3, and their frames take 3, 4, at least 2, and 5 words.
-const source = "fn top,enter 1,call middle,call growing,ret,fn middle,enter 2,set r0 leaf,callr r0,"
-  + "ret,fn growing,enter 0,grow r0,call leaf,ret,fn leaf,enter 3,trap"
+const listing =
+  "fn top,enter 1,call middle,call growing,ret,fn middle,enter 2,set r0 leaf,callr r0,"
+    + "ret,fn growing,enter 0,grow r0,call leaf,ret,fn leaf,enter 3,trap"
 
 // Counts the pointers and the functions in the best way on to a call of `top`.
 fn best_after(function: u32, words: Size, need: Need) -> (u32, u32)? {
-  graph = CallGraph(inputs.map_of(program.load(assemble(source.replace(",", "\n")))), [0, 1, 2, 3])
+  graph = CallGraph(inputs.map_of(samples.load(listing)), [0, 1, 2, 3])
   node = graph.node_of(function) else panic("the graph has all four")
   costs = Costs(graph, Gap { inner: none, outer: Outer { slot: 9, callee: :named(0) } }, need)
   cost = costs.after(Point { node, words, need })

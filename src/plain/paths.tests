@@ -1,6 +1,7 @@
 // Finds the paths through a gap by making each one longer in every way that the code allows.
 import ../assembler
 import ../program { Callee, Program }
+import ../samples
 
 // `inner` is the function of the frame below the gap, if that's known.
 pub data Gap { inner: u32?, inner_can_grow: Bool, words: Size, callee: Callee, sp: Int }
@@ -80,11 +81,11 @@ fn Rules.names(self, caller: u32, callee: u32) -> Bool {
 }
 
 test "exact paths come first, then those with fewer pointers, fewer functions and earlier ones" {
-  source = "fn top,enter 0,call wide,call one,call big,call flex,set r1 hook,callr r1,ret,"
+  listing = "fn top,enter 0,call wide,call one,call big,call flex,set r1 hook,callr r1,ret,"
     + "fn hook,enter 4,call leaf,ret,fn flex,enter 0,grow r3,call leaf,ret,"
     + "fn one,enter 1,call two,ret,fn two,enter 1,call leaf,ret,"
     + "fn big,enter 4,call leaf,ret,fn wide,enter 4,call leaf,ret,fn leaf,enter 0,trap"
-  loaded = program.load(assembler.assemble(source.replace(",", "\n")))
+  loaded = samples.load(listing)
   gap = Gap { inner: 7, inner_can_grow: false, words: 8, callee: :named(0), sp: 0x7fff_ffd0 }
   expect first_paths(loaded, gap, 9) == [
     Path { functions: [5, 0], is_exact: true },
