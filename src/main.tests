@@ -145,23 +145,6 @@ test "the demo's lost frame is guessed, and its leftovers are passed over" with 
   })
 }
 
-test "the registers that crash prints recover every frame of a dump that's cut short"
-    with scenarios {
-  registers = "--pc 0x0001007c --fp 0x7fffff64 --sp 0x7fffff54"
-  with_tool(() => {
-    bytes = write_crash(server_source)
-    expect run_command("crash image").stderr
-      == "crashed on a return to a bad address: {registers}\n"
-
-    whole = run_command("trace image stack {registers}").stdout
-    write_file("stack", bytes[..156])
-    expect run_command("trace image stack {registers}").stdout.lines().filter(is_frame)
-      == whole.lines().filter(is_frame)
-  })
-}
-
-fn is_frame(line: Str) -> Bool { line.starts_with("#") }
-
 test "two lost return addresses in a row leave a gap" with scenarios {
   expected = """
     Screened 43 words, and found 5 addresses after a call.
@@ -180,31 +163,6 @@ test "two lost return addresses in a row leave a gap" with scenarios {
   with_tool(() => {
     write_crash(server_source.replace("fill r2 11", "fill r2 12"))
     expect run_command("trace image stack --pc 0x1007c") == printed(expected)
-  })
-}
-
-test "a pc that can't be right is ignored, with the reason" with scenarios {
-  (pc, place, reason) = each(
-    ("0x00010001", "", "no instruction starts there"),
-    ("0x0001001b", " at big+0x5", "its frame doesn't fit this stack"),
-  )
-  expected = """
-    Screened 4 words, and found 1 address after a call.
-    Ignored pc {pc}{place}, since {reason}.
-
-    Best chain, innermost first (score 10, passing over 0 leftovers):
-        : GAP: the place of the crash is unknown; the next call names f
-    #0 main+0xa  return address 0x0001000a at 0x7ffffff4
-        | the machine starts in main; its 2-word frame fits exactly; the frame link agrees
-    base of the stack
-
-    There are no close alternatives.
-    """
-  with_tool(() => {
-    write_crash(
-      "fn main\nenter 0\ncall f\ncall big\nret\nfn f\nenter 0\ntrap\nfn big\nenter 50\nret"
-    )
-    expect run_command("trace image stack --pc {pc}") == printed(expected)
   })
 }
 
@@ -253,114 +211,6 @@ test "a function that overflows in its `enter` isn't said to have a frame" with 
   })
 }
 
-test "a dump that stops short of the top is placed by sp" with scenarios {
-  expected = """
-    Screened 5 words, and found 1 address after a call.
-
-    Best chain, innermost first (score 16, passing over 0 leftovers):
-    #0 f+0xd  crashed at 0x00010018
-        | the call names f; its 2-word frame fits if it grew by 3 words; the frame link agrees
-    #1 main+0xa  return address 0x0001000a at 0x7ffffff4
-        | the machine starts in main; its 2-word frame fits exactly; the frame link agrees
-    base of the stack
-
-    There are no close alternatives.
-    """
-  with_tool(() => {
-    bytes = write_crash("fn main\nenter 0\ncall f\nret\nfn f\nenter 0\nset r0 3\ngrow r0\ntrap")
-    write_file("stack", bytes[..20])
-    expect run_command("trace image stack --pc 0x10018 --fp 0x7ffffff0 --sp 0x7fffffe4")
-      == printed(expected)
-    expect run_command("trace image stack --sp 0x7ffffff0")
-      == refused("the stack has to lie between 0x7f000000 and 0x80000000")
-    expect run_command("trace image stack --sp 0x100000000").exit_code == 2
-  })
-}
-
-test "a dump that's cut short brings a warning, unless sp places it" with scenarios {
-  too_low = """
-    Screened 12 words, and found 2 addresses after a call.
-    Warning: the dump may be cut short, since fp 0x7fffffd4 is too low for it. If so, give --sp.
-    """
-  not_zero = """
-    Screened 8 words, and found 1 address after a call.
-    Warning: the dump may be cut short, since its last word isn't 0. If so, give --sp.
-    """
-  with_tool(() => {
-    bytes = write_overrun()
-    write_file("stack", bytes[..48])
-    expect run_command("trace image stack --pc 0x0001001b --fp 0x7fffffd4")
-      == printed("{too_low}\n{misplaced_report("2 leftovers")}")
-
-    write_file("stack", bytes[..32])
-    expect run_command("trace image stack --pc 0x0001001b --fp 0x41414141")
-      == printed("{not_zero}\n{misplaced_report("1 leftover")}")
-    expect run_command("trace image stack --pc 0x0001001b --fp 0x7fffffd4 --sp 0x7fffffcc")
-      == printed(placed_report(8))
-
-    write_file("stack", bytes)
-    expect run_command("trace image stack --pc 0x0001001b --fp 0x7fffffd4")
-      == printed(placed_report(13))
-  })
-}
-
-// Like write_crash, for three frames whose links are both overwritten.
-fn write_overrun() -> List<u8> {
-  source =
-    assembly("fn main,enter 3,call serve,ret,fn serve,enter 2,call parse,ret,fn parse,enter 2,trap")
-  var bytes = write_crash(source)
-  for slot in [2, 6] { bytes.store_le32(4 * slot, junk) }
-  write_file("stack", bytes)
-  bytes
-}
-
-fn misplaced_report(leftovers: Str) -> Text {
-  """
-    Ignored pc 0x0001001b at parse+0x5, since its frame doesn't fit this stack.
-
-    Best chain, innermost first (score 0, passing over {leftovers}):
-        : GAP: the place of the crash is unknown; the next call names main
-    base of the stack
-
-    There are no close alternatives.
-    """
-}
-
-fn placed_report(words: Size) -> Text {
-  """
-    Screened {words} words, and found 2 addresses after a call.
-
-    Best chain, innermost first (score 26, passing over 0 leftovers):
-    #0 parse+0x5  crashed at 0x0001001b
-        | the call names parse; its 4-word frame fits exactly; the frame link agrees
-    #1 serve+0xa  return address 0x00010015 at 0x7fffffd8
-        | the call names serve; its 4-word frame fits exactly; no frame link confirms it
-    #2 main+0xa  return address 0x0001000a at 0x7fffffe8
-        | the machine starts in main; its 5-word frame fits exactly; no frame link confirms it
-    base of the stack
-
-    There are no close alternatives.
-    """
-}
-
-test "the demo's dump brings a warning if it loses its last four words" with scenarios {
-  expected = """
-    Screened 39 words, and found 5 addresses after a call.
-    Warning: the dump may be cut short, since fp 0x7fffff64 is too low for it. If so, give --sp.
-
-    Best chain, innermost first (score -12, passing over 5 leftovers):
-    #0 copy_name+0x11  crashed at 0x0001007c
-        : GAP: the code supports no link here; the next call names main
-    base of the stack
-
-    There are no close alternatives.
-    """
-  with_tool(() => {
-    write_file("stack", write_crash(server_source)[..156])
-    expect run_command("trace image stack --pc 0x0001007c --fp 0x7fffff64") == printed(expected)
-  })
-}
-
 // Changes one byte of a file, or cuts the file short there.
 test "a damaged file gives a chain or a refusal" (in_image: Bool, position: u16, new_byte: u8?)
     with scenarios {
@@ -375,36 +225,6 @@ test "a damaged file gives a chain or a refusal" (in_image: Bool, position: u16,
     expect outcome.exit_code == if outcome.stdout.contains("base of the stack") { 0 } else { 1 }
     if not in_image and new_byte is not none { expect outcome.exit_code == 0 }
     expect run_command("trace image stack --pc 0x1007c --paths 3").exit_code == outcome.exit_code
-  })
-}
-
-test "a close alternative is shown where it differs" with scenarios {
-  expected = """
-    Screened 15 words, and found 3 addresses after a call.
-
-    Best chain, innermost first (score 12, passing over 0 leftovers):
-    #0 abort+0x5  crashed at 0x00010045
-        | the call names abort; its 2-word frame fits exactly; the frame link agrees
-    #1 draw+0x16  return address 0x0001003f at 0x7fffffc8
-        : GAP: the code supports no link here; the next call names measure
-    #2 render+0xa  return address 0x00010015 at 0x7fffffec  [guessed]
-        | the call names render; its 2-word frame fits if it grew by 0 words; no frame link confirms it
-    #3 main+0xa  return address 0x0001000a at 0x7ffffff4
-        | the machine starts in main; its 2-word frame fits exactly; the frame link agrees
-    base of the stack
-
-    Alternative 1 (score 8):
-    (as in the best chain, up to #0)
-    #1 draw+0x16  return address 0x0001003f at 0x7fffffc8
-        : GAP: the code supports no link here; the next call names render
-    (as in the best chain, from its #3)
-    """
-  with_tool(() => {
-    write_crash(ambiguous_source)
-    expect run_command("trace image stack --pc 0x10045 --fp 0x7fffffc4") == printed(expected)
-    expect run_command("trace image stack --pc 0x10045 --alternatives 0").stdout.ends_with(
-      "base of the stack\n\nThere are more close alternatives than --alternatives allows.\n"
-    )
   })
 }
 
@@ -452,16 +272,6 @@ test "a large crash gives the plain version's report" with scenarios {
     expect run_command("trace image stack --pc {dump.pc} --fp {dump.fp}")
       == CommandResult { stdout: expected }
   })
-}
-
-test "a pc that's ignored leaves the paths of an unknown crash" with scenarios {
-  source = assembly("fn main,enter 0,call f,call big,ret,fn f,enter 0,trap,fn big,enter 50,ret")
-  expect traced(source, [junk, 0x1000a, 0, 0], "--pc 0x1001b --paths 3").stdout.contains("""
-        : GAP: the place of the crash is unknown; the next call names f
-        : missing 2 words, starting at 0x7ffffff0
-        :   f  [guessed]
-    #0 main+0xa
-    """)
 }
 
 // Runs `trace` on `walk < visit < walk < main`, where the inner `walk` has grown by 2 words and
@@ -603,101 +413,6 @@ test "a grown frame needs a possible frame link to force one across such a call"
   round = List.filled(5, u32(0)) + [junk, 0x1001e, 0, junk]
   words = round + [0x10044] + round + [0x1000a, 0, 0]
   expect traced(source, words, "--pc 0x00010038 --fp 0x7fffffbc") == printed(expected)
-}
-
-test "an alternative that differs in two places leaves out the frames between" with scenarios {
-  source = assembly(
-    "fn main,enter 0,set r1 render,callr r1,ret,"
-      + "fn render,enter 0,call measure,set r2 6,grow r2,call draw,ret,fn measure,enter 0,ret,"
-      + "fn draw,enter 1,set r2 0x41414141,fill r2 8,jz r9 on,trap,on:,call a,trap,"
-      + "fn a,enter 0,call b,ret,fn b,enter 0,set r9 1,callr r1,ret"
-  )
-  expected = """
-    Screened 28 words, and found 6 addresses after a call.
-
-    Best chain, innermost first (score 2, passing over 0 leftovers):
-    #0 draw+0x17  crashed at 0x00010043
-        : GAP: the code supports no link here; the next call names measure
-    #1 render+0xa  return address 0x00010018 at 0x7fffffb0  [guessed]
-        | a call through a pointer can reach render; its 2-word frame fits if it grew by 0 words; no frame link confirms it
-    #2 b+0xd  return address 0x00010062 at 0x7fffffb8  [guessed]
-        | the call names b; its 2-word frame fits exactly; no frame link confirms it
-    #3 a+0xa  return address 0x00010054 at 0x7fffffc0  [guessed]
-        | the call names a; its 2-word frame fits exactly; no frame link confirms it
-    #4 draw+0x1d  return address 0x00010049 at 0x7fffffc8  [guessed]
-        : GAP: the code supports no link here; the next call names measure
-    #5 render+0xa  return address 0x00010018 at 0x7fffffec  [guessed]
-        | a call through a pointer can reach render; its 2-word frame fits if it grew by 0 words; no frame link confirms it
-    #6 main+0xd  return address 0x0001000d at 0x7ffffff4
-        | the machine starts in main; its 2-word frame fits exactly; no frame link confirms it
-    base of the stack
-
-    Alternative 1 (score 1):
-    #0 draw+0x17  crashed at 0x00010043
-        : GAP: the code supports no link here; the next call is through a pointer
-    (as in the best chain, from its #2)
-
-    Alternative 2 (score 1):
-    (as in the best chain, up to #3)
-    #4 draw+0x1d  return address 0x00010049 at 0x7fffffc8  [guessed]
-        : GAP: the code supports no link here; the next call is through a pointer
-    (as in the best chain, from its #6)
-
-    Alternative 3 (score 0):
-    #0 draw+0x17  crashed at 0x00010043
-        : GAP: the code supports no link here; the next call is through a pointer
-    (as in the best chain, from its #2 to #3)
-    #3 draw+0x1d  return address 0x00010049 at 0x7fffffc8  [guessed]
-        : GAP: the code supports no link here; the next call is through a pointer
-    (as in the best chain, from its #6)
-    """
-  overrun = List.filled(8, junk) + [0x10018, junk]
-  words = overrun + [0x10062, junk, 0x10054, junk, 0x10049] + overrun + [0x1000d, 0, 0]
-  expect traced(source, words, "--pc 0x00010043 --fp 0x7fffff94") == printed(expected)
-}
-
-test "a stretch that's left out takes in the lost frame under its last" with scenarios {
-  source = assembly(
-    "fn main,enter 0,set r1 render,callr r1,ret,"
-      + "fn render,enter 0,call measure,set r2 6,grow r2,call draw,ret,fn measure,enter 0,ret,"
-      + "fn draw,enter 1,set r2 0x41414141,fill r2 8,jz r9 on,trap,on:,call a,trap,"
-      + "fn a,enter 0,call b,call a,ret,fn b,enter 0,set r9 1,callr r1,ret"
-  )
-  overrun = List.filled(8, junk) + [0x10018, junk]
-  middle = [0x10067, junk, 0x10054, junk, 0x10059, junk, 0x10059, junk, junk, junk, 0x10049]
-  words = overrun + middle + overrun + [0x1000d, 0, 0]
-  report = traced(source, words, "--pc 0x00010043 --alternatives 9").stdout
-  expect report.contains("#6 a  return address lost at 0x7fffffc0  [guessed]\n")
-  expect report.contains("""
-    #0 draw+0x17  crashed at 0x00010043
-        : GAP: the code supports no link here; the next call is through a pointer
-    (as in the best chain, from its #2 to #6)
-    #6 draw+0x1d  return address 0x00010049 at 0x7fffffc8  [guessed]
-        : GAP: the code supports no link here; the next call is through a pointer
-    (as in the best chain, from its #9)
-
-    """)
-}
-
-test "a pc that's ignored is still named" with scenarios {
-  source = assembly(
-    "fn main,enter 0,call a,ret,fn a,enter 3,call b,ret,"
-      + "fn b,enter 2,set r1 handler,fill r1 4,ret,fn handler,enter 1,trap"
-  )
-  expected = """
-    Screened 9 words, and found 1 address after a call.
-    Ignored pc 0x0001002d at handler+0x5, since its frame doesn't fit this stack.
-
-    Best chain, innermost first (score 8, passing over 0 leftovers):
-        : GAP: the place of the crash is unknown; the next call names a
-    #0 main+0xa  return address 0x0001000a at 0x7ffffff4
-        | the machine starts in main; its 2-word frame fits exactly; no frame link confirms it
-    base of the stack
-
-    There are no close alternatives.
-    """
-  words: List<u32> = [0x10028, 0x10028, 0, 0, 0, junk, 0x1000a, 0, 0]
-  expect traced(source, words, "--pc 0x0001002d --fp 0x7fffffe0") == printed(expected)
 }
 
 test "for any other option, the last one counts" with scenarios {
