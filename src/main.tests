@@ -3,8 +3,10 @@
 import random
 import server/scenarios { CommandResult, run_command, write_file }
 import /bench/workload { Workload }
+import ./crashes { junk }
 import ./inputs
 import ./plain/trace as plain
+import ./samples
 
 pub const server_source: Str = embed "../demo/server.asm"
 pub const ambiguous_source: Str = embed "../demo/ambiguous.asm"
@@ -51,6 +53,12 @@ test "a file that's missing or isn't an image is reported" with scenarios {
   })
 }
 
+test "trace says where an image's call goes wrong" with scenarios {
+  source = samples.assembly("fn main,enter 0,call 0x10010,ret,fn f,enter 0,trap")
+  expect traced(source, [junk, 0x1000a, 0, 0], "")
+    == refused("at 0x00010005: a call has to go to the start of a function")
+}
+
 // Changes one byte of a file, or cuts the file short there.
 test "a damaged file gives a chain or a refusal" (in_image: Bool, position: u16, new_byte: u8?)
     with scenarios {
@@ -84,7 +92,7 @@ test "a large crash gives the plain version's report" with scenarios {
   })
 }
 
-test "for any other option, the last one counts" with scenarios {
+test "if an option other than --hide is repeated, the last one counts" with scenarios {
   (first, last) = each(
     ("--pc 0x10001", "--pc 0x10045"),
     ("--fp 0x7fffffc8", "--fp 0x7fffffc4"),

@@ -2,6 +2,42 @@
 import server/scenarios { CommandResult, run_command, write_file }
 import ../main { refused, server_source, with_tool, write_image }
 
+test "assemble writes the image that MACHINE.md describes" with scenarios {
+  source = """
+    fn main  ; the machine starts here
+      enter 1
+      set r7 done
+    again:
+      jz r0 again
+      call done
+      ret
+
+    fn done
+      enter 0x10
+      trap
+    """
+  main_code: List<u8> = [
+    1, 1, 0, 0, 0, 8, 7, 0x17, 0, 1, 0, 7, 0, 0x0b, 0, 1, 0, 4, 0x17, 0, 1, 0, 3,
+  ]
+  done_code: List<u8> = [1, 0x10, 0, 0, 0, 0]
+  expected = concat([
+    "SSR1",
+    u64(2).le_bytes(),
+    u64(4).le_bytes(),
+    "main",
+    u64(23).le_bytes(),
+    main_code,
+    u64(4).le_bytes(),
+    "done",
+    u64(6).le_bytes(),
+    done_code,
+  ])
+  with_tool(() => {
+    write_file("source", source)
+    expect run_command("assemble source") == CommandResult { stdout: expected.utf8_lossy() }
+  })
+}
+
 test "assemble says where a mistake is" with scenarios {
   with_tool(() => {
     write_file("typo.asm", "fn main\nentre 0")

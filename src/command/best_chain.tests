@@ -29,6 +29,32 @@ test "the demo's lost frame is guessed, and its leftovers are passed over" with 
   })
 }
 
+test "an address in the code that follows no call isn't a frame" with scenarios {
+  source = assembly(
+    "fn main,enter 1,call serve,ret,"
+      + "fn serve,enter 2,set r4 main,real:,set r1 real,store r1 0,call parse,ret,"
+      + "fn parse,enter 1,call copy,ret,fn copy,enter 1,set r2 0x41414141,fill r2 3,ret"
+  )
+  expected = """
+    Screened 13 words, and found 2 addresses after a call.
+
+    Best chain, innermost first (score 18, passing over 0 leftovers):
+    #0 copy+0x11  crashed at 0x00010044
+        ? parse can call copy; its 3-word frame fits exactly
+    #1 parse  return address lost at 0x7fffffd4  [guessed]
+        ? the call names parse; its 3-word frame fits exactly
+    #2 serve+0x1c  return address 0x00010027 at 0x7fffffe0
+        | the call names serve; its 4-word frame fits exactly; no frame link confirms it
+    #3 main+0xa  return address 0x0001000a at 0x7ffffff0
+        | the machine starts in main; its 3-word frame fits exactly; no frame link confirms it
+    base of the stack
+
+    There are no close alternatives.
+    """
+  words: List<u32> = [junk, junk, junk, 0, junk, 0x10027, 0x10016, 0, junk, 0x1000a, 0, 0, 0]
+  expect traced(source, words, "--pc 0x00010044") == printed(expected)
+}
+
 test "two lost return addresses in a row leave a gap" with scenarios {
   expected = """
     Screened 43 words, and found 5 addresses after a call.
@@ -69,6 +95,28 @@ test "a function that overflows in its `enter` isn't said to have a frame" with 
   })
 }
 
+test "a function that overflows in its `enter` can be called by a lost frame" with scenarios {
+  source = assembly(
+    "fn main,enter 0,call load,ret,fn load,enter 2,call huge,ret,fn huge,enter 0x7f7f7f7f,ret"
+  )
+  expected = """
+    Screened 7 words, and found 1 address after a call.
+
+    Best chain, innermost first (score 10, passing over 0 leftovers):
+    #0 huge+0x0  crashed at 0x00010016
+        ? load can call huge; it has no frame yet, so its return address belongs at sp
+    #1 load  return address lost at 0x7fffffe4  [guessed]
+        ? the call names load; its 4-word frame fits exactly
+    #2 main+0xa  return address 0x0001000a at 0x7ffffff4
+        | the machine starts in main; its 2-word frame fits exactly; no frame link confirms it
+    base of the stack
+
+    There are no close alternatives.
+    """
+  words: List<u32> = [junk, 0, 0, junk, 0x1000a, 0, 0]
+  expect traced(source, words, "--pc 0x00010016 --fp 0x7ffffff0") == printed(expected)
+}
+
 test "a recursion is folded, and keeps its mark" with scenarios {
   source = assembly(
     "fn main,enter 0,set r0 11,set r1 f,callr r1,ret,fn f,enter 0,jz r0 x,add r0 0xffffffff,call f,x:,trap"
@@ -97,6 +145,56 @@ test "a recursion is folded, and keeps its mark" with scenarios {
     write_file("stack", bytes)
     expect run_command("trace image stack") == printed(expected)
   })
+}
+
+test "ten identical frames are folded, and nine aren't" with scenarios {
+  source = assembly(
+    "fn main,enter 0,set r1 outer,callr r1,ret,fn outer,enter 0,call outer,call inner,ret,"
+      + "fn inner,enter 1,call inner,trap"
+  )
+  expected = """
+    Screened 56 words, and found 22 addresses after a call.
+
+    Best chain, innermost first (score 173, passing over 0 leftovers):
+        : GAP: the place of the crash is unknown; the next call names inner
+    #0 inner+0xa  return address 0x00010028 at 0x7fffff28  [guessed]
+        | the call names inner; its 3-word frame fits exactly; no frame link confirms it
+    #1 inner+0xa  return address 0x00010028 at 0x7fffff34  [guessed]
+        | the call names inner; its 3-word frame fits exactly; no frame link confirms it
+    #2 inner+0xa  return address 0x00010028 at 0x7fffff40  [guessed]
+        | the call names inner; its 3-word frame fits exactly; no frame link confirms it
+    #3 inner+0xa  return address 0x00010028 at 0x7fffff4c  [guessed]
+        | the call names inner; its 3-word frame fits exactly; no frame link confirms it
+    #4 inner+0xa  return address 0x00010028 at 0x7fffff58  [guessed]
+        | the call names inner; its 3-word frame fits exactly; no frame link confirms it
+    #5 inner+0xa  return address 0x00010028 at 0x7fffff64  [guessed]
+        | the call names inner; its 3-word frame fits exactly; no frame link confirms it
+    #6 inner+0xa  return address 0x00010028 at 0x7fffff70  [guessed]
+        | the call names inner; its 3-word frame fits exactly; no frame link confirms it
+    #7 inner+0xa  return address 0x00010028 at 0x7fffff7c  [guessed]
+        | the call names inner; its 3-word frame fits exactly; no frame link confirms it
+    #8 inner+0xa  return address 0x00010028 at 0x7fffff88  [guessed]
+        | the call names inner; its 3-word frame fits exactly; no frame link confirms it
+    #9 outer+0xf  return address 0x0001001d at 0x7fffff94  [guessed]
+        | the call names outer; its 2-word frame fits exactly; no frame link confirms it
+    #10 outer+0xa  return address 0x00010018 at 0x7fffff9c  [guessed]
+        | the call names outer; its 2-word frame fits exactly; no frame link confirms it
+    #11 to #18 repeat #10, with the same evidence  [guessed]
+    #19 outer+0xa  return address 0x00010018 at 0x7fffffe4  [guessed]
+        | the call names outer; its 2-word frame fits exactly; no frame link confirms it
+    #20 outer+0xa  return address 0x00010018 at 0x7fffffec  [guessed]
+        | a call through a pointer can reach outer; its 2-word frame fits exactly; no frame link confirms it
+    #21 main+0xd  return address 0x0001000d at 0x7ffffff4
+        | the machine starts in main; its 2-word frame fits exactly; no frame link confirms it
+    base of the stack
+
+    There are no close alternatives.
+    """
+  words = [0, junk, 0x10028].repeat(9)
+    + [0, junk, 0x1001d]
+    + [junk, 0x10018].repeat(11)
+    + [junk, 0x1000d, 0, 0]
+  expect traced(source, words, "") == printed(expected)
 }
 
 // Runs `trace` on `walk < visit < walk < main`, where the inner `walk` has grown by 2 words and

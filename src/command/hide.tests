@@ -279,3 +279,33 @@ test "a gap under a hidden frame is shown with its paths, in an alternative too"
     expect run_command("trace image stack {options}") == printed(expected)
   })
 }
+
+test "a gap under a hidden frame is shown when the frame links are lost too" with scenarios {
+  expected = """
+    Screened 15 words, and found 3 addresses after a call.
+
+    Best chain, innermost first (score 10, passing over 0 leftovers):
+    #0 to #1 hidden
+        : GAP: the code supports no link here; the next call names measure
+        : missing 6 words, starting at 0x7fffffd8
+        :   no path fits, so a frame beside this gap may be a leftover
+    #2 hidden  [guessed]
+    #3 main+0xa  return address 0x0001000a at 0x7ffffff4
+        | the machine starts in main; its 2-word frame fits exactly; no frame link confirms it
+    base of the stack
+
+    Alternative 1 (score 6):
+    (as in the best chain, up to #0)
+    #1 hidden
+        : GAP: the code supports no link here; the next call names render
+        : missing 8 words, starting at 0x7fffffd8
+        :   render, if a frame grew  [guessed]
+    (as in the best chain, from its #3)
+    """
+  words = [junk, 0x1003f] + List.filled(8, junk) + [0x10015, junk, 0x1000a, 0, 0]
+  expect traced(
+    ambiguous_source,
+    words,
+    "--pc 0x00010045 --fp 0x7fffffc4 --paths 2 --hide abort,draw,render",
+  ) == printed(expected)
+}

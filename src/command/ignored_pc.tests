@@ -1,7 +1,7 @@
 // What `trace` does with a --pc that can't be right.
 import server/scenarios { run_command }
 import ../crashes { junk }
-import ../main { printed, traced, with_tool, write_crash }
+import ../main { ambiguous_source, printed, traced, with_tool, write_crash }
 import ../samples { assembly }
 
 test "a pc that can't be right is ignored, with the reason" with scenarios {
@@ -48,6 +48,26 @@ test "a pc that's ignored is still named" with scenarios {
     """
   words: List<u32> = [0x10028, 0x10028, 0, 0, 0, junk, 0x1000a, 0, 0]
   expect traced(source, words, "--pc 0x0001002d --fp 0x7fffffe0") == printed(expected)
+}
+
+test "a pc inside an instruction is ignored, and the crash's caller passes for a leftover"
+    with scenarios {
+  expected = """
+    Screened 15 words, and found 3 addresses after a call.
+    Ignored pc 0x00010044, since no instruction starts there.
+
+    Best chain, innermost first (score 12, passing over 1 leftover):
+        : GAP: the place of the crash is unknown; the next call names measure
+    #0 render+0xa  return address 0x00010015 at 0x7fffffec  [guessed]
+        | the call names render; its 2-word frame fits if it grew by 0 words; no frame link confirms it
+    #1 main+0xa  return address 0x0001000a at 0x7ffffff4
+        | the machine starts in main; its 2-word frame fits exactly; no frame link confirms it
+    base of the stack
+
+    There are more close alternatives than --alternatives allows.
+    """
+  words = [junk, 0x1003f] + List.filled(8, junk) + [0x10015, junk, 0x1000a, 0, 0]
+  expect traced(ambiguous_source, words, "--pc 0x00010044 --alternatives 0") == printed(expected)
 }
 
 test "a pc that's ignored leaves the paths of an unknown crash" with scenarios {

@@ -114,6 +114,29 @@ test "a call to a computed address leaves a gap of no words" with scenarios {
     """)
 }
 
+test "a gap with no frame missing is still said to have no path" with scenarios {
+  source = assembly(
+    "fn main,enter 1,set r1 first,add r1 6,callr r1,ret,fn first,enter 0,ret,"
+      + "fn second,enter 2,trap"
+  )
+  expected = """
+    Screened 7 words, and found 1 address after a call.
+
+    Best chain, innermost first (score -4, passing over 0 leftovers):
+    #0 second+0x5  crashed at 0x0001001f
+        : GAP: the code supports no link here; the next call is through a pointer
+        : missing 0 words, starting at 0x7ffffff4
+        :   no path fits, so a frame beside this gap may be a leftover
+    #1 main+0x13  return address 0x00010013 at 0x7ffffff0
+        | the machine starts in main; its 3-word frame fits exactly; no frame link confirms it
+    base of the stack
+
+    There are no close alternatives.
+    """
+  words: List<u32> = [0, 0, junk, 0x10013, 0, 0, 0]
+  expect traced(source, words, "--pc 0x0001001f --fp 0x7fffffec --paths 3") == printed(expected)
+}
+
 test "without pc, a path starts with the function that crashed" with scenarios {
   source = assembly(
     "fn main,enter 1,set r1 list,set r2 atom,callr r1,ret,fn list,enter 0,call item,ret,"
