@@ -1,9 +1,12 @@
-// Turns what the plain version takes into what the command's own modules take.
+// Turns what the plain version takes into what the command's own modules take, and runs the
+// first stages on that.
+import ./chain { Frame }
 import ./code_map { CodeMap }
 import ./emulator { Dump }
 import ./image { Routine }
 import ./plain/stack as plain
 import ./program { Program }
+import ./recovery
 import ./screen { Candidate }
 import ./source { Source }
 import ./stack { Stack }
@@ -21,6 +24,19 @@ pub fn Inputs.new(program: Program, whole: plain.Stack) -> Inputs {
 
 pub fn Inputs.candidates(self) -> List<Candidate> {
   screen.screen(@map, @stack, @dump, 0, @stack.screened_words())
+}
+
+// A chain with all of its frames.
+pub data Listed { frames: List<Frame>, score: Int }
+pub data Recovered { candidate_count: Size, chains: List<Listed> }
+
+pub fn Inputs.recovered(self, max_alternatives: u8 = 3) -> Recovered {
+  found = recovery.recover(@map, @stack, @dump, max_alternatives)
+  chains = found.chains.map(each => {
+    Listed { frames: each.frames(@map, @stack, 0, each.frame_count), score: each.score }
+  })
+
+  Recovered { candidate_count: found.candidate_count, chains }
 }
 
 pub fn map_of(program: Program) -> CodeMap { CodeMap.read(image_of(program)) }

@@ -83,7 +83,7 @@ test "a large crash gives the plain version's report" with scenarios {
   var rng = random.new(1)
   made = Workload(edit rng, 1100)
   dump = made.dump(edit rng, :varied, 100_000, junk_spacing: 20_000)
-  expected = plain.report_text(program.load(made.routines), inputs.stack_of(dump), 3)
+  expected = plain.report_text(program.load(made.routines), inputs.stack_of(dump))
   with_tool(() => {
     write_file("image", image.encode(made.routines))
     write_file("stack", dump.bytes)

@@ -3,22 +3,8 @@ import ./assembler
 import ./chain { Frame }
 import ./crashes { Filler, junk }
 import ./emulator
-import ./inputs { Inputs }
-import ./plain/stack as plain
-import ./program { Program }
-
-data Listed { frames: List<Frame>, score: Int }
-data Recovered { candidate_count: Size, chains: List<Listed> }
-
-fn recovered(loaded: Program, whole: plain.Stack, max_alternatives: u8) -> Recovered {
-  Inputs { map, stack, dump } = Inputs(loaded, whole)
-  found = recover(map, stack, dump, max_alternatives)
-  chains = found.chains.map(each => {
-    Listed { frames: each.frames(map, stack, 0, each.frame_count), score: each.score }
-  })
-
-  Recovered { candidate_count: found.candidate_count, chains }
-}
+import ./inputs { Inputs, Listed }
+import ./program
 
 fn slots_of(found: Listed, keep: fn(Frame) -> Bool) -> List<Size> {
   var slots = List<Size>()
@@ -32,7 +18,7 @@ fn slots_of(found: Listed, keep: fn(Frame) -> Bool) -> List<Size> {
 test "an undamaged stack gives the true chain, with no guess" (seed: u32) {
   var rng = random.new(seed)
   crash = crashes.generate(edit rng, crashes.large)
-  best = recovered(crash.program, crash.stack, 3).chains[0]
+  best = Inputs(crash.program, crash.stack).recovered().chains[0]
   expect slots_of(best, frame => not frame.is_guessed) == crash.live_slots
   expect best.frames.size == crash.live_slots.size + 1
   expect best.frames.all(frame => frame.link is :supported(evidence) and evidence.has_frame_link)
@@ -44,7 +30,7 @@ test "an undamaged stack with computed calls gives the true chain, and only need
   var rng = random.new(seed)
   whole = crashes.generate(edit rng, crashes.computing)
   for crash in [whole, whole.at_enter()] {
-    chains = recovered(crash.program, crash.stack, 3).chains
+    chains = Inputs(crash.program, crash.stack).recovered().chains
     expect chains.size == 1 and chains[0].frames.size == crash.live_slots.size + 1
     expect slots_of(chains[0], _ => true) == crash.live_slots
     for frame in chains[0].frames {
@@ -59,7 +45,7 @@ test "a frame with no mark was really live, whatever junk is written" (seed: u32
   var rng = random.new(seed)
   crash = crashes.generate(edit rng, crashes.large)
   for _ in 0..10 {
-    found = recovered(crash.program, crash.damaged(edit rng, :junk), 3)
+    found = Inputs(crash.program, crash.damaged(edit rng, :junk)).recovered()
     for shown in found.chains {
       unmarked = slots_of(shown, frame => not frame.is_guessed)
       expect unmarked.all(slot => crash.live_slots.has(slot))
@@ -77,7 +63,7 @@ test "a live frame whose frame link survives has no supported link but the true 
 
   for _ in 0..10 {
     dump = crash.damaged(edit rng, :junk)
-    for frame in recovered(crash.program, dump, 3).chains.flat_map(shown => shown.frames) {
+    for frame in Inputs(crash.program, dump).recovered().chains.flat_map(shown => shown.frames) {
       (own, has_link) = match frame.source {
         :crash(_) => (-1, dump.fp is not none)
         :word(slot, _) => (Int(slot), crash.live_slots.has(slot) and dump.word(slot - 1) != junk)
@@ -94,7 +80,7 @@ test "the true pc is never ignored, however the program makes its calls" (seed: 
   crash = crashes.generate(edit rng, crashes.computing)
   damaged = crash.damaged(edit rng, :junk)
   for dump in [crash.stack, damaged, crashes.cut_short(damaged, edit rng)] {
-    for shown in recovered(crash.program, dump, 3).chains {
+    for shown in Inputs(crash.program, dump).recovered().chains {
       if dump.pc is some(pc) { expect shown.frames.first()?.source == :crash(pc) }
       expect slots_of(shown, frame => not frame.is_guessed).all(slot => crash.live_slots.has(slot))
     }
@@ -106,7 +92,7 @@ test "there's always a chain, and the alternatives follow in order" (seed: u32, 
   crash = crashes.generate(edit rng, crashes.large)
   var dump = crash.damaged(edit rng, filler)
   if rng.chance(0.5) { dump.pc = rng.choice(crash.program.calls)?.return_address }
-  found = recovered(crash.program, dump, 3)
+  found = Inputs(crash.program, dump).recovered()
   scores = found.chains.map(each => each.score)
   expect scores == found.chains.map(each => each.frames.sum(frame => frame.link.score()))
   expect scores.reversed().is_sorted() and scores.size <= 4
@@ -119,7 +105,7 @@ test "nearly all surviving frames are found, and few leftovers are" {
     var rng = random.new(seed)
     crash = crashes.generate(edit rng, crashes.large)
     dump = crash.damaged(edit rng, :junk)
-    found = recovered(crash.program, dump, 0)
+    found = Inputs(crash.program, dump).recovered(max_alternatives: 0)
     slots = slots_of(found.chains[0], _ => true)
     surviving += crash.surviving_slots(dump).size
     proposed += slots.size
@@ -137,7 +123,7 @@ test "a crash in `enter` has no frame of its own yet" {
   source = "fn main\nenter 3\ncall huge\nret\nfn huge\nenter 0xffffffff\nret"
   loaded = program.load(assembler.assemble(source))
   :crashed(:overflow, dump) = emulator.run(loaded, 9) else panic("it overflows")
-  best = recovered(loaded, inputs.stack_of(dump), 3).chains[0]
+  best = Inputs(loaded, inputs.stack_of(dump)).recovered().chains[0]
   expect best.frames.map(frame => frame.function) == [1, 0]
   expect best.frames.all(frame => frame.link is :supported(_))
 }

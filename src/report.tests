@@ -8,10 +8,11 @@ import ./plain/stack as plain_stack
 import ./plain/trace as plain
 import ./program { Callee, Program }
 
+// The blocks and pages are small, so that a small crash has several of each.
 fn report_text(
   loaded: Program,
   dump: plain_stack.Stack,
-  max_alternatives: u8,
+  max_alternatives: u8 = 3,
   block_words: Size = 40,
   page_frames: Size = 7,
   max_paths: u8 = 0,
@@ -48,7 +49,7 @@ test "what's printed keeps the rules" (seed: u32, filler: Filler) {
   crash = crashes.generate(edit rng, crashes.large)
   dump = crash.damaged(edit rng, filler)
   var last_slot = -1
-  for line in report_text(crash.program, dump, 3).lines() {
+  for line in report_text(crash.program, dump).lines() {
     if line.is_empty() { last_slot = -1 }
     if line.contains("lost") { expect line.ends_with("[guessed]") }
 
@@ -67,18 +68,16 @@ test "an alternative shows each frame that the best chain lacks" (seed: u32) {
   var rng = random.new(seed)
   crash = crashes.generate(edit rng, crashes.large)
   dump = crash.damaged(edit rng, :forged_addresses)
-  Inputs { map, stack, dump: words } = Inputs(crash.program, dump)
-  found = recovery.recover(map, stack, words, 3)
-  sections = report_text(crash.program, dump, 3).split_text("\nAlternative ")
-  best = found.chains[0].frames(map, stack, 0, found.chains[0].frame_count)
-  for number in 1..found.chains.size {
+  chains = Inputs(crash.program, dump).recovered().chains
+  sections = report_text(crash.program, dump).split_text("\nAlternative ")
+  best = chains[0].frames
+  for number in 1..chains.size {
     shown = sections[number].lines().filter_map(line => addresses_in(line))
-    other = found.chains[number]
-    for frame in other.frames(map, stack, 0, other.frame_count) {
+    for frame in chains[number].frames {
       if best.any(each => each.source == frame.source and each.link == frame.link) { continue }
       expect match frame.source {
         :crash(pc) => sections[number].contains("crashed at {address_text(pc)}")
-        :word(slot, address) => shown.has((address, u32(stack.address_of(slot))))
+        :word(slot, address) => shown.has((address, u32(dump.address_of(slot))))
       }
     }
   }
@@ -87,7 +86,7 @@ test "an alternative shows each frame that the best chain lacks" (seed: u32) {
 fn check_against_plain(loaded: Program, dump: plain_stack.Stack, edit rng: Rng) {
   max_alternatives = u8(rng.below(6))
   block_words = 1 + rng.below(2 * dump.word_count())
-  expect report_text(loaded, dump, max_alternatives, block_words, 1 + rng.below(30))
+  expect report_text(loaded, dump, max_alternatives, block_words, page_frames: 1 + rng.below(30))
     == plain.report_text(loaded, dump, max_alternatives)
 }
 
@@ -167,7 +166,8 @@ fn space_evenly(edit rows: [Row]) {
 }
 
 // The marks here come from rule 4 and the links, and not from the frames' own marks.
-fn rows_of(frames: [Frame], map: CodeMap, stack: Stack) -> List<Row> {
+fn rows_of(frames: [Frame], given: Inputs) -> List<Row> {
+  Inputs { map, stack, .. } = given
   var rows = List<Row>()
   for index, frame in frames {
     is_forced = (frames[0].source is :crash(_)
@@ -208,14 +208,14 @@ test "the printed text reads back as every whole chain, with the marks that rule
     }
 
     damaged = crash.damaged(edit rng, if rng.chance(0.5) { :junk } else { :forged_addresses })
-    text = report_text(crash.program, damaged, 3, 1 + rng.below(200), 1 + rng.below(30))
+    (block_words, page_frames) = (1 + rng.below(200), 1 + rng.below(30))
+    text = report_text(crash.program, damaged, block_words: block_words, page_frames: page_frames)
     sections = text.split_text("\nAlternative ")
     best = read_rows(sections[0], [])
 
-    Inputs { map, stack, dump } = Inputs(crash.program, damaged)
-    chains = recovery.recover(map, stack, dump, 3).chains
+    given = Inputs(crash.program, damaged)
     expect sections.map(section => read_rows(section, best))
-      == chains.map(each => rows_of(each.frames(map, stack, 0, each.frame_count), map, stack))
+      == given.recovered().chains.map(each => rows_of(each.frames, given))
     seen.add(text)
   }
 
@@ -230,16 +230,16 @@ test "an alternative prints just the frames that differ, and the best chain fill
   for seed in 0..1000 {
     var rng = random.new(seed)
     Crash { program: loaded, stack: whole, .. } = crashes.tangled(edit rng)
-    text = report_text(loaded, whole, 20, 1 + rng.below(80), 1 + rng.below(30))
+    (max_alternatives, block_words, page_frames) = (u8(20), 1 + rng.below(80), 1 + rng.below(30))
+    text = report_text(loaded, whole, max_alternatives, block_words, page_frames)
     sections = text.split_text("\nAlternative ")
     best_rows = read_rows(sections[0], [])
 
-    Inputs { map, stack, dump } = Inputs(loaded, whole)
-    chains = recovery.recover(map, stack, dump, 20).chains
-      .map(each => each.frames(map, stack, 0, each.frame_count))
+    given = Inputs(loaded, whole)
+    chains = given.recovered(max_alternatives).chains.map(each => each.frames)
     for number in 1..chains.size {
       (section, frames) = (sections[number], chains[number])
-      expect read_rows(section, best_rows) == rows_of(frames, map, stack)
+      expect read_rows(section, best_rows) == rows_of(frames, given)
 
       // A frame has its link, its mark and the slot of the next one.
       var differing = List<Int>(), row = 0
@@ -314,7 +314,7 @@ test "the evidence that's printed is true of the code and the dump" (seed: u32, 
   for crash in [whole, whole.at_enter()] {
     damaged = crash.damaged(edit rng, filler)
     for dump in [crash.stack, damaged, crashes.cut_short(damaged, edit rng)] {
-      text = report_text(crash.program, dump, 0)
+      text = report_text(crash.program, dump, max_alternatives: 0)
       lines = text.lines()
       for index, line in lines {
         if line.starts_with("    |") or line.starts_with("    ?") {
@@ -335,7 +335,7 @@ test "the report names the place of any pc that's at an instruction, fit or not"
     for offset in [0, 1, 5, rng.below(function.code.size)] {
       pc = u32(function.start + offset)
       dump.pc = pc
-      text = report_text(crash.program, dump, 0)
+      text = report_text(crash.program, dump, max_alternatives: 0)
       line = text.lines().first_where(each => each.contains(address_text(pc)))
       place = " {function.name}+0x{offset.hex(1)}"
       expect (line else panic("pc is shown")).contains(place)
@@ -352,7 +352,7 @@ fn first_words(whole: plain_stack.Stack, count: Size, sp: u32? = none) -> plain_
 }
 
 fn has_warning(loaded: Program, dump: plain_stack.Stack) -> Bool {
-  report_text(loaded, dump, 0).contains("Warning")
+  report_text(loaded, dump, max_alternatives: 0).contains("Warning")
 }
 
 test "a whole, undamaged stack brings no warning, whichever true registers I give" (seed: u32) {
@@ -397,12 +397,12 @@ test "the warning is the plain version's, and changes nothing else in the report
     for limit in [0x7f00_0000, dump.sp, dump.sp + 4 * (function.frame_words - 2), 0x8000_0000] {
       for fp in [limit - 1, limit] {
         dump.fp = u32(fp)
-        text = report_text(crash.program, dump, 3)
-        expect text == plain.report_text(crash.program, dump, 3)
+        text = report_text(crash.program, dump)
+        expect text == plain.report_text(crash.program, dump)
 
         var lines = text.lines()
         if lines[1].starts_with("Warning: ") { lines.remove(1) }
-        placed = report_text(crash.program, first_words(dump, count, u32(dump.sp)), 3)
+        placed = report_text(crash.program, first_words(dump, count, u32(dump.sp)))
         expect lines == placed.lines() and not placed.contains("Warning")
       }
     }
@@ -419,11 +419,11 @@ test "the lines that --paths adds are the plain version's, and it changes no oth
   whole = crashes.generate(edit rng, crashes.computing)
   for crash in [whole, whole.at_enter()] {
     damaged = crash.damaged(edit rng, filler)
-    max_paths = u8(1 + rng.below(4))
-    text = report_text(crash.program, damaged, 3, 40, 1 + rng.below(30), max_paths)
-    expect text == plain.report_text(crash.program, damaged, 3, max_paths)
+    (max_paths, page_frames) = (u8(1 + rng.below(4)), 1 + rng.below(30))
+    text = report_text(crash.program, damaged, page_frames: page_frames, max_paths: max_paths)
+    expect text == plain.report_text(crash.program, damaged, max_paths: max_paths)
     expect text.lines().filter(line => not is_added_by_paths(line))
-      == report_text(crash.program, damaged, 3).lines()
+      == report_text(crash.program, damaged).lines()
   }
 }
 
@@ -455,7 +455,7 @@ test "between live frames, the true path is shown or I'm told that there are mor
     crash = crashes.generate(edit rng, crashes.large)
     damaged = crash.damaged(edit rng, :junk)
     dump = if seed % 4 == 0 { crashes.cut_short(damaged, edit rng) } else { damaged }
-    text = report_text(crash.program, dump, 0, max_paths: 255)
+    text = report_text(crash.program, dump, max_alternatives: 0, max_paths: 255)
     lines = text.lines()
     for index, line in lines {
       if not line.contains("GAP") { continue }
@@ -475,6 +475,18 @@ test "between live frames, the true path is shown or I'm told that there are mor
   expect exact >= 50 and grown >= 20
 }
 
+// Expects a report with many alternatives to search just its first 20 gaps, and returns it.
+fn check_searched_gaps(loaded: Program, dump: plain_stack.Stack, edit rng: Rng) -> ignorable Text {
+  page_frames = 1 + rng.below(30)
+  text = report_text(loaded, dump, max_alternatives: 20, page_frames: page_frames, max_paths: 2)
+  expect text == plain.report_text(loaded, dump, max_alternatives: 20, max_paths: 2)
+  for number, after_gap in text.split_text("GAP")[1..] {
+    expect after_gap.contains("not searched") == (number >= 20)
+  }
+
+  text
+}
+
 test "the first 20 gaps are counted through the best chain and its alternatives" {
   set_time_limit(120s)
   var past_limit = 0
@@ -486,13 +498,7 @@ test "the first 20 gaps are counted through the best chain and its alternatives"
       bytes[4 * rng.below(bytes.size / 4)..].first_items(24).fill('A')
     }
 
-    dump = plain_stack.Stack(bytes)
-    text = report_text(crash.program, dump, 20, 40, 1 + rng.below(30), 2)
-    expect text == plain.report_text(crash.program, dump, 20, 2)
-    for number, after_gap in text.split_text("GAP")[1..] {
-      expect after_gap.contains("not searched") == (number >= 20)
-    }
-
+    text = check_searched_gaps(crash.program, plain_stack.Stack(bytes), edit rng)
     if text.cut_text("Alternative").0.count("GAP") < 20 < text.count("GAP") { past_limit += 1 }
   }
 
@@ -502,11 +508,7 @@ test "the first 20 gaps are counted through the best chain and its alternatives"
 test "a gap that an alternative leaves out isn't one of the 20" (seed: u32) {
   var rng = random.new(seed)
   crash = crashes.tangled(edit rng)
-  text = report_text(crash.program, crash.stack, 20, 40, 1 + rng.below(30), 2)
-  expect text == plain.report_text(crash.program, crash.stack, 20, 2)
-  for number, after_gap in text.split_text("GAP")[1..] {
-    expect after_gap.contains("not searched") == (number >= 20)
-  }
+  check_searched_gaps(crash.program, crash.stack, edit rng)
 }
 
 // A report with and without hiding. It may have folds, lost frames, gaps, paths and alternatives.
@@ -534,8 +536,14 @@ fn random_hiding(seed: Int, is_tangled: Bool) -> Hiding {
   (max_paths, page_frames) = (u8(rng.below(3)), 1 + rng.below(30))
   Hiding {
     names,
-    whole: report_text(crash.program, dump, 3, max_paths: max_paths),
-    shortened: report_text(crash.program, dump, 3, 40, page_frames, max_paths, hidden),
+    whole: report_text(crash.program, dump, max_paths: max_paths),
+    shortened: report_text(
+      crash.program,
+      dump,
+      page_frames: page_frames,
+      max_paths: max_paths,
+      hidden: hidden,
+    ),
   }
 }
 

@@ -8,7 +8,7 @@ import ./report { Report }
 pub fn report_text(
   program: Program,
   stack: Stack,
-  max_alternatives: u8,
+  max_alternatives: u8 = 3,
   max_paths: u8 = 0,
 ) -> Text {
   var text = ""
