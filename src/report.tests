@@ -7,6 +7,7 @@ import ./plain/hide as plain_hide
 import ./plain/stack as plain_stack
 import ./plain/trace as plain
 import ./program { Callee, Program }
+import ./read_back { FrameLine, SharedLine, frame_line, frame_lines, shared_line }
 
 // The blocks and pages are small, so that a small crash has several of each.
 fn report_text(
@@ -22,12 +23,6 @@ fn report_text(
   found = recovery.recover(map, stack, words, max_alternatives, block_words)
   report = Report(map, stack, found, max_paths, hidden, page_frames)
   report.pages.flat_map(page => report.text_of(page)).into_text() else panic("reports are ASCII")
-}
-
-// Reads a printed frame's return address, and the address of the word that's said to hold it.
-fn addresses_in(line: Str) -> (u32, u32)? {
-  [_, _, "return", "address", value, "at", place, ..] = line.words().list() else return none
-  (try machine.parse_word(value), try machine.parse_word(place))
 }
 
 // Walks the code by the sizes in MACHINE.md, without the decoder or the loader's list of calls.
@@ -53,7 +48,7 @@ test "what's printed keeps the rules" (seed: u32, filler: Filler) {
     if line.is_empty() { last_slot = -1 }
     if line.contains("lost") { expect line.ends_with("[guessed]") }
 
-    (address, place) = addresses_in(line) else continue
+    some(:word(address, place)) = frame_line(line)?.kind else continue
     slot = (place - dump.sp) / 4
     expect slot > last_slot and dump.word(slot) == address and follows_call(crash.program, address)
     if filler is :junk {
@@ -72,12 +67,12 @@ test "an alternative shows each frame that the best chain lacks" (seed: u32) {
   sections = report_text(crash.program, dump).split_text("\nAlternative ")
   best = chains[0].frames
   for number in 1..chains.size {
-    shown = sections[number].lines().filter_map(line => addresses_in(line))
+    shown = frame_lines(sections[number]).map(line => line.kind)
     for frame in chains[number].frames {
       if best.any(each => each.source == frame.source and each.link == frame.link) { continue }
       expect match frame.source {
-        :crash(pc) => sections[number].contains("crashed at {address_text(pc)}")
-        :word(slot, address) => shown.has((address, u32(dump.address_of(slot))))
+        :crash(pc) => shown.has(:crash(pc))
+        :word(slot, address) => shown.has(:word(address, u32(dump.address_of(slot))))
       }
     }
   }
@@ -124,34 +119,34 @@ test "a tangle of frame links gives the plain version's report" (seed: u32) {
 // A frame as a reader sees it. A lost one has no address, and the crash has no place.
 data Row { address: u32?, place: Int?, is_guessed: Bool, link: Text = "" }
 
+fn Row.of(kind: read_back.Kind, is_guessed: Bool) -> Row {
+  match kind {
+    :crash(pc) => Row { address: pc, place: none, is_guessed }
+    :word(address, place) => Row { address, place: Int(place), is_guessed }
+    :lost(place) => Row { address: none, place: Int(place), is_guessed }
+    :fold(_) | :hidden => panic("a row is one frame that's printed")
+  }
+}
+
 // Reads a printed chain, and puts back what's folded or said to be as in the best chain.
 fn read_rows(section: Str, best: [Row]) -> List<Row> {
   var rows = List<Row>(), folded: Size = 0
   for line in section.lines() {
-    (words, is_guessed) = (line.words().list(), line.ends_with("[guessed]"))
-    numbers = words.filter_map(
-      word => (try word.strip_prefix("#")).trim_suffix(",").trim_suffix(")").to_int()
-    )
-    addresses =
-      words.filter(word => word.starts_with("0x")).filter_map(word => machine.parse_word(word))
-    if line.contains("best chain, up to") {
-      rows.extend(best[..=numbers[0]])
-    } else if line.contains("best chain, from its") {
-      rows.extend(best[numbers[0]..=(numbers.get(1) else best.size - 1)])
-    } else if line.contains(" repeat #") {
-      expect numbers[0] == rows.size and numbers[2] == rows.size - 1
-      folded = numbers[1] - numbers[2]
-      rows.grow_by(folded, Row { ..rows[numbers[2]], is_guessed })
-    } else if line.starts_with("#") {
-      expect numbers == [rows.size]
-      var row = Row { address: addresses[0], place: Int(addresses[addresses.size - 1]), is_guessed }
-      if line.contains("lost at") { row.address = none }
-      if line.contains("crashed at") { row.place = none }
-      rows.push(row)
-      if folded > 0 { space_evenly(edit rows.last_items(folded + 2)) }
-      folded = 0
+    if shared_line(line) is some(SharedLine { first, last }) {
+      rows.extend(best[(first else 0)..=(last else best.size - 1)])
+    } else if frame_line(line) is some(FrameLine { first, last, kind, is_guessed, .. }) {
+      expect first == rows.size
+      if kind is :fold(repeated) {
+        expect repeated == rows.size - 1
+        folded = last - repeated
+        rows.grow_by(folded, Row { ..rows[repeated], is_guessed })
+      } else {
+        rows.push(Row.of(kind, is_guessed))
+        if folded > 0 { space_evenly(edit rows.last_items(folded + 2)) }
+        folded = 0
+      }
     } else if line.starts_with("    ") and edit rows.last() is some(row) {
-      row.link = words[0]
+      row.link = line.words().list()[0]
     }
   }
 
@@ -253,8 +248,7 @@ test "an alternative prints just the frames that differ, and the best chain fill
     }
 
     for line in text.lines() {
-      range = line.strip_prefix("(as in the best chain, from its #") else continue
-      [first, last] = range.trim_suffix(")").split_text(" to #") else continue
+      some(SharedLine { first: some(first), last: some(last) }) = shared_line(line) else continue
       if first == last { single += 1 } else { longer += 1 }
     }
   }
@@ -265,21 +259,23 @@ test "an alternative prints just the frames that differ, and the best chain fill
 // Where a printed frame starts: just above its return address, or at sp for the crash.
 fn first_slot_of(line: Str, dump: plain_stack.Stack) -> Int {
   if line == "base of the stack" { return (0x8000_0000 - dump.sp) / 4 }
-  if line.contains("crashed at") { return 0 }
-  place = machine.parse_word(line.words().list()[6]) else panic("it says where its word is")
-  (place - dump.sp) / 4 + 1
+  match frame_line(line)?.kind {
+    some(:crash(_)) => 0
+    some(:word(_, place) | :lost(place)) => (place - dump.sp) / 4 + 1
+    else => panic("it says where its word is")
+  }
 }
 
 // What the call that a printed frame returns from goes to.
 fn callee_of(line: Str, loaded: Program) -> Callee? {
   if line == "base of the stack" { return :named(0) }
-  (address, _) = try addresses_in(line)
+  some(:word(address, _)) = frame_line(line)?.kind else return none
   loaded.calls.first_where(call => call.return_address == address)?.callee
 }
 
 // Holds a printed link to the code, the dump and the frames that are printed on either side of it.
 fn check_evidence(loaded: Program, dump: plain_stack.Stack, below: Str, link: Str, above: Str) {
-  name = below.words().list()[1].cut('+').0
+  name = frame_line(below)?.function else panic("a link is under a frame")
   number = loaded.functions.find_where(each => each.name == name) else panic("it's a function")
   function = loaded.functions[number]
   (first, end) = (first_slot_of(below, dump), first_slot_of(above, dump))
@@ -430,7 +426,7 @@ test "the lines that --paths adds are the plain version's, and it changes no oth
 // The functions whose frames really lay between two printed lines, or none if either is a leftover.
 fn true_path(crash: Crash, below: Str, above: Str) -> List<Str>? {
   Crash { program: loaded, stack: whole, live_slots } = crash
-  is_crash_known = below.starts_with("#")
+  is_crash_known = frame_line(below) is not none
   inner = if is_crash_known { first_slot_of(below, whole) - 1 } else { -2 }
   outer = first_slot_of(above, whole) - 1
   if inner >= 0 and not live_slots.has(inner) { return none }
@@ -569,19 +565,11 @@ test "hiding gives the plain version's report, wherever the pages end" {
   }
 }
 
-// The numbers of the frames that a line stands for.
-fn numbers_in(line: Str) -> List<Int> {
-  words = line.words().list()
-  ends = if words[1] == "to" { [words[0], words[2]] } else { [words[0], words[0]] }
-  numbers = ends.map(word => word[1..].to_int() else panic("it's a number"))
-  List.filled_by(numbers[1] + 1 - numbers[0], k => numbers[0] + k)
-}
-
 // Each frame's number, with whether the line that stands for it is marked.
 fn marks_in(report: Str) -> List<(Int, Bool)> {
-  report.lines()
-    .filter(line => line.starts_with("#"))
-    .flat_map(line => numbers_in(line).map(number => (number, line.ends_with("[guessed]"))))
+  frame_lines(report).flat_map(line => {
+    List.filled_by(line.last + 1 - line.first, k => (line.first + k, line.is_guessed))
+  })
 }
 
 // The lines that belong to no frame: the counts, the scores, the gaps and their paths.
@@ -599,8 +587,8 @@ test "hiding loses no number, mark or gap, and changes no other frame" (seed: u3
 
   lines = whole.lines()
   for index, line in lines {
-    if not line.starts_with("#") or line.contains(" repeat #") { continue }
-    if names.any(name => name == line.words().list()[1].cut('+').0) {
+    function = frame_line(line)?.function else continue
+    if names.has(function) {
       expect not shortened.contains(line)
     } else {
       expect shortened.contains("{line}\n{lines[index + 1]}\n")
