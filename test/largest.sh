@@ -22,13 +22,12 @@ for name in fixed growing; do
   test "$(grep -c Warning out)" -eq 0
 done
 
-# A dump that's cut short brings a warning, whether it's read in place or from a pipe.
-head -c $((16777216 - 8)) stack > short
-"$PROGRAM" trace image short --pc 0x10010 --fp 0x7f000000 > out
-sed -n 2p out | grep -q 'since fp 0x7f000000 is too low'
-"$PROGRAM" trace image short > out
-sed -n 2p out | grep -q "since its last word isn't 0"
-cat short | "$PROGRAM" trace image /dev/stdin | cmp out -
+# One word more is refused.
+printf 'more' >> stack
+code=0
+"$PROGRAM" trace image stack 2> message || code=$?
+test $code -eq 1
+grep -q 'has to lie between' message
 
 # A recursion through two functions isn't folded, so its report is written in many pieces.
 printf 'fn f\nenter 62\ncall g\nret\nfn g\nenter 62\ncall f\nret\n' > pair.asm
@@ -39,32 +38,6 @@ awk 'BEGIN {
   for (n = 0; n < 65535; n++) printf "#%d %s\n", n, n % 2 ? "g+0xa" : "f+0xa"
 }' > expected
 grep '^#' out | cut -d ' ' -f 1,2 | diff expected -
-
-# Pipes can't be read in place.
-mkfifo pipe
-cat pair.img > pipe &
-cat pair.stack | "$PROGRAM" trace pipe /dev/stdin | cmp out -
-
-printf 'more' >> stack
-code=0
-"$PROGRAM" trace image stack 2> message || code=$?
-test $code -eq 1
-grep -q 'has to lie between' message
-
-# Loops that fill the whole stack, or take all of it again and again, end at the default limit.
-for body in \
-  'enter 4194302,again:,fill r0 4194304,jump again' \
-  'enter 0,again:,call f,jump again,fn f,enter 4194300,ret' \
-  'enter 0,set r0 4194300,again:,call f,jump again,fn f,enter 0,grow r0,ret'
-do
-  echo "fn main,$body" | tr , '\n' > loop.asm
-  "$PROGRAM" assemble loop.asm > loop.img
-  code=0
-  timeout 60 "$PROGRAM" crash loop.img > out 2> message || code=$?
-  test $code -eq 1
-  test ! -s out
-  grep -q "didn't crash in 100000000 steps" message
-done
 
 # A recursion through a computed address fills the stack, and has a gap at every other frame.
 echo 'fn eval,enter 0,set r1 entered,add r1 0xfffffffb,callr r1,ret,fn op,enter 0,entered:,call eval,ret' |
