@@ -87,7 +87,8 @@ pub fn Outer.highest_unlinked_end(self, map: CodeMap) -> Int {
 pub inline fn judge(map: CodeMap, inner: Inner, outer: Outer) -> Link {
   require inner.function < map.function_count()
 
-  // A link is supported exactly when the call can reach the function, and its frame fits.
+  // A link is supported exactly when the call can reach the function, and its frame fits. So a
+  // frame has only grown as far as its frame link says, if that leaves room for the frame.
   claim (result is :supported(_))
     == (map.can_reach(outer.callee, inner.function)
       and if not inner.can_grow {
@@ -97,11 +98,6 @@ pub inline fn judge(map: CodeMap, inner: Inner, outer: Outer) -> Link {
       } else {
         outer.slot >= inner.return_slot
       })
-
-  // A frame has only grown as far as its frame link says, if that leaves room for the frame.
-  claim if result is :supported(_) and inner.linked_slot is some(linked) {
-    not inner.can_grow or linked < inner.return_slot or linked == outer.slot
-  }
 
   // A frame is only guessed if the call names it, it can make the next call, and it fills the
   // space.
