@@ -64,42 +64,34 @@ fn Report.enter_operand(self) -> Int? {
   if pc == function.start { none } else { Int(function.code.load_le32(1)) }
 }
 
-// Writes an alternative from the frame where it leaves the best chain, until it joins it again.
+// Writes an alternative, with one line for each stretch of frames that the best chain also has.
 fn Report.write_difference<E>(edit self, other: Chain, best: Chain, print: fn(Str) fails E) {
-  var shared = 0, end = other.frames.size, best_end = best.frames.size
-  while shared < min(end, best_end) and other.frames[shared].source == best.frames[shared].source {
-    shared += 1
-  }
+  positions = List.filled_by(other.frames.size, index => position_in(best, other, index))
+  var index = 0
+  for stretch in positions.chunks_by(position => position is none) {
+    end = index + stretch.size
+    if stretch[0] is some(position) {
+      from = number_of(best, position)
+      to = number_of(best, position + stretch.size) - 1
 
-  while shared < min(end, best_end) and other.frames[end - 1] == best.frames[best_end - 1] {
-    end -= 1
-    best_end -= 1
-  }
-
-  first = max(shared - 1, 0)
-  if first > 0 {
-    print("(as in the best chain, up to #{number_of(best, first) - 1})")
-  }
-
-  // Between those ends, it leaves out each stretch of frames that the best chain also has.
-  var unwritten = first, index = first
-  while index < end {
-    start = index
-    while index < end and position_in(best, other, index) is not none { index += 1 }
-    if position_in(best, other, start) is some(position) {
-      @write_frames(other, unwritten, start, print)
-      last_number = number_of(best, position + index - start) - 1
-      print("(as in the best chain, from its #{number_of(best, position)} to #{last_number})")
-      unwritten = index
+      // Only the best chain has frames before this stretch, so the alternative's gap differs.
+      if index == 0 and position > 0 { @write_frames(other, 0, 0, print) }
+      if end == other.frames.size {
+        print("(as in the best chain, from its #{from})")
+      } else if index == 0 and position == 0 {
+        print("(as in the best chain, up to #{to})")
+      } else {
+        print("(as in the best chain, from its #{from} to #{to})")
+      }
+    } else {
+      @write_frames(other, index, end, print)
     }
 
-    index += 1
+    index = end
   }
 
-  @write_frames(other, unwritten, end, print)
-  if end < other.frames.size {
-    print("(as in the best chain, from its #{number_of(best, best_end)})")
-  }
+  // With no frames at all, it's just a gap and the base.
+  if other.frames.is_empty() { @write_frames(other, 0, 0, print) }
 }
 
 // Where the best chain has this frame of the other, if it has the same next frame there.

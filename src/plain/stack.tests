@@ -33,8 +33,8 @@ pub fn Stack.address_of(self, slot: Size) -> Int { @sp + slot * word_size }
 // short.
 pub fn Stack.base_slot(self) -> Size { (stack_top - @sp) / word_size - 1 }
 
-// Returns the slot of the return address of the frame that a frame link points to, if it's
-// possible.
+// Returns the slot of the return address of the frame that a frame link points to, if it points to
+// a whole word of the stack, below the base.
 pub fn Stack.slot_after_link(self, frame_link: u32) -> Size? {
   address = Int(frame_link) + word_size
   if address % word_size != 0 or not @sp < address < stack_top { return none }
