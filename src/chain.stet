@@ -10,16 +10,17 @@ import ./runs { Span, Words }
 import ./search { Route, Trail, crash_node }
 import ./stack { Stack }
 
-pub type Source = crash(pc: u32) | word(slot: u32, address: u32)
+// Where a frame was found: at the crash, or by a return address on the stack.
+pub type Origin = crash(pc: u32) | word(slot: u32, address: u32)
 
-pub inline fn Source.address(self) -> u32 {
+pub inline fn Origin.address(self) -> u32 {
   match self {
     :crash(address) | :word(_, address) => address
   }
 }
 
 // The link goes to the next frame, or from the last one to the base of the stack.
-pub data Frame { function: u32, source: Source, link: Link, next: Outer, is_guessed: Bool }
+pub data Frame { function: u32, origin: Origin, link: Link, next: Outer, is_guessed: Bool }
 
 // A run in a chain, with the bond that leaves it, and its first frame's index and printed number.
 data Leg { node: u32, bond: Bond, first_index: u32, first_number: u32 }
@@ -248,7 +249,7 @@ pub simd fn Chain.frames(self, map: CodeMap, stack: Stack, first: Size, end: Siz
   require first <= end <= @frame_count
 
   claim result.size == end - first
-  claim every k, frame in result { @shows(first + k, frame.source, frame.is_guessed) }
+  claim every k, frame in result { @shows(first + k, frame.origin, frame.is_guessed) }
   claim if rules.follow_real_calls(@stops, map) {
     every k, frame in result { rules.has_honest_link(@stops, map, stack, first + k, frame) }
   }
@@ -268,7 +269,7 @@ pub simd fn Chain.frames(self, map: CodeMap, stack: Stack, first: Size, end: Siz
 
   for k in 0..end - start {
     invariant frames.size == start - first + k
-    invariant every j, frame in frames { @shows(first + j, frame.source, frame.is_guessed) }
+    invariant every j, frame in frames { @shows(first + j, frame.origin, frame.is_guessed) }
 
     next = @outer_of(proof_only(map), stack, start, places, calls, k + 1)
     frames.push(frame_for(map, stack, places[k], calls[k].caller, next))
@@ -277,10 +278,10 @@ pub simd fn Chain.frames(self, map: CodeMap, stack: Stack, first: Size, end: Siz
   frames
 }
 
-// Whether this is the source of the chain's frame at this index, and the mark of that frame's leg.
-spec fn Chain.shows(self, index: Int, source: Source, is_guessed: Bool) -> Bool {
+// Whether this is the origin of the chain's frame at this index, and the mark of that frame's leg.
+spec fn Chain.shows(self, index: Int, origin: Origin, is_guessed: Bool) -> Bool {
   0 <= index < @stops.size
-    and rules.is_source_of(@stops[index], source)
+    and rules.is_origin_of(@stops[index], origin)
     and @has_mark(index, is_guessed)
 }
 
@@ -362,7 +363,7 @@ inline fn calls_before(map: CodeMap, places: [Place]) -> List<Call> {
 
 inline fn frame_for(map: CodeMap, stack: Stack, place: Place, function: u32, next: Outer) -> Frame {
   require place.slot < stack.word_count, place.slot < next.slot
-  claim result.source == :word(place.slot, place.address) and result.is_guessed == place.is_guessed
+  claim result.origin == :word(place.slot, place.address) and result.is_guessed == place.is_guessed
   claim result.function == function and result.next == next and result.link.bond() == place.bond
   claim rules.agrees_with_code(map, result)
 
@@ -370,7 +371,7 @@ inline fn frame_for(map: CodeMap, stack: Stack, place: Place, function: u32, nex
   found = checked_link(map, inner, next, place.bond)
   Frame {
     function,
-    source: :word(place.slot, place.address),
+    origin: :word(place.slot, place.address),
     link: found,
     next,
     is_guessed: place.is_guessed,
@@ -378,14 +379,14 @@ inline fn frame_for(map: CodeMap, stack: Stack, place: Place, function: u32, nex
 }
 
 fn Chain.crash_frame(self, map: CodeMap, stack: Stack, next: Outer) -> Frame {
-  claim result.source is :crash(_) and result.is_guessed == @is_guessed(0)
+  claim result.origin is :crash(_) and result.is_guessed == @is_guessed(0)
   claim result.next == next and rules.agrees_with_code(map, result)
 
   (some(pc), some(inner)) = (stack.pc, Inner.of_crash(map, stack)) else panic("the crash is known")
   found = checked_link(map, inner, next, @legs[0].bond)
   Frame {
     function: inner.function,
-    source: :crash(pc.address),
+    origin: :crash(pc.address),
     link: found,
     next,
     is_guessed: @is_guessed(0),

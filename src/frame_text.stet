@@ -39,8 +39,8 @@ pub inline fn put_frame(
   put_number(edit out, edit at, number)
   put_name(edit out, edit at, map, function)
   put(edit out, edit at, "+0x")
-  put_short_hex(edit out, edit at, frame.source.address() - map.start(function))
-  match frame.source {
+  put_short_hex(edit out, edit at, frame.origin.address() - map.start(function))
+  match frame.origin {
     :crash(pc) => {
       put(edit out, edit at, "  crashed at 0x")
       put_hex(edit out, edit at, pc)
@@ -96,7 +96,7 @@ inline fn put_evidence(
 }
 
 inline fn is_before_enter(map: CodeMap, frame: Frame) -> Bool {
-  frame.source is :crash(pc) and pc == map.start(frame.function)
+  frame.origin is :crash(pc) and pc == map.start(frame.function)
 }
 
 inline fn put_number(edit out: [u8], edit at: Size, number: Size) {

@@ -12,7 +12,7 @@ pub const max_searched_words = 1024
 pub data Gap { inner: Inner?, outer: Outer }
 
 pub fn Gap.after(map: CodeMap, stack: Stack, frame: Frame) -> Gap {
-  inner = match frame.source {
+  inner = match frame.origin {
     :crash(_) => Inner.of_crash(map, stack) else panic("the crash is known")
     :word(slot, _) => Inner.of_frame(map, frame.function, slot + 1, none)
   }

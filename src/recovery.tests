@@ -9,7 +9,7 @@ import ./program
 fn slots_of(found: Listed, keep: fn(Frame) -> Bool) -> List<Size> {
   var slots = List<Size>()
   for frame in found.frames {
-    if frame.source is :word(slot, _) and keep(frame) { slots.push(slot) }
+    if frame.origin is :word(slot, _) and keep(frame) { slots.push(slot) }
   }
 
   slots
@@ -64,7 +64,7 @@ test "a live frame whose frame link survives has no supported link but the true 
   for _ in 0..10 {
     dump = crash.damaged(edit rng, :junk)
     for frame in Inputs(crash.program, dump).recovered().chains.flat_map(shown => shown.frames) {
-      (own, has_link) = match frame.source {
+      (own, has_link) = match frame.origin {
         :crash(_) => (-1, dump.fp is not none)
         :word(slot, _) => (Int(slot), crash.live_slots.has(slot) and dump.word(slot - 1) != junk)
       }
@@ -81,7 +81,7 @@ test "the true pc is never ignored, however the program makes its calls" (seed: 
   damaged = crash.damaged(edit rng, :junk)
   for dump in [crash.stack, damaged, crashes.cut_short(damaged, edit rng)] {
     for shown in Inputs(crash.program, dump).recovered().chains {
-      if dump.pc is some(pc) { expect shown.frames.first()?.source == :crash(pc) }
+      if dump.pc is some(pc) { expect shown.frames.first()?.origin == :crash(pc) }
       expect slots_of(shown, frame => not frame.is_guessed).all(slot => crash.live_slots.has(slot))
     }
   }

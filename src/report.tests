@@ -69,8 +69,8 @@ test "an alternative shows each frame that the best chain lacks" (seed: u32) {
   for number in 1..chains.size {
     shown = frame_lines(sections[number]).map(line => line.kind)
     for frame in chains[number].frames {
-      if best.any(each => each.source == frame.source and each.link == frame.link) { continue }
-      expect match frame.source {
+      if best.any(each => each.origin == frame.origin and each.link == frame.link) { continue }
+      expect match frame.origin {
         :crash(pc) => shown.has(:crash(pc))
         :word(slot, address) => shown.has(:word(address, u32(dump.address_of(slot))))
       }
@@ -165,10 +165,10 @@ fn rows_of(frames: [Frame], given: Inputs) -> List<Row> {
   Inputs { map, stack, .. } = given
   var rows = List<Row>()
   for index, frame in frames {
-    is_forced = (frames[0].source is :crash(_)
+    is_forced = (frames[0].origin is :crash(_)
         and frames[..index].all(each => each.link.forces_outer()))
       or frames[index..].all(each => each.link.forces_inner())
-    place: Int? = if frame.source is :word(slot, _) { stack.address_of(slot) } else { none }
+    place: Int? = if frame.origin is :word(slot, _) { stack.address_of(slot) } else { none }
     symbol = match frame.link {
       :supported(_) => "|"
       :bridged(_) => "?"
@@ -176,7 +176,7 @@ fn rows_of(frames: [Frame], given: Inputs) -> List<Row> {
     }
 
     rows.push(Row {
-      address: frame.source.address(),
+      address: frame.origin.address(),
       place,
       is_guessed: not is_forced,
       link: symbol,

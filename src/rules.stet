@@ -1,5 +1,5 @@
 // For proofs only: the rules in NOTES.md, said of a whole chain and the real code.
-import ./chain { Frame, Source }
+import ./chain { Frame, Origin }
 import ./code_map { Call, CodeMap }
 import ./gap { Gap }
 import ./link { Outer }
@@ -11,8 +11,8 @@ import ./stack { Stack }
 // One frame of a chain. The crash comes before every word, so its slot is -1, and it has no call.
 pub spec data Stop { slot: Int, address: u32, call: Call }
 
-pub spec fn is_source_of(stop: Stop, source: Source) -> Bool {
-  match source {
+pub spec fn is_origin_of(stop: Stop, origin: Origin) -> Bool {
+  match origin {
     :crash(_) => stop.slot == -1
     :word(slot, address) => stop.slot == slot and stop.address == address
   }
@@ -57,7 +57,7 @@ pub spec fn has_honest_link(
 ) -> Bool {
   leads_to(stops, stack, index + 1, frame.next)
     and agrees_with_code(map, frame)
-    and if frame.source is :word(_, address) {
+    and if frame.origin is :word(_, address) {
       map.layout.owns(frame.function, address)
     } else {
       true
@@ -68,7 +68,7 @@ pub spec fn agrees_with_code(map: CodeMap, frame: Frame) -> Bool {
   opaque
 
   Outer { slot, callee } = frame.next
-  words = slot - if frame.source is :word(own, _) { Int(own) } else { -1 }
+  words = slot - if frame.origin is :word(own, _) { Int(own) } else { -1 }
   frame.function < map.function_count() and match frame.link {
     :gap(_) => true
     :supported(_) => map.can_reach(callee, frame.function) and can_span(map, frame, words)
@@ -81,7 +81,7 @@ pub spec fn agrees_with_code(map: CodeMap, frame: Frame) -> Bool {
 
 spec fn can_span(map: CodeMap, frame: Frame, words: Int) -> Bool {
   function = frame.function
-  if frame.source is :crash(pc) and pc == map.start(function) { return words == 1 }
+  if frame.origin is :crash(pc) and pc == map.start(function) { return words == 1 }
   words == map.frame_words(function)
     or (map.can_grow(function) and words > map.frame_words(function))
 }

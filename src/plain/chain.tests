@@ -5,10 +5,10 @@ import ../program { Callee, Program, entry_function }
 import ./screen { Candidate }
 import ./stack { Stack }
 
-pub type Source = crash(pc: u32) | word(Candidate)
+pub type Origin = crash(pc: u32) | word(Candidate)
 
 // The link goes to the next frame, or from the last one to the base of the stack.
-pub data Frame { function: u32, source: Source, link: Link }
+pub data Frame { function: u32, origin: Origin, link: Link }
 
 // The frames are innermost first. If the first isn't the crash's, there's a gap before it.
 pub type Chain { pub readonly frames: List<Frame>, first_guessed: Size, end_of_guessed: Size }
@@ -19,7 +19,7 @@ pub fn Chain.new(program: Program, stack: Stack, chosen: [Candidate]) -> Chain {
   var frames = List<Frame>()
   if stack.pc is some(pc) and Inner.of_crash(program, stack) is some(inner) {
     found = link.judge(program, inner, outer_at(program, stack, chosen, 0))
-    frames.push(Frame { function: inner.function, source: :crash(pc), link: found })
+    frames.push(Frame { function: inner.function, origin: :crash(pc), link: found })
   }
 
   for index, candidate in chosen {
@@ -37,7 +37,7 @@ fn frame_for(program: Program, stack: Stack, candidate: Candidate, outer: Outer)
   inner = Inner.of_candidate(program, stack, candidate)
   Frame {
     function: inner.function,
-    source: :word(candidate),
+    origin: :word(candidate),
     link: link.judge(program, inner, outer),
   }
 }
@@ -67,7 +67,7 @@ fn Chain.of_frames(take frames: List<Frame>) -> Chain {
 }
 
 pub fn starts_at_crash(frames: [Frame]) -> Bool {
-  frames.size > 0 and frames[0].source is :crash(_)
+  frames.size > 0 and frames[0].origin is :crash(_)
 }
 
 // A frame is a guess unless an unbroken run of links forces it, from the crash or from the base.

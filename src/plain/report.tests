@@ -29,7 +29,7 @@ pub fn Report.write<E>(edit self, found: Recovery, print: fn(Str) fails E) {
     }
   }
 
-  used = best.frames.count(frame => frame.source is :word(_))
+  used = best.frames.count(frame => frame.origin is :word(_))
   leftovers = (found.candidate_count - used).with_noun("leftover", "leftovers")
   print("\nBest chain, innermost first (score {best.score()}, passing over {leftovers}):")
   @write_frames(best, 0, best.frames.size, print)
@@ -96,8 +96,8 @@ fn Report.write_difference<E>(edit self, other: Chain, best: Chain, print: fn(St
 
 // Where the best chain has this frame of the other, if it has the same next frame there.
 fn position_in(best: Chain, other: Chain, index: Size) -> Size? {
-  position = try best.frames.find_where(frame => frame.source == other.frames[index].source)
-  has_same_next = best.frames.get(position + 1)?.source == other.frames.get(index + 1)?.source
+  position = try best.frames.find_where(frame => frame.origin == other.frames[index].origin)
+  has_same_next = best.frames.get(position + 1)?.origin == other.frames.get(index + 1)?.origin
   if has_same_next { position } else { none }
 }
 
@@ -132,10 +132,10 @@ fn Report.write_frames<E>(edit self, shown: Chain, first: Size, end: Size, print
 // Counts the frames just after this one that differ from it only in their slots.
 fn count_repeats(shown: Chain, index: Size, end: Size) -> Size {
   frame = shown.frames[index]
-  (:word(candidate), :supported(_)) = (frame.source, frame.link) else return 0
+  (:word(candidate), :supported(_)) = (frame.origin, frame.link) else return 0
   for next in index + 1..end {
     other = shown.frames[next]
-    is_repeat = other.source is :word(word)
+    is_repeat = other.origin is :word(word)
       and word.call == candidate.call
       and other.link == frame.link
       and shown.is_guessed(next) == shown.is_guessed(index)
@@ -221,7 +221,7 @@ fn Report.write_paths<E>(edit self, inner: Frame?, outer: Outer, print: fn(Str) 
 // Where a frame ends, if it hasn't grown.
 fn Report.slot_past(self, frame: Frame) -> Size {
   size = @program.functions[frame.function].frame_words
-  match frame.source {
+  match frame.origin {
     :crash(_) => if @unentered_text(frame) is none { size } else { 1 }
     :word(candidate) => candidate.slot + 1 + size
   }
@@ -233,7 +233,7 @@ fn frame_line(number: Int, description: Str, is_guessed: Bool) -> Text {
 
 fn Report.describe(self, frame: Frame) -> Text {
   start = @program.functions[frame.function].start
-  (address, origin) = match frame.source {
+  (address, origin) = match frame.origin {
     :crash(pc) => (pc, "crashed at {address_text(pc)}")
     :word(candidate) => {
       word = @stack.word(candidate.slot)
@@ -276,7 +276,7 @@ fn Report.call_text(self, function: u32, is_last: Bool) -> Text {
 
 // Returns none if the function's `enter` has run.
 fn Report.unentered_text(self, frame: Frame) -> Text? {
-  if frame.source != :crash(u32(@program.functions[frame.function].start)) { return none }
+  if frame.origin != :crash(u32(@program.functions[frame.function].start)) { return none }
   "it has no frame yet, so its return address belongs at sp"
 }
 
@@ -300,7 +300,7 @@ fn Report.callee_hint(self, outer: Outer) -> Text {
 // The frame at this index, or else the base, as the outer end of a link.
 fn Report.outer(self, shown: Chain, index: Size) -> Outer {
   frame = shown.frames.get(index) else return Outer.of_base(@stack)
-  :word(candidate) = frame.source else panic("no link leads to the crash")
+  :word(candidate) = frame.origin else panic("no link leads to the crash")
   Outer.of_candidate(@program, candidate)
 }
 
