@@ -1,20 +1,20 @@
 // The frames that a bridge may start from, and which of them a lost function can have called.
 //
 // Thousands of frames can end at one slot, and thousands of lost frames can start there, so trying
-// every pair would take too long. But only the few with the best paths can be ranked.
+// every pair would take too long. But only the few with the best prefixes can be ranked.
 import ./code_map { CodeMap }
 import ./layout { no_function }
 import ./piece { through_pointer }
 import ./ranking { Ranking }
 
-// A frame of fixed size, the slot of its lost return address, and the paths that end in it.
-pub data Head { slot: u32, function: u32, paths: Ranking }
+// A frame of fixed size, the slot of its lost return address, and the prefixes that end in it.
+pub data Head { slot: u32, function: u32, prefixes: Ranking }
 
 // Up to this many frames at one slot are just tried in turn.
 pub const max_uncrowded = 8
 
-// The positions of the heads at one slot, with the best paths first, and the ranks in that list of
-// those that a pointer can reach.
+// The positions of the heads at one slot, with the best prefixes first, and the ranks in that list
+// of those that a pointer can reach.
 data Crowd { ranked: List<u32>, taken_ranks: List<u32> }
 
 // A head in some crowd. Only one frame starts at each slot, so that's where it's looked up.
@@ -32,7 +32,7 @@ pub fn Bridgeheads.forget_below(edit self, slot: Int) {
   @crowds.retain((crowded, _) => crowded >= slot)
 }
 
-// Returns the paths of the heads at this slot that `caller` can call, in order. It may leave out
+// Returns the prefixes of the heads at this slot that `caller` can call, in order. It may leave out
 // any that score less than is needed, or aren't among the best `limit`. No more heads may then be
 // added at this slot.
 pub inline fn Bridgeheads.called_by(
@@ -46,20 +46,20 @@ pub inline fn Bridgeheads.called_by(
   rest = @heads[@heads.partition_point(head => head.slot < slot)..]
   if rest.size <= max_uncrowded or rest[max_uncrowded].slot != slot {
     return rest.first_items(max_uncrowded).filter_map(head => {
-      if head.slot != slot or head.paths.best < needed { return none }
-      if map.can_call(caller, head.function) { head.paths } else { none }
+      if head.slot != slot or head.prefixes.best < needed { return none }
+      if map.can_call(caller, head.function) { head.prefixes } else { none }
     })
   }
 
   heads = rest[..rest.partition_point(head => head.slot == slot)]
   if not @crowds.has(slot) { @crowds[slot] = Crowd(map, heads, edit @members) }
   ranks = @crowds[slot].called_by(map, heads, @members[..slot], caller, limit)
-  ranks.map(rank => @crowds[slot].ranked[rank]).sorted().map(index => heads[index].paths)
+  ranks.map(rank => @crowds[slot].ranked[rank]).sorted().map(index => heads[index].prefixes)
 }
 
 fn Crowd.new(map: CodeMap, heads: [Head], edit members: List<Member>) -> Crowd {
   var ranked = List.filled_by(heads.size, index => u32(index)), taken_ranks = List<u32>()
-  ranked.sort_by_int(index => -Int(heads[index].paths.best))
+  ranked.sort_by_int(index => -Int(heads[index].prefixes.best))
   members.grow_to(heads[0].slot, Member { function: no_function, rank: 0 })
   for rank, index in ranked {
     Head { slot, function, .. } = heads[index]

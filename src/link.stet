@@ -200,7 +200,7 @@ const gap_score = -12
 // of exact size earns, so leaving such a frame out doesn't count as an alternative.
 pub const close_margin = 4
 
-// A path with this many bridges between two gaps can be close to one with a single gap instead.
+// A chain with this many bridges between two gaps can be close to one with a single gap instead.
 pub const bridges_for_gap: u8 = u8((-gap_score - close_margin).ceil_div(bridge_score))
 
 pub inline fn Link.score(self) -> Int {

@@ -1,12 +1,13 @@
-// The few best paths to some point of the search, best first.
+// The few best prefixes to some point of the search, best first. A prefix is a chain so far.
 //
-// Most points have just the paths of one earlier point, with one more link. So a ranking is a small
-// value that refers to entries which never change, and new ones are only made when two are merged.
+// Most points have just the prefixes of one earlier point, with one more link. So a ranking is a
+// small value that refers to entries which never change, and new ones are only made when two are
+// merged.
 import ./link { Bond, close_margin }
 
-// A path that ends at a node is named by its rank among that node's paths. The bond leads on from
-// there.
-pub data Path { node: u32, rank: u16, bond: Bond }
+// A prefix that ends at a node is named by its rank among that node's prefixes. The bond leads on
+// from there.
+pub data Prefix { node: u32, rank: u16, bond: Bond }
 
 data Entry { node: u32, rank: u16, bond: Bond, behind: u8 }
 
@@ -23,10 +24,10 @@ pub type Ranking {
 
 pub fn Ranking.empty() -> Ranking { Ranking {} }
 
-// The one path that has no links yet.
+// The one prefix that has no links yet.
 pub fn Ranking.start() -> Ranking { Ranking { size: 1 } }
 
-// Takes the paths that arrive at a node on through it, which earns `score`.
+// Takes the prefixes that arrive at a node on through it, which earns `score`.
 pub inline fn Ranking.through(self, node: u32, score: i32) -> Ranking {
   Ranking { ..self, best: @best + score, node }
 }
@@ -35,12 +36,12 @@ pub inline fn Ranking.with_link(self, bond: Bond, score: i32) -> Ranking {
   Ranking { ..self, best: @best + score, bond }
 }
 
-// Whether paths with this score would all be dropped in a merge with these.
+// Whether prefixes with this score would all be dropped in a merge with these.
 pub inline fn Ranking.outclasses(self, score: Int) -> Bool {
   @size > 0 and score < @best - close_margin
 }
 
-// Holds the entries of all rankings. None of those has more than `limit` paths.
+// Holds the entries of all rankings. None of those has more than `limit` prefixes.
 pub type Rankings { pub readonly limit: u16, entries: List<Entry> }
 
 pub fn Rankings.new(limit: u16) -> Rankings {
@@ -53,22 +54,22 @@ pub inline fn Rankings.score(self, ranking: Ranking, rank: u16) -> i32 {
   ranking.best - @entries[ranking.first + rank].behind
 }
 
-pub inline fn Rankings.path(self, ranking: Ranking, rank: u16) -> Path {
+pub inline fn Rankings.prefix(self, ranking: Ranking, rank: u16) -> Prefix {
   if ranking.node != no_node and ranking.bond is some(bond) {
-    return Path { node: ranking.node, rank, bond }
+    return Prefix { node: ranking.node, rank, bond }
   }
 
   entry = @entries[ranking.first + rank]
   bond = ranking.bond else entry.bond
   if ranking.node == no_node {
-    Path { node: entry.node, rank: entry.rank, bond }
+    Prefix { node: entry.node, rank: entry.rank, bond }
   } else {
-    Path { node: ranking.node, rank, bond }
+    Prefix { node: ranking.node, rank, bond }
   }
 }
 
-// Keeps the best paths of both, and favors the earlier ranking in a tie. A path that isn't close to
-// the best never will be, since the same links will be added to both.
+// Keeps the best prefixes of both, and favors the earlier ranking in a tie. A prefix that isn't
+// close to the best never will be, since the same links will be added to both.
 pub inline fn Rankings.merge(edit self, earlier: Ranking, later: Ranking) -> Ranking {
   if later.size == 0 or earlier.outclasses(later.best) { return earlier }
   if earlier.size == 0 or later.outclasses(earlier.best) { return later }
@@ -76,8 +77,8 @@ pub inline fn Rankings.merge(edit self, earlier: Ranking, later: Ranking) -> Ran
   @interleave(earlier, later)
 }
 
-// Like `merge`, but a tie goes by the places of the paths' last nodes, as it has to in each ranking
-// already. A path that's in both is kept once.
+// Like `merge`, but a tie goes by the places of the prefixes' last nodes, as it has to in each
+// ranking already. A prefix that's in both is kept once.
 pub fn Rankings.unite(edit self, a: Ranking, b: Ranking, place_of: fn(u32) -> u64) -> Ranking {
   if b.size == 0 or a.outclasses(b.best) { return a }
   if a.size == 0 or b.outclasses(a.best) { return b }
@@ -94,7 +95,7 @@ pub fn Rankings.unite(edit self, a: Ranking, b: Ranking, place_of: fn(u32) -> u6
     (behind, _, _) = min(in_a, in_b)
     if behind > close_margin { break }
 
-    @add_entry(if in_a <= in_b { @path(a, i) } else { @path(b, j) }, u8(behind))
+    @add_entry(if in_a <= in_b { @prefix(a, i) } else { @prefix(b, j) }, u8(behind))
     i += u16(in_a <= in_b)
     j += u16(in_b <= in_a)
     size += 1
@@ -103,7 +104,7 @@ pub fn Rankings.unite(edit self, a: Ranking, b: Ranking, place_of: fn(u32) -> u6
   Ranking { best, size, first }
 }
 
-// What `unite` sorts a path by. A rank that's past the end is too far behind to be kept.
+// What `unite` sorts a prefix by. A rank that's past the end is too far behind to be kept.
 inline fn Rankings.standing(
   self,
   ranking: Ranking,
@@ -112,8 +113,8 @@ inline fn Rankings.standing(
   place_of: fn(u32) -> u64,
 ) -> (Int, u64, u16) {
   if rank == ranking.size { return (close_margin + 1, 0, 0) }
-  path = @path(ranking, rank)
-  (best - @score(ranking, rank), place_of(path.node), path.rank)
+  prefix = @prefix(ranking, rank)
+  (best - @score(ranking, rank), place_of(prefix.node), prefix.rank)
 }
 
 // Gives what merging them in turn would, without making entries for the rankings in between.
@@ -129,7 +130,7 @@ pub fn Rankings.merge_all(edit self, all: [Ranking]) -> Ranking {
     for index, ranking in all {
       edit rank = ranks[index]
       while size < @limit and rank < ranking.size and best - @score(ranking, rank) == behind {
-        @add_entry(@path(ranking, rank), u8(behind))
+        @add_entry(@prefix(ranking, rank), u8(behind))
         rank += 1
         size += 1
       }
@@ -139,8 +140,8 @@ pub fn Rankings.merge_all(edit self, all: [Ranking]) -> Ranking {
   Ranking { best, size, first }
 }
 
-inline fn Rankings.add_entry(edit self, path: Path, behind: u8) {
-  @entries.push(Entry { node: path.node, rank: path.rank, bond: path.bond, behind })
+inline fn Rankings.add_entry(edit self, prefix: Prefix, behind: u8) {
+  @entries.push(Entry { node: prefix.node, rank: prefix.rank, bond: prefix.bond, behind })
 }
 
 fn Rankings.interleave(edit self, earlier: Ranking, later: Ranking) -> Ranking {
@@ -152,7 +153,7 @@ fn Rankings.interleave(edit self, earlier: Ranking, later: Ranking) -> Ranking {
     behind = best - @score(ranking, rank)
     if behind > close_margin { break }
 
-    @add_entry(@path(ranking, rank), u8(behind))
+    @add_entry(@prefix(ranking, rank), u8(behind))
     if is_earlier { i += 1 } else { j += 1 }
   }
 

@@ -1,13 +1,13 @@
 // Each step makes a ranking from earlier ones, which it names by their positions.
 type Step = through(u8, score: u8) | link(u8, Bond, score: u8) | merge(u8, u8)
 
-fn listed(rankings: Rankings, ranking: Ranking) -> List<(Int, Path)> {
+fn listed(rankings: Rankings, ranking: Ranking) -> List<(Int, Prefix)> {
   List.filled_by(ranking.size, rank => {
-    (Int(rankings.score(ranking, u16(rank))), rankings.path(ranking, u16(rank)))
+    (Int(rankings.score(ranking, u16(rank))), rankings.prefix(ranking, u16(rank)))
   })
 }
 
-test "rankings hold what sorted lists of paths would" (steps: List<Step>, limit: u8) {
+test "rankings hold what sorted lists of prefixes would" (steps: List<Step>, limit: u8) {
   count = 1 + limit % 6
   var rankings = Rankings(count), made: List<Ranking> = [Ranking.empty(), Ranking.start()]
   var models = made.map(ranking => listed(rankings, ranking))
@@ -17,14 +17,16 @@ test "rankings hold what sorted lists of paths would" (steps: List<Step>, limit:
         (index, gain) = (from % made.size, Int(score % 7))
         made.push(made[index].through(u32(node), i32(gain)))
         models.push(List.filled_by(models[index].size, rank => {
-          (total, path) = models[index][rank]
-          (total + gain, Path { node: u32(node), rank: u16(rank), bond: path.bond })
+          (total, prefix) = models[index][rank]
+          (total + gain, Prefix { node: u32(node), rank: u16(rank), bond: prefix.bond })
         }))
       }
       :link(from, bond, score) => {
         (index, gain) = (from % made.size, Int(score % 7) - 3)
         made.push(made[index].with_link(bond, i32(gain)))
-        models.push(models[index].map(((total, path)) => (total + gain, Path { ..path, bond })))
+        models.push(
+          models[index].map(((total, prefix)) => (total + gain, Prefix { ..prefix, bond }))
+        )
       }
       :merge(earlier, later) => {
         (a, b) = (earlier % made.size, later % made.size)
@@ -38,7 +40,7 @@ test "rankings hold what sorted lists of paths would" (steps: List<Step>, limit:
   expect made.map(ranking => listed(rankings, ranking)) == models
 }
 
-// Each of these nodes has two paths, and is in the first ranking, the second, or both.
+// Each of these nodes has two prefixes, and is in the first ranking, the second, or both.
 data Member { score: u8, is_in_a: Bool, is_in_b: Bool }
 
 test "uniting two rankings gives what merging all their nodes in turn would" (
@@ -48,10 +50,10 @@ test "uniting two rankings gives what merging all their nodes in turn would" (
   var rankings = Rankings(1 + limit % 9), a = Ranking.empty(), b = a, both = a
   for index, member in members {
     arrivals = rankings.merge(Ranking.start(), Ranking.start().through(0, -i32(member.score % 3)))
-    paths = arrivals.through(u32(members.size - index), i32(member.score % 7))
-    if member.is_in_a { a = rankings.merge(a, paths) }
-    if member.is_in_b { b = rankings.merge(b, paths) }
-    if member.is_in_a or member.is_in_b { both = rankings.merge(both, paths) }
+    prefixes = arrivals.through(u32(members.size - index), i32(member.score % 7))
+    if member.is_in_a { a = rankings.merge(a, prefixes) }
+    if member.is_in_b { b = rankings.merge(b, prefixes) }
+    if member.is_in_a or member.is_in_b { both = rankings.merge(both, prefixes) }
   }
 
   united = rankings.unite(a, b, node => u64(members.size - node))

@@ -2,7 +2,7 @@
 // its candidates.
 //
 // - Frames that force each other are used together or not at all, so they make one run.
-// - Most leftovers have no link on either side. A path through one takes two gaps where one would
+// - Most leftovers have no link on either side. A chain through one takes two gaps where one would
 //   do, so it's never close to the best, and they're left out.
 import ./bridgeheads { max_uncrowded }
 import ./code_map { Call, CodeMap }
@@ -15,10 +15,10 @@ import ./stack { Stack }
 
 pub const max_block_words = 1 << 15
 
-// How a path can come to a run. A flag may be set needlessly, in a crowd or at a block's edge.
+// How a chain can come to a run. A flag may be set needlessly, in a crowd or at a block's edge.
 pub data Entrance { outer: Outer, highest_unlinked_end: Int, may_grow: Bool, may_bridge: Bool }
 
-// How a path can leave a run, from this slot on.
+// How a chain can leave a run, from this slot on.
 pub data Exit { slot: u32, function: u32, way: Way }
 
 pub type Way =
@@ -254,7 +254,7 @@ data Tie {
   may_bridge_out: Bool,
   is_kept: Bool,
   follows: Bool = false,  // It's the next of an earlier one.
-  bridges: u8 = 0,  // A path may come here by this many bridges after a gap, or as good as that.
+  bridges: u8 = 0,  // A chain may come here by this many bridges after a gap, or as good as that.
   next: u16 = nobody,  // This one and the next force each other.
   same_end: u16 = nobody,  // This is an earlier one whose frame ends at the same slot.
   is_crowded: Bool = false,  // Many frames end at that slot.

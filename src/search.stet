@@ -1,13 +1,13 @@
 // Picks the best chains of candidates, by dynamic programming in one sweep up the stack.
 //
-// The nodes are the crash, then each run of frames, and then the base. A path goes from the crash
-// to a node, and scores the sum of its links. Two rules keep leftovers out, however well they'd
-// score:
-// - A path can't use a node without the link that the node forces, on either side.
+// The nodes are the crash, then each run of frames, and then the base. A prefix is a chain so far,
+// from the crash to a node, and scores the sum of its links. Two rules keep leftovers out, however
+// well they'd score:
+// - A chain can't use a node without the link that the node forces, on either side.
 // - Frames can't overlap, so a gap needs room for the frame below it, and for a named callee. But
 //   no callee need be missing where the code allows a link, and only the frame link contradicts it.
 //
-// Each node keeps its few best paths. It doesn't try every node below it, since a frame of fixed
+// Each node keeps its few best prefixes. It doesn't try every node below it, since a frame of fixed
 // size can only link to one slot, and the rest are summed up in running rankings.
 import cores
 import ./bridgeheads { Bridgeheads, Head }
@@ -21,7 +21,7 @@ import ./stack { Stack }
 
 pub const crash_node: u32 = 0
 
-// No path scores less than this.
+// No prefix scores less than this.
 const any_score = Int(i32.min_value())
 
 // The frames of each node. The crash's aren't on the stack.
@@ -97,8 +97,8 @@ fn Sweep.over_stack(
   sweep
 }
 
-// The paths that end in a node, which wait for the sweep to reach its exit.
-data Waiting { order: u64, exit: Exit, paths: Ranking }
+// The prefixes that end in a node, which wait for the sweep to reach its exit.
+data Waiting { order: u64, exit: Exit, prefixes: Ranking }
 
 // Frames are taken in the order of where they end, and then of where they start, which decides
 // ties.
@@ -106,8 +106,8 @@ inline fn order_of(end_slot: Size, first_slot: Size) -> u64 {
   (u64(end_slot) << 32) | u64(first_slot)
 }
 
-// The best paths whose last frames end at or below the slot.
-data GapSnapshot { slot: Int, paths: Ranking }
+// The best prefixes whose last frames end at or below the slot.
+data GapSnapshot { slot: Int, prefixes: Ranking }
 
 type Sweep {
   rankings: Rankings,
@@ -117,25 +117,25 @@ type Sweep {
     blocks: [],
   },
 
-  // The paths to each node.
+  // The prefixes to each node.
   arrivals: List<Ranking> = [Ranking.start()],
   waiting: Heap<Waiting> = Heap.of([], is_sooner),
 
   // The exits that were passed lately, and that a bridge may start from.
   bridgeheads: Bridgeheads = Bridgeheads(),
 
-  // For each kind of call, the paths that end in a frame which it could have made, and which can
+  // For each kind of call, the prefixes that end in a frame which it could have made, and which can
   // grow.
   growing_by_name: Map<u32, Ranking> = Map(),
   growing_by_pointer: Ranking = Ranking.empty(),
 
-  // The paths that a gap can follow. A gap has to leave room for a named callee, so it needs this
-  // ranking as it was at a lower slot.
+  // The prefixes that a gap can follow. A gap has to leave room for a named callee, so it needs
+  // this ranking as it was at a lower slot.
   before_gap: Ranking = Ranking.empty(),
   gap_snapshots: List<GapSnapshot> = [],
 
-  // For each function, the paths that end in a pinned frame of it. A gap from there to a call that
-  // names it needs no room.
+  // For each function, the prefixes that end in a pinned frame of it. A gap from there to a call
+  // that names it needs no room.
   pinned_by_name: Map<u32, Ranking> = Map(),
 
   // Where the crash's frame ends if it hasn't grown, or 0 if that's unknown.
@@ -145,14 +145,14 @@ type Sweep {
 inline fn is_sooner(a: Waiting, b: Waiting) -> Bool { a.order < b.order }
 
 fn Sweep.start(edit self, map: CodeMap, stack: Stack, dump: Source) {
-  paths = Ranking.start().through(crash_node, 0)
+  prefixes = Ranking.start().through(crash_node, 0)
 
   // If the crash's frame is unknown, any node can follow it, after a gap.
-  inner = Inner.of_crash(map, stack) else return @allow_gap(paths, Int.min_value())
+  inner = Inner.of_crash(map, stack) else return @allow_gap(prefixes, Int.min_value())
   @crash_end = inner.return_slot
   exit =
     Exit.of(map, stack, inner, true, slot => runs.read_outer(map, stack, dump, slot)) else return
-  @wait(exit, 0, paths)
+  @wait(exit, 0, prefixes)
 }
 
 simd fn Sweep.add(edit self, map: CodeMap, take block: Block) {
@@ -170,31 +170,31 @@ simd fn Sweep.add(edit self, map: CodeMap, take block: Block) {
 inline fn Sweep.visit(edit self, map: CodeMap, run: Run) {
   forced = @pass_exits(map, run.entrance.outer.slot)
 
-  // If only a gap can follow, a path has to be close to those that one can follow already.
+  // If only a gap can follow, a prefix has to be close to those that one can follow already.
   needed = if run.exit.way is :fixed(false) and @before_gap.size > 0 {
     Int(@before_gap.best) - link.close_margin - run.score
   } else {
     any_score
   }
 
-  paths = @arrive(map, run.entrance, forced, needed)
+  prefixes = @arrive(map, run.entrance, forced, needed)
 
-  // Even with no paths, a node that forces the next keeps the others from it.
-  if paths.size == 0 and run.exit.way is not :forced(_, _) { return }
-  @wait(run.exit, run.last_slot + 1, paths.through(u32(@arrivals.size), run.score))
-  @arrivals.push(paths)
+  // Even with no prefixes, a node that forces the next keeps the others from it.
+  if prefixes.size == 0 and run.exit.way is not :forced(_, _) { return }
+  @wait(run.exit, run.last_slot + 1, prefixes.through(u32(@arrivals.size), run.score))
+  @arrivals.push(prefixes)
   @trail.spans.push(run.span)
 }
 
-inline fn Sweep.wait(edit self, exit: Exit, first_slot: u32, paths: Ranking) {
+inline fn Sweep.wait(edit self, exit: Exit, first_slot: u32, prefixes: Ranking) {
   order = order_of(exit.slot, first_slot)
-  @waiting.push(Waiting { order, exit, paths }, (a, b) => is_sooner(a, b))
+  @waiting.push(Waiting { order, exit, prefixes }, (a, b) => is_sooner(a, b))
 }
 
-// The paths that force the node at a slot. It may force one of them too, and then it has no others.
-// Those that come by a gap are kept apart, since ties between gaps have their own order.
+// The prefixes that force the node at a slot. It may force one of them too, and then it has no
+// others. Those that come by a gap are kept apart, since ties between gaps have their own order.
 data Forced {
-  paths: Ranking = Ranking.empty(),
+  prefixes: Ranking = Ranking.empty(),
   gaps: Ranking = Ranking.empty(),
   is_mutual: Bool = false,
 }
@@ -206,27 +206,27 @@ inline fn Sweep.pass_exits(edit self, map: CodeMap, slot: Size) -> Forced {
     next = @waiting.pop((a, b) => is_sooner(a, b)) else panic("it was just seen")
     match next.exit.way {
       :forced(:forced_gap, score) => if next.exit.slot == slot {
-        forced.gaps = @unite_gaps(map, forced.gaps, next.paths.with_link(:forced_gap, score))
+        forced.gaps = @unite_gaps(map, forced.gaps, next.prefixes.with_link(:forced_gap, score))
       }
       :forced(bond, score) => if next.exit.slot == slot {
-        forced.paths = @rankings.merge(forced.paths, next.paths.with_link(bond, score))
+        forced.prefixes = @rankings.merge(forced.prefixes, next.prefixes.with_link(bond, score))
         forced.is_mutual = bond is :mutual
       }
       :fixed(may_bridge) => {
-        @allow_gap(next.paths, next.exit.slot)
+        @allow_gap(next.prefixes, next.exit.slot)
         if may_bridge {
-          Waiting { exit, paths, .. } = next
-          @bridgeheads.add(Head { slot: exit.slot, function: exit.function, paths })
+          Waiting { exit, prefixes, .. } = next
+          @bridgeheads.add(Head { slot: exit.slot, function: exit.function, prefixes })
         }
       }
       :growing => {
-        @allow_gap(next.paths, next.exit.slot)
-        @allow_growth(map, next.paths, next.exit.function)
+        @allow_gap(next.prefixes, next.exit.slot)
+        @allow_growth(map, next.prefixes, next.exit.function)
       }
       :pinned => {
-        @allow_gap(next.paths, next.exit.slot)
+        @allow_gap(next.prefixes, next.exit.slot)
         edit by_name = @pinned_by_name.get_or_insert(next.exit.function, Ranking.empty())
-        by_name = @rankings.merge(by_name, next.paths)
+        by_name = @rankings.merge(by_name, next.prefixes)
       }
     }
   }
@@ -234,23 +234,23 @@ inline fn Sweep.pass_exits(edit self, map: CodeMap, slot: Size) -> Forced {
   forced
 }
 
-inline fn Sweep.allow_gap(edit self, paths: Ranking, slot: Int) {
-  if @before_gap.outclasses(paths.best) { return }
-  merged = @rankings.merge(@before_gap, paths)
+inline fn Sweep.allow_gap(edit self, prefixes: Ranking, slot: Int) {
+  if @before_gap.outclasses(prefixes.best) { return }
+  merged = @rankings.merge(@before_gap, prefixes)
   if merged == @before_gap { return }
   @before_gap = merged
-  @gap_snapshots.push(GapSnapshot { slot, paths: merged })
+  @gap_snapshots.push(GapSnapshot { slot, prefixes: merged })
 }
 
-inline fn Sweep.allow_growth(edit self, map: CodeMap, paths: Ranking, function: u32) {
+inline fn Sweep.allow_growth(edit self, map: CodeMap, prefixes: Ranking, function: u32) {
   edit by_name = @growing_by_name.get_or_insert(function, Ranking.empty())
-  by_name = @rankings.merge(by_name, paths)
+  by_name = @rankings.merge(by_name, prefixes)
   if map.can_reach(:pointer, function) {
-    @growing_by_pointer = @rankings.merge(@growing_by_pointer, paths)
+    @growing_by_pointer = @rankings.merge(@growing_by_pointer, prefixes)
   }
 }
 
-// Returns the best paths to a node. It may leave out those that score less than is needed.
+// Returns the best prefixes to a node. It may leave out those that score less than is needed.
 inline fn Sweep.arrive(
   edit self,
   map: CodeMap,
@@ -258,22 +258,22 @@ inline fn Sweep.arrive(
   forced: Forced,
   needed: Int,
 ) -> Ranking {
-  var paths = forced.paths
-  if forced.is_mutual { return paths }
+  var prefixes = forced.prefixes
+  if forced.is_mutual { return prefixes }
 
   if entrance.may_grow {
-    grown = @grown_paths(entrance.outer.callee)
-    if grown.best >= needed { paths = @rankings.merge(paths, grown) }
+    grown = @grown_prefixes(entrance.outer.callee)
+    if grown.best >= needed { prefixes = @rankings.merge(prefixes, grown) }
   }
 
-  if entrance.may_bridge { paths = @add_bridges(map, entrance, paths, needed) }
+  if entrance.may_bridge { prefixes = @add_bridges(map, entrance, prefixes, needed) }
 
-  // This may offer a path that has a better link to this node. But a gap costs more than the
+  // This may offer a prefix that has a better link to this node. But a gap costs more than the
   // margin, so that one isn't kept.
   best_by_gap = Int(@before_gap.best) + unforced_gap.score()
   var gaps = forced.gaps
-  if best_by_gap >= needed and not paths.outclasses(best_by_gap) {
-    with_room = @paths_before_gap(entrance.highest_unlinked_end)
+  if best_by_gap >= needed and not prefixes.outclasses(best_by_gap) {
+    with_room = @prefixes_before_gap(entrance.highest_unlinked_end)
     gaps = @unite_gaps(map, gaps, follow(with_room, unforced_gap))
     if entrance.may_grow
         and entrance.outer.callee is :named(function)
@@ -282,7 +282,7 @@ inline fn Sweep.arrive(
     }
   }
 
-  @rankings.merge(paths, gaps)
+  @rankings.merge(prefixes, gaps)
 }
 
 // Ties between gaps go by the frames before them, as if those hadn't grown.
@@ -298,13 +298,13 @@ fn Sweep.unite_gaps(edit self, map: CodeMap, a: Ranking, b: Ranking) -> Ranking 
 }
 
 // These have no possible frame link, or it would have forced or pinned them.
-inline fn Sweep.grown_paths(self, callee: Callee) -> Ranking {
-  paths = match callee {
+inline fn Sweep.grown_prefixes(self, callee: Callee) -> Ranking {
+  prefixes = match callee {
     :named(function) => @growing_by_name.get(function) else Ranking.empty()
     :pointer => @growing_by_pointer
   }
 
-  follow(paths, :supported(Evidence {
+  follow(prefixes, :supported(Evidence {
     is_named: callee is :named(_),
     grown_words: 0,
     has_frame_link: false,
@@ -315,27 +315,30 @@ inline fn Sweep.add_bridges(
   edit self,
   map: CodeMap,
   entrance: Entrance,
-  take paths: Ranking,
+  take prefixes: Ranking,
   needed: Int,
 ) -> Ranking {
-  :named(middle) = entrance.outer.callee else return paths
-  if map.can_grow(middle) { return paths }
+  :named(middle) = entrance.outer.callee else return prefixes
+  if map.can_grow(middle) { return prefixes }
 
   bridge = Link.bridged(middle)
   (lost_slot, least) = (entrance.highest_unlinked_end, needed - bridge.score())
   called = @bridgeheads.called_by(map, middle, lost_slot, least, @rankings.limit)
   bridged = follow(@rankings.merge_all(called), bridge)
-  @rankings.merge(paths, bridged)
+  @rankings.merge(prefixes, bridged)
 }
 
-inline fn Sweep.paths_before_gap(self, highest_slot: Int) -> Ranking {
-  if @gap_snapshots.last() is some(latest) and latest.slot <= highest_slot { return latest.paths }
+inline fn Sweep.prefixes_before_gap(self, highest_slot: Int) -> Ranking {
+  if @gap_snapshots.last() is some(latest) and latest.slot <= highest_slot {
+    return latest.prefixes
+  }
+
   known = @gap_snapshots.partition_point(snapshot => snapshot.slot <= highest_slot)
-  @gap_snapshots[..known].last()?.paths else Ranking.empty()
+  @gap_snapshots[..known].last()?.prefixes else Ranking.empty()
 }
 
-inline fn follow(paths: Ranking, next: Link) -> Ranking {
-  paths.with_link(next.bond(), i32(next.score()))
+inline fn follow(prefixes: Ranking, next: Link) -> Ranking {
+  prefixes.with_link(next.bond(), i32(next.score()))
 }
 
 fn Sweep.finish(take self, map: CodeMap, stack: Stack, count: u16) -> Findings {
@@ -362,11 +365,11 @@ fn Sweep.finish(take self, map: CodeMap, stack: Stack, count: u16) -> Findings {
 }
 
 fn Sweep.route(self, to_base: Ranking, rank: u16) -> Route {
-  var steps = List<Step>(), path = @rankings.path(to_base, rank)
+  var steps = List<Step>(), prefix = @rankings.prefix(to_base, rank)
   loop {
-    steps.push(Step { node: path.node, bond: path.bond })
-    if path.node == crash_node { break }
-    path = @rankings.path(@arrivals[path.node], path.rank)
+    steps.push(Step { node: prefix.node, bond: prefix.bond })
+    if prefix.node == crash_node { break }
+    prefix = @rankings.prefix(@arrivals[prefix.node], prefix.rank)
   }
 
   steps.reverse()

@@ -67,7 +67,7 @@ fn model_score(steps: [List<Int?>], nodes: [Int]) -> Int? {
   score + (try steps[last][steps.size])
 }
 
-// The best `count` scores of any chains, from those of the best paths to each node in turn.
+// The best `count` scores of any chains, from those of the best prefixes to each node in turn.
 fn best_scores(steps: [List<Int?>], count: Size) -> List<Int> {
   var best: List<List<Int>> = [[0]]
   for node in 1..=steps.size {

@@ -1,12 +1,13 @@
 // Picks the best chains of candidates, by dynamic programming in one sweep up the stack.
 //
-// The nodes are the crash, then each candidate, and then the base. A path goes from the crash to a
-// node, and scores the sum of its links. Two rules keep leftovers out, however well they'd score:
-// - A path can't use a node without the link that the node forces, on either side.
+// The nodes are the crash, then each candidate, and then the base. A prefix is a chain so far, from
+// the crash to a node, and scores the sum of its links. Two rules keep leftovers out, however well
+// they'd score:
+// - A chain can't use a node without the link that the node forces, on either side.
 // - Frames can't overlap, so a gap needs room for the frame below it, and for a named callee. But
 //   no callee need be missing where the code allows a link, and only the frame link contradicts it.
 //
-// Each node keeps its few best paths. It doesn't try every node below it, since a frame of fixed
+// Each node keeps its few best prefixes. It doesn't try every node below it, since a frame of fixed
 // size can only link to one slot, and the rest are summed up in running rankings.
 import ./link { Inner, Link, Outer }
 import ../program { Callee, Program }
@@ -30,7 +31,7 @@ pub fn best_chains(
   if nodes.inner(crash_node) is none { sweep.allow_gap(crash_node, Int.min_value()) }
 
   for node in 1..=nodes.base() { sweep.visit(nodes, node) }
-  sweep.paths_to(nodes.base()).map(path => sweep.candidates_on(path, candidates))
+  sweep.prefixes_to(nodes.base()).map(prefix => sweep.candidates_on(prefix, candidates))
 }
 
 type Node = u32
@@ -96,11 +97,11 @@ fn Nodes.outer_at(self, slot: Size, above: Node) -> Outer? {
   if found.slot == slot { Outer.of_candidate(@program, found) } else { none }
 }
 
-// `previous` is the position in Sweep.paths of this path without its last node.
-data ScoredPath { score: i32, node: Node, previous: u32 }
+// `previous` is the position in Sweep.prefixes of this prefix without its last node.
+data ScoredPrefix { score: i32, node: Node, previous: u32 }
 
-// A position in Sweep.paths, and a score for it.
-data Entry { score: i32, path: u32 }
+// A position in Sweep.prefixes, and a score for it.
+data Entry { score: i32, prefix: u32 }
 
 // The best entries so far, best first.
 type Ranking { entries: List<Entry> = [] }
@@ -123,7 +124,8 @@ fn Entry.with_link(self, next: Link) -> Entry {
   Entry { ..self, score: @score + i32(next.score()) }
 }
 
-// The best paths whose last frames end at or below the slot are at first..end in Sweep.gap_entries.
+// The best prefixes whose last frames end at or below the slot are at first..end in
+// Sweep.gap_entries.
 data GapSnapshot { slot: Int, first: u32, end: u32 }
 
 type Sweep {
@@ -131,18 +133,18 @@ type Sweep {
   frame_ends: List<FrameEnd>,
   passed_ends: Size = 0,
 
-  // Node n's paths are at first_path[n]..first_path[n + 1].
-  paths: List<ScoredPath> = [ScoredPath { score: 0, node: crash_node, previous: 0 }],
-  first_path: List<u32> = [0, 1],
+  // Node n's prefixes are at first_prefix[n]..first_prefix[n + 1].
+  prefixes: List<ScoredPrefix> = [ScoredPrefix { score: 0, node: crash_node, previous: 0 }],
+  first_prefix: List<u32> = [0, 1],
 
-  // The paths to the node that's being visited.
+  // The prefixes to the node that's being visited.
   arriving: Ranking = Ranking {},
 
-  // For each kind of call, the paths that end in a frame which it could have made, and which can
+  // For each kind of call, the prefixes that end in a frame which it could have made, and which can
   // grow.
   growing: Map<Callee, Ranking> = Map(),
 
-  // The paths that a gap can follow. A gap has to leave room for its callee, so it needs this
+  // The prefixes that a gap can follow. A gap has to leave room for its callee, so it needs this
   // ranking as it was at a lower slot.
   before_gap: Ranking = Ranking {},
   gap_snapshots: List<GapSnapshot> = [],
@@ -166,13 +168,13 @@ fn Sweep.visit(edit self, nodes: Nodes, node: Node) {
   }
 
   for entry in @arriving.entries {
-    @paths.push(ScoredPath { score: entry.score, node, previous: entry.path })
+    @prefixes.push(ScoredPrefix { score: entry.score, node, previous: entry.prefix })
   }
 
-  @first_path.push(u32(@paths.size))
+  @first_prefix.push(u32(@prefixes.size))
 }
 
-// Makes a node's paths available to every node from here up.
+// Makes a node's prefixes available to every node from here up.
 fn Sweep.open(edit self, nodes: Nodes, end: FrameEnd) {
   @allow_gap(end.node, end.slot)
 
@@ -181,16 +183,18 @@ fn Sweep.open(edit self, nodes: Nodes, end: FrameEnd) {
   for callee in [Callee.named(inner.function), :pointer] {
     if not nodes.program.can_reach(callee, inner.function) { continue }
     edit ranking = @growing.get_or_insert(callee, Ranking {})
-    for path in @first_path[end.node]..@first_path[end.node + 1] {
-      ranking.offer(Entry { score: @paths[path].score, path }, @count)
+    for prefix in @first_prefix[end.node]..@first_prefix[end.node + 1] {
+      ranking.offer(Entry { score: @prefixes[prefix].score, prefix }, @count)
     }
   }
 }
 
 fn Sweep.allow_gap(edit self, node: Node, slot: Int) {
   var has_changed = false
-  for path in @first_path[node]..@first_path[node + 1] {
-    if @before_gap.offer(Entry { score: @paths[path].score, path }, @count) { has_changed = true }
+  for prefix in @first_prefix[node]..@first_prefix[node + 1] {
+    if @before_gap.offer(Entry { score: @prefixes[prefix].score, prefix }, @count) {
+      has_changed = true
+    }
   }
 
   if not has_changed { return }
@@ -218,7 +222,7 @@ fn Sweep.try_forced_links(edit self, nodes: Nodes, outer: Outer, first_here: Siz
 fn Sweep.try_grown_frames(edit self, nodes: Nodes, outer: Outer) {
   ranking = @growing.get(outer.callee) else return
   for entry in ranking.entries {
-    @arriving.offer(entry.with_link(nodes.link(@paths[entry.path].node, outer)), @count)
+    @arriving.offer(entry.with_link(nodes.link(@prefixes[entry.prefix].node, outer)), @count)
   }
 }
 
@@ -233,8 +237,8 @@ fn Sweep.try_bridges(edit self, nodes: Nodes, outer: Outer) {
   }
 }
 
-// This may offer a path that has a better link to this node. But a gap costs more than the margin,
-// so that entry isn't kept.
+// This may offer a prefix that has a better link to this node. But a gap costs more than the
+// margin, so that entry isn't kept.
 fn Sweep.try_gaps(edit self, nodes: Nodes, outer: Outer, first_here: Size) {
   highest_slot = outer.highest_unlinked_end(nodes.program)
   known = @gap_snapshots.partition_point(snapshot => snapshot.slot <= highest_slot)
@@ -251,14 +255,14 @@ fn Sweep.try_gaps(edit self, nodes: Nodes, outer: Outer, first_here: Size) {
       and end.slot > highest_slot
       and link.code_allows(nodes.program, nodes.known_inner(end.node), outer)
     if not is_forced and not is_contradicted { continue }
-    for path in @first_path[end.node]..@first_path[end.node + 1] {
-      entries.push(Entry { score: @paths[path].score, path })
+    for prefix in @first_prefix[end.node]..@first_prefix[end.node + 1] {
+      entries.push(Entry { score: @prefixes[prefix].score, prefix })
     }
   }
 
   // Ties go by where the frame before the gap would end if it hadn't grown.
   entries.sort_by(entry => {
-    node = @paths[entry.path].node
+    node = @prefixes[entry.prefix].node
     (nodes.inner(node)?.return_slot else 0, node)
   })
 
@@ -266,20 +270,20 @@ fn Sweep.try_gaps(edit self, nodes: Nodes, outer: Outer, first_here: Size) {
 }
 
 fn Sweep.arrive_from(edit self, node: Node, next: Link) {
-  for path in @first_path[node]..@first_path[node + 1] {
-    @arriving.offer(Entry { score: @paths[path].score, path }.with_link(next), @count)
+  for prefix in @first_prefix[node]..@first_prefix[node + 1] {
+    @arriving.offer(Entry { score: @prefixes[prefix].score, prefix }.with_link(next), @count)
   }
 }
 
-fn Sweep.paths_to(self, node: Node) -> [ScoredPath] {
-  @paths[@first_path[node]..@first_path[node + 1]]
+fn Sweep.prefixes_to(self, node: Node) -> [ScoredPrefix] {
+  @prefixes[@first_prefix[node]..@first_prefix[node + 1]]
 }
 
-fn Sweep.candidates_on(self, to_base: ScoredPath, candidates: [Candidate]) -> List<Candidate> {
-  var chain = List<Candidate>(), path = @paths[to_base.previous]
-  while path.node != crash_node {
-    chain.push(candidates[path.node - 1])
-    path = @paths[path.previous]
+fn Sweep.candidates_on(self, to_base: ScoredPrefix, candidates: [Candidate]) -> List<Candidate> {
+  var chain = List<Candidate>(), prefix = @prefixes[to_base.previous]
+  while prefix.node != crash_node {
+    chain.push(candidates[prefix.node - 1])
+    prefix = @prefixes[prefix.previous]
   }
 
   chain.reverse()
