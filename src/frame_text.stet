@@ -124,7 +124,7 @@ fn bridge_text(map: CodeMap, frame: Frame, middle: u32) -> Text {
 // A frame whose return address is lost, with its link to the next one.
 pub fn lost_text(map: CodeMap, stack: Stack, function: u32, next: Outer, number: Size) -> Text {
   lost = name(map, function)
-  lost_at = address_text(stack.address_of(next.highest_unlinked_end(map)))
+  lost_at = address_text(stack.address_of(next.lost_slot(map, function)))
   call = if next.slot == stack.base_slot() { "the machine starts in" } else { "the call names" }
   "#{number} {lost}  return address lost at {lost_at}{guess_mark}"
     + "\n    ? {call} {lost}; its {map.frame_words(function)}-word frame fits exactly\n"

@@ -74,12 +74,17 @@ pub fn Outer.of_base(stack: Stack) -> Outer {
   Outer { slot: stack.base_slot(), callee: :named(program.entry_function) }
 }
 
+// Where the lost return address belongs, if the call went to a frame of this function that's lost.
+pub inline fn Outer.lost_slot(self, map: CodeMap, function: u32) -> Int {
+  @slot - map.frame_words(function)
+}
+
 // The highest slot where a frame can end, if the code allows it no link to this call. A named
 // callee is then missing, and needs room, which may reach below sp. But a pointer needs none, since
 // the program may have computed the address of that very frame's function.
 pub fn Outer.highest_unlinked_end(self, map: CodeMap) -> Int {
   match @callee {
-    :named(function) => @slot - map.frame_words(function)
+    :named(function) => @lost_slot(map, function)
     :pointer => @slot
   }
 }

@@ -322,7 +322,7 @@ inline fn Sweep.add_bridges(
   if map.can_grow(middle) { return prefixes }
 
   bridge = Link.bridged(middle)
-  (lost_slot, least) = (entrance.highest_unlinked_end, needed - bridge.score())
+  (lost_slot, least) = (entrance.outer.lost_slot(map, middle), needed - bridge.score())
   called = @bridgeheads.called_by(map, middle, lost_slot, least, @rankings.limit)
   bridged = follow(@rankings.merge_all(called), bridge)
   @rankings.merge(prefixes, bridged)

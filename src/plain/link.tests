@@ -68,6 +68,11 @@ pub fn Outer.of_base(stack: Stack) -> Outer {
   Outer { slot: stack.base_slot(), callee: :named(program.entry_function) }
 }
 
+// Where the lost return address belongs, if the call went to a frame of this function that's lost.
+pub fn Outer.lost_slot(self, program: Program, function: u32) -> Int {
+  @slot - program.functions[function].frame_words
+}
+
 // The highest slot where a frame can end, if the code allows it no link to this call.
 pub fn Outer.highest_unlinked_end(self, program: Program) -> Int {
   match @callee {

@@ -163,7 +163,7 @@ fn Report.write_frame<E>(
       @write_paths(frame, outer, print)
     }
     :bridged(middle) => {
-      lost_at = @stack.address_of(outer.highest_unlinked_end(@program))
+      lost_at = @stack.address_of(outer.lost_slot(@program, middle))
       print(
         "    ? {@name(middle)} can call {@name(frame.function)}; {@unentered_text(frame) else @size_text(frame.function, none)}"
       )

@@ -227,7 +227,8 @@ fn Sweep.try_grown_frames(edit self, nodes: Nodes, outer: Outer) {
 }
 
 fn Sweep.try_bridges(edit self, nodes: Nodes, outer: Outer) {
-  lost_slot = outer.highest_unlinked_end(nodes.program)
+  :named(middle) = outer.callee else return
+  lost_slot = outer.lost_slot(nodes.program, middle)
   var index = @frame_ends.partition_point(end => end.slot < lost_slot)
   while @frame_ends.get(index) is some(end) and end.slot == lost_slot {
     index += 1
