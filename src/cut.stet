@@ -22,7 +22,6 @@ pub fn find_sign(map: CodeMap, stack: Stack, dump: Source) -> Sign? {
 
 // The words that are known to lie between sp and fp, since the `enter` before pc reserved them.
 fn reserved_words(map: CodeMap, stack: Stack) -> Size {
-  pc = stack.pc else return 0
-  function = pc.function else return 0
-  if pc.address == map.start(function) { 0 } else { map.frame_words(function) - frame_overhead }
+  function = stack.pc?.function else return 0
+  if stack.crashed_in_enter(map) { 0 } else { map.frame_words(function) - frame_overhead }
 }

@@ -56,7 +56,7 @@ pub inline fn put_frame(
   if frame.is_guessed { put(edit out, edit at, guess_mark) }
   match frame.link {
     :supported(evidence) => put_evidence(edit out, edit at, map, stack, frame, evidence)
-    :bridged(middle) => put(edit out, edit at, bridge_text(map, frame, middle))
+    :bridged(middle) => put(edit out, edit at, bridge_text(map, stack, frame, middle))
     :gap(_) => put(edit out, edit at, "\n")
   }
 }
@@ -78,7 +78,7 @@ inline fn put_evidence(
   }
 
   put_name(edit out, edit at, map, frame.function)
-  if is_before_enter(map, frame) { return put(edit out, edit at, "; {no_frame_yet}\n") }
+  if has_no_frame_yet(map, stack, frame) { return put(edit out, edit at, "; {no_frame_yet}\n") }
 
   put(edit out, edit at, "; its ")
   put_decimal(edit out, edit at, map.frame_words(frame.function))
@@ -95,8 +95,8 @@ inline fn put_evidence(
   }
 }
 
-inline fn is_before_enter(map: CodeMap, frame: Frame) -> Bool {
-  frame.origin is :crash(pc) and pc == map.start(frame.function)
+inline fn has_no_frame_yet(map: CodeMap, stack: Stack, frame: Frame) -> Bool {
+  frame.origin is :crash(_) and stack.crashed_in_enter(map)
 }
 
 inline fn put_number(edit out: [u8], edit at: Size, number: Size) {
@@ -111,8 +111,8 @@ inline fn put_name(edit out: [u8], edit at: Size, map: CodeMap, function: u32) {
 }
 
 // The rest are rare enough to be built as texts.
-fn bridge_text(map: CodeMap, frame: Frame, middle: u32) -> Text {
-  fit: Text = if is_before_enter(map, frame) {
+fn bridge_text(map: CodeMap, stack: Stack, frame: Frame, middle: u32) -> Text {
+  fit: Text = if has_no_frame_yet(map, stack, frame) {
     no_frame_yet
   } else {
     "its {map.frame_words(frame.function)}-word frame fits exactly"

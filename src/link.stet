@@ -30,11 +30,10 @@ pub const unforced_gap: Link = :gap(false)
 
 // Returns none if pc is unknown, or isn't at an instruction.
 pub fn Inner.of_crash(map: CodeMap, stack: Stack) -> Inner? {
-  pc = try stack.pc
-  function = try pc.function
+  function = try stack.pc?.function
 
-  // Until its `enter` has run, a function has only its return address, and fp is its caller's.
-  if pc.address == map.start(function) {
+  // Until its `enter` has run, fp is its caller's.
+  if stack.crashed_in_enter(map) {
     return Inner { function, return_slot: 0, can_grow: false, linked_slot: none }
   }
 

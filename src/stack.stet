@@ -1,6 +1,6 @@
 // Where a crashed program's stack was, and whichever registers are known. Its words stay in the
 // dump.
-import ./code_map { Pc }
+import ./code_map { CodeMap, Pc }
 import ./machine { stack_bottom, stack_top, word_size }
 
 // A slot is a word's position in the stack. Slot 0 is at sp, so callers have higher slots.
@@ -35,6 +35,11 @@ pub fn Stack.address_of(self, slot: Size) -> Int { @sp + slot * word_size }
 // The slot of the entry function's return address. It's past the last word if the dump is cut
 // short.
 pub fn Stack.base_slot(self) -> Size { (stack_top - @sp) / word_size - 1 }
+
+// If so, the function that crashed has no frame yet: only its return address is on the stack.
+pub inline fn Stack.crashed_in_enter(self, map: CodeMap) -> Bool {
+  @pc is some(pc) and pc.function is some(function) and pc.address == map.start(function)
+}
 
 // Whether there's no room below sp for such a frame, apart from its return address.
 pub fn Stack.overflows_in_enter(self, frame_words: Size) -> Bool {
