@@ -17,10 +17,17 @@ pub const usual_bytes = 192
 // pen's overrun.
 const max_fixed_bytes = 512
 
+// A function is named in its frame's line, and again in the link under that.
+const names_of_frame = 2
+
+// A lost frame is named in those two ways, and in the link that leads to it. After a gap, the next
+// call's callee is named just once.
+const names_of_lost_frame = 3
+
 pub inline fn max_bytes(map: CodeMap, frame: Frame) -> Size {
-  room = max_fixed_bytes + 2 * map.name(frame.function).size
+  room = max_fixed_bytes + names_of_frame * map.name(frame.function).size
   if frame.link is not :supported(_) and frame.next.callee is :named(callee) {
-    return room + 3 * map.name(callee).size
+    return room + names_of_lost_frame * map.name(callee).size
   }
 
   room

@@ -11,6 +11,11 @@ import ./pen
 import ./recovery { Recovery }
 import ./stack { Stack }
 
+// A full page takes about 300 KB, which stays in a core's cache until it's written. Anything from
+// 512 to 6,144 is about as fast. Smaller pages spend more on taking turns, and larger ones on
+// memory.
+const max_page_frames = 1536
+
 pub type Report {
   map: read CodeMap,
   stack: read Stack,
@@ -43,7 +48,7 @@ pub fn Report.new(
   found: Recovery,
   max_paths: u8,
   hidden: Set<u32>,
-  page_frames: Size = 1536,
+  page_frames: Size = max_page_frames,
 ) -> Report {
   require page_frames > 0
 
