@@ -118,12 +118,12 @@ inline fn extent_of(trail: Trail, node: u32) -> (u16, Int, Int) {
 
   if node == crash_node { return (1, -1, -1) }
   span = trail.spans[node]
-  (words, end) = (trail.blocks[span.block], Int(span.first) + span.size)
-  if words.follows[Int(span.first) + 1..end].has(false) {
+  words = trail.blocks[span.block]
+  if words.follows[Int(span.first) + 1..span.end()].has(false) {
     panic("a run's frames have to force each other")
   }
 
-  (span.size, words.slot(span.first), words.slot(end - 1))
+  (span.size, words.slot(span.first), words.slot(span.last()))
 }
 
 // The legs from the result on have no marks, so their bonds are checked even if they aren't
@@ -145,7 +145,7 @@ fn first_forced_by_base(
     invariant rules.are_forced_by_base(stops, map, stack, index_of(legs, stops, leg))
 
     span = trail.spans[legs[leg - 1].node]
-    (words, last) = (trail.blocks[span.block], Int(span.first) + span.size - 1)
+    (words, last) = (trail.blocks[span.block], span.last())
     (first_call, last_call) =
       (call_before(map, words.addresses[span.first]), call_before(map, words.addresses[last]))
     function = last_call.caller
@@ -210,7 +210,7 @@ inline fn place_of(
   last_bond: Bond,
   is_guessed: Bool,
 ) -> Place {
-  is_last = index + 1 == span.first + span.size
+  is_last = index == span.last()
   linked_slot: u32? = if is_last {
     span.linked_slot
   } else if words.has_frame_link(index) {
@@ -494,7 +494,7 @@ inline fn Chain.evidence(
 ) -> link.Evidence? {
   span = @span(leg)
   words = @trail.blocks[span.block]
-  found = if word + 1 < span.first + span.size {
+  found = if word < span.last() {
     Link.mutual(words.has_frame_link(word))
   } else {
     place = place_of(span, words, word, @legs[leg].bond, @is_guessed(leg))

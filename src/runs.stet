@@ -30,6 +30,9 @@ pub type Way =
 // Where a run's frames are in its block's Words, and where the last one's frame link leads.
 pub data Span { block: u32, first: u16, size: u16, linked_slot: u32? }
 
+pub inline fn Span.end(self) -> Size { Int(@first) + @size }
+pub inline fn Span.last(self) -> Int { @end() - 1 }
+
 // The score is that of the links inside the run.
 pub data Run { entrance: Entrance, exit: Exit, span: Span, last_slot: u32, score: i32 }
 

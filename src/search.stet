@@ -291,7 +291,7 @@ fn Sweep.unite_gaps(edit self, map: CodeMap, a: Ranking, b: Ranking) -> Ranking 
   @rankings.unite(a, b, node => {
     if node == crash_node { return order_of(crash_end, 0) }
     span = trail.spans[node]
-    (words, last) = (trail.blocks[span.block], Int(span.first) + span.size - 1)
+    (words, last) = (trail.blocks[span.block], span.last())
     call = map.call_before(words.addresses[last]) else panic("a return address follows a call")
     order_of(words.slot(last) + map.frame_words(call.caller), words.slot(last) + 1)
   })
