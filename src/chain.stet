@@ -23,12 +23,12 @@ pub inline fn Origin.address(self) -> u32 {
 pub data Frame { function: u32, origin: Origin, link: Link, next: Outer, is_guessed: Bool }
 
 // A run in a chain, with the bond that leaves it, and its first frame's index and printed number.
-data Leg { node: u32, bond: Bond, first_index: u32, first_number: u32 }
+pub data Leg { node: u32, bond: Bond, first_index: u32, first_number: u32 }
 
 // The legs are innermost first. If the first isn't the crash's, there's a gap before it.
 pub type Chain {
   trail: Frozen<Trail>,
-  legs: List<Leg>,
+  pub readonly legs: List<Leg>,
   first_guessed: Size,
   end_of_guessed: Size,
   pub readonly frame_count: Size,
@@ -168,7 +168,7 @@ fn starts_at_crash(legs: [Leg]) -> Bool { legs.size > 0 and legs[0].node == cras
 pub fn Chain.starts_at_crash(self) -> Bool { starts_at_crash(@legs) }
 
 // A leg is a guess unless an unbroken run of links forces it, from the crash or from the base.
-inline fn Chain.is_guessed(self, leg: Size) -> Bool {
+pub inline fn Chain.is_guessed(self, leg: Size) -> Bool {
   claim result
     or (starts_at_crash(@legs)
       and leg < @legs.size
@@ -178,11 +178,13 @@ inline fn Chain.is_guessed(self, leg: Size) -> Bool {
   @first_guessed <= leg < @end_of_guessed
 }
 
-fn Chain.leg_with(self, index: Size) -> Size {
+pub fn Chain.leg_with(self, index: Size) -> Size {
   @legs.partition_point(leg => leg.first_index <= index) - 1
 }
 
-inline fn Chain.span(self, leg: Size) -> Span { @trail.spans[@legs[leg].node] }
+pub inline fn Chain.span(self, leg: Size) -> Span { @trail.spans[@legs[leg].node] }
+
+pub inline fn Chain.words(self, span: Span) -> read Words { @trail.blocks[span.block] }
 
 pub fn Chain.number_of(self, index: Size) -> Size {
   leg = @legs[@leg_with(index)]
@@ -193,11 +195,19 @@ pub fn Chain.number_of(self, index: Size) -> Size {
 pub inline fn Chain.outer_at(self, map: CodeMap, stack: Stack, leg: Size) -> Outer {
   if leg == @legs.size { return Outer.of_base(stack) }
   span = @span(leg)
-  words = @trail.blocks[span.block]
+  words = @words(span)
   Outer {
     slot: words.slot(span.first),
     callee: call_before(map, words.addresses[span.first]).callee,
   }
+}
+
+// The link that leaves a leg, other than the crash's, without making the leg's frames.
+pub inline fn Chain.link_after(self, map: CodeMap, stack: Stack, leg: Size) -> Link {
+  span = @span(leg)
+  place = place_of(span, @words(span), span.last(), @legs[leg].bond, @is_guessed(leg))
+  function = call_before(map, place.address).caller
+  frame_for(map, stack, place, function, @outer_at(map, stack, leg + 1)).link
 }
 
 // A chosen word, with the link that the search took it to have.
@@ -225,23 +235,6 @@ inline fn place_of(
     linked_slot,
     bond: if is_last { last_bond } else { :mutual },
     is_guessed,
-  }
-}
-
-// Calls `visit` with each leg that has frames in first..end, apart from the crash's, and with the
-// range of its block's words that those are.
-inline fn Chain.each_leg(self, first: Size, end: Size, visit: fn(Size, Words, Size, Size)) {
-  var index = max(first, Int(@starts_at_crash()))
-  if index >= end { return }
-
-  var leg = @leg_with(index)
-  while index < end {
-    span = @span(leg)
-    skipped = index - @legs[leg].first_index
-    count = min(span.size - skipped, end - index)
-    visit(leg, @trail.blocks[span.block], span.first + skipped, span.first + skipped + count)
-    index += count
-    leg += 1
   }
 }
 
@@ -316,7 +309,7 @@ inline fn Chain.place_at(self, leg: Size, index: Size) -> Place {
 
   (span, skipped) = (@span(leg), index - @legs[leg].first_index)
   if not 0 <= skipped < span.size { panic("the leg has this frame") }
-  place_of(span, @trail.blocks[span.block], span.first + skipped, @legs[leg].bond, @is_guessed(leg))
+  place_of(span, @words(span), span.first + skipped, @legs[leg].bond, @is_guessed(leg))
 }
 
 // One of the places from frame `first` on, or else the base, as the outer end of a link.
@@ -436,71 +429,4 @@ pub fn Chain.find_gap(self, first: Size, end: Size) -> Size? {
   }
 
   none
-}
-
-// Frames first..end repeat the one before them, and so does the one after.
-pub data Fold { first: Size, end: Size }
-
-const min_folded_frames = 8
-
-// A deep recursion is shown by its first and last frames. Those between differ only in their slots.
-pub simd fn Chain.folds(self, map: CodeMap, stack: Stack, first: Size, end: Size) -> List<Fold> {
-  var folds = List<Fold>(), start = max(first, Int(@starts_at_crash()))
-  var index = start, address: u32 = 0, previous_leg: Size = 0, previous: Size = 0
-  @each_leg(first, end, (leg, words, from, to) => {
-    // If no address is the same as the one before it, only the last can start a repetition.
-    addresses = words.addresses[from..to]
-    var skipped: Size = 0
-    if addresses[0] != address and not has_equal_neighbors(addresses) {
-      add_fold(edit folds, start, index)
-      skipped = addresses.size - 1
-      (index, start, address) = (index + skipped, index + skipped, 0)
-    }
-
-    for word in from + skipped..to {
-      is_repeat = words.addresses[word] == address
-        and @is_guessed(leg) == @is_guessed(previous_leg)
-        and @evidence(map, stack, leg, word) is some(evidence)
-        and @evidence(map, stack, previous_leg, previous) == evidence
-      if not is_repeat {
-        add_fold(edit folds, start, index)
-        start = index
-      }
-
-      (index, address, previous_leg, previous) = (index + 1, words.addresses[word], leg, word)
-    }
-  })
-
-  add_fold(edit folds, start, index)
-  folds
-}
-
-inline fn has_equal_neighbors(addresses: [u32]) -> Bool {
-  var found: u32 = 0
-  for k in 1..addresses.size { found |= u32(addresses[k - 1] == addresses[k]) }
-  found != 0
-}
-
-inline fn add_fold(edit folds: List<Fold>, first: Size, end: Size) {
-  if end - first >= min_folded_frames + 2 { folds.push(Fold { first: first + 1, end: end - 1 }) }
-}
-
-inline fn Chain.evidence(
-  self,
-  map: CodeMap,
-  stack: Stack,
-  leg: Size,
-  word: Size,
-) -> link.Evidence? {
-  span = @span(leg)
-  words = @trail.blocks[span.block]
-  found = if word < span.last() {
-    Link.mutual(words.has_frame_link(word))
-  } else {
-    place = place_of(span, words, word, @legs[leg].bond, @is_guessed(leg))
-    function = call_before(map, place.address).caller
-    frame_for(map, stack, place, function, @outer_at(map, stack, leg + 1)).link
-  }
-
-  if found is :supported(evidence) { evidence } else { none }
 }

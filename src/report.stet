@@ -1,6 +1,7 @@
 // Words a recovery for a person to read. It's cut into pages, which any core can write.
-import ./chain { Chain, Fold, Frame, Shared }
+import ./chain { Chain, Frame, Shared }
 import ./code_map { CodeMap }
+import ./folds as folding { Fold, find_folds }
 import ./frame_text
 import ./gap { Gap, max_searched_gaps, max_searched_words }
 import ./gap_text
@@ -218,7 +219,7 @@ fn Report.add_frames(edit self, chain: Size, first: Size, end: Size) {
     }
   }
 
-  folds = shown.folds(@map, @stack, first, end)
+  folds = find_folds(@map, @stack, shown, first, end)
   stretches = hiding.find_stretches(@map, @stack, shown, @hidden, first, end, @page_frames)
   var start = first
   while start < end {
