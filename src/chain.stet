@@ -182,6 +182,11 @@ pub fn Chain.leg_with(self, index: Size) -> Size {
   @legs.partition_point(leg => leg.first_index <= index) - 1
 }
 
+// The index of a leg's first frame, or the count of frames for the base.
+pub fn Chain.frames_below(self, leg: Size) -> Size {
+  if leg < @legs.size { @legs[leg].first_index } else { @frame_count }
+}
+
 pub inline fn Chain.span(self, leg: Size) -> Span { @trail.spans[@legs[leg].node] }
 
 pub inline fn Chain.words(self, span: Span) -> read Words { @trail.blocks[span.block] }
@@ -391,42 +396,4 @@ inline fn checked_link(map: CodeMap, inner: Inner, next: Outer, bond: Bond) -> L
   found = link.judge(map, inner, next)
   if found.bond() != bond { panic("the search has to agree with the judge") }
   found
-}
-
-// Frames first..end of one chain. Another has them from `other_first` on, each with the same next
-// frame, or the base.
-pub data Shared { first: Size, end: Size, other_first: Size }
-
-// Returns the longest such stretches, in order. Nodes are numbered up the stack.
-pub fn Chain.shared_with(self, other: Chain) -> List<Shared> {
-  var shared = List<Shared>(), other_leg: Size = 0
-  for leg, Leg { node, first_index, .. } in @legs {
-    while other.legs.get(other_leg) is some(passed) and passed.node < node { other_leg += 1 }
-    if other.legs.get(other_leg)?.node != node { continue }
-
-    has_same_next = @legs.get(leg + 1)?.node == other.legs.get(other_leg + 1)?.node
-    end = @frames_below(leg + 1) - Int(not has_same_next)
-    if edit shared.last() is some(last) and last.end == first_index {
-      last.end = end
-    } else if first_index < end {
-      shared.push(Shared { first: first_index, end, other_first: other.frames_below(other_leg) })
-    }
-  }
-
-  shared
-}
-
-fn Chain.frames_below(self, leg: Size) -> Size {
-  if leg < @legs.size { @legs[leg].first_index } else { @frame_count }
-}
-
-// Returns the index of the first of frames first..end that's followed by a gap.
-pub fn Chain.find_gap(self, first: Size, end: Size) -> Size? {
-  for leg in @leg_with(first)..@legs.size {
-    last = @frames_below(leg + 1) - 1
-    if last >= end { break }
-    if @legs[leg].bond is :gap | :forced_gap { return last }
-  }
-
-  none
 }

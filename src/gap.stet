@@ -1,5 +1,5 @@
 // The words that a chain doesn't account for, where it has a gap.
-import ./chain { Frame }
+import ./chain { Chain, Frame }
 import ./code_map { CodeMap }
 import ./link { Inner, Outer }
 import ./stack { Stack }
@@ -27,3 +27,16 @@ pub fn Gap.first_slot(self) -> Size {
 
 // These include the outer end's return address. The search leaves room for the inner frame.
 pub fn Gap.words(self) -> Size { @outer.slot + 1 - @first_slot() }
+
+// Returns the index of the first of frames first..end that's followed by a gap.
+pub fn find_gap(shown: Chain, first: Size, end: Size) -> Size? {
+  if first == end { return none }
+
+  for leg in shown.leg_with(first)..shown.legs.size {
+    last = shown.frames_below(leg + 1) - 1
+    if last >= end { break }
+    if shown.legs[leg].bond is :gap | :forced_gap { return last }
+  }
+
+  none
+}

@@ -1,9 +1,10 @@
 // Words a recovery for a person to read. It's cut into pages, which any core can write.
-import ./chain { Chain, Frame, Shared }
+import ./chain { Chain, Frame }
 import ./code_map { CodeMap }
+import ./difference { Shared }
 import ./folds as folding { Fold, find_folds }
 import ./frame_text
-import ./gap { Gap, max_searched_gaps, max_searched_words }
+import ./gap { Gap, find_gap, max_searched_gaps, max_searched_words }
 import ./gap_text
 import ./hiding { Stretch }
 import ./machine { address_text }
@@ -189,15 +190,15 @@ fn Report.add_difference(edit self, chain: Size) {
   best = found.chains[0]
   other = found.chains[chain]
   var done: Size = 0
-  for Shared { first, end, other_first } in other.shared_with(best) {
-    is_start = first == 0 and other_first == 0
+  for Shared { first, end, best_first } in difference.find_shared(other, best) {
+    is_start = first == 0 and best_first == 0
     if not is_start { @add_frames(chain, done, first) }
 
-    from = "from its #{best.number_of(other_first)}"
+    from = "from its #{best.number_of(best_first)}"
     if end == other.frame_count { return @add_line("(as in the best chain, {from})") }
 
     // This takes in any lost frame under the last one.
-    to = "to #{best.number_of(other_first + end - first) - 1}"
+    to = "to #{best.number_of(best_first + end - first) - 1}"
     @add_line("(as in the best chain, {if is_start { "up" } else { from }} {to})")
     done = end
   }
@@ -224,7 +225,7 @@ fn Report.add_frames(edit self, chain: Size, first: Size, end: Size) {
   var start = first
   while start < end {
     var stop = min(start + @page_frames, end)
-    before_gap = if @gaps_to_search > 0 { shown.find_gap(start, stop) } else { none }
+    before_gap = if @gaps_to_search > 0 { find_gap(shown, start, stop) } else { none }
     if before_gap is some(index) { stop = index + 1 }
     reached = folds[
       folds.partition_point(fold => fold.end <= start)..folds.partition_point(
