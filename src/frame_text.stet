@@ -33,7 +33,7 @@ pub inline fn max_bytes(map: CodeMap, frame: Frame) -> Size {
   room
 }
 
-// Writes the frame with its link, unless that's a gap.
+// Writes the frame with its link, unless that's a gap, which gap_text words.
 pub inline fn put_frame(
   edit out: [u8],
   edit at: Size,
@@ -135,14 +135,6 @@ pub fn lost_text(map: CodeMap, stack: Stack, function: u32, next: Outer, number:
   call = if next.slot == stack.base_slot() { "the machine starts in" } else { "the call names" }
   "#{number} {lost}  return address lost at {lost_at}{guess_mark}"
     + "\n    ? {call} {lost}; its {map.frame_words(function)}-word frame fits exactly\n"
-}
-
-// The call above a gap still says which function the missing frames begin with.
-pub fn gap_line(map: CodeMap, reason: Str, next: Outer) -> Text {
-  match next.callee {
-    :named(function) => "    : GAP: {reason}; the next call names {name(map, function)}"
-    :pointer => "    : GAP: {reason}; the next call is through a pointer"
-  }
 }
 
 // Stands for `count` frames from this number on, which repeat the one before them.

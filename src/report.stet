@@ -5,9 +5,9 @@ import ./difference { Shared }
 import ./folds as folding { Fold, find_folds }
 import ./frame_text
 import ./gap { Gap, find_gap, max_searched_gaps, max_searched_words }
-import ./gap_text
+import ./gap_text { Listing }
+import ./heading
 import ./hiding { Stretch }
-import ./machine { address_text }
 import ./paths { Path }
 import ./pen
 import ./recovery { Recovery }
@@ -29,20 +29,19 @@ pub type Report {
   pub readonly pages: List<Page> = [],
 }
 
-// `chain` is a position in Recovery.chains, and the folds are those that start in first..end.
-// The stretches are those that have any of the page's frames, and may start or end on other pages.
-// While there are gaps left to search, a page of frames ends at a gap, and its paths come next.
-pub type Page =
-  | text(List<u8>)
-  | frames(
-    chain: Size,
-    first: Size,
-    end: Size,
-    folds: List<Fold>,
-    stretches: List<Stretch>,
-    searches_gap: Bool,
-  )
-  | path(Path)
+pub type Page = text(List<u8>) | frames(Excerpt) | path(Path)
+
+// Frames first..end of a chain.
+pub data Excerpt {
+  chain: Size,  // This is a position in Recovery.chains.
+  first: Size,
+  end: Size,
+  folds: List<Fold>,
+  stretches: List<Stretch>,
+
+  // While there are gaps left to search, an excerpt ends at a gap, which has its own pages.
+  has_own_gaps: Bool,
+}
 
 pub fn Report.new(
   map: CodeMap,
@@ -62,17 +61,20 @@ pub fn Report.new(
 
 // Whether there's enough to write that other cores would help.
 pub fn Report.is_long(self) -> Bool {
-  @pages.sum(page => if page is :frames(_, first, end, _, _, _) { end - first } else { 0 })
+  @pages.sum(page => if page is :frames(excerpt) { excerpt.end - excerpt.first } else { 0 })
     > @page_frames
 }
 
-pub simd fn Report.text_of(self, page: Page) -> List<u8> {
-  :frames(chain, first, end, folds, stretches, searches_gap) = page else {
-    if page is :path(path) { return concat([gap_text.path_line(@map, path), "\n"]) }
-    :text(bytes) = page else panic("there are three kinds of page")
-    return bytes
+pub fn Report.text_of(self, page: Page) -> List<u8> {
+  match page {
+    :text(bytes) => bytes
+    :frames(excerpt) => @excerpt_text(excerpt)
+    :path(path) => concat([gap_text.path_line(@map, path), "\n"])
   }
+}
 
+simd fn Report.excerpt_text(self, excerpt: Excerpt) -> List<u8> {
+  Excerpt { chain, first, end, folds, stretches, has_own_gaps } = excerpt
   shown = @found.chains[chain]
   frames = shown.frames(@map, @stack, first, end)
   for frame in frames { @map.prefetch_name(frame.function) }
@@ -106,7 +108,10 @@ pub simd fn Report.text_of(self, page: Page) -> List<u8> {
           pen.put(edit out, edit size, lost_text)
         }
       }
-      :gap(_) => pen.put(edit out, edit size, @gap_after(frame, searches_gap))
+      :gap(_) => if has_own_gaps {
+        gap = Gap.after(@map, @stack, frame)
+        pen.put(edit out, edit size, gap_text.gap_lines(@map, @stack, gap, @listing_of(gap)))
+      }
     }
 
     number += frame.link.rows()
@@ -131,46 +136,10 @@ inline fn put_if_hidden(
   stretch.first <= number
 }
 
-// If the gap is searched, its paths have their own pages.
-fn Report.gap_after(self, frame: Frame, is_searched: Bool) -> Text {
-  var text = "{frame_text.gap_line(@map, "the code supports no link here", frame.next)}\n"
-  if @max_paths > 0 {
-    text.add("{gap_text.missing_line(@stack, Gap.after(@map, @stack, frame))}\n")
-    if not is_searched { text.add("{gap_text.unsearched_line}\n") }
-  }
-
-  text
-}
-
 fn Report.plan(edit self) {
   found = @found
-  best = found.chains[0]
-  words = @stack.word_count.with_noun("word", "words")
-  addresses = found.candidate_count.with_noun("address", "addresses")
-  @add_line("Screened {words}, and found {addresses} after a call.")
-  if found.sign_of_cut is some(sign) {
-    reason = match sign {
-      :low_fp(fp) => "fp {address_text(fp)} is too low for it"
-      :nonzero_last_word => "its last word isn't 0"
-    }
-
-    @add_line("Warning: the dump may be cut short, since {reason}. If so, give --sp.")
-  }
-
-  if @stack.pc is some(pc) and not best.starts_at_crash() {
-    ignored = "Ignored pc {address_text(pc.address)}"
-    if pc.function is some(function) {
-      place = "{frame_text.name(@map, function)}+0x{(pc.address - @map.start(function)).hex(1)}"
-      @add_line("{ignored} at {place}, since its frame doesn't fit this stack.")
-    } else {
-      @add_line("{ignored}, since no instruction starts there.")
-    }
-  }
-
-  used = best.frame_count - Int(best.starts_at_crash())
-  leftovers = (found.candidate_count - used).with_noun("leftover", "leftovers")
-  @add_line("\nBest chain, innermost first (score {best.score}, passing over {leftovers}):")
-  @add_frames(0, 0, best.frame_count)
+  for line in heading.lines(@map, @stack, found) { @add_line(line) }
+  @add_frames(0, 0, found.chains[0].frame_count)
 
   for chain in 1..found.chains.size {
     @add_line("\nAlternative {chain} (score {found.chains[chain].score}):")
@@ -211,13 +180,7 @@ fn Report.add_frames(edit self, chain: Size, first: Size, end: Size) {
   found = @found
   shown = found.chains[chain]
   if first == 0 and not shown.starts_at_crash() {
-    next = shown.outer_at(@map, @stack, 0)
-    @add_line(frame_text.gap_line(@map, "the place of the crash is unknown", next))
-    if @max_paths > 0 {
-      gap = Gap { inner: none, outer: next }
-      @add_line(gap_text.missing_line(@stack, gap))
-      @add_paths(gap)
-    }
+    @add_gap(Gap { inner: none, outer: shown.outer_at(@map, @stack, 0) })
   }
 
   folds = find_folds(@map, @stack, shown, first, end)
@@ -233,9 +196,17 @@ fn Report.add_frames(edit self, chain: Size, first: Size, end: Size) {
       )
     ]
     on_page = stretches_in(stretches, shown, start, stop)
-    @pages.push(:frames(chain, start, stop, reached.list(), on_page, before_gap is not none))
+    @pages.push(:frames(Excerpt {
+      chain,
+      first: start,
+      end: stop,
+      folds: reached.list(),
+      stretches: on_page,
+      has_own_gaps: @gaps_to_search == 0,
+    }))
+
     if before_gap is some(index) {
-      @add_paths(Gap.after(@map, @stack, shown.frames(@map, @stack, index, stop)[0]))
+      @add_gap(Gap.after(@map, @stack, shown.frames(@map, @stack, index, stop)[0]))
     }
 
     start = max(stop, reached.last()?.end else stop)
@@ -251,12 +222,20 @@ fn stretches_in(stretches: [Stretch], shown: Chain, first: Size, end: Size) -> L
   rest[..rest.partition_point(stretch => stretch.first <= high)].list()
 }
 
-// Adds what follows a gap's missing words.
-fn Report.add_paths(edit self, gap: Gap) {
-  if @gaps_to_search == 0 { return @add_line(gap_text.unsearched_line) }
-  @gaps_to_search -= 1
-  if gap.words() > max_searched_words { return @add_line(gap_text.unsearched_line) }
+fn Report.listing_of(self, gap: Gap) -> Listing {
+  if @max_paths == 0 { return :not_asked }
+  if @gaps_to_search > 0 and gap.words() <= max_searched_words { :searched } else { :not_searched }
+}
 
+// Each gap uses up one of the searches, even if it's too large for it.
+fn Report.add_gap(edit self, gap: Gap) {
+  listing = @listing_of(gap)
+  if @gaps_to_search > 0 { @gaps_to_search -= 1 }
+  @add_text(gap_text.gap_lines(@map, @stack, gap, listing))
+  if listing is :searched { @add_paths(gap) }
+}
+
+fn Report.add_paths(edit self, gap: Gap) {
   // One more than is asked for says whether any are left out.
   found = paths.first_paths(@map, @stack, gap, Int(@max_paths) + 1)
   if found.is_empty() { @add_line(gap_text.no_path_line) }
@@ -264,10 +243,12 @@ fn Report.add_paths(edit self, gap: Gap) {
   if found.size > @max_paths { @add_line(gap_text.more_line) }
 }
 
-fn Report.add_line(edit self, line: Str) {
+fn Report.add_line(edit self, line: Str) { @add_text("{line}\n") }
+
+fn Report.add_text(edit self, text: Str) {
   if edit @pages.last() is some(:text(bytes)) {
-    bytes.extend("{line}\n")
+    bytes.extend(text)
   } else {
-    @pages.push(:text(concat([line, "\n"])))
+    @pages.push(:text(copy text.bytes))
   }
 }

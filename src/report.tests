@@ -3,6 +3,7 @@ import /bench/workload { Shape, Workload }
 import ./chain { Frame }
 import ./crashes { Crash, Filler }
 import ./inputs { Inputs }
+import ./machine { address_text }
 import ./plain/hide as plain_hide
 import ./plain/stack as plain_stack
 import ./plain/trace as plain
