@@ -191,9 +191,17 @@ pub inline fn Chain.span(self, leg: Size) -> Span { @trail.spans[@legs[leg].node
 
 pub inline fn Chain.words(self, span: Span) -> read Words { @trail.blocks[span.block] }
 
-pub fn Chain.number_of(self, index: Size) -> Size {
-  leg = @legs[@leg_with(index)]
-  leg.first_number + (index - leg.first_index)
+// A frame's printed number is its index, plus the lost frames before it.
+pub fn Chain.number_of(self, index: Size) -> Size { @number_in(@leg_with(index), index) }
+
+pub fn Chain.number_in(self, leg: Size, index: Size) -> Size {
+  @legs[leg].first_number + (index - @legs[leg].first_index)
+}
+
+// The index of the frame with this number. For a lost frame, it's the one that links to it.
+pub fn Chain.index_with(self, number: Size) -> Size {
+  leg = @legs.partition_point(each => each.first_number <= number) - 1
+  min(@legs[leg].first_index + (number - @legs[leg].first_number), @frames_below(leg + 1) - 1)
 }
 
 // The first frame of a leg, or else the base, as the outer end of a link.

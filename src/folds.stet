@@ -6,8 +6,9 @@ import ./link { Evidence, Link }
 import ./runs { Words }
 import ./stack { Stack }
 
-// Frames first..end differ only in their slots from the one before them, and from the one after.
-pub data Fold { first: Size, end: Size }
+// The frames whose printed numbers are first..end. They differ only in their slots from the one
+// before them, and from the one after.
+pub data Fold { first: Size, end: Size, is_guessed: Bool }
 
 const min_folded_frames = 8
 
@@ -26,7 +27,7 @@ pub simd fn find_folds(
     addresses = words.addresses[from..to]
     var skipped: Size = 0
     if addresses[0] != address and not has_equal_neighbors(addresses) {
-      add_fold(edit folds, start, index)
+      add_fold(edit folds, shown, previous_leg, start, index)
       skipped = addresses.size - 1
       (index, start, address) = (index + skipped, index + skipped, 0)
     }
@@ -37,7 +38,7 @@ pub simd fn find_folds(
         and evidence_at(map, stack, shown, leg, word) is some(evidence)
         and evidence_at(map, stack, shown, previous_leg, previous) == evidence
       if not is_repeat {
-        add_fold(edit folds, start, index)
+        add_fold(edit folds, shown, previous_leg, start, index)
         start = index
       }
 
@@ -45,7 +46,7 @@ pub simd fn find_folds(
     }
   })
 
-  add_fold(edit folds, start, index)
+  add_fold(edit folds, shown, previous_leg, start, index)
   folds
 }
 
@@ -72,8 +73,13 @@ inline fn has_equal_neighbors(addresses: [u32]) -> Bool {
   found != 0
 }
 
-inline fn add_fold(edit folds: List<Fold>, first: Size, end: Size) {
-  if end - first >= min_folded_frames + 2 { folds.push(Fold { first: first + 1, end: end - 1 }) }
+// Frames first..end repeat each other, and the last is in this leg.
+inline fn add_fold(edit folds: List<Fold>, shown: Chain, leg: Size, first: Size, end: Size) {
+  between = end - first - 2
+  if between < min_folded_frames { return }
+
+  last = shown.number_in(leg, end - 1)
+  folds.push(Fold { first: last - between, end: last, is_guessed: shown.is_guessed(leg) })
 }
 
 // Returns none unless the link from this word's frame is supported.

@@ -1,9 +1,9 @@
 // Words a frame and its link. A report can have millions, so each part goes straight into bytes.
 import ./chain { Frame }
 import ./code_map { CodeMap }
-import ./hiding { Stretch }
 import ./link { Evidence, Outer }
 import ./machine { address_text }
+import ./omissions { Omission }
 import ./pen { put, put_decimal, put_hex, put_prefix, put_short_hex }
 import ./stack { Stack }
 
@@ -13,8 +13,8 @@ const no_frame_yet = "it has no frame yet, so its return address belongs at sp"
 // A little more than most frames take.
 pub const usual_bytes = 192
 
-// More than the text of any frame, with its gap, or any fold takes apart from its names, with the
-// pen's overrun.
+// More than the text of any frame, with its gap, or any omission takes apart from its names, with
+// the pen's overrun.
 const max_fixed_bytes = 512
 
 // A function is named in its frame's line, and again in the link under that.
@@ -137,16 +137,14 @@ pub fn lost_text(map: CodeMap, stack: Stack, function: u32, next: Outer, number:
     + "\n    ? {call} {lost}; its {map.frame_words(function)}-word frame fits exactly\n"
 }
 
-// Stands for `count` frames from this number on, which repeat the one before them.
-pub fn fold_text(number: Size, count: Size, is_guessed: Bool) -> Text {
-  mark = if is_guessed { guess_mark } else { "" }
-  "#{number} to #{number + count - 1} repeat #{number - 1}, with the same evidence{mark}\n"
-}
-
-pub fn stretch_text(stretch: Stretch) -> Text {
-  (first, last) = (stretch.first, stretch.end - 1)
-  mark = if stretch.is_guessed { guess_mark } else { "" }
-  if first == last { "#{first} hidden{mark}\n" } else { "#{first} to #{last} hidden{mark}\n" }
+pub fn omission_text(omission: Omission) -> Text {
+  (first, last) = (omission.first, omission.end - 1)
+  mark = if omission.is_guessed { guess_mark } else { "" }
+  match omission.reason {
+    :folded => "#{first} to #{last} repeat #{first - 1}, with the same evidence{mark}\n"
+    :hidden if first == last => "#{first} hidden{mark}\n"
+    :hidden => "#{first} to #{last} hidden{mark}\n"
+  }
 }
 
 pub fn name(map: CodeMap, function: u32) -> Str {

@@ -1,13 +1,13 @@
 // Words a recovery for a person to read. It's cut into pages, which any core can write.
-import ./chain { Chain, Frame }
 import ./code_map { CodeMap }
 import ./difference { Shared }
-import ./folds as folding { Fold, find_folds }
+import ./folds
 import ./frame_text
 import ./gap { Gap, find_gap, max_searched_gaps, max_searched_words }
 import ./gap_text { Listing }
 import ./heading
-import ./hiding { Stretch }
+import ./hiding
+import ./omissions { Omission, Omissions }
 import ./paths { Path }
 import ./pen
 import ./recovery { Recovery }
@@ -26,6 +26,7 @@ pub type Report {
   hidden: read Set<u32>,  // These functions' frames are left out.
   page_frames: Size,
   gaps_to_search: Size,
+  omitted: List<Omissions>,  // This has an item for each chain.
   pub readonly pages: List<Page> = [],
 }
 
@@ -36,8 +37,6 @@ pub data Excerpt {
   chain: Size,  // This is a position in Recovery.chains.
   first: Size,
   end: Size,
-  folds: List<Fold>,
-  stretches: List<Stretch>,
 
   // While there are gaps left to search, an excerpt ends at a gap, which has its own pages.
   has_own_gaps: Bool,
@@ -54,7 +53,8 @@ pub fn Report.new(
   require page_frames > 0
 
   gaps_to_search = if max_paths > 0 { max_searched_gaps } else { 0 }
-  var report = Report { map, stack, found, max_paths, hidden, page_frames, gaps_to_search }
+  omitted = found.chains.map(_ => Omissions())
+  var report = Report { map, stack, found, max_paths, hidden, page_frames, gaps_to_search, omitted }
   report.plan()
   report
 }
@@ -74,41 +74,27 @@ pub fn Report.text_of(self, page: Page) -> List<u8> {
 }
 
 simd fn Report.excerpt_text(self, excerpt: Excerpt) -> List<u8> {
-  Excerpt { chain, first, end, folds, stretches, has_own_gaps } = excerpt
-  shown = @found.chains[chain]
-  frames = shown.frames(@map, @stack, first, end)
+  shown = @found.chains[excerpt.chain]
+  frames = shown.frames(@map, @stack, excerpt.first, excerpt.end)
   for frame in frames { @map.prefetch_name(frame.function) }
 
   var text = List.filled(frames.size * frame_text.usual_bytes, u8(0)), size: Size = 0
-  var number = shown.number_of(first), fold: Size = 0, stretch: Size = 0
-  for offset, frame in frames {
+  var number = shown.number_of(excerpt.first), next: Size = 0
+  ahead = @omitted[excerpt.chain].from(number)
+  for frame in frames {
     text.grow_to(size + frame_text.max_bytes(@map, frame), 0)
     edit out = text[..]
-    index = first + offset
-    is_hidden = put_if_hidden(edit out, edit size, stretches, edit stretch, number)
-    if folds.get(fold) is some(folded) and folded.first <= index {
-      if index == folded.first and not is_hidden {
-        pen.put(
-          edit out,
-          edit size,
-          frame_text.fold_text(number, folded.end - index, frame.is_guessed),
-        )
-      }
-
-      if index + 1 == folded.end { fold += 1 }
-    } else if not is_hidden {
+    if not put_if_omitted(edit out, edit size, ahead, edit next, number) {
       frame_text.put_frame(edit out, edit size, @map, @stack, frame, number)
     }
 
     match frame.link {
       :supported(_) => {}
-      :bridged(lost) => {
-        if not put_if_hidden(edit out, edit size, stretches, edit stretch, number + 1) {
-          lost_text = frame_text.lost_text(@map, @stack, lost, frame.next, number + 1)
-          pen.put(edit out, edit size, lost_text)
-        }
+      :bridged(lost) => if not put_if_omitted(edit out, edit size, ahead, edit next, number + 1) {
+        lost_text = frame_text.lost_text(@map, @stack, lost, frame.next, number + 1)
+        pen.put(edit out, edit size, lost_text)
       }
-      :gap(_) => if has_own_gaps {
+      :gap(_) => if excerpt.has_own_gaps {
         gap = Gap.after(@map, @stack, frame)
         pen.put(edit out, edit size, gap_text.gap_lines(@map, @stack, gap, @listing_of(gap)))
       }
@@ -121,19 +107,22 @@ simd fn Report.excerpt_text(self, excerpt: Excerpt) -> List<u8> {
   text
 }
 
-// Returns whether the frame with this number is in the next stretch. It writes the stretch's line
-// at its first frame, and moves on at its last.
-inline fn put_if_hidden(
+// Returns whether the frame with this number is in the next omission. It writes that one's line at
+// its first frame, and moves on at its last.
+inline fn put_if_omitted(
   edit out: [u8],
   edit at: Size,
-  stretches: [Stretch],
+  ahead: [Omission],
   edit next: Size,
   number: Size,
 ) -> Bool {
-  stretch = stretches.get(next) else return false
-  if number == stretch.first { pen.put(edit out, edit at, frame_text.stretch_text(stretch)) }
-  if number + 1 == stretch.end { next += 1 }
-  stretch.first <= number
+  omission = ahead.get(next) else return false
+  if number == omission.first {
+    pen.put(edit out, edit at, frame_text.omission_text(omission))
+  }
+
+  if number + 1 == omission.end { next += 1 }
+  omission.first <= number
 }
 
 fn Report.plan(edit self) {
@@ -183,43 +172,34 @@ fn Report.add_frames(edit self, chain: Size, first: Size, end: Size) {
     @add_gap(Gap { inner: none, outer: shown.outer_at(@map, @stack, 0) })
   }
 
-  folds = find_folds(@map, @stack, shown, first, end)
   stretches = hiding.find_stretches(@map, @stack, shown, @hidden, first, end, @page_frames)
+  @omitted[chain].add(folds.find_folds(@map, @stack, shown, first, end), stretches)
+
+  var start = first
+  while @gaps_to_search > 0 and find_gap(shown, start, end) is some(index) {
+    @add_excerpts(chain, start, index + 1)
+    @add_gap(Gap.after(@map, @stack, shown.frames(@map, @stack, index, index + 1)[0]))
+    start = index + 1
+  }
+
+  @add_excerpts(chain, start, end)
+  if end == shown.frame_count { @add_line("base of the stack") }
+}
+
+// Cuts frames first..end into pages, and passes over those that would have nothing on them.
+fn Report.add_excerpts(edit self, chain: Size, first: Size, end: Size) {
   var start = first
   while start < end {
-    var stop = min(start + @page_frames, end)
-    before_gap = if @gaps_to_search > 0 { find_gap(shown, start, stop) } else { none }
-    if before_gap is some(index) { stop = index + 1 }
-    reached = folds[
-      folds.partition_point(fold => fold.end <= start)..folds.partition_point(
-        fold => fold.first < stop
-      )
-    ]
-    on_page = stretches_in(stretches, shown, start, stop)
+    stop = min(start + @page_frames, end)
     @pages.push(:frames(Excerpt {
       chain,
       first: start,
       end: stop,
-      folds: reached.list(),
-      stretches: on_page,
       has_own_gaps: @gaps_to_search == 0,
     }))
 
-    if before_gap is some(index) {
-      @add_gap(Gap.after(@map, @stack, shown.frames(@map, @stack, index, stop)[0]))
-    }
-
-    start = max(stop, reached.last()?.end else stop)
+    start = if stop < end { @omitted[chain].skip_from(@found.chains[chain], stop) } else { end }
   }
-
-  if end == shown.frame_count { @add_line("base of the stack") }
-}
-
-// Those that have any of frames first..end, or the next number, which a lost frame may take.
-fn stretches_in(stretches: [Stretch], shown: Chain, first: Size, end: Size) -> List<Stretch> {
-  (low, high) = (shown.number_of(first), shown.number_of(end - 1) + 1)
-  rest = stretches[stretches.partition_point(stretch => stretch.end <= low)..]
-  rest[..rest.partition_point(stretch => stretch.first <= high)].list()
 }
 
 fn Report.listing_of(self, gap: Gap) -> Listing {
