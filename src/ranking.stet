@@ -3,13 +3,16 @@
 // Most points have just the prefixes of one earlier point, with one more link. So a ranking is a
 // small value that refers to entries which never change, and new ones are only made when two are
 // merged.
-import ./link { Bond, close_margin }
+import ./link { Bond, Link, close_margin }
 
 // A prefix that ends at a node is named by its rank among that node's prefixes. The bond leads on
 // from there.
 pub data Prefix { node: u32, rank: u16, bond: Bond }
 
 data Entry { node: u32, rank: u16, bond: Bond, behind: u8 }
+
+// No prefix scores less than this.
+pub const any_score = Int(i32.min_value())
 
 const no_node: u32 = 0xffff_ffff
 
@@ -36,10 +39,17 @@ pub inline fn Ranking.with_link(self, bond: Bond, score: i32) -> Ranking {
   Ranking { ..self, best: @best + score, bond }
 }
 
-// Whether prefixes with this score would all be dropped in a merge with these.
-pub inline fn Ranking.outclasses(self, score: Int) -> Bool {
-  @size > 0 and score < @best - close_margin
+pub inline fn Ranking.follow(self, next: Link) -> Ranking {
+  @with_link(next.bond(), i32(next.score()))
 }
+
+// The lowest score that a merge with these could keep.
+pub inline fn Ranking.least_close(self) -> Int {
+  if @size > 0 { Int(@best) - close_margin } else { any_score }
+}
+
+// Whether prefixes with this score would all be dropped in a merge with these.
+pub inline fn Ranking.outclasses(self, score: Int) -> Bool { score < @least_close() }
 
 // Holds the entries of all rankings. None of those has more than `limit` prefixes.
 pub type Rankings { pub readonly limit: u16, entries: List<Entry> }
@@ -77,21 +87,18 @@ pub inline fn Rankings.merge(edit self, earlier: Ranking, later: Ranking) -> Ran
   @interleave(earlier, later)
 }
 
-// Like `merge`, but a tie goes by the places of the prefixes' last nodes, as it has to in each
+// Like `merge`, but a tie goes by the numbers of the prefixes' last nodes, as it has to in each
 // ranking already. A prefix that's in both is kept once.
-pub fn Rankings.unite(edit self, a: Ranking, b: Ranking, place_of: fn(u32) -> u64) -> Ranking {
+pub fn Rankings.unite(edit self, a: Ranking, b: Ranking) -> Ranking {
   if b.size == 0 or a.outclasses(b.best) { return a }
   if a.size == 0 or b.outclasses(a.best) { return b }
 
   (first, best) = (u32(@entries.size), max(a.best, b.best))
-  if a.size == @limit
-      and @standing(a, @limit - 1, best, place_of) <= @standing(b, 0, best, place_of) {
-    return a
-  }
+  if a.size == @limit and @standing(a, @limit - 1, best) <= @standing(b, 0, best) { return a }
 
   var i: u16 = 0, j: u16 = 0, size: u16 = 0
   while size < @limit {
-    (in_a, in_b) = (@standing(a, i, best, place_of), @standing(b, j, best, place_of))
+    (in_a, in_b) = (@standing(a, i, best), @standing(b, j, best))
     (behind, _, _) = min(in_a, in_b)
     if behind > close_margin { break }
 
@@ -105,16 +112,10 @@ pub fn Rankings.unite(edit self, a: Ranking, b: Ranking, place_of: fn(u32) -> u6
 }
 
 // What `unite` sorts a prefix by. A rank that's past the end is too far behind to be kept.
-inline fn Rankings.standing(
-  self,
-  ranking: Ranking,
-  rank: u16,
-  best: i32,
-  place_of: fn(u32) -> u64,
-) -> (Int, u64, u16) {
+inline fn Rankings.standing(self, ranking: Ranking, rank: u16, best: i32) -> (Int, u32, u16) {
   if rank == ranking.size { return (close_margin + 1, 0, 0) }
   prefix = @prefix(ranking, rank)
-  (best - @score(ranking, rank), place_of(prefix.node), prefix.rank)
+  (best - @score(ranking, rank), prefix.node, prefix.rank)
 }
 
 // Gives what merging them in turn would, without making entries for the rankings in between.

@@ -50,12 +50,12 @@ test "uniting two rankings gives what merging all their nodes in turn would" (
   var rankings = Rankings(1 + limit % 9), a = Ranking.empty(), b = a, both = a
   for index, member in members {
     arrivals = rankings.merge(Ranking.start(), Ranking.start().through(0, -i32(member.score % 3)))
-    prefixes = arrivals.through(u32(members.size - index), i32(member.score % 7))
+    prefixes = arrivals.through(u32(index), i32(member.score % 7))
     if member.is_in_a { a = rankings.merge(a, prefixes) }
     if member.is_in_b { b = rankings.merge(b, prefixes) }
     if member.is_in_a or member.is_in_b { both = rankings.merge(both, prefixes) }
   }
 
-  united = rankings.unite(a, b, node => u64(members.size - node))
+  united = rankings.unite(a, b)
   expect listed(rankings, united) == listed(rankings, both)
 }

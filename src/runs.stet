@@ -16,13 +16,21 @@ import ./stack { Stack }
 pub const max_block_words = 1 << 15
 
 // How a chain can come to a run. A flag may be set needlessly, in a crowd or at a block's edge.
-pub data Entrance { outer: Outer, highest_unlinked_end: Int, may_grow: Bool, may_bridge: Bool }
+pub data Entrance {
+  outer: Outer,
+  highest_unlinked_end: Int,
+  callee_may_grow: Bool,
+  may_bridge: Bool,
+}
 
-// How a chain can leave a run, from this slot on.
+// How a chain can leave a run. The slot is where a supported link that it forces leads, or else
+// where its last frame would end if it hadn't grown.
 pub data Exit { slot: u32, function: u32, way: Way }
 
 pub type Way =
   | forced(Bond, score: i8)
+  // It's known to end at a call through a pointer that can't reach it.
+  | forced_gap(call_slot: u32)
   | fixed(may_bridge: Bool)
   | growing
   | pinned  // It can grow, but its frame link leads to a word that it has no link to.
@@ -96,14 +104,12 @@ pub inline fn Exit.of<E>(
   if inner.return_slot > stack.base_slot() { return none }
 
   target = inner.known_slot()
-  if target is some(slot) and outer_at(slot) is some(outer) {
+  (slot, function) = (u32(inner.return_slot), inner.function)
+  if target is some(known) and outer_at(known) is some(outer) {
     found = link.judge(map, inner, outer)
+    if found is :gap(true) { return Exit { slot, function, way: :forced_gap(u32(known)) } }
     if found.forces_outer() {
-      return Exit {
-        slot: u32(slot),
-        function: inner.function,
-        way: :forced(found.bond(), i8(found.score())),
-      }
+      return Exit { slot: u32(known), function, way: :forced(found.bond(), i8(found.score())) }
     }
   }
 
@@ -115,7 +121,7 @@ pub inline fn Exit.of<E>(
     :pinned
   }
 
-  Exit { slot: u32(inner.return_slot), function: inner.function, way }
+  Exit { slot, function, way }
 }
 
 // Reads one slot, for a frame that reaches beyond the block.
@@ -192,7 +198,7 @@ simd fn find_runs(
       entrance: Entrance {
         outer,
         highest_unlinked_end: outer.highest_unlinked_end(map),
-        may_grow: tie.callee_may_grow,
+        callee_may_grow: tie.callee_may_grow,
         may_bridge: tie.may_bridge_in,
       },
       exit,

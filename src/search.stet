@@ -4,25 +4,22 @@
 // from the crash to a node, and scores the sum of its links. Two rules keep leftovers out, however
 // well they'd score:
 // - A chain can't use a node without the link that the node forces, on either side.
-// - Frames can't overlap, so a gap needs room for the frame below it, and for a named callee. But
-//   no callee need be missing where the code allows a link, and only the frame link contradicts it.
+// - Frames can't overlap, so a gap needs room. gap_starts.stet says how much.
 //
 // Each node keeps its few best prefixes. It doesn't try every node below it, since a frame of fixed
 // size can only link to one slot, and the rest are summed up in running rankings.
 import cores
 import ./bridgeheads { Bridgeheads, Head }
 import ./code_map { CodeMap }
-import ./link { Bond, Evidence, Inner, Link, Outer, unforced_gap }
+import ./gap_starts { GapStarts }
+import ./link { Bond, Evidence, Inner, Link, Outer }
 import ./program { Callee }
-import ./ranking { Ranking, Rankings }
+import ./ranking { Ranking, Rankings, any_score }
 import ./runs { Block, Entrance, Exit, Run, Span, Words }
 import ./source { Source }
 import ./stack { Stack }
 
 pub const crash_node: u32 = 0
-
-// No prefix scores less than this.
-const any_score = Int(i32.min_value())
 
 // The frames of each node. The crash's aren't on the stack.
 pub data Trail { spans: List<Span>, blocks: List<Words> }
@@ -97,62 +94,47 @@ fn Sweep.over_stack(
   sweep
 }
 
-// The prefixes that end in a node, which wait for the sweep to reach its exit.
-data Waiting { order: u64, exit: Exit, prefixes: Ranking }
+// A run or the crash, with the prefixes to it, which waits for the sweep to reach its exit. The
+// score is that of the links inside it.
+data Waiting { order: u64, exit: Exit, span: Span, arrivals: Ranking, score: i32 }
 
-// Frames are taken in the order of where they end, and then of where they start, which decides
-// ties.
-inline fn order_of(end_slot: Size, first_slot: Size) -> u64 {
-  (u64(end_slot) << 32) | u64(first_slot)
-}
+// Exits are passed in the order of their slots, and then of where their frames start. The nodes are
+// numbered in that order too, and it decides ties between links of one kind.
+inline fn order_of(exit: Exit, first_slot: Size) -> u64 { (u64(exit.slot) << 32) | u64(first_slot) }
 
-// The best prefixes whose last frames end at or below the slot.
-data GapSnapshot { slot: Int, prefixes: Ranking }
+inline fn is_sooner(a: Waiting, b: Waiting) -> Bool { a.order < b.order }
 
 type Sweep {
   rankings: Rankings,
   candidate_count: Size = 0,
-  trail: Trail = Trail {
-    spans: [Span { block: 0, first: 0, size: 1, linked_slot: none }],
-    blocks: [],
-  },
+  trail: Trail = Trail { spans: [], blocks: [] },
 
   // The prefixes to each node.
-  arrivals: List<Ranking> = [Ranking.start()],
+  arrivals: List<Ranking> = [],
   waiting: Heap<Waiting> = Heap.of([], is_sooner),
 
   // The exits that were passed lately, and that a bridge may start from.
   bridgeheads: Bridgeheads = Bridgeheads(),
+  gap_starts: GapStarts = GapStarts(),
 
   // For each kind of call, the prefixes that end in a frame which it could have made, and which can
   // grow.
   growing_by_name: Map<u32, Ranking> = Map(),
   growing_by_pointer: Ranking = Ranking.empty(),
-
-  // The prefixes that a gap can follow. A gap has to leave room for a named callee, so it needs
-  // this ranking as it was at a lower slot.
-  before_gap: Ranking = Ranking.empty(),
-  gap_snapshots: List<GapSnapshot> = [],
-
-  // For each function, the prefixes that end in a pinned frame of it. A gap from there to a call
-  // that names it needs no room.
-  pinned_by_name: Map<u32, Ranking> = Map(),
-
-  // Where the crash's frame ends if it hasn't grown, or 0 if that's unknown.
-  crash_end: Size = 0,
 }
 
-inline fn is_sooner(a: Waiting, b: Waiting) -> Bool { a.order < b.order }
-
+// No other node has a prefix until the crash's exit is passed, so the crash gets the first number.
 fn Sweep.start(edit self, map: CodeMap, stack: Stack, dump: Source) {
-  prefixes = Ranking.start().through(crash_node, 0)
+  span = Span { block: 0, first: 0, size: 1, linked_slot: none }
+  inner = Inner.of_crash(map, stack) else {
+    // If the crash's frame is unknown, any node can follow it, after a gap.
+    prefixes = @add_node(span, Ranking.start(), 0)
+    return @gap_starts.add(edit @rankings, prefixes, Int.min_value())
+  }
 
-  // If the crash's frame is unknown, any node can follow it, after a gap.
-  inner = Inner.of_crash(map, stack) else return @allow_gap(prefixes, Int.min_value())
-  @crash_end = inner.return_slot
   exit =
     Exit.of(map, stack, inner, true, slot => runs.read_outer(map, stack, dump, slot)) else return
-  @wait(exit, 0, prefixes)
+  @wait(Waiting { order: order_of(exit, 0), exit, span, arrivals: Ranking.start(), score: 0 })
 }
 
 simd fn Sweep.add(edit self, map: CodeMap, take block: Block) {
@@ -168,78 +150,70 @@ simd fn Sweep.add(edit self, map: CodeMap, take block: Block) {
 }
 
 inline fn Sweep.visit(edit self, map: CodeMap, run: Run) {
-  forced = @pass_exits(map, run.entrance.outer.slot)
+  Run { entrance, exit, span, last_slot, score } = run
+  forced = @pass_exits(map, entrance.outer.slot)
 
   // If only a gap can follow, a prefix has to be close to those that one can follow already.
-  needed = if run.exit.way is :fixed(false) and @before_gap.size > 0 {
-    Int(@before_gap.best) - link.close_margin - run.score
+  needed = if exit.way is :fixed(false) {
+    @gap_starts.unforced.least_close() - score
   } else {
     any_score
   }
 
-  prefixes = @arrive(map, run.entrance, forced, needed)
+  arrivals = @arrive(map, entrance, forced, needed)
 
-  // Even with no prefixes, a node that forces the next keeps the others from it.
-  if prefixes.size == 0 and run.exit.way is not :forced(_, _) { return }
-  @wait(run.exit, run.last_slot + 1, prefixes.through(u32(@arrivals.size), run.score))
-  @arrivals.push(prefixes)
-  @trail.spans.push(run.span)
+  // Even with no prefixes, a run that forces the next may keep the others from it.
+  if arrivals.size == 0 and exit.way is not :forced(_, _) { return }
+  @wait(Waiting { order: order_of(exit, last_slot + 1), exit, span, arrivals, score })
 }
 
-inline fn Sweep.wait(edit self, exit: Exit, first_slot: u32, prefixes: Ranking) {
-  order = order_of(exit.slot, first_slot)
-  @waiting.push(Waiting { order, exit, prefixes }, (a, b) => is_sooner(a, b))
+inline fn Sweep.wait(edit self, waiting: Waiting) {
+  @waiting.push(waiting, (a, b) => is_sooner(a, b))
 }
 
-// The prefixes that force the node at a slot. It may force one of them too, and then it has no
-// others. Those that come by a gap are kept apart, since ties between gaps have their own order.
-data Forced {
-  prefixes: Ranking = Ranking.empty(),
-  gaps: Ranking = Ranking.empty(),
-  is_mutual: Bool = false,
+// Gives a run the next number, if anything reaches it, and returns the prefixes that end in it.
+inline fn Sweep.add_node(edit self, span: Span, arrivals: Ranking, score: i32) -> Ranking {
+  if arrivals.size == 0 { return arrivals }
+  node = u32(@arrivals.size)
+  @arrivals.push(arrivals)
+  @trail.spans.push(span)
+  arrivals.through(node, score)
 }
+
+// The prefixes that force the node at a slot by a supported link. It may force one of them too, and
+// then it has no others.
+data Forced { prefixes: Ranking = Ranking.empty(), is_mutual: Bool = false }
 
 // Opens the exits up to this slot to every node from here up, except those that force one node.
 inline fn Sweep.pass_exits(edit self, map: CodeMap, slot: Size) -> Forced {
   var forced = Forced {}
   while @waiting.peek() is some(first) and first.exit.slot <= slot {
     next = @waiting.pop((a, b) => is_sooner(a, b)) else panic("it was just seen")
-    match next.exit.way {
-      :forced(:forced_gap, score) => if next.exit.slot == slot {
-        forced.gaps = @unite_gaps(map, forced.gaps, next.prefixes.with_link(:forced_gap, score))
-      }
-      :forced(bond, score) => if next.exit.slot == slot {
-        forced.prefixes = @rankings.merge(forced.prefixes, next.prefixes.with_link(bond, score))
+    (exit, prefixes) = (next.exit, @add_node(next.span, next.arrivals, next.score))
+    match exit.way {
+      :forced(bond, score) => if exit.slot == slot {
+        forced.prefixes = @rankings.merge(forced.prefixes, prefixes.with_link(bond, score))
         forced.is_mutual = bond is :mutual
       }
+      :forced_gap(call_slot) => @gap_starts.add_forced(edit @rankings, prefixes, call_slot)
       :fixed(may_bridge) => {
-        @allow_gap(next.prefixes, next.exit.slot)
+        @gap_starts.add(edit @rankings, prefixes, exit.slot)
         if may_bridge {
-          Waiting { exit, prefixes, .. } = next
           @bridgeheads.add(Head { slot: exit.slot, function: exit.function, prefixes })
         }
       }
       :growing => {
-        @allow_gap(next.prefixes, next.exit.slot)
-        @allow_growth(map, next.prefixes, next.exit.function)
+        @gap_starts.add(edit @rankings, prefixes, exit.slot)
+        @allow_growth(map, prefixes, exit.function)
       }
       :pinned => {
-        @allow_gap(next.prefixes, next.exit.slot)
-        edit by_name = @pinned_by_name.get_or_insert(next.exit.function, Ranking.empty())
-        by_name = @rankings.merge(by_name, next.prefixes)
+        @gap_starts.add(edit @rankings, prefixes, exit.slot)
+        @gap_starts.add_pinned(edit @rankings, prefixes, exit.function)
       }
     }
   }
 
   forced
-}
-
-inline fn Sweep.allow_gap(edit self, prefixes: Ranking, slot: Int) {
-  if @before_gap.outclasses(prefixes.best) { return }
-  merged = @rankings.merge(@before_gap, prefixes)
-  if merged == @before_gap { return }
-  @before_gap = merged
-  @gap_snapshots.push(GapSnapshot { slot, prefixes: merged })
 }
 
 inline fn Sweep.allow_growth(edit self, map: CodeMap, prefixes: Ranking, function: u32) {
@@ -261,7 +235,7 @@ inline fn Sweep.arrive(
   var prefixes = forced.prefixes
   if forced.is_mutual { return prefixes }
 
-  if entrance.may_grow {
+  if entrance.callee_may_grow {
     grown = @grown_prefixes(entrance.outer.callee)
     if grown.best >= needed { prefixes = @rankings.merge(prefixes, grown) }
   }
@@ -270,31 +244,8 @@ inline fn Sweep.arrive(
 
   // This may offer a prefix that has a better link to this node. But a gap costs more than the
   // margin, so that one isn't kept.
-  best_by_gap = Int(@before_gap.best) + unforced_gap.score()
-  var gaps = forced.gaps
-  if best_by_gap >= needed and not prefixes.outclasses(best_by_gap) {
-    with_room = @prefixes_before_gap(entrance.highest_unlinked_end)
-    gaps = @unite_gaps(map, gaps, follow(with_room, unforced_gap))
-    if entrance.may_grow
-        and entrance.outer.callee is :named(function)
-        and @pinned_by_name.get(function) is some(pinned) {
-      gaps = @unite_gaps(map, gaps, follow(pinned, unforced_gap))
-    }
-  }
-
+  gaps = @gap_starts.reaching(edit @rankings, entrance, max(needed, prefixes.least_close()))
   @rankings.merge(prefixes, gaps)
-}
-
-// Ties between gaps go by the frames before them, as if those hadn't grown.
-fn Sweep.unite_gaps(edit self, map: CodeMap, a: Ranking, b: Ranking) -> Ranking {
-  (trail, crash_end) = (@trail, @crash_end)
-  @rankings.unite(a, b, node => {
-    if node == crash_node { return order_of(crash_end, 0) }
-    span = trail.spans[node]
-    (words, last) = (trail.blocks[span.block], span.last())
-    call = map.call_before(words.addresses[last]) else panic("a return address follows a call")
-    order_of(words.slot(last) + map.frame_words(call.caller), words.slot(last) + 1)
-  })
 }
 
 // These have no possible frame link, or it would have forced or pinned them.
@@ -304,7 +255,7 @@ inline fn Sweep.grown_prefixes(self, callee: Callee) -> Ranking {
     :pointer => @growing_by_pointer
   }
 
-  follow(prefixes, :supported(Evidence {
+  prefixes.follow(:supported(Evidence {
     is_named: callee is :named(_),
     grown_words: 0,
     has_frame_link: false,
@@ -324,21 +275,8 @@ inline fn Sweep.add_bridges(
   bridge = Link.bridged(middle)
   (lost_slot, least) = (entrance.outer.lost_slot(map, middle), needed - bridge.score())
   called = @bridgeheads.called_by(map, middle, lost_slot, least, @rankings.limit)
-  bridged = follow(@rankings.merge_all(called), bridge)
+  bridged = @rankings.merge_all(called).follow(bridge)
   @rankings.merge(prefixes, bridged)
-}
-
-inline fn Sweep.prefixes_before_gap(self, highest_slot: Int) -> Ranking {
-  if @gap_snapshots.last() is some(latest) and latest.slot <= highest_slot {
-    return latest.prefixes
-  }
-
-  known = @gap_snapshots.partition_point(snapshot => snapshot.slot <= highest_slot)
-  @gap_snapshots[..known].last()?.prefixes else Ranking.empty()
-}
-
-inline fn follow(prefixes: Ranking, next: Link) -> Ranking {
-  prefixes.with_link(next.bond(), i32(next.score()))
 }
 
 fn Sweep.finish(take self, map: CodeMap, stack: Stack, count: u16) -> Findings {
@@ -349,7 +287,7 @@ fn Sweep.finish(take self, map: CodeMap, stack: Stack, count: u16) -> Findings {
   entrance = Entrance {
     outer,
     highest_unlinked_end: outer.highest_unlinked_end(map),
-    may_grow: true,
+    callee_may_grow: true,
     may_bridge: true,
   }
 
