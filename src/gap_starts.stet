@@ -80,7 +80,7 @@ pub inline fn GapStarts.reaching(
     :named(_) => none
   }
 
-  rankings.unite(with_room.follow(unforced_gap), others else Ranking.empty())
+  rankings.merge(with_room.follow(unforced_gap), others else Ranking.empty(), :by_node)
 }
 
 inline fn GapStarts.ending_by(self, highest_slot: Int) -> Ranking {

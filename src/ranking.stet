@@ -78,85 +78,98 @@ pub inline fn Rankings.prefix(self, ranking: Ranking, rank: u16) -> Prefix {
   }
 }
 
-// Keeps the best prefixes of both, and favors the earlier ranking in a tie. A prefix that isn't
-// close to the best never will be, since the same links will be added to both.
-pub inline fn Rankings.merge(edit self, earlier: Ranking, later: Ranking) -> Ranking {
+// How a merge orders prefixes that have the same score.
+pub type Ties =
+  | by_ranking  // Those of an earlier ranking come first.
+  | by_node  // Each ranking has to be in that order already. A prefix that's in both is kept once.
+
+// Keeps the best prefixes of both. It makes no entries if they're all in one of the two.
+pub inline fn Rankings.merge(
+  edit self,
+  earlier: Ranking,
+  later: Ranking,
+  ties: Ties = :by_ranking,
+) -> Ranking {
   if later.size == 0 or earlier.outclasses(later.best) { return earlier }
   if earlier.size == 0 or later.outclasses(earlier.best) { return later }
-  if earlier.size == @limit and later.best <= @score(earlier, @limit - 1) { return earlier }
-  @interleave(earlier, later)
-}
+  if @has_no_room(earlier, later, ties) { return earlier }
 
-// Like `merge`, but a tie goes by the numbers of the prefixes' last nodes, as it has to in each
-// ranking already. A prefix that's in both is kept once.
-pub fn Rankings.unite(edit self, a: Ranking, b: Ranking) -> Ranking {
-  if b.size == 0 or a.outclasses(b.best) { return a }
-  if a.size == 0 or b.outclasses(a.best) { return b }
-
-  (first, best) = (u32(@entries.size), max(a.best, b.best))
-  if a.size == @limit and @standing(a, @limit - 1, best) <= @standing(b, 0, best) { return a }
-
-  var i: u16 = 0, j: u16 = 0, size: u16 = 0
-  while size < @limit {
-    (in_a, in_b) = (@standing(a, i, best), @standing(b, j, best))
-    (behind, _, _) = min(in_a, in_b)
-    if behind > close_margin { break }
-
-    @add_entry(if in_a <= in_b { @prefix(a, i) } else { @prefix(b, j) }, u8(behind))
-    i += u16(in_a <= in_b)
-    j += u16(in_b <= in_a)
-    size += 1
-  }
-
-  Ranking { best, size, first }
-}
-
-// What `unite` sorts a prefix by. A rank that's past the end is too far behind to be kept.
-inline fn Rankings.standing(self, ranking: Ranking, rank: u16, best: i32) -> (Int, u32, u16) {
-  if rank == ranking.size { return (close_margin + 1, 0, 0) }
-  prefix = @prefix(ranking, rank)
-  (best - @score(ranking, rank), prefix.node, prefix.rank)
+  var both = [Cursor.at_start(earlier), Cursor.at_start(later)]
+  @interleave(edit both, ties)
 }
 
 // Gives what merging them in turn would, without making entries for the rankings in between.
 pub fn Rankings.merge_all(edit self, all: [Ranking]) -> Ranking {
-  require all.all(ranking => ranking.size > 0)
-
   if all.size <= 1 { return all.first() else Ranking.empty() }
+  var cursors = all.map(ranking => Cursor.at_start(ranking))
+  @interleave(edit cursors, :by_ranking)
+}
 
-  first = u32(@entries.size)
-  var best = all[0].best, size: u16 = 0, ranks = List.filled(all.size, u16(0))
-  for ranking in all { best = max(best, ranking.best) }
-  for behind in 0..=close_margin {
-    for index, ranking in all {
-      edit rank = ranks[index]
-      while size < @limit and rank < ranking.size and best - @score(ranking, rank) == behind {
-        @add_entry(@prefix(ranking, rank), u8(behind))
-        rank += 1
+// Whether the earlier ranking is full, and its last prefix still comes before all of the later one.
+inline fn Rankings.has_no_room(self, earlier: Ranking, later: Ranking, ties: Ties) -> Bool {
+  if earlier.size < @limit { return false }
+  last = @limit - 1
+  if @score(earlier, last) != later.best { return @score(earlier, last) > later.best }
+  ties is :by_ranking or not is_before(@prefix(later, 0), @prefix(earlier, last))
+}
+
+inline fn is_before(a: Prefix, b: Prefix) -> Bool { (a.node, a.rank) < (b.node, b.rank) }
+
+// The next prefix that a merge will take from a ranking. Past the end, its score is `any_score`.
+data Cursor { ranking: Ranking, rank: u16, score: Int }
+
+inline fn Cursor.at_start(ranking: Ranking) -> Cursor {
+  Cursor { ranking, rank: 0, score: if ranking.size > 0 { ranking.best } else { any_score } }
+}
+
+inline fn Rankings.advance(self, edit cursor: Cursor) {
+  (ranking, rank) = (cursor.ranking, cursor.rank + 1)
+  cursor.rank = rank
+  cursor.score = if rank < ranking.size { @score(ranking, rank) } else { any_score }
+}
+
+// Makes the entries for any merge, a score at a time. A prefix that isn't close to the best never
+// will be, since the same links will be added to both.
+inline fn Rankings.interleave(edit self, edit cursors: [Cursor], ties: Ties) -> Ranking {
+  (first, best) = (u32(@entries.size), i32(best_left(cursors)))
+  var score = Int(best), size: u16 = 0
+  while score > any_score and best - score <= close_margin {
+    for index in 0..cursors.size {
+      while cursors[index].score == score {
+        Prefix { node, rank, bond } = @take_tied(edit cursors[index..], ties)
+        @entries.push(Entry { node, rank, bond, behind: u8(best - score) })
         size += 1
+        if size == @limit { return Ranking { best, size, first } }
       }
     }
+
+    score = best_left(cursors)
   }
 
   Ranking { best, size, first }
 }
 
-inline fn Rankings.add_entry(edit self, prefix: Prefix, behind: u8) {
-  @entries.push(Entry { node: prefix.node, rank: prefix.rank, bond: prefix.bond, behind })
+inline fn best_left(cursors: [Cursor]) -> Int {
+  var best = any_score
+  for cursor in cursors { best = max(best, cursor.score) }
+  best
 }
 
-fn Rankings.interleave(edit self, earlier: Ranking, later: Ranking) -> Ranking {
-  (first, best) = (u32(@entries.size), max(earlier.best, later.best))
-  var i: u16 = 0, j: u16 = 0
-  while i + j < min(@limit, earlier.size + later.size) {
-    is_earlier = j == later.size or (i < earlier.size and @score(earlier, i) >= @score(later, j))
-    (ranking, rank) = if is_earlier { (earlier, i) } else { (later, j) }
-    behind = best - @score(ranking, rank)
-    if behind > close_margin { break }
-
-    @add_entry(@prefix(ranking, rank), u8(behind))
-    if is_earlier { i += 1 } else { j += 1 }
+// Takes the first cursor's next prefix, or another's that has the same score and wins the tie.
+inline fn Rankings.take_tied(self, edit cursors: [Cursor], ties: Ties) -> Prefix {
+  var winner = 0, prefix = @prefix(cursors[0].ranking, cursors[0].rank)
+  if ties is :by_node {
+    for index in 1..cursors.size {
+      if cursors[index].score != cursors[0].score { continue }
+      rival = @prefix(cursors[index].ranking, cursors[index].rank)
+      if is_before(rival, prefix) {
+        (winner, prefix) = (index, rival)
+      } else if rival == prefix {
+        @advance(edit cursors[index])
+      }
+    }
   }
 
-  Ranking { best, size: i + j, first }
+  @advance(edit cursors[winner])
+  prefix
 }

@@ -43,7 +43,7 @@ test "rankings hold what sorted lists of prefixes would" (steps: List<Step>, lim
 // Each of these nodes has two prefixes, and is in the first ranking, the second, or both.
 data Member { score: u8, is_in_a: Bool, is_in_b: Bool }
 
-test "uniting two rankings gives what merging all their nodes in turn would" (
+test "a merge whose ties go by node gives what merging all their nodes in turn would" (
   members: List<Member>,
   limit: u8,
 ) {
@@ -56,6 +56,21 @@ test "uniting two rankings gives what merging all their nodes in turn would" (
     if member.is_in_a or member.is_in_b { both = rankings.merge(both, prefixes) }
   }
 
-  united = rankings.unite(a, b)
+  united = rankings.merge(a, b, :by_node)
   expect listed(rankings, united) == listed(rankings, both)
+}
+
+test "merging many rankings at once gives what merging them in turn would" (
+  scores: List<(u8, u8)>,
+  limit: u8,
+) {
+  var rankings = Rankings(1 + limit % 9), all = List<Ranking>(), in_turn = Ranking.empty()
+  for node, (score, behind) in scores {
+    arrivals = rankings.merge(Ranking.start(), Ranking.start().through(0, -i32(behind % 5)))
+    all.push(arrivals.through(u32(node), i32(score % 7)))
+    in_turn = rankings.merge(in_turn, all[node])
+  }
+
+  at_once = rankings.merge_all(all)
+  expect listed(rankings, at_once) == listed(rankings, in_turn)
 }
