@@ -15,12 +15,33 @@ import ./stack { Stack }
 
 pub const max_block_words = 1 << 15
 
-// How a chain can come to a run. A flag may be set needlessly, in a crowd or at a block's edge.
+// How a chain can come to a run, or to the base. It may allow a way needlessly, in a crowd or at a
+// block's edge.
 pub data Entrance {
   outer: Outer,
   highest_unlinked_end: Int,
   callee_may_grow: Bool,
+  lost_slot: u32?,  // This is where a bridge to it would start, if there may be one.
+}
+
+pub inline fn Entrance.new(
+  map: CodeMap,
+  outer: Outer,
+  callee_may_grow: Bool,
   may_bridge: Bool,
+) -> Entrance {
+  lost_slot = if may_bridge and outer.callee is :named(lost) and not map.can_grow(lost) {
+    u32.of(outer.lost_slot(map, lost))
+  } else {
+    none
+  }
+
+  Entrance {
+    outer,
+    highest_unlinked_end: outer.highest_unlinked_end(map),
+    callee_may_grow,
+    lost_slot,
+  }
 }
 
 // How a chain can leave a run. The slot is where a supported link that it forces leads, or else
@@ -195,12 +216,7 @@ simd fn find_runs(
 
     outer = Outer.of_candidate(candidates[head])
     runs.push(Run {
-      entrance: Entrance {
-        outer,
-        highest_unlinked_end: outer.highest_unlinked_end(map),
-        callee_may_grow: tie.callee_may_grow,
-        may_bridge: tie.may_bridge_in,
-      },
+      entrance: Entrance(map, outer, tie.callee_may_grow, tie.may_bridge_in),
       exit,
       span: Span {
         block: u32(number),

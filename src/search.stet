@@ -240,7 +240,7 @@ inline fn Sweep.arrive(
     if grown.best >= needed { prefixes = @rankings.merge(prefixes, grown) }
   }
 
-  if entrance.may_bridge { prefixes = @add_bridges(map, entrance, prefixes, needed) }
+  prefixes = @add_bridges(map, entrance, prefixes, needed)
 
   // This may offer a prefix that has a better link to this node. But a gap costs more than the
   // margin, so that one isn't kept.
@@ -269,11 +269,10 @@ inline fn Sweep.add_bridges(
   take prefixes: Ranking,
   needed: Int,
 ) -> Ranking {
-  :named(middle) = entrance.outer.callee else return prefixes
-  if map.can_grow(middle) { return prefixes }
-
+  (some(lost_slot), :named(middle)) =
+    (entrance.lost_slot, entrance.outer.callee) else return prefixes
   bridge = Link.bridged(middle)
-  (lost_slot, least) = (entrance.outer.lost_slot(map, middle), needed - bridge.score())
+  least = needed - bridge.score()
   called = @bridgeheads.called_by(map, middle, lost_slot, least, @rankings.limit)
   bridged = @rankings.merge_all(called).follow(bridge)
   @rankings.merge(prefixes, bridged)
@@ -284,13 +283,7 @@ fn Sweep.finish(take self, map: CodeMap, stack: Stack, count: u16) -> Findings {
 
   var sweep = self
   outer = Outer.of_base(stack)
-  entrance = Entrance {
-    outer,
-    highest_unlinked_end: outer.highest_unlinked_end(map),
-    callee_may_grow: true,
-    may_bridge: true,
-  }
-
+  entrance = Entrance(map, outer, callee_may_grow: true, may_bridge: true)
   forced = sweep.pass_exits(map, outer.slot)
   to_base = sweep.arrive(map, entrance, forced, any_score)
   routes = List.filled_by(min(to_base.size, count), rank => sweep.route(to_base, u16(rank)))
