@@ -2,8 +2,8 @@
 //
 // A gap has to leave room for the frame below it, and for a callee that the next call names. There
 // are two more ways for one to reach a node, each for one kind of call:
-// - A pinned frame can go to any call that names its function, with no room for a callee. The code
-//   allows that link, and only the frame link contradicts it.
+// - A pinned frame, which can grow but has no link where its frame link leads, can go to any call
+//   that names its function. The code allows that link, so no callee need be missing.
 // - A frame that forces a call through a pointer can go to that call, and nowhere else.
 //
 // The sweep adds prefixes in the order of their last nodes, and that order decides ties between

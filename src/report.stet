@@ -38,8 +38,8 @@ pub data Excerpt {
   first: Size,
   end: Size,
 
-  // While there are gaps left to search, an excerpt ends at a gap, which has its own pages.
-  has_own_gaps: Bool,
+  // This is false while there are gaps left to search, since each of those gets its own pages.
+  writes_gaps: Bool,
 }
 
 pub fn Report.new(
@@ -94,7 +94,7 @@ simd fn Report.excerpt_text(self, excerpt: Excerpt) -> List<u8> {
         lost_text = frame_text.lost_text(@map, @stack, lost, frame.next, number + 1)
         pen.put(edit out, edit size, lost_text)
       }
-      :gap(_) => if excerpt.has_own_gaps {
+      :gap(_) => if excerpt.writes_gaps {
         gap = Gap.after(@map, @stack, frame)
         pen.put(edit out, edit size, gap_text.gap_lines(@map, @stack, gap, @listing_of(gap)))
       }
@@ -195,7 +195,7 @@ fn Report.add_excerpts(edit self, chain: Size, first: Size, end: Size) {
       chain,
       first: start,
       end: stop,
-      has_own_gaps: @gaps_to_search == 0,
+      writes_gaps: @gaps_to_search == 0,
     }))
 
     start = if stop < end { @omitted[chain].skip_from(@found.chains[chain], stop) } else { end }
