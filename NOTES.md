@@ -24,6 +24,8 @@
 12. Filling in an alternative from the best chain gives exactly that alternative.
 
 ## Other rules
+These add to README.md, and to its page of details, OPTIONS.md.
+
 ### Chains
 - One lost frame is guessed between frames of fixed size, unless it was called through a pointer. Two in a
   row, or one that can grow or is just above one that can, leave a gap, unless they pass for the growth of a
@@ -34,7 +36,6 @@
   an exact size if its return address is at `sp`.
 - A `--pc` that isn't at an instruction, or whose frame contradicts those that the base forces, is
   ignored, and the report says so. In the second case it gives the pc's function and offset, even with `--hide`.
-- Ten or more identical frames in a row are folded to the first, a count and the last.
 - If the place of the crash is unknown, the gap before the first frame can be an alternative's first difference.
   The frames just after it are then left out like any others that it shares.
 - `trace` has no limit on its work, and always finds the exact answer, apart from the limits of `--paths`.

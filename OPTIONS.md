@@ -71,8 +71,7 @@ If there are no paths, one of these lines takes their place:
     :   no path fits, so a frame beside this gap may be a leftover
     :   not searched: --paths covers the first 20 gaps, of up to 1,024 words
 
-A gap with no path may have no frame missing at all. A call to a computed address can leave a gap of 0 words, which
-no path fits, and a forged frame link can put a gap between two live frames that had none between them.
+A gap with no path may have no frame missing, as [README.md](README.md#limits) explains.
 
 Only the first 20 `GAP` lines of the whole report are searched, and only those with at most 1,024 missing
 words. [DESIGN.md](DESIGN.md#speed) has the cost at those limits.
